@@ -1,0 +1,15 @@
+# Notes
+
+## Open questions
+- **What does an outcome table look like?** The spec gives no format, so there's a text one, for any game in which a fixed set of pieces stands on a rectangular board. README.md describes it.
+- **What's the answer for an illegal position?** We take it to be one that doesn't matter. A rules file doesn't record which positions are legal, so it gives some outcome for those too.
+- **How short is "a short list"?** The smallest file can have more rules than anyone would read. So the user can set the most rules to keep, and the file is the smallest that was found within that number.
+
+## What must always hold
+1. The rules and exceptions together give the table's outcome for every legal position.
+2. An illegal position never costs an exception.
+3. Every rule saves more bytes than it takes: without it, the file would be larger.
+4. The file that's written is the smallest of those that were tried.
+5. A rule means what it says: someone who follows the printed list gets the program's answer.
+6. A damaged table or rules file is refused, and never crashes the command.
+7. The chase game's table has each position's outcome under best play.
