@@ -1,0 +1,136 @@
+// A rectangular board with walls and goals. Squares are numbered from 0 at a1, the bottom left
+// corner, along each row and then upward.
+
+pub table Ground | symbol: Str {
+  open           | "."
+  wall           | "#"
+  goal           | "*"
+}
+
+// The ways to walk: a step goes along a row or a column, and a hop may also go diagonally.
+pub table Gait | directions: Int {
+  steps        | 4
+  hops         | 8
+}
+
+// Changes of column and row. A gait uses the first few.
+const directions = [(1, 0), (0, 1), (-1, 0), (0, -1), (1, 1), (-1, 1), (-1, -1), (1, -1)]
+
+// What's between two squares. It's `absent` unless they're different squares of one row or column.
+pub type Lane = absent | blocked | open
+
+pub type Board { pub readonly width: Size, pub readonly ground: List<Ground> }
+  where width > 0 and ground.size >= 2
+
+Board is Equal
+
+pub table Problem | message: Str {
+  too_small       | "a board needs at least two squares"
+  ragged          | "the board's rows aren't all the same length"
+  unknown_ground  | "a board is drawn with . for an open square, # for a wall and * for a goal"
+}
+
+// Reads a drawing, whose first row is the top one.
+pub fn Board.parse(rows: [Str]) -> Board {
+  width = (rows.first() else fail Problem.too_small).size
+  var ground = List<Ground>()
+  for row in reverse rows {
+    for symbol in row.bytes {
+      kind = Ground.all.first_where(kind => kind.symbol.has(symbol))
+      ground.push(kind else fail Problem.unknown_ground)
+    }
+
+    if row.size != width { fail Problem.ragged }
+  }
+
+  if width == 0 or ground.size < 2 { fail Problem.too_small }
+  Board { width, ground }
+}
+
+pub fn Board.drawing(self) -> Text {
+  var text = ""
+  for row in reverse 0..@height() {
+    for ground in @ground[row * @width..(row + 1) * @width] { text.add(ground.symbol) }
+    text.add("\n")
+  }
+
+  text
+}
+
+pub fn Board.size(self) -> Size { @ground.size }
+pub fn Board.height(self) -> Size { @size() / @width }
+pub fn Board.column(self, square: Size) -> Size { square % @width }
+pub fn Board.row(self, square: Size) -> Size { square / @width }
+
+pub fn Board.goals(self) -> List<Size> {
+  List.filled_by(@size(), square => Size(square)).filter(square => @ground[square] == :goal)
+}
+
+// Columns are named a to z, and then aa, ab and so on.
+pub fn column_name(column: Size) -> Text {
+  var name = "", rest = column + 1
+  while rest > 0 {
+    name = "{Char(u8('a' + (rest - 1) % 26))}{name}"
+    rest = (rest - 1) / 26
+  }
+
+  name
+}
+
+pub fn Board.square_name(self, square: Size) -> Text {
+  "{column_name(@column(square))}{@row(square) + 1}"
+}
+
+pub fn Board.find_square(self, name: Str) -> Size? {
+  for square in 0..@size() {
+    if @square_name(square) == name { return square }
+  }
+
+  none
+}
+
+// Returns the squares that are one move away and aren't walls.
+pub fn Board.neighbors(self, square: Size, gait: Gait) -> List<Size> {
+  var found = List<Size>()
+  for (right, up) in directions[..gait.directions] {
+    column = @column(square) + right
+    row = @row(square) + up
+    if not (0 <= column < @width and 0 <= row < @height()) { continue }
+    if @ground[row * @width + column] != :wall { found.push(row * @width + column) }
+  }
+
+  found
+}
+
+// Returns, for each square, the length of the shortest walk around the walls from any of `starts`.
+// Where there's no way, it's the board's size, which is more than any walk.
+pub fn Board.walks(self, starts: [Size], gait: Gait) -> List<Size> {
+  var lengths = List.filled(@size(), @size()), queue = copy starts, done = 0
+  for start in starts { lengths[start] = 0 }
+  while done < queue.size {
+    square = queue[done]
+    done += 1
+    for next in @neighbors(square, gait) {
+      if lengths[next] < @size() { continue }
+      lengths[next] = lengths[square] + 1
+      queue.push(next)
+    }
+  }
+
+  lengths
+}
+
+// Looks only at walls, and not at pieces.
+pub fn Board.lane(self, from: Size, to: Size) -> Lane {
+  is_row = @row(from) == @row(to)
+  if from == to or not (is_row or @column(from) == @column(to)) { return :absent }
+
+  stride = if is_row { 1 } else { @width }
+  var between = min(from, to) + stride
+  while between < max(from, to) {
+    if @ground[between] == :wall { return :blocked }
+    between += stride
+  }
+
+  :open
+}
