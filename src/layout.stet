@@ -71,7 +71,7 @@ fn check_names(what: Str, names: [Text]) {
 
 pub fn Layout.parse(text: [u8]) -> Layout {
   header = text.utf8() else fail Invalid { message: "the header isn't UTF-8" }
-  lines = header.lines().map(line => line.trim()).filter(line => not line.is_empty())
+  lines = filled_lines(header)
   turns = words_after("turns", lines.get(0))
   pieces = words_after("pieces", lines.get(1))
   outcomes = words_after("outcomes", lines.get(2)).map(word => parse_outcome(word))
@@ -79,11 +79,15 @@ pub fn Layout.parse(text: [u8]) -> Layout {
     fail Invalid { message: "the board's rows go on the lines after the word board" }
   }
 
-  Layout.new(parse_board(lines[4..]), turns, pieces, outcomes)
+  Layout.new(parse_board(lines[4..].join("\n")), turns, pieces, outcomes)
 }
 
-pub fn parse_board(rows: [Str]) -> Board {
-  Board.parse(rows) catch problem { fail Invalid { message: problem.message } }
+pub fn parse_board(drawing: Str) -> Board {
+  Board.parse(filled_lines(drawing)) catch problem { fail Invalid { message: problem.message } }
+}
+
+fn filled_lines(text: Str) -> List<Str> {
+  text.lines().map(line => line.trim()).filter(line => not line.is_empty())
 }
 
 fn words_after(keyword: Str, line: Str?) -> List<Text> {
