@@ -1,0 +1,118 @@
+// An ordered list of rules: what it says of a position, how it reads, and its bytes.
+//
+// A rule is a varint for its outcome and number of tests, and then a varint for each test. The list
+// ends with a rule that has no tests. Rules are whole bytes, so each has a size of its own.
+import cursor { Cursor }
+import leb128
+import ./atlas { Atlas }
+import ./layout { Invalid, Layout, Outcome, Position }
+import ./measures { Measure }
+
+pub table Relation | sign: Str {
+  equal            | "="
+  unequal          | "!="
+  at_most          | "<="
+  at_least         | ">="
+}
+
+pub data Test { measure: Measure, relation: Relation, value: Int }
+
+// A rule applies to a position that passes all of its tests.
+pub data Rule { tests: List<Test>, outcome: Outcome }
+
+// The first rule that applies gives the outcome.
+pub data RuleList { rules: List<Rule>, otherwise: Outcome }
+
+pub inline fn Test.passes(self, atlas: Atlas, position: Position) -> Bool {
+  measured = @measure.value(atlas, position)
+  match @relation {
+    :equal => measured == @value
+    :unequal => measured != @value
+    :at_most => measured <= @value
+    :at_least => measured >= @value
+  }
+}
+
+// Returns the index of the first rule that applies.
+pub fn RuleList.deciding_rule(self, atlas: Atlas, position: Position) -> Int? {
+  @rules.find_where(rule => rule.tests.all(test => test.passes(atlas, position)))
+}
+
+pub fn RuleList.outcome(self, atlas: Atlas, position: Position) -> Outcome {
+  if @deciding_rule(atlas, position) is some(index) { @rules[index].outcome } else { @otherwise }
+}
+
+pub fn Test.text(self, layout: Layout) -> Text {
+  "{@measure.name(layout)} {@relation.sign} {@measure.value_name(layout, @value)}"
+}
+
+pub fn Rule.text(self, layout: Layout) -> Text {
+  tests = @tests.map(test => test.text(layout))
+  "{layout.outcome_name(@outcome)} if {tests.join(" and ")}"
+}
+
+// Returns a numbered line for each rule, and one for the positions that no rule decides.
+pub fn RuleList.text(self, layout: Layout) -> Text {
+  width = "{@rules.size}".size
+  var text = ""
+  for index, rule in @rules {
+    text.add("{"{index + 1}".pad_start(width)}. {rule.text(layout)}\n")
+  }
+
+  text + "{" ".repeat(width)}  {layout.outcome_name(@otherwise)} otherwise\n"
+}
+
+// Writes and reads the rules of one layout.
+pub type Codec { layout: Layout, measures: List<Measure> }
+
+pub fn Codec.new(take layout: Layout) -> Codec { Codec { measures: measures.all(layout), layout } }
+
+pub fn Codec.write(self, list: RuleList, edit out: List<u8>) {
+  for rule in list.rules {
+    if rule.tests.is_empty() { panic("a rule with no tests would end the list") }
+    @write_rule(rule, edit out)
+  }
+
+  @write_rule(Rule { tests: [], outcome: list.otherwise }, edit out)
+}
+
+pub fn Codec.rule_size(self, rule: Rule) -> Size {
+  var out = List<u8>()
+  @write_rule(rule, edit out)
+  out.size
+}
+
+// A test's value is the highest digit of its number. Values are mostly small, so it takes two
+// bytes.
+fn Codec.write_rule(self, rule: Rule, edit out: List<u8>) {
+  leb128.put(edit out, u64(rule.tests.size * @layout.outcomes.size + rule.outcome))
+  for test in rule.tests {
+    measure = @measures.find(test.measure) else panic("the measure isn't one of this layout's")
+    number = Int(leb128.zigzag(test.value)) * @measures.size + measure
+    leb128.put(edit out, u64(number * Relation.all.size + Int(test.relation)))
+  }
+}
+
+pub fn Codec.read(self, edit input: Cursor) -> RuleList {
+  var rules = List<Rule>()
+  loop {
+    head = input.varint_size()
+    outcome = Outcome(head % @layout.outcomes.size)
+    var tests = List<Test>()
+    for _ in 0..head / @layout.outcomes.size { tests.push(@test_of(input.varint_size())) }
+    if tests.is_empty() { return RuleList { rules, otherwise: outcome } }
+    rules.push(Rule { tests, outcome })
+  }
+}
+
+fn Codec.test_of(self, number: Size) -> Test {
+  rest = number / Relation.all.size
+  measure = @measures[rest % @measures.size]
+  value = leb128.from_zigzag(u64(rest / @measures.size))
+  range = measure.range(@layout)
+  if not (range.low <= value <= range.high) {
+    fail Invalid { message: "a rule tests for a value that its measure can't have" }
+  }
+
+  Test { measure, relation: Relation.all[number % Relation.all.size], value }
+}
