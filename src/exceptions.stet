@@ -1,0 +1,134 @@
+// The exception table: the legal positions for which the rules give the wrong outcome.
+//
+//   varint    how many exceptions there are
+//   1 byte    a shift, from 0 to 48
+//   the rest  a gap and a rank for each, lowest bit first, and padded with zeros to a whole byte
+//
+// A gap is how many indexes were skipped since the last exception. It's written as the width in
+// bits of `gap >> shift`, in unary, and then the gap's bits, apart from a top one that the width
+// implies. So a run of exceptions is cheap, and a long gap isn't much dearer. A rank takes as few
+// bits as the number of outcomes allows, and none if there are two.
+import cursor { Cursor }
+import leb128
+import cursor/low_bits
+import ./layout { Invalid, Layout, Outcome }
+import ./tables { illegal }
+
+const max_width = 48
+
+type Width = Int where 0 <= it <= max_width
+
+// The rank says which outcome is right, counting only those that the rules didn't give.
+pub data Exception { index: Size, rank: u8 }
+
+// Returns the exceptions that a table's cells need, where `ruled` has the rules' outcome for each.
+pub fn collect(cells: [u8], ruled: [Outcome]) -> List<Exception> {
+  require cells.size == ruled.size
+
+  var list = List<Exception>()
+  for index, cell in cells {
+    if cell == illegal or cell == ruled[index] { continue }
+    list.push(Exception { index, rank: if cell < ruled[index] { cell } else { cell - 1 } })
+  }
+
+  list
+}
+
+// Returns a position's true outcome, given the one that the rules have for it.
+pub fn correct(list: [Exception], index: Size, ruled: Outcome) -> Outcome {
+  at = list.partition_point(exception => exception.index < index)
+  if at == list.size or list[at].index != index { return ruled }
+  if list[at].rank < ruled { list[at].rank } else { list[at].rank + 1 }
+}
+
+// How many gaps there are of each width, which is all that the table's size depends on.
+pub type Gaps { by_width: [Size; max_width + 1] = [0; max_width + 1], next_index: Size = 0 }
+
+pub fn Gaps.new() -> Gaps { Gaps {} }
+
+// The indexes have to rise.
+pub inline fn Gaps.add(edit self, index: Size) {
+  @by_width[u64(index - @next_index).bit_width()] += 1
+  @next_index = index + 1
+}
+
+// Returns how many bytes `write` takes for exceptions with these gaps.
+pub fn Gaps.table_size(self, layout: Layout) -> Size {
+  count = @by_width.sum()
+  count_size = max(u64(count).bit_width(), 1).ceil_div(7)
+  count_size + 1 + (@bits_with(@best_shift()) + count * rank_bits(layout)).ceil_div(8)
+}
+
+fn Gaps.best_shift(self) -> Width {
+  var best = 0, fewest = @bits_with(0)
+  for shift in 1..=max_width {
+    bits = @bits_with(shift)
+    if bits < fewest { (best, fewest) = (shift, bits) }
+  }
+
+  best
+}
+
+fn Gaps.bits_with(self, shift: Width) -> Int {
+  var bits = 0
+  for width, count in @by_width {
+    high_width = max(width - shift, 0)
+    bits += count * (high_width + 1 + stored_bits(high_width, shift))
+  }
+
+  bits
+}
+
+// Returns how many of a gap's bits follow its unary part.
+fn stored_bits(high_width: Width, shift: Width) -> Int { shift + max(high_width - 1, 0) }
+
+fn rank_bits(layout: Layout) -> Int { u64(max(layout.outcomes.size - 2, 0)).bit_width() }
+
+pub fn write(list: [Exception], layout: Layout, edit out: List<u8>) {
+  var gaps = Gaps.new()
+  for exception in list { gaps.add(exception.index) }
+  shift = gaps.best_shift()
+  leb128.put(edit out, u64(list.size))
+  out.push(u8(shift))
+
+  var writer = low_bits.Writer.new(), next_index = 0
+  for exception in list {
+    gap = exception.index - next_index
+    high_width = u64(gap >> shift).bit_width()
+    writer.unary(u32(high_width))
+
+    // The writer takes at most 32 bits at a time.
+    stored = stored_bits(high_width, shift)
+    for from in 0..stored by 32 { writer.put(gap >> from, min(stored - from, 32)) }
+    writer.put(exception.rank, rank_bits(layout))
+    next_index = exception.index + 1
+  }
+
+  out.append(writer.finish())
+}
+
+// The table has to be all that's left of the input.
+pub fn read(edit input: Cursor, layout: Layout) -> List<Exception> {
+  count = input.varint_size()
+  shift = Width.of(input.u8()) else fail out_of_range()
+
+  var reader = low_bits.reader(input.rest), list = List<Exception>(), next_index: Size = 0
+  for _ in 0..count {
+    high_width = reader.unary()
+    if high_width > max_width - shift { fail out_of_range() }
+    stored = stored_bits(high_width, shift)
+    index = next_index + reader.unsigned(stored) + if high_width > 0 { 1 << stored } else { 0 }
+    rank = reader.unsigned(rank_bits(layout))
+    if index >= layout.position_count or rank >= layout.outcomes.size - 1 { fail out_of_range() }
+    list.push(Exception { index, rank: u8(rank) })
+    next_index = index + 1
+  }
+
+  if reader.align() != 0 or reader.remaining() > 0 {
+    fail Invalid { message: "there's more data after the last exception" }
+  }
+
+  list
+}
+
+fn out_of_range() -> Invalid { Invalid { message: "an exception is out of range" } }
