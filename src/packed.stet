@@ -1,0 +1,78 @@
+// A table in its small form, and the rules file that holds it.
+//
+//   5 bytes   "ENDR", and the format's version
+//   varint    the size of the layout's text, and then that text
+//   …         the rule list (rules.stet)
+//   …         the exception table (exceptions.stet)
+//   4 bytes   the CRC-32 of all that came before, lowest byte first
+import crc
+import cursor
+import parallel
+import ./atlas { Atlas }
+import ./exceptions { Exception }
+import ./layout { Invalid, Layout, Outcome }
+import ./rules { Codec, RuleList }
+import ./tables { Table, illegal }
+
+const magic = "ENDR"
+const version = 1
+const checksum_size = 4
+
+pub data Packed { layout: Layout, list: RuleList, exceptions: List<Exception> }
+
+// Completes any list of rules with the exceptions that it needs. This asks the rules about one
+// position at a time, as a lookup does, so no mistake in a search can change an answer.
+pub fn pack(source: Table, atlas: Atlas, list: RuleList) -> Packed {
+  ruled = parallel.filled_by(source.cells.size, index => {
+    if source.cells[index] == illegal { return list.otherwise }
+    list.outcome(atlas, source.layout.position_at(index))
+  })
+
+  Packed { layout: source.layout, list, exceptions: exceptions.collect(source.cells, ruled) }
+}
+
+pub fn Packed.outcome(self, atlas: Atlas, index: Size) -> Outcome {
+  exceptions.correct(@exceptions, index, @list.outcome(atlas, @layout.position_at(index)))
+}
+
+// Returns, for each index, whether it's a legal position whose outcome differs from the table's.
+pub fn Packed.differences(self, source: Table) -> List<Bool> {
+  require @layout == source.layout
+
+  atlas = Atlas.new(@layout)
+  parallel.filled_by(source.cells.size, index => {
+    source.cells[index] != illegal and @outcome(atlas, index) != source.cells[index]
+  })
+}
+
+pub fn Packed.encode(self) -> List<u8> {
+  var out = concat([magic, [u8(version)]])
+  cursor.put_length_prefixed(edit out, @layout.header())
+  Codec.new(@layout).write(@list, edit out)
+  exceptions.write(@exceptions, @layout, edit out)
+  out.put_le32(crc.crc32(0, out))
+  out
+}
+
+pub fn decode(file: [u8]) -> Packed {
+  if not file.starts_with(magic) { fail Invalid { message: "this isn't a rules file" } }
+  end = file.size - checksum_size
+  if end <= magic.size or file.le32(end) != crc.crc32(0, file[..end]) {
+    fail Invalid { message: "the file is damaged, since its checksum is wrong" }
+  }
+
+  if file[magic.size] != version {
+    fail Invalid { message: "the file is in version {file[magic.size]} of the format" }
+  }
+
+  decode_parts(file[magic.size + 1..end]) catch cursor.Error(_) {
+    fail Invalid { message: "a part of the file is incomplete" }
+  }
+}
+
+fn decode_parts(parts: [u8]) -> Packed {
+  var input = cursor.new(parts)
+  shape = Layout.parse(input.length_prefixed())
+  list = Codec.new(shape).read(edit input)
+  Packed { list, exceptions: exceptions.read(edit input, shape), layout: shape }
+}
