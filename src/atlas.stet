@@ -5,7 +5,9 @@ import ./layout { Layout }
 // The length of a walk in each gait.
 pub data Walk { steps: Size, hops: Size }
 
-pub inline fn Walk.length(self, gait: Gait) -> Size { if gait == :steps { @steps } else { @hops } }
+pub inline fn Walk.length(self, gait: Gait) -> Size {
+  if gait == :steps { @steps } else { @hops }
+}
 
 // How one square is related to another.
 pub data Link { walk: Walk, lane: Lane }
@@ -16,7 +18,7 @@ pub data Spot {
   edge: Size,             // how many squares are between this one and the nearest edge
   neighbors: List<Size>,  // the squares that are one hop away
   to_goal: Walk,
-  links: List<Link>,      // one for each square, or none if this square isn't an origin
+  links: List<Link>,  // one for each square, or none if this square isn't an origin
 }
 
 pub type Atlas { pub readonly spots: List<Spot> }
@@ -63,7 +65,8 @@ pub inline fn Atlas.lane(self, from: Size, to: Size, squares: [Size]) -> Lane {
   lane = @spots[from].links[to].lane
   if lane != :open { return lane }
 
-  // Squares that are numbered between two of one row are in that row, but that's not so of a column.
+  // Squares that are numbered between two of one row are in that row, but that's not so of a
+  // column.
   column = @spots[from].column
   is_row = column != @spots[to].column
   is_blocked = squares.any(square => {
@@ -71,4 +74,18 @@ pub inline fn Atlas.lane(self, from: Size, to: Size, squares: [Size]) -> Lane {
   })
 
   if is_blocked { :blocked } else { :open }
+}
+
+// Returns the length of its longest walk, in either gait, leaving out those that have no way.
+pub fn Atlas.longest_walk(self) -> Size {
+  var longest = 0
+  for spot in @spots {
+    for walk in spot.links.map(link => link.walk) + [spot.to_goal] {
+      for length in [walk.steps, walk.hops] {
+        if length < @spots.size { longest = max(longest, length) }
+      }
+    }
+  }
+
+  longest
 }

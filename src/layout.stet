@@ -147,3 +147,17 @@ pub inline fn Layout.advance(self, edit position: Position) {
 pub fn Layout.position_name(self, position: Position) -> Text {
   "{@turns[position.turn]} {position.squares.map(square => @board.square_name(square)).join(" ")}"
 }
+
+pub fn Layout.parse_position(self, turn_name: Str, square_names: [Text]) -> Position {
+  turn = @turns.find_where(name => name == turn_name)
+    else fail Invalid { message: "the side to move is one of: {@turns.join(" ")}" }
+  if square_names.size != @pieces.size {
+    fail Invalid { message: "expected a square for each of: {@pieces.join(" ")}" }
+  }
+
+  squares = square_names.map(name => {
+    @board.find_square(name) else fail Invalid { message: "the board has no square {name}" }
+  })
+
+  Position { turn, squares }
+}

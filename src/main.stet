@@ -5,12 +5,20 @@ import io
 import system
 import ./chase
 import ./layout { Invalid }
+import ./packed
+import ./report
+import ./shrink
+import ./tables { Table }
 
 // Shrinks a solved game's outcome table into readable rules and exceptions.
 data Options { command: Command }
 
 type Command =
   | chase(Chase)  // solve the chase game, and write its table
+  | shrink(table_file: cli.File, Shrink)  // turn a table into a rules file
+  | show(rules_file: cli.File, Show)  // print a rules file
+  | probe(rules_file: cli.File, turn: Text, squares: List<Text>)  // look up one position
+  | check(rules_file: cli.File, table_file: cli.File)  // compare a rules file with a table
 
 data Chase {
   board: cli.File?,          // play on this board, drawn with . # and *
@@ -18,14 +26,25 @@ data Chase {
   out: cli.File?,            // write the table here, and not to standard output
 }
 
+data Shrink {
+  out: cli.File,  // write the rules file here
+}
+
+data Show {
+  exceptions: Bool,  // list the exceptions, and not the rules
+}
+
 Options is cli.Cli { command as "COMMAND" }
 
 Chase is cli.Cli {
-  board as "--board FILE", hounds as "--hounds N", out as "-o --out TABLE"
+  board as "--board FILE", hounds as "--hounds N", out as "-o --out TABLE-FILE"
 }
 
+Shrink is cli.Cli { out as "-o --out RULES-FILE" }
+Show is cli.Cli
+
 // The ways that a run can fail. Each one holds the message for the user.
-type Failure = bad_input(Text) | write_failed(Text)
+type Failure = differs(Text) | bad_input(Text) | write_failed(Text)
 
 // Reads a file and parses it, naming the file if either fails.
 fn load<T: Owned>(file: cli.File, parse: fn([u8]) -> T fails Invalid) -> T {
@@ -53,12 +72,42 @@ fn run_chase(options: Chase) {
   write(options.out, chase.solve(board, options.hounds).encode())
 }
 
-fn run(command: Command) -> u8 {
+fn run_shrink(table_file: cli.File, options: Shrink) {
+  refuse_overwrite(table_file, options.out)
+  source = load(table_file, Table.parse)
+  file = shrink.shrink(source)
+  write(options.out, file)
+  write(none, "{report.counts(packed.decode(file))} in {file.size} bytes\n")
+}
+
+fn run_show(rules_file: cli.File, options: Show) {
+  small = load(rules_file, packed.decode)
+  write(
+    none,
+    if options.exceptions { report.exception_lines(small) } else { report.overview(small) },
+  )
+}
+
+fn run_probe(rules_file: cli.File, turn: Str, squares: [Text]) {
+  small = load(rules_file, packed.decode)
+  write(none, report.explanation(small, small.layout.parse_position(turn, squares)))
+}
+
+fn run_check(rules_file: cli.File, table_file: cli.File) {
+  small = load(rules_file, packed.decode)
+  source = load(table_file, Table.parse)
+  if report.disagreement(small, source) is some(message) { fail Failure.differs(message) }
+  write(none, "all {source.legal_count().with_commas()} legal positions agree\n")
+}
+
+fn run(command: Command) {
   match command {
     :chase(options) => run_chase(options)
+    :shrink(table_file, options) => run_shrink(table_file, options)
+    :show(rules_file, options) => run_show(rules_file, options)
+    :probe(rules_file, turn, squares) => run_probe(rules_file, turn, squares)
+    :check(rules_file, table_file) => run_check(rules_file, table_file)
   }
-
-  0
 }
 
 // Prints the message on standard error, with any control characters escaped, and returns the code.
@@ -69,9 +118,12 @@ fn report_error(exit_code: u8, message: Str) -> u8 {
 fn main() -> u8 {
   options = cli.read<Options>("endrules") catch e { return cli.report(e) }
   run(options.command) catch failure {
-    match failure {
+    return match failure {
+      Failure.differs(message) => report_error(1, message)
       Invalid { message } | Failure.bad_input(message) => report_error(2, message)
       Failure.write_failed(message) => report_error(3, message)
     }
   }
+
+  0
 }

@@ -1,5 +1,5 @@
 // These tests run the real main on a simulated machine.
-import server/scenarios { CommandResult, read_file, run_command }
+import server/scenarios { CommandResult, read_file, run_command, write_file }
 
 const strip_table = """
   turns hare hounds
@@ -45,5 +45,64 @@ test "chase refuses what it can't solve or write" with scenarios {
     expect run_command("chase --hounds 9") == refused("there would be more than 2^48 positions")
     expect run_command("chase --hounds 0").exit_code == 2
     expect run_command("chase --board strip -o missing/table").exit_code == 3
+  })
+}
+
+// Leaves the strip's table in the file "table", and its rules in "rules".
+fn with_strip_rules(scene: fn()) {
+  with_tool(() => {
+    write_file("table", strip_table)
+    expect run_command("shrink table -o rules").exit_code == 0
+    scene()
+  })
+}
+
+test "show prints the rules, or the exceptions" with scenarios {
+  with_strip_rules(() => {
+    header = strip_table.cut_text("positions").0
+    expect run_command("show rules")
+      == CommandResult { stdout: "{header}\n   escape otherwise\n\n0 rules and 3 exceptions\n" }
+    expect run_command("show rules --exceptions").stdout
+      == "hare c1 b1: caught\nhounds b1 c1: caught\nhounds c1 b1: caught\n"
+  })
+}
+
+test "probe gives a position's outcome, and the reason" with scenarios {
+  with_strip_rules(() => {
+    expect run_command("probe rules hare b1 c1")
+      == CommandResult { stdout: "escape\nby the last line: escape otherwise\n" }
+    expect run_command("probe rules hounds b1 c1")
+      == CommandResult { stdout: "caught\nan exception to the last line: escape otherwise\n" }
+    expect run_command("probe rules fox b1 c1")
+      == refused("the side to move is one of: hare hounds")
+    expect run_command("probe rules hare b1")
+      == refused("expected a square for each of: hare hound")
+    expect run_command("probe rules hare b1 c2") == refused("the board has no square c2")
+  })
+}
+
+test "check finds a legal position that differs, or another layout" with scenarios {
+  with_strip_rules(() => {
+    expect run_command("check rules table")
+      == CommandResult { stdout: "all 6 legal positions agree\n" }
+
+    write_file("changed", strip_table.replace("-ee", "-dd"))
+    expect run_command("check rules changed") == CommandResult {
+      exit_code: 1,
+      stderr: "endrules: 2 positions differ, and the first is hounds a1 b1\n",
+    }
+
+    write_file("other", strip_table.replace("*..", "..."))
+    expect run_command("check rules other").exit_code == 1
+  })
+}
+
+test "a file of the wrong kind is refused, and an input isn't overwritten" with scenarios {
+  with_strip_rules(() => {
+    expect run_command("show table") == refused("table: this isn't a rules file")
+    expect run_command("shrink rules -o again")
+      == refused("rules: this isn't a table, since it has no line that says positions")
+    expect run_command("shrink table -o table") == refused("the output would overwrite table")
+    expect read_file("table") == strip_table and read_file("again") is none
   })
 }

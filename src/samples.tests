@@ -5,7 +5,9 @@ import ./layout { Layout }
 import ./tables { Table, illegal }
 
 // 800 positions, which don't fill their last word.
-pub fn yard() -> Table { chase.solve(Board.parse(["...*.", ".#...", "...#.", "....."]), 1) }
+pub fn yard() -> Table {
+  chase.solve(Board.parse(["...*.", ".#...", "...#.", "....."]), 1)
+}
 
 pub fn small_layout() -> Layout {
   Layout.parse("turns white black\npieces x y\noutcomes w=win d=draw l=loss\nboard\n.*.\n.#.\n...")

@@ -1,0 +1,46 @@
+// Sets of positions as bit vectors. The position with index i is bit i % 64 of word i / 64.
+
+pub const word_bits = 64
+
+// A set with a word for every 64 positions of its table.
+pub type Dense = List<u64>
+
+pub data Chunk { word: Size, bits: u64 }
+
+// A set that lists only its words that aren't zero, in order. Most sets in a search are narrow.
+pub type Sparse = List<Chunk>
+
+// Returns the positions whose cells pass a test.
+pub inline fn select(cells: [u8], is_wanted: fn(u8) -> Bool) -> Dense {
+  cells.chunks(word_bits).map(chunk => {
+    var bits = u64(0)
+    for lane, cell in chunk { bits |= u64(Int(is_wanted(cell))) << lane }
+    bits
+  })
+}
+
+// Returns the set whose words are `bits_at(0)` and so on.
+pub inline fn sparse(words: Size, bits_at: fn(Size) -> u64) -> Sparse {
+  var set = Sparse()
+  for word in 0..words {
+    bits = bits_at(word)
+    if bits != 0 { set.push(Chunk { word, bits }) }
+  }
+
+  set
+}
+
+pub simd fn count(set: [Chunk]) -> Size {
+  var total = 0
+  for chunk in set { total += chunk.bits.count_ones() }
+  total
+}
+
+// Calls visit with the index of each of a chunk's positions, in order.
+pub inline fn Chunk.each_index(self, visit: fn(Size)) {
+  var rest = @bits
+  while rest != 0 {
+    visit(@word * word_bits + rest.trailing_zeros())
+    rest &= rest - 1
+  }
+}

@@ -1,0 +1,53 @@
+import ./board { Board }
+import ./chase
+import ./samples
+import ./tables { Table, illegal }
+
+// Compares every vector and count with the plain version, which tests one position at a time.
+fn expect_plain_answers(source: Table, is_in_set: fn(Int) -> Bool) {
+  atlas = Atlas.new(source.layout)
+  legal = bits.select(source.cells, cell => cell != illegal)
+  features = Features.new(source.layout, atlas, legal)
+
+  members = List.filled_by(source.cells.size, index => {
+    u8(Int(source.cells[index] != illegal and is_in_set(index)))
+  })
+
+  dense = bits.select(members, member => member == 1)
+  set = bits.sparse(dense.size, word => dense[word])
+  positions = List
+    .filled_by(members.size, index => (index, source.layout.position_at(index)))
+    .filter(((index, _)) => members[index] == 1)
+  counts = features.counts(set)
+  for at, feature in features.all {
+    expected = positions.filter(((_, position)) => feature.test.passes(atlas, position))
+    narrowed = features.narrow(set, feature)
+    var found = List<Int>()
+    for chunk in narrowed { chunk.each_index(index => found.push(index)) }
+    expect found == expected.map(((index, _)) => index)
+    expect counts[at] == expected.size and bits.count(narrowed) == expected.size
+
+    range = feature.test.measure.range(source.layout)
+    expect range.low <= feature.test.value <= range.high
+  }
+}
+
+test "vectors and counts agree with the tests, on all of a table or a part" {
+  set_time_limit(120s)
+  step = each(1, 97)
+  expect_plain_answers(samples.yard(), index => index % step == 0)
+}
+
+test "they agree with three pieces, a walled-off corner, or pieces on walls" {
+  set_time_limit(120s)
+  expect_plain_answers(chase.solve(Board.parse(["*..#.", "...##"]), 2), index => index % 3 == 0)
+  expect_plain_answers(samples.table_from([0]), _ => true)
+}
+
+test "they agree on the smallest board, and on rows that different jobs fill" {
+  set_time_limit(120s)
+  expect_plain_answers(chase.solve(Board.parse([".."]), 1), _ => true)
+  wide = chase.solve(Board.parse(List.filled(8, "*...........")), 1)
+  expect wide.cells.size > rows_per_job * word_bits
+  expect_plain_answers(wide, index => index % 101 == 0)
+}

@@ -1,0 +1,49 @@
+// What the commands print about a rules file.
+import ./atlas { Atlas }
+import ./layout { Position }
+import ./packed { Packed }
+import ./tables { Table }
+
+pub fn overview(small: Packed) -> Text {
+  "{small.layout.header()}\n{small.list.text(small.layout)}\n{counts(small)}\n"
+}
+
+pub fn counts(small: Packed) -> Text {
+  rules = small.list.rules.size.with_noun("rule", "rules")
+  "{rules} and {small.exceptions.size.with_noun("exception", "exceptions")}"
+}
+
+// Returns a line for each exception, with its position and its true outcome.
+pub fn exception_lines(small: Packed) -> Text {
+  atlas = Atlas.new(small.layout)
+  var text = ""
+  for exception in small.exceptions {
+    position = small.layout.position_name(small.layout.position_at(exception.index))
+    text.add("{position}: {small.layout.outcome_name(small.outcome(atlas, exception.index))}\n")
+  }
+
+  text
+}
+
+// Returns a position's outcome on one line, and the reason for it on the next.
+pub fn explanation(small: Packed, position: Position) -> Text {
+  shape = small.layout
+  atlas = Atlas.from_origins(shape.board, position.squares)
+  outcome = small.outcome(atlas, shape.index_of(position))
+  reason = match small.list.deciding_rule(atlas, position) {
+    some(index) => "rule {index + 1}: {small.list.rules[index].text(shape)}"
+    none => "the last line: {shape.outcome_name(small.list.otherwise)} otherwise"
+  }
+
+  is_exception = outcome != small.list.outcome(atlas, position)
+  "{shape.outcome_name(outcome)}\n{if is_exception { "an exception to" } else { "by" }} {reason}\n"
+}
+
+// Returns none if the rules file gives the outcome of every legal position in the table.
+pub fn disagreement(small: Packed, source: Table) -> Text? {
+  if small.layout != source.layout { return "the rules are for another board, pieces or outcomes" }
+  differences = small.differences(source)
+  first = try differences.find(true)
+  count = differences.count(differs => differs).with_noun("position differs", "positions differ")
+  "{count}, and the first is {source.layout.position_name(source.layout.position_at(first))}"
+}
