@@ -52,9 +52,11 @@ pub inline fn Gaps.add(edit self, index: Size) {
   @next_index = index + 1
 }
 
+pub fn Gaps.count(self) -> Size { @by_width.sum() }
+
 // Returns how many bytes `write` takes for exceptions with these gaps.
 pub fn Gaps.table_size(self, layout: Layout) -> Size {
-  count = @by_width.sum()
+  count = @count()
   count_size = max(u64(count).bit_width(), 1).ceil_div(7)
   count_size + 1 + (@bits_with(@best_shift()) + count * rank_bits(layout)).ceil_div(8)
 }

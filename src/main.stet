@@ -27,7 +27,8 @@ data Chase {
 }
 
 data Shrink {
-  out: cli.File,  // write the rules file here
+  out: cli.File,          // write the rules file here
+  max_rules: Size = 100,  // keep at most this many rules
 }
 
 data Show {
@@ -40,7 +41,7 @@ Chase is cli.Cli {
   board as "--board FILE", hounds as "--hounds N", out as "-o --out TABLE-FILE"
 }
 
-Shrink is cli.Cli { out as "-o --out RULES-FILE" }
+Shrink is cli.Cli { out as "-o --out RULES-FILE", max_rules as "--max-rules N" }
 Show is cli.Cli
 
 // The ways that a run can fail. Each one holds the message for the user.
@@ -75,9 +76,9 @@ fn run_chase(options: Chase) {
 fn run_shrink(table_file: cli.File, options: Shrink) {
   refuse_overwrite(table_file, options.out)
   source = load(table_file, Table.parse)
-  file = shrink.shrink(source)
-  write(options.out, file)
-  write(none, "{report.counts(packed.decode(file))} in {file.size} bytes\n")
+  shrunk = shrink.shrink(source, options.max_rules)
+  write(options.out, shrunk.file)
+  write(none, report.summary(source, shrunk))
 }
 
 fn run_show(rules_file: cli.File, options: Show) {

@@ -106,3 +106,29 @@ test "a file of the wrong kind is refused, and an input isn't overwritten" with 
     expect read_file("table") == strip_table and read_file("again") is none
   })
 }
+
+test "shrink reports what it tried, and probe names the rule that decides" with scenarios {
+  with_tool(() => {
+    expect run_command("chase --board yard -o table").exit_code == 0
+    expect run_command("shrink table -o rules --max-rules 1") == CommandResult {
+      stdout: """
+        otherwise  breadth  rules  exceptions  bytes
+        escape           1      1         156    207
+        escape           2      1         156    207
+        draw             1      1         146    204
+        draw             2      1         146    204
+
+        wrote 1 rule and 146 exceptions in 204 bytes, for 561 legal positions
+
+        """,
+    }
+
+    expect run_command("probe rules hare c4 a1").stdout == """
+      escape
+      by rule 1: escape if hops(hare, goal) - hops(hound, goal) <= 0 and column(hare) != a
+
+      """
+
+    expect run_command("check rules table").exit_code == 0
+  })
+}

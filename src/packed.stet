@@ -46,11 +46,21 @@ pub fn Packed.differences(self, source: Table) -> List<Bool> {
 }
 
 pub fn Packed.encode(self) -> List<u8> {
-  var out = concat([magic, [u8(version)]])
-  cursor.put_length_prefixed(edit out, @layout.header())
-  Codec.new(@layout).write(@list, edit out)
+  var out = encode_rules(@layout, @list)
   exceptions.write(@exceptions, @layout, edit out)
   out.put_le32(crc.crc32(0, out))
+  out
+}
+
+// Returns the size of a file, less that of its exception table.
+pub fn size_without_exceptions(shape: Layout, list: RuleList) -> Size {
+  encode_rules(shape, list).size + checksum_size
+}
+
+fn encode_rules(shape: Layout, list: RuleList) -> List<u8> {
+  var out = concat([magic, [u8(version)]])
+  cursor.put_length_prefixed(edit out, shape.header())
+  Codec.new(shape).write(list, edit out)
   out
 }
 

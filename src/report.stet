@@ -1,14 +1,34 @@
 // What the commands print about a rules file.
+import unicode
 import ./atlas { Atlas }
 import ./layout { Position }
 import ./packed { Packed }
+import ./shrink { Shrunk }
 import ./tables { Table }
+
+// Returns a line for each list that was tried, and one about the file that was chosen.
+pub fn summary(source: Table, shrunk: Shrunk) -> Text {
+  var rows: List<List<Text>> = [["otherwise", "breadth", "rules", "exceptions", "bytes"]]
+  for attempt in shrunk.attempts {
+    rows.push([
+      source.layout.outcome_name(attempt.plan.otherwise),
+      "{attempt.plan.breadth}",
+      attempt.list.rules.size.with_commas(),
+      attempt.exception_count.with_commas(),
+      attempt.size.with_commas(),
+    ])
+  }
+
+  tried = unicode.format_table(rows, [:left, :right, :right, :right, :right])
+  positions = source.legal_count().with_noun("legal position", "legal positions")
+  "{tried}\nwrote {counts(shrunk.small)} in {shrunk.file.size.with_commas()} bytes, for {positions}\n"
+}
 
 pub fn overview(small: Packed) -> Text {
   "{small.layout.header()}\n{small.list.text(small.layout)}\n{counts(small)}\n"
 }
 
-pub fn counts(small: Packed) -> Text {
+fn counts(small: Packed) -> Text {
   rules = small.list.rules.size.with_noun("rule", "rules")
   "{rules} and {small.exceptions.size.with_noun("exception", "exceptions")}"
 }

@@ -1,16 +1,35 @@
 // Tries several lists of rules for a table, and keeps the one that makes the smallest file.
+import parallel
 import ./atlas { Atlas }
 import ./layout { Outcome }
-import ./packed
-import ./rules { RuleList }
+import ./packed { Packed }
+import ./search { Attempt, Plan, Search }
 import ./tables { Table }
 
-// Returns the rules file.
-pub fn shrink(source: Table) -> List<u8> {
-  atlas = Atlas.new(source.layout)
-  files = List.filled_by(source.layout.outcomes.size, outcome => {
-    packed.pack(source, atlas, RuleList { rules: [], otherwise: Outcome(outcome) }).encode()
-  })
+// No one plan is best for every table. A rare outcome is seldom a good one to end the list with.
+const breadths = [1.0, 2.0]
+const endings_tried = 2
 
-  files.min_by(file => file.size) else panic("a layout has an outcome")
+// `file` is the encoding of `small`.
+pub data Shrunk { attempts: List<Attempt>, small: Packed, file: List<u8> }
+
+pub fn shrink(source: Table, max_rules: Size) -> Shrunk {
+  atlas = Atlas.new(source.layout)
+  search = Search.new(source, atlas)
+  attempts = parallel.map(plans(source), plan => search.attempt(plan, max_rules))
+  best = attempts.min_by(attempt => attempt.size) else panic("there's always a plan")
+
+  small = packed.pack(source, atlas, best.list)
+  file = small.encode()
+  if file.size != best.size { panic("the search was wrong about the file's size") }
+  Shrunk { attempts, small, file }
+}
+
+fn plans(source: Table) -> List<Plan> {
+  var counts = [0; 256]
+  for cell in source.cells { counts[cell] += 1 }
+  outcomes = List.filled_by(source.layout.outcomes.size, index => Outcome(index))
+  commonest = outcomes.sorted_by(outcome => -counts[outcome])
+  commonest.first_items(endings_tried)
+    .flat_map(otherwise => breadths.map(breadth => Plan { otherwise, breadth }))
 }

@@ -1,0 +1,135 @@
+// Builds a list of rules from the bottom up. Each new rule goes above the others, and corrects some
+// of what they get wrong. Counts of positions guide the fitting of a rule, but it's only kept if
+// the file's exact size goes down.
+import parallel
+import ./atlas { Atlas }
+import ./bits { Chunk, Dense, Sparse }
+import ./exceptions { Gaps }
+import ./features { Features }
+import ./fitting { Fitter, Stakes }
+import ./layout { Layout, Outcome }
+import ./packed
+import ./rules { Codec, Rule, RuleList }
+import ./tables { Table, illegal }
+
+const typical_test_size = 2.0
+
+// A table as bit vectors. `by_outcome` has the positions with each outcome.
+pub type Search {
+  layout: Layout,
+  codec: Codec,
+  features: Features,
+  legal: Dense,
+  by_outcome: List<Dense>,
+}
+
+pub fn Search.new(source: Table, atlas: Atlas) -> Search {
+  legal = bits.select(source.cells, cell => cell != illegal)
+  Search {
+    layout: source.layout,
+    codec: Codec.new(source.layout),
+    features: Features.new(source.layout, atlas, legal),
+    by_outcome: parallel.filled_by(source.layout.outcomes.size, outcome => {
+      bits.select(source.cells, cell => cell == outcome)
+    }),
+    legal,
+  }
+}
+
+// A rule whose tests are indexes in `Features.all`.
+data Draft { tests: List<Size>, outcome: Outcome }
+
+// A place in the list, where there may be a rule.
+data Slot {
+  wrong_below: Dense,  // the legal positions that the rules below it, by themselves, get wrong
+}
+
+// A rule for a slot, the legal positions that it covers, and the bytes that it and the exceptions
+// would take.
+data Offer { draft: Draft, cover: Sparse, size: Size }
+
+fn Search.rule(self, draft: Draft) -> Rule {
+  Rule { tests: draft.tests.map(test => @features.all[test].test), outcome: draft.outcome }
+}
+
+fn Search.cover(self, draft: Draft) -> Sparse {
+  var cover = bits.sparse(@legal.size, word => @legal[word])
+  for test in draft.tests { cover = @features.narrow(cover, @features.all[test]) }
+  cover
+}
+
+// Changes the positions that are wrong into those that are wrong once a rule has had its say.
+fn Search.overrule(self, edit wrong: Dense, cover: [Chunk], outcome: Outcome) {
+  right = @by_outcome[outcome][..]
+  for chunk in cover {
+    wrong[chunk.word] = (wrong[chunk.word] & ~chunk.bits) | (chunk.bits & ~right[chunk.word])
+  }
+}
+
+// Returns the gaps between the whole list's exceptions.
+fn Slot.gaps(self) -> Gaps {
+  var gaps = Gaps.new()
+  for word, bits in @wrong_below { Chunk { word, bits }.each_index(index => gaps.add(index)) }
+  gaps
+}
+
+fn Search.offer(self, slot: Slot, take draft: Draft) -> Offer {
+  cover = @cover(draft)
+  var filled = copy slot
+  @overrule(edit filled.wrong_below, cover, draft.outcome)
+  size = @codec.rule_size(@rule(draft)) + filled.gaps().table_size(@layout)
+  Offer { draft, cover, size }
+}
+
+fn Search.stakes(self, slot: Slot, outcome: Outcome) -> Stakes {
+  right = @by_outcome[outcome][..]
+  wrong = slot.wrong_below[..]
+  Stakes {
+    fixes: bits.sparse(wrong.size, word => wrong[word] & right[word]),
+    harms: bits.sparse(wrong.size, word => @legal[word] & ~wrong[word] & ~right[word]),
+  }
+}
+
+// Prices a test by what the average exception costs.
+fn Search.fitter(self, gaps: Gaps) -> Fitter {
+  exceptions_per_byte = F64(gaps.count() + 1) / F64(gaps.table_size(@layout))
+  Fitter { features: @features, test_cost: typical_test_size * exceptions_per_byte }
+}
+
+// Grows a rule for each outcome, and returns the best, if it saves more bytes than it takes.
+fn Search.new_rule(self, slot: Slot, breadth: F64) -> Offer? {
+  gaps = slot.gaps()
+  fitter = @fitter(gaps)
+  offers = parallel.filled_by(@by_outcome.size, index => {
+    outcome = Outcome(index)
+    stakes = @stakes(slot, outcome)
+    tests = fitter.grow(stakes, breadth)
+    if tests.is_empty() { return none }
+    some(@offer(slot, Draft { tests: fitter.tune(stakes, tests), outcome }))
+  })
+
+  best = try offers.filter_map(offer => offer).min_by(offer => offer.size)
+  if best.size < gaps.table_size(@layout) { best } else { none }
+}
+
+// How to search: the outcome that the list ends with, and a breadth for `Fitter.grow`.
+pub data Plan { otherwise: Outcome, breadth: F64 }
+
+// What came of a plan. `size` is the size of the whole file that it would make.
+pub data Attempt { plan: Plan, list: RuleList, exception_count: Size, size: Size }
+
+pub fn Search.attempt(self, plan: Plan, max_rules: Size) -> Attempt {
+  right = @by_outcome[plan.otherwise][..]
+  var slot = Slot { wrong_below: List.filled_by(@legal.size, word => @legal[word] & ~right[word]) }
+  var bottom_up = List<Draft>()
+  while bottom_up.size < max_rules and @new_rule(slot, plan.breadth) is some(offer) {
+    @overrule(edit slot.wrong_below, offer.cover, offer.draft.outcome)
+    bottom_up.push(offer.draft)
+  }
+
+  rules = bottom_up.reversed().map(draft => @rule(draft))
+  list = RuleList { rules, otherwise: plan.otherwise }
+  gaps = slot.gaps()
+  size = packed.size_without_exceptions(@layout, list) + gaps.table_size(@layout)
+  Attempt { plan, list, exception_count: gaps.count(), size }
+}

@@ -1,0 +1,75 @@
+import random
+import ./layout { Layout }
+import ./rules { RuleList }
+import ./samples
+import ./tables { illegal }
+
+// Returns a file's size the slow way, by asking about every position and writing it all out.
+fn plain_size(source: Table, list: RuleList) -> Size {
+  packed.pack(source, Atlas.new(source.layout), list).encode().size
+}
+
+// Shrinks a table, and checks the promises about the result.
+fn checked_shrink(source: Table, max_rules: Size) -> Packed {
+  shrunk = shrink(source, max_rules)
+  small = packed.decode(shrunk.file)
+  atlas = Atlas.new(source.layout)
+  for index, cell in source.cells {
+    expect cell == illegal or small.outcome(atlas, index) == cell
+  }
+
+  expect small.exceptions.all(exception => source.cells[exception.index] != illegal)
+  expect small.list.rules.size <= max_rules
+
+  for attempt in shrunk.attempts {
+    expect attempt.size == plain_size(source, attempt.list) and shrunk.file.size <= attempt.size
+  }
+
+  small
+}
+
+// A table that follows two rules, apart from a few positions, and has some that are illegal.
+fn planted(seed: Int, noise_percent: Int) -> Table {
+  shape = Layout.parse(
+    "turns white black\npieces x y\noutcomes w=win d=draw l=loss\nboard\n" + "....\n".repeat(4)
+  )
+
+  var rng = random.new(u64(seed))
+  cells = List.filled_by(shape.position_count, index => {
+    position = shape.position_at(index)
+    (x, y) = (position.squares[0], position.squares[1])
+    if rng.below(10) == 0 { return illegal }
+    if rng.below(100) < noise_percent { return u8(rng.below(3)) }
+    if position.turn == 1 and x % 4 == y % 4 { 2 } else if x / 4 > y / 4 { 0 } else { 1 }
+  })
+
+  Table { layout: shape, cells }
+}
+
+test "any table keeps the promises" (bytes: List<u8>, max_rules: u8) {
+  set_time_limit(120s)
+  _ = checked_shrink(samples.table_from(bytes), max_rules)
+}
+
+test "a table of rules and noise keeps them" {
+  set_time_limit(120s)
+  _ = checked_shrink(planted(each(0..4), each(3, 30, 100)), 100)
+}
+
+test "planted rules are found, and the illegal positions cost nothing" {
+  small = checked_shrink(planted(1, 0), 100)
+  expect small.list.rules.size == 2 and small.exceptions.is_empty()
+}
+
+test "the chase game's rules make its file smaller" {
+  set_time_limit(120s)
+  sizes = [0, 1, 100].map(max_rules => checked_shrink(samples.yard(), max_rules).encode().size)
+  expect sizes[0] > sizes[1] > sizes[2]
+}
+
+test "a table with one outcome, one piece, or no legal position needs nothing" {
+  body = each("ww-", "---")
+  source = Table.parse("turns t\npieces x\noutcomes w=win\nboard\n.*.\npositions\n{body}")
+  small = checked_shrink(source, 100)
+  expect small.list.rules.is_empty() and small.exceptions.is_empty()
+}
