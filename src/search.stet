@@ -41,6 +41,8 @@ data Draft { tests: List<Size>, outcome: Outcome }
 
 // A place in the list, where there may be a rule.
 data Slot {
+  reaching: Dense,     // the legal positions that no rule above it covers
+  wrong_above: Dense,  // the positions that the rules above it get wrong
   wrong_below: Dense,  // the legal positions that the rules below it, by themselves, get wrong
 }
 
@@ -52,8 +54,8 @@ fn Search.rule(self, draft: Draft) -> Rule {
   Rule { tests: draft.tests.map(test => @features.all[test].test), outcome: draft.outcome }
 }
 
-fn Search.cover(self, draft: Draft) -> Sparse {
-  var cover = bits.sparse(@legal.size, word => @legal[word])
+fn Search.cover(self, within: Dense, draft: Draft) -> Sparse {
+  var cover = bits.sparse(within.size, word => within[word])
   for test in draft.tests { cover = @features.narrow(cover, @features.all[test]) }
   cover
 }
@@ -69,12 +71,16 @@ fn Search.overrule(self, edit wrong: Dense, cover: [Chunk], outcome: Outcome) {
 // Returns the gaps between the whole list's exceptions.
 fn Slot.gaps(self) -> Gaps {
   var gaps = Gaps.new()
-  for word, bits in @wrong_below { Chunk { word, bits }.each_index(index => gaps.add(index)) }
+  for word, wrong in @wrong_below {
+    chunk = Chunk { word, bits: @wrong_above[word] | (@reaching[word] & wrong) }
+    chunk.each_index(index => gaps.add(index))
+  }
+
   gaps
 }
 
 fn Search.offer(self, slot: Slot, take draft: Draft) -> Offer {
-  cover = @cover(draft)
+  cover = @cover(@legal, draft)
   var filled = copy slot
   @overrule(edit filled.wrong_below, cover, draft.outcome)
   size = @codec.rule_size(@rule(draft)) + filled.gaps().table_size(@layout)
@@ -85,8 +91,8 @@ fn Search.stakes(self, slot: Slot, outcome: Outcome) -> Stakes {
   right = @by_outcome[outcome][..]
   wrong = slot.wrong_below[..]
   Stakes {
-    fixes: bits.sparse(wrong.size, word => wrong[word] & right[word]),
-    harms: bits.sparse(wrong.size, word => @legal[word] & ~wrong[word] & ~right[word]),
+    fixes: bits.sparse(wrong.size, word => slot.reaching[word] & wrong[word] & right[word]),
+    harms: bits.sparse(wrong.size, word => slot.reaching[word] & ~wrong[word] & ~right[word]),
   }
 }
 
@@ -112,24 +118,77 @@ fn Search.new_rule(self, slot: Slot, breadth: F64) -> Offer? {
   if best.size < gaps.table_size(@layout) { best } else { none }
 }
 
+// Returns the better of a rule and a tuned version, if that saves more bytes than it takes.
+fn Search.revised_rule(self, slot: Slot, draft: Draft) -> Offer? {
+  gaps = slot.gaps()
+  var best = @offer(slot, draft)
+  tests = @fitter(gaps).tune(@stakes(slot, draft.outcome), draft.tests)
+  if tests != draft.tests {
+    tuned = @offer(slot, Draft { ..draft, tests })
+    if tuned.size < best.size { best = tuned }
+  }
+
+  if best.size < gaps.table_size(@layout) { best } else { none }
+}
+
+// Returns the slot below all of the rules, and the positions that each of them decides.
+fn Search.bottom_slot(self, drafts: [Draft], otherwise: Outcome) -> (Slot, List<Sparse>) {
+  var reaching = copy @legal, wrong_above = List.filled(@legal.size, u64(0))
+  var decided = List<Sparse>()
+  for draft in drafts {
+    cover = @cover(reaching, draft)
+    for chunk in cover { reaching[chunk.word] &= ~chunk.bits }
+    @overrule(edit wrong_above, cover, draft.outcome)
+    decided.push(cover)
+  }
+
+  right = @by_outcome[otherwise][..]
+  wrong_below = List.filled_by(@legal.size, word => @legal[word] & ~right[word])
+  (Slot { reaching, wrong_above, wrong_below }, decided)
+}
+
+// Goes up a list, revising or dropping each rule in the light of all the others, and then adds new
+// rules at the top. Returns the new list, and the gaps between its exceptions.
+fn Search.sweep(self, drafts: [Draft], plan: Plan, max_rules: Size) -> (List<Draft>, Gaps) {
+  (bottom, decided) = @bottom_slot(drafts, plan.otherwise)
+  var slot = bottom, bottom_up = List<Draft>()
+  for at, draft in reverse drafts {
+    for chunk in decided[at] {
+      slot.reaching[chunk.word] |= chunk.bits
+      slot.wrong_above[chunk.word] &= ~chunk.bits
+    }
+
+    offer = @revised_rule(slot, draft) else continue
+    @overrule(edit slot.wrong_below, offer.cover, offer.draft.outcome)
+    bottom_up.push(offer.draft)
+  }
+
+  while bottom_up.size < max_rules and @new_rule(slot, plan.breadth) is some(offer) {
+    @overrule(edit slot.wrong_below, offer.cover, offer.draft.outcome)
+    bottom_up.push(offer.draft)
+  }
+
+  (bottom_up.reversed(), slot.gaps())
+}
+
 // How to search: the outcome that the list ends with, and a breadth for `Fitter.grow`.
 pub data Plan { otherwise: Outcome, breadth: F64 }
 
 // What came of a plan. `size` is the size of the whole file that it would make.
 pub data Attempt { plan: Plan, list: RuleList, exception_count: Size, size: Size }
 
+// Sweeps until one changes nothing. That last sweep has seen each rule pay for itself in the final
+// list. It always comes, since every change shrinks the file, or drops a rule without growing it.
 pub fn Search.attempt(self, plan: Plan, max_rules: Size) -> Attempt {
-  right = @by_outcome[plan.otherwise][..]
-  var slot = Slot { wrong_below: List.filled_by(@legal.size, word => @legal[word] & ~right[word]) }
-  var bottom_up = List<Draft>()
-  while bottom_up.size < max_rules and @new_rule(slot, plan.breadth) is some(offer) {
-    @overrule(edit slot.wrong_below, offer.cover, offer.draft.outcome)
-    bottom_up.push(offer.draft)
-  }
+  var drafts = List<Draft>()
+  loop {
+    (swept, gaps) = @sweep(drafts, plan, max_rules)
+    if swept == drafts {
+      list = RuleList { rules: drafts.map(draft => @rule(draft)), otherwise: plan.otherwise }
+      size = packed.size_without_exceptions(@layout, list) + gaps.table_size(@layout)
+      return Attempt { plan, list, exception_count: gaps.count(), size }
+    }
 
-  rules = bottom_up.reversed().map(draft => @rule(draft))
-  list = RuleList { rules, otherwise: plan.otherwise }
-  gaps = slot.gaps()
-  size = packed.size_without_exceptions(@layout, list) + gaps.table_size(@layout)
-  Attempt { plan, list, exception_count: gaps.count(), size }
+    drafts = swept
+  }
 }

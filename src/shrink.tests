@@ -21,6 +21,12 @@ fn checked_shrink(source: Table, max_rules: Size) -> Packed {
   expect small.exceptions.all(exception => source.cells[exception.index] != illegal)
   expect small.list.rules.size <= max_rules
 
+  for at in 0..small.list.rules.size {
+    var without = copy small.list
+    _ = without.rules.remove(at)
+    expect plain_size(source, without) > shrunk.file.size
+  }
+
   for attempt in shrunk.attempts {
     expect attempt.size == plain_size(source, attempt.list) and shrunk.file.size <= attempt.size
   }
