@@ -51,3 +51,9 @@ test "they agree on the smallest board, and on rows that different jobs fill" {
   expect wide.cells.size > rows_per_job * word_bits
   expect_plain_answers(wide, index => index % 101 == 0)
 }
+
+test "they agree when words line up with the board, and many share a row" {
+  set_time_limit(120s)
+  source = chase.solve(Board.parse(["*...", ".#.."]), 3)
+  expect_plain_answers(source, index => index % 5 == 0)
+}

@@ -94,6 +94,23 @@ inline fn nearest(atlas: Atlas, gait: Gait, squares: [Size], piece: Piece) -> Si
   shortest
 }
 
+// What a measure's value depends on. The pieces are in order.
+pub data Inputs { has_turn: Bool, pieces: List<Piece> }
+
+pub fn Measure.inputs(self, layout: Layout) -> Inputs {
+  pieces: List<Piece> = match self {
+    :turn => []
+    :column(a) | :row(a) | :edge(a) | :to_goal(_, a) => [a]
+    :color(a, b) | :columns_apart(a, b) | :rows_apart(a, b) => [a, b]
+    :column_lead(a, b) | :row_lead(a, b) | :distance(_, a, b) | :goal_race(_, a, b) => [a, b]
+    :piece_race(_, a, b, c) => [a, b, c]
+    :exits(_) | :open_lanes(_) | :nearest(_, _) | :lane(_, _) =>
+      List.filled_by(layout.pieces.size, piece => Piece(piece))
+  }
+
+  Inputs { has_turn: self == :turn, pieces: pieces.sorted() }
+}
+
 // Both ends are included.
 pub data Range { low: Int, high: Int }
 
