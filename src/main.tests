@@ -125,7 +125,7 @@ test "shrink reports what it tried, and probe names the rule that decides" with 
 
     expect run_command("probe rules hare c4 a1").stdout == """
       escape
-      by rule 1: escape if hops(hare, goal) - hops(hound, goal) <= 0 and column(hare) != a
+      by rule 1: escape if column(hare) != a and hops(hare, goal) <= hops(hound, goal)
 
       """
 

@@ -152,12 +152,22 @@ pub fn Measure.name(self, layout: Layout) -> Text {
     :color(a, b) => "color({names[a]}, {names[b]})"
     :columns_apart(a, b) => "columns_apart({names[a]}, {names[b]})"
     :rows_apart(a, b) => "rows_apart({names[a]}, {names[b]})"
-    :column_lead(a, b) => "column({names[a]}) - column({names[b]})"
-    :row_lead(a, b) => "row({names[a]}) - row({names[b]})"
     :distance(gait, a, b) => "{gait.name}({names[a]}, {names[b]})"
-    :goal_race(gait, a, b) => "{gait.name}({names[a]}, goal) - {gait.name}({names[b]}, goal)"
-    :piece_race(gait, a, b, c) =>
-      "{gait.name}({names[a]}, {names[c]}) - {gait.name}({names[b]}, {names[c]})"
+    :column_lead(_, _) | :row_lead(_, _) | :goal_race(_, _, _) | :piece_race(_, _, _, _) => {
+      (left, right) = @terms() else panic("these are all differences")
+      "{left.name(layout)} - {right.name(layout)}"
+    }
+  }
+}
+
+// If the measure is one measure minus another, returns those two.
+pub fn Measure.terms(self) -> (Measure, Measure)? {
+  match self {
+    :column_lead(a, b) => (Measure.column(a), Measure.column(b))
+    :row_lead(a, b) => (Measure.row(a), Measure.row(b))
+    :goal_race(gait, a, b) => (Measure.to_goal(gait, a), Measure.to_goal(gait, b))
+    :piece_race(gait, a, b, c) => (Measure.distance(gait, a, c), Measure.distance(gait, b, c))
+    else => none
   }
 }
 

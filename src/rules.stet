@@ -42,7 +42,13 @@ pub fn RuleList.outcome(self, atlas: Atlas, position: Position) -> Outcome {
   if @deciding_rule(atlas, position) is some(index) { @rules[index].outcome } else { @otherwise }
 }
 
+// A difference reads better as a comparison, so a - b <= -1 is written as a <= b - 1.
 pub fn Test.text(self, layout: Layout) -> Text {
+  if @measure.terms() is some((left, right)) {
+    margin = if @value == 0 { "" } else if @value > 0 { " + {@value}" } else { " - {-@value}" }
+    return "{left.name(layout)} {@relation.sign} {right.name(layout)}{margin}"
+  }
+
   "{@measure.name(layout)} {@relation.sign} {@measure.value_name(layout, @value)}"
 }
 

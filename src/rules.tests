@@ -36,6 +36,12 @@ test "a list reads as it's meant" {
     """
 }
 
+test "a difference reads as a comparison" {
+  tests = [-2, 0, 1].map(value => Test { measure: :row_lead(0, 1), relation: :at_most, value })
+  expect tests.map(test => test.text(shape()))
+    == ["row(king) <= row(pawn) - 2", "row(king) <= row(pawn)", "row(king) <= row(pawn) + 1"]
+}
+
 test "the first rule that applies decides" {
   atlas = Atlas.new(shape())
   expect sample().outcome(atlas, Position { turn: 1, squares: [1, 3] }) == 2

@@ -50,8 +50,9 @@ data Slot {
 // would take.
 data Offer { draft: Draft, cover: Sparse, size: Size }
 
+// Sorting the tests puts the turn first, and keeps those of one measure together.
 fn Search.rule(self, draft: Draft) -> Rule {
-  Rule { tests: draft.tests.map(test => @features.all[test].test), outcome: draft.outcome }
+  Rule { tests: draft.tests.sorted().map(test => @features.all[test].test), outcome: draft.outcome }
 }
 
 fn Search.cover(self, within: Dense, draft: Draft) -> Sparse {
