@@ -103,10 +103,11 @@ pub fn Board.neighbors(self, square: Size, gait: Gait) -> List<Size> {
 }
 
 // Returns, for each square, the length of the shortest walk around the walls from any of `starts`.
-// Where there's no way, it's the board's size, which is more than any walk.
+// Where there's no way, as to or from a wall, it's the board's size, which is more than any walk.
 pub fn Board.walks(self, starts: [Size], gait: Gait) -> List<Size> {
-  var lengths = List.filled(@size(), @size()), queue = copy starts, done = 0
-  for start in starts { lengths[start] = 0 }
+  var lengths = List.filled(@size(), @size()), done = 0
+  var queue = starts.filter(start => @ground[start] != :wall)
+  for start in queue { lengths[start] = 0 }
   while done < queue.size {
     square = queue[done]
     done += 1

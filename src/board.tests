@@ -23,6 +23,7 @@ test "a wide board's columns have longer names" {
 test "walks go around walls, and only hops go diagonally" {
   expect yard().walks([square("a3")], :steps) == [2, 3, 12, 12, 1, 12, 12, 12, 0, 12, 12, 12]
   expect yard().walks([square("a3")], :hops) == [2, 2, 12, 4, 1, 12, 3, 12, 0, 12, 4, 4]
+  expect yard().walks([square("b2")], :hops).all(length => length == 12)
   expect yard().walks([], :hops).all(length => length == 12)
 }
 
