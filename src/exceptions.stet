@@ -25,8 +25,26 @@ pub data Exception { index: Size, rank: u8 }
 pub fn collect(cells: [u8], ruled: [Outcome]) -> List<Exception> {
   require cells.size == ruled.size
 
+  // With them, every legal position has its outcome.
+  claim every index in 0..cells.size {
+    cells[index] == illegal or correct(result, index, ruled[index]) == cells[index]
+  }
+
+  // Each is for a legal position that the rules get wrong.
+  claim every exception in result {
+    exception.index < cells.size
+      and cells[exception.index] != illegal
+      and cells[exception.index] != ruled[exception.index]
+  }
+
   var list = List<Exception>()
   for index, cell in cells {
+    invariant is_in_order(list)
+    invariant every exception in list { exception.index < index and mends(exception, cells, ruled) }
+    invariant every done in 0..index {
+      cells[done] == illegal or cells[done] == ruled[done] or any e in list { e.index == done }
+    }
+
     if cell == illegal or cell == ruled[index] { continue }
     list.push(Exception { index, rank: if cell < ruled[index] { cell } else { cell - 1 } })
   }
@@ -34,8 +52,31 @@ pub fn collect(cells: [u8], ruled: [Outcome]) -> List<Exception> {
   list
 }
 
+spec fn is_in_order(list: [Exception]) -> Bool {
+  every j in 0..list.size {
+    every i in 0..j { list[i].index < list[j].index }
+  }
+}
+
+spec fn mends(exception: Exception, cells: [u8], ruled: [Outcome]) -> Bool {
+  at = exception.index
+  at < cells.size
+    and at < ruled.size
+    and cells[at] != illegal
+    and cells[at] == exception.rank + if exception.rank < ruled[at] { 0 } else { 1 }
+}
+
 // Returns a position's true outcome, given the one that the rules have for it.
 pub fn correct(list: [Exception], index: Size, ruled: Outcome) -> Outcome {
+  claim if list.all(exception => exception.index != index) { result == ruled }
+  claim if is_in_order(list) {
+    every exception in list {
+      if exception.index == index {
+        result == exception.rank + if exception.rank < ruled { 0 } else { 1 }
+      }
+    }
+  }
+
   at = list.partition_point(exception => exception.index < index)
   if at == list.size or list[at].index != index { return ruled }
   if list[at].rank < ruled { list[at].rank } else { list[at].rank + 1 }

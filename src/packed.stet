@@ -20,9 +20,27 @@ const checksum_size = 4
 
 pub data Packed { layout: Layout, list: RuleList, exceptions: List<Exception> }
 
+// Every legal position has the table's outcome.
+pub spec fn Packed.is_faithful(self, source: Table, atlas: Atlas) -> Bool {
+  every index in 0..source.cells.size {
+    source.cells[index] == illegal or @outcome(atlas, index) == source.cells[index]
+  }
+}
+
+// Every exception is for a legal position.
+pub spec fn Packed.spares_illegal(self, source: Table) -> Bool {
+  every exception in @exceptions {
+    exception.index < source.cells.size and source.cells[exception.index] != illegal
+  }
+}
+
 // Completes any list of rules with the exceptions that it needs. This asks the rules about one
 // position at a time, as a lookup does, so no mistake in a search can change an answer.
 pub fn pack(source: Table, atlas: Atlas, list: RuleList) -> Packed {
+  claim result.is_faithful(source, atlas)
+  claim result.spares_illegal(source)
+  claim result.list == list
+
   ruled = parallel.filled_by(source.cells.size, index => {
     if source.cells[index] == illegal { return list.otherwise }
     list.outcome(atlas, source.layout.position_at(index))

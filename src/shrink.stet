@@ -10,10 +10,14 @@ import ./tables { Table }
 const breadths = [1.0, 2.0]
 const endings_tried = 2
 
-// `file` is the encoding of `small`.
 pub data Shrunk { attempts: List<Attempt>, small: Packed, file: List<u8> }
 
 pub fn shrink(source: Table, max_rules: Size) -> Shrunk {
+  claim result.small.is_faithful(source, Atlas.new(source.layout))
+  claim result.small.spares_illegal(source)
+  claim packed.decode(result.file) == result.small
+  claim every attempt in result.attempts { result.file.size <= attempt.size }
+
   atlas = Atlas.new(source.layout)
   search = Search.new(source, atlas)
   attempts = parallel.map(plans(source), plan => search.attempt(plan, max_rules))
@@ -22,6 +26,8 @@ pub fn shrink(source: Table, max_rules: Size) -> Shrunk {
   small = packed.pack(source, atlas, best.list)
   file = small.encode()
   if file.size != best.size { panic("the search was wrong about the file's size") }
+  restored = packed.decode(file) catch _ { panic("the file can't be read back") }
+  if restored != small { panic("the file doesn't read back the same") }
   Shrunk { attempts, small, file }
 }
 
