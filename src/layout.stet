@@ -8,7 +8,10 @@ pub const max_positions = 1 << 48
 // The symbol for an illegal position in a table file.
 pub const illegal_symbol: u8 = '-'
 
-// An index into a layout's outcomes. Each has its own ASCII symbol, so there are fewer than 128.
+// Each outcome has its own symbol, and that's how many other printable ones ASCII has.
+const max_outcomes = 93
+
+// An index into a layout's outcomes.
 pub type Outcome = u8
 
 pub data OutcomeName { symbol: u8, name: Text }
@@ -22,7 +25,7 @@ pub type Layout {
   pub readonly pieces: List<Text>,
   pub readonly outcomes: List<OutcomeName>,
   pub readonly position_count: Size,
-} where 0 < outcomes.size < 128 and position_count <= max_positions
+} where 0 < outcomes.size <= max_outcomes and position_count <= max_positions
 
 Layout is Equal
 
@@ -39,6 +42,10 @@ pub fn Layout.new(
   check_names("pieces", pieces)
   check_names("outcomes", outcomes.map(outcome => outcome.name))
   if pieces.has("goal") { fail Invalid { message: "a piece can't be named goal" } }
+
+  if outcomes.size > max_outcomes {
+    fail Invalid { message: "there are symbols for only {max_outcomes} outcomes" }
+  }
 
   symbols = Set.of(outcomes.map(outcome => outcome.symbol))
   if symbols.size < outcomes.size or not symbols.all(symbol => is_outcome_symbol(symbol)) {

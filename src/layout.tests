@@ -37,3 +37,12 @@ test "a bad header is refused, with the reason" {
   expect refusal(sample.replace("rook", "a b c d e f g h i j k l m n o p q r"))
     == "there would be more than 2^48 positions"
 }
+
+test "every printable symbol but - can be an outcome's" {
+  symbols = List.filled_by(94, i => u8('!' + i))
+  words = symbols.map(symbol => "{Char(symbol)}=n{symbol}")
+  expect refusal(sample.replace("w=win ==draw", words.join(" ")))
+    == "there are symbols for only 93 outcomes"
+  expect refusal(sample.replace("w=win ==draw", words.filter(word => word[0] != '-').join(" ")))
+    == "accepted"
+}

@@ -83,6 +83,8 @@ fn encode_rules(shape: Layout, list: RuleList) -> List<u8> {
 }
 
 pub fn decode(file: [u8]) -> Packed {
+  claim never panics
+
   if not file.starts_with(magic) { fail Invalid { message: "this isn't a rules file" } }
   end = file.size - checksum_size
   if end <= magic.size or file.le32(end) != crc.crc32(0, file[..end]) {

@@ -69,7 +69,7 @@ pub fn RuleList.text(self, layout: Layout) -> Text {
 }
 
 // Writes and reads the rules of one layout.
-pub type Codec { layout: Layout, measures: List<Measure> }
+pub type Codec { layout: Layout, measures: List<Measure> } where measures.size > 0
 
 pub fn Codec.new(take layout: Layout) -> Codec { Codec { measures: measures.all(layout), layout } }
 

@@ -9,6 +9,8 @@ pub data Table { layout: Layout, cells: List<u8> } where cells.size == layout.po
 pub fn Table.legal_count(self) -> Size { @cells.count(cell => cell != illegal) }
 
 pub fn Table.parse(text: [u8]) -> Table {
+  claim never panics
+
   (header, body) = split_file(text)
   layout = Layout.parse(header)
 
