@@ -78,7 +78,9 @@ fn run_shrink(table_file: cli.File, options: Shrink) {
   source = load(table_file, Table.parse)
   shrunk = shrink.shrink(source, options.max_rules)
   write(options.out, shrunk.file)
-  write(none, report.summary(source, shrunk))
+
+  // The output may be a pipe, and the summary mustn't end up in it.
+  io.print_error(report.summary(source, shrunk).trim_end())
 }
 
 fn run_show(rules_file: cli.File, options: Show) {

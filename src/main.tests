@@ -1,5 +1,5 @@
 // These tests run the real main on a simulated machine.
-import server/scenarios { CommandResult, read_file, run_command, write_file }
+import server/scenarios { CommandResult, check_all_or_nothing, read_file, run_command, write_file }
 
 const strip_table = """
   turns hare hounds
@@ -111,7 +111,7 @@ test "shrink reports what it tried, and probe names the rule that decides" with 
   with_tool(() => {
     expect run_command("chase --board yard -o table").exit_code == 0
     expect run_command("shrink table -o rules --max-rules 1") == CommandResult {
-      stdout: """
+      stderr: """
         otherwise  breadth  rules  exceptions  bytes
         escape           1      1         156    207
         escape           2      1         156    207
@@ -130,5 +130,12 @@ test "shrink reports what it tried, and probe names the rule that decides" with 
       """
 
     expect run_command("check rules table").exit_code == 0
+  })
+}
+
+test "whatever fails, the rules file is the old one or the new one" with scenarios {
+  with_strip_rules(() => {
+    write_file("changed", strip_table.replace("-ee", "-dd"))
+    check_all_or_nothing("shrink changed -o rules", reads: ["show rules --exceptions"])
   })
 }

@@ -18,11 +18,26 @@ expect_text() {
   grep -qF -- "$2" "$1" || { echo "expected '$2' in $1, but got: $(cat "$1")"; exit 1; }
 }
 
-expect_exit 0 "$PROGRAM" chase -o meadow.table
-expect_text meadow.table 'pieces hare hound'
+# Half a million positions, which is enough for the search to score on samples.
+expect_exit 0 "$PROGRAM" chase --hounds 2 -o two.table
+expect_exit 0 "$PROGRAM" shrink two.table -o two.rules
+expect_exit 0 "$PROGRAM" check two.rules two.table
+expect_text out 'all 393,530 legal positions agree'
+size=$(wc -c < two.rules)
+[ "$size" -lt 2000 ] || { echo "the rules take $size bytes"; exit 1; }
 
-expect_exit 2 "$PROGRAM" chase --board missing
-expect_text err 'no such file or folder'
+# The same table gives the same file, through pipes too.
+"$PROGRAM" chase --hounds 2 | "$PROGRAM" shrink /dev/stdin -o /dev/stdout 2> err | cmp - two.rules
+
+expect_exit 0 "$PROGRAM" probe two.rules hounds a1 a8 h2
+expect_text out caught
+
+expect_exit 0 "$PROGRAM" chase -o one.table
+expect_exit 1 "$PROGRAM" check two.rules one.table
+
+head -c 1000 two.rules > cut.rules
+expect_exit 2 "$PROGRAM" show cut.rules
+expect_text err 'damaged'
 
 expect_exit 0 "$PROGRAM" --help
 expect_text out usage
