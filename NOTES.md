@@ -13,3 +13,12 @@
 5. A rule means what it says: someone who follows the printed list gets the program's answer.
 6. A damaged table or rules file is refused, and never crashes the command.
 7. The chase game's table has each position's outcome under best play.
+
+## Other rules that a user would notice
+- The same table and options always give the same rules file.
+- Names of sides, pieces and outcomes are ASCII letters, digits and `_`, and no piece is named `goal`. An outcome's symbol is any printable ASCII character but `-`, so there are at most 93 outcomes.
+- A board has at least two squares. Columns after z are aa, ab and so on.
+- A table is held in memory. One of over 2^48 positions is refused, and a smaller one that doesn't fit ends the command with 102, or by the system's own killer.
+- In the chase game, a position is illegal if a piece is on a wall or another piece, a hound is on a goal, or the hare is on a goal on its own turn. Hounds count as different pieces, so each arrangement is in the table once for each order of them.
+- `check` reports a difference unless the two files have the same board, sides, pieces and outcomes, in the same order.
+- An output file is replaced whole or not at all, and is refused if it's the command's input.
