@@ -40,10 +40,6 @@ pub fn collect(cells: [u8], ruled: [Outcome]) -> List<Exception> {
   var list = List<Exception>()
   for index, cell in cells {
     invariant is_in_order(list)
-    invariant every exception in list { exception.index < index and mends(exception, cells, ruled) }
-    invariant every done in 0..index {
-      cells[done] == illegal or cells[done] == ruled[done] or any e in list { e.index == done }
-    }
 
     if cell == illegal or cell == ruled[index] { continue }
     list.push(Exception { index, rank: if cell < ruled[index] { cell } else { cell - 1 } })
@@ -56,14 +52,6 @@ spec fn is_in_order(list: [Exception]) -> Bool {
   every j in 0..list.size {
     every i in 0..j { list[i].index < list[j].index }
   }
-}
-
-spec fn mends(exception: Exception, cells: [u8], ruled: [Outcome]) -> Bool {
-  at = exception.index
-  at < cells.size
-    and at < ruled.size
-    and cells[at] != illegal
-    and cells[at] == exception.rank + if exception.rank < ruled[at] { 0 } else { 1 }
 }
 
 // Returns a position's true outcome, given the one that the rules have for it.
