@@ -21,7 +21,8 @@ pub fn summary(source: Table, shrunk: Shrunk) -> Text {
 
   tried = unicode.format_table(rows, [:left, :right, :right, :right, :right])
   positions = source.legal_count().with_noun("legal position", "legal positions")
-  "{tried}\nwrote {counts(shrunk.small)} in {shrunk.file.size.with_commas()} bytes, for {positions}\n"
+  size = shrunk.file.size.with_commas()
+  "{tried}\nwrote {counts(shrunk.small)} in {size} bytes, for {positions}\n"
 }
 
 pub fn overview(small: Packed) -> Text {
