@@ -1,0 +1,44 @@
+#!/bin/sh
+# Expects the very files that the program wrote before it was tuned, for large tables and for boards
+# of other shapes. Run it with the built program's path in PROGRAM.
+set -eu
+
+here=$(cd "$(dirname "$0")" && pwd)
+folder=$(mktemp -d)
+trap 'rm -r "$folder"' EXIT
+cd "$folder"
+
+expect_checksum() {
+  found=$(cksum < "$1")
+  [ "$found" = "$2" ] || { echo "expected $1 to have the checksum $2, but got $found"; exit 1; }
+}
+
+# Takes the table's checksum, and that of its rules file followed by shrink's summary.
+expect_files() {
+  expect_checksum table "$1"
+  "$PROGRAM" shrink table -o rules 2> summary
+  cat rules summary > shrunk
+  expect_checksum shrunk "$2"
+  "$PROGRAM" check rules table
+}
+
+"$PROGRAM" chase --hounds 2 -o table
+expect_files '2645209168 532646' '2503085968 2141'
+
+"$PROGRAM" chase --hounds 3 -o table
+expect_files '1140822560 34078893' '78576103 27125'
+
+python3 "$here/../test/rook_table.py" > table
+expect_files '4205894114 532835' '137910810 176297'
+
+printf '%s\n' '......*' '.......' '..##...' '.......' '....#..' '....#..' '.......' > board
+"$PROGRAM" chase --board board --hounds 2 -o table
+expect_files '3868306055 240250' '3941598560 1064'
+
+printf '%s\n' '....*' '.#...' '.....' '...#.' '.....' > board
+"$PROGRAM" chase --board board --hounds 3 -o table
+expect_files '316366687 812631' '1141071596 1249'
+
+printf '%s\n' '.......#.......*' '.#####.#.#######' '.#.....#.#....#.' '.#.#####......#.' > board
+"$PROGRAM" chase --board board --hounds 2 -o table
+expect_files '373060569 532642' '791674196 541'
