@@ -44,3 +44,10 @@ pub inline fn Chunk.each_index(self, visit: fn(Size)) {
     rest &= rest - 1
   }
 }
+
+pub inline fn has(set: [u64], index: Size) -> Bool {
+  (set[index / word_bits] >> (index % word_bits)) & 1 == 1
+}
+
+// Returns a word with all of its bits set, or none.
+pub inline fn all_if(condition: Bool) -> u64 { 0 -% u64(Int(condition)) }

@@ -120,5 +120,5 @@ pub fn solve(take board: Board, hounds: Hounds) -> Table {
     })
   }
 
-  Table { layout: game.layout, cells }
+  Table.of(game.layout, cells)
 }

@@ -3,7 +3,7 @@ import ./board { Ground }
 fn outcome_of(rows: [Str], turn: Size, names: [Str]) -> Text {
   solved = solve(Board.parse(rows), names.size - 1)
   squares = names.map(name => solved.layout.board.find_square(name) else panic("no such square"))
-  cell = solved.cells[solved.layout.index_of(Position { turn, squares })]
+  cell = solved.cell(solved.layout.index_of(Position { turn, squares }))
   if cell == illegal { "illegal" } else { solved.layout.outcome_name(cell) }
 }
 
@@ -100,7 +100,7 @@ fn plain_solve(rows: [Str], hounds: Int) -> List<Text> {
 
 fn expect_plain_outcomes(rows: [Str], hounds: Hounds) {
   solved = solve(Board.parse(rows), hounds)
-  names = solved.cells.map(cell => {
+  names = solved.cells().map(cell => {
     if cell == illegal { "illegal" } else { "{solved.layout.outcome_name(cell)}" }
   })
 

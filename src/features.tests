@@ -6,11 +6,11 @@ import ./tables { Table, illegal }
 // Compares every vector and count with the plain version, which tests one position at a time.
 fn expect_plain_answers(source: Table, is_in_set: fn(Int) -> Bool) {
   atlas = Atlas.new(source.layout)
-  legal = bits.select(source.cells, cell => cell != illegal)
+  legal = source.legal()
   features = Features.new(source.layout, atlas, legal)
 
-  members = List.filled_by(source.cells.size, index => {
-    u8(Int(source.cells[index] != illegal and is_in_set(index)))
+  members = List.filled_by(source.layout.position_count, index => {
+    u8(Int(source.cell(index) != illegal and is_in_set(index)))
   })
 
   dense = bits.select(members, member => member == 1)
@@ -48,7 +48,7 @@ test "they agree on the smallest board, and on rows that different jobs fill" {
   set_time_limit(120s)
   expect_plain_answers(chase.solve(Board.parse([".."]), 1), _ => true)
   wide = chase.solve(Board.parse(List.filled(8, "*...........")), 1)
-  expect wide.cells.size > rows_per_job * word_bits
+  expect wide.layout.position_count > rows_per_job * word_bits
   expect_plain_answers(wide, index => index % 101 == 0)
 }
 

@@ -8,7 +8,7 @@ import ./layout { Invalid }
 import ./packed
 import ./report
 import ./shrink
-import ./tables { Table }
+import ./tables { Parser, Table }
 
 // Shrinks a solved game's outcome table into readable rules and exceptions.
 data Options { command: Command }
@@ -53,6 +53,20 @@ fn load<T: Owned>(file: cli.File, parse: fn([u8]) -> T fails Invalid) -> T {
   parse(contents) catch invalid { fail Failure.bad_input("{file}: {invalid.message}") }
 }
 
+// Reads a table in pieces, since its text is several times its size in memory.
+fn load_table(file: cli.File) -> Table {
+  {
+    var parser = Parser.new(), input = io.reader(file.path())
+    while input.next() is some(piece) { parser.add(piece) }
+    parser.finish()
+  } catch failure {
+    fail Failure.bad_input(match failure {
+      Invalid { message } => "{file}: {message}"
+      io.Error(e) => "{e}"
+    })
+  }
+}
+
 fn refuse_overwrite(input: cli.File, out: cli.File) {
   is_same = io.is_same_file(input.path(), out.path()) catch e { fail Failure.bad_input("{e}") }
   if is_same { fail Failure.bad_input("the output would overwrite {input}") }
@@ -63,6 +77,12 @@ fn write(out: cli.File?, contents: [u8]) {
   io.save_or_print(out?.path(), add => add(contents)) catch e { fail Failure.write_failed("{e}") }
 }
 
+fn write_table(out: cli.File?, source: Table) {
+  io.save_or_print(out?.path(), add => source.write(add)) catch e {
+    fail Failure.write_failed("{e}")
+  }
+}
+
 fn run_chase(options: Chase) {
   if (options.board, options.out) is (some(input), some(out)) { refuse_overwrite(input, out) }
   board = match options.board {
@@ -70,12 +90,12 @@ fn run_chase(options: Chase) {
     none => layout.parse_board(chase.meadow)
   }
 
-  write(options.out, chase.solve(board, options.hounds).encode())
+  write_table(options.out, chase.solve(board, options.hounds))
 }
 
 fn run_shrink(table_file: cli.File, options: Shrink) {
   refuse_overwrite(table_file, options.out)
-  source = load(table_file, Table.parse)
+  source = load_table(table_file)
   shrunk = shrink.shrink(source, options.max_rules)
   write(options.out, shrunk.file)
 
@@ -98,7 +118,7 @@ fn run_probe(rules_file: cli.File, turn: Str, squares: [Text]) {
 
 fn run_check(rules_file: cli.File, table_file: cli.File) {
   small = load(rules_file, packed.decode)
-  source = load(table_file, Table.parse)
+  source = load_table(table_file)
   if report.disagreement(small, source) is some(message) { fail Failure.differs(message) }
   write(none, "all {source.legal_count().with_commas()} legal positions agree\n")
 }

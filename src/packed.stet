@@ -22,15 +22,15 @@ pub data Packed { layout: Layout, list: RuleList, exceptions: List<Exception> }
 
 // Every legal position has the table's outcome.
 pub spec fn Packed.is_faithful(self, source: Table, atlas: Atlas) -> Bool {
-  every index in 0..source.cells.size {
-    source.cells[index] == illegal or @outcome(atlas, index) == source.cells[index]
+  every index in 0..source.layout.position_count {
+    source.cell(index) == illegal or @outcome(atlas, index) == source.cell(index)
   }
 }
 
 // Every exception is for a legal position.
 pub spec fn Packed.spares_illegal(self, source: Table) -> Bool {
   every exception in @exceptions {
-    exception.index < source.cells.size and source.cells[exception.index] != illegal
+    exception.index < source.layout.position_count and source.cell(exception.index) != illegal
   }
 }
 
@@ -41,12 +41,12 @@ pub fn pack(source: Table, atlas: Atlas, list: RuleList) -> Packed {
   claim result.spares_illegal(source)
   claim result.list == list
 
-  ruled = parallel.filled_by(source.cells.size, index => {
-    if source.cells[index] == illegal { return list.otherwise }
+  ruled = parallel.filled_by(source.layout.position_count, index => {
+    if source.cell(index) == illegal { return list.otherwise }
     list.outcome(atlas, source.layout.position_at(index))
   })
 
-  Packed { layout: source.layout, list, exceptions: exceptions.collect(source.cells, ruled) }
+  Packed { layout: source.layout, list, exceptions: exceptions.collect(source.cells(), ruled) }
 }
 
 pub fn Packed.outcome(self, atlas: Atlas, index: Size) -> Outcome {
@@ -58,8 +58,8 @@ pub fn Packed.differences(self, source: Table) -> List<Bool> {
   require @layout == source.layout
 
   atlas = Atlas.new(@layout)
-  parallel.filled_by(source.cells.size, index => {
-    source.cells[index] != illegal and @outcome(atlas, index) != source.cells[index]
+  parallel.filled_by(source.layout.position_count, index => {
+    source.cell(index) != illegal and @outcome(atlas, index) != source.cell(index)
   })
 }
 

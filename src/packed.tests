@@ -34,19 +34,21 @@ test "any rules, once packed, saved and read, give every legal position's outcom
   source = samples.table_from(bytes)
   atlas = Atlas.new(source.layout)
   restored = decode(pack(source, atlas, list_from(source.layout, choices)).encode())
-  for index, cell in source.cells {
+  for index, cell in source.cells() {
     expect cell == illegal or restored.outcome(atlas, index) == cell
   }
 
-  expect restored.exceptions.all(exception => source.cells[exception.index] != illegal)
+  expect restored.exceptions.all(exception => source.cell(exception.index) != illegal)
 }
 
 test "only legal positions count as differences" {
-  var source = samples.table_from([0, 1])
+  source = samples.table_from([0, 1])
   small = pack(source, Atlas.new(source.layout), RuleList { rules: [], otherwise: 0 })
-  source.cells[3] = illegal
-  source.cells[7] = 2
-  expect small.differences(source) == List.filled_by(162, index => index == 7)
+  var cells = source.cells()
+  cells[3] = illegal
+  cells[7] = 2
+  expect small.differences(Table.of(source.layout, cells))
+    == List.filled_by(162, index => index == 7)
 }
 
 test "a file that's cut short, or has any byte changed, is refused" {

@@ -20,5 +20,5 @@ pub fn table_from(bytes: [u8]) -> Table {
     if bytes.is_empty() { illegal } else { [0, 1, 2, illegal][bytes[index % bytes.size] % 4] }
   })
 
-  Table { layout: shape, cells }
+  Table.of(shape, cells)
 }

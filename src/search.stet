@@ -10,7 +10,7 @@ import ./fitting { Fitter, Stakes }
 import ./layout { Layout, Outcome }
 import ./packed
 import ./rules { Codec, Rule, RuleList }
-import ./tables { Table, illegal }
+import ./tables { Table }
 
 const typical_test_size = 2.0
 
@@ -24,13 +24,13 @@ pub type Search {
 }
 
 pub fn Search.new(source: Table, atlas: Atlas) -> Search {
-  legal = bits.select(source.cells, cell => cell != illegal)
+  legal = source.legal()
   Search {
     layout: source.layout,
     codec: Codec.new(source.layout),
     features: Features.new(source.layout, atlas, legal),
     by_outcome: parallel.filled_by(source.layout.outcomes.size, outcome => {
-      bits.select(source.cells, cell => cell == outcome)
+      source.with_outcome(Outcome(outcome))
     }),
     legal,
   }
@@ -170,6 +170,10 @@ fn Search.sweep(self, drafts: [Draft], plan: Plan, max_rules: Size) -> (List<Dra
   }
 
   (bottom_up.reversed(), slot.gaps())
+}
+
+pub fn Search.count(self, outcome: Outcome) -> Size {
+  @by_outcome[outcome].sum(positions => positions.count_ones())
 }
 
 // How to search: the outcome that the list ends with, and a breadth for `Fitter.grow`.

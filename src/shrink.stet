@@ -20,7 +20,10 @@ pub fn shrink(source: Table, max_rules: Size) -> Shrunk {
 
   atlas = Atlas.new(source.layout)
   search = Search.new(source, atlas)
-  attempts = parallel.map(plans(source), plan => search.attempt(plan, max_rules))
+  attempts = parallel.map(
+    plans(search, source.layout.outcomes.size),
+    plan => search.attempt(plan, max_rules),
+  )
   best = attempts.min_by(attempt => attempt.size) else panic("there's always a plan")
 
   small = packed.pack(source, atlas, best.list)
@@ -31,10 +34,9 @@ pub fn shrink(source: Table, max_rules: Size) -> Shrunk {
   Shrunk { attempts, small, file }
 }
 
-fn plans(source: Table) -> List<Plan> {
-  var counts = [0; 256]
-  for cell in source.cells { counts[cell] += 1 }
-  outcomes = List.filled_by(source.layout.outcomes.size, index => Outcome(index))
+fn plans(search: Search, outcome_count: Size) -> List<Plan> {
+  outcomes = List.filled_by(outcome_count, index => Outcome(index))
+  counts = outcomes.map(outcome => search.count(outcome))
   commonest = outcomes.sorted_by(outcome => -counts[outcome])
   commonest.first_items(endings_tried)
     .flat_map(otherwise => breadths.map(breadth => Plan { otherwise, breadth }))

@@ -14,11 +14,11 @@ fn checked_shrink(source: Table, max_rules: Size) -> Packed {
   shrunk = shrink(source, max_rules)
   small = packed.decode(shrunk.file)
   atlas = Atlas.new(source.layout)
-  for index, cell in source.cells {
+  for index, cell in source.cells() {
     expect cell == illegal or small.outcome(atlas, index) == cell
   }
 
-  expect small.exceptions.all(exception => source.cells[exception.index] != illegal)
+  expect small.exceptions.all(exception => source.cell(exception.index) != illegal)
   expect small.list.rules.size <= max_rules
 
   for at in 0..small.list.rules.size {
@@ -49,7 +49,7 @@ fn planted(seed: Int, noise_percent: Int) -> Table {
     if position.turn == 1 and x % 4 == y % 4 { 2 } else if x / 4 > y / 4 { 0 } else { 1 }
   })
 
-  Table { layout: shape, cells }
+  Table.of(shape, cells)
 }
 
 test "any table keeps the promises" (bytes: List<u8>, max_rules: u8) {

@@ -1,62 +1,260 @@
 // An outcome table, and its file: a layout, the line "positions", and a symbol for each position.
-import ./layout { Invalid, Layout, illegal_symbol }
+import masks
+import cpu/simd512
+import ./bits { Dense, word_bits }
+import ./layout { Invalid, Layout, Outcome, illegal_symbol }
 
 // The cell of an illegal position. Any other cell is an Outcome.
 pub const illegal: u8 = 255
 
-pub data Table { layout: Layout, cells: List<u8> } where cells.size == layout.position_count
+// Text is read and written about this many bytes at a time, so that it stays in the cache.
+const piece_size = 1 << 16
 
-pub fn Table.legal_count(self) -> Size { @cells.count(cell => cell != illegal) }
+// A position's code is 0 if it's illegal, and otherwise one more than its outcome. `digits[k]` has
+// the positions whose code has bit k set.
+pub data Table { layout: Layout, digits: List<Dense> }
+
+// Returns a table in which no position is legal.
+pub fn Table.blank(take layout: Layout) -> Table {
+  words = layout.position_count.ceil_div(word_bits)
+  Table { digits: List.filled_by(digit_count(layout), _ => List.filled(words, u64(0))), layout }
+}
+
+fn digit_count(layout: Layout) -> Size { u64(layout.outcomes.size).bit_width() }
+
+pub fn Table.of(take layout: Layout, cells: [u8]) -> Table {
+  require cells.size == layout.position_count
+
+  digits = List.filled_by(digit_count(layout), digit => {
+    bits.select(cells, cell => cell != illegal and ((cell + 1) >> digit) & 1 == 1)
+  })
+
+  Table { layout, digits }
+}
+
+pub fn Table.cell(self, index: Size) -> u8 {
+  var code = 0
+  for digit in reverse @digits { code = 2 * code + Int(bits.has(digit, index)) }
+  if code == 0 { illegal } else { u8(code - 1) }
+}
+
+pub fn Table.cells(self) -> List<u8> {
+  claim result.size == @layout.position_count
+  claim every index in 0..result.size { result[index] == @cell(index) }
+
+  List.filled_by(@layout.position_count, index => @cell(index))
+}
+
+pub fn Table.word_count(self) -> Size { @digits[0].size }
+
+pub inline fn Table.legal_in(self, word: Size) -> u64 {
+  var legal = u64(0)
+  for digit in @digits { legal |= digit[word] }
+  legal
+}
+
+pub fn Table.legal(self) -> Dense { List.filled_by(@word_count(), word => @legal_in(word)) }
+
+pub simd fn Table.legal_count(self) -> Size {
+  var count = 0
+  for word in 0..@word_count() { count += @legal_in(word).count_ones() }
+  count
+}
+
+pub simd fn Table.with_outcome(self, outcome: Outcome) -> Dense {
+  var found = List.filled(@word_count(), u64.max_value())
+  for at, digit in @digits {
+    flip = bits.all_if(((outcome + 1) >> at) & 1 == 0)
+    for word, positions in digit[..found.size] { found[word] &= positions ^ flip }
+  }
+
+  found
+}
 
 pub fn Table.parse(text: [u8]) -> Table {
-  claim never panics
+  tested claim never panics
 
-  (header, body) = split_file(text)
-  layout = Layout.parse(header)
+  var parser = Parser.new()
+  for piece in text.chunks(piece_size) { parser.add(piece) }
+  parser.finish()
+}
 
-  var cell_of: [u8?; 256] = [none; 256]
-  cell_of[illegal_symbol] = illegal
-  for outcome, named in layout.outcomes { cell_of[named.symbol] = u8(outcome) }
+// Reads a table's text, a piece at a time. `line` is the header's unfinished line.
+pub type Parser { header: List<u8> = [], line: List<u8> = [], body: Body? = none }
 
-  var cells = List<u8>()
-  cells.reserve(body.size)
-  for symbol in body {
-    if cell_of[symbol] is some(cell) {
-      cells.push(cell)
-    } else if not symbol.is_space() {
-      fail Invalid { message: "position {cells.size} has a symbol that isn't an outcome's or -" }
+pub fn Parser.new() -> Parser { Parser {} }
+
+pub fn Parser.add(edit self, piece: [u8]) {
+  tested claim never panics
+
+  var rest = piece
+  while @body is none {
+    (before, after) = rest.cut('\n')
+    @line.extend(before)
+    rest = after else return
+    if @line.trim() == "positions".bytes { @body = Body.new(Layout.parse(@header)) }
+    @header.extend(@line)
+    @header.push('\n')
+    @line.clear()
+  }
+
+  if edit @body is some(body) { body.add(rest) }
+}
+
+pub fn Parser.finish(take self) -> Table {
+  tested claim never panics
+
+  @add("\n")
+  body = take @body
+    else fail Invalid { message: "this isn't a table, since it has no line that says positions" }
+  body.finish()
+}
+
+// What `Body.code_of` has for a byte that stands for no position.
+const no_code: u8 = 255
+
+// The positions so far are those in `digits`, and then the first `waiting` of `codes`.
+type Body {
+  layout: Layout,
+  code_of: [u8; 256],
+  digits: List<Dense>,
+  codes: List<u8> = [],
+  waiting: Size = 0,
+} where 1 <= digits.size <= 7 and waiting < word_bits
+
+fn Body.new(take layout: Layout) -> Body {
+  var code_of = [no_code; 256]
+  code_of[illegal_symbol] = 0
+  for outcome, named in layout.outcomes { code_of[named.symbol] = u8(outcome + 1) }
+  Body { code_of, digits: List.filled(digit_count(layout), Dense()), layout }
+}
+
+fn Body.count(self) -> Size { @digits[0].size * word_bits + @waiting }
+
+fn Body.add(edit self, text: [u8]) {
+  @codes.grow_to(text.size + 2 * word_bits, 0)
+  (used, added) = decode(text, @code_of, edit @codes[@waiting..])
+  if used < text.size {
+    position = @count() + added
+    fail Invalid { message: "position {position} has a symbol that isn't an outcome's or -" }
+  }
+
+  words = (@waiting + added) / word_bits
+  @store(words)
+  @waiting = (@waiting + added) % word_bits
+  @codes.copy_items(words * word_bits, 0, @waiting)
+}
+
+// Adds the first few words of `codes` to the digits.
+simd fn Body.store(edit self, words: Size) {
+  simd512.enable()
+  for at, edit digit in @digits {
+    bit = u8(1) << at
+    for word in 0..words {
+      codes = @codes.chunk(word, word_bits)
+      digit.push(masks.bitmask_x64(k => codes[k] & bit != 0))
+    }
+  }
+}
+
+fn Body.finish(take self) -> Table {
+  if @count() != @layout.position_count {
+    fail Invalid { message: "expected {@layout.position_count} positions, but found {@count()}" }
+  }
+
+  if @waiting > 0 {
+    @codes.truncate(@waiting)
+    @codes.grow_to(word_bits, 0)
+    @store(1)
+  }
+
+  Table { layout: take @layout, digits: take @digits }
+}
+
+// Writes each symbol's code, and skips white space. Stops at any other byte, and returns how many
+// bytes it read and how many codes it wrote.
+simd fn decode(text: [u8], code_of: [u8; 256], edit codes: [u8]) -> (Size, Size) {
+  require codes.size >= text.size
+
+  simd512.enable()
+  var low = [u8(0); 64], high = [u8(0); 64]
+  for k in 0..64 { (low[k], high[k]) = (code_of[k], code_of[64 + k]) }
+  var used: Size = 0, added: Size = 0
+  while used < text.size {
+    byte = text[used]
+    if code_of[byte] == no_code {
+      if not byte.is_space() { break }
+      used += 1
+    } else if used + 64 > text.size {
+      codes[added] = code_of[byte]
+      (used, added) = (used + 1, added + 1)
+    } else {
+      symbols = text[used..used + 64]
+      var row = [u8(0); 64]
+      for k in 0..64 {
+        code = if symbols[k] < 64 { low[symbols[k] & 63] } else { high[symbols[k] & 63] }
+        row[k] = if symbols[k] < 128 { code } else { no_code }
+      }
+
+      codes[added..added + 64].copy_from(row)
+
+      // The usual case has a branch of its own, so that the next row needn't wait for this one.
+      others = masks.bitmask_x64(k => row[k] == no_code)
+      if others == 0 {
+        (used, added) = (used + 64, added + 64)
+        continue
+      }
+
+      (used, added) = (used + others.trailing_zeros(), added + others.trailing_zeros())
     }
   }
 
-  if cells.size != layout.position_count {
-    fail Invalid { message: "expected {layout.position_count} positions, but found {cells.size}" }
-  }
-
-  Table { layout, cells }
+  (used, added)
 }
 
-// Returns what comes before the line "positions", and what comes after it.
-fn split_file(text: [u8]) -> ([u8], [u8]) {
-  var start = 0
-  while start < text.size {
-    end = start + text[start..].find_or_end('\n')
-    if text[start..end].trim() == "positions".bytes { return (text[..start], text[end..]) }
-    start = end + 1
-  }
+// Passes the text to `add` in pieces. Each line of the body takes the last piece over the board.
+pub fn Table.write<E>(self, add: fn([u8]) fails E) {
+  add(concat([@layout.header(), "positions\n"]))
+  var symbol_of = [illegal_symbol; 128]
+  for outcome, named in @layout.outcomes { symbol_of[outcome + 1] = named.symbol }
 
-  fail Invalid { message: "this isn't a table, since it has no line that says positions" }
-}
-
-// Each line of the body takes the last piece over the whole board.
-pub fn Table.encode(self) -> List<u8> {
-  var text = concat([@layout.header(), "positions\n"])
-  for line in @cells.chunks(@layout.board.size()) {
-    for cell in line {
-      text.push(if cell == illegal { illegal_symbol } else { @layout.outcomes[cell].symbol })
+  line_size = @layout.board.size()
+  var symbols = List.filled(piece_size, u8(0)), text = List<u8>(), line_left = line_size
+  for start in 0..@layout.position_count by piece_size {
+    var rest = min(piece_size, @layout.position_count - start), at = 0
+    @spell(start / word_bits, symbol_of, edit symbols[..rest.round_up(word_bits)])
+    text.clear()
+    while rest >= line_left {
+      text.extend(symbols[at..at + line_left])
+      text.push('\n')
+      (at, rest, line_left) = (at + line_left, rest - line_left, line_size)
     }
 
-    text.push('\n')
+    text.extend(symbols[at..at + rest])
+    line_left -= rest
+    add(text)
   }
+}
 
-  text
+// Fills `symbols` with those of the positions from a word on.
+simd fn Table.spell(self, first: Size, symbol_of: [u8; 128], edit symbols: [u8]) {
+  simd512.enable()
+  var low = [u8(0); 64], high = [u8(0); 64]
+  for k in 0..64 { (low[k], high[k]) = (symbol_of[k], symbol_of[64 + k]) }
+  for word in 0..symbols.size / word_bits {
+    var codes = [u8(0); 64], bit = u8(1)
+    for digit in @digits {
+      positions = digit[first + word]
+      for k in 0..64 {
+        codes[k] |= if (positions >> k) & 1 != 0 { bit } else { 0 }
+      }
+
+      bit <<= 1
+    }
+
+    edit row = symbols.chunk(word, word_bits)
+    for k in 0..64 {
+      row[k] = if codes[k] < 64 { low[codes[k] & 63] } else { high[codes[k] & 63] }
+    }
+  }
 }
