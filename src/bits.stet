@@ -5,6 +5,10 @@ pub const word_bits = 64
 // A set with a word for every 64 positions of its table.
 pub type Dense = List<u64>
 
+// 64 words. On a board of 64 squares, that's every placement of the last two pieces.
+pub type Block = [u64; 64]
+pub const block_words = 64
+
 pub data Chunk { word: Size, bits: u64 }
 
 // A set that lists only its words that aren't zero, in order. Most sets in a search are narrow.
@@ -43,6 +47,13 @@ pub inline fn Chunk.each_index(self, visit: fn(Size)) {
     visit(@word * word_bits + rest.trailing_zeros())
     rest &= rest - 1
   }
+}
+
+// Returns the word in which bit k is `is_set(k)`.
+pub inline fn word_where(is_set: fn(Size) -> Bool) -> u64 {
+  var found = u64(0)
+  for k in 0..word_bits { found |= u64(Int(is_set(k))) << k }
+  found
 }
 
 pub inline fn has(set: [u64], index: Size) -> Bool {

@@ -14,7 +14,7 @@ pub table Gait | directions: Int {
 }
 
 // Changes of column and row. A gait uses the first few.
-const directions = [(1, 0), (0, 1), (-1, 0), (0, -1), (1, 1), (-1, 1), (-1, -1), (1, -1)]
+pub const directions = [(1, 0), (0, 1), (-1, 0), (0, -1), (1, 1), (-1, 1), (-1, -1), (1, -1)]
 
 // What's between two squares. It's `absent` unless they're different squares of one row or column.
 pub type Lane = absent | blocked | open

@@ -5,6 +5,11 @@
 // Otherwise one hound has to step one square along a row or a column. Nobody enters a wall or a
 // taken square, and no hound enters a goal. A side that can't move loses, and endless play is a
 // draw.
+part bitboard_chase
+
+import parallel
+import cpu/simd512
+import ./bits { Block, block_words, word_bits }
 import ./board { Board, Gait }
 import ./layout { Layout, Outcome, OutcomeName, Position }
 import ./tables { Table, illegal }
@@ -87,29 +92,37 @@ inline fn Game.each_move(self, squares: [Size], side: Int, visit: fn(Int)) {
   }
 }
 
-// Works backward from the positions where the game is over. A position is won as soon as one of
-// its moves is known to win, and lost once they're all known to lose. What's left is a draw.
 pub fn solve(take board: Board, hounds: Hounds) -> Table {
   game = Game.new(board, hounds)
-  count = game.layout.position_count
+  if game.layout.board.size() == word_bits {
+    game.solve_by_words()
+  } else {
+    game.solve_one_by_one()
+  }
+}
+
+// Works backward from the positions where the game is over. A position is won as soon as one of
+// its moves is known to win, and lost once they're all known to lose. What's left is a draw.
+fn Game.solve_one_by_one(self) -> Table {
+  count = @layout.position_count
   var cells = List.filled(count, illegal), hopes = List.filled(count, u8(0))
-  var settled = List<Size>(), position = game.layout.position_at(0)
+  var settled = List<Size>(), position = @layout.position_at(0)
   for index in 0..count {
-    if game.is_legal(position) {
-      game.each_move(position.squares, position.turn, _ => { hopes[index] += 1 })
+    if @is_legal(position) {
+      @each_move(position.squares, position.turn, _ => { hopes[index] += 1 })
       by_moves = if hopes[index] == 0 { u8(1 - position.turn) } else { draw }
-      cells[index] = game.winner(position) else by_moves
+      cells[index] = @winner(position) else by_moves
       if cells[index] != draw { settled.push(index) }
     }
 
-    game.layout.advance(edit position)
+    @layout.advance(edit position)
   }
 
   while settled.pop() is some(index) {
     winner = cells[index]
-    later = game.layout.position_at(index)
+    later = @layout.position_at(index)
     mover = 1 - later.turn
-    game.each_move(later.squares, mover, change => {
+    @each_move(later.squares, mover, change => {
       earlier = index + change + (mover - later.turn) * (count / 2)
       if cells[earlier] != draw { return }
       hopes[earlier] -= 1
@@ -120,5 +133,5 @@ pub fn solve(take board: Board, hounds: Hounds) -> Table {
     })
   }
 
-  Table.of(game.layout, cells)
+  Table.of(@layout, cells)
 }

@@ -1,3 +1,4 @@
+import random
 import ./board { Ground }
 
 fn outcome_of(rows: [Str], turn: Size, names: [Str]) -> Text {
@@ -118,4 +119,23 @@ test "it agrees with the plain version on roomier boards, and with more hounds" 
   expect_plain_outcomes(["...*.", ".#...", "...#.", "....."], 1)
   expect_plain_outcomes(["*...", ".#..", "...#"], 2)
   expect_plain_outcomes(["*..", ".#."], 3)
+}
+
+fn expect_solvers_agree(rows: [Str], hounds: Hounds) {
+  game = Game.new(Board.parse(rows), hounds)
+  expect game.solve_by_words() == game.solve_one_by_one()
+}
+
+test "words give the same table on any board of 64 squares" (seed: u64, shape: u8) {
+  set_time_limit(120s)
+  var rng = random.new(seed)
+  width = 1 << (shape % 7)
+  ground = List.filled_by(64, _ => ["#", "#", "*", "."][min(rng.below(4 + shape / 8), 3)])
+  rows = ground.chunks(width).map(row => row.join(""))
+  expect_solvers_agree(rows.map(row => row[..]), 1)
+}
+
+test "words give the same table with two hounds" {
+  set_time_limit(120s)
+  expect_solvers_agree(meadow.lines(), 2)
 }
