@@ -62,3 +62,30 @@ pub inline fn has(set: [u64], index: Size) -> Bool {
 
 // Returns a word with all of its bits set, or none.
 pub inline fn all_if(condition: Bool) -> u64 { 0 -% u64(Int(condition)) }
+
+// Returns the positions of a set that are in `passing(word)`, which is called in order.
+pub inline fn narrow(set: [Chunk], passing: fn(Size) -> u64) -> Sparse {
+  var kept = List.filled(set.size, Chunk { word: 0, bits: 0 }), size = 0
+  for chunk in set {
+    bits = chunk.bits & passing(chunk.word)
+    kept[size] = Chunk { word: chunk.word, bits }
+    size += Int(bits != 0)
+  }
+
+  kept.truncate(size)
+  kept
+}
+
+pub inline fn is_empty(block: Block) -> Bool {
+  var union = [u64(0); 8]
+  for row in 0..8 {
+    for k in 0..8 { union[k] |= block[8 * row + k] }
+  }
+
+  var any = u8(0)
+  for k in 0..8 {
+    any |= if union[k] != 0 { u8(1) << k } else { 0 }
+  }
+
+  any == 0
+}

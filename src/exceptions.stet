@@ -21,6 +21,14 @@ type Width = Int where 0 <= it <= max_width
 // The rank says which outcome is right, counting only those that the rules didn't give.
 pub data Exception { index: Size, rank: u8 }
 
+pub fn Exception.of(index: Size, right: Outcome, ruled: Outcome) -> Exception {
+  Exception { index, rank: if right < ruled { right } else { right - 1 } }
+}
+
+pub fn Exception.outcome(self, ruled: Outcome) -> Outcome {
+  if @rank < ruled { @rank } else { @rank + 1 }
+}
+
 // Returns the exceptions that a table's cells need, where `ruled` has the rules' outcome for each.
 pub fn collect(cells: [u8], ruled: [Outcome]) -> List<Exception> {
   require cells.size == ruled.size
@@ -42,7 +50,7 @@ pub fn collect(cells: [u8], ruled: [Outcome]) -> List<Exception> {
     invariant is_in_order(list)
 
     if cell == illegal or cell == ruled[index] { continue }
-    list.push(Exception { index, rank: if cell < ruled[index] { cell } else { cell - 1 } })
+    list.push(Exception.of(index, cell, ruled[index]))
   }
 
   list
@@ -67,7 +75,7 @@ pub fn correct(list: [Exception], index: Size, ruled: Outcome) -> Outcome {
 
   at = list.partition_point(exception => exception.index < index)
   if at == list.size or list[at].index != index { return ruled }
-  if list[at].rank < ruled { list[at].rank } else { list[at].rank + 1 }
+  list[at].outcome(ruled)
 }
 
 // How many gaps there are of each width, which is all that the table's size depends on.

@@ -111,6 +111,31 @@ pub fn Measure.inputs(self, layout: Layout) -> Inputs {
   Inputs { has_turn: self == :turn, pieces: pieces.sorted() }
 }
 
+// Returns the pieces that a measure names, in order, and the same measure in a game of only those.
+pub fn Measure.isolated(self) -> (Measure, List<Piece>) {
+  match self {
+    :turn => (self, [])
+    :column(a) => (:column(0), [a])
+    :row(a) => (:row(0), [a])
+    :edge(a) => (:edge(0), [a])
+    :exits(a) => (:exits(0), [a])
+    :open_lanes(a) => (:open_lanes(0), [a])
+    :nearest(gait, a) => (:nearest(gait, 0), [a])
+    :to_goal(gait, a) => (:to_goal(gait, 0), [a])
+    :lane(a, b) => (:lane(0, 1), [a, b])
+    :color(a, b) => (:color(0, 1), [a, b])
+    :columns_apart(a, b) => (:columns_apart(0, 1), [a, b])
+    :rows_apart(a, b) => (:rows_apart(0, 1), [a, b])
+    :column_lead(a, b) => (:column_lead(0, 1), [a, b])
+    :row_lead(a, b) => (:row_lead(0, 1), [a, b])
+    :distance(gait, a, b) => (:distance(gait, 0, 1), [a, b])
+    :goal_race(gait, a, b) => (:goal_race(gait, 0, 1), [a, b])
+    :piece_race(gait, a, b, c) if c < a => (:piece_race(gait, 1, 2, 0), [c, a, b])
+    :piece_race(gait, a, b, c) if c < b => (:piece_race(gait, 0, 2, 1), [a, c, b])
+    :piece_race(gait, a, b, c) => (:piece_race(gait, 0, 1, 2), [a, b, c])
+  }
+}
+
 // Both ends are included.
 pub data Range { low: Int, high: Int }
 

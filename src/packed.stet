@@ -8,10 +8,14 @@
 import crc
 import cursor
 import parallel
+import cpu/simd512
 import ./atlas { Atlas }
+import ./bits { Sparse }
 import ./exceptions { Exception }
 import ./layout { Invalid, Layout, Outcome }
+import ./relations
 import ./rules { Codec, RuleList }
+import ./sieves { Sieves }
 import ./tables { Table, illegal }
 
 const magic = "ENDR"
@@ -34,9 +38,39 @@ pub spec fn Packed.spares_illegal(self, source: Table) -> Bool {
   }
 }
 
-// Completes any list of rules with the exceptions that it needs. This asks the rules about one
-// position at a time, as a lookup does, so no mistake in a search can change an answer.
+// Completes any list of rules with the exceptions that it needs. This applies the rules afresh, so
+// no mistake in a search's bookkeeping can change an answer.
 pub fn pack(source: Table, atlas: Atlas, list: RuleList) -> Packed {
+  tested claim same as plain_pack
+
+  if not relations.suits(source.layout) { return plain_pack(source, atlas, list) }
+  ruled = ruled_table(source.layout, atlas, list)
+  var found = List<Exception>()
+  for chunk in source.mismatches(ruled) {
+    chunk.each_index(
+      index => found.push(Exception.of(index, source.cell(index), ruled.cell(index)))
+    )
+  }
+
+  Packed { layout: source.layout, list, exceptions: found }
+}
+
+// Returns the outcome that the rules give to each position, on a board of 64 squares.
+simd fn ruled_table(shape: Layout, atlas: Atlas, list: RuleList) -> Table {
+  simd512.enable()
+  sieves = Sieves.new(shape, atlas, list.rules.flat_map(rule => rule.tests))
+  var ruled = Table.filled(shape, list.otherwise), end = list.rules.sum(rule => rule.tests.size)
+  for rule in reverse list.rules {
+    end -= rule.tests.size
+    stack = sieves.stack(List.filled_by(rule.tests.size, k => Size(end + k)))
+    sieves.each_block(stack, (first, block) => ruled.set_words(first, block, rule.outcome))
+  }
+
+  ruled
+}
+
+// This asks the rules about one position at a time, as a lookup does.
+fn plain_pack(source: Table, atlas: Atlas, list: RuleList) -> Packed {
   claim result.is_faithful(source, atlas)
   claim result.spares_illegal(source)
   claim result.list == list
@@ -53,14 +87,30 @@ pub fn Packed.outcome(self, atlas: Atlas, index: Size) -> Outcome {
   exceptions.correct(@exceptions, index, @list.outcome(atlas, @layout.position_at(index)))
 }
 
-// Returns, for each index, whether it's a legal position whose outcome differs from the table's.
-pub fn Packed.differences(self, source: Table) -> List<Bool> {
+// Returns the legal positions whose outcomes differ from the table's.
+pub fn Packed.differences(self, source: Table) -> Sparse {
   require @layout == source.layout
 
   atlas = Atlas.new(@layout)
-  parallel.filled_by(source.layout.position_count, index => {
-    source.cell(index) != illegal and @outcome(atlas, index) != source.cell(index)
+  if not relations.suits(@layout) { return @plain_differences(source, atlas) }
+  var answers = ruled_table(@layout, atlas, @list)
+  for exception in @exceptions {
+    answers.set(exception.index, exception.outcome(answers.cell(exception.index)))
+  }
+
+  source.mismatches(answers)
+}
+
+fn Packed.plain_differences(self, source: Table, atlas: Atlas) -> Sparse {
+  differing = parallel.filled_by(source.word_count(), word => {
+    legal = source.legal_in(word)
+    bits.word_where(k => {
+      index = word * bits.word_bits + k
+      (legal >> k) & 1 == 1 and @outcome(atlas, index) != source.cell(index)
+    })
   })
+
+  bits.sparse(differing.size, word => differing[word])
 }
 
 pub fn Packed.encode(self) -> List<u8> {

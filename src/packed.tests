@@ -47,8 +47,7 @@ test "only legal positions count as differences" {
   var cells = source.cells()
   cells[3] = illegal
   cells[7] = 2
-  expect small.differences(Table.of(source.layout, cells))
-    == List.filled_by(162, index => index == 7)
+  expect samples.indexes(small.differences(Table.of(source.layout, cells))) == [7]
 }
 
 test "a file that's cut short, or has any byte changed, is refused" {
@@ -81,4 +80,22 @@ test "damage behind a good checksum is refused, or gives a file that can be used
       expect small.list.text(small.layout).ends_with("otherwise\n")
     }
   }
+}
+
+test "on 64 squares, packing and checking agree with the plain versions" (
+  choices: [(Choice, Choice, u8); 4],
+  bytes: [u8; 7],
+) {
+  set_time_limit(120s)
+  shape = samples.chess_sized(2)
+  atlas = Atlas.new(shape)
+  tables = [5, 7].map(period => {
+    cells = List.filled_by(shape.position_count, i => [0, 1, 2, illegal][bytes[i % period] % 4])
+    Table.of(shape, cells)
+  })
+
+  list = list_from(shape, choices)
+  small = pack(tables[0], atlas, list)
+  expect small == plain_pack(tables[0], atlas, list) and small.differences(tables[0]).is_empty()
+  expect small.differences(tables[1]) == small.plain_differences(tables[1], atlas)
 }

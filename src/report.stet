@@ -1,6 +1,7 @@
 // What the commands print about a rules file.
 import unicode
 import ./atlas { Atlas }
+import ./bits
 import ./layout { Position }
 import ./packed { Packed }
 import ./shrink { Shrunk }
@@ -64,7 +65,8 @@ pub fn explanation(small: Packed, position: Position) -> Text {
 pub fn disagreement(small: Packed, source: Table) -> Text? {
   if small.layout != source.layout { return "the rules are for another board, pieces or outcomes" }
   differences = small.differences(source)
-  first = try differences.find(true)
-  count = differences.count(differs => differs).with_noun("position differs", "positions differ")
+  chunk = try differences.first()
+  first = chunk.word * bits.word_bits + chunk.bits.trailing_zeros()
+  count = bits.count(differences).with_noun("position differs", "positions differ")
   "{count}, and the first is {source.layout.position_name(source.layout.position_at(first))}"
 }

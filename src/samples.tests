@@ -1,4 +1,6 @@
 // Tables for other modules' tests.
+import random
+import ./bits { Chunk, Sparse }
 import ./board { Board }
 import ./chase
 import ./layout { Layout }
@@ -21,4 +23,40 @@ pub fn table_from(bytes: [u8]) -> Table {
   })
 
   Table.of(shape, cells)
+}
+
+// A board of 64 squares, with walls, goals and a corner that's walled off.
+pub fn chess_sized(pieces: Int) -> Layout {
+  names = List.filled_by(pieces, piece => "p{piece}").join(" ")
+  rows = ".#....*. ##...... ...##... ........ .*...... .....#.. .....#.. ........"
+  header = "turns t u v\npieces {names}\noutcomes w=win d=draw l=loss\nboard\n"
+  Layout.parse(header + rows.replace(" ", "\n"))
+}
+
+// Returns random positions in about so many words, on a board of 64 squares. Their pieces are often
+// side by side, in line or on one square.
+pub fn crowded_set(shape: Layout, words: Int, seed: u64) -> Sparse {
+  var rng = random.new(seed)
+  var chosen = List.filled_by(words, _ => {
+    var word = rng.below(shape.turns.size), square = rng.below(64)
+    for _ in 1..shape.pieces.size {
+      square = (square + [0, 1, 2, 7, 8, 16, 63, 56, rng.below(64)][rng.below(9)]) % 64
+      word = word * 64 + square
+    }
+
+    word
+  })
+
+  chosen.sort()
+  chosen.dedup()
+  chosen.map(word => Chunk {
+    word,
+    bits: bits.word_where(k => k == word % 64 or rng.below(3) == 0),
+  })
+}
+
+pub fn indexes(set: [Chunk]) -> List<Size> {
+  var found = List<Size>()
+  for chunk in set { chunk.each_index(index => found.push(index)) }
+  found
 }

@@ -1,7 +1,7 @@
 // An outcome table, and its file: a layout, the line "positions", and a symbol for each position.
 import masks
 import cpu/simd512
-import ./bits { Dense, word_bits }
+import ./bits { Dense, Sparse, word_bits }
 import ./layout { Invalid, Layout, Outcome, illegal_symbol }
 
 // The cell of an illegal position. Any other cell is an Outcome.
@@ -14,10 +14,20 @@ const piece_size = 1 << 16
 // the positions whose code has bit k set.
 pub data Table { layout: Layout, digits: List<Dense> }
 
-// Returns a table in which no position is legal.
-pub fn Table.blank(take layout: Layout) -> Table {
-  words = layout.position_count.ceil_div(word_bits)
-  Table { digits: List.filled_by(digit_count(layout), _ => List.filled(words, u64(0))), layout }
+// Returns a table that has one outcome everywhere. Its positions have to fill their last word.
+pub fn Table.filled(take layout: Layout, outcome: Outcome) -> Table {
+  require layout.position_count % word_bits == 0
+
+  digits = List.filled_by(digit_count(layout), digit => {
+    List.filled(layout.position_count / word_bits, digit_word(outcome, digit))
+  })
+
+  Table { layout, digits }
+}
+
+// Returns one digit of a word whose positions all have this outcome.
+inline fn digit_word(outcome: Outcome, digit: Size) -> u64 {
+  bits.all_if(((outcome + 1) >> digit) & 1 == 1)
 }
 
 fn digit_count(layout: Layout) -> Size { u64(layout.outcomes.size).bit_width() }
@@ -45,6 +55,30 @@ pub fn Table.cells(self) -> List<u8> {
   List.filled_by(@layout.position_count, index => @cell(index))
 }
 
+pub fn Table.set(edit self, index: Size, outcome: Outcome) {
+  @set_words(index / word_bits, [u64(1) << (index % word_bits)], outcome)
+}
+
+// Gives an outcome to the positions in some words, the first of which is word `first`.
+pub inline fn Table.set_words(edit self, first: Size, positions: [u64], outcome: Outcome) {
+  for at, edit digit in @digits {
+    value = digit_word(outcome, at)
+    edit words = digit[first..][..positions.size]
+    for k in 0..positions.size {
+      words[k] = (words[k] & ~positions[k]) | (value & positions[k])
+    }
+  }
+}
+
+// Returns the legal positions for which another table has a different cell.
+pub fn Table.mismatches(self, other: Table) -> Sparse {
+  bits.sparse(@word_count(), word => {
+    var differing = u64(0)
+    for at, digit in @digits { differing |= digit[word] ^ other.digits[at][word] }
+    differing & @legal_in(word)
+  })
+}
+
 pub fn Table.word_count(self) -> Size { @digits[0].size }
 
 pub inline fn Table.legal_in(self, word: Size) -> u64 {
@@ -64,7 +98,7 @@ pub simd fn Table.legal_count(self) -> Size {
 pub simd fn Table.with_outcome(self, outcome: Outcome) -> Dense {
   var found = List.filled(@word_count(), u64.max_value())
   for at, digit in @digits {
-    flip = bits.all_if(((outcome + 1) >> at) & 1 == 0)
+    flip = ~digit_word(outcome, at)
     for word, positions in digit[..found.size] { found[word] &= positions ^ flip }
   }
 
