@@ -3,15 +3,12 @@
 import ./bits { Chunk, Sparse }
 import ./features { Features }
 
-// A set with more words than this is scored on a sample. The test that wins is then counted
-// exactly.
-const sample_words = 2048
-
 // The positions that a rule would put right if it covered them, and those that it would put wrong.
 pub data Stakes { fixes: Sparse, harms: Sparse }
 
-// `test_cost` is how many exceptions a test has to save to pay for its bytes.
-pub data Fitter { features: read Features, test_cost: F64 }
+// `test_cost` is how many exceptions a test has to save to pay for its bytes. A set with more words
+// than `sample_words` is scored on a sample. The test that wins is then counted exactly.
+pub data Fitter { features: read Features, test_cost: F64, sample_words: Size }
 
 fn Stakes.net(self) -> F64 { F64(bits.count(@fixes) - bits.count(@harms)) }
 
@@ -25,12 +22,12 @@ fn Fitter.narrow(self, stakes: Stakes, test: Size) -> Stakes {
 
 // Returns about how many of a set's positions pass each test.
 fn Fitter.estimates(self, set: [Chunk]) -> List<F64> {
-  if set.size <= sample_words { return @features.counts(set).map(count => F64(count)) }
+  if set.size <= @sample_words { return @features.counts(set).map(count => F64(count)) }
 
   // Words at a fixed stride could all have a piece on the same square, so each is moved by a hash.
-  sample = List.filled_by(sample_words, i => {
-    start = i * set.size / sample_words
-    room = (i + 1) * set.size / sample_words - start
+  sample = List.filled_by(@sample_words, i => {
+    start = i * set.size / @sample_words
+    room = (i + 1) * set.size / @sample_words - start
     set[start + Int((u64(i) *% 0x9e37_79b9_7f4a_7c15).mul_high(u64(room)))]
   })
 

@@ -21,9 +21,10 @@ pub type Search {
   features: Features,
   legal: Dense,
   by_outcome: List<Dense>,
+  sample_words: Size,
 }
 
-pub fn Search.new(source: Table, atlas: Atlas) -> Search {
+pub fn Search.new(source: Table, atlas: Atlas, sample_words: Size = 2048) -> Search {
   legal = source.legal()
   Search {
     layout: source.layout,
@@ -33,6 +34,7 @@ pub fn Search.new(source: Table, atlas: Atlas) -> Search {
       source.with_outcome(Outcome(outcome))
     }),
     legal,
+    sample_words,
   }
 }
 
@@ -100,7 +102,8 @@ fn Search.stakes(self, slot: Slot, outcome: Outcome) -> Stakes {
 // Prices a test by what the average exception costs.
 fn Search.fitter(self, gaps: Gaps) -> Fitter {
   exceptions_per_byte = F64(gaps.count() + 1) / F64(gaps.table_size(@layout))
-  Fitter { features: @features, test_cost: typical_test_size * exceptions_per_byte }
+  test_cost = typical_test_size * exceptions_per_byte
+  Fitter { features: @features, test_cost, sample_words: @sample_words }
 }
 
 // Grows a rule for each outcome, and returns the best, if it saves more bytes than it takes.

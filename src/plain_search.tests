@@ -1,0 +1,207 @@
+// The search as it was before it was tuned, for the real one to be compared with. It keeps a whole
+// vector for each test, and works everything out afresh at each step.
+import ./atlas { Atlas }
+import ./bits { Dense }
+import ./exceptions { Gaps }
+import ./layout { Layout, Outcome }
+import ./rules { Codec, Rule, RuleList, Test }
+import ./tables { Table, illegal }
+
+pub type PlainSearch {
+  layout: Layout,
+  tests: List<Test>,
+  passing: List<Dense>,
+  legal: Dense,
+  by_outcome: List<Dense>,
+  sample_words: Size,
+}
+
+pub fn PlainSearch.new(source: Table, tests: [Test], sample_words: Size) -> PlainSearch {
+  atlas = Atlas.new(source.layout)
+  cells = source.cells()
+  positions = List.filled_by(cells.size, index => source.layout.position_at(index))
+  PlainSearch {
+    layout: source.layout,
+    tests: tests.list(),
+    passing: tests.map(test => {
+      bits.select(positions.map(at => u8(Int(test.passes(atlas, at)))), passes => passes == 1)
+    }),
+    legal: bits.select(cells, cell => cell != illegal),
+    by_outcome: List.filled_by(source.layout.outcomes.size, outcome => {
+      bits.select(cells, cell => cell == outcome)
+    }),
+    sample_words,
+  }
+}
+
+fn both(a: Dense, b: Dense) -> Dense { List.filled_by(a.size, word => a[word] & b[word]) }
+fn minus(a: Dense, b: Dense) -> Dense { List.filled_by(a.size, word => a[word] & ~b[word]) }
+fn either(a: Dense, b: Dense) -> Dense { List.filled_by(a.size, word => a[word] | b[word]) }
+fn count(set: Dense) -> F64 { F64(set.sum(word => word.count_ones())) }
+
+data Stakes { fixes: Dense, harms: Dense }
+
+fn Stakes.net(self) -> F64 { count(@fixes) - count(@harms) }
+
+fn PlainSearch.narrow(self, stakes: Stakes, tests: [Size]) -> Stakes {
+  Stakes { fixes: @cover(stakes.fixes, tests), harms: @cover(stakes.harms, tests) }
+}
+
+fn PlainSearch.cover(self, within: Dense, tests: [Size]) -> Dense {
+  var cover = copy within
+  for test in tests { cover = both(cover, @passing[test]) }
+  cover
+}
+
+fn PlainSearch.estimates(self, set: Dense) -> List<F64> {
+  var words = List.filled_by(set.size, word => word).filter(word => set[word] != 0), scale = 1.0
+  if words.size > @sample_words {
+    words = List.filled_by(@sample_words, i => {
+      start = i * words.size / @sample_words
+      room = (i + 1) * words.size / @sample_words - start
+      words[start + Int((u64(i) *% 0x9e37_79b9_7f4a_7c15).mul_high(u64(room)))]
+    })
+
+    scale = count(set) / F64(words.sum(word => set[word].count_ones()))
+  }
+
+  @passing.map(vector => F64(words.sum(word => (set[word] & vector[word]).count_ones())) * scale)
+}
+
+fn PlainSearch.best_test(self, stakes: Stakes, score: fn(F64, F64) -> F64) -> Size {
+  fixes = @estimates(stakes.fixes)
+  harms = @estimates(stakes.harms)
+  var best = 0, highest = -F64.infinity()
+  for test in 0..fixes.size {
+    scored = score(fixes[test], harms[test])
+    if scored > highest { (best, highest) = (test, scored) }
+  }
+
+  best
+}
+
+fn PlainSearch.grow(self, stakes: Stakes, breadth: F64, test_cost: F64) -> List<Size> {
+  var tests = List<Size>(), left = copy stakes, best_size = 0, best_worth = 0.0
+  var fixes = count(left.fixes), harms = count(left.harms)
+  while fixes - F64(tests.size + 1) * test_cost > best_worth {
+    purity = fixes / (fixes + harms)
+    test = @best_test(left, (kept_fixes, kept_harms) => {
+      kept_purity = kept_fixes / (kept_fixes + kept_harms)
+      if kept_purity > purity { kept_fixes.pow(breadth) * (kept_purity / purity).ln() } else { 0.0 }
+    })
+
+    left = @narrow(left, [test])
+    (fixes, harms) = (count(left.fixes), count(left.harms))
+    if fixes <= purity * (fixes + harms) { break }
+    tests.push(test)
+    worth = fixes - harms - F64(tests.size) * test_cost
+    if worth > best_worth { (best_size, best_worth) = (tests.size, worth) }
+  }
+
+  tests.truncate(best_size)
+  tests
+}
+
+fn PlainSearch.tune(self, stakes: Stakes, tests: [Size], test_cost: F64) -> List<Size> {
+  var kept = List<Size>()
+  for at, test in tests {
+    without = @narrow(@narrow(stakes, kept), tests[at + 1..])
+    rival = @best_test(without, (fixes, harms) => fixes - harms)
+    net = @narrow(without, [test]).net()
+    rival_net = @narrow(without, [rival]).net()
+    is_only_test = kept.is_empty() and at == tests.size - 1
+    if max(net, rival_net) - without.net() < test_cost and not is_only_test { continue }
+    kept.push(if rival_net > net { rival } else { test })
+  }
+
+  passing = @narrow(stakes, kept)
+  extra = @best_test(passing, (fixes, harms) => fixes - harms)
+  if @narrow(passing, [extra]).net() - passing.net() > test_cost { kept.push(extra) }
+  if kept[..] == tests { kept } else { @tune(stakes, kept, test_cost) }
+}
+
+data Draft { tests: List<Size>, outcome: Outcome }
+
+fn PlainSearch.rule(self, draft: Draft) -> Rule {
+  Rule { tests: draft.tests.sorted().map(test => @tests[test]), outcome: draft.outcome }
+}
+
+fn PlainSearch.wrong(self, drafts: [Draft], otherwise: Outcome) -> Dense {
+  var wrong = minus(@legal, @by_outcome[otherwise])
+  for draft in reverse drafts {
+    cover = @cover(@legal, draft.tests)
+    wrong = either(minus(wrong, cover), minus(cover, @by_outcome[draft.outcome]))
+  }
+
+  wrong
+}
+
+fn PlainSearch.gaps(self, drafts: [Draft], otherwise: Outcome) -> Gaps {
+  var gaps = Gaps.new()
+  for word, wrong in @wrong(drafts, otherwise) {
+    bits.Chunk { word, bits: wrong }.each_index(index => gaps.add(index))
+  }
+
+  gaps
+}
+
+// A list with a place for one more rule, at `at`.
+data Slot { drafts: List<Draft>, at: Size, otherwise: Outcome }
+
+fn PlainSearch.stakes(self, slot: Slot, outcome: Outcome) -> Stakes {
+  var reaching = copy @legal
+  for draft in slot.drafts[..slot.at] { reaching = minus(reaching, @cover(@legal, draft.tests)) }
+  (wrong, right) = (@wrong(slot.drafts, slot.otherwise), @by_outcome[outcome])
+  Stakes { fixes: both(both(reaching, wrong), right), harms: minus(minus(reaching, wrong), right) }
+}
+
+fn PlainSearch.test_cost(self, slot: Slot) -> F64 {
+  gaps = @gaps(slot.drafts, slot.otherwise)
+  2.0 * (F64(gaps.count() + 1) / F64(gaps.table_size(@layout)))
+}
+
+// Returns the first of the best rules for a slot, if it saves more bytes than it takes.
+fn PlainSearch.best_offer(self, slot: Slot, offers: [Draft]) -> Draft? {
+  var best: Draft? = none, smallest = @gaps(slot.drafts, slot.otherwise).table_size(@layout)
+  for offer in offers {
+    var filled = copy slot.drafts
+    filled.insert(slot.at, offer)
+    rule_size = Codec.new(@layout).rule_size(@rule(offer))
+    size = rule_size + @gaps(filled, slot.otherwise).table_size(@layout)
+    if size < smallest { (best, smallest) = (some(offer), size) }
+  }
+
+  best
+}
+
+pub fn PlainSearch.list(self, otherwise: Outcome, breadth: F64, max_rules: Size) -> RuleList {
+  var slot = Slot { drafts: [], at: 0, otherwise }
+  loop {
+    before = copy slot.drafts
+    for at in reverse 0..before.size {
+      slot.at = at
+      draft = slot.drafts.remove(at)
+      tests = @tune(@stakes(slot, draft.outcome), draft.tests, @test_cost(slot))
+      if @best_offer(slot, [draft, Draft { ..draft, tests }]) is some(best) {
+        slot.drafts.insert(at, best)
+      }
+    }
+
+    while slot.drafts.size < max_rules {
+      var offers = List<Draft>()
+      for outcome in 0..@by_outcome.size {
+        (stakes, cost) = (@stakes(slot, u8(outcome)), @test_cost(slot))
+        tests = @grow(stakes, breadth, cost)
+        if tests.is_empty() { continue }
+        offers.push(Draft { tests: @tune(stakes, tests, cost), outcome: u8(outcome) })
+      }
+
+      best = @best_offer(slot, offers) else break
+      slot.drafts.insert(0, best)
+    }
+
+    if slot.drafts == before {
+      return RuleList { rules: before.map(d => @rule(d)), otherwise }
+    }
+  }
+}
