@@ -11,6 +11,7 @@
 import cursor { Cursor }
 import leb128
 import cursor/low_bits
+import ./bits { Chunk, word_bits }
 import ./layout { Invalid, Layout, Outcome }
 import ./tables { illegal }
 
@@ -79,14 +80,43 @@ pub fn correct(list: [Exception], index: Size, ruled: Outcome) -> Outcome {
 }
 
 // How many gaps there are of each width, which is all that the table's size depends on.
-pub type Gaps { by_width: [Size; max_width + 1] = [0; max_width + 1], next_index: Size = 0 }
+pub type Gaps { by_width: [Int; max_width + 1] = [0; max_width + 1] }
 
 pub fn Gaps.new() -> Gaps { Gaps {} }
 
 // The indexes have to rise.
-pub inline fn Gaps.add(edit self, index: Size) {
-  @by_width[u64(index - @next_index).bit_width()] += 1
-  @next_index = index + 1
+pub fn Gaps.of(list: [Exception]) -> Gaps {
+  var gaps = Gaps.new(), start = 0
+  for exception in list {
+    gaps.count_gap(exception.index - start, 1)
+    start = exception.index + 1
+  }
+
+  gaps
+}
+
+// A `change` of 1 adds a gap, and -1 removes one.
+pub inline fn Gaps.count_gap(edit self, gap: Size, change: Int) {
+  @by_width[u64(gap).bit_width()] += change
+}
+
+// Adds or removes the gap before each of a chunk's positions, the first of which begins at `start`.
+// Returns where the next one begins.
+pub inline fn Gaps.count_word(edit self, start: Size, chunk: Chunk, change: Int) -> Size {
+  if chunk.bits == 0 { return start }
+  @count_gap(chunk.word * word_bits + chunk.bits.trailing_zeros() - start, change)
+
+  // A gap is wider than `width` if none of the 2^width positions before its end is in the chunk.
+  var ends = chunk.bits & (chunk.bits - 1), shadow = chunk.bits <<% 1
+  if ends != 0 {
+    for width in 0..=6 {
+      @by_width[width] += change * (ends & shadow).count_ones()
+      ends &= ~shadow
+      shadow |= shadow <<% (1 << min(width, 5))
+    }
+  }
+
+  chunk.word * word_bits + chunk.bits.bit_width()
 }
 
 pub fn Gaps.count(self) -> Size { @by_width.sum() }
@@ -99,8 +129,9 @@ pub fn Gaps.table_size(self, layout: Layout) -> Size {
 }
 
 fn Gaps.best_shift(self) -> Width {
+  // A shift beyond the widest gap only makes every gap longer.
   var best = 0, fewest = @bits_with(0)
-  for shift in 1..=max_width {
+  for shift in 1..=(@by_width.find_last_where(count => count > 0) else 0) {
     bits = @bits_with(shift)
     if bits < fewest { (best, fewest) = (shift, bits) }
   }
@@ -124,9 +155,7 @@ fn stored_bits(high_width: Width, shift: Width) -> Int { shift + max(high_width 
 fn rank_bits(layout: Layout) -> Int { u64(max(layout.outcomes.size - 2, 0)).bit_width() }
 
 pub fn write(list: [Exception], layout: Layout, edit out: List<u8>) {
-  var gaps = Gaps.new()
-  for exception in list { gaps.add(exception.index) }
-  shift = gaps.best_shift()
+  shift = Gaps.of(list).best_shift()
   leb128.put(edit out, u64(list.size))
   out.push(u8(shift))
 

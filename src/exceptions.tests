@@ -20,8 +20,7 @@ fn read_all(bytes: [u8], outcomes: OutcomeCount) -> List<Exception> {
 }
 
 fn expect_round_trip(list: [Exception], outcomes: OutcomeCount) {
-  var gaps = Gaps.new()
-  for exception in list { gaps.add(exception.index) }
+  gaps = Gaps.of(list)
   bytes = written(list, outcomes)
   expect read_all(bytes, outcomes) == list
   expect gaps.table_size(shape(outcomes)) == bytes.size

@@ -2,7 +2,7 @@
 // vector for each test, and works everything out afresh at each step.
 import ./atlas { Atlas }
 import ./bits { Dense }
-import ./exceptions { Gaps }
+import ./exceptions { Exception, Gaps }
 import ./layout { Layout, Outcome }
 import ./rules { Codec, Rule, RuleList, Test }
 import ./tables { Table, illegal }
@@ -137,12 +137,12 @@ fn PlainSearch.wrong(self, drafts: [Draft], otherwise: Outcome) -> Dense {
 }
 
 fn PlainSearch.gaps(self, drafts: [Draft], otherwise: Outcome) -> Gaps {
-  var gaps = Gaps.new()
+  var found = List<Exception>()
   for word, wrong in @wrong(drafts, otherwise) {
-    bits.Chunk { word, bits: wrong }.each_index(index => gaps.add(index))
+    bits.Chunk { word, bits: wrong }.each_index(index => found.push(Exception { index, rank: 0 }))
   }
 
-  gaps
+  Gaps.of(found)
 }
 
 // A list with a place for one more rule, at `at`.

@@ -8,6 +8,7 @@ import ./exceptions { Gaps }
 import ./features { Features }
 import ./fitting { Fitter, Stakes }
 import ./layout { Layout, Outcome }
+import ./mistakes { Mistakes }
 import ./packed
 import ./rules { Codec, Rule, RuleList }
 import ./tables { Table }
@@ -41,16 +42,10 @@ pub fn Search.new(source: Table, atlas: Atlas, sample_words: Size = 2048) -> Sea
 // A rule whose tests are indexes in `Features.all`.
 data Draft { tests: List<Size>, outcome: Outcome }
 
-// A place in the list, where there may be a rule.
-data Slot {
-  reaching: Dense,     // the legal positions that no rule above it covers
-  wrong_above: Dense,  // the positions that the rules above it get wrong
-  wrong_below: Dense,  // the legal positions that the rules below it, by themselves, get wrong
-}
-
-// A rule for a slot, the legal positions that it covers, and the bytes that it and the exceptions
-// would take.
-data Offer { draft: Draft, cover: Sparse, size: Size }
+// A rule for a place in the list. `flips` are the positions there that it would put right or wrong,
+// `gaps` are those of the exceptions after that, and `size` is the bytes that it and they would
+// take.
+data Offer { draft: Draft, flips: Sparse, gaps: Gaps, size: Size }
 
 // Sorting the tests puts the turn first, and keeps those of one measure together.
 fn Search.rule(self, draft: Draft) -> Rule {
@@ -71,31 +66,20 @@ fn Search.overrule(self, edit wrong: Dense, cover: [Chunk], outcome: Outcome) {
   }
 }
 
-// Returns the gaps between the whole list's exceptions.
-fn Slot.gaps(self) -> Gaps {
-  var gaps = Gaps.new()
-  for word, wrong in @wrong_below {
-    chunk = Chunk { word, bits: @wrong_above[word] | (@reaching[word] & wrong) }
-    chunk.each_index(index => gaps.add(index))
-  }
-
-  gaps
+// `reaching` has the legal positions that no rule above the place covers.
+fn Search.offer(self, reaching: Dense, mistakes: Mistakes, take draft: Draft) -> Offer {
+  right = @by_outcome[draft.outcome][..]
+  flips = bits.narrow(@cover(reaching, draft), word => ~(mistakes.wrong[word] ^ right[word]))
+  gaps = mistakes.gaps_after(flips)
+  Offer { size: @codec.rule_size(@rule(draft)) + gaps.table_size(@layout), draft, flips, gaps }
 }
 
-fn Search.offer(self, slot: Slot, take draft: Draft) -> Offer {
-  cover = @cover(@legal, draft)
-  var filled = copy slot
-  @overrule(edit filled.wrong_below, cover, draft.outcome)
-  size = @codec.rule_size(@rule(draft)) + filled.gaps().table_size(@layout)
-  Offer { draft, cover, size }
-}
-
-fn Search.stakes(self, slot: Slot, outcome: Outcome) -> Stakes {
+fn Search.stakes(self, reaching: Dense, mistakes: Mistakes, outcome: Outcome) -> Stakes {
   right = @by_outcome[outcome][..]
-  wrong = slot.wrong_below[..]
+  wrong = mistakes.wrong[..]
   Stakes {
-    fixes: bits.sparse(wrong.size, word => slot.reaching[word] & wrong[word] & right[word]),
-    harms: bits.sparse(wrong.size, word => slot.reaching[word] & ~wrong[word] & ~right[word]),
+    fixes: bits.sparse(wrong.size, word => reaching[word] & wrong[word] & right[word]),
+    harms: bits.sparse(wrong.size, word => reaching[word] & ~wrong[word] & ~right[word]),
   }
 }
 
@@ -107,72 +91,73 @@ fn Search.fitter(self, gaps: Gaps) -> Fitter {
 }
 
 // Grows a rule for each outcome, and returns the best, if it saves more bytes than it takes.
-fn Search.new_rule(self, slot: Slot, breadth: F64) -> Offer? {
-  gaps = slot.gaps()
-  fitter = @fitter(gaps)
+fn Search.new_rule(self, mistakes: Mistakes, breadth: F64) -> Offer? {
+  fitter = @fitter(mistakes.gaps)
   offers = parallel.filled_by(@by_outcome.size, index => {
     outcome = Outcome(index)
-    stakes = @stakes(slot, outcome)
+    stakes = @stakes(@legal, mistakes, outcome)
     tests = fitter.grow(stakes, breadth)
     if tests.is_empty() { return none }
-    some(@offer(slot, Draft { tests: fitter.tune(stakes, tests), outcome }))
+    some(@offer(@legal, mistakes, Draft { tests: fitter.tune(stakes, tests), outcome }))
   })
 
   best = try offers.filter_map(offer => offer).min_by(offer => offer.size)
-  if best.size < gaps.table_size(@layout) { best } else { none }
+  if best.size < mistakes.gaps.table_size(@layout) { best } else { none }
 }
 
 // Returns the better of a rule and a tuned version, if that saves more bytes than it takes.
-fn Search.revised_rule(self, slot: Slot, draft: Draft) -> Offer? {
-  gaps = slot.gaps()
-  var best = @offer(slot, draft)
-  tests = @fitter(gaps).tune(@stakes(slot, draft.outcome), draft.tests)
+fn Search.revised_rule(self, reaching: Dense, mistakes: Mistakes, draft: Draft) -> Offer? {
+  var best = @offer(reaching, mistakes, draft)
+  tests = @fitter(mistakes.gaps).tune(@stakes(reaching, mistakes, draft.outcome), draft.tests)
   if tests != draft.tests {
-    tuned = @offer(slot, Draft { ..draft, tests })
+    tuned = @offer(reaching, mistakes, Draft { ..draft, tests })
     if tuned.size < best.size { best = tuned }
   }
 
-  if best.size < gaps.table_size(@layout) { best } else { none }
+  if best.size < mistakes.gaps.table_size(@layout) { best } else { none }
 }
 
-// Returns the slot below all of the rules, and the positions that each of them decides.
-fn Search.bottom_slot(self, drafts: [Draft], otherwise: Outcome) -> (Slot, List<Sparse>) {
-  var reaching = copy @legal, wrong_above = List.filled(@legal.size, u64(0))
-  var decided = List<Sparse>()
+// Goes up a list, revising or dropping each rule in the light of all the others. Returns the rules
+// that it kept, from the bottom up, and what they get wrong.
+fn Search.revise(self, drafts: [Draft], otherwise: Outcome) -> (List<Draft>, Mistakes) {
+  // This has the positions that the rules below the current one, by themselves, get wrong.
+  right = @by_outcome[otherwise][..]
+  var wrong_below = List.filled_by(@legal.size, word => @legal[word] & ~right[word])
+  var reaching = copy @legal, wrong = copy wrong_below, decided = List<Sparse>()
   for draft in drafts {
     cover = @cover(reaching, draft)
     for chunk in cover { reaching[chunk.word] &= ~chunk.bits }
-    @overrule(edit wrong_above, cover, draft.outcome)
+    @overrule(edit wrong, cover, draft.outcome)
     decided.push(cover)
   }
 
-  right = @by_outcome[otherwise][..]
-  wrong_below = List.filled_by(@legal.size, word => @legal[word] & ~right[word])
-  (Slot { reaching, wrong_above, wrong_below }, decided)
+  var mistakes = Mistakes.new(wrong), bottom_up = List<Draft>()
+  for draft in reverse drafts {
+    freed = decided.pop() else panic("each rule has a set")
+    for chunk in freed { reaching[chunk.word] |= chunk.bits }
+    flips = bits.narrow(freed, word => mistakes.wrong[word] ^ wrong_below[word])
+    mistakes.flip(flips, mistakes.gaps_after(flips))
+
+    offer = @revised_rule(reaching, mistakes, draft) else continue
+    mistakes.flip(offer.flips, offer.gaps)
+    @overrule(edit wrong_below, @cover(@legal, offer.draft), offer.draft.outcome)
+    bottom_up.push(offer.draft)
+  }
+
+  (bottom_up, mistakes)
 }
 
-// Goes up a list, revising or dropping each rule in the light of all the others, and then adds new
-// rules at the top. Returns the new list, and the gaps between its exceptions.
+// Revises a list, and then adds new rules at the top. Returns the new list, and the gaps between
+// its exceptions.
 fn Search.sweep(self, drafts: [Draft], plan: Plan, max_rules: Size) -> (List<Draft>, Gaps) {
-  (bottom, decided) = @bottom_slot(drafts, plan.otherwise)
-  var slot = bottom, bottom_up = List<Draft>()
-  for at, draft in reverse drafts {
-    for chunk in decided[at] {
-      slot.reaching[chunk.word] |= chunk.bits
-      slot.wrong_above[chunk.word] &= ~chunk.bits
-    }
-
-    offer = @revised_rule(slot, draft) else continue
-    @overrule(edit slot.wrong_below, offer.cover, offer.draft.outcome)
+  (revised, left) = @revise(drafts, plan.otherwise)
+  var bottom_up = revised, mistakes = left
+  while bottom_up.size < max_rules and @new_rule(mistakes, plan.breadth) is some(offer) {
+    mistakes.flip(offer.flips, offer.gaps)
     bottom_up.push(offer.draft)
   }
 
-  while bottom_up.size < max_rules and @new_rule(slot, plan.breadth) is some(offer) {
-    @overrule(edit slot.wrong_below, offer.cover, offer.draft.outcome)
-    bottom_up.push(offer.draft)
-  }
-
-  (bottom_up.reversed(), slot.gaps())
+  (bottom_up.reversed(), mistakes.gaps)
 }
 
 pub fn Search.count(self, outcome: Outcome) -> Size {
