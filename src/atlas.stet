@@ -76,16 +76,18 @@ pub inline fn Atlas.lane(self, from: Size, to: Size, squares: [Size]) -> Lane {
   if is_blocked { :blocked } else { :open }
 }
 
-// Returns the length of its longest walk, in either gait, leaving out those that have no way.
-pub fn Atlas.longest_walk(self) -> Size {
+// Returns the length of the longest walk between two squares that has a way.
+pub fn Atlas.longest_walk(self, gait: Gait) -> Size {
   var longest = 0
   for spot in @spots {
-    for walk in spot.links.map(link => link.walk) + [spot.to_goal] {
-      for length in [walk.steps, walk.hops] {
-        if length < @spots.size { longest = max(longest, length) }
-      }
+    for link in spot.links {
+      if link.walk.length(gait) < @spots.size { longest = max(longest, link.walk.length(gait)) }
     }
   }
 
   longest
+}
+
+pub fn Atlas.longest_to_goal(self, gait: Gait) -> Size {
+  @spots.map(spot => spot.to_goal.length(gait)).filter(length => length < @spots.size).max() else 0
 }

@@ -18,14 +18,15 @@ fn expect_plain_answers(source: Table, is_in_set: fn(Int) -> Bool) {
   positions = List
     .filled_by(members.size, index => (index, source.layout.position_at(index)))
     .filter(((index, _)) => members[index] == 1)
-  counts = features.counts(set)
+  totals = features.totals(set)
   for at, feature in features.all {
     expected = positions.filter(((_, position)) => feature.test.passes(atlas, position))
-    narrowed = features.narrow(set, feature)
+    narrowed = features.narrow(set, at)
     var found = List<Int>()
     for chunk in narrowed { chunk.each_index(index => found.push(index)) }
     expect found == expected.map(((index, _)) => index)
-    expect counts[at] == expected.size and bits.count(narrowed) == expected.size
+    expect feature.count(totals) == expected.size and bits.count(narrowed) == expected.size
+    expect bits.count(features.narrow(set, at, true)) == positions.size - expected.size
 
     range = feature.test.measure.range(source.layout)
     expect range.low <= feature.test.value <= range.high
@@ -48,7 +49,7 @@ test "they agree on the smallest board, and on rows that different jobs fill" {
   set_time_limit(120s)
   expect_plain_answers(chase.solve(Board.parse([".."]), 1), _ => true)
   wide = chase.solve(Board.parse(List.filled(8, "*...........")), 1)
-  expect wide.layout.position_count > rows_per_job * word_bits
+  expect wide.layout.position_count > stored.rows_per_job * bits.word_bits
   expect_plain_answers(wide, index => index % 101 == 0)
 }
 

@@ -2,6 +2,7 @@
 // would harm. A test is named by its index in `Features.all`.
 import ./bits { Chunk, Sparse }
 import ./features { Features }
+import ./ranking { Breadth, Estimate }
 
 // The positions that a rule would put right if it covered them, and those that it would put wrong.
 pub data Stakes { fixes: Sparse, harms: Sparse }
@@ -13,16 +14,17 @@ pub data Fitter { features: read Features, test_cost: F64, sample_words: Size }
 fn Stakes.net(self) -> F64 { F64(bits.count(@fixes) - bits.count(@harms)) }
 
 fn Fitter.narrow(self, stakes: Stakes, test: Size) -> Stakes {
-  feature = @features.all[test]
   Stakes {
-    fixes: @features.narrow(stakes.fixes, feature),
-    harms: @features.narrow(stakes.harms, feature),
+    fixes: @features.narrow(stakes.fixes, test),
+    harms: @features.narrow(stakes.harms, test),
   }
 }
 
-// Returns about how many of a set's positions pass each test.
-fn Fitter.estimates(self, set: [Chunk]) -> List<F64> {
-  if set.size <= @sample_words { return @features.counts(set).map(count => F64(count)) }
+// Returns about how many of a set's positions are in each column.
+fn Fitter.estimate(self, set: [Chunk]) -> Estimate {
+  if set.size <= @sample_words {
+    return Estimate { totals: @features.totals(set), scale: 1.0 }
+  }
 
   // Words at a fixed stride could all have a piece on the same square, so each is moved by a hash.
   sample = List.filled_by(@sample_words, i => {
@@ -32,35 +34,22 @@ fn Fitter.estimates(self, set: [Chunk]) -> List<F64> {
   })
 
   scale = F64(bits.count(set)) / F64(bits.count(sample))
-  @features.counts(sample).map(count => F64(count) * scale)
+  Estimate { totals: @features.totals(sample), scale }
 }
 
-// Returns the first test with the highest score, given what it leaves of the fixes and the harms.
-inline fn Fitter.best_test(self, stakes: Stakes, score: fn(F64, F64) -> F64) -> Size {
-  fixes = @estimates(stakes.fixes)
-  harms = @estimates(stakes.harms)
-  var best = 0, highest = -F64.infinity()
-  for test in 0..fixes.size {
-    scored = score(fixes[test], harms[test])
-    if scored > highest { (best, highest) = (test, scored) }
-  }
-
-  best
+fn Fitter.best_net(self, stakes: Stakes) -> Size {
+  @features.ranking.best_net(@estimate(stakes.fixes), @estimate(stakes.harms))
 }
 
-// Adds one test after another, each for how much purer it makes the rule, times the fixes that it
-// keeps to the power of `breadth`. With a breadth of 1, that's Quinlan's FOIL gain. Returns the
-// tests up to where the rule was worth most, or no tests if it was never worth its bytes.
-pub fn Fitter.grow(self, stakes: Stakes, breadth: F64) -> List<Size> {
+// Adds one test after another, each for its gain. Returns the tests up to where the rule was worth
+// most, or no tests if it was never worth its bytes.
+pub fn Fitter.grow(self, stakes: Stakes, breadth: Breadth) -> List<Size> {
   var tests = List<Size>(), left = copy stakes, best_size = 0, best_worth = 0.0
   var fixes = F64(bits.count(left.fixes)), harms = F64(bits.count(left.harms))
   while fixes - F64(tests.size + 1) * @test_cost > best_worth {
     purity = fixes / (fixes + harms)
-    test = @best_test(left, (kept_fixes, kept_harms) => {
-      kept_purity = kept_fixes / (kept_fixes + kept_harms)
-      if kept_purity > purity { kept_fixes.pow(breadth) * (kept_purity / purity).ln() } else { 0.0 }
-    })
-
+    test =
+      @features.ranking.best_gain(@estimate(left.fixes), @estimate(left.harms), purity, breadth)
     left = @narrow(left, test)
     (fixes, harms) = (F64(bits.count(left.fixes)), F64(bits.count(left.harms)))
     if fixes <= purity * (fixes + harms) { break }
@@ -87,7 +76,7 @@ fn Fitter.tune_once(self, stakes: Stakes, tests: [Size]) -> List<Size> {
   for at, test in tests {
     var without = copy passing_kept
     for later in tests[at + 1..] { without = @narrow(without, later) }
-    rival = @best_test(without, (fixes, harms) => fixes - harms)
+    rival = @best_net(without)
     net = @narrow(without, test).net()
     rival_net = @narrow(without, rival).net()
     is_only_test = kept.is_empty() and at == tests.size - 1
@@ -98,7 +87,7 @@ fn Fitter.tune_once(self, stakes: Stakes, tests: [Size]) -> List<Size> {
     passing_kept = @narrow(passing_kept, chosen)
   }
 
-  extra = @best_test(passing_kept, (fixes, harms) => fixes - harms)
+  extra = @best_net(passing_kept)
   if @narrow(passing_kept, extra).net() - passing_kept.net() > @test_cost { kept.push(extra) }
   kept
 }

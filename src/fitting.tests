@@ -22,7 +22,7 @@ fn fitted(shape: Layout, start: [Str], test_cost: F64, is_fix: fn(Position) -> B
   fitter = Fitter { features, test_cost, sample_words }
   names = features.all.map(feature => feature.test.text(shape))
   given = start.map(name => Size(names.find(name) else panic("no such test")))
-  tests = if given.is_empty() { fitter.grow(stakes, 1.0) } else { fitter.tune(stakes, given) }
+  tests = if given.is_empty() { fitter.grow(stakes, 1) } else { fitter.tune(stakes, given) }
   tests.map(test => names[test]).sorted()
 }
 
@@ -55,8 +55,9 @@ test "a sample of a large set scores about as the whole set does" {
   // Every eighth chunk is from the same word, so a sample at a fixed stride would see only that
   // one.
   set = List.filled_by(8 * sample_words, i => Chunk { word: i % 8, bits: u64.max_value() })
-  estimates = Fitter { features, test_cost: 1.0, sample_words }.estimates(set)
-  for test, count in features.counts(set) {
-    expect (estimates[test] - F64(count)).abs() < 0.01 * F64(bits.count(set))
+  estimate = Fitter { features, test_cost: 1.0, sample_words }.estimate(set)
+  for test, feature in features.all {
+    count = bits.count(features.narrow(set, test))
+    expect (estimate.of(feature) - F64(count)).abs() < 0.01 * F64(bits.count(set))
   }
 }

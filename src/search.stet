@@ -10,6 +10,7 @@ import ./fitting { Fitter, Stakes }
 import ./layout { Layout, Outcome }
 import ./mistakes { Mistakes }
 import ./packed
+import ./ranking { Breadth }
 import ./rules { Codec, Rule, RuleList }
 import ./tables { Table }
 
@@ -54,7 +55,7 @@ fn Search.rule(self, draft: Draft) -> Rule {
 
 fn Search.cover(self, within: Dense, draft: Draft) -> Sparse {
   var cover = bits.sparse(within.size, word => within[word])
-  for test in draft.tests { cover = @features.narrow(cover, @features.all[test]) }
+  for test in draft.tests { cover = @features.narrow(cover, test) }
   cover
 }
 
@@ -91,7 +92,7 @@ fn Search.fitter(self, gaps: Gaps) -> Fitter {
 }
 
 // Grows a rule for each outcome, and returns the best, if it saves more bytes than it takes.
-fn Search.new_rule(self, mistakes: Mistakes, breadth: F64) -> Offer? {
+fn Search.new_rule(self, mistakes: Mistakes, breadth: Breadth) -> Offer? {
   fitter = @fitter(mistakes.gaps)
   offers = parallel.filled_by(@by_outcome.size, index => {
     outcome = Outcome(index)
@@ -165,7 +166,7 @@ pub fn Search.count(self, outcome: Outcome) -> Size {
 }
 
 // How to search: the outcome that the list ends with, and a breadth for `Fitter.grow`.
-pub data Plan { otherwise: Outcome, breadth: F64 }
+pub data Plan { otherwise: Outcome, breadth: Breadth }
 
 // What came of a plan. `size` is the size of the whole file that it would make.
 pub data Attempt { plan: Plan, list: RuleList, exception_count: Size, size: Size }

@@ -10,7 +10,8 @@ import ./tables { illegal }
 fn expect_plain_list(source: Table, plan: Plan, max_rules: Size, sample_words: Size) {
   search = Search.new(source, Atlas.new(source.layout), sample_words)
   plain = PlainSearch.new(source, search.features.all.map(feature => feature.test), sample_words)
-  expect search.attempt(plan, max_rules).list == plain.list(plan.otherwise, plan.breadth, max_rules)
+  expect search.attempt(plan, max_rules).list
+    == plain.list(plan.otherwise, F64(plan.breadth), max_rules)
 }
 
 // Returns a table that follows some random rules, with noise, and with illegal positions.
@@ -42,20 +43,20 @@ fn random_table(shape: Layout, seed: u64) -> Table {
 
 test "it finds the plain version's rules for any small table" (seed: u64, sample: u8) {
   set_time_limit(120s)
-  plan = Plan { otherwise: u8(seed % 3), breadth: F64(1 + Int(seed % 2)) }
+  plan = Plan { otherwise: u8(seed % 3), breadth: 1 + Int(seed % 2) }
   expect_plain_list(random_table(samples.small_layout(), seed), plan, 100, 1 + sample % 4)
 }
 
 test "it finds the plain version's rules on 64 squares" {
   set_time_limit(120s)
   (seed, sample_words) = each((1, 2048), (2, 100), (3, 16), (4, 60))
-  plan = Plan { otherwise: u8(seed % 3), breadth: F64(1 + seed % 2) }
+  plan = Plan { otherwise: u8(seed % 3), breadth: 1 + seed % 2 }
   expect_plain_list(random_table(samples.chess_sized(2), u64(seed)), plan, 6, sample_words)
 }
 
 test "it finds the plain version's rules for the chase game" {
   set_time_limit(120s)
-  plan = Plan { otherwise: 0, breadth: each(1.0, 2.0) }
+  plan = Plan { otherwise: 0, breadth: each(1, 2) }
   expect_plain_list(chase.solve(Board.parse(chase.meadow.lines()), 1), plan, 100, 40)
   expect_plain_list(chase.solve(Board.parse(["*...", ".#..", "...."]), 2), plan, 100, 20)
 }

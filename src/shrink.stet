@@ -3,11 +3,12 @@ import parallel
 import ./atlas { Atlas }
 import ./layout { Outcome }
 import ./packed { Packed }
+import ./ranking { Breadth }
 import ./search { Attempt, Plan, Search }
 import ./tables { Table }
 
 // No one plan is best for every table. A rare outcome is seldom a good one to end the list with.
-const breadths = [1.0, 2.0]
+const breadths: [Breadth; 2] = [1, 2]
 const endings_tried = 2
 
 pub data Shrunk { attempts: List<Attempt>, small: Packed, file: List<u8> }

@@ -1,0 +1,133 @@
+// The columns of any table, stored as bit vectors over all of its positions.
+//
+// A group's vectors are interleaved: a row has the same word of each, so scoring reads memory in
+// order. Words in which the group's inputs are the same share a row. Most measures ignore most
+// pieces, so most groups are small enough to stay in the cache.
+import parallel
+import ./atlas { Atlas }
+import ./bits { Chunk, Dense, Sparse, word_bits }
+import ./columns { Columns, Feature, Group, Window, everything }
+import ./layout { Layout, Position }
+import ./measures { Inputs }
+
+// Rows are padded to whole vector registers of this many words.
+const register_words = 8
+pub const rows_per_job = 256
+const prefetch_distance = 12
+
+// A group's `size` columns, from `first` on. `starts` says where in `words` each word's row is.
+data Rows { first: Size, size: Size, row_size: Size, starts: List<Size>, words: List<u64> }
+
+pub type Stored { groups: List<Rows> }
+
+// The vectors leave out the words in which `legal` has no position.
+pub fn Stored.new(layout: Layout, atlas: Atlas, legal: Dense, columns: Columns) -> Stored {
+  Stored { groups: parallel.map(columns.groups, group => Rows.new(layout, atlas, legal, group)) }
+}
+
+fn Rows.new(layout: Layout, atlas: Atlas, legal: Dense, group: Group) -> Rows {
+  // Filling a window needs one spare column after it.
+  row_size = (group.size() + 1).round_up(register_words)
+  var starts = List.filled(legal.size, Size(0)), first_words = List<Size>()
+  var known = Map<List<Size>, Size>()
+  for word, positions in legal {
+    if positions == 0 { continue }
+    row = known.get_or_insert(row_key(layout, group.inputs, word), first_words.size)
+    if row == first_words.size { first_words.push(word) }
+    starts[word] = row * row_size
+  }
+
+  var words = List.filled(first_words.size * row_size, u64(0))
+  words.parallel_chunks(rows_per_job * row_size, (start, edit part) => {
+    var positions = List.filled(word_bits, layout.position_at(0))
+    for at in 0..part.size by row_size {
+      list_positions(layout, first_words[(start + at) / row_size], edit positions)
+      for window in group.windows {
+        fill(window, atlas, positions, edit part[at + window.first - group.first()..])
+      }
+    }
+  })
+
+  Rows { first: group.first(), size: group.size(), row_size, starts, words }
+}
+
+// Two words have the same key only if their inputs are the same, bit for bit. A word is made of
+// runs in which only the last piece moves, so it's enough to list where the first run begins, and
+// the inputs at the start of each.
+fn row_key(layout: Layout, inputs: Inputs, word: Size) -> List<Size> {
+  run_size = layout.board.size()
+  var index = word * word_bits, key: List<Size> = [index % run_size]
+  while index < (word + 1) * word_bits {
+    position = layout.position_at(index)
+    if inputs.has_turn { key.push(position.turn) }
+    for piece in inputs.pieces { key.push(position.squares[piece]) }
+    index += run_size - index % run_size
+  }
+
+  key
+}
+
+fn list_positions(layout: Layout, word: Size, edit positions: [Position]) {
+  var position = layout.position_at(word * word_bits)
+  for edit listed in positions {
+    listed.turn = position.turn
+    listed.squares.copy_from(position.squares)
+    layout.advance(edit position)
+  }
+}
+
+// Puts each position in the column for its value, and then merges each column into the next.
+fn fill(window: Window, atlas: Atlas, positions: [Position], edit row: [u64]) {
+  edit filled = row[..window.size + 1]
+  filled.fill(0)
+  for lane, position in positions {
+    // A value beyond the window is on the same side of every threshold as the window's end is.
+    column = (window.measure.value(atlas, position) - window.low).clamp(0, window.size)
+    filled[column] |= u64(1) << lane
+  }
+
+  for column in 1..filled.size { filled[column] |= filled[column - 1] }
+}
+
+// Returns the positions of a set that pass a test, or with `is_negated` those that fail it.
+pub fn Stored.narrow(self, set: [Chunk], feature: Feature, is_negated: Bool) -> Sparse {
+  flip = bits.all_if(feature.is_negated != is_negated)
+  if feature.column == everything { return bits.narrow(set, _ => ~flip) }
+
+  rows = @groups[@groups.partition_point(group => group.first <= feature.column) - 1]
+  (starts, words) = (rows.starts[..], rows.words[..])
+  upper = feature.column - rows.first
+  lower = upper - Int(feature.is_one_value)
+  lower_mask = bits.all_if(feature.is_one_value)
+  var ahead = prefetch_distance
+  bits.narrow(set, word => {
+    if set.get(ahead) is some(later) { words.prefetch(starts[later.word] + upper) }
+    ahead += 1
+    (words[starts[word] + upper] & ~(words[starts[word] + lower] & lower_mask)) ^ flip
+  })
+}
+
+// Adds how many of a set's positions are in each column, apart from `everything`.
+pub fn Stored.add_counts(self, set: [Chunk], edit totals: [i32]) {
+  for rows in @groups {
+    for k, count in rows.counts(set)[..rows.size] { totals[rows.first + k] += i32(count) }
+  }
+}
+
+simd fn Rows.counts(self, set: [Chunk]) -> List<Int> {
+  starts = set.map(chunk => @starts[chunk.word])
+  var totals = List.filled(@row_size, 0)
+  for at, chunk in set {
+    if starts.get(at + prefetch_distance) is some(later) { @words.prefetch(later) }
+    row = @words[starts[at]..][..totals.size]
+    for first in 0..totals.size by register_words {
+      words = row[first..first + register_words]
+      edit sums = totals[first..first + register_words]
+
+      // A total is at most the number of positions, so it can't wrap, and a guard would be slow.
+      for k in 0..register_words { sums[k] = sums[k] +% (words[k] & chunk.bits).count_ones() }
+    }
+  }
+
+  totals
+}
