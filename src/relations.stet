@@ -124,6 +124,12 @@ simd fn add_table(rows: [Values], low: i8, high: i8, edit tables: List<u64>) {
   }
 }
 
+// Returns the squares whose values are at most this.
+pub inline fn at_most(row: Values, value: Int) -> u64 {
+  limit = i8(value)
+  masks.bitmask_x64(k => row[k] <= limit)
+}
+
 // Returns a quantity for every placement of its pieces.
 pub fn values(atlas: Atlas, quantity: Quantity, pieces: Size) -> List<Values> {
   if quantity is :measured(:piece_race(gait, a, b, target)) {
