@@ -24,6 +24,8 @@ pub type Totals = List<i32>
 // A test is its column, less the one before if `is_one_value`, or the opposite of that.
 pub data Feature { test: Test, column: Size, is_one_value: Bool, is_negated: Bool }
 
+pub fn Feature.negated(self) -> Feature { Feature { ..self, is_negated: not @is_negated } }
+
 // A measure's columns. Column `first + k` is for "at most `low + k`", for k in 0..size.
 pub data Window { measure: Measure, low: Int, size: Size, first: Size }
 

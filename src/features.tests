@@ -7,7 +7,7 @@ import ./tables { Table, illegal }
 fn expect_plain_answers(source: Table, is_in_set: fn(Int) -> Bool) {
   atlas = Atlas.new(source.layout)
   legal = source.legal()
-  features = Features.new(source.layout, atlas, legal)
+  features = Features.new(source.layout, atlas, legal, 2048)
 
   members = List.filled_by(source.layout.position_count, index => {
     u8(Int(source.cell(index) != illegal and is_in_set(index)))

@@ -1,57 +1,59 @@
 // Chooses the tests of one rule, so that it covers many positions that it would fix and few that it
 // would harm. A test is named by its index in `Features.all`.
-import ./bits { Chunk, Sparse }
-import ./features { Features }
-import ./ranking { Breadth, Estimate }
+import ./bits { Sparse }
+import ./features { Features, Scene }
+import ./ranking { Breadth }
+import ./rivals
+import ./tallies { Tally }
 
 // The positions that a rule would put right if it covered them, and those that it would put wrong.
-pub data Stakes { fixes: Sparse, harms: Sparse }
+pub data Stakes { fixes: Tally, harms: Tally }
 
-// `test_cost` is how many exceptions a test has to save to pay for its bytes. A set with more words
-// than `sample_words` is scored on a sample. The test that wins is then counted exactly.
-pub data Fitter { features: read Features, test_cost: F64, sample_words: Size }
+fn Stakes.net(self) -> F64 { F64(@fixes.count - @harms.count) }
 
-fn Stakes.net(self) -> F64 { F64(bits.count(@fixes) - bits.count(@harms)) }
+pub fn Stakes.flips(self) -> Sparse { bits.union(@fixes.set, @harms.set) }
 
-fn Fitter.narrow(self, stakes: Stakes, test: Size) -> Stakes {
+// A rule's tests, and the stakes that pass them all.
+pub data Fit { tests: List<Size>, covered: Stakes }
+
+// `test_cost` is how many exceptions a test has to save to pay for its bytes.
+pub data Fitter { features: read Features, scene: Scene, test_cost: F64 }
+
+// Returns the stakes that pass `tests` and fail `failed`.
+fn Fitter.stakes(self, tests: [Size], failed: Size? = none) -> Stakes {
+  (fixes, harms) = @features.stakes(@scene, tests, failed)
+  Stakes { fixes: Tally.new(fixes), harms: Tally.new(harms) }
+}
+
+pub fn Fitter.fit(self, take tests: List<Size>) -> Fit { Fit { covered: @stakes(tests), tests } }
+
+fn Fitter.narrow(self, stakes: Stakes, test: Size, is_negated: Bool = false) -> Stakes {
   Stakes {
-    fixes: @features.narrow(stakes.fixes, test),
-    harms: @features.narrow(stakes.harms, test),
+    fixes: Tally.new(@features.narrow(stakes.fixes.set, test, is_negated)),
+    harms: Tally.new(@features.narrow(stakes.harms.set, test, is_negated)),
   }
 }
 
-// Returns about how many of a set's positions are in each column.
-fn Fitter.estimate(self, set: [Chunk]) -> Estimate {
-  if set.size <= @sample_words {
-    return Estimate { totals: @features.totals(set), scale: 1.0 }
-  }
-
-  // Words at a fixed stride could all have a piece on the same square, so each is moved by a hash.
-  sample = List.filled_by(@sample_words, i => {
-    start = i * set.size / @sample_words
-    room = (i + 1) * set.size / @sample_words - start
-    set[start + Int((u64(i) *% 0x9e37_79b9_7f4a_7c15).mul_high(u64(room)))]
-  })
-
-  scale = F64(bits.count(set)) / F64(bits.count(sample))
-  Estimate { totals: @features.totals(sample), scale }
-}
-
-fn Fitter.best_net(self, stakes: Stakes) -> Size {
-  @features.ranking.best_net(@estimate(stakes.fixes), @estimate(stakes.harms))
+fn Fitter.flip(self, edit stakes: Stakes, flips: Stakes) {
+  stakes.fixes.flip(@features, flips.fixes.set)
+  stakes.harms.flip(@features, flips.harms.set)
 }
 
 // Adds one test after another, each for its gain. Returns the tests up to where the rule was worth
-// most, or no tests if it was never worth its bytes.
-pub fn Fitter.grow(self, stakes: Stakes, breadth: Breadth) -> List<Size> {
-  var tests = List<Size>(), left = copy stakes, best_size = 0, best_worth = 0.0
-  var fixes = F64(bits.count(left.fixes)), harms = F64(bits.count(left.harms))
+// most, or none if it was never worth its bytes.
+pub fn Fitter.grow(self, breadth: Breadth) -> Fit? {
+  var tests = List<Size>(), left = @stakes([]), best_size = 0, best_worth = 0.0
+  var fixes = F64(left.fixes.count), harms = F64(left.harms.count)
   while fixes - F64(tests.size + 1) * @test_cost > best_worth {
     purity = fixes / (fixes + harms)
-    test =
-      @features.ranking.best_gain(@estimate(left.fixes), @estimate(left.harms), purity, breadth)
-    left = @narrow(left, test)
-    (fixes, harms) = (F64(bits.count(left.fixes)), F64(bits.count(left.harms)))
+    (seen_fixes, seen_harms) = (left.fixes.estimate(@features), left.harms.estimate(@features))
+    test = @features.ranking.best_gain(seen_fixes, seen_harms, purity, breadth)
+    left = Stakes {
+      fixes: left.fixes.narrowed(@features, test),
+      harms: left.harms.narrowed(@features, test),
+    }
+
+    (fixes, harms) = (F64(left.fixes.count), F64(left.harms.count))
     if fixes <= purity * (fixes + harms) { break }
     tests.push(test)
     worth = fixes - harms - F64(tests.size) * @test_cost
@@ -59,35 +61,75 @@ pub fn Fitter.grow(self, stakes: Stakes, breadth: Breadth) -> List<Size> {
   }
 
   tests.truncate(best_size)
-  tests
+  if tests.is_empty() { none } else { @fit(tests) }
 }
 
-// Drops, replaces and adds single tests for as long as that makes the rule worth more.
-pub fn Fitter.tune(self, stakes: Stakes, take tests: List<Size>) -> List<Size> {
-  loop {
-    tuned = @tune_once(stakes, tests)
-    if tuned == tests { return tests }
-    tests = tuned
+// Drops, replaces and adds single tests for as long as that makes the rule worth more. It goes
+// through the tests in order, then tries adding one, and starts again.
+pub fn Fitter.tune(self, edit fit: Fit) {
+  // This has each test, and then the end of the list, if looking at it again would change nothing.
+  var settled = List.filled(fit.tests.size + 1, false), at = 0
+  while settled.has(false) {
+    size = fit.tests.size
+    if not settled[at]
+        and (if at == size { @add_test(edit fit) } else { @revise_test(edit fit, at) }) {
+      settled = List.filled(fit.tests.size + 1, false)
+      if fit.tests.size < size {
+        settled[fit.tests.size] = true
+        continue
+      }
+    }
+
+    settled[at] = true
+    at = if at == size { 0 } else { at + 1 }
   }
 }
 
-fn Fitter.tune_once(self, stakes: Stakes, tests: [Size]) -> List<Size> {
-  var kept = List<Size>(), passing_kept = copy stakes
-  for at, test in tests {
-    var without = copy passing_kept
-    for later in tests[at + 1..] { without = @narrow(without, later) }
-    rival = @best_net(without)
-    net = @narrow(without, test).net()
-    rival_net = @narrow(without, rival).net()
-    is_only_test = kept.is_empty() and at == tests.size - 1
-    if max(net, rival_net) - without.net() < @test_cost and not is_only_test { continue }
+// Returns whether it dropped or replaced the test.
+fn Fitter.revise_test(self, edit fit: Fit, at: Size) -> Bool {
+  test = fit.tests[at]
+  barred = @stakes(fit.tests[..at] + fit.tests[at + 1..], failed: test)
+  rival = rivals.best_rival(
+    @features,
+    test,
+    edit fit.covered.fixes,
+    edit fit.covered.harms,
+    barred.fixes,
+    barred.harms,
+  )
 
-    chosen = if rival_net > net { rival } else { test }
-    kept.push(chosen)
-    passing_kept = @narrow(passing_kept, chosen)
+  swap = if rival is some(other) and other != test {
+    some((other, @narrow(barred, other), @narrow(fit.covered, other, is_negated: true)))
+  } else {
+    none
   }
 
-  extra = @best_net(passing_kept)
-  if @narrow(passing_kept, extra).net() - passing_kept.net() > @test_cost { kept.push(extra) }
-  kept
+  gain = if swap is some((_, gained, lost)) { max(gained.net() - lost.net(), 0.0) } else { 0.0 }
+  if gain - barred.net() < @test_cost and fit.tests.size > 1 {
+    _ = fit.tests.remove(at)
+    @flip(edit fit.covered, barred)
+  } else if swap is some((other, gained, lost)) and gain > 0.0 {
+    fit.tests[at] = other
+    @flip(edit fit.covered, lost)
+    @flip(edit fit.covered, gained)
+  } else {
+    return false
+  }
+
+  true
+}
+
+// Returns whether it added a test.
+fn Fitter.add_test(self, edit fit: Fit) -> Bool {
+  if F64(fit.covered.harms.count) <= @test_cost { return false }
+  extra = @features.ranking.best_net(
+    fit.covered.fixes.estimate(@features),
+    fit.covered.harms.estimate(@features),
+  )
+
+  lost = @narrow(fit.covered, extra, is_negated: true)
+  if -lost.net() <= @test_cost { return false }
+  fit.tests.push(extra)
+  @flip(edit fit.covered, lost)
+  true
 }

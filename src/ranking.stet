@@ -106,18 +106,28 @@ inline fn Ranking.best_of(
 }
 
 // Returns the first test that keeps the most fixes less harms.
-pub simd fn Ranking.best_net(self, fixes: Estimate, harms: Estimate) -> Size {
+pub fn Ranking.best_net(self, fixes: Estimate, harms: Estimate) -> Size {
+  tests = @able_to_net(fixes, harms, none)
+  @best_of(tests, fixes, harms, (kept_fixes, kept_harms) => kept_fixes - kept_harms)
+}
+
+// Returns every test whose fixes less harms reach `target`, or if that's none the highest of any
+// test, and perhaps some that are just short. Of tests that are the same, it has only the first.
+pub simd fn Ranking.able_to_net(
+  self,
+  fixes: Estimate,
+  harms: Estimate,
+  target: F64?,
+) -> List<Size> {
   simd512.enable()
   (fix_scale, harm_scale) = (F32(fixes.scale), F32(harms.scale))
-  margin = F32(rounding * (fixes.whole() + harms.whole()))
-  tests = @contenders(
+  margin = rounding * (fixes.whole() + harms.whole() + (target else 0.0).abs())
+  @contenders(
     fixes.totals,
     harms.totals,
     (kept_fixes, kept_harms) => kept_fixes * fix_scale - kept_harms * harm_scale,
-    top => top - margin,
+    top => F32((target else F64(top)) - margin),
   )
-
-  @best_of(tests, fixes, harms, (kept_fixes, kept_harms) => kept_fixes - kept_harms)
 }
 
 // Returns the first test with the highest gain, which is how much it raises the purity, times the

@@ -5,8 +5,8 @@ import parallel
 import ./atlas { Atlas }
 import ./bits { Chunk, Dense, Sparse }
 import ./exceptions { Gaps }
-import ./features { Features }
-import ./fitting { Fitter, Stakes }
+import ./features { Features, Scene }
+import ./fitting { Fit, Fitter }
 import ./layout { Layout, Outcome }
 import ./mistakes { Mistakes }
 import ./packed
@@ -23,7 +23,6 @@ pub type Search {
   features: Features,
   legal: Dense,
   by_outcome: List<Dense>,
-  sample_words: Size,
 }
 
 pub fn Search.new(source: Table, atlas: Atlas, sample_words: Size = 2048) -> Search {
@@ -31,12 +30,11 @@ pub fn Search.new(source: Table, atlas: Atlas, sample_words: Size = 2048) -> Sea
   Search {
     layout: source.layout,
     codec: Codec.new(source.layout),
-    features: Features.new(source.layout, atlas, legal),
+    features: Features.new(source.layout, atlas, legal, sample_words),
     by_outcome: parallel.filled_by(source.layout.outcomes.size, outcome => {
       source.with_outcome(Outcome(outcome))
     }),
     legal,
-    sample_words,
   }
 }
 
@@ -53,12 +51,6 @@ fn Search.rule(self, draft: Draft) -> Rule {
   Rule { tests: draft.tests.sorted().map(test => @features.all[test].test), outcome: draft.outcome }
 }
 
-fn Search.cover(self, within: Dense, draft: Draft) -> Sparse {
-  var cover = bits.sparse(within.size, word => within[word])
-  for test in draft.tests { cover = @features.narrow(cover, test) }
-  cover
-}
-
 // Changes the positions that are wrong into those that are wrong once a rule has had its say.
 fn Search.overrule(self, edit wrong: Dense, cover: [Chunk], outcome: Outcome) {
   right = @by_outcome[outcome][..]
@@ -67,39 +59,27 @@ fn Search.overrule(self, edit wrong: Dense, cover: [Chunk], outcome: Outcome) {
   }
 }
 
-// `reaching` has the legal positions that no rule above the place covers.
-fn Search.offer(self, reaching: Dense, mistakes: Mistakes, take draft: Draft) -> Offer {
-  right = @by_outcome[draft.outcome][..]
-  flips = bits.narrow(@cover(reaching, draft), word => ~(mistakes.wrong[word] ^ right[word]))
+fn Search.offer(self, mistakes: Mistakes, fit: Fit, outcome: Outcome) -> Offer {
+  draft = Draft { tests: fit.tests, outcome }
+  flips = fit.covered.flips()
   gaps = mistakes.gaps_after(flips)
   Offer { size: @codec.rule_size(@rule(draft)) + gaps.table_size(@layout), draft, flips, gaps }
 }
 
-fn Search.stakes(self, reaching: Dense, mistakes: Mistakes, outcome: Outcome) -> Stakes {
-  right = @by_outcome[outcome][..]
-  wrong = mistakes.wrong[..]
-  Stakes {
-    fixes: bits.sparse(wrong.size, word => reaching[word] & wrong[word] & right[word]),
-    harms: bits.sparse(wrong.size, word => reaching[word] & ~wrong[word] & ~right[word]),
-  }
-}
-
 // Prices a test by what the average exception costs.
-fn Search.fitter(self, gaps: Gaps) -> Fitter {
-  exceptions_per_byte = F64(gaps.count() + 1) / F64(gaps.table_size(@layout))
-  test_cost = typical_test_size * exceptions_per_byte
-  Fitter { features: @features, test_cost, sample_words: @sample_words }
+fn Search.test_cost(self, gaps: Gaps) -> F64 {
+  typical_test_size * (F64(gaps.count() + 1) / F64(gaps.table_size(@layout)))
 }
 
 // Grows a rule for each outcome, and returns the best, if it saves more bytes than it takes.
 fn Search.new_rule(self, mistakes: Mistakes, breadth: Breadth) -> Offer? {
-  fitter = @fitter(mistakes.gaps)
-  offers = parallel.filled_by(@by_outcome.size, index => {
-    outcome = Outcome(index)
-    stakes = @stakes(@legal, mistakes, outcome)
-    tests = fitter.grow(stakes, breadth)
-    if tests.is_empty() { return none }
-    some(@offer(@legal, mistakes, Draft { tests: fitter.tune(stakes, tests), outcome }))
+  test_cost = @test_cost(mistakes.gaps)
+  offers = parallel.filled_by(@by_outcome.size, outcome => {
+    scene = Scene { reaching: @legal, wrong: mistakes.wrong, right: @by_outcome[outcome] }
+    fitter = Fitter { features: @features, scene, test_cost }
+    var fit = try fitter.grow(breadth)
+    fitter.tune(edit fit)
+    some(@offer(mistakes, fit, Outcome(outcome)))
   })
 
   best = try offers.filter_map(offer => offer).min_by(offer => offer.size)
@@ -107,11 +87,14 @@ fn Search.new_rule(self, mistakes: Mistakes, breadth: Breadth) -> Offer? {
 }
 
 // Returns the better of a rule and a tuned version, if that saves more bytes than it takes.
+// `reaching` has the legal positions that no rule above it covers.
 fn Search.revised_rule(self, reaching: Dense, mistakes: Mistakes, draft: Draft) -> Offer? {
-  var best = @offer(reaching, mistakes, draft)
-  tests = @fitter(mistakes.gaps).tune(@stakes(reaching, mistakes, draft.outcome), draft.tests)
-  if tests != draft.tests {
-    tuned = @offer(reaching, mistakes, Draft { ..draft, tests })
+  scene = Scene { reaching, wrong: mistakes.wrong, right: @by_outcome[draft.outcome] }
+  fitter = Fitter { features: @features, scene, test_cost: @test_cost(mistakes.gaps) }
+  var fit = fitter.fit(draft.tests), best = @offer(mistakes, fit, draft.outcome)
+  fitter.tune(edit fit)
+  if fit.tests != draft.tests {
+    tuned = @offer(mistakes, fit, draft.outcome)
     if tuned.size < best.size { best = tuned }
   }
 
@@ -126,7 +109,7 @@ fn Search.revise(self, drafts: [Draft], otherwise: Outcome) -> (List<Draft>, Mis
   var wrong_below = List.filled_by(@legal.size, word => @legal[word] & ~right[word])
   var reaching = copy @legal, wrong = copy wrong_below, decided = List<Sparse>()
   for draft in drafts {
-    cover = @cover(reaching, draft)
+    cover = @features.cover(reaching, draft.tests)
     for chunk in cover { reaching[chunk.word] &= ~chunk.bits }
     @overrule(edit wrong, cover, draft.outcome)
     decided.push(cover)
@@ -141,7 +124,7 @@ fn Search.revise(self, drafts: [Draft], otherwise: Outcome) -> (List<Draft>, Mis
 
     offer = @revised_rule(reaching, mistakes, draft) else continue
     mistakes.flip(offer.flips, offer.gaps)
-    @overrule(edit wrong_below, @cover(@legal, offer.draft), offer.draft.outcome)
+    @overrule(edit wrong_below, @features.cover(@legal, offer.draft.tests), offer.draft.outcome)
     bottom_up.push(offer.draft)
   }
 

@@ -6,7 +6,7 @@
 import parallel
 import ./atlas { Atlas }
 import ./bits { Chunk, Dense, Sparse, word_bits }
-import ./columns { Columns, Feature, Group, Window, everything }
+import ./columns { Columns, Feature, Group, Totals, Window, everything }
 import ./layout { Layout, Position }
 import ./measures { Inputs }
 
@@ -14,15 +14,24 @@ import ./measures { Inputs }
 const register_words = 8
 pub const rows_per_job = 256
 const prefetch_distance = 12
+const typical_words = 499
 
 // A group's `size` columns, from `first` on. `starts` says where in `words` each word's row is.
 data Rows { first: Size, size: Size, row_size: Size, starts: List<Size>, words: List<u64> }
 
-pub type Stored { groups: List<Rows> }
+// `typical` has the totals of a few words from all over the table.
+pub type Stored { groups: List<Rows>, typical: Totals }
 
 // The vectors leave out the words in which `legal` has no position.
 pub fn Stored.new(layout: Layout, atlas: Atlas, legal: Dense, columns: Columns) -> Stored {
-  Stored { groups: parallel.map(columns.groups, group => Rows.new(layout, atlas, legal, group)) }
+  groups = parallel.map(columns.groups, group => Rows.new(layout, atlas, legal, group))
+  all = bits.sparse(legal.size, word => legal[word])
+  few = all.chunks(1 + all.size / typical_words).map(run => run[0])
+  var stored = Stored { groups, typical: [] }, typical = List.filled(columns.size, i32(0))
+  typical[everything] = i32(bits.count(few))
+  stored.add_counts(few, edit typical)
+  stored.typical = typical
+  stored
 }
 
 fn Rows.new(layout: Layout, atlas: Atlas, legal: Dense, group: Group) -> Rows {
@@ -89,9 +98,9 @@ fn fill(window: Window, atlas: Atlas, positions: [Position], edit row: [u64]) {
   for column in 1..filled.size { filled[column] |= filled[column - 1] }
 }
 
-// Returns the positions of a set that pass a test, or with `is_negated` those that fail it.
-pub fn Stored.narrow(self, set: [Chunk], feature: Feature, is_negated: Bool) -> Sparse {
-  flip = bits.all_if(feature.is_negated != is_negated)
+// Returns the positions of a set that pass a test.
+pub fn Stored.narrow(self, set: [Chunk], feature: Feature) -> Sparse {
+  flip = bits.all_if(feature.is_negated)
   if feature.column == everything { return bits.narrow(set, _ => ~flip) }
 
   rows = @groups[@groups.partition_point(group => group.first <= feature.column) - 1]
@@ -105,6 +114,16 @@ pub fn Stored.narrow(self, set: [Chunk], feature: Feature, is_negated: Bool) -> 
     ahead += 1
     (words[starts[word] + upper] & ~(words[starts[word] + lower] & lower_mask)) ^ flip
   })
+}
+
+// Returns the positions in `within` that pass some tests, which it applies from the strictest on.
+pub fn Stored.select(self, within: [u64], features: [Feature]) -> Sparse {
+  var selected = bits.sparse(within.size, word => within[word])
+  for feature in features.sorted_by(feature => feature.count(@typical)) {
+    selected = @narrow(selected, feature)
+  }
+
+  selected
 }
 
 // Adds how many of a set's positions are in each column, apart from `everything`.
