@@ -1,6 +1,6 @@
 // Chooses the tests of one rule, so that it covers many positions that it would fix and few that it
 // would harm. A test is named by its index in `Features.all`.
-import ./bits { Sparse }
+import ./bits { Chunk, Sparse }
 import ./features { Features, Scene }
 import ./ranking { Breadth }
 import ./rivals
@@ -10,6 +10,12 @@ import ./tallies { Tally }
 pub data Stakes { fixes: Tally, harms: Tally }
 
 fn Stakes.net(self) -> F64 { F64(@fixes.count - @harms.count) }
+
+fn Stakes.counts(self) -> (F64, F64) { (F64(@fixes.count), F64(@harms.count)) }
+
+fn Stakes.narrowed(self, features: Features, test: Size) -> Stakes {
+  Stakes { fixes: @fixes.narrowed(features, test), harms: @harms.narrowed(features, test) }
+}
 
 pub fn Stakes.flips(self) -> Sparse { bits.union(@fixes.set, @harms.set) }
 
@@ -39,29 +45,72 @@ fn Fitter.flip(self, edit stakes: Stakes, flips: Stakes) {
   stakes.harms.flip(@features, flips.harms.set)
 }
 
+// How a rule for one outcome was last grown. The next one usually begins with the same tests, and
+// the rule that was added in between has changed few of their stakes.
+pub type Trail { steps: List<Step> = [] }
+
+// The stakes that pass the tests of the steps before this one, and the test that gains most there.
+data Step { stakes: Stakes, test: Size? = none }
+
+pub fn Trail.new() -> Trail { Trail {} }
+
 // Adds one test after another, each for its gain. Returns the tests up to where the rule was worth
-// most, or none if it was never worth its bytes.
-pub fn Fitter.grow(self, breadth: Breadth) -> Fit? {
-  var tests = List<Size>(), left = @stakes([]), best_size = 0, best_worth = 0.0
-  var fixes = F64(left.fixes.count), harms = F64(left.harms.count)
-  while fixes - F64(tests.size + 1) * @test_cost > best_worth {
+// most, or none if it was never worth its bytes. `flips` are the positions that have gone from
+// right to wrong, or from wrong to right, since the trail was last used.
+pub fn Fitter.grow(self, edit trail: Trail, flips: [Chunk], breadth: Breadth) -> Fit? {
+  edit steps = trail.steps
+  var changed = Sparse(), tests = List<Size>(), best_size = 0, best_worth = 0.0
+  if steps.is_empty() { steps.push(Step { stakes: @stakes([]) }) } else { changed.extend(flips) }
+  @catch_up(edit steps[0], changed)
+
+  var depth = 0
+  loop {
+    (fixes, harms) = steps[depth].stakes.counts()
+    if fixes - F64(depth + 1) * @test_cost <= best_worth { break }
     purity = fixes / (fixes + harms)
-    (seen_fixes, seen_harms) = (left.fixes.estimate(@features), left.harms.estimate(@features))
-    test = @features.ranking.best_gain(seen_fixes, seen_harms, purity, breadth)
-    left = Stakes {
-      fixes: left.fixes.narrowed(@features, test),
-      harms: left.harms.narrowed(@features, test),
+    edit step = steps[depth]
+    test = if changed.is_empty() and step.test is some(known) {
+      known
+    } else {
+      @features.ranking.best_gain(
+        step.stakes.fixes.estimate(@features),
+        step.stakes.harms.estimate(@features),
+        purity,
+        breadth,
+      )
     }
 
-    (fixes, harms) = (F64(left.fixes.count), F64(left.harms.count))
-    if fixes <= purity * (fixes + harms) { break }
+    if replace(edit step.test, test) == test {
+      changed = @features.narrow(changed, test)
+      @catch_up(edit steps[depth + 1], changed)
+    } else {
+      steps.truncate(depth + 1)
+      changed.clear()
+      steps.push(Step { stakes: steps[depth].stakes.narrowed(@features, test) })
+    }
+
+    depth += 1
+    (kept_fixes, kept_harms) = steps[depth].stakes.counts()
+    if kept_fixes <= purity * (kept_fixes + kept_harms) { break }
     tests.push(test)
-    worth = fixes - harms - F64(tests.size) * @test_cost
-    if worth > best_worth { (best_size, best_worth) = (tests.size, worth) }
+    worth = kept_fixes - kept_harms - F64(depth) * @test_cost
+    if worth > best_worth { (best_size, best_worth) = (depth, worth) }
+  }
+
+  // Any later steps have missed these changes.
+  if not changed.is_empty() {
+    steps.truncate(depth + 1)
+    steps[depth].test = none
   }
 
   tests.truncate(best_size)
-  if tests.is_empty() { none } else { @fit(tests) }
+  if tests.is_empty() { none } else { Fit { tests, covered: steps[best_size].stakes } }
+}
+
+fn Fitter.catch_up(self, edit step: Step, flips: [Chunk]) {
+  if flips.is_empty() { return }
+  step.stakes.fixes.flip(@features, bits.narrow(flips, word => @scene.right[word]))
+  step.stakes.harms.flip(@features, bits.narrow(flips, word => ~@scene.right[word]))
 }
 
 // Drops, replaces and adds single tests for as long as that makes the rule worth more. It goes

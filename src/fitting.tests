@@ -15,8 +15,13 @@ fn fitted(shape: Layout, start: [Str], test_cost: F64, is_fix: fn(Position) -> B
   fitter = Fitter { features, scene: Scene { reaching: all, wrong: right, right }, test_cost }
   names = features.all.map(feature => feature.test.text(shape))
   given = start.map(name => Size(names.find(name) else panic("no such test")))
-  var fit = fitter.fit(given)
-  if given.is_empty() { fit = fitter.grow(1) else fit } else { fitter.tune(edit fit) }
+  var fit = fitter.fit(given), trail = Trail.new()
+  if given.is_empty() {
+    fit = fitter.grow(edit trail, [], 1) else fit
+  } else {
+    fitter.tune(edit fit)
+  }
+
   fit.tests.map(test => names[test]).sorted()
 }
 

@@ -6,7 +6,7 @@ import ./atlas { Atlas }
 import ./bits { Chunk, Dense, Sparse }
 import ./exceptions { Gaps }
 import ./features { Features, Scene }
-import ./fitting { Fit, Fitter }
+import ./fitting { Fit, Fitter, Trail }
 import ./layout { Layout, Outcome }
 import ./mistakes { Mistakes }
 import ./packed
@@ -72,18 +72,30 @@ fn Search.test_cost(self, gaps: Gaps) -> F64 {
 }
 
 // Grows a rule for each outcome, and returns the best, if it saves more bytes than it takes.
-fn Search.new_rule(self, mistakes: Mistakes, breadth: Breadth) -> Offer? {
+// `flips` are those of the rule that was added last.
+fn Search.new_rule(
+  self,
+  mistakes: Mistakes,
+  edit trails: [Trail],
+  flips: [Chunk],
+  breadth: Breadth,
+) -> Offer? {
   test_cost = @test_cost(mistakes.gaps)
-  offers = parallel.filled_by(@by_outcome.size, outcome => {
+  var offers = List<Offer?>.filled(trails.size, none)
+  parallel.each_index(trails.size, outcome => {
     scene = Scene { reaching: @legal, wrong: mistakes.wrong, right: @by_outcome[outcome] }
     fitter = Fitter { features: @features, scene, test_cost }
-    var fit = try fitter.grow(breadth)
+    var fit = fitter.grow(edit trails[outcome], flips, breadth) else return
     fitter.tune(edit fit)
-    some(@offer(mistakes, fit, Outcome(outcome)))
+    offers[outcome] = @offer(mistakes, fit, Outcome(outcome))
   })
 
-  best = try offers.filter_map(offer => offer).min_by(offer => offer.size)
-  if best.size < mistakes.gaps.table_size(@layout) { best } else { none }
+  var best: Offer? = none, smallest = mistakes.gaps.table_size(@layout)
+  for offer in take offers {
+    if offer is some(found) and found.size < smallest { (smallest, best) = (found.size, offer) }
+  }
+
+  best
 }
 
 // Returns the better of a rule and a tuned version, if that saves more bytes than it takes.
@@ -136,9 +148,12 @@ fn Search.revise(self, drafts: [Draft], otherwise: Outcome) -> (List<Draft>, Mis
 fn Search.sweep(self, drafts: [Draft], plan: Plan, max_rules: Size) -> (List<Draft>, Gaps) {
   (revised, left) = @revise(drafts, plan.otherwise)
   var bottom_up = revised, mistakes = left
-  while bottom_up.size < max_rules and @new_rule(mistakes, plan.breadth) is some(offer) {
+  var trails = List.filled(@by_outcome.size, Trail.new()), flips = Sparse()
+  while bottom_up.size < max_rules {
+    offer = @new_rule(mistakes, edit trails, flips, plan.breadth) else break
     mistakes.flip(offer.flips, offer.gaps)
     bottom_up.push(offer.draft)
+    flips = offer.flips
   }
 
   (bottom_up.reversed(), mistakes.gaps)
