@@ -40,6 +40,16 @@ pub simd fn count(set: [Chunk]) -> Size {
   total
 }
 
+pub simd fn count_dense(set: [u64]) -> Size {
+  var total = 0
+  for word in set { total += word.count_ones() }
+  total
+}
+
+pub fn Chunk.of(index: Size) -> Chunk {
+  Chunk { word: index / word_bits, bits: u64(1) << (index % word_bits) }
+}
+
 // Calls visit with the index of each of a chunk's positions, in order.
 pub inline fn Chunk.each_index(self, visit: fn(Size)) {
   var rest = @bits
@@ -59,6 +69,9 @@ pub inline fn word_where(is_set: fn(Size) -> Bool) -> u64 {
 pub inline fn has(set: [u64], index: Size) -> Bool {
   (set[index / word_bits] >> (index % word_bits)) & 1 == 1
 }
+
+// Returns a word whose bits are all the same as one bit of this one.
+pub inline fn spread(word: u64, bit: Int) -> u64 { 0 -% ((word >> bit) & 1) }
 
 // Returns a word with all of its bits set, or none.
 pub inline fn all_if(condition: Bool) -> u64 { 0 -% u64(Int(condition)) }
@@ -147,8 +160,8 @@ fn insert_all(edit set: Sparse, chunks: [(Size, Chunk)]) {
   }
 }
 
-// Adds the words of a block that aren't zero, where the first is word `first`.
-pub inline fn push_block(edit set: Sparse, first: Size, block: Block) {
+// Returns a bit for each word of a block that isn't zero.
+pub inline fn occupied(block: Block) -> u64 {
   var filled = u64(0)
   for row in 0..8 {
     var part = u8(0)
@@ -159,23 +172,46 @@ pub inline fn push_block(edit set: Sparse, first: Size, block: Block) {
     filled |= u64(part) << (8 * row)
   }
 
-  while filled != 0 {
-    k = filled.trailing_zeros() % 64
-    set.push(Chunk { word: first + k, bits: block[k] })
-    filled &= filled - 1
+  filled
+}
+
+// A dense set, with a bit for each of its words that isn't zero. Those are padded to whole blocks.
+pub type Indexed { pub readonly words: Dense, pub readonly occupied: Dense }
+
+pub simd fn Indexed.new(take words: Dense) -> Indexed {
+  var filled = List.filled(words.size.ceil_div(word_bits).round_up(block_words), u64(0))
+  for at in 0..words.size / word_bits {
+    var block = [u64(0); 64]
+    block.copy_from(words.chunk(at, block_words))
+    filled[at] = occupied(block)
+  }
+
+  for word in words.size - words.size % word_bits..words.size {
+    filled[word / word_bits] |= u64(Int(words[word] != 0)) << (word % word_bits)
+  }
+
+  Indexed { words, occupied: filled }
+}
+
+// Adds those of `flips` that the set lacks, and removes the rest.
+pub fn Indexed.flip(edit self, flips: [Chunk]) {
+  for chunk in flips {
+    @words[chunk.word] ^= chunk.bits
+    bit = u64(1) << (chunk.word % word_bits)
+    edit filled = @occupied[chunk.word / word_bits]
+    filled = (filled & ~bit) | (bit & all_if(@words[chunk.word] != 0))
   }
 }
 
-pub inline fn is_empty(block: Block) -> Bool {
-  var union = [u64(0); 8]
-  for row in 0..8 {
-    for k in 0..8 { union[k] |= block[8 * row + k] }
+// Keeps the positions of some chunks that are in `passing(word)`, and moves the chunks that still
+// have any to the front. Returns how many those are.
+pub inline fn retain(edit set: [Chunk], passing: fn(Size) -> u64) -> Size {
+  var size = 0
+  for at in 0..set.size {
+    (word, bits) = (set[at].word, set[at].bits & passing(set[at].word))
+    set[size] = Chunk { word, bits }
+    size += Int(bits != 0)
   }
 
-  var any = u8(0)
-  for k in 0..8 {
-    any |= if union[k] != 0 { u8(1) << k } else { 0 }
-  }
-
-  any == 0
+  size
 }

@@ -1,27 +1,20 @@
 // Counts a sample's positions in every column, on a board of 64 squares, without storing the
 // columns.
 //
-// In one word, only the last piece moves. Call it the rover, and the others anchors. A column's
-// word is then looked up by the squares of an anchor or two, in tables that stay in the cache, or
-// is put together from a few such lookups.
+// A column's word is looked up by the squares of an anchor or two, in tables that stay in the
+// cache, or is put together from a few such lookups. crowding.stet says what the anchors and the
+// rover are.
 import cpu/simd512
 import ./atlas { Atlas }
 import ./bits { Chunk }
 import ./board { Gait }
 import ./columns { Columns, Window, widest_lead }
+import ./crowding { Crowding, Square, Walks, square_at, squares_of }
 import ./layout { Layout }
 import ./relations { Values }
 
-// Each number of anchors has its own unrolled code. One more would be 2^36 positions for each turn.
-const most_anchors = 4
-
-pub fn suits(layout: Layout) -> Bool {
-  relations.suits(layout) and layout.pieces.size <= most_anchors + 1
-}
-
 // A word of each of eight columns.
 type Strip = [u64; 8]
-type Square = Int where 0 <= it < 64
 
 // The totals are added to in whole registers, so they need this much room after the last column.
 pub const spare_totals = 64
@@ -36,25 +29,11 @@ data Family {
   flags: List<[u64; 4096]>,
 }
 
-// What depends on walks in one gait.
-data Walks {
-  lengths: [[u8; 64]; 64],
+// The columns that depend on walks in one gait.
+data Reach {
   within: List<[Strip; 64]>,       // the squares that are at most each length from a square
   from_length: List<[Strip; 65]>,  // all ones in the columns for that length and more
-  beyond: [[u64; 72]; 64],         // item i has the squares that are at least 68 - i from a square
   races: List<Strip>,              // how two anchors race to the rover, by their squares
-  lead_flags: [u8; 256],           // a bit for each column that has a lead, by 64 more than it
-}
-
-// What depends on pieces getting in each other's way.
-data Sights {
-  neighbors: [u64; 64],
-  neighbor_of: [u64; 64],
-  exits_at_most: [u64; 16],
-  aligned: [u64; 64],  // the squares to which a lane isn't absent
-  clear: [u64; 64],    // those to which no wall blocks it
-  between: [[u64; 64]; 64],
-  hidden: [[u64; 64]; 64],  // the squares that a piece on the second hides from the first
 }
 
 // Where each measure's columns begin. The arrays go by gait, if they need one, and then by piece.
@@ -74,12 +53,11 @@ pub type Census {
   firsts: Firsts,
   singles: Family,
   pairs: Family,
-  walks: List<Walks>,
-  sights: Box<Sights>,
+  reaches: List<Reach>,
 }
 
 pub fn Census.new(layout: Layout, atlas: Atlas, known: Columns) -> Census {
-  require suits(layout)
+  require relations.suits(layout)
 
   windows = known.groups.flat_map(group => group.windows)
   var firsts = Firsts { turn: windows[0] }, singles = List<Window>(), pairs = List<Window>()
@@ -106,19 +84,18 @@ pub fn Census.new(layout: Layout, atlas: Atlas, known: Columns) -> Census {
   Census {
     anchors: layout.pieces.size - 1,
     firsts,
-    singles: Family.new(atlas, singles, 1),
-    pairs: Family.new(atlas, pairs, 2),
-    walks: Gait.all.map(gait => Walks.new(atlas, gait, longest[Int(gait)])),
-    sights: Sights.new(atlas),
+    singles: Family.new(atlas, singles),
+    pairs: Family.new(atlas, pairs),
+    reaches: Gait.all.map(gait => Reach.new(atlas, gait, longest[Int(gait)])),
   }
 }
 
-fn Family.new(atlas: Atlas, windows: [Window], pieces: Size) -> Family {
+fn Family.new(atlas: Atlas, windows: [Window]) -> Family {
   size = windows.sum(window => window.size)
   var strips = List.filled(size.ceil_div(8), [[u64(0); 8]; 64])
   var flags = List.filled(size.ceil_div(64), [u64(0); 4096])
   for window in windows {
-    for other, values in relations.values(atlas, :measured(window.measure), pieces) {
+    for other, values in relations.values(atlas, window.measure) {
       for k in 0..window.size {
         column = window.first - windows[0].first + k
         word = relations.at_most(values, window.low + k)
@@ -132,93 +109,46 @@ fn Family.new(atlas: Atlas, windows: [Window], pieces: Size) -> Family {
   Family { strips, flags }
 }
 
-simd fn Walks.new(atlas: Atlas, gait: Gait, size: Size) -> Walks {
+simd fn Reach.new(atlas: Atlas, gait: Gait, size: Size) -> Reach {
   simd512.enable()
-  var walks = Walks {
-    lengths: [[0; 64]; 64],
-    within: List.filled(size.ceil_div(8), [[u64(0); 8]; 64]),
-    from_length: List.filled(size.ceil_div(8), [[u64(0); 8]; 65]),
-    beyond: [[0; 72]; 64],
-    races: [],
-    lead_flags: [0; 256],
-  }
-
-  lengths = relations.values(atlas, :measured(:distance(gait, 0, 1)), 2)
+  var within = List.filled(size.ceil_div(8), [[u64(0); 8]; 64]), races = List<Strip>()
+  lengths = relations.values(atlas, :distance(gait, 0, 1))
   for from, row in lengths {
-    for to in 0..64 { walks.lengths[from][to] = u8(row[to]) }
-    for i in 0..72 { walks.beyond[from][i] = ~relations.at_most(row, 67 - i) }
-    for v in 0..size { walks.within[v / 8][from][v % 8] = relations.at_most(row, v) }
+    for v in 0..size { within[v / 8][from][v % 8] = relations.at_most(row, v) }
     for rival in lengths {
       var leads: Values = [0; 64], strip = [u64(0); 8]
       for to in 0..64 { leads[to] = row[to] - rival[to] }
       for k in 0..8 { strip[k] = relations.at_most(leads, k - widest_lead) }
-      walks.races.push(strip)
+      races.push(strip)
     }
   }
 
+  var from_length = List.filled(size.ceil_div(8), [[u64(0); 8]; 65])
   for v in 0..size {
-    for length in 0..=v { walks.from_length[v / 8][length][v % 8] = u64.max_value() }
+    for length in 0..=v { from_length[v / 8][length][v % 8] = u64.max_value() }
   }
 
-  for lead in -64..widest_lead {
-    walks.lead_flags[64 + lead] = 255 <<% max(lead + widest_lead, 0)
-  }
-
-  walks
-}
-
-fn Sights.new(atlas: Atlas) -> Box<Sights> {
-  var sights = Box.of(Sights {
-    neighbors: [0; 64],
-    neighbor_of: [0; 64],
-    exits_at_most: [0; 16],
-    aligned: [0; 64],
-    clear: [0; 64],
-    between: [[0; 64]; 64],
-    hidden: [[0; 64]; 64],
-  })
-
-  for from, spot in atlas.spots {
-    for exits in spot.neighbors.size..16 { sights.exits_at_most[exits] |= u64(1) << from }
-    for to in spot.neighbors {
-      sights.neighbors[from] |= u64(1) << to
-      sights.neighbor_of[to] |= u64(1) << from
-    }
-
-    for to, link in spot.links {
-      if link.lane != :absent { sights.aligned[from] |= u64(1) << to }
-      if link.lane != :open { continue }
-      sights.clear[from] |= u64(1) << to
-      for other in min(from, to)..max(from, to) {
-        if atlas.lane(from, to, [other]) == :open { continue }
-        sights.between[from][to] |= u64(1) << other
-        sights.hidden[from][other] |= u64(1) << to
-      }
-    }
-  }
-
-  sights
+  Reach { within, from_length, races }
 }
 
 // Adds how many of a set's positions are in each column, apart from `everything`.
-pub fn Census.add_counts(self, set: [Chunk], edit totals: [i32]) {
+pub fn Census.add_counts(self, crowd: Crowding, set: [Chunk], edit totals: [i32]) {
   for batch in set.chunks(batch_words) {
-    @add_static(batch, edit totals)
+    @add_static(crowd, batch, edit totals)
     match @anchors {
-      1 => @add_crowding<1>(batch, edit totals)
-      2 => @add_crowding<2>(batch, edit totals)
-      3 => @add_crowding<3>(batch, edit totals)
-      else => @add_crowding<4>(batch, edit totals)
+      1 => @add_crowding<1>(crowd, batch, edit totals)
+      2 => @add_crowding<2>(crowd, batch, edit totals)
+      3 => @add_crowding<3>(crowd, batch, edit totals)
+      else => @add_crowding<4>(crowd, batch, edit totals)
     }
   }
 }
 
 // Where an anchor's square is in a word's number.
 inline fn Census.shift(self, anchor: Size) -> relations.Shift { 6 * (@anchors - 1 - anchor) }
-inline fn square_at(word: Size, shift: relations.Shift) -> Square { (word >> shift) & 63 }
 
 // Adds the counts for the measures that depend only on the pieces that they name.
-simd fn Census.add_static(self, set: [Chunk], edit totals: [i32]) {
+simd fn Census.add_static(self, crowd: Crowding, set: [Chunk], edit totals: [i32]) {
   simd512.enable()
   rover = @anchors
   @add_turns(set, edit totals)
@@ -248,8 +178,8 @@ simd fn Census.add_static(self, set: [Chunk], edit totals: [i32]) {
         })
       }
 
-      @add_rover_races(set, a, b, edit totals)
-      for c in b + 1..@anchors { @add_anchor_races(set, a, b, c, edit totals) }
+      @add_rover_races(crowd, set, a, b, edit totals)
+      for c in b + 1..@anchors { @add_anchor_races(crowd, set, a, b, c, edit totals) }
     }
   }
 }
@@ -265,19 +195,28 @@ inline fn Census.add_turns(self, set: [Chunk], edit totals: [i32]) {
 }
 
 // Adds the three races among two anchors and the rover, in both gaits.
-inline fn Census.add_rover_races(self, set: [Chunk], a: Size, b: Size, edit totals: [i32]) {
+inline fn Census.add_rover_races(
+  self,
+  crowd: Crowding,
+  set: [Chunk],
+  a: Size,
+  b: Size,
+  edit totals: [i32],
+) {
   (at_a, at_b, rover) = (@shift(a), @shift(b), @anchors)
-  (steps, hops) = (@walks[0], @walks[1])
+  (steps, hops) = (@reaches[0].races[..4096], @reaches[1].races[..4096])
   sums = count_strips<6>(set, (word, race) => {
     (first, second) = (square_at(word, at_a), square_at(word, at_b))
-    walks = if race < 3 { steps } else { hops }
-    if race % 3 == 0 { return walks.races[first * 64 + second] }
+    if race % 3 == 0 {
+      return (if race == 0 { steps } else { hops })[first * 64 + second]
+    }
 
     // An anchor leads the rover by at most v if the rover is at least its walk less v away.
-    beyond = walks.beyond[if race % 3 == 1 { second } else { first }][64
-      - walks.lengths[first][second]..][..8]
+    walks = crowd.walks[race / 3]
+    beyond = walks.beyond[if race % 3 == 1 { second } else { first }]
+    words = beyond[64 - walks.lengths[first][second]..][..8]
     var strip = [u64(0); 8]
-    for k in 0..8 { strip[k] = beyond[k] }
+    for k in 0..8 { strip[k] = words[k] }
     strip
   })
 
@@ -291,6 +230,7 @@ inline fn Census.add_rover_races(self, set: [Chunk], a: Size, b: Size, edit tota
 // Adds the three races among three anchors, in both gaits.
 inline fn Census.add_anchor_races(
   self,
+  crowd: Crowding,
   set: [Chunk],
   a: Size,
   b: Size,
@@ -298,11 +238,10 @@ inline fn Census.add_anchor_races(
   edit totals: [i32],
 ) {
   (at_a, at_b, at_c) = (@shift(a), @shift(b), @shift(c))
-  (steps, hops) = (@walks[0], @walks[1])
   var sums = [i32(0); 64]
   add_flags(set, edit sums, word => {
     (x, y, z) = (square_at(word, at_a), square_at(word, at_b), square_at(word, at_c))
-    steps.race_flags(x, y, z) | hops.race_flags(x, y, z) << 24
+    race_flags(crowd.walks[0], x, y, z) | race_flags(crowd.walks[1], x, y, z) << 24
   })
 
   for gait in 0..2 {
@@ -313,26 +252,33 @@ inline fn Census.add_anchor_races(
   }
 }
 
-inline fn Walks.race_flags(self, x: Square, y: Square, z: Square) -> u64 {
-  (xy, xz, yz) = (@lengths[x][y], @lengths[x][z], @lengths[y][z])
-  u64(@lead_flags[64 +% xz -% yz])
-    | u64(@lead_flags[64 +% xy -% yz]) << 8
-    | u64(@lead_flags[64 +% xy -% xz]) << 16
+inline fn race_flags(walks: Walks, x: Square, y: Square, z: Square) -> u64 {
+  (xy, xz, yz) = (walks.lengths[x][y], walks.lengths[x][z], walks.lengths[y][z])
+  u64(lead_flags[xz -% yz]) | u64(lead_flags[xy -% yz]) << 8 | u64(lead_flags[xy -% xz]) << 16
+}
+
+// A bit for each of a race's columns that has a lead, by that lead as a byte.
+const lead_flags: [u8; 256] = flags_by_lead()
+
+fn flags_by_lead() -> [u8; 256] {
+  var flags = [u8(0); 256]
+  for lead in -64..widest_lead { flags[u8.wrap(lead)] = 255 <<% max(lead + widest_lead, 0) }
+  flags
 }
 
 // Adds the counts for the measures that depend on every piece.
-simd fn Census.add_crowding<anchors>(self, set: [Chunk], edit totals: [i32]) {
+simd fn Census.add_crowding<anchors>(self, crowd: Crowding, set: [Chunk], edit totals: [i32]) {
   simd512.enable()
-  @add_exits<anchors>(set, edit totals)
-  @add_lanes<anchors>(set, edit totals)
+  @add_exits<anchors>(crowd, set, edit totals)
+  @add_lanes<anchors>(crowd, set, edit totals)
   if anchors == 1 { return }
 
-  for gait, walks in @walks {
+  for gait, reach in @reaches {
     firsts = @firsts.nearest[gait]
-    add_strips(set, walks.within.size, edit totals[firsts[anchors]..], (word, strip) => {
+    add_strips(set, reach.within.size, edit totals[firsts[anchors]..], (word, strip) => {
       var near = [u64(0); 8]
       for a in 0..anchors {
-        within = walks.within[strip][square_at(word, 6 * a)]
+        within = reach.within[strip][square_at(word, 6 * a)]
         for k in 0..8 { near[k] |= within[k] }
       }
 
@@ -340,16 +286,10 @@ simd fn Census.add_crowding<anchors>(self, set: [Chunk], edit totals: [i32]) {
     })
 
     for a in 0..anchors {
-      var shifts = [relations.Shift(0); anchors]
-      for k in 0..anchors { shifts[k] = @shift((a + k) % anchors) }
-      add_strips(set, walks.within.size, edit totals[firsts[a]..], (word, strip) => {
-        own = square_at(word, shifts[0])
-        var nearest = u8(64)
-        for k in 1..anchors {
-          nearest = min(nearest, walks.lengths[own][square_at(word, shifts[k])])
-        }
-
-        (by_rover, by_anchor) = (walks.within[strip][own], walks.from_length[strip][nearest])
+      shifts = crowding.shifts_from<anchors>(a)
+      add_strips(set, reach.within.size, edit totals[firsts[a]..], (word, strip) => {
+        (own, nearest) = (square_at(word, shifts[0]), crowd.walks[gait].to_nearest(word, shifts))
+        (by_rover, by_anchor) = (reach.within[strip][own], reach.from_length[strip][nearest])
         var near = [u64(0); 8]
         for k in 0..8 { near[k] = by_rover[k] | by_anchor[k] }
         near
@@ -358,36 +298,23 @@ simd fn Census.add_crowding<anchors>(self, set: [Chunk], edit totals: [i32]) {
   }
 }
 
-inline fn squares_of<anchors>(word: Size) -> [Square; anchors] {
-  var squares = [Square(0); anchors]
-  for a in 0..anchors { squares[a] = square_at(word, 6 * (anchors - 1 - a)) }
-  squares
-}
-
-inline fn Census.add_exits<anchors>(self, set: [Chunk], edit totals: [i32]) {
-  sights = @sights.value
+inline fn Census.add_exits<anchors>(self, crowd: Crowding, set: [Chunk], edit totals: [i32]) {
   var sums = [[u64(0); 8]; anchors], rover_sums = [u64(0); 8]
   for chunk in set {
     squares = squares_of<anchors>(chunk.word)
-
-    // `crowded[n]` has the rover's squares that have more than n exits taken.
-    var taken = u64(0), crowded = [u64(0); anchors]
-    for a in 0..anchors {
-      beside = sights.neighbor_of[squares[a]] & (((taken >> squares[a]) & 1) -% 1)
-      for n in reverse 1..anchors { crowded[n] |= crowded[n - 1] & beside }
-      crowded[0] |= beside
-      taken |= u64(1) << squares[a]
-    }
-
+    (taken, crowded) = (crowding.taken(squares), crowd.blocked_exits(squares))
     var few = [u64(0); 8]
-    for k in 0..8 { few[k] = sights.exits_at_most[k] }
-    for n in 0..anchors {
-      for k in 0..8 { few[k] |= sights.exits_at_most[k + n + 1] & crowded[n] }
+    for k in 0..8 { few[k] = crowd.exits_at_most[k] }
+    for k in 0..8 {
+      few[k] |= crowd.exits_at_most[k + 1] & crowded.over_0
+      if anchors > 1 { few[k] |= crowd.exits_at_most[k + 2] & crowded.over_1 }
+      if anchors > 2 { few[k] |= crowd.exits_at_most[k + 3] & crowded.over_2 }
+      if anchors > 3 { few[k] |= crowd.exits_at_most[k + 4] & crowded.over_3 }
     }
 
     count_into(edit rover_sums, few, chunk.bits)
     for a in 0..anchors {
-      free = sights.neighbors[squares[a]] & ~taken
+      free = crowd.neighbors[squares[a]] & ~taken
       (always, if_blocked) =
         (at_least[free.count_ones() & 15], at_least[(free.count_ones() - 1) & 15])
       for k in 0..8 { few[k] = always[k] | (if_blocked[k] & free) }
@@ -409,8 +336,7 @@ fn strips_from() -> [Strip; 16] {
 }
 
 // Looks up each pair's lanes for 64 words, and then counts them eight words at a time.
-inline fn Census.add_lanes<anchors>(self, set: [Chunk], edit totals: [i32]) {
-  sights = @sights.value
+inline fn Census.add_lanes<anchors>(self, crowd: Crowding, set: [Chunk], edit totals: [i32]) {
   var members = [u64(0); 64]
   var aligned = [[[u64(0); 64]; 5]; anchors]
   var open = [[[u64(0); 64]; 5]; anchors]
@@ -420,17 +346,12 @@ inline fn Census.add_lanes<anchors>(self, set: [Chunk], edit totals: [i32]) {
       members[at] = chunk.bits
       squares = squares_of<anchors>(chunk.word)
       for a in 0..anchors {
-        var seen = sights.clear[squares[a]]
-        for b in 0..anchors {
-          if b != a { seen &= ~sights.hidden[squares[a]][squares[b]] }
-        }
-
-        (aligned[a][anchors][at], open[a][anchors][at]) = (sights.aligned[squares[a]], seen)
+        seen = crowd.sight(squares[a], squares)
+        (aligned[a][anchors][at], open[a][anchors][at]) = (crowd.aligned[squares[a]], seen)
         for b in 0..anchors {
           if b <= a { continue }
-          aligned[a][b][at] = 0 -% ((sights.aligned[squares[a]] >> squares[b]) & 1)
-          open[a][b][at] =
-            ~sights.between[squares[a]][squares[b]] & (0 -% ((seen >> squares[b]) & 1))
+          aligned[a][b][at] = bits.spread(crowd.aligned[squares[a]], squares[b])
+          open[a][b][at] = crowd.open_between(squares[a], squares[b], seen)
         }
       }
     }

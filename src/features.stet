@@ -1,12 +1,12 @@
 // Applies a search's tests to sets of positions. A test is named by its index in `Features.all`.
 import parallel
-import cpu/simd512
 import ./atlas { Atlas }
-import ./bits { Chunk, Dense, Sparse }
+import ./bits { Chunk, Dense, Indexed, Sparse }
 import ./census { Census }
 import ./columns { Columns, Feature, Totals, everything }
 import ./layout { Layout }
 import ./ranking { Ranking }
+import ./relations
 import ./sieves { Sieves }
 import ./stored { Stored }
 
@@ -24,7 +24,7 @@ type Source = stored(Stored) | computed(Sieves, Census)
 // Only the positions in `legal` may be asked about.
 pub fn Features.new(layout: Layout, atlas: Atlas, legal: Dense, sample_words: Size) -> Features {
   known = Columns.new(layout, atlas)
-  source = if census.suits(layout) {
+  source = if relations.suits(layout) {
     (sieves, counter) = parallel.both_complete(
       () => Sieves.new(layout, atlas, known.features.map(feature => feature.test)),
       () => Census.new(layout, atlas, known),
@@ -44,69 +44,52 @@ pub fn Features.new(layout: Layout, atlas: Atlas, legal: Dense, sample_words: Si
   }
 }
 
-// Returns the positions of a set that pass a test, or with `is_negated` those that fail it.
-pub fn Features.narrow(self, set: [Chunk], test: Size, is_negated: Bool = false) -> Sparse {
+// Calls visit with the positions of a set that pass a test, a part at a time. With `is_negated`,
+// they're those that fail it.
+inline fn Features.each_passing(
+  self,
+  set: [Chunk],
+  test: Size,
+  is_negated: Bool,
+  visit: fn([Chunk]),
+) {
   match @source {
     :stored(stored) =>
-      stored.narrow(set, if is_negated { @all[test].negated() } else { @all[test] })
-    :computed(sieves, _) => sieves.narrow(set, test, is_negated)
+      visit(stored.narrow(set, if is_negated { @all[test].negated() } else { @all[test] }))
+    :computed(sieves, _) => sieves.narrow(set, test, is_negated, visit)
   }
 }
 
-pub fn Features.count(self, set: [Chunk], test: Size) -> Size { bits.count(@narrow(set, test)) }
-
-// Returns the positions in `within` that pass `tests`.
-pub simd fn Features.cover(self, within: [u64], tests: [Size]) -> Sparse {
-  simd512.enable()
-  match @source {
-    :stored(stored) => stored.select(within, tests.map(test => @all[test]))
-    :computed(sieves, _) => {
-      var cover = Sparse()
-      sieves.each_block(sieves.stack(tests), (first, block) => {
-        words = within[first..][..64]
-        var kept = [u64(0); 64]
-        for k in 0..64 { kept[k] = block[k] & words[k] }
-        bits.push_block(edit cover, first, kept)
-      })
-
-      cover
-    }
-  }
+pub fn Features.narrow(self, set: [Chunk], test: Size, is_negated: Bool = false) -> Sparse {
+  var kept = Sparse()
+  @each_passing(set, test, is_negated, part => kept.extend(part))
+  kept
 }
 
-// What a rule for some outcome would meet: the positions that reach it, those that are wrong
-// without it, and those that have its outcome.
-pub data Scene { reaching: [u64], wrong: [u64], right: [u64] }
+pub fn Features.count(self, set: [Chunk], test: Size) -> Size {
+  var count = 0
+  @each_passing(set, test, false, part => { count += bits.count(part) })
+  count
+}
 
-// Returns the positions that the rule would put right, and those that it would put wrong, among
-// those that pass `tests` and fail `failed`.
-pub simd fn Features.stakes(self, scene: Scene, tests: [Size], failed: Size?) -> (Sparse, Sparse) {
-  simd512.enable()
+// Calls visit with the positions that pass `tests`, fail `failed` and are in either set, in order
+// and a part at a time. The second set should be the smaller.
+pub inline fn Features.select(
+  self,
+  tests: [Size],
+  failed: Size?,
+  dense: Indexed,
+  sparse: Indexed,
+  visit: fn([Chunk]),
+) {
   match @source {
     :stored(stored) => {
       var features = tests.map(test => @all[test])
       if failed is some(test) { features.push(@all[test].negated()) }
-      cover = stored.select(scene.reaching, features)
-      fixes = bits.narrow(cover, word => scene.wrong[word] & scene.right[word])
-      (fixes, bits.narrow(cover, word => ~(scene.wrong[word] | scene.right[word])))
+      either = bits.sparse(dense.words.size, word => dense.words[word] | sparse.words[word])
+      visit(stored.select(either, features))
     }
-    :computed(sieves, _) => {
-      var fixes = Sparse(), harms = Sparse()
-      sieves.each_block(sieves.stack(tests, failed), (first, block) => {
-        reaching = scene.reaching[first..][..64]
-        (wrong, right) = (scene.wrong[first..][..64], scene.right[first..][..64])
-        var fixed = [u64(0); 64], harmed = [u64(0); 64]
-        for k in 0..64 {
-          fixed[k] = block[k] & reaching[k] & wrong[k] & right[k]
-          harmed[k] = block[k] & reaching[k] & ~(wrong[k] | right[k])
-        }
-
-        bits.push_block(edit fixes, first, fixed)
-        bits.push_block(edit harms, first, harmed)
-      })
-
-      (fixes, harms)
-    }
+    :computed(sieves, _) => sieves.select(sieves.stack(tests, failed), dense, sparse, visit)
   }
 }
 
@@ -122,7 +105,7 @@ pub fn Features.add_totals(self, sample: [Chunk], edit totals: Totals) {
   totals[everything] += i32(bits.count(sample))
   match @source {
     :stored(stored) => stored.add_counts(sample, edit totals)
-    :computed(_, counter) => counter.add_counts(sample, edit totals)
+    :computed(sieves, counter) => counter.add_counts(sieves.crowding.value, sample, edit totals)
   }
 }
 

@@ -1,7 +1,7 @@
 // Chooses the tests of one rule, so that it covers many positions that it would fix and few that it
 // would harm. A test is named by its index in `Features.all`.
-import ./bits { Chunk, Sparse }
-import ./features { Features, Scene }
+import ./bits { Chunk, Indexed, Sparse }
+import ./features { Features }
 import ./ranking { Breadth }
 import ./rivals
 import ./tallies { Tally }
@@ -22,12 +22,38 @@ pub fn Stakes.flips(self) -> Sparse { bits.union(@fixes.set, @harms.set) }
 // A rule's tests, and the stakes that pass them all.
 pub data Fit { tests: List<Size>, covered: Stakes }
 
+// What a rule for some outcome meets: the legal positions that reach it, those that are wrong
+// without it, and the legal ones with other outcomes.
+pub data Scene { reaching: [u64], wrong: read Indexed, others: read Indexed }
+
+// Adds each of these positions that's at stake to the fixes or the harms.
+fn Scene.sort(self, set: [Chunk], edit fixes: Sparse, edit harms: Sparse) {
+  (reaching, wrong, others) = (@reaching, @wrong.words[..], @others.words[..])
+  var fixed = fixes.size, harmed = harms.size
+  fixes.grow_by(set.size, Chunk { word: 0, bits: 0 })
+  harms.grow_by(set.size, Chunk { word: 0, bits: 0 })
+  for chunk in set {
+    word = chunk.word
+    at_stake = chunk.bits & reaching[word] & (wrong[word] ^ others[word])
+    (fix, harm) = (at_stake & ~others[word], at_stake & others[word])
+    (fixes[fixed], harms[harmed]) = (Chunk { word, bits: fix }, Chunk { word, bits: harm })
+    (fixed, harmed) = (fixed + Int(fix != 0), harmed + Int(harm != 0))
+  }
+
+  fixes.truncate(fixed)
+  harms.truncate(harmed)
+}
+
 // `test_cost` is how many exceptions a test has to save to pay for its bytes.
 pub data Fitter { features: read Features, scene: Scene, test_cost: F64 }
 
 // Returns the stakes that pass `tests` and fail `failed`.
 fn Fitter.stakes(self, tests: [Size], failed: Size? = none) -> Stakes {
-  (fixes, harms) = @features.stakes(@scene, tests, failed)
+  var fixes = Sparse(), harms = Sparse()
+  @features.select(tests, failed, @scene.others, @scene.wrong, part => {
+    @scene.sort(part, edit fixes, edit harms)
+  })
+
   Stakes { fixes: Tally.new(fixes), harms: Tally.new(harms) }
 }
 
@@ -109,8 +135,8 @@ pub fn Fitter.grow(self, edit trail: Trail, flips: [Chunk], breadth: Breadth) ->
 
 fn Fitter.catch_up(self, edit step: Step, flips: [Chunk]) {
   if flips.is_empty() { return }
-  step.stakes.fixes.flip(@features, bits.narrow(flips, word => @scene.right[word]))
-  step.stakes.harms.flip(@features, bits.narrow(flips, word => ~@scene.right[word]))
+  step.stakes.fixes.flip(@features, bits.narrow(flips, word => ~@scene.others.words[word]))
+  step.stakes.harms.flip(@features, bits.narrow(flips, word => @scene.others.words[word]))
 }
 
 // Drops, replaces and adds single tests for as long as that makes the rule worth more. It goes

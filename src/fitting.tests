@@ -11,8 +11,9 @@ fn fitted(shape: Layout, start: [Str], test_cost: F64, is_fix: fn(Position) -> B
   cells = List.filled_by(shape.position_count, index => u8(Int(is_fix(shape.position_at(index)))))
   all = bits.select(cells, _ => true)
   features = Features.new(shape, Atlas.new(shape), all, 2048)
-  right = bits.select(cells, cell => cell == 1)
-  fitter = Fitter { features, scene: Scene { reaching: all, wrong: right, right }, test_cost }
+  wrong = Indexed.new(bits.select(cells, cell => cell == 1))
+  others = Indexed.new(bits.select(cells, cell => cell == 0))
+  fitter = Fitter { features, scene: Scene { reaching: all, wrong, others }, test_cost }
   names = features.all.map(feature => feature.test.text(shape))
   given = start.map(name => Size(names.find(name) else panic("no such test")))
   var fit = fitter.fit(given), trail = Trail.new()

@@ -8,9 +8,8 @@
 import crc
 import cursor
 import parallel
-import cpu/simd512
 import ./atlas { Atlas }
-import ./bits { Sparse }
+import ./bits { Chunk, Indexed, Sparse }
 import ./exceptions { Exception }
 import ./layout { Invalid, Layout, Outcome }
 import ./relations
@@ -44,7 +43,7 @@ pub fn pack(source: Table, atlas: Atlas, list: RuleList) -> Packed {
   tested claim same as plain_pack
 
   if not relations.suits(source.layout) { return plain_pack(source, atlas, list) }
-  ruled = ruled_table(source.layout, atlas, list)
+  ruled = ruled_table(source, atlas, list)
   var found = List<Exception>()
   for chunk in source.mismatches(ruled) {
     chunk.each_index(
@@ -55,15 +54,15 @@ pub fn pack(source: Table, atlas: Atlas, list: RuleList) -> Packed {
   Packed { layout: source.layout, list, exceptions: found }
 }
 
-// Returns the outcome that the rules give to each position, on a board of 64 squares.
-simd fn ruled_table(shape: Layout, atlas: Atlas, list: RuleList) -> Table {
-  simd512.enable()
+// Returns the outcome that the rules give to each legal position, on a board of 64 squares.
+fn ruled_table(source: Table, atlas: Atlas, list: RuleList) -> Table {
+  (shape, legal) = (source.layout, Indexed.new(source.legal()))
   sieves = Sieves.new(shape, atlas, list.rules.flat_map(rule => rule.tests))
   var ruled = Table.filled(shape, list.otherwise), end = list.rules.sum(rule => rule.tests.size)
   for rule in reverse list.rules {
     end -= rule.tests.size
     stack = sieves.stack(List.filled_by(rule.tests.size, k => Size(end + k)))
-    sieves.each_block(stack, (first, block) => ruled.set_words(first, block, rule.outcome))
+    sieves.select(stack, legal, legal, part => ruled.set(part, rule.outcome))
   }
 
   ruled
@@ -93,9 +92,9 @@ pub fn Packed.differences(self, source: Table) -> Sparse {
 
   atlas = Atlas.new(@layout)
   if not relations.suits(@layout) { return @plain_differences(source, atlas) }
-  var answers = ruled_table(@layout, atlas, @list)
+  var answers = ruled_table(source, atlas, @list)
   for exception in @exceptions {
-    answers.set(exception.index, exception.outcome(answers.cell(exception.index)))
+    answers.set([Chunk.of(exception.index)], exception.outcome(answers.cell(exception.index)))
   }
 
   source.mismatches(answers)

@@ -8,23 +8,20 @@ import masks
 import cpu/simd512
 import ./atlas { Atlas }
 import ./bits { Block }
-import ./board { Gait, Lane }
+import ./board { Gait }
 import ./layout { Layout, Position }
 import ./measures { Measure }
 
 // Where a square's six bits are in an index. The last piece's are at 0.
 pub type Shift = Int where 0 <= it <= 54
 
-pub fn suits(layout: Layout) -> Bool {
-  layout.board.size() == bits.word_bits and layout.pieces.size > 1
-}
+// Some loops are unrolled for each number of pieces. One more would be 2^36 positions for each
+// turn.
+const most_pieces = 5
 
-// A number for each placement of some pieces, which are numbered from 0 in the layout's order.
-pub type Quantity =
-  | measured(Measure)  // the measure's value if no other piece is on the board
-  | is_beside(Size)    // 1 if the other piece is one hop from this one
-  | is_same_square
-  | is_open(Size, Size)  // 1 if these two of three pieces have an open lane
+pub fn suits(layout: Layout) -> Bool {
+  layout.board.size() == bits.word_bits and 2 <= layout.pieces.size <= most_pieces
+}
 
 // A relation, and the pieces that it's applied to. A position's word in the tables is at `start`
 // plus two fields of its index, whose masks are 0 if the relation has no piece there.
@@ -38,34 +35,37 @@ pub data Atom {
   flip: u64 = 0,
 }
 
-pub fn Atom.negated(self) -> Atom { Atom { ..self, flip: ~@flip } }
-
 inline fn Atom.word_at(self, index: Size) -> Size {
   @start + ((index >> @first) & @first_mask) * 64 + ((index >> @second) & @second_mask)
+}
+
+// Returns the squares of its last piece where it holds, with the others where `index` has them.
+pub inline fn Atom.word(self, tables: [u64], index: Size) -> u64 { tables[@word_at(index)] ^ @flip }
+
+// Returns all ones if it holds for a position.
+pub inline fn Atom.whole(self, tables: [u64], index: Size) -> u64 {
+  bits.spread(@word(tables, index), (index >> @last) & 63)
 }
 
 // Returns a bit for each value of the six bits at `shift`, where `index` has the higher bits. The
 // atom mustn't depend on lower ones.
 pub inline fn Atom.along(self, tables: [u64], index: Size, shift: Shift) -> u64 {
-  word = tables[@word_at(index)] ^ @flip
-  if @last == shift { word } else { 0 -% ((word >> ((index >> @last) & 63)) & 1) }
+  if @last == shift { @word(tables, index) } else { @whole(tables, index) }
 }
 
-// Says whether it depends on both of the last two pieces.
-pub inline fn Atom.spans_block(self) -> Bool { @last == 0 and @second == 6 and @second_mask != 0 }
+// Says whether the piece whose square is at `shift` is one of its own, other than the last.
+pub inline fn Atom.looks_at(self, shift: Shift) -> Bool {
+  (@first == shift and @first_mask != 0) or (@second == shift and @second_mask != 0)
+}
 
-// Removes the positions where it doesn't hold from the block that begins at `index`.
-pub inline fn Atom.keep(self, tables: [u64], index: Size, edit block: Block) {
-  if @spans_block() {
+// Narrows a word for each value of the six bits at `shift` to its last piece's squares where it
+// holds. `index` has the higher bits, and only the atom's last piece may be lower.
+pub inline fn Atom.keep(self, tables: [u64], index: Size, shift: Shift, edit block: Block) {
+  if @second == shift and @second_mask != 0 {
     words = tables[@word_at(index)..][..64]
     for k in 0..64 { block[k] &= words[k] ^ @flip }
-  } else if @last == 6 {
-    squares = @along(tables, index, 6)
-    for k in 0..64 {
-      block[k] = if (squares >> k) & 1 != 0 { block[k] } else { 0 }
-    }
   } else {
-    word = @along(tables, index, 0)
+    word = @word(tables, index)
     for k in 0..64 { block[k] &= word }
   }
 }
@@ -74,28 +74,30 @@ pub inline fn Atom.keep(self, tables: [u64], index: Size, edit block: Block) {
 pub type Relations {
   layout: read Layout,
   atlas: read Atlas,
-  values: Map<Quantity, List<Values>> = Map(),
-  starts: Map<(Quantity, Int, Int), Size> = Map(),
+  values: Map<Measure, List<Values>> = Map(),
+  starts: Map<(Measure, Int, Int), Size> = Map(),
   pub tables: List<u64> = [],
 }
 
-// A quantity for each square of its last piece. None is beyond 64 either way.
+// A measure for each square of its last piece. None is beyond 64 either way.
 pub type Values = [i8; 64]
 
 pub fn Relations.new(layout: Layout, atlas: Atlas) -> Relations { Relations { layout, atlas } }
 
 fn Relations.shift(self, piece: Size) -> Shift { 6 * (@layout.pieces.size - 1 - piece) }
 
-// Returns the atom that holds where a quantity of these pieces is from `low` to `high`.
-pub fn Relations.atom(edit self, quantity: Quantity, pieces: [Size], low: Int, high: Int) -> Atom {
-  key = (quantity, max(low, -64), min(high, 64))
-  start = @starts.get_or_insert(key, @tables.size)
+// Returns the atom that holds where a measure is from `low` to `high`, if the board has only the
+// pieces that it names.
+pub fn Relations.atom(edit self, measure: Measure, low: Int, high: Int) -> Atom {
+  (alone, pieces) = measure.isolated()
+  start = @starts.get_or_insert((alone, low, high), @tables.size)
   if start == @tables.size {
-    if not @values.has(quantity) { @values[quantity] = values(@atlas, quantity, pieces.size) }
-    add_table(@values[quantity], i8(key.1), i8(key.2), edit @tables)
+    if not @values.has(alone) { @values[alone] = values(@atlas, alone) }
+    add_table(@values[alone], i8(low), i8(high), edit @tables)
+    @align()
   }
 
-  shifts = pieces.sorted().reversed().map(piece => @shift(piece))
+  shifts = pieces.reversed().map(piece => @shift(piece))
   Atom {
     start,
     first: shifts.get(2) else 0,
@@ -113,9 +115,13 @@ pub fn Relations.turn_atom(edit self, low: Int, high: Int) -> Atom {
     @tables.push(bits.word_where(k => low <= first + k <= high))
   }
 
+  @align()
   last = 6 * @layout.pieces.size
   Atom { start, first: 0, first_mask: 0, second: last + 6, second_mask: (1 << 48) - 1, last }
 }
+
+// A table is read a whole cache line at a time, so each begins on one.
+fn Relations.align(edit self) { @tables.grow_to(@tables.size.round_up(8), 0) }
 
 simd fn add_table(rows: [Values], low: i8, high: i8, edit tables: List<u64>) {
   simd512.enable()
@@ -130,27 +136,18 @@ pub inline fn at_most(row: Values, value: Int) -> u64 {
   masks.bitmask_x64(k => row[k] <= limit)
 }
 
-// Returns a quantity for every placement of its pieces.
-pub fn values(atlas: Atlas, quantity: Quantity, pieces: Size) -> List<Values> {
-  if quantity is :measured(:piece_race(gait, a, b, target)) {
-    return race_values(atlas, gait, a, b, target)
-  }
+// Returns an isolated measure for every placement of its pieces.
+pub fn values(atlas: Atlas, measure: Measure) -> List<Values> {
+  if measure is :piece_race(gait, a, b, target) { return race_values(atlas, gait, a, b, target) }
 
-  if quantity is :is_open(a, b) { return lane_values(atlas, a, b) }
-
+  pieces = measure.isolated().1.size
   var position = Position { turn: 0, squares: List.filled(pieces, Size(0)) }
   var rows = List.filled(if pieces == 1 { 1 } else { 64 }, [i8(0); 64])
   for first, edit row in rows {
     position.squares[0] = first
     for last, edit value in row {
       position.squares[pieces - 1] = last
-      at = position.squares[..]
-      value = i8(match quantity {
-        :measured(measure) => measure.value(atlas, position)
-        :is_beside(piece) => Int(atlas.spots[at[piece]].neighbors.has(at[1 - piece]))
-        :is_same_square => Int(first == last)
-        :is_open(_, _) => panic("that has three pieces")
-      })
+      value = i8(measure.value(atlas, position))
     }
   }
 
@@ -158,7 +155,7 @@ pub fn values(atlas: Atlas, quantity: Quantity, pieces: Size) -> List<Values> {
 }
 
 simd fn race_values(atlas: Atlas, gait: Gait, a: Size, b: Size, target: Size) -> List<Values> {
-  walks = values(atlas, :measured(:distance(gait, 0, 1)), 2)
+  walks = values(atlas, :distance(gait, 0, 1))
   var rows = List.filled(64 * 64, [i8(0); 64])
   for at, edit row in rows {
     // A walk is as long in either direction.
@@ -176,32 +173,4 @@ inline fn walk_values(walks: [Values], first: Size, second: Size, from: Size, to
   } else {
     walks[if from == 0 { first } else { second }]
   }
-}
-
-fn lane_values(atlas: Atlas, a: Size, b: Size) -> List<Values> {
-  var rows = List.filled(64 * 64, [i8(0); 64]), at = [0; 3]
-  for from in 0..64 {
-    for to in 0..64 {
-      if atlas.lane(from, to, []) != :open { continue }
-      for other in 0..64 {
-        (at[a], at[b], at[3 - a - b]) = (from, to, other)
-        rows[at[0] * 64 + at[1]][at[2]] = i8(Int(atlas.lane(from, to, [Size(other)]) == :open))
-      }
-    }
-  }
-
-  rows
-}
-
-// Returns atoms that all hold where two pieces have an open lane.
-pub fn Relations.open_lane(edit self, a: Size, b: Size) -> List<Atom> {
-  open = Int(Lane.open)
-  if @layout.pieces.size == 2 { return [@atom(:measured(:lane(0, 1)), [a, b], open, open)] }
-  @others(a).filter(piece => piece != b).map(other => {
-    @atom(:is_open(Int(other < min(a, b)), 1 + Int(other < max(a, b))), [a, b, other], 1, 1)
-  })
-}
-
-pub fn Relations.others(self, piece: Size) -> List<Size> {
-  List.filled_by(@layout.pieces.size, other => Size(other)).filter(other => other != piece)
 }

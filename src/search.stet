@@ -3,10 +3,10 @@
 // the file's exact size goes down.
 import parallel
 import ./atlas { Atlas }
-import ./bits { Chunk, Dense, Sparse }
+import ./bits { Chunk, Dense, Indexed, Sparse }
 import ./exceptions { Gaps }
-import ./features { Features, Scene }
-import ./fitting { Fit, Fitter, Trail }
+import ./features { Features }
+import ./fitting { Fit, Fitter, Scene, Trail }
 import ./layout { Layout, Outcome }
 import ./mistakes { Mistakes }
 import ./packed
@@ -16,13 +16,13 @@ import ./tables { Table }
 
 const typical_test_size = 2.0
 
-// A table as bit vectors. `by_outcome` has the positions with each outcome.
+// A table as bit vectors. `others` has, for each outcome, the legal positions without it.
 pub type Search {
   layout: Layout,
   codec: Codec,
   features: Features,
-  legal: Dense,
-  by_outcome: List<Dense>,
+  legal: Indexed,
+  others: List<Indexed>,
 }
 
 pub fn Search.new(source: Table, atlas: Atlas, sample_words: Size = 2048) -> Search {
@@ -31,10 +31,10 @@ pub fn Search.new(source: Table, atlas: Atlas, sample_words: Size = 2048) -> Sea
     layout: source.layout,
     codec: Codec.new(source.layout),
     features: Features.new(source.layout, atlas, legal, sample_words),
-    by_outcome: parallel.filled_by(source.layout.outcomes.size, outcome => {
-      source.with_outcome(Outcome(outcome))
+    others: parallel.filled_by(source.layout.outcomes.size, outcome => {
+      Indexed.new(source.without_outcome(Outcome(outcome)))
     }),
-    legal,
+    legal: Indexed.new(legal),
   }
 }
 
@@ -51,11 +51,15 @@ fn Search.rule(self, draft: Draft) -> Rule {
   Rule { tests: draft.tests.sorted().map(test => @features.all[test].test), outcome: draft.outcome }
 }
 
+inline fn Search.each_covered(self, draft: Draft, visit: fn([Chunk])) {
+  @features.select(draft.tests, none, @legal, @legal, visit)
+}
+
 // Changes the positions that are wrong into those that are wrong once a rule has had its say.
 fn Search.overrule(self, edit wrong: Dense, cover: [Chunk], outcome: Outcome) {
-  right = @by_outcome[outcome][..]
+  others = @others[outcome].words[..]
   for chunk in cover {
-    wrong[chunk.word] = (wrong[chunk.word] & ~chunk.bits) | (chunk.bits & ~right[chunk.word])
+    wrong[chunk.word] = (wrong[chunk.word] & ~chunk.bits) | (chunk.bits & others[chunk.word])
   }
 }
 
@@ -83,7 +87,7 @@ fn Search.new_rule(
   test_cost = @test_cost(mistakes.gaps)
   var offers = List<Offer?>.filled(trails.size, none)
   parallel.each_index(trails.size, outcome => {
-    scene = Scene { reaching: @legal, wrong: mistakes.wrong, right: @by_outcome[outcome] }
+    scene = Scene { reaching: @legal.words, wrong: mistakes.wrong, others: @others[outcome] }
     fitter = Fitter { features: @features, scene, test_cost }
     var fit = fitter.grow(edit trails[outcome], flips, breadth) else return
     fitter.tune(edit fit)
@@ -101,7 +105,7 @@ fn Search.new_rule(
 // Returns the better of a rule and a tuned version, if that saves more bytes than it takes.
 // `reaching` has the legal positions that no rule above it covers.
 fn Search.revised_rule(self, reaching: Dense, mistakes: Mistakes, draft: Draft) -> Offer? {
-  scene = Scene { reaching, wrong: mistakes.wrong, right: @by_outcome[draft.outcome] }
+  scene = Scene { reaching, wrong: mistakes.wrong, others: @others[draft.outcome] }
   fitter = Fitter { features: @features, scene, test_cost: @test_cost(mistakes.gaps) }
   var fit = fitter.fit(draft.tests), best = @offer(mistakes, fit, draft.outcome)
   fitter.tune(edit fit)
@@ -117,11 +121,11 @@ fn Search.revised_rule(self, reaching: Dense, mistakes: Mistakes, draft: Draft) 
 // that it kept, from the bottom up, and what they get wrong.
 fn Search.revise(self, drafts: [Draft], otherwise: Outcome) -> (List<Draft>, Mistakes) {
   // This has the positions that the rules below the current one, by themselves, get wrong.
-  right = @by_outcome[otherwise][..]
-  var wrong_below = List.filled_by(@legal.size, word => @legal[word] & ~right[word])
-  var reaching = copy @legal, wrong = copy wrong_below, decided = List<Sparse>()
+  var wrong_below = copy @others[otherwise].words
+  var reaching = copy @legal.words, wrong = copy wrong_below, decided = List<Sparse>()
   for draft in drafts {
-    cover = @features.cover(reaching, draft.tests)
+    var cover = Sparse()
+    @each_covered(draft, part => cover.append(bits.narrow(part, word => reaching[word])))
     for chunk in cover { reaching[chunk.word] &= ~chunk.bits }
     @overrule(edit wrong, cover, draft.outcome)
     decided.push(cover)
@@ -131,12 +135,12 @@ fn Search.revise(self, drafts: [Draft], otherwise: Outcome) -> (List<Draft>, Mis
   for draft in reverse drafts {
     freed = decided.pop() else panic("each rule has a set")
     for chunk in freed { reaching[chunk.word] |= chunk.bits }
-    flips = bits.narrow(freed, word => mistakes.wrong[word] ^ wrong_below[word])
+    flips = bits.narrow(freed, word => mistakes.wrong.words[word] ^ wrong_below[word])
     mistakes.flip(flips, mistakes.gaps_after(flips))
 
     offer = @revised_rule(reaching, mistakes, draft) else continue
     mistakes.flip(offer.flips, offer.gaps)
-    @overrule(edit wrong_below, @features.cover(@legal, offer.draft.tests), offer.draft.outcome)
+    @each_covered(offer.draft, part => @overrule(edit wrong_below, part, offer.draft.outcome))
     bottom_up.push(offer.draft)
   }
 
@@ -148,7 +152,7 @@ fn Search.revise(self, drafts: [Draft], otherwise: Outcome) -> (List<Draft>, Mis
 fn Search.sweep(self, drafts: [Draft], plan: Plan, max_rules: Size) -> (List<Draft>, Gaps) {
   (revised, left) = @revise(drafts, plan.otherwise)
   var bottom_up = revised, mistakes = left
-  var trails = List.filled(@by_outcome.size, Trail.new()), flips = Sparse()
+  var trails = List.filled(@others.size, Trail.new()), flips = Sparse()
   while bottom_up.size < max_rules {
     offer = @new_rule(mistakes, edit trails, flips, plan.breadth) else break
     mistakes.flip(offer.flips, offer.gaps)
@@ -160,7 +164,7 @@ fn Search.sweep(self, drafts: [Draft], plan: Plan, max_rules: Size) -> (List<Dra
 }
 
 pub fn Search.count(self, outcome: Outcome) -> Size {
-  @by_outcome[outcome].sum(positions => positions.count_ones())
+  bits.count_dense(@legal.words) - bits.count_dense(@others[outcome].words)
 }
 
 // How to search: the outcome that the list ends with, and a breadth for `Fitter.grow`.

@@ -1,31 +1,38 @@
 // Applies tests to 64 or 4,096 positions at once, on a board of 64 squares.
 import cpu/simd512
 import ./atlas { Atlas }
-import ./bits { Block, Chunk, Sparse, block_words, word_bits }
+import ./bits { Block, Chunk, Indexed, Sparse, block_words, word_bits }
 import ./board { Lane }
+import ./crowding { Compound, Crowding }
 import ./layout { Layout }
 import ./measures { Measure }
 import ./relations { Atom, Relations }
 import ./rules { Test }
 
-// A test as atoms. Those that depend on every piece need several.
+// Where in an index the squares of the last three pieces are.
+const by_bit = 0
+const by_word = 6
+const by_block = 12
+
+// Compound tests are applied to about this many chunks at a time, which stay in the cache.
+const part_words = 1024
+
 type Sieve = single(Atom) | compound(Compound)
-
-data Compound { form: Form, flip: u64 }
-
-type Form =
-  | all_but(List<Atom>, List<Atom>)  // all of the first hold, but not all of the second, if any
-  | counting(List<List<Atom>>, List<(Size, Atom)>)  // so many of the lists hold, and that atom does
 
 fn Sieve.negated(self) -> Sieve {
   match self {
-    :single(atom) => :single(atom.negated())
+    :single(atom) => :single(Atom { ..atom, flip: ~atom.flip })
     :compound(compound) => :compound(Compound { ..compound, flip: ~compound.flip })
   }
 }
 
 // A sieve for each of a list of tests, which are named by their indexes in it.
-pub type Sieves { sieves: List<Sieve>, tables: List<u64>, block_count: Size }
+pub type Sieves {
+  sieves: List<Sieve>,
+  tables: List<u64>,
+  anchors: Size,
+  pub readonly crowding: Box<Crowding>,
+}
 
 pub fn Sieves.new(layout: Layout, atlas: Atlas, tests: [Test]) -> Sieves {
   require relations.suits(layout)
@@ -42,166 +49,64 @@ pub fn Sieves.new(layout: Layout, atlas: Atlas, tests: [Test]) -> Sieves {
     }
   })
 
-  block_count = layout.position_count / word_bits / block_words
-  Sieves { sieves, tables: take known.tables, block_count }
+  anchors = layout.pieces.size - 1
+  Sieves { sieves, tables: take known.tables, anchors, crowding: Crowding.new(atlas) }
 }
 
 // Returns the sieve for a measure being from `low` to `high`.
 fn sieve(edit known: Relations, measure: Measure, low: Int, high: Int) -> Sieve {
-  match measure {
-    :turn => :single(known.turn_atom(low, high))
-    :nearest(gait, a) => {
-      walk = relations.Quantity.measured(:distance(gait, 0, 1))
-      others = known.others(a)
-      far = others.map(other => known.atom(walk, [a, other], 0, high).negated())
-      if low == 0 {
-        return :compound(Compound { form: :all_but(far, []), flip: ~0 })
-      }
+  if measure == :turn { return :single(known.turn_atom(low, high)) }
 
-      not_near = others.map(other => known.atom(walk, [a, other], 0, low - 1).negated())
-      :compound(Compound { form: :all_but(not_near, far), flip: 0 })
-    }
-    :lane(a, b) => {
-      absent = known.atom(:measured(:lane(0, 1)), [a, b], Int(Lane.absent), Int(Lane.absent))
-      if high == Int(Lane.absent) { return :single(absent) }
-      open = known.open_lane(a, b)
-      (form, flip) = match (Lane.all[low], Lane.all[high]) {
-        (:open, _) => (Form.all_but(open, []), u64(0))
-        (:blocked, :blocked) => (Form.all_but([absent.negated()], open), u64(0))
-        (:absent, :blocked) => (Form.all_but(open, []), u64.max_value())
-        else => (Form.all_but([], []), u64(0))
-      }
-
-      :compound(Compound { form, flip })
-    }
-    :open_lanes(a) => {
-      lanes = known.others(a).map(other => known.open_lane(a, other))
-      always = known.atom(:measured(:column(0)), [a], 0, 64)
-      counts = List.filled_by(high - low + 1, k => (Size(low + k), always))
-      :compound(Compound { form: :counting(lanes, counts), flip: 0 })
-    }
-    :exits(a) => {
-      // Two pieces on one square block only one exit.
-      others = known.others(a)
-      blocks = others.map(other => {
-        earlier = others.filter(piece => piece < other)
-        earlier.map(piece => known.atom(:is_same_square, [piece, other], 0, 0))
-          + [known.atom(:is_beside(Int(other < a)), [a, other], 1, 1)]
-      })
-
-      counts = List.filled_by(others.size + 1, blocked => {
-        (Size(blocked), known.atom(:measured(:exits(0)), [a], low + blocked, high + blocked))
-      })
-
-      :compound(Compound { form: :counting(blocks, counts), flip: 0 })
-    }
-    else => {
-      (alone, pieces) = measure.isolated()
-      :single(known.atom(:measured(alone), pieces, low, high))
-    }
+  // Other pieces can block a lane, but can't make it absent.
+  is_blockable = measure is :lane(_, _) and high != Int(Lane.absent)
+  if is_blockable or measure is :exits(_) | :open_lanes(_) | :nearest(_, _) {
+    return :compound(Compound { measure, low, high, flip: 0 })
   }
+
+  :single(known.atom(measure, low, high))
 }
 
-// Removes the positions that fail from the block that begins at `index`.
-simd fn Compound.keep(self, tables: [u64], index: Size, edit block: Block) {
-  simd512.enable()
-  match @form {
-    :all_but(required, excluded) => {
-      var passing = [u64.max_value(); 64]
-      for atom in required { atom.keep(tables, index, edit passing) }
-      if not excluded.is_empty() {
-        var failing = copy passing
-        for atom in excluded { atom.keep(tables, index, edit failing) }
-        for k in 0..64 { passing[k] &= ~failing[k] }
-      }
-
-      for k in 0..64 { block[k] &= passing[k] ^ @flip }
-    }
-    :counting(lists, counts) => {
-      // A table of 2^48 positions has eight pieces, so three bits can count the others.
-      var ones = [u64(0); 64], twos = [u64(0); 64], fours = [u64(0); 64]
-      for atoms in lists {
-        var holds = [u64.max_value(); 64]
-        for atom in atoms { atom.keep(tables, index, edit holds) }
-        for k in 0..64 {
-          fours[k] |= twos[k] & ones[k] & holds[k]
-          twos[k] ^= ones[k] & holds[k]
-          ones[k] ^= holds[k]
-        }
-      }
-
-      var passing = [u64(0); 64]
-      for (count, atom) in counts {
-        (one, two) = (bits.all_if(count & 1 == 0), bits.all_if(count & 2 == 0))
-        four = bits.all_if(count & 4 == 0)
-        var holds = [u64(0); 64]
-        for k in 0..64 {
-          holds[k] = (ones[k] ^ one) & (twos[k] ^ two) & (fours[k] ^ four)
-        }
-
-        atom.keep(tables, index, edit holds)
-        for k in 0..64 { passing[k] |= holds[k] }
-      }
-
-      for k in 0..64 { block[k] &= passing[k] ^ @flip }
-    }
-  }
-}
-
-// Returns the positions of a set that pass a test, or with `is_negated` those that fail it.
-pub simd fn Sieves.narrow(self, set: [Chunk], test: Size, is_negated: Bool) -> Sparse {
-  flip = bits.all_if(is_negated)
+// Does what `bits.retain` does, for the positions that pass a sieve.
+simd fn Sieves.retain(self, sieve: Sieve, edit set: [Chunk]) -> Size {
   tables = @tables[..]
-  match @sieves[test] {
-    :single(shared) => {
-      atom = Atom { ..shared, flip: shared.flip ^ flip }
-      bits.narrow(set, word => atom.along(tables, word * word_bits, 0))
-    }
-    :compound(compound) => {
-      var passing = [u64(0); 64], block = -1
-      bits.narrow(set, word => {
-        if word / block_words != block {
-          block = word / block_words
-          passing = [u64.max_value(); 64]
-          compound.keep(tables, block * block_words * word_bits, edit passing)
-        }
-
-        passing[word % block_words] ^ flip
-      })
-    }
+  match sieve {
+    :single(atom) if atom.last == by_bit =>
+      bits.retain(edit set, word => atom.word(tables, word * word_bits))
+    :single(atom) => bits.retain(edit set, word => atom.whole(tables, word * word_bits))
+    :compound(compound) => @crowding.retain(@anchors, compound, edit set)
   }
 }
 
-// Several tests together, sorted by how much work they take for each block.
+// Calls visit with the positions of a set that pass a test, a part at a time. With `is_negated`,
+// they're those that fail it.
+pub inline fn Sieves.narrow(self, set: [Chunk], test: Size, is_negated: Bool, visit: fn([Chunk])) {
+  sieve = if is_negated { @sieves[test].negated() } else { @sieves[test] }
+  var buffer = Sparse()
+  for part in set.chunks(part_words) {
+    buffer.clear()
+    buffer.extend(part)
+    size = @retain(sieve, edit buffer)
+    visit(buffer[..size])
+  }
+}
+
+// Several tests together. Atoms are sorted by which of the last three pieces they depend on.
 pub data Stack {
-  by_block: List<Atom> = [],  // these depend on neither of the last two pieces
-  by_word: List<Atom> = [],   // these depend on the one before the last, but not on the last
-  by_bit: List<Atom> = [],    // these depend on the last, but not on the one before it
-  by_both: List<Atom> = [],
+  blocks: List<Atom> = [],    // neither of the last two
+  words: List<Atom> = [],     // the one before the last, but not the last
+  bits: List<Atom> = [],      // the last, but not the one before it
+  shared: List<Atom> = [],    // both of those, but not the third
+  unshared: List<Atom> = [],  // all three
   compounds: List<Compound> = [],
-}
-
-fn Stack.add_atom(edit self, atom: Atom) {
-  if atom.spans_block() {
-    @by_both.push(atom)
-  } else if atom.last == 0 {
-    @by_bit.push(atom)
-  } else if atom.last == 6 {
-    @by_word.push(atom)
-  } else {
-    @by_block.push(atom)
-  }
 }
 
 fn Stack.add(edit self, sieve: Sieve) {
   match sieve {
-    :single(atom) => @add_atom(atom)
-    :compound(Compound { form: :all_but(required, excluded), flip: 0 }) => {
-      for atom in required { @add_atom(atom) }
-      if not excluded.is_empty() {
-        @compounds.push(Compound { form: :all_but(excluded, []), flip: ~0 })
-      }
-    }
+    :single(atom) if atom.last >= by_block => @blocks.push(atom)
+    :single(atom) if atom.last == by_word => @words.push(atom)
+    :single(atom) if not atom.looks_at(by_word) => @bits.push(atom)
+    :single(atom) if not atom.looks_at(by_block) => @shared.push(atom)
+    :single(atom) => @unshared.push(atom)
     :compound(compound) => @compounds.push(compound)
   }
 }
@@ -214,32 +119,82 @@ pub fn Sieves.stack(self, tests: [Size], failed: Size? = none) -> Stack {
   stack
 }
 
-// Calls visit, in order, with the first word and the passing positions of each block that has any.
-pub inline fn Sieves.each_block(self, stack: Stack, visit: fn(Size, Block)) {
-  tables = @tables[..]
-  for first in 0..@block_count by 64 {
-    var blocks = u64.max_value() >> (64 - min(@block_count - first, 64))
-    for atom in stack.by_block { blocks &= atom.along(tables, first << 12, 12) }
-    while blocks != 0 {
-      index = (first + blocks.trailing_zeros()) << 12
-      blocks &= blocks - 1
-      var words = u64.max_value(), word = u64.max_value()
-      for atom in stack.by_word { words &= atom.along(tables, index, 6) }
-      for atom in stack.by_bit { word &= atom.along(tables, index, 0) }
-      if words == 0 or word == 0 { continue }
+// Calls visit with the positions that pass a stack and are in either set, in order and a part at a
+// time. The second set is only read where it has something, so it should be the smaller.
+pub inline fn Sieves.select(
+  self,
+  stack: Stack,
+  dense: Indexed,
+  sparse: Indexed,
+  visit: fn([Chunk]),
+) {
+  var found = Sparse()
+  for first in 0..dense.occupied.size by 64 {
+    var blocks = u64.max_value()
+    for atom in stack.blocks { blocks &= atom.along(@tables, first << by_block, by_block) }
+    if blocks != 0 { @add_blocks(stack, first, blocks, dense, sparse, edit found) }
+    if found.size < part_words and first + 64 < dense.occupied.size { continue }
 
-      var block = [u64(0); 64]
-      for k in 0..64 {
-        block[k] = if (words >> k) & 1 != 0 { word } else { 0 }
-      }
+    var size = found.size
+    for compound in stack.compounds {
+      size = @crowding.retain(@anchors, compound, edit found[..size])
+    }
 
-      for atom in stack.by_both { atom.keep(tables, index, edit block) }
-      for compound in stack.compounds {
-        if bits.is_empty(block) { break }
-        compound.keep(tables, index, edit block)
-      }
+    visit(found[..size])
+    found.clear()
+  }
+}
 
-      if not bits.is_empty(block) { visit(index / word_bits, block) }
+// Adds the positions that pass a stack's atoms, in some of the 64 blocks from `first` on.
+simd fn Sieves.add_blocks(
+  self,
+  stack: Stack,
+  first: Size,
+  blocks: u64,
+  dense: Indexed,
+  sparse: Indexed,
+  edit found: Sparse,
+) {
+  simd512.enable()
+  (tables, index) = (@tables[..], first << by_block)
+  var shared = [u64.max_value(); 64], squares = [u64.max_value(); 64], words = [u64(0); 64]
+  for atom in stack.shared { atom.keep(tables, index, by_word, edit shared) }
+  for atom in stack.bits { atom.keep(tables, index, by_block, edit squares) }
+  (in_dense, in_sparse) = (dense.occupied[first..][..64], sparse.occupied[first..][..64])
+  possible = bits.occupied(shared)
+  for k in 0..64 { words[k] = (in_dense[k] | in_sparse[k]) & possible }
+  for atom in stack.words { atom.keep(tables, index, by_block, edit words) }
+
+  // The sets are mostly out of the cache, so each block is asked for well before it's needed.
+  var left = blocks & bits.occupied(words) & bits.occupied(squares), unfetched = left
+  for _ in 0..3 { prefetch(dense.words, first, edit unfetched) }
+  while left != 0 {
+    prefetch(dense.words, first, edit unfetched)
+    at = left.trailing_zeros() % 64
+    left &= left - 1
+    start = (first + at) * block_words
+    var block = [u64(0); 64]
+    block.copy_from(dense.words[start..][..64])
+    if in_sparse[at] & words[at] != 0 {
+      more = sparse.words[start..][..64]
+      for k in 0..64 { block[k] |= more[k] }
+    }
+
+    for k in 0..64 { block[k] &= shared[k] & squares[at] }
+    for atom in stack.unshared { atom.keep(tables, start * word_bits, by_word, edit block) }
+    var passing = bits.occupied(block) & words[at]
+    while passing != 0 {
+      k = passing.trailing_zeros() % 64
+      found.push(Chunk { word: start + k, bits: block[k] })
+      passing &= passing - 1
     }
   }
+}
+
+// Asks for the first of some blocks, and removes it from them.
+inline fn prefetch(set: [u64], first: Size, edit blocks: u64) {
+  if blocks == 0 { return }
+  start = (first + blocks.trailing_zeros()) * block_words
+  for line in 0..8 { set.prefetch(start + 8 * line) }
+  blocks &= blocks - 1
 }

@@ -1,6 +1,12 @@
 import ./rules { Relation }
 import ./samples
 
+fn Sieves.narrowed(self, set: [Chunk], test: Size, is_negated: Bool) -> Sparse {
+  var kept = Sparse()
+  @narrow(set, test, is_negated, part => kept.extend(part))
+  kept
+}
+
 // Every test for a value near the ends of its measure's range, or near 0.
 fn tests_of(shape: Layout) -> List<Test> {
   measures.all(shape).flat_map(measure => {
@@ -23,26 +29,33 @@ test "each sieve agrees with its test, with any number of pieces" {
   for at, test in tests {
     is_negated = at % 3 == 0
     expected = positions.filter(((_, position)) => test.passes(atlas, position) != is_negated)
-    expect samples.indexes(sieves.narrow(set, at, is_negated)) == expected.map(pair => pair.0)
+    expect samples.indexes(sieves.narrowed(set, at, is_negated)) == expected.map(pair => pair.0)
   }
 }
 
 test "a stack of sieves passes what they do one after another" {
   set_time_limit(120s)
-  shape = samples.chess_sized(each(2, 3))
+  shape = samples.chess_sized(each(2, 3, 4))
   tests = tests_of(shape)
   sieves = Sieves.new(shape, Atlas.new(shape), tests)
-  everything = bits.sparse(shape.position_count / word_bits, _ => u64.max_value())
-  for seed in 1..40 {
-    chosen = [17, 101, 211].map(step => Size(seed * step % tests.size))
-    var expected = sieves.narrow(everything, chosen[0], true), found = Sparse()
-    for test in chosen[1..] { expected = sieves.narrow(expected, test, false) }
-    sieves.each_block(sieves.stack(chosen[1..], chosen[0]), (first, block) => {
-      for k, word in block {
-        if word != 0 { found.push(Chunk { word: first + k, bits: word }) }
-      }
-    })
+  parts = [samples.crowded_set(shape, 3000, 1), samples.crowded_set(shape, 100, 2)]
+  sets = parts.map(part => {
+    var set = Indexed.new(List.filled(shape.position_count / word_bits, u64(0)))
+    set.flip(part)
+    set
+  })
 
+  for seed in 1..200 {
+    chosen = [17, 101, 211].map(step => Size(seed * step % tests.size))
+    var expected = sieves.narrowed(bits.union(parts[0], parts[1]), chosen[0], true)
+    var found = Sparse()
+    for test in chosen[1..] { expected = sieves.narrowed(expected, test, false) }
+    sieves.select(
+      sieves.stack(chosen[1..], chosen[0]),
+      sets[0],
+      sets[1],
+      part => found.extend(part),
+    )
     expect found == expected
   }
 }

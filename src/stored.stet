@@ -116,14 +116,13 @@ pub fn Stored.narrow(self, set: [Chunk], feature: Feature) -> Sparse {
   })
 }
 
-// Returns the positions in `within` that pass some tests, which it applies from the strictest on.
-pub fn Stored.select(self, within: [u64], features: [Feature]) -> Sparse {
-  var selected = bits.sparse(within.size, word => within[word])
+// Returns the positions of a set that pass some tests, which it applies from the strictest on.
+pub fn Stored.select(self, take set: Sparse, features: [Feature]) -> Sparse {
   for feature in features.sorted_by(feature => feature.count(@typical)) {
-    selected = @narrow(selected, feature)
+    set = @narrow(set, feature)
   }
 
-  selected
+  set
 }
 
 // Adds how many of a set's positions are in each column, apart from `everything`.

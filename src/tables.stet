@@ -1,7 +1,7 @@
 // An outcome table, and its file: a layout, the line "positions", and a symbol for each position.
 import masks
 import cpu/simd512
-import ./bits { Dense, Sparse, word_bits }
+import ./bits { Chunk, Dense, Sparse, word_bits }
 import ./layout { Invalid, Layout, Outcome, illegal_symbol }
 
 // The cell of an illegal position. Any other cell is an Outcome.
@@ -13,6 +13,8 @@ const piece_size = 1 << 16
 // A position's code is 0 if it's illegal, and otherwise one more than its outcome. `digits[k]` has
 // the positions whose code has bit k set.
 pub data Table { layout: Layout, digits: List<Dense> }
+  where digits.size == digit_count(layout),
+    digits.all(digit => digit.size == layout.position_count.ceil_div(word_bits))
 
 // Returns a table that has one outcome everywhere. Its positions have to fill their last word.
 pub fn Table.filled(take layout: Layout, outcome: Outcome) -> Table {
@@ -55,17 +57,11 @@ pub fn Table.cells(self) -> List<u8> {
   List.filled_by(@layout.position_count, index => @cell(index))
 }
 
-pub fn Table.set(edit self, index: Size, outcome: Outcome) {
-  @set_words(index / word_bits, [u64(1) << (index % word_bits)], outcome)
-}
-
-// Gives an outcome to the positions in some words, the first of which is word `first`.
-pub inline fn Table.set_words(edit self, first: Size, positions: [u64], outcome: Outcome) {
+pub fn Table.set(edit self, positions: [Chunk], outcome: Outcome) {
   for at, edit digit in @digits {
     value = digit_word(outcome, at)
-    edit words = digit[first..][..positions.size]
-    for k in 0..positions.size {
-      words[k] = (words[k] & ~positions[k]) | (value & positions[k])
+    for chunk in positions {
+      digit[chunk.word] = (digit[chunk.word] & ~chunk.bits) | (value & chunk.bits)
     }
   }
 }
@@ -95,13 +91,15 @@ pub simd fn Table.legal_count(self) -> Size {
   count
 }
 
-pub simd fn Table.with_outcome(self, outcome: Outcome) -> Dense {
-  var found = List.filled(@word_count(), u64.max_value())
+// Returns the legal positions that don't have this outcome.
+pub simd fn Table.without_outcome(self, outcome: Outcome) -> Dense {
+  var found = @legal(), same = List.filled(found.size, u64.max_value())
   for at, digit in @digits {
     flip = ~digit_word(outcome, at)
-    for word, positions in digit[..found.size] { found[word] &= positions ^ flip }
+    for word, positions in digit[..same.size] { same[word] &= positions ^ flip }
   }
 
+  for word, positions in same[..found.size] { found[word] &= ~positions }
   found
 }
 
@@ -154,7 +152,8 @@ type Body {
   digits: List<Dense>,
   codes: List<u8> = [],
   waiting: Size = 0,
-} where 1 <= digits.size <= 7 and waiting < word_bits
+} where digits.size == digit_count(layout) and waiting < word_bits
+  claim @digits.all(digit => digit.size == @digits[0].size)
 
 fn Body.new(take layout: Layout) -> Body {
   var code_of = [no_code; 256]

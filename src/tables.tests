@@ -76,7 +76,8 @@ test "any table is read and written as the plain version has it" {
   expect parsed == Table.of(layout, cells) and parsed.cells() == cells and parsed.encode() == text
   expect parsed.legal() == bits.select(cells, cell => cell != illegal)
   last = Outcome(layout.outcomes.size - 1)
-  expect parsed.with_outcome(last) == bits.select(cells, cell => cell == last)
+  expect parsed.without_outcome(last)
+    == bits.select(cells, cell => cell != last and cell != illegal)
 }
 
 test "a table of several pieces of text reads back" {

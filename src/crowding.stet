@@ -1,0 +1,252 @@
+// The measures that depend on every piece, a word at a time, on a board of 64 squares.
+//
+// In one word, only the last piece moves. Call it the rover, and the others anchors.
+import ./atlas { Atlas, Spot }
+import ./bits { Chunk }
+import ./board { Gait, Lane }
+import ./measures { Measure }
+import ./relations { Shift }
+
+pub type Square = Int where 0 <= it < 64
+
+pub inline fn square_at(word: Size, shift: Shift) -> Square { (word >> shift) & 63 }
+
+pub inline fn squares_of<anchors>(word: Size) -> [Square; anchors] {
+  var squares = [Square(0); anchors]
+  for a in 0..anchors { squares[a] = square_at(word, 6 * (anchors - 1 - a)) }
+  squares
+}
+
+// Returns where each anchor's square is in a word's number, beginning with this anchor's.
+pub inline fn shifts_from<anchors>(anchor: Size) -> [Shift; anchors] {
+  var shifts = [Shift(0); anchors]
+  for k in 0..anchors { shifts[k] = 6 * (anchors - 1 - (anchor + k) % anchors) }
+  shifts
+}
+
+// The walks in one gait. Item i of a square's `beyond` has those that are at least 68 - i from it.
+pub data Walks { lengths: [[u8; 64]; 64], beyond: [[u64; 72]; 64] }
+
+// Returns the walk from the first of these anchors to the nearest other one.
+pub inline fn Walks.to_nearest<anchors>(self, word: Size, shifts: [Shift; anchors]) -> u8 {
+  var nearest = u8(64)
+  for k in 1..anchors {
+    nearest = min(nearest, @lengths[square_at(word, shifts[0])][square_at(word, shifts[k])])
+  }
+
+  nearest
+}
+
+pub data Crowding {
+  walks: [Walks; 2],
+  neighbors: [u64; 64],
+  neighbor_of: [u64; 64],
+  exits_at_most: [u64; 16],
+  aligned: [u64; 64],  // the squares to which a lane isn't absent
+  clear: [u64; 64],    // those to which no wall blocks it
+  between: [[u64; 64]; 64],
+  hidden: [[u64; 64]; 64],  // the squares that a piece on the second hides from the first
+}
+
+pub fn Crowding.new(atlas: Atlas) -> Box<Crowding> {
+  var boxed = Box.of(Crowding {
+    walks: [Walks { lengths: [[0; 64]; 64], beyond: [[0; 72]; 64] }; 2],
+    neighbors: [0; 64],
+    neighbor_of: [0; 64],
+    exits_at_most: [0; 16],
+    aligned: [0; 64],
+    clear: [0; 64],
+    between: [[0; 64]; 64],
+    hidden: [[0; 64]; 64],
+  })
+
+  for from, spot in atlas.spots { boxed.value.add_square(atlas, from, spot) }
+  boxed
+}
+
+fn Crowding.add_square(edit self, atlas: Atlas, from: Size, spot: Spot) {
+  for gait in Gait.all {
+    edit walks = @walks[Int(gait)]
+    for to, link in spot.links {
+      walks.lengths[from][to] = u8(link.walk.length(gait))
+      walks.beyond[from][68 - link.walk.length(gait)] |= u64(1) << to
+    }
+
+    for i in 1..72 { walks.beyond[from][i] |= walks.beyond[from][i - 1] }
+  }
+
+  for exits in spot.neighbors.size..16 { @exits_at_most[exits] |= u64(1) << from }
+  for to in spot.neighbors {
+    @neighbors[from] |= u64(1) << to
+    @neighbor_of[to] |= u64(1) << from
+  }
+
+  for to, link in spot.links {
+    if link.lane != :absent { @aligned[from] |= u64(1) << to }
+    if link.lane != :open { continue }
+    @clear[from] |= u64(1) << to
+    for other in min(from, to)..max(from, to) {
+      if atlas.lane(from, to, [other]) == :open { continue }
+      @between[from][to] |= u64(1) << other
+      @hidden[from][other] |= u64(1) << to
+    }
+  }
+}
+
+// The positions for which a count is over each number. These aren't in an array, because the
+// compiler would make a slow vector of it.
+pub data Count { over_0: u64 = 0, over_1: u64 = 0, over_2: u64 = 0, over_3: u64 = 0 }
+
+inline fn Count.add(edit self, positions: u64) {
+  @over_3 |= @over_2 & positions
+  @over_2 |= @over_1 & positions
+  @over_1 |= @over_0 & positions
+  @over_0 |= positions
+}
+
+// Returns `answers[n]` for each position that has a count of n, which is at most `most`.
+inline fn Count.choose(self, most: Size, answers: [u64; 5]) -> u64 {
+  var answer = choose(@over_0, answers[1], answers[0])
+  if most > 1 { answer = choose(@over_1, answers[2], answer) }
+  if most > 2 { answer = choose(@over_2, answers[3], answer) }
+  if most > 3 { answer = choose(@over_3, answers[4], answer) }
+  answer
+}
+
+pub inline fn taken<anchors>(squares: [Square; anchors]) -> u64 {
+  var found = u64(0)
+  for a in 0..anchors { found |= u64(1) << squares[a] }
+  found
+}
+
+// Counts, for each of the rover's squares, the exits that anchors are on.
+pub inline fn Crowding.blocked_exits<anchors>(self, squares: [Square; anchors]) -> Count {
+  var count = Count {}, seen = u64(0)
+  for a in 0..anchors {
+    // Two pieces on one square block only one exit.
+    count.add(@neighbor_of[squares[a]] & (((seen >> squares[a]) & 1) -% 1))
+    seen |= u64(1) << squares[a]
+  }
+
+  count
+}
+
+// Returns the squares to which no wall or anchor blocks the lane.
+pub inline fn Crowding.sight<anchors>(self, from: Square, squares: [Square; anchors]) -> u64 {
+  var seen = @clear[from]
+  for a in 0..anchors { seen &= ~@hidden[from][squares[a]] }
+  seen
+}
+
+// Returns the rover's squares that leave the lane open between two anchors, given the first's
+// sight.
+pub inline fn Crowding.open_between(self, from: Square, to: Square, sight: u64) -> u64 {
+  ~@between[from][to] & bits.spread(sight, to)
+}
+
+// A test that one of these measures is from `low` to `high`, or with `flip` that it isn't.
+pub data Compound { measure: Measure, low: Int, high: Int, flip: u64 }
+
+fn Compound.accepts(self, value: Int) -> u64 { bits.all_if(@low <= value <= @high) ^ @flip }
+
+inline fn choose(mask: u64, if_set: u64, if_clear: u64) -> u64 {
+  if_clear ^ (mask & (if_set ^ if_clear))
+}
+
+// Does what `bits.retain` does, for the positions that pass a test.
+pub fn Crowding.retain(self, anchors: Size, test: Compound, edit set: [Chunk]) -> Size {
+  match anchors {
+    1 => @retain_with<1>(test, edit set)
+    2 => @retain_with<2>(test, edit set)
+    3 => @retain_with<3>(test, edit set)
+    4 => @retain_with<4>(test, edit set)
+    else => panic("relations.suits allows no more")
+  }
+}
+
+simd fn Crowding.retain_with<anchors>(self, test: Compound, edit set: [Chunk]) -> Size {
+  var accepted = [u64(0); 5]
+  for value in 0..5 { accepted[value] = test.accepts(value) }
+  match test.measure {
+    :exits(piece) if piece == anchors => {
+      var answers = [u64(0); 5]
+      for blocked in 0..5 {
+        fewer = if test.low + blocked > 0 { @exits_at_most[test.low + blocked - 1] } else { 0 }
+        answers[blocked] = (@exits_at_most[test.high + blocked] & ~fewer) ^ test.flip
+      }
+
+      bits.retain(
+        edit set,
+        word => @blocked_exits(squares_of<anchors>(word)).choose(anchors, answers),
+      )
+    }
+    :exits(piece) => {
+      shift = shifts_from<anchors>(piece)[0]
+      var answers = [u64(0); 66]
+      for exits in 0..=8 { answers[exits + 1] = test.accepts(exits) }
+      bits.retain(edit set, word => {
+        free = @neighbors[square_at(word, shift)] & ~taken(squares_of<anchors>(word))
+        choose(free, answers[free.count_ones()], answers[free.count_ones() + 1])
+      })
+    }
+    :open_lanes(piece) if piece == anchors => bits.retain(edit set, word => {
+      squares = squares_of<anchors>(word)
+      var count = Count {}
+      for a in 0..anchors { count.add(@sight(squares[a], squares)) }
+      count.choose(anchors, accepted)
+    })
+    :open_lanes(piece) => {
+      shifts = shifts_from<anchors>(piece)
+      bits.retain(edit set, word => {
+        own = square_at(word, shifts[0])
+        sight = @sight(own, squares_of<anchors>(word))
+        var count = Count {}
+        count.add(sight)
+        for k in 1..anchors {
+          count.add(@open_between(own, square_at(word, shifts[k]), sight))
+        }
+
+        count.choose(anchors, accepted)
+      })
+    }
+    :lane(a, b) => {
+      (at_a, at_b) = (shifts_from<anchors>(a)[0], shifts_from<anchors>(b)[0])
+      bits.retain(edit set, word => {
+        (from, to) = (square_at(word, at_a), square_at(word, at_b))
+        sight = @sight(from, squares_of<anchors>(word))
+        (aligned, open) = if b == anchors {
+          (@aligned[from], sight)
+        } else {
+          (bits.spread(@aligned[from], to), @open_between(from, to, sight))
+        }
+
+        unless_open = choose(aligned, accepted[Int(Lane.blocked)], accepted[Int(Lane.absent)])
+        choose(open, accepted[Int(Lane.open)], unless_open)
+      })
+    }
+    :nearest(gait, piece) => {
+      walks = @walks[Int(gait)]
+      (near, far) = (68 - test.low, 67 - test.high)
+      if piece == anchors {
+        return bits.retain(edit set, word => {
+          var at_least_low = u64.max_value(), over_high = u64.max_value()
+          for square in squares_of<anchors>(word) {
+            at_least_low &= walks.beyond[square][near]
+            over_high &= walks.beyond[square][far]
+          }
+
+          (at_least_low & ~over_high) ^ test.flip
+        })
+      }
+
+      shifts = shifts_from<anchors>(piece)
+      bits.retain(edit set, word => {
+        (beyond, nearest) =
+          (walks.beyond[square_at(word, shifts[0])], walks.to_nearest(word, shifts))
+        over_high = beyond[far] & bits.all_if(nearest > test.high)
+        (beyond[near] & bits.all_if(nearest >= test.low) & ~over_high) ^ test.flip
+      })
+    }
+    else => panic("that measure depends only on the pieces that it names")
+  }
+}
