@@ -94,70 +94,27 @@ pub inline fn narrow(set: [Chunk], passing: fn(Size) -> u64) -> Sparse {
   kept
 }
 
-pub fn union(a: [Chunk], b: [Chunk]) -> Sparse {
-  var both = List.filled(a.size + b.size, Chunk { word: 0, bits: 0 }), i = 0, j = 0, size = 0
+// Returns the positions that are in one set but not in both.
+pub fn either(a: [Chunk], b: [Chunk]) -> Sparse {
+  var found = List.filled(a.size + b.size, Chunk { word: 0, bits: 0 }), i = 0, j = 0, size = 0
   while i < a.size and j < b.size {
     (from_a, from_b) = (a[i].word <= b[j].word, b[j].word <= a[i].word)
-    bits = (a[i].bits & all_if(from_a)) | (b[j].bits & all_if(from_b))
-    both[size] = Chunk { word: min(a[i].word, b[j].word), bits }
-    (i, j, size) = (i + Int(from_a), j + Int(from_b), size + 1)
+    bits = (a[i].bits & all_if(from_a)) ^ (b[j].bits & all_if(from_b))
+    found[size] = Chunk { word: min(a[i].word, b[j].word), bits }
+    (i, j, size) = (i + Int(from_a), j + Int(from_b), size + Int(bits != 0))
   }
 
-  both.truncate(size)
-  both.extend(a[i..])
-  both.extend(b[j..])
-  both
+  found.truncate(size)
+  found.extend(a[i..])
+  found.extend(b[j..])
+  found
 }
 
-// Returns the place of a word in a set, or where it would go, which is at `from` or soon after.
-inline fn seek(set: [Chunk], from: Size, word: Size) -> Size {
-  var start = from, step = 4
-  while start + step < set.size and set[start + step].word < word {
-    (start, step) = (start + step, 2 * step)
-  }
-
-  start + set[start..min(start + step, set.size)].partition_point(chunk => chunk.word < word)
-}
-
-// Adds those of `flips` that a set lacks, and removes the rest. Calls visit with each one's place
-// in the set and what its word had, as they were before. Returns whether any word came or went.
-pub inline fn flip(edit set: Sparse, flips: [Chunk], visit: fn(Size, Chunk, u64)) -> Bool {
-  var emptied = List<Size>(), new = List<(Size, Chunk)>(), at = 0
-  for chunk in flips {
-    at = seek(set, at, chunk.word)
-    if at < set.size and set[at].word == chunk.word {
-      visit(at, chunk, set[at].bits)
-      set[at].bits ^= chunk.bits
-      if set[at].bits == 0 { emptied.push(at) }
-      at += 1
-    } else {
-      visit(at, chunk, 0)
-      new.push((at - emptied.size, chunk))
-    }
-  }
-
-  remove_all(edit set, emptied)
-  insert_all(edit set, new)
-  not (emptied.is_empty() and new.is_empty())
-}
-
-fn remove_all(edit set: Sparse, places: [Size]) {
-  for gone, at in places {
-    end = if gone + 1 < places.size { places[gone + 1] } else { set.size }
-    set.copy_items(at + 1, at - gone, end - at - 1)
-  }
-
-  set.truncate(set.size - places.size)
-}
-
-// Each chunk goes before the one that's at its place now.
-fn insert_all(edit set: Sparse, chunks: [(Size, Chunk)]) {
-  var end = set.size
-  set.grow_by(chunks.size, Chunk { word: 0, bits: 0 })
-  for earlier, (at, chunk) in reverse chunks {
-    set.copy_items(at, at + earlier + 1, end - at)
-    (set[at + earlier], end) = (chunk, at)
-  }
+// Returns a set's positions in a word. `at` is the place to look from, for words asked for in
+// order.
+pub inline fn next_word(set: [Chunk], edit at: Size, word: Size) -> u64 {
+  while at < set.size and set[at].word < word { at += 1 }
+  if at < set.size and set[at].word == word { set[at].bits } else { 0 }
 }
 
 // Returns a bit for each word of a block that isn't zero.

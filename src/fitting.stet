@@ -1,23 +1,20 @@
-// Chooses the tests of one rule, so that it covers many positions that it would fix and few that it
+// Tunes the tests of one rule, so that it covers many positions that it would fix and few that it
 // would harm. A test is named by its index in `Features.all`.
 import ./bits { Chunk, Indexed, Sparse }
 import ./features { Features }
-import ./ranking { Breadth }
 import ./rivals
-import ./tallies { Tally }
+import ./tallies { Tallied }
 
 // The positions that a rule would put right if it covered them, and those that it would put wrong.
-pub data Stakes { fixes: Tally, harms: Tally }
+pub data Stakes { fixes: Tallied, harms: Tallied }
 
-fn Stakes.net(self) -> F64 { F64(@fixes.count - @harms.count) }
+fn Stakes.net(self) -> F64 { F64(@fixes.tally.count - @harms.tally.count) }
 
-fn Stakes.counts(self) -> (F64, F64) { (F64(@fixes.count), F64(@harms.count)) }
-
-fn Stakes.narrowed(self, features: Features, test: Size) -> Stakes {
+pub fn Stakes.narrowed(self, features: Features, test: Size) -> Stakes {
   Stakes { fixes: @fixes.narrowed(features, test), harms: @harms.narrowed(features, test) }
 }
 
-pub fn Stakes.flips(self) -> Sparse { bits.union(@fixes.set, @harms.set) }
+pub fn Stakes.flips(self) -> Sparse { bits.either(@fixes.set, @harms.set) }
 
 // A rule's tests, and the stakes that pass them all.
 pub data Fit { tests: List<Size>, covered: Stakes }
@@ -29,114 +26,47 @@ pub data Scene { reaching: [u64], wrong: read Indexed, others: read Indexed }
 // Adds each of these positions that's at stake to the fixes or the harms.
 fn Scene.sort(self, set: [Chunk], edit fixes: Sparse, edit harms: Sparse) {
   (reaching, wrong, others) = (@reaching, @wrong.words[..], @others.words[..])
-  var fixed = fixes.size, harmed = harms.size
-  fixes.grow_by(set.size, Chunk { word: 0, bits: 0 })
-  harms.grow_by(set.size, Chunk { word: 0, bits: 0 })
-  for chunk in set {
-    word = chunk.word
-    at_stake = chunk.bits & reaching[word] & (wrong[word] ^ others[word])
-    (fix, harm) = (at_stake & ~others[word], at_stake & others[word])
-    (fixes[fixed], harms[harmed]) = (Chunk { word, bits: fix }, Chunk { word, bits: harm })
-    (fixed, harmed) = (fixed + Int(fix != 0), harmed + Int(harm != 0))
-  }
+  var some_fixes = [Chunk { word: 0, bits: 0 }; 64], some_harms = [Chunk { word: 0, bits: 0 }; 64]
+  for part in set.chunks(64) {
+    var fixed = 0, harmed = 0
+    for Chunk { word, bits } in part {
+      at_stake = bits & reaching[word] & (wrong[word] ^ others[word])
+      (fix, harm) = (at_stake & ~others[word], at_stake & others[word])
+      (some_fixes[fixed], some_harms[harmed]) =
+        (Chunk { word, bits: fix }, Chunk { word, bits: harm })
+      (fixed, harmed) = (fixed + Int(fix != 0), harmed + Int(harm != 0))
+    }
 
-  fixes.truncate(fixed)
-  harms.truncate(harmed)
+    fixes.extend(some_fixes[..fixed])
+    harms.extend(some_harms[..harmed])
+  }
 }
 
 // `test_cost` is how many exceptions a test has to save to pay for its bytes.
 pub data Fitter { features: read Features, scene: Scene, test_cost: F64 }
 
 // Returns the stakes that pass `tests` and fail `failed`.
-fn Fitter.stakes(self, tests: [Size], failed: Size? = none) -> Stakes {
+pub fn Fitter.stakes(self, tests: [Size], failed: Size? = none) -> Stakes {
   var fixes = Sparse(), harms = Sparse()
   @features.select(tests, failed, @scene.others, @scene.wrong, part => {
     @scene.sort(part, edit fixes, edit harms)
   })
 
-  Stakes { fixes: Tally.new(fixes), harms: Tally.new(harms) }
+  Stakes { fixes: Tallied.new(fixes), harms: Tallied.new(harms) }
 }
 
 pub fn Fitter.fit(self, take tests: List<Size>) -> Fit { Fit { covered: @stakes(tests), tests } }
 
 fn Fitter.narrow(self, stakes: Stakes, test: Size, is_negated: Bool = false) -> Stakes {
   Stakes {
-    fixes: Tally.new(@features.narrow(stakes.fixes.set, test, is_negated)),
-    harms: Tally.new(@features.narrow(stakes.harms.set, test, is_negated)),
+    fixes: Tallied.new(@features.narrow(stakes.fixes.set, test, is_negated)),
+    harms: Tallied.new(@features.narrow(stakes.harms.set, test, is_negated)),
   }
 }
 
 fn Fitter.flip(self, edit stakes: Stakes, flips: Stakes) {
   stakes.fixes.flip(@features, flips.fixes.set)
   stakes.harms.flip(@features, flips.harms.set)
-}
-
-// How a rule for one outcome was last grown. The next one usually begins with the same tests, and
-// the rule that was added in between has changed few of their stakes.
-pub type Trail { steps: List<Step> = [] }
-
-// The stakes that pass the tests of the steps before this one, and the test that gains most there.
-data Step { stakes: Stakes, test: Size? = none }
-
-pub fn Trail.new() -> Trail { Trail {} }
-
-// Adds one test after another, each for its gain. Returns the tests up to where the rule was worth
-// most, or none if it was never worth its bytes. `flips` are the positions that have gone from
-// right to wrong, or from wrong to right, since the trail was last used.
-pub fn Fitter.grow(self, edit trail: Trail, flips: [Chunk], breadth: Breadth) -> Fit? {
-  edit steps = trail.steps
-  var changed = Sparse(), tests = List<Size>(), best_size = 0, best_worth = 0.0
-  if steps.is_empty() { steps.push(Step { stakes: @stakes([]) }) } else { changed.extend(flips) }
-  @catch_up(edit steps[0], changed)
-
-  var depth = 0
-  loop {
-    (fixes, harms) = steps[depth].stakes.counts()
-    if fixes - F64(depth + 1) * @test_cost <= best_worth { break }
-    purity = fixes / (fixes + harms)
-    edit step = steps[depth]
-    test = if changed.is_empty() and step.test is some(known) {
-      known
-    } else {
-      @features.ranking.best_gain(
-        step.stakes.fixes.estimate(@features),
-        step.stakes.harms.estimate(@features),
-        purity,
-        breadth,
-      )
-    }
-
-    if replace(edit step.test, test) == test {
-      changed = @features.narrow(changed, test)
-      @catch_up(edit steps[depth + 1], changed)
-    } else {
-      steps.truncate(depth + 1)
-      changed.clear()
-      steps.push(Step { stakes: steps[depth].stakes.narrowed(@features, test) })
-    }
-
-    depth += 1
-    (kept_fixes, kept_harms) = steps[depth].stakes.counts()
-    if kept_fixes <= purity * (kept_fixes + kept_harms) { break }
-    tests.push(test)
-    worth = kept_fixes - kept_harms - F64(depth) * @test_cost
-    if worth > best_worth { (best_size, best_worth) = (depth, worth) }
-  }
-
-  // Any later steps have missed these changes.
-  if not changed.is_empty() {
-    steps.truncate(depth + 1)
-    steps[depth].test = none
-  }
-
-  tests.truncate(best_size)
-  if tests.is_empty() { none } else { Fit { tests, covered: steps[best_size].stakes } }
-}
-
-fn Fitter.catch_up(self, edit step: Step, flips: [Chunk]) {
-  if flips.is_empty() { return }
-  step.stakes.fixes.flip(@features, bits.narrow(flips, word => ~@scene.others.words[word]))
-  step.stakes.harms.flip(@features, bits.narrow(flips, word => @scene.others.words[word]))
 }
 
 // Drops, replaces and adds single tests for as long as that makes the rule worth more. It goes
@@ -196,7 +126,7 @@ fn Fitter.revise_test(self, edit fit: Fit, at: Size) -> Bool {
 
 // Returns whether it added a test.
 fn Fitter.add_test(self, edit fit: Fit) -> Bool {
-  if F64(fit.covered.harms.count) <= @test_cost { return false }
+  if F64(fit.covered.harms.tally.count) <= @test_cost { return false }
   extra = @features.ranking.best_net(
     fit.covered.fixes.estimate(@features),
     fit.covered.harms.estimate(@features),

@@ -1,5 +1,6 @@
 import ./atlas { Atlas }
 import ./layout { Layout, Position }
+import ./growing { Trail }
 
 fn shape(side: Int) -> Layout {
   row = ".".repeat(side) + "\n"
@@ -17,11 +18,7 @@ fn fitted(shape: Layout, start: [Str], test_cost: F64, is_fix: fn(Position) -> B
   names = features.all.map(feature => feature.test.text(shape))
   given = start.map(name => Size(names.find(name) else panic("no such test")))
   var fit = fitter.fit(given), trail = Trail.new()
-  if given.is_empty() {
-    fit = fitter.grow(edit trail, [], 1) else fit
-  } else {
-    fitter.tune(edit fit)
-  }
+  if given.is_empty() { fit = trail.grow(fitter, [], 1) else fit } else { fitter.tune(edit fit) }
 
   fit.tests.map(test => names[test]).sorted()
 }

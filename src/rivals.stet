@@ -6,7 +6,7 @@
 import ./bits { Chunk, Sparse }
 import ./features { Features }
 import ./ranking { Estimate }
-import ./tallies { Tally }
+import ./tallies { Tallied }
 
 // Counting every column takes about as long as trying this many tests one by one.
 const few_tests = 12
@@ -19,12 +19,17 @@ const few_words = 24
 data Progress { counted: Estimate, pending: Sparse, incumbent: F64, is_exact: Bool }
 
 // The set is `covered`, which passes the rule's own test, and `barred`, which fails it.
-fn Progress.new(features: Features, test: Size, edit covered: Tally, barred: Tally) -> Progress {
+fn Progress.new(
+  features: Features,
+  test: Size,
+  edit covered: Tallied,
+  barred: Tallied,
+) -> Progress {
   if covered.set.size + barred.set.size > features.sample_words {
-    whole = bits.union(covered.set, barred.set)
+    whole = bits.either(covered.set, barred.set)
     if whole.size > features.sample_words {
       pending = tallies.sample(whole, features.sample_words)
-      scale = tallies.scale(covered.count + barred.count, bits.count(pending))
+      scale = tallies.scale(covered.tally.count + barred.tally.count, bits.count(pending))
       incumbent = F64(features.count(pending, test)) * scale
       counted = Estimate { totals: features.totals([]), scale }
       return Progress { counted, pending, incumbent, is_exact: false }
@@ -32,7 +37,7 @@ fn Progress.new(features: Features, test: Size, edit covered: Tally, barred: Tal
   }
 
   counted = covered.estimate(features)
-  Progress { counted, pending: barred.set, incumbent: F64(covered.count), is_exact: true }
+  Progress { counted, pending: barred.set, incumbent: F64(covered.tally.count), is_exact: true }
 }
 
 fn Progress.pending_weight(self) -> F64 { F64(bits.count(@pending)) * @counted.scale }
@@ -68,10 +73,10 @@ fn Progress.finish(self, features: Features, test: Size) -> F64 {
 pub fn best_rival(
   features: Features,
   test: Size,
-  edit fixes: Tally,
-  edit harms: Tally,
-  barred_fixes: Tally,
-  barred_harms: Tally,
+  edit fixes: Tallied,
+  edit harms: Tallied,
+  barred_fixes: Tallied,
+  barred_harms: Tallied,
 ) -> Size? {
   var fixed = Progress.new(features, test, edit fixes, barred_fixes)
   var harmed = Progress.new(features, test, edit harms, barred_harms)

@@ -6,7 +6,8 @@ import ./atlas { Atlas }
 import ./bits { Chunk, Dense, Indexed, Sparse }
 import ./exceptions { Gaps }
 import ./features { Features }
-import ./fitting { Fit, Fitter, Scene, Trail }
+import ./fitting { Fit, Fitter, Scene }
+import ./growing { Trail }
 import ./layout { Layout, Outcome }
 import ./mistakes { Mistakes }
 import ./packed
@@ -89,7 +90,7 @@ fn Search.new_rule(
   parallel.each_index(trails.size, outcome => {
     scene = Scene { reaching: @legal.words, wrong: mistakes.wrong, others: @others[outcome] }
     fitter = Fitter { features: @features, scene, test_cost }
-    var fit = fitter.grow(edit trails[outcome], flips, breadth) else return
+    var fit = trails[outcome].grow(fitter, flips, breadth) else return
     fitter.tune(edit fit)
     offers[outcome] = @offer(mistakes, fit, Outcome(outcome))
   })

@@ -45,9 +45,10 @@ test "a stack of sieves passes what they do one after another" {
     set
   })
 
+  both = bits.sparse(sets[0].words.size, word => sets[0].words[word] | sets[1].words[word])
   for seed in 1..200 {
     chosen = [17, 101, 211].map(step => Size(seed * step % tests.size))
-    var expected = sieves.narrowed(bits.union(parts[0], parts[1]), chosen[0], true)
+    var expected = sieves.narrowed(both, chosen[0], true)
     var found = Sparse()
     for test in chosen[1..] { expected = sieves.narrowed(expected, test, false) }
     sieves.select(

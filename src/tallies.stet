@@ -1,4 +1,4 @@
-// A set of positions, with an estimate of how many are in each column.
+// Estimates how many of a set's positions are in each column, and follows the set's changes.
 //
 // A set with more words than `Features.sample_words` is scored on a sample. The test that wins is
 // then counted exactly.
@@ -7,10 +7,19 @@ import ./columns { everything }
 import ./features { Features }
 import ./ranking { Estimate }
 
-// `known` is worked out when it's first needed.
-pub type Tally { pub readonly set: Sparse, pub readonly count: Size, known: Estimate? = none }
+// What's known about a set, without the set. `size` is its number of words, and `sampled` lists
+// those of the sample, if the estimate is from one.
+pub type Tally {
+  pub readonly count: Size,
+  size: Size,
+  pub readonly estimate: Estimate? = none,
+  sampled: List<Size> = [],
+}
 
-pub fn Tally.new(take set: Sparse) -> Tally { Tally { count: bits.count(set), set } }
+// A word of a set, before and after a change.
+pub data Change { word: Size, before: u64, after: u64 }
+
+pub fn Tally.of(set: [Chunk]) -> Tally { Tally { count: bits.count(set), size: set.size } }
 
 // Returns which of the words from `start` to `end` is the sample's i-th. Words at a
 // fixed stride could all have a piece on the same square, so each is moved by a hash.
@@ -31,60 +40,94 @@ pub fn sample(set: [Chunk], size: Size) -> Sparse {
   })
 }
 
-fn is_sampled(at: Size, set_size: Size, size: Size) -> Bool {
-  i = ((at + 1) * size - 1) / set_size
-  pick(i, i * set_size / size, (i + 1) * set_size / size) == at
-}
-
-pub fn Tally.estimate(edit self, features: Features) -> Estimate {
-  if @known is some(estimate) { return estimate }
-  totals = if @set.size <= features.sample_words {
-    features.totals(@set)
-  } else {
-    features.totals(sample(@set, features.sample_words))
-  }
-
-  estimate = Estimate { scale: scale(@count, totals[everything]), totals }
-  @known = estimate
-  estimate
-}
-
 pub fn scale(count: Size, sampled: Int) -> F64 {
   if count == sampled { 1.0 } else { F64(count) / F64(sampled) }
 }
 
-// Adds those of `flips` that the set lacks, and removes the rest. If the same words are sampled
-// afterward, only the change has to be counted.
-pub fn Tally.flip(edit self, features: Features, flips: [Chunk]) {
-  (old_size, limit) = (@set.size, features.sample_words)
-  var added = Sparse(), removed = Sparse(), change = 0
-  moved = bits.flip(edit @set, flips, (at, chunk, before) => {
-    (gained, lost) = (chunk.bits & ~before, chunk.bits & before)
-    change += gained.count_ones() - lost.count_ones()
-    if old_size > limit and not (at < old_size and is_sampled(at, old_size, limit)) { return }
-    if gained != 0 { added.push(Chunk { word: chunk.word, bits: gained }) }
-    if lost != 0 { removed.push(Chunk { word: chunk.word, bits: lost }) }
-  })
+// Returns the estimate, which it makes from the set if there's none.
+fn Tally.complete(edit self, features: Features, set: [Chunk]) -> Estimate {
+  if @estimate is some(known) { return known }
+  chosen = if set.size > features.sample_words { sample(set, features.sample_words) } else { [] }
+  totals = features.totals(if chosen.is_empty() { set } else { chosen })
+  estimate = Estimate { scale: scale(@count, totals[everything]), totals }
+  (@estimate, @sampled) = (some(estimate), chosen.map(chunk => chunk.word))
+  estimate
+}
 
-  @count += change
-  is_resampled = moved and max(old_size, @set.size) > limit
-  if is_resampled or added.size + removed.size >= min(@set.size, limit) { @known = none }
-  if edit @known is some(estimate) {
+// If the same words would be sampled afterward, the estimate is kept by counting only the changes.
+pub simd fn Tally.change(edit self, features: Features, changes: [Change]) {
+  var added = Sparse()
+  var removed = Sparse()
+  var moved = false
+  var at = 0
+  var size: Int = @size
+  var count: Int = @count
+  is_sampled = @size > features.sample_words
+  for Change { word, before, after } in changes {
+    count += after.count_ones() - before.count_ones()
+    size += Int(after != 0) - Int(before != 0)
+    moved |= (after == 0) != (before == 0)
+    while at < @sampled.size and @sampled[at] < word { at += 1 }
+    if is_sampled and @sampled.get(at) != word { continue }
+    if after & ~before != 0 { added.push(Chunk { word, bits: after & ~before }) }
+    if before & ~after != 0 { removed.push(Chunk { word, bits: before & ~after }) }
+  }
+
+  (@size, @count) = (size, count)
+  is_resampled = moved and (is_sampled or size > features.sample_words)
+  if is_resampled or added.size + removed.size >= min(size, features.sample_words) {
+    (@estimate, @sampled) = (none, [])
+  }
+
+  if edit @estimate is some(estimate) {
     features.add_totals(added, edit estimate.totals)
     features.remove_totals(removed, edit estimate.totals)
-    estimate.scale = scale(@count, estimate.totals[everything])
+    estimate.scale = scale(count, estimate.totals[everything])
   }
 }
 
+// A set, and its tally.
+pub data Tallied { set: Sparse, tally: Tally }
+
+pub fn Tallied.new(take set: Sparse) -> Tallied { Tallied { tally: Tally.of(set), set } }
+
+pub fn Tallied.estimate(edit self, features: Features) -> Estimate {
+  @tally.complete(features, @set)
+}
+
+// Gives both tallies of one set an estimate, which is only made if neither has one.
+pub fn Tally.share(edit self, features: Features, edit same: Tallied) {
+  if @estimate is not none {
+    same.tally = self
+  } else {
+    _ = same.estimate(features)
+    self = copy same.tally
+  }
+}
+
+// Adds those of `flips` that the set lacks, and removes the rest.
+pub fn Tallied.flip(edit self, features: Features, flips: [Chunk]) {
+  if flips.is_empty() { return }
+  var at = Size(0)
+  changes = flips.map(chunk => {
+    before = bits.next_word(@set, edit at, chunk.word)
+    Change { word: chunk.word, before, after: before ^ chunk.bits }
+  })
+
+  @tally.change(features, changes)
+  @set = bits.either(@set, flips)
+}
+
 // Returns the part of the set that passes a test.
-pub fn Tally.narrowed(self, features: Features, test: Size) -> Tally {
-  var kept = Tally.new(features.narrow(@set, test))
+pub fn Tallied.narrowed(self, features: Features, test: Size) -> Tallied {
+  var kept = Tallied.new(features.narrow(@set, test))
 
   // Most tests remove less than they keep, and then that's the quicker part to count.
-  if @known is some(whole) and @set.size <= features.sample_words and 3 * kept.count > 2 * @count {
+  is_most = 3 * kept.tally.count > 2 * @tally.count
+  if @tally.estimate is some(whole) and @set.size <= features.sample_words and is_most {
     var estimate = copy whole
     features.remove_totals(features.narrow(@set, test, is_negated: true), edit estimate.totals)
-    kept.known = estimate
+    kept.tally.estimate = estimate
   }
 
   kept

@@ -1,0 +1,139 @@
+// Grows a rule from nothing, one test at a time.
+//
+// An outcome's next rule usually begins with the same tests as its last, and the rule that was
+// added in between has changed few of their stakes. So each step's tallies are kept, and brought up
+// to date. The stakes themselves are only listed when a tally has to be made afresh.
+import ./bits { Chunk, Sparse }
+import ./fitting { Fit, Fitter, Stakes }
+import ./ranking { Breadth }
+import ./tallies { Change, Tallied, Tally }
+
+// How a rule for one outcome was last grown, at the top of a list.
+pub type Trail { steps: List<Step> = [] }
+
+// The tallies of the stakes that pass the earlier steps' tests, and the test that gains most there.
+data Step { fixes: Tally, harms: Tally, test: Size? = none }
+
+fn Step.of(stakes: Stakes) -> Step {
+  Step { fixes: stakes.fixes.tally, harms: stakes.harms.tally }
+}
+
+fn Step.is_complete(self) -> Bool { @fixes.estimate is not none and @harms.estimate is not none }
+
+pub fn Trail.new() -> Trail { Trail {} }
+
+// Adds one test after another, each for its gain. Returns the tests up to where the rule was worth
+// most, or none if it was never worth its bytes. `flips` are the positions that have gone from
+// right to wrong, or from wrong to right, since the trail was last used.
+pub fn Trail.grow(edit self, fitter: Fitter, flips: [Chunk], breadth: Breadth) -> Fit? {
+  // `changed` has the positions that pass the tests so far, in the words where any of them flipped.
+  var changed = Sparse(), listed: Stakes? = none
+  if @steps.is_empty() {
+    stakes = fitter.stakes([])
+    @steps.push(Step.of(stakes))
+    listed = stakes
+  } else {
+    changed = flips.map(chunk => Chunk { ..chunk, bits: u64.max_value() })
+    @steps[0].catch_up(fitter, flips, edit changed)
+  }
+
+  var tests = List<Size>(), best_size = 0, best_worth = 0.0
+  loop {
+    depth = tests.size
+    (fixes, harms) = (F64(@steps[depth].fixes.count), F64(@steps[depth].harms.count))
+    if fixes - F64(depth + 1) * fitter.test_cost <= best_worth { break }
+
+    purity = fixes / (fixes + harms)
+    last_test = @steps[depth].test
+    test = if changed.is_empty() and last_test is some(unchanged) {
+      unchanged
+    } else {
+      @steps[depth].choose(fitter, tests, edit listed, purity, breadth)
+    }
+
+    tests.push(test)
+    if test == last_test {
+      changed = fitter.features.narrow(changed, test)
+      @steps[depth + 1].catch_up(fitter, flips, edit changed)
+      listed = if @steps[depth + 1].is_complete() {
+        none
+      } else {
+        listed.map(stakes => stakes.narrowed(fitter.features, test))
+      }
+    } else {
+      changed.clear()
+      stakes =
+        listed.map(stakes => stakes.narrowed(fitter.features, test)) else fitter.stakes(tests)
+      @steps.truncate(depth + 1)
+      @steps.push(Step.of(stakes))
+      listed = stakes
+    }
+
+    kept = @steps[depth + 1]
+    (kept_fixes, kept_harms) = (F64(kept.fixes.count), F64(kept.harms.count))
+    if kept_fixes <= purity * (kept_fixes + kept_harms) { break }
+    worth = kept_fixes - kept_harms - F64(tests.size) * fitter.test_cost
+    if worth > best_worth { (best_size, best_worth) = (tests.size, worth) }
+  }
+
+  // Any later steps have missed these changes.
+  if not changed.is_empty() {
+    @steps.truncate(tests.size + 1)
+    @steps[tests.size].test = none
+  }
+
+  if best_size == 0 { return none }
+  var fit = fitter.fit(tests[..best_size])
+  (fit.covered.fixes.tally, fit.covered.harms.tally) =
+    (@steps[best_size].fixes, @steps[best_size].harms)
+  fit
+}
+
+// Finds and records the test that gains most. If that needs the stakes, it leaves them in `listed`.
+fn Step.choose(
+  edit self,
+  fitter: Fitter,
+  tests: [Size],
+  edit listed: Stakes?,
+  purity: F64,
+  breadth: Breadth,
+) -> Size {
+  if not @is_complete() and listed is none { listed = fitter.stakes(tests) }
+  if edit listed is some(stakes) {
+    @fixes.share(fitter.features, edit stakes.fixes)
+    @harms.share(fitter.features, edit stakes.harms)
+  }
+
+  (some(fixes), some(harms)) = (@fixes.estimate, @harms.estimate) else panic("both were just made")
+  test = fitter.features.ranking.best_gain(fixes, harms, purity, breadth)
+  @test = test
+  test
+}
+
+// Applies the flips that are in `changed`, and drops the words of that which have none.
+fn Step.catch_up(edit self, fitter: Fitter, flips: [Chunk], edit changed: Sparse) {
+  (wrong, others) = (fitter.scene.wrong.words[..], fitter.scene.others.words[..])
+  var fixes = List<Change>(), harms = List<Change>(), at = Size(0), size = 0
+  for place in 0..changed.size {
+    Chunk { word, bits: passing } = changed[place]
+    flipped = passing & bits.next_word(flips, edit at, word)
+    if flipped == 0 { continue }
+    changed[size] = Chunk { word, bits: passing }
+    size += 1
+
+    at_stake = passing & (wrong[word] ^ others[word])
+    if flipped & ~others[word] != 0 {
+      after = at_stake & ~others[word]
+      fixes.push(Change { word, before: after ^ (flipped & ~others[word]), after })
+    }
+
+    if flipped & others[word] != 0 {
+      after = at_stake & others[word]
+      harms.push(Change { word, before: after ^ (flipped & others[word]), after })
+    }
+  }
+
+  changed.truncate(size)
+  if not fixes.is_empty() { @fixes.change(fitter.features, fixes) }
+  if not harms.is_empty() { @harms.change(fitter.features, harms) }
+}
