@@ -131,7 +131,7 @@ simd fn Reach.new(atlas: Atlas, gait: Gait, size: Size) -> Reach {
   Reach { within, from_length, races }
 }
 
-// Adds how many of a set's positions are in each column, apart from `everything`.
+// Adds how many of a set's positions are in each column, apart from `everything` and the turn's.
 pub fn Census.add_counts(self, crowd: Crowding, set: [Chunk], edit totals: [i32]) {
   for batch in set.chunks(batch_words) {
     @add_static(crowd, batch, edit totals)
@@ -151,7 +151,6 @@ inline fn Census.shift(self, anchor: Size) -> relations.Shift { 6 * (@anchors - 
 simd fn Census.add_static(self, crowd: Crowding, set: [Chunk], edit totals: [i32]) {
   simd512.enable()
   rover = @anchors
-  @add_turns(set, edit totals)
   add_strips(set, @singles.strips.size, edit totals[@firsts.single[rover]..], (_, strip) => {
     @singles.strips[strip][0]
   })
@@ -185,7 +184,7 @@ simd fn Census.add_static(self, crowd: Crowding, set: [Chunk], edit totals: [i32
 }
 
 // The set is in order, so each turn's words are together.
-inline fn Census.add_turns(self, set: [Chunk], edit totals: [i32]) {
+pub fn Census.add_turns(self, set: [Chunk], edit totals: [i32]) {
   var done = 0, count = 0
   for turn in 0..@firsts.turn.size {
     end = set.partition_point(chunk => chunk.word >> (6 * @anchors) <= turn)

@@ -4,7 +4,9 @@ fn expect_plain_counts(shape: Layout, set: [Chunk]) {
   atlas = Atlas.new(shape)
   known = Columns.new(shape, atlas)
   var totals = List.filled(known.size + spare_totals, i32(0)), expected = copy totals
-  Census.new(shape, atlas, known).add_counts(Crowding.new(atlas).value, set, edit totals)
+  counter = Census.new(shape, atlas, known)
+  counter.add_turns(set, edit totals)
+  counter.add_counts(Crowding.new(atlas).value, set, edit totals)
 
   positions = samples.indexes(set).map(index => shape.position_at(index))
   for window in known.groups.flat_map(group => group.windows) {

@@ -5,10 +5,14 @@ import ./bits { Chunk, Dense, Indexed, Sparse }
 import ./census { Census }
 import ./columns { Columns, Feature, Totals, everything }
 import ./layout { Layout }
+import ./profiles { Profiles }
 import ./ranking { Ranking }
 import ./relations
 import ./sieves { Sieves }
 import ./stored { Stored }
+
+// Profiles are quicker than the census for a set with fewer positions than this in each word.
+const thin_word = 16
 
 pub type Features {
   pub readonly all: List<Feature>,
@@ -19,7 +23,7 @@ pub type Features {
 }
 
 // Where the columns' bits come from.
-type Source = stored(Stored) | computed(Sieves, Census)
+type Source = stored(Stored) | computed(Sieves, Census, Profiles?)
 
 // Only the positions in `legal` may be asked about.
 pub fn Features.new(layout: Layout, atlas: Atlas, legal: Dense, sample_words: Size) -> Features {
@@ -30,7 +34,8 @@ pub fn Features.new(layout: Layout, atlas: Atlas, legal: Dense, sample_words: Si
       () => Census.new(layout, atlas, known),
     )
 
-    Source.computed(sieves, counter)
+    turned = if profiles.suits(layout) { some(Profiles.new(known, sieves)) } else { none }
+    Source.computed(sieves, counter, turned)
   } else {
     Source.stored(Stored.new(layout, atlas, legal, known))
   }
@@ -56,7 +61,7 @@ inline fn Features.each_passing(
   match @source {
     :stored(stored) =>
       visit(stored.narrow(set, if is_negated { @all[test].negated() } else { @all[test] }))
-    :computed(sieves, _) => sieves.narrow(set, test, is_negated, visit)
+    :computed(sieves, _, _) => sieves.narrow(set, test, is_negated, visit)
   }
 }
 
@@ -89,7 +94,7 @@ pub inline fn Features.select(
       either = bits.sparse(dense.words.size, word => dense.words[word] | sparse.words[word])
       visit(stored.select(either, features))
     }
-    :computed(sieves, _) => sieves.select(sieves.stack(tests, failed), dense, sparse, visit)
+    :computed(sieves, _, _) => sieves.select(sieves.stack(tests, failed), dense, sparse, visit)
   }
 }
 
@@ -102,10 +107,18 @@ pub fn Features.totals(self, sample: [Chunk]) -> Totals {
 
 pub fn Features.add_totals(self, sample: [Chunk], edit totals: Totals) {
   if sample.is_empty() { return }
-  totals[everything] += i32(bits.count(sample))
+  count = bits.count(sample)
+  totals[everything] += i32(count)
   match @source {
     :stored(stored) => stored.add_counts(sample, edit totals)
-    :computed(sieves, counter) => counter.add_counts(sieves.crowding.value, sample, edit totals)
+    :computed(sieves, counter, turned) => {
+      counter.add_turns(sample, edit totals)
+      if turned is some(by_position) and count < thin_word * sample.size {
+        by_position.add_counts(sample, edit totals)
+      } else {
+        counter.add_counts(sieves.crowding.value, sample, edit totals)
+      }
+    }
   }
 }
 
