@@ -46,10 +46,6 @@ pub simd fn count_dense(set: [u64]) -> Size {
   total
 }
 
-pub fn Chunk.of(index: Size) -> Chunk {
-  Chunk { word: index / word_bits, bits: u64(1) << (index % word_bits) }
-}
-
 // Calls visit with the index of each of a chunk's positions, in order.
 pub inline fn Chunk.each_index(self, visit: fn(Size)) {
   var rest = @bits
@@ -132,19 +128,30 @@ pub inline fn occupied(block: Block) -> u64 {
   filled
 }
 
-// A dense set, with a bit for each of its words that isn't zero. Those are padded to whole blocks.
+// Calls visit with the place of each word of a block that isn't zero.
+pub inline fn each_occupied(block: Block, visit: fn(Size)) {
+  var left = occupied(block)
+  while left != 0 {
+    visit(left.trailing_zeros() % 64)
+    left &= left - 1
+  }
+}
+
+// Adds a block's positions to a set. `first` is the number of its first word.
+pub inline fn push_block(edit set: Sparse, first: Size, block: Block) {
+  each_occupied(block, k => set.push(Chunk { word: first + k, bits: block[k] }))
+}
+
+// A dense set, with a bit for each of its words that isn't zero. Both are padded to whole blocks.
 pub type Indexed { pub readonly words: Dense, pub readonly occupied: Dense }
 
 pub simd fn Indexed.new(take words: Dense) -> Indexed {
+  words.grow_to(words.size.round_up(block_words), 0)
   var filled = List.filled(words.size.ceil_div(word_bits).round_up(block_words), u64(0))
   for at in 0..words.size / word_bits {
     var block = [u64(0); 64]
     block.copy_from(words.chunk(at, block_words))
     filled[at] = occupied(block)
-  }
-
-  for word in words.size - words.size % word_bits..words.size {
-    filled[word / word_bits] |= u64(Int(words[word] != 0)) << (word % word_bits)
   }
 
   Indexed { words, occupied: filled }
@@ -171,4 +178,18 @@ pub inline fn retain(edit set: [Chunk], passing: fn(Size) -> u64) -> Size {
   }
 
   size
+}
+
+pub inline fn is_empty(block: Block) -> Bool {
+  var union = [u64(0); 8]
+  for row in 0..8 {
+    for k in 0..8 { union[k] |= block[8 * row + k] }
+  }
+
+  var any = u8(0)
+  for k in 0..8 {
+    any |= if union[k] != 0 { u8(1) << k } else { 0 }
+  }
+
+  any == 0
 }

@@ -1,8 +1,10 @@
 // The measures that depend on every piece, a word at a time, on a board of 64 squares.
 //
 // In one word, only the last piece moves. Call it the rover, and the others anchors.
+part crowded_blocks
+
 import ./atlas { Atlas, Spot }
-import ./bits { Chunk }
+import ./bits { Block, Chunk }
 import ./board { Gait, Lane }
 import ./measures { Measure }
 import ./relations { Shift }
@@ -25,7 +27,8 @@ pub inline fn shifts_from<anchors>(anchor: Size) -> [Shift; anchors] {
 }
 
 // The walks in one gait. Item i of a square's `beyond` has those that are at least 68 - i from it.
-pub data Walks { lengths: [[u8; 64]; 64], beyond: [[u64; 72]; 64] }
+// `at_least` has the same, by the length and then the square.
+pub data Walks { lengths: [[u8; 64]; 64], beyond: [[u64; 72]; 64], at_least: [Block; 66] }
 
 // Returns the walk from the first of these anchors to the nearest other one.
 pub inline fn Walks.to_nearest<anchors>(self, word: Size, shifts: [Shift; anchors]) -> u8 {
@@ -50,7 +53,7 @@ pub data Crowding {
 
 pub fn Crowding.new(atlas: Atlas) -> Box<Crowding> {
   var boxed = Box.of(Crowding {
-    walks: [Walks { lengths: [[0; 64]; 64], beyond: [[0; 72]; 64] }; 2],
+    walks: [Walks { lengths: [[0; 64]; 64], beyond: [[0; 72]; 64], at_least: [[0; 64]; 66] }; 2],
     neighbors: [0; 64],
     neighbor_of: [0; 64],
     exits_at_most: [0; 16],
@@ -73,6 +76,9 @@ fn Crowding.add_square(edit self, atlas: Atlas, from: Size, spot: Spot) {
     }
 
     for i in 1..72 { walks.beyond[from][i] |= walks.beyond[from][i - 1] }
+    for length in 0..66 {
+      walks.at_least[length][from] = walks.beyond[from][68 - length]
+    }
   }
 
   for exits in spot.neighbors.size..16 { @exits_at_most[exits] |= u64(1) << from }
@@ -153,6 +159,17 @@ inline fn choose(mask: u64, if_set: u64, if_clear: u64) -> u64 {
   if_clear ^ (mask & (if_set ^ if_clear))
 }
 
+// Item n has the rover's squares that pass a test of its exits, if anchors are on n of them.
+inline fn Crowding.by_blocked_exits(self, test: Compound) -> [u64; 5] {
+  var answers = [u64(0); 5]
+  for blocked in 0..5 {
+    fewer = if test.low + blocked > 0 { @exits_at_most[test.low + blocked - 1] } else { 0 }
+    answers[blocked] = (@exits_at_most[test.high + blocked] & ~fewer) ^ test.flip
+  }
+
+  answers
+}
+
 // Does what `bits.retain` does, for the positions that pass a test.
 pub fn Crowding.retain(self, anchors: Size, test: Compound, edit set: [Chunk]) -> Size {
   match anchors {
@@ -169,12 +186,7 @@ simd fn Crowding.retain_with<anchors>(self, test: Compound, edit set: [Chunk]) -
   for value in 0..5 { accepted[value] = test.accepts(value) }
   match test.measure {
     :exits(piece) if piece == anchors => {
-      var answers = [u64(0); 5]
-      for blocked in 0..5 {
-        fewer = if test.low + blocked > 0 { @exits_at_most[test.low + blocked - 1] } else { 0 }
-        answers[blocked] = (@exits_at_most[test.high + blocked] & ~fewer) ^ test.flip
-      }
-
+      answers = @by_blocked_exits(test)
       bits.retain(
         edit set,
         word => @blocked_exits(squares_of<anchors>(word)).choose(anchors, answers),

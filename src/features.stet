@@ -1,7 +1,7 @@
 // Applies a search's tests to sets of positions. A test is named by its index in `Features.all`.
 import parallel
 import ./atlas { Atlas }
-import ./bits { Chunk, Dense, Indexed, Sparse }
+import ./bits { Block, Chunk, Dense, Indexed, Sparse, block_words }
 import ./census { Census }
 import ./columns { Columns, Feature, Totals, everything }
 import ./layout { Layout }
@@ -77,24 +77,28 @@ pub fn Features.count(self, set: [Chunk], test: Size) -> Size {
   count
 }
 
-// Calls visit with the positions that pass `tests`, fail `failed` and are in either set, in order
-// and a part at a time. The second set should be the smaller.
-pub inline fn Features.select(
+// Calls visit with the positions that pass `tests`, fail `failed` and are in either set, a block at
+// a time, and with the number of the block's first word. The second set should be the smaller.
+pub inline fn Features.each_block(
   self,
   tests: [Size],
   failed: Size?,
   dense: Indexed,
   sparse: Indexed,
-  visit: fn([Chunk]),
+  visit: fn(Size, Block),
 ) {
   match @source {
     :stored(stored) => {
       var features = tests.map(test => @all[test])
       if failed is some(test) { features.push(@all[test].negated()) }
-      either = bits.sparse(dense.words.size, word => dense.words[word] | sparse.words[word])
-      visit(stored.select(either, features))
+      for run in stored.select(dense, sparse, features)
+          .chunks_by(chunk => chunk.word / block_words) {
+        var block = [u64(0); 64]
+        for chunk in run { block[chunk.word % block_words] = chunk.bits }
+        visit(run[0].word - run[0].word % block_words, block)
+      }
     }
-    :computed(sieves, _, _) => sieves.select(sieves.stack(tests, failed), dense, sparse, visit)
+    :computed(sieves, _, _) => sieves.each_block(sieves.stack(tests, failed), dense, sparse, visit)
   }
 }
 

@@ -1,6 +1,7 @@
 // Tunes the tests of one rule, so that it covers many positions that it would fix and few that it
 // would harm. A test is named by its index in `Features.all`.
-import ./bits { Chunk, Indexed, Sparse }
+import cpu/simd512
+import ./bits { Block, Indexed, Sparse, block_words }
 import ./features { Features }
 import ./rivals
 import ./tallies { Tallied }
@@ -19,38 +20,43 @@ pub fn Stakes.flips(self) -> Sparse { bits.either(@fixes.set, @harms.set) }
 // A rule's tests, and the stakes that pass them all.
 pub data Fit { tests: List<Size>, covered: Stakes }
 
-// What a rule for some outcome meets: the legal positions that reach it, those that are wrong
-// without it, and the legal ones with other outcomes.
-pub data Scene { reaching: [u64], wrong: read Indexed, others: read Indexed }
-
-// Adds each of these positions that's at stake to the fixes or the harms.
-fn Scene.sort(self, set: [Chunk], edit fixes: Sparse, edit harms: Sparse) {
-  (reaching, wrong, others) = (@reaching, @wrong.words[..], @others.words[..])
-  var some_fixes = [Chunk { word: 0, bits: 0 }; 64], some_harms = [Chunk { word: 0, bits: 0 }; 64]
-  for part in set.chunks(64) {
-    var fixed = 0, harmed = 0
-    for Chunk { word, bits } in part {
-      at_stake = bits & reaching[word] & (wrong[word] ^ others[word])
-      (fix, harm) = (at_stake & ~others[word], at_stake & others[word])
-      (some_fixes[fixed], some_harms[harmed]) =
-        (Chunk { word, bits: fix }, Chunk { word, bits: harm })
-      (fixed, harmed) = (fixed + Int(fix != 0), harmed + Int(harm != 0))
-    }
-
-    fixes.extend(some_fixes[..fixed])
-    harms.extend(some_harms[..harmed])
-  }
-}
+// What a rule for some outcome meets: the positions that are wrong without it, and the legal ones
+// with other outcomes. Unless it's at the top of the list, only the positions in `reaching` get to
+// it.
+pub data Scene { wrong: read Indexed, others: read Indexed, reaching: [u64]? = none }
 
 // `test_cost` is how many exceptions a test has to save to pay for its bytes.
 pub data Fitter { features: read Features, scene: Scene, test_cost: F64 }
 
-// Returns the stakes that pass `tests` and fail `failed`.
-pub fn Fitter.stakes(self, tests: [Size], failed: Size? = none) -> Stakes {
-  var fixes = Sparse(), harms = Sparse()
-  @features.select(tests, failed, @scene.others, @scene.wrong, part => {
-    @scene.sort(part, edit fixes, edit harms)
+// Calls visit with a block's first word, its fixes and its harms, among the positions that pass
+// `tests` and fail `failed`. It ignores `reaching`.
+pub inline fn Fitter.each_block(self, tests: [Size], failed: Size?, visit: fn(Size, Block, Block)) {
+  (wrong, others) = (@scene.wrong, @scene.others)
+  @features.each_block(tests, failed, others, wrong, (first, block) => {
+    var fixes = [u64(0); 64], harms = copy block
+    if wrong.occupied[first / block_words] & bits.occupied(block) != 0 {
+      (is_wrong, is_other) = (wrong.words[first..][..64], others.words[first..][..64])
+      for k in 0..64 { fixes[k] = block[k] & ~is_other[k] }
+      for k in 0..64 { harms[k] = block[k] & ~is_wrong[k] }
+    }
+
+    visit(first, fixes, harms)
   })
+}
+
+// Returns the stakes that pass `tests` and fail `failed`.
+pub simd fn Fitter.stakes(self, tests: [Size], failed: Size? = none) -> Stakes {
+  simd512.enable()
+  var fixes = Sparse(), harms = Sparse()
+  @each_block(tests, failed, (first, fixed, harmed) => {
+    bits.push_block(edit fixes, first, fixed)
+    bits.push_block(edit harms, first, harmed)
+  })
+
+  if @scene.reaching is some(reaching) {
+    fixes.truncate(bits.retain(edit fixes, word => reaching[word]))
+    harms.truncate(bits.retain(edit harms, word => reaching[word]))
+  }
 
   Stakes { fixes: Tallied.new(fixes), harms: Tallied.new(harms) }
 }

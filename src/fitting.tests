@@ -14,7 +14,7 @@ fn fitted(shape: Layout, start: [Str], test_cost: F64, is_fix: fn(Position) -> B
   features = Features.new(shape, Atlas.new(shape), all, 2048)
   wrong = Indexed.new(bits.select(cells, cell => cell == 1))
   others = Indexed.new(bits.select(cells, cell => cell == 0))
-  fitter = Fitter { features, scene: Scene { reaching: all, wrong, others }, test_cost }
+  fitter = Fitter { features, scene: Scene { wrong, others }, test_cost }
   names = features.all.map(feature => feature.test.text(shape))
   given = start.map(name => Size(names.find(name) else panic("no such test")))
   var fit = fitter.fit(given), trail = Trail.new()

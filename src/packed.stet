@@ -8,8 +8,9 @@
 import crc
 import cursor
 import parallel
+import cpu/simd512
 import ./atlas { Atlas }
-import ./bits { Chunk, Indexed, Sparse }
+import ./bits { Indexed, Sparse }
 import ./exceptions { Exception }
 import ./layout { Invalid, Layout, Outcome }
 import ./relations
@@ -55,14 +56,20 @@ pub fn pack(source: Table, atlas: Atlas, list: RuleList) -> Packed {
 }
 
 // Returns the outcome that the rules give to each legal position, on a board of 64 squares.
-fn ruled_table(source: Table, atlas: Atlas, list: RuleList) -> Table {
+simd fn ruled_table(source: Table, atlas: Atlas, list: RuleList) -> Table {
+  simd512.enable()
   (shape, legal) = (source.layout, Indexed.new(source.legal()))
   sieves = Sieves.new(shape, atlas, list.rules.flat_map(rule => rule.tests))
   var ruled = Table.filled(shape, list.otherwise), end = list.rules.sum(rule => rule.tests.size)
   for rule in reverse list.rules {
     end -= rule.tests.size
     stack = sieves.stack(List.filled_by(rule.tests.size, k => Size(end + k)))
-    sieves.select(stack, legal, legal, part => ruled.set(part, rule.outcome))
+    sieves.each_block(
+      stack,
+      legal,
+      legal,
+      (first, block) => ruled.set_words(first, block, rule.outcome),
+    )
   }
 
   ruled
@@ -94,7 +101,7 @@ pub fn Packed.differences(self, source: Table) -> Sparse {
   if not relations.suits(@layout) { return @plain_differences(source, atlas) }
   var answers = ruled_table(source, atlas, @list)
   for exception in @exceptions {
-    answers.set([Chunk.of(exception.index)], exception.outcome(answers.cell(exception.index)))
+    answers.set(exception.index, exception.outcome(answers.cell(exception.index)))
   }
 
   source.mismatches(answers)

@@ -2,8 +2,9 @@
 // of what they get wrong. Counts of positions guide the fitting of a rule, but it's only kept if
 // the file's exact size goes down.
 import parallel
+import cpu/simd512
 import ./atlas { Atlas }
-import ./bits { Chunk, Dense, Indexed, Sparse }
+import ./bits { Block, Chunk, Dense, Indexed, Sparse }
 import ./exceptions { Gaps }
 import ./features { Features }
 import ./fitting { Fit, Fitter, Scene }
@@ -52,16 +53,33 @@ fn Search.rule(self, draft: Draft) -> Rule {
   Rule { tests: draft.tests.sorted().map(test => @features.all[test].test), outcome: draft.outcome }
 }
 
-inline fn Search.each_covered(self, draft: Draft, visit: fn([Chunk])) {
-  @features.select(draft.tests, none, @legal, @legal, visit)
+// Changes the positions that are wrong into those that are wrong once a rule has had its say.
+simd fn Search.overrule(self, edit wrong: [u64], draft: Draft) {
+  simd512.enable()
+  @features.each_block(draft.tests, none, @legal, @legal, (first, covered) => {
+    overrule_block(edit wrong[first..], @others[draft.outcome].words[first..], covered)
+  })
 }
 
-// Changes the positions that are wrong into those that are wrong once a rule has had its say.
-fn Search.overrule(self, edit wrong: Dense, cover: [Chunk], outcome: Outcome) {
-  others = @others[outcome].words[..]
-  for chunk in cover {
-    wrong[chunk.word] = (wrong[chunk.word] & ~chunk.bits) | (chunk.bits & others[chunk.word])
+inline fn overrule_block(edit wrong: [u64], others: [u64], covered: Block) {
+  require wrong.size >= 64, others.size >= 64
+
+  for k in 0..64 {
+    wrong[k] = (wrong[k] & ~covered[k]) | (covered[k] & others[k])
   }
+}
+
+// Does that for the positions that still reach the rule. Returns them, and they reach no further.
+simd fn Search.decide(self, edit reaching: Indexed, edit wrong: [u64], draft: Draft) -> Sparse {
+  simd512.enable()
+  var decided = Sparse()
+  @features.each_block(draft.tests, none, reaching, reaching, (first, covered) => {
+    overrule_block(edit wrong[first..], @others[draft.outcome].words[first..], covered)
+    bits.push_block(edit decided, first, covered)
+  })
+
+  reaching.flip(decided)
+  decided
 }
 
 fn Search.offer(self, mistakes: Mistakes, fit: Fit, outcome: Outcome) -> Offer {
@@ -88,7 +106,7 @@ fn Search.new_rule(
   test_cost = @test_cost(mistakes.gaps)
   var offers = List<Offer?>.filled(trails.size, none)
   parallel.each_index(trails.size, outcome => {
-    scene = Scene { reaching: @legal.words, wrong: mistakes.wrong, others: @others[outcome] }
+    scene = Scene { wrong: mistakes.wrong, others: @others[outcome] }
     fitter = Fitter { features: @features, scene, test_cost }
     var fit = trails[outcome].grow(fitter, flips, breadth) else return
     fitter.tune(edit fit)
@@ -123,25 +141,18 @@ fn Search.revised_rule(self, reaching: Dense, mistakes: Mistakes, draft: Draft) 
 fn Search.revise(self, drafts: [Draft], otherwise: Outcome) -> (List<Draft>, Mistakes) {
   // This has the positions that the rules below the current one, by themselves, get wrong.
   var wrong_below = copy @others[otherwise].words
-  var reaching = copy @legal.words, wrong = copy wrong_below, decided = List<Sparse>()
-  for draft in drafts {
-    var cover = Sparse()
-    @each_covered(draft, part => cover.append(bits.narrow(part, word => reaching[word])))
-    for chunk in cover { reaching[chunk.word] &= ~chunk.bits }
-    @overrule(edit wrong, cover, draft.outcome)
-    decided.push(cover)
-  }
-
+  var reaching = copy @legal, wrong = copy wrong_below
+  var decided = drafts.map(draft => @decide(edit reaching, edit wrong, draft))
   var mistakes = Mistakes.new(wrong), bottom_up = List<Draft>()
   for draft in reverse drafts {
     freed = decided.pop() else panic("each rule has a set")
-    for chunk in freed { reaching[chunk.word] |= chunk.bits }
+    reaching.flip(freed)
     flips = bits.narrow(freed, word => mistakes.wrong.words[word] ^ wrong_below[word])
     mistakes.flip(flips, mistakes.gaps_after(flips))
 
-    offer = @revised_rule(reaching, mistakes, draft) else continue
+    offer = @revised_rule(reaching.words, mistakes, draft) else continue
     mistakes.flip(offer.flips, offer.gaps)
-    @each_covered(offer.draft, part => @overrule(edit wrong_below, part, offer.draft.outcome))
+    @overrule(edit wrong_below, offer.draft)
     bottom_up.push(offer.draft)
   }
 

@@ -1,5 +1,4 @@
 // Applies tests to 64 or 4,096 positions at once, on a board of 64 squares.
-import cpu/simd512
 import ./atlas { Atlas }
 import ./bits { Block, Chunk, Indexed, Sparse, block_words, word_bits }
 import ./board { Lane }
@@ -14,7 +13,7 @@ const by_bit = 0
 const by_word = 6
 const by_block = 12
 
-// Compound tests are applied to about this many chunks at a time, which stay in the cache.
+// A set is narrowed this many chunks at a time, which stay in the cache.
 const part_words = 1024
 
 type Sieve = single(Atom) | compound(Compound)
@@ -92,12 +91,12 @@ pub inline fn Sieves.narrow(self, set: [Chunk], test: Size, is_negated: Bool, vi
 
 // Several tests together. Atoms are sorted by which of the last three pieces they depend on.
 pub data Stack {
-  blocks: List<Atom> = [],    // neither of the last two
-  words: List<Atom> = [],     // the one before the last, but not the last
-  bits: List<Atom> = [],      // the last, but not the one before it
-  shared: List<Atom> = [],    // both of those, but not the third
-  unshared: List<Atom> = [],  // all three
-  compounds: List<Compound> = [],
+  blocks: List<Atom> = [],         // neither of the last two
+  words: List<Atom> = [],          // the one before the last, but not the last
+  bits: List<Atom> = [],           // the last, but not the one before it
+  shared: List<Atom> = [],         // both of those, but not the third
+  unshared: List<Atom> = [],       // all three
+  compounds: List<Compound> = [],  // the slow ones are last
 }
 
 fn Stack.add(edit self, sieve: Sieve) {
@@ -107,6 +106,8 @@ fn Stack.add(edit self, sieve: Sieve) {
     :single(atom) if not atom.looks_at(by_word) => @bits.push(atom)
     :single(atom) if not atom.looks_at(by_block) => @shared.push(atom)
     :single(atom) => @unshared.push(atom)
+    :compound(compound) if compound.measure is :exits(_) | :nearest(_, _) =>
+      @compounds.insert(0, compound)
     :compound(compound) => @compounds.push(compound)
   }
 }
@@ -119,74 +120,56 @@ pub fn Sieves.stack(self, tests: [Size], failed: Size? = none) -> Stack {
   stack
 }
 
-// Calls visit with the positions that pass a stack and are in either set, in order and a part at a
-// time. The second set is only read where it has something, so it should be the smaller.
-pub inline fn Sieves.select(
+// Calls visit with the positions that pass a stack and are in either set, a block at a time, and
+// with the number of the block's first word. The second set is only read where it has something, so
+// it should be the smaller.
+pub inline fn Sieves.each_block(
   self,
   stack: Stack,
   dense: Indexed,
   sparse: Indexed,
-  visit: fn([Chunk]),
+  visit: fn(Size, Block),
 ) {
-  var found = Sparse()
+  tables = @tables[..]
   for first in 0..dense.occupied.size by 64 {
+    index = first << by_block
     var blocks = u64.max_value()
-    for atom in stack.blocks { blocks &= atom.along(@tables, first << by_block, by_block) }
-    if blocks != 0 { @add_blocks(stack, first, blocks, dense, sparse, edit found) }
-    if found.size < part_words and first + 64 < dense.occupied.size { continue }
+    for atom in stack.blocks { blocks &= atom.along(tables, index, by_block) }
+    if blocks == 0 { continue }
 
-    var size = found.size
-    for compound in stack.compounds {
-      size = @crowding.retain(@anchors, compound, edit found[..size])
-    }
+    // For each of 64 blocks, `words` has those that may pass, and `squares` has the rover's that
+    // may.
+    var shared = [u64.max_value(); 64], squares = [u64.max_value(); 64], words = [u64(0); 64]
+    for atom in stack.shared { atom.keep(tables, index, by_word, edit shared) }
+    for atom in stack.bits { atom.keep(tables, index, by_block, edit squares) }
+    (in_dense, in_sparse) = (dense.occupied[first..][..64], sparse.occupied[first..][..64])
+    possible = bits.occupied(shared)
+    for k in 0..64 { words[k] = (in_dense[k] | in_sparse[k]) & possible }
+    for atom in stack.words { atom.keep(tables, index, by_block, edit words) }
 
-    visit(found[..size])
-    found.clear()
-  }
-}
+    // The sets are mostly out of the cache, so each block is asked for well before it's needed.
+    var left = blocks & bits.occupied(words) & bits.occupied(squares), unfetched = left
+    for _ in 0..3 { prefetch(dense.words, first, edit unfetched) }
+    while left != 0 {
+      prefetch(dense.words, first, edit unfetched)
+      at = left.trailing_zeros() % 64
+      left &= left - 1
+      (start, chosen) = ((first + at) * block_words, words[at])
+      var block = [u64(0); 64]
+      block.copy_from(dense.words[start..][..64])
+      if in_sparse[at] & chosen != 0 {
+        more = sparse.words[start..][..64]
+        for k in 0..64 { block[k] |= more[k] }
+      }
 
-// Adds the positions that pass a stack's atoms, in some of the 64 blocks from `first` on.
-simd fn Sieves.add_blocks(
-  self,
-  stack: Stack,
-  first: Size,
-  blocks: u64,
-  dense: Indexed,
-  sparse: Indexed,
-  edit found: Sparse,
-) {
-  simd512.enable()
-  (tables, index) = (@tables[..], first << by_block)
-  var shared = [u64.max_value(); 64], squares = [u64.max_value(); 64], words = [u64(0); 64]
-  for atom in stack.shared { atom.keep(tables, index, by_word, edit shared) }
-  for atom in stack.bits { atom.keep(tables, index, by_block, edit squares) }
-  (in_dense, in_sparse) = (dense.occupied[first..][..64], sparse.occupied[first..][..64])
-  possible = bits.occupied(shared)
-  for k in 0..64 { words[k] = (in_dense[k] | in_sparse[k]) & possible }
-  for atom in stack.words { atom.keep(tables, index, by_block, edit words) }
+      for k in 0..64 {
+        block[k] = if (chosen >> k) & 1 != 0 { block[k] & shared[k] & squares[at] } else { 0 }
+      }
 
-  // The sets are mostly out of the cache, so each block is asked for well before it's needed.
-  var left = blocks & bits.occupied(words) & bits.occupied(squares), unfetched = left
-  for _ in 0..3 { prefetch(dense.words, first, edit unfetched) }
-  while left != 0 {
-    prefetch(dense.words, first, edit unfetched)
-    at = left.trailing_zeros() % 64
-    left &= left - 1
-    start = (first + at) * block_words
-    var block = [u64(0); 64]
-    block.copy_from(dense.words[start..][..64])
-    if in_sparse[at] & words[at] != 0 {
-      more = sparse.words[start..][..64]
-      for k in 0..64 { block[k] |= more[k] }
-    }
-
-    for k in 0..64 { block[k] &= shared[k] & squares[at] }
-    for atom in stack.unshared { atom.keep(tables, start * word_bits, by_word, edit block) }
-    var passing = bits.occupied(block) & words[at]
-    while passing != 0 {
-      k = passing.trailing_zeros() % 64
-      found.push(Chunk { word: start + k, bits: block[k] })
-      passing &= passing - 1
+      for atom in stack.unshared { atom.keep(tables, start * word_bits, by_word, edit block) }
+      if bits.is_empty(block) { continue }
+      for compound in stack.compounds { @crowding.keep(@anchors, compound, start, edit block) }
+      visit(start, block)
     }
   }
 }

@@ -51,12 +51,27 @@ test "a stack of sieves passes what they do one after another" {
     var expected = sieves.narrowed(both, chosen[0], true)
     var found = Sparse()
     for test in chosen[1..] { expected = sieves.narrowed(expected, test, false) }
-    sieves.select(
-      sieves.stack(chosen[1..], chosen[0]),
-      sets[0],
-      sets[1],
-      part => found.extend(part),
-    )
+    sieves.each_block(sieves.stack(chosen[1..], chosen[0]), sets[0], sets[1], (first, block) => {
+      bits.push_block(edit found, first, block)
+    })
+
     expect found == expected
+  }
+}
+
+test "each crowding test gives the same for a block as for its words" {
+  set_time_limit(120s)
+  shape = samples.chess_sized(each(2, 3, 4, 5))
+  sieves = Sieves.new(shape, Atlas.new(shape), tests_of(shape))
+  for at, sieve in sieves.sieves {
+    :compound(compound) = sieve else continue
+    for chunk in samples.crowded_set(shape, 8, u64(at)) {
+      first = chunk.word - chunk.word % block_words
+      var block = [u64.max_value(); 64], found = Sparse(), all = Sparse()
+      bits.push_block(edit all, first, block)
+      sieves.crowding.keep(sieves.anchors, compound, first, edit block)
+      bits.push_block(edit found, first, block)
+      expect found == sieves.narrowed(all, at, false)
+    }
   }
 }

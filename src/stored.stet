@@ -5,7 +5,7 @@
 // pieces, so most groups are small enough to stay in the cache.
 import parallel
 import ./atlas { Atlas }
-import ./bits { Chunk, Dense, Sparse, word_bits }
+import ./bits { Chunk, Dense, Indexed, Sparse, word_bits }
 import ./columns { Columns, Feature, Group, Totals, Window, everything }
 import ./layout { Layout, Position }
 import ./measures { Inputs }
@@ -116,8 +116,9 @@ pub fn Stored.narrow(self, set: [Chunk], feature: Feature) -> Sparse {
   })
 }
 
-// Returns the positions of a set that pass some tests, which it applies from the strictest on.
-pub fn Stored.select(self, take set: Sparse, features: [Feature]) -> Sparse {
+// Returns the positions in either set that pass some tests, which it applies from the strictest on.
+pub fn Stored.select(self, a: Indexed, b: Indexed, features: [Feature]) -> Sparse {
+  var set = bits.sparse(a.words.size, word => a.words[word] | b.words[word])
   for feature in features.sorted_by(feature => feature.count(@typical)) {
     set = @narrow(set, feature)
   }

@@ -1,7 +1,7 @@
 // An outcome table, and its file: a layout, the line "positions", and a symbol for each position.
 import masks
 import cpu/simd512
-import ./bits { Chunk, Dense, Sparse, word_bits }
+import ./bits { Dense, Sparse, word_bits }
 import ./layout { Invalid, Layout, Outcome, illegal_symbol }
 
 // The cell of an illegal position. Any other cell is an Outcome.
@@ -57,11 +57,17 @@ pub fn Table.cells(self) -> List<u8> {
   List.filled_by(@layout.position_count, index => @cell(index))
 }
 
-pub fn Table.set(edit self, positions: [Chunk], outcome: Outcome) {
+pub fn Table.set(edit self, index: Size, outcome: Outcome) {
+  @set_words(index / word_bits, [u64(1) << (index % word_bits)], outcome)
+}
+
+// Gives an outcome to the positions in some words, the first of which is word `first`.
+pub inline fn Table.set_words(edit self, first: Size, positions: [u64], outcome: Outcome) {
   for at, edit digit in @digits {
     value = digit_word(outcome, at)
-    for chunk in positions {
-      digit[chunk.word] = (digit[chunk.word] & ~chunk.bits) | (value & chunk.bits)
+    edit words = digit[first..][..positions.size]
+    for k in 0..positions.size {
+      words[k] = (words[k] & ~positions[k]) | (value & positions[k])
     }
   }
 }
