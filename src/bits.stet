@@ -193,3 +193,24 @@ pub inline fn is_empty(block: Block) -> Bool {
 
   any == 0
 }
+
+pub inline fn count_block(block: Block) -> Size {
+  var sums = [u64(0); 8], total = u64(0)
+  for row in 0..8 {
+    for k in 0..8 { sums[k] +%= u64(block[8 * row + k].count_ones()) }
+  }
+
+  for k in 0..8 { total +%= sums[k] }
+  Size(total)
+}
+
+// Returns the place of the bit that's set and has n set bits below it.
+pub inline fn nth_one(word: u64, n: Size) -> Size {
+  var place = 0, half = 32
+  while half > 0 {
+    place += half * Int((word & ((u64(1) << (place + half)) - 1)).count_ones() <= n)
+    half /= 2
+  }
+
+  place
+}

@@ -9,7 +9,7 @@ import ./atlas { Atlas }
 import ./bits { Chunk }
 import ./board { Gait }
 import ./columns { Columns, Window, widest_lead }
-import ./crowding { Crowding, Square, Walks, square_at, squares_of }
+import ./crowding { Crowding, Square, Walks, square_at, square_of }
 import ./layout { Layout }
 import ./relations { Values }
 
@@ -285,9 +285,9 @@ simd fn Census.add_crowding<anchors>(self, crowd: Crowding, set: [Chunk], edit t
     })
 
     for a in 0..anchors {
-      shifts = crowding.shifts_from<anchors>(a)
       add_strips(set, reach.within.size, edit totals[firsts[a]..], (word, strip) => {
-        (own, nearest) = (square_at(word, shifts[0]), crowd.walks[gait].to_nearest(word, shifts))
+        (own, nearest) =
+          (square_of(word, anchors, a), crowd.walks[gait].to_nearest(word, anchors, a))
         (by_rover, by_anchor) = (reach.within[strip][own], reach.from_length[strip][nearest])
         var near = [u64(0); 8]
         for k in 0..8 { near[k] = by_rover[k] | by_anchor[k] }
@@ -300,20 +300,20 @@ simd fn Census.add_crowding<anchors>(self, crowd: Crowding, set: [Chunk], edit t
 inline fn Census.add_exits<anchors>(self, crowd: Crowding, set: [Chunk], edit totals: [i32]) {
   var sums = [[u64(0); 8]; anchors], rover_sums = [u64(0); 8]
   for chunk in set {
-    squares = squares_of<anchors>(chunk.word)
-    (taken, crowded) = (crowding.taken(squares), crowd.blocked_exits(squares))
+    (taken, crowded) =
+      (crowding.taken(chunk.word, anchors), crowd.blocked_exits(chunk.word, anchors))
     var few = [u64(0); 8]
-    for k in 0..8 { few[k] = crowd.exits_at_most[k] }
+    for k in 0..8 { few[k] = crowd.fewer_exits[k + 1] }
     for k in 0..8 {
-      few[k] |= crowd.exits_at_most[k + 1] & crowded.over_0
-      if anchors > 1 { few[k] |= crowd.exits_at_most[k + 2] & crowded.over_1 }
-      if anchors > 2 { few[k] |= crowd.exits_at_most[k + 3] & crowded.over_2 }
-      if anchors > 3 { few[k] |= crowd.exits_at_most[k + 4] & crowded.over_3 }
+      few[k] |= crowd.fewer_exits[k + 2] & crowded.over_0
+      if anchors > 1 { few[k] |= crowd.fewer_exits[k + 3] & crowded.over_1 }
+      if anchors > 2 { few[k] |= crowd.fewer_exits[k + 4] & crowded.over_2 }
+      if anchors > 3 { few[k] |= crowd.fewer_exits[k + 5] & crowded.over_3 }
     }
 
     count_into(edit rover_sums, few, chunk.bits)
     for a in 0..anchors {
-      free = crowd.neighbors[squares[a]] & ~taken
+      free = crowd.neighbors[square_of(chunk.word, anchors, a)] & ~taken
       (always, if_blocked) =
         (at_least[free.count_ones() & 15], at_least[(free.count_ones() - 1) & 15])
       for k in 0..8 { few[k] = always[k] | (if_blocked[k] & free) }
@@ -343,14 +343,15 @@ inline fn Census.add_lanes<anchors>(self, crowd: Crowding, set: [Chunk], edit to
     if part.size < 64 { members.fill(0) }
     for at, chunk in part {
       members[at] = chunk.bits
-      squares = squares_of<anchors>(chunk.word)
       for a in 0..anchors {
-        seen = crowd.sight(squares[a], squares)
-        (aligned[a][anchors][at], open[a][anchors][at]) = (crowd.aligned[squares[a]], seen)
+        from = square_of(chunk.word, anchors, a)
+        seen = crowd.sight(from, chunk.word, anchors)
+        (aligned[a][anchors][at], open[a][anchors][at]) = (crowd.aligned[from], seen)
         for b in 0..anchors {
           if b <= a { continue }
-          aligned[a][b][at] = bits.spread(crowd.aligned[squares[a]], squares[b])
-          open[a][b][at] = crowd.open_between(squares[a], squares[b], seen)
+          to = square_of(chunk.word, anchors, b)
+          aligned[a][b][at] = bits.spread(crowd.aligned[from], to)
+          open[a][b][at] = crowd.open_between(from, to, seen)
         }
       }
     }

@@ -13,28 +13,28 @@ pub type Square = Int where 0 <= it < 64
 
 pub inline fn square_at(word: Size, shift: Shift) -> Square { (word >> shift) & 63 }
 
-pub inline fn squares_of<anchors>(word: Size) -> [Square; anchors] {
-  var squares = [Square(0); anchors]
-  for a in 0..anchors { squares[a] = square_at(word, 6 * (anchors - 1 - a)) }
-  squares
+// A word's number has a square for each anchor. They aren't put in an array, because the compiler
+// would make a slow vector of it.
+pub inline fn square_of(word: Size, anchors: Size, anchor: Size) -> Square {
+  square_at(word, 6 * (anchors - 1 - anchor))
 }
 
-// Returns where each anchor's square is in a word's number, beginning with this anchor's.
-pub inline fn shifts_from<anchors>(anchor: Size) -> [Shift; anchors] {
-  var shifts = [Shift(0); anchors]
-  for k in 0..anchors { shifts[k] = 6 * (anchors - 1 - (anchor + k) % anchors) }
-  shifts
+// Returns where an anchor's square is in a word's number. After the last anchor comes the first
+// again.
+pub inline fn shift_of(anchors: Size, anchor: Size) -> Shift {
+  6 * (anchors - 1 - anchor % anchors)
 }
 
 // The walks in one gait. Item i of a square's `beyond` has those that are at least 68 - i from it.
 // `at_least` has the same, by the length and then the square.
 pub data Walks { lengths: [[u8; 64]; 64], beyond: [[u64; 72]; 64], at_least: [Block; 66] }
 
-// Returns the walk from the first of these anchors to the nearest other one.
-pub inline fn Walks.to_nearest<anchors>(self, word: Size, shifts: [Shift; anchors]) -> u8 {
+// Returns the walk from an anchor to the nearest other one.
+pub inline fn Walks.to_nearest(self, word: Size, anchors: Size, anchor: Size) -> u8 {
+  from = @lengths[square_at(word, shift_of(anchors, anchor))]
   var nearest = u8(64)
   for k in 1..anchors {
-    nearest = min(nearest, @lengths[square_at(word, shifts[0])][square_at(word, shifts[k])])
+    nearest = min(nearest, from[square_at(word, shift_of(anchors, anchor + k))])
   }
 
   nearest
@@ -44,9 +44,9 @@ pub data Crowding {
   walks: [Walks; 2],
   neighbors: [u64; 64],
   neighbor_of: [u64; 64],
-  exits_at_most: [u64; 16],
-  aligned: [u64; 64],  // the squares to which a lane isn't absent
-  clear: [u64; 64],    // those to which no wall blocks it
+  fewer_exits: [u64; 70],  // the squares with fewer neighbors than each number
+  aligned: [u64; 64],      // the squares to which a lane isn't absent
+  clear: [u64; 64],        // those to which no wall blocks it
   between: [[u64; 64]; 64],
   hidden: [[u64; 64]; 64],  // the squares that a piece on the second hides from the first
 }
@@ -56,7 +56,7 @@ pub fn Crowding.new(atlas: Atlas) -> Box<Crowding> {
     walks: [Walks { lengths: [[0; 64]; 64], beyond: [[0; 72]; 64], at_least: [[0; 64]; 66] }; 2],
     neighbors: [0; 64],
     neighbor_of: [0; 64],
-    exits_at_most: [0; 16],
+    fewer_exits: [0; 70],
     aligned: [0; 64],
     clear: [0; 64],
     between: [[0; 64]; 64],
@@ -81,7 +81,7 @@ fn Crowding.add_square(edit self, atlas: Atlas, from: Size, spot: Spot) {
     }
   }
 
-  for exits in spot.neighbors.size..16 { @exits_at_most[exits] |= u64(1) << from }
+  for exits in spot.neighbors.size + 1..70 { @fewer_exits[exits] |= u64(1) << from }
   for to in spot.neighbors {
     @neighbors[from] |= u64(1) << to
     @neighbor_of[to] |= u64(1) << from
@@ -119,28 +119,29 @@ inline fn Count.choose(self, most: Size, answers: [u64; 5]) -> u64 {
   answer
 }
 
-pub inline fn taken<anchors>(squares: [Square; anchors]) -> u64 {
+pub inline fn taken(word: Size, anchors: Size) -> u64 {
   var found = u64(0)
-  for a in 0..anchors { found |= u64(1) << squares[a] }
+  for a in 0..anchors { found |= u64(1) << square_of(word, anchors, a) }
   found
 }
 
 // Counts, for each of the rover's squares, the exits that anchors are on.
-pub inline fn Crowding.blocked_exits<anchors>(self, squares: [Square; anchors]) -> Count {
+pub inline fn Crowding.blocked_exits(self, word: Size, anchors: Size) -> Count {
   var count = Count {}, seen = u64(0)
   for a in 0..anchors {
     // Two pieces on one square block only one exit.
-    count.add(@neighbor_of[squares[a]] & (((seen >> squares[a]) & 1) -% 1))
-    seen |= u64(1) << squares[a]
+    square = square_of(word, anchors, a)
+    count.add(@neighbor_of[square] & ~bits.spread(seen, square))
+    seen |= u64(1) << square
   }
 
   count
 }
 
 // Returns the squares to which no wall or anchor blocks the lane.
-pub inline fn Crowding.sight<anchors>(self, from: Square, squares: [Square; anchors]) -> u64 {
+pub inline fn Crowding.sight(self, from: Square, word: Size, anchors: Size) -> u64 {
   var seen = @clear[from]
-  for a in 0..anchors { seen &= ~@hidden[from][squares[a]] }
+  for a in 0..anchors { seen &= ~@hidden[from][square_of(word, anchors, a)] }
   seen
 }
 
@@ -150,8 +151,10 @@ pub inline fn Crowding.open_between(self, from: Square, to: Square, sight: u64) 
   ~@between[from][to] & bits.spread(sight, to)
 }
 
+type Value = Int where 0 <= it <= 64
+
 // A test that one of these measures is from `low` to `high`, or with `flip` that it isn't.
-pub data Compound { measure: Measure, low: Int, high: Int, flip: u64 }
+pub data Compound { measure: Measure, low: Value, high: Value, flip: u64 }
 
 fn Compound.accepts(self, value: Int) -> u64 { bits.all_if(@low <= value <= @high) ^ @flip }
 
@@ -161,13 +164,17 @@ inline fn choose(mask: u64, if_set: u64, if_clear: u64) -> u64 {
 
 // Item n has the rover's squares that pass a test of its exits, if anchors are on n of them.
 inline fn Crowding.by_blocked_exits(self, test: Compound) -> [u64; 5] {
-  var answers = [u64(0); 5]
-  for blocked in 0..5 {
-    fewer = if test.low + blocked > 0 { @exits_at_most[test.low + blocked - 1] } else { 0 }
-    answers[blocked] = (@exits_at_most[test.high + blocked] & ~fewer) ^ test.flip
-  }
+  [
+    @exits_between(test, 0),
+    @exits_between(test, 1),
+    @exits_between(test, 2),
+    @exits_between(test, 3),
+    @exits_between(test, 4),
+  ]
+}
 
-  answers
+inline fn Crowding.exits_between(self, test: Compound, blocked: Size) -> u64 {
+  (@fewer_exits[test.high + blocked + 1] & ~@fewer_exits[test.low + blocked]) ^ test.flip
 }
 
 // Does what `bits.retain` does, for the positions that pass a test.
@@ -187,45 +194,43 @@ simd fn Crowding.retain_with<anchors>(self, test: Compound, edit set: [Chunk]) -
   match test.measure {
     :exits(piece) if piece == anchors => {
       answers = @by_blocked_exits(test)
-      bits.retain(
-        edit set,
-        word => @blocked_exits(squares_of<anchors>(word)).choose(anchors, answers),
-      )
+      bits.retain(edit set, word => @blocked_exits(word, anchors).choose(anchors, answers))
     }
     :exits(piece) => {
-      shift = shifts_from<anchors>(piece)[0]
+      shift = shift_of(anchors, piece)
       var answers = [u64(0); 66]
       for exits in 0..=8 { answers[exits + 1] = test.accepts(exits) }
       bits.retain(edit set, word => {
-        free = @neighbors[square_at(word, shift)] & ~taken(squares_of<anchors>(word))
+        free = @neighbors[square_at(word, shift)] & ~taken(word, anchors)
         choose(free, answers[free.count_ones()], answers[free.count_ones() + 1])
       })
     }
     :open_lanes(piece) if piece == anchors => bits.retain(edit set, word => {
-      squares = squares_of<anchors>(word)
       var count = Count {}
-      for a in 0..anchors { count.add(@sight(squares[a], squares)) }
+      for a in 0..anchors {
+        count.add(@sight(square_of(word, anchors, a), word, anchors))
+      }
+
       count.choose(anchors, accepted)
     })
     :open_lanes(piece) => {
-      shifts = shifts_from<anchors>(piece)
       bits.retain(edit set, word => {
-        own = square_at(word, shifts[0])
-        sight = @sight(own, squares_of<anchors>(word))
+        own = square_at(word, shift_of(anchors, piece))
+        sight = @sight(own, word, anchors)
         var count = Count {}
         count.add(sight)
         for k in 1..anchors {
-          count.add(@open_between(own, square_at(word, shifts[k]), sight))
+          count.add(@open_between(own, square_at(word, shift_of(anchors, piece + k)), sight))
         }
 
         count.choose(anchors, accepted)
       })
     }
     :lane(a, b) => {
-      (at_a, at_b) = (shifts_from<anchors>(a)[0], shifts_from<anchors>(b)[0])
+      (at_a, at_b) = (shift_of(anchors, a), shift_of(anchors, b))
       bits.retain(edit set, word => {
         (from, to) = (square_at(word, at_a), square_at(word, at_b))
-        sight = @sight(from, squares_of<anchors>(word))
+        sight = @sight(from, word, anchors)
         (aligned, open) = if b == anchors {
           (@aligned[from], sight)
         } else {
@@ -242,7 +247,8 @@ simd fn Crowding.retain_with<anchors>(self, test: Compound, edit set: [Chunk]) -
       if piece == anchors {
         return bits.retain(edit set, word => {
           var at_least_low = u64.max_value(), over_high = u64.max_value()
-          for square in squares_of<anchors>(word) {
+          for a in 0..anchors {
+            square = square_of(word, anchors, a)
             at_least_low &= walks.beyond[square][near]
             over_high &= walks.beyond[square][far]
           }
@@ -251,10 +257,11 @@ simd fn Crowding.retain_with<anchors>(self, test: Compound, edit set: [Chunk]) -
         })
       }
 
-      shifts = shifts_from<anchors>(piece)
       bits.retain(edit set, word => {
-        (beyond, nearest) =
-          (walks.beyond[square_at(word, shifts[0])], walks.to_nearest(word, shifts))
+        (beyond, nearest) = (
+          walks.beyond[square_at(word, shift_of(anchors, piece))],
+          walks.to_nearest(word, anchors, piece),
+        )
         over_high = beyond[far] & bits.all_if(nearest > test.high)
         (beyond[near] & bits.all_if(nearest >= test.low) & ~over_high) ^ test.flip
       })

@@ -3,10 +3,11 @@
 // An outcome's next rule usually begins with the same tests as its last, and the rule that was
 // added in between has changed few of their stakes. So each step's tallies are kept, and brought up
 // to date. The stakes themselves are only listed when a tally has to be made afresh.
+import cpu/simd512
 import ./bits { Chunk, Sparse }
 import ./fitting { Fit, Fitter, Stakes }
 import ./ranking { Breadth }
-import ./tallies { Change, Tallied, Tally }
+import ./tallies { Change, Outline, Tally }
 
 // How a rule for one outcome was last grown, at the top of a list.
 pub type Trail { steps: List<Step> = [] }
@@ -14,9 +15,45 @@ pub type Trail { steps: List<Step> = [] }
 // The tallies of the stakes that pass the earlier steps' tests, and the test that gains most there.
 data Step { fixes: Tally, harms: Tally, test: Size? = none }
 
-fn Step.of(stakes: Stakes) -> Step {
-  Step { fixes: stakes.fixes.tally, harms: stakes.harms.tally }
+// Returns the step after these tests, whose sets have at most `most_words` each. `listed` has their
+// stakes if those are known, and is given them if they're few enough to be worth listing.
+fn Step.new(fitter: Fitter, tests: [Size], most_words: Size, edit listed: Stakes?) -> Step {
+  if listed is none and is_few(fitter, most_words) { listed = fitter.stakes(tests) }
+  if listed is some(stakes) {
+    return Step { fixes: stakes.fixes.tally, harms: stakes.harms.tally }
+  }
+
+  (fixes, harms) = outlines(fitter, tests)
+  Step { fixes: tally(fitter, tests, fixes, :fixes), harms: tally(fitter, tests, harms, :harms) }
 }
+
+// Most of a large set isn't sampled, so it's quicker to outline it and then list just the sample.
+fn is_few(fitter: Fitter, words: Size) -> Bool { words <= 8 * fitter.features.sample_words }
+
+simd fn outlines(fitter: Fitter, tests: [Size]) -> (Outline, Outline) {
+  simd512.enable()
+  var fixes = Outline.new(), harms = Outline.new()
+  fitter.each_block(tests, none, (first, fixed, harmed) => {
+    fixes.add(first, fixed)
+    harms.add(first, harmed)
+  })
+
+  (fixes, harms)
+}
+
+type Side = fixes | harms
+
+fn tally(fitter: Fitter, tests: [Size], outline: Outline, side: Side) -> Tally {
+  (wrong, others) = (fitter.scene.wrong.words[..], fitter.scene.others.words[..])
+  (having, lacking) = if side == :fixes { (wrong, others) } else { (others, wrong) }
+  outline.tally(fitter.features, words => {
+    var sample = words.map(word => Chunk { word, bits: having[word] & ~lacking[word] })
+    for test in tests { sample = fitter.features.narrow(sample, test) }
+    sample
+  })
+}
+
+fn Step.size(self) -> Size { max(@fixes.size, @harms.size) }
 
 fn Step.is_complete(self) -> Bool { @fixes.estimate is not none and @harms.estimate is not none }
 
@@ -29,9 +66,7 @@ pub fn Trail.grow(edit self, fitter: Fitter, flips: [Chunk], breadth: Breadth) -
   // `changed` has the positions that pass the tests so far, in the words where any of them flipped.
   var changed = Sparse(), listed: Stakes? = none
   if @steps.is_empty() {
-    stakes = fitter.stakes([])
-    @steps.push(Step.of(stakes))
-    listed = stakes
+    @steps.push(Step.new(fitter, [], fitter.scene.others.words.size, edit listed))
   } else {
     changed = flips.map(chunk => Chunk { ..chunk, bits: u64.max_value() })
     @steps[0].catch_up(fitter, flips, edit changed)
@@ -62,11 +97,10 @@ pub fn Trail.grow(edit self, fitter: Fitter, flips: [Chunk], breadth: Breadth) -
       }
     } else {
       changed.clear()
-      stakes =
-        listed.map(stakes => stakes.narrowed(fitter.features, test)) else fitter.stakes(tests)
+      listed = listed.map(stakes => stakes.narrowed(fitter.features, test))
+      step = Step.new(fitter, tests, @steps[depth].size(), edit listed)
       @steps.truncate(depth + 1)
-      @steps.push(Step.of(stakes))
-      listed = stakes
+      @steps.push(step)
     }
 
     kept = @steps[depth + 1]
@@ -98,7 +132,16 @@ fn Step.choose(
   purity: F64,
   breadth: Breadth,
 ) -> Size {
-  if not @is_complete() and listed is none { listed = fitter.stakes(tests) }
+  if not @is_complete() and listed is none {
+    if is_few(fitter, @size()) {
+      listed = fitter.stakes(tests)
+    } else {
+      (fixes, harms) = outlines(fitter, tests)
+      if @fixes.estimate is none { @fixes = tally(fitter, tests, fixes, :fixes) }
+      if @harms.estimate is none { @harms = tally(fitter, tests, harms, :harms) }
+    }
+  }
+
   if edit listed is some(stakes) {
     @fixes.share(fitter.features, edit stakes.fixes)
     @harms.share(fitter.features, edit stakes.harms)

@@ -2,7 +2,7 @@
 //
 // A set with more words than `Features.sample_words` is scored on a sample. The test that wins is
 // then counted exactly.
-import ./bits { Chunk, Sparse }
+import ./bits { Block, Chunk, Sparse }
 import ./columns { everything }
 import ./features { Features }
 import ./ranking { Estimate }
@@ -11,7 +11,7 @@ import ./ranking { Estimate }
 // those of the sample, if the estimate is from one.
 pub type Tally {
   pub readonly count: Size,
-  size: Size,
+  pub readonly size: Size,
   pub readonly estimate: Estimate? = none,
   sampled: List<Size> = [],
 }
@@ -27,17 +27,55 @@ inline fn pick(i: Size, start: Size, end: Size) -> Size {
   start + Int((u64(i) *% 0x9e37_79b9_7f4a_7c15).mul_high(u64(end - start)))
 }
 
-// The i-th word is from the part of the set that begins at `i * set.size / size`.
-pub fn sample(set: [Chunk], size: Size) -> Sparse {
-  (stride, excess) = (set.size / size, set.size % size)
+// Returns what `visit` does for the place of each sampled word, in a set of `set_size`. The i-th is
+// from the part that begins at `i * set_size / size`.
+inline fn map_picks<T>(set_size: Size, size: Size, visit: fn(Size) -> T) -> List<T> {
+  (stride, excess) = (set_size / size, set_size % size)
   var start = 0, carried = 0
   List.filled_by(size, i => {
     carry = Int(carried + excess >= size)
     end = start + stride + carry
-    chosen = set[pick(i, start, end)]
+    place = pick(i, start, end)
     (start, carried) = (end, carried + excess - carry * size)
-    chosen
+    visit(place)
   })
+}
+
+pub fn sample(set: [Chunk], size: Size) -> Sparse { map_picks(set.size, size, place => set[place]) }
+
+// A large set's outline, which is enough to choose its sample. For each block that has any of its
+// positions, this has the first word's number, and a bit for each word that does.
+pub type Outline { count: Size = 0, size: Size = 0, blocks: List<(Size, u64)> = [] }
+
+pub fn Outline.new() -> Outline { Outline {} }
+
+pub inline fn Outline.add(edit self, first: Size, block: Block) {
+  words = bits.occupied(block)
+  if words == 0 { return }
+  @count += bits.count_block(block)
+  @size += words.count_ones()
+  @blocks.push((first, words))
+}
+
+// Returns the numbers of the sample's words, or of all the words if there are no more than `size`.
+simd fn Outline.sampled(self, size: Size) -> List<Size> {
+  var at = 0, passed = 0
+  map_picks(@size, min(size, @size), place => {
+    while passed + @blocks[at].1.count_ones() <= place {
+      (at, passed) = (at + 1, passed + @blocks[at].1.count_ones())
+    }
+
+    Size(@blocks[at].0 + bits.nth_one(@blocks[at].1, place - passed))
+  })
+}
+
+// `listed` has to return the set's positions in the words that it's given.
+pub inline fn Outline.tally(self, features: Features, listed: fn([Size]) -> Sparse) -> Tally {
+  words = if @size == 0 { [] } else { @sampled(features.sample_words) }
+  totals = features.totals(listed(words))
+  estimate = Estimate { scale: scale(@count, totals[everything]), totals }
+  sampled = if @size > features.sample_words { words } else { [] }
+  Tally { count: @count, size: @size, estimate, sampled }
 }
 
 pub fn scale(count: Size, sampled: Int) -> F64 {
