@@ -17,13 +17,19 @@ pub fn Stakes.narrowed(self, features: Features, test: Size) -> Stakes {
 
 pub fn Stakes.flips(self) -> Sparse { bits.either(@fixes.set, @harms.set) }
 
-// A rule's tests, and the stakes that pass them all.
-pub data Fit { tests: List<Size>, covered: Stakes }
+// A rule's tests, and the stakes that pass them all if those have been listed.
+pub data Fit { tests: List<Size>, covered: Stakes? }
 
 // What a rule for some outcome meets: the positions that are wrong without it, and the legal ones
 // with other outcomes. Unless it's at the top of the list, only the positions in `reaching` get to
 // it.
-pub data Scene { wrong: read Indexed, others: read Indexed, reaching: [u64]? = none }
+// `flipped` has those that have gone from right to wrong, or back, since the last rule was fitted.
+pub data Scene {
+  wrong: read Indexed,
+  others: read Indexed,
+  reaching: [u64]? = none,
+  flipped: read Indexed? = none,
+}
 
 // `test_cost` is how many exceptions a test has to save to pay for its bytes.
 pub data Fitter { features: read Features, scene: Scene, test_cost: F64 }
@@ -61,8 +67,6 @@ pub simd fn Fitter.stakes(self, tests: [Size], failed: Size? = none) -> Stakes {
   Stakes { fixes: Tallied.new(fixes), harms: Tallied.new(harms) }
 }
 
-pub fn Fitter.fit(self, take tests: List<Size>) -> Fit { Fit { covered: @stakes(tests), tests } }
-
 fn Fitter.narrow(self, stakes: Stakes, test: Size, is_negated: Bool = false) -> Stakes {
   Stakes {
     fixes: Tallied.new(@features.narrow(stakes.fixes.set, test, is_negated)),
@@ -75,15 +79,37 @@ fn Fitter.flip(self, edit stakes: Stakes, flips: Stakes) {
   stakes.harms.flip(@features, flips.harms.set)
 }
 
+// Returns the stakes that pass a rule's tests, and takes them from it.
+pub fn Fitter.take_covered(self, edit fit: Fit) -> Stakes {
+  fit.covered.take() else @stakes(fit.tests)
+}
+
+// Asks what's best beside the `others` of a rule's tests, in place of `test`, or as one more if
+// that's none.
+data Question { others: List<Size>, test: Size? }
+
+// `worth` is the net of the test that was asked about, and `gain` is how much more the rival's is.
+data Verdict { rival: Size, worth: F64, gain: F64 }
+
+// The verdicts from tuning one outcome's last new rule. The next is mostly tuned by the same
+// questions, whose answers stand unless a position that passes their other tests has been flipped
+// since.
+pub type Verdicts { known: Map<Question, Verdict> = Map() }
+
+pub fn Verdicts.new() -> Verdicts { Verdicts {} }
+
+// How the stakes that a rule covers would change, if its test were dropped or gave way to the
+// rival.
+data Effects { barred: Stakes, gained: Stakes, lost: Stakes }
+
 // Drops, replaces and adds single tests for as long as that makes the rule worth more. It goes
 // through the tests in order, then tries adding one, and starts again.
-pub fn Fitter.tune(self, edit fit: Fit) {
+pub fn Fitter.tune(self, edit fit: Fit, earlier: Verdicts) -> Verdicts {
   // This has each test, and then the end of the list, if looking at it again would change nothing.
-  var settled = List.filled(fit.tests.size + 1, false), at = 0
+  var settled = List.filled(fit.tests.size + 1, false), at = 0, verdicts = Verdicts.new()
   while settled.has(false) {
     size = fit.tests.size
-    if not settled[at]
-        and (if at == size { @add_test(edit fit) } else { @revise_test(edit fit, at) }) {
+    if not settled[at] and @improve(edit fit, at, earlier, edit verdicts) {
       settled = List.filled(fit.tests.size + 1, false)
       if fit.tests.size < size {
         settled[fit.tests.size] = true
@@ -94,53 +120,89 @@ pub fn Fitter.tune(self, edit fit: Fit) {
     settled[at] = true
     at = if at == size { 0 } else { at + 1 }
   }
+
+  verdicts
 }
 
-// Returns whether it dropped or replaced the test.
-fn Fitter.revise_test(self, edit fit: Fit, at: Size) -> Bool {
-  test = fit.tests[at]
-  barred = @stakes(fit.tests[..at] + fit.tests[at + 1..], failed: test)
-  rival = rivals.best_rival(
-    @features,
-    test,
-    edit fit.covered.fixes,
-    edit fit.covered.harms,
-    barred.fixes,
-    barred.harms,
-  )
-
-  swap = if rival is some(other) and other != test {
-    some((other, @narrow(barred, other), @narrow(fit.covered, other, is_negated: true)))
-  } else {
-    none
+// Drops or replaces the test at `at`, or adds one if that's the end. Returns whether it did.
+fn Fitter.improve(
+  self,
+  edit fit: Fit,
+  at: Size,
+  earlier: Verdicts,
+  edit verdicts: Verdicts,
+) -> Bool {
+  var others = copy fit.tests
+  test = if at < others.size { some(others.remove(at)) } else { none }
+  others.sort()
+  question = Question { others, test }
+  (verdict, effects) = match earlier.known.get(question) {
+    some(known) if not @has_flipped(question.others) => (known, none)
+    else => @examine(edit fit, question)
   }
 
-  gain = if swap is some((_, gained, lost)) { max(gained.net() - lost.net(), 0.0) } else { 0.0 }
-  if gain - barred.net() < @test_cost and fit.tests.size > 1 {
+  verdicts.known[question] = verdict
+  is_dropped = test is not none and verdict.worth + verdict.gain < @test_cost and fit.tests.size > 1
+  if is_dropped {
     _ = fit.tests.remove(at)
-    @flip(edit fit.covered, barred)
-  } else if swap is some((other, gained, lost)) and gain > 0.0 {
-    fit.tests[at] = other
-    @flip(edit fit.covered, lost)
-    @flip(edit fit.covered, gained)
+  } else if test is none and verdict.gain > @test_cost {
+    fit.tests.push(verdict.rival)
+  } else if test is not none and verdict.gain > 0.0 {
+    fit.tests[at] = verdict.rival
   } else {
     return false
   }
 
+  if effects is some(Effects { barred, gained, lost }) and edit fit.covered is some(covered) {
+    if not is_dropped { @flip(edit covered, lost) }
+    @flip(edit covered, if is_dropped { barred } else { gained })
+  } else {
+    fit.covered = none
+  }
+
   true
 }
 
-// Returns whether it added a test.
-fn Fitter.add_test(self, edit fit: Fit) -> Bool {
-  if F64(fit.covered.harms.tally.count) <= @test_cost { return false }
-  extra = @features.ranking.best_net(
-    fit.covered.fixes.estimate(@features),
-    fit.covered.harms.estimate(@features),
-  )
+simd fn Fitter.has_flipped(self, tests: [Size]) -> Bool {
+  simd512.enable()
+  flipped = @scene.flipped else return true
+  var any = false
+  @features.each_block(tests, none, flipped, flipped, (_, block) => {
+    any |= not bits.is_empty(block)
+  })
 
-  lost = @narrow(fit.covered, extra, is_negated: true)
-  if -lost.net() <= @test_cost { return false }
-  fit.tests.push(extra)
-  @flip(edit fit.covered, lost)
-  true
+  any
+}
+
+fn Fitter.examine(self, edit fit: Fit, question: Question) -> (Verdict, Effects?) {
+  nothing = Stakes { fixes: Tallied.new([]), harms: Tallied.new([]) }
+  var covered = @take_covered(edit fit)
+  (barred, rival) = match question.test {
+    some(test) => {
+      stakes = @stakes(question.others, failed: test)
+      found = rivals.best_rival(
+        @features,
+        test,
+        edit covered.fixes,
+        edit covered.harms,
+        stakes.fixes,
+        stakes.harms,
+      )
+      (stakes, found else test)
+    }
+    none => {
+      (fixes, harms) = (covered.fixes.estimate(@features), covered.harms.estimate(@features))
+      (nothing, @features.ranking.best_net(fixes, harms))
+    }
+  }
+
+  (gained, lost) = if rival == question.test {
+    (nothing, nothing)
+  } else {
+    (@narrow(barred, rival), @narrow(covered, rival, is_negated: true))
+  }
+
+  fit.covered = covered
+  verdict = Verdict { rival, worth: -barred.net(), gain: max(gained.net() - lost.net(), 0.0) }
+  (verdict, Effects { barred, gained, lost })
 }

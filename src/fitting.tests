@@ -17,8 +17,12 @@ fn fitted(shape: Layout, start: [Str], test_cost: F64, is_fix: fn(Position) -> B
   fitter = Fitter { features, scene: Scene { wrong, others }, test_cost }
   names = features.all.map(feature => feature.test.text(shape))
   given = start.map(name => Size(names.find(name) else panic("no such test")))
-  var fit = fitter.fit(given), trail = Trail.new()
-  if given.is_empty() { fit = trail.grow(fitter, [], 1) else fit } else { fitter.tune(edit fit) }
+  var fit = Fit { tests: given, covered: none }, trail = Trail.new()
+  if given.is_empty() {
+    fit = trail.grow(fitter, [], 1) else fit
+  } else {
+    _ = fitter.tune(edit fit, Verdicts.new())
+  }
 
   fit.tests.map(test => names[test]).sorted()
 }

@@ -117,10 +117,10 @@ pub fn Trail.grow(edit self, fitter: Fitter, flips: [Chunk], breadth: Breadth) -
   }
 
   if best_size == 0 { return none }
-  var fit = fitter.fit(tests[..best_size])
-  (fit.covered.fixes.tally, fit.covered.harms.tally) =
-    (@steps[best_size].fixes, @steps[best_size].harms)
-  fit
+  tests.truncate(best_size)
+  var covered = fitter.stakes(tests)
+  (covered.fixes.tally, covered.harms.tally) = (@steps[best_size].fixes, @steps[best_size].harms)
+  Fit { tests, covered }
 }
 
 // Finds and records the test that gains most. If that needs the stakes, it leaves them in `listed`.

@@ -7,7 +7,7 @@ import ./atlas { Atlas }
 import ./bits { Block, Chunk, Dense, Indexed, Sparse }
 import ./exceptions { Gaps }
 import ./features { Features }
-import ./fitting { Fit, Fitter, Scene }
+import ./fitting { Fit, Fitter, Scene, Verdicts }
 import ./growing { Trail }
 import ./layout { Layout, Outcome }
 import ./mistakes { Mistakes }
@@ -82,9 +82,17 @@ simd fn Search.decide(self, edit reaching: Indexed, edit wrong: [u64], draft: Dr
   decided
 }
 
-fn Search.offer(self, mistakes: Mistakes, fit: Fit, outcome: Outcome) -> Offer {
+fn Search.offer(
+  self,
+  mistakes: Mistakes,
+  fitter: Fitter,
+  edit fit: Fit,
+  outcome: Outcome,
+) -> Offer {
   draft = Draft { tests: fit.tests, outcome }
-  flips = fit.covered.flips()
+  covered = fitter.take_covered(edit fit)
+  flips = covered.flips()
+  fit.covered = covered
   gaps = mistakes.gaps_after(flips)
   Offer { size: @codec.rule_size(@rule(draft)) + gaps.table_size(@layout), draft, flips, gaps }
 }
@@ -94,23 +102,30 @@ fn Search.test_cost(self, gaps: Gaps) -> F64 {
   typical_test_size * (F64(gaps.count() + 1) / F64(gaps.table_size(@layout)))
 }
 
+// What's kept from fitting one outcome's last new rule.
+data Memory { trail: Trail, verdicts: Verdicts }
+
+// The positions that the last new rule flipped, both as a list and as a vector.
+data Flipped { list: Sparse, vector: Indexed }
+
 // Grows a rule for each outcome, and returns the best, if it saves more bytes than it takes.
-// `flips` are those of the rule that was added last.
 fn Search.new_rule(
   self,
   mistakes: Mistakes,
-  edit trails: [Trail],
-  flips: [Chunk],
+  edit memories: [Memory],
+  flipped: Flipped,
   breadth: Breadth,
 ) -> Offer? {
   test_cost = @test_cost(mistakes.gaps)
-  var offers = List<Offer?>.filled(trails.size, none)
-  parallel.each_index(trails.size, outcome => {
-    scene = Scene { wrong: mistakes.wrong, others: @others[outcome] }
+  var offers = List<Offer?>.filled(memories.size, none)
+  parallel.each_index(memories.size, outcome => {
+    edit memory = memories[outcome]
+    scene = Scene { wrong: mistakes.wrong, others: @others[outcome], flipped: flipped.vector }
     fitter = Fitter { features: @features, scene, test_cost }
-    var fit = trails[outcome].grow(fitter, flips, breadth) else return
-    fitter.tune(edit fit)
-    offers[outcome] = @offer(mistakes, fit, Outcome(outcome))
+    earlier = replace(edit memory.verdicts, Verdicts.new())
+    var fit = memory.trail.grow(fitter, flipped.list, breadth) else return
+    memory.verdicts = fitter.tune(edit fit, earlier)
+    offers[outcome] = @offer(mistakes, fitter, edit fit, Outcome(outcome))
   })
 
   var best: Offer? = none, smallest = mistakes.gaps.table_size(@layout)
@@ -126,10 +141,11 @@ fn Search.new_rule(
 fn Search.revised_rule(self, reaching: Dense, mistakes: Mistakes, draft: Draft) -> Offer? {
   scene = Scene { reaching, wrong: mistakes.wrong, others: @others[draft.outcome] }
   fitter = Fitter { features: @features, scene, test_cost: @test_cost(mistakes.gaps) }
-  var fit = fitter.fit(draft.tests), best = @offer(mistakes, fit, draft.outcome)
-  fitter.tune(edit fit)
+  var fit = Fit { tests: draft.tests, covered: none }
+  var best = @offer(mistakes, fitter, edit fit, draft.outcome)
+  _ = fitter.tune(edit fit, Verdicts.new())
   if fit.tests != draft.tests {
-    tuned = @offer(mistakes, fit, draft.outcome)
+    tuned = @offer(mistakes, fitter, edit fit, draft.outcome)
     if tuned.size < best.size { best = tuned }
   }
 
@@ -164,12 +180,17 @@ fn Search.revise(self, drafts: [Draft], otherwise: Outcome) -> (List<Draft>, Mis
 fn Search.sweep(self, drafts: [Draft], plan: Plan, max_rules: Size) -> (List<Draft>, Gaps) {
   (revised, left) = @revise(drafts, plan.otherwise)
   var bottom_up = revised, mistakes = left
-  var trails = List.filled(@others.size, Trail.new()), flips = Sparse()
+  if bottom_up.size >= max_rules { return (bottom_up.reversed(), mistakes.gaps) }
+
+  var memories = List.filled(@others.size, Memory { trail: Trail.new(), verdicts: Verdicts.new() })
+  var flipped = Flipped { list: [], vector: Indexed.new(List.filled(@legal.words.size, u64(0))) }
   while bottom_up.size < max_rules {
-    offer = @new_rule(mistakes, edit trails, flips, plan.breadth) else break
+    offer = @new_rule(mistakes, edit memories, flipped, plan.breadth) else break
     mistakes.flip(offer.flips, offer.gaps)
     bottom_up.push(offer.draft)
-    flips = offer.flips
+    flipped.vector.flip(flipped.list)
+    flipped.vector.flip(offer.flips)
+    flipped.list = offer.flips
   }
 
   (bottom_up.reversed(), mistakes.gaps)
