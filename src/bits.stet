@@ -170,8 +170,10 @@ pub fn Indexed.flip(edit self, flips: [Chunk]) {
 // Keeps the positions of some chunks that are in `passing(word)`, and moves the chunks that still
 // have any to the front. Returns how many those are.
 pub inline fn retain(edit set: [Chunk], passing: fn(Size) -> u64) -> Size {
-  var size = 0
+  var size: Size = 0
   for at in 0..set.size {
+    invariant size <= at
+
     (word, bits) = (set[at].word, set[at].bits & passing(set[at].word))
     set[size] = Chunk { word, bits }
     size += Int(bits != 0)

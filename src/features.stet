@@ -49,32 +49,24 @@ pub fn Features.new(layout: Layout, atlas: Atlas, legal: Dense, sample_words: Si
   }
 }
 
-// Calls visit with the positions of a set that pass a test, a part at a time. With `is_negated`,
-// they're those that fail it.
-inline fn Features.each_passing(
-  self,
-  set: [Chunk],
-  test: Size,
-  is_negated: Bool,
-  visit: fn([Chunk]),
-) {
+// Returns the positions of a set that pass a test, or with `is_negated` those that fail it.
+pub fn Features.narrow(self, set: [Chunk], test: Size, is_negated: Bool = false) -> Sparse {
   match @source {
     :stored(stored) =>
-      visit(stored.narrow(set, if is_negated { @all[test].negated() } else { @all[test] }))
-    :computed(sieves, _, _) => sieves.narrow(set, test, is_negated, visit)
+      stored.narrow(set, if is_negated { @all[test].negated() } else { @all[test] })
+    :computed(sieves, _, _) => sieves.narrow(set, test, is_negated)
   }
 }
 
-pub fn Features.narrow(self, set: [Chunk], test: Size, is_negated: Bool = false) -> Sparse {
-  var kept = Sparse()
-  @each_passing(set, test, is_negated, part => kept.extend(part))
-  kept
-}
+pub fn Features.count(self, set: [Chunk], test: Size) -> Size { bits.count(@narrow(set, test)) }
 
-pub fn Features.count(self, set: [Chunk], test: Size) -> Size {
-  var count = 0
-  @each_passing(set, test, false, part => { count += bits.count(part) })
-  count
+// Returns about how many tests can be counted one by one, in the time that it takes for all at
+// once.
+pub fn Features.tests_per_count(self) -> Size {
+  match @source {
+    :computed(_, _, some(_)) => 6
+    else => 40
+  }
 }
 
 // Calls visit with the positions that pass `tests`, fail `failed` and are in either set, a block at

@@ -46,11 +46,9 @@ fn new_page(sieves: Sieves, tests: [(Size, Bool)?]) -> List<Profile> {
     var turned = List.filled(words_per_job, [[u64(0); 8]; 64])
     for column, known in tests {
       (test, is_negated) = known else continue
-      sieves.narrow(all, test, is_negated, chunks => {
-        for chunk in chunks {
-          turned[chunk.word % words_per_job][column % 64][column / 64] = chunk.bits
-        }
-      })
+      for chunk in sieves.narrow(all, test, is_negated) {
+        turned[chunk.word % words_per_job][column % 64][column / 64] = chunk.bits
+      }
     }
 
     for at, edit rows in turned {

@@ -8,8 +8,8 @@ import ./features { Features }
 import ./ranking { Estimate }
 import ./tallies { Tallied }
 
-// Counting every column takes about as long as trying this many tests one by one.
-const few_tests = 12
+// One test is tried on this many words before it's asked whether it can still catch up.
+const trial_words = 128
 
 // Counting fewer words than this takes mostly the time to start and finish.
 const few_words = 24
@@ -62,10 +62,16 @@ fn Progress.advance(edit self, features: Features, stride: Size) {
   @pending = rest
 }
 
-// Returns about how many of the set's positions pass a test.
-fn Progress.finish(self, features: Features, test: Size) -> F64 {
-  rest = if @pending.is_empty() { 0 } else { features.count(@pending, test) }
-  F64(features.all[test].count(@counted.totals) + rest) * @counted.scale
+// Returns about how many of the set's positions pass a test, or fewer if that's enough to be
+// `too_many`.
+inline fn Progress.finish(self, features: Features, test: Size, too_many: fn(F64) -> Bool) -> F64 {
+  var count = features.all[test].count(@counted.totals)
+  for part in @pending.chunks(trial_words) {
+    if too_many(F64(count) * @counted.scale) { break }
+    count += features.count(part, test)
+  }
+
+  F64(count) * @counted.scale
 }
 
 // Returns the first test that would keep the most fixes less harms in place of `test`, by
@@ -88,16 +94,18 @@ pub fn best_rival(
 
   // A test that bars nothing is out of the running once this much more harm has been counted.
   lead = fixed.counted.whole() + fixed.pending_weight() - harmed.counted.whole() - target
-  var stride = (harmed.pending_weight() / (3.0 * max(lead, 1.0))).to_int_clamped(1, 64)
+  var stride = (harmed.pending_weight() / (2.0 * max(lead, 1.0))).to_int_clamped(1, 64)
   loop {
     fixed.advance(features, stride)
     harmed.advance(features, stride)
     running =
       features.ranking.able_to_net(fixed.counted, harmed.counted, target - fixed.pending_weight())
-    if running.size <= few_tests or (fixed.pending.is_empty() and harmed.pending.is_empty()) {
+    if running.size <= features.tests_per_count()
+        or (fixed.pending.is_empty() and harmed.pending.is_empty()) {
       var best: Size? = none, highest = target
       for rival in running.sorted() {
-        net = fixed.finish(features, rival) - harmed.finish(features, rival)
+        kept = fixed.finish(features, rival, _ => false)
+        net = kept - harmed.finish(features, rival, harm => kept - harm < highest)
         if net > highest or (net == highest and best is none) {
           (best, highest) = (some(rival), net)
         }

@@ -76,17 +76,18 @@ simd fn Sieves.retain(self, sieve: Sieve, edit set: [Chunk]) -> Size {
   }
 }
 
-// Calls visit with the positions of a set that pass a test, a part at a time. With `is_negated`,
-// they're those that fail it.
-pub inline fn Sieves.narrow(self, set: [Chunk], test: Size, is_negated: Bool, visit: fn([Chunk])) {
+// Returns the positions of a set that pass a test, or with `is_negated` those that fail it.
+pub fn Sieves.narrow(self, set: [Chunk], test: Size, is_negated: Bool) -> Sparse {
   sieve = if is_negated { @sieves[test].negated() } else { @sieves[test] }
-  var buffer = Sparse()
+  var kept = Sparse()
+  kept.reserve(set.size)
   for part in set.chunks(part_words) {
-    buffer.clear()
-    buffer.extend(part)
-    size = @retain(sieve, edit buffer)
-    visit(buffer[..size])
+    start = kept.size
+    kept.extend(part)
+    kept.truncate(start + @retain(sieve, edit kept[start..]))
   }
+
+  kept
 }
 
 // Several tests together. Atoms are sorted by which of the last three pieces they depend on.

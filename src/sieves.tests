@@ -1,12 +1,6 @@
 import ./rules { Relation }
 import ./samples
 
-fn Sieves.narrowed(self, set: [Chunk], test: Size, is_negated: Bool) -> Sparse {
-  var kept = Sparse()
-  @narrow(set, test, is_negated, part => kept.extend(part))
-  kept
-}
-
 // Every test for a value near the ends of its measure's range, or near 0.
 fn tests_of(shape: Layout) -> List<Test> {
   measures.all(shape).flat_map(measure => {
@@ -29,7 +23,7 @@ test "each sieve agrees with its test, with any number of pieces" {
   for at, test in tests {
     is_negated = at % 3 == 0
     expected = positions.filter(((_, position)) => test.passes(atlas, position) != is_negated)
-    expect samples.indexes(sieves.narrowed(set, at, is_negated)) == expected.map(pair => pair.0)
+    expect samples.indexes(sieves.narrow(set, at, is_negated)) == expected.map(pair => pair.0)
   }
 }
 
@@ -48,9 +42,9 @@ test "a stack of sieves passes what they do one after another" {
   both = bits.sparse(sets[0].words.size, word => sets[0].words[word] | sets[1].words[word])
   for seed in 1..200 {
     chosen = [17, 101, 211].map(step => Size(seed * step % tests.size))
-    var expected = sieves.narrowed(both, chosen[0], true)
+    var expected = sieves.narrow(both, chosen[0], true)
     var found = Sparse()
-    for test in chosen[1..] { expected = sieves.narrowed(expected, test, false) }
+    for test in chosen[1..] { expected = sieves.narrow(expected, test, false) }
     sieves.each_block(sieves.stack(chosen[1..], chosen[0]), sets[0], sets[1], (first, block) => {
       bits.push_block(edit found, first, block)
     })
@@ -71,7 +65,7 @@ test "each crowding test gives the same for a block as for its words" {
       bits.push_block(edit all, first, block)
       sieves.crowding.keep(sieves.anchors, compound, first, edit block)
       bits.push_block(edit found, first, block)
-      expect found == sieves.narrowed(all, at, false)
+      expect found == sieves.narrow(all, at, false)
     }
   }
 }
