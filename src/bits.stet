@@ -142,6 +142,31 @@ pub inline fn push_block(edit set: Sparse, first: Size, block: Block) {
   each_occupied(block, k => set.push(Chunk { word: first + k, bits: block[k] }))
 }
 
+// A set in about half the room of a sparse one. `blocks` has the number of each block's first word,
+// and a bit for each of its words that's in `words`.
+pub type Compact { blocks: List<(Size, u64)> = [], words: List<u64> = [] }
+
+pub fn Compact.new() -> Compact { Compact {} }
+
+pub inline fn Compact.add(edit self, first: Size, block: Block) {
+  @blocks.push((first, occupied(block)))
+  each_occupied(block, k => @words.push(block[k]))
+}
+
+// Calls visit with the set's chunks, in order and a few at a time.
+pub inline fn Compact.each_part(self, visit: fn([Chunk])) {
+  var part = Sparse(), done = 0
+  for (first, filled) in @blocks {
+    part.clear()
+    Chunk { word: first / word_bits, bits: filled }.each_index(word => {
+      part.push(Chunk { word, bits: @words[done] })
+      done += 1
+    })
+
+    visit(part)
+  }
+}
+
 // A dense set, with a bit for each of its words that isn't zero. Both are padded to whole blocks.
 pub type Indexed { pub readonly words: Dense, pub readonly occupied: Dense }
 

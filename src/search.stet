@@ -4,7 +4,7 @@
 import parallel
 import cpu/simd512
 import ./atlas { Atlas }
-import ./bits { Block, Chunk, Dense, Indexed, Sparse }
+import ./bits { Block, Chunk, Compact, Dense, Indexed, Sparse }
 import ./exceptions { Gaps }
 import ./features { Features }
 import ./fitting { Fit, Fitter, Scene, Verdicts }
@@ -70,15 +70,15 @@ inline fn overrule_block(edit wrong: [u64], others: [u64], covered: Block) {
 }
 
 // Does that for the positions that still reach the rule. Returns them, and they reach no further.
-simd fn Search.decide(self, edit reaching: Indexed, edit wrong: [u64], draft: Draft) -> Sparse {
+simd fn Search.decide(self, edit reaching: Indexed, edit wrong: [u64], draft: Draft) -> Compact {
   simd512.enable()
-  var decided = Sparse()
+  var decided = Compact.new()
   @features.each_block(draft.tests, none, reaching, reaching, (first, covered) => {
     overrule_block(edit wrong[first..], @others[draft.outcome].words[first..], covered)
-    bits.push_block(edit decided, first, covered)
+    decided.add(first, covered)
   })
 
-  reaching.flip(decided)
+  decided.each_part(part => reaching.flip(part))
   decided
 }
 
@@ -162,8 +162,15 @@ fn Search.revise(self, drafts: [Draft], otherwise: Outcome) -> (List<Draft>, Mis
   var mistakes = Mistakes.new(wrong), bottom_up = List<Draft>()
   for draft in reverse drafts {
     freed = decided.pop() else panic("each rule has a set")
-    reaching.flip(freed)
-    flips = bits.narrow(freed, word => mistakes.wrong.words[word] ^ wrong_below[word])
+    var flips = Sparse()
+    freed.each_part(part => {
+      reaching.flip(part)
+      for Chunk { word, bits } in part {
+        changed = bits & (mistakes.wrong.words[word] ^ wrong_below[word])
+        if changed != 0 { flips.push(Chunk { word, bits: changed }) }
+      }
+    })
+
     mistakes.flip(flips, mistakes.gaps_after(flips))
 
     offer = @revised_rule(reaching.words, mistakes, draft) else continue

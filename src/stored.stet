@@ -6,7 +6,7 @@
 import parallel
 import ./atlas { Atlas }
 import ./bits { Chunk, Dense, Indexed, Sparse, word_bits }
-import ./columns { Columns, Feature, Group, Totals, Window, everything }
+import ./columns { Columns, Feature, Group, Window, everything }
 import ./layout { Layout, Position }
 import ./measures { Inputs }
 
@@ -14,24 +14,25 @@ import ./measures { Inputs }
 const register_words = 8
 pub const rows_per_job = 256
 const prefetch_distance = 12
-const typical_words = 499
 
-// A group's `size` columns, from `first` on. `starts` says where in `words` each word's row is.
-data Rows { first: Size, size: Size, row_size: Size, starts: List<Size>, words: List<u64> }
+// A group's `size` columns, from `first` on. `starts` says where in `words` each word's row is. For
+// each column, `any` has a bit for each word that has any of its legal positions there, and `all`
+// has one for each that has them all.
+data Rows {
+  first: Size,
+  size: Size,
+  row_size: Size,
+  starts: List<Size>,
+  words: List<u64>,
+  any: List<Dense> = [],
+  all: List<Dense> = [],
+}
 
-// `typical` has the totals of a few words from all over the table.
-pub type Stored { groups: List<Rows>, typical: Totals }
+pub type Stored { groups: List<Rows> }
 
 // The vectors leave out the words in which `legal` has no position.
 pub fn Stored.new(layout: Layout, atlas: Atlas, legal: Dense, columns: Columns) -> Stored {
-  groups = parallel.map(columns.groups, group => Rows.new(layout, atlas, legal, group))
-  all = bits.sparse(legal.size, word => legal[word])
-  few = all.chunks(1 + all.size / typical_words).map(run => run[0])
-  var stored = Stored { groups, typical: [] }, typical = List.filled(columns.size, i32(0))
-  typical[everything] = i32(bits.count(few))
-  stored.add_counts(few, edit typical)
-  stored.typical = typical
-  stored
+  Stored { groups: parallel.map(columns.groups, group => Rows.new(layout, atlas, legal, group)) }
 }
 
 fn Rows.new(layout: Layout, atlas: Atlas, legal: Dense, group: Group) -> Rows {
@@ -57,7 +58,34 @@ fn Rows.new(layout: Layout, atlas: Atlas, legal: Dense, group: Group) -> Rows {
     }
   })
 
-  Rows { first: group.first(), size: group.size(), row_size, starts, words }
+  var rows = Rows { first: group.first(), size: group.size(), row_size, starts, words }
+  rows.summarize(legal)
+  rows
+}
+
+simd fn Rows.summarize(edit self, legal: Dense) {
+  @any = List.filled(@row_size, List.filled(legal.size.ceil_div(word_bits), u64(0)))
+  @all = copy @any
+  for at, part in legal.chunks(word_bits).list() {
+    for first in 0..@row_size by register_words {
+      var any = [u64(0); 8], all = [u64(0); 8]
+      for place, positions in part {
+        if positions == 0 { continue }
+        (words, bit) = (@words[@starts[at * word_bits + place] + first..][..8], u64(1) << place)
+        for k in 0..8 {
+          any[k] |= if words[k] & positions != 0 { bit } else { 0 }
+        }
+
+        for k in 0..8 {
+          all[k] |= if ~words[k] & positions == 0 { bit } else { 0 }
+        }
+      }
+
+      for k in 0..8 {
+        (@any[first + k][at], @all[first + k][at]) = (any[k], all[k])
+      }
+    }
+  }
 }
 
 // Two words have the same key only if their inputs are the same, bit for bit. A word is made of
@@ -98,12 +126,16 @@ fn fill(window: Window, atlas: Atlas, positions: [Position], edit row: [u64]) {
   for column in 1..filled.size { filled[column] |= filled[column - 1] }
 }
 
+fn Stored.rows_of(self, feature: Feature) -> read Rows {
+  @groups[@groups.partition_point(group => group.first <= feature.column) - 1]
+}
+
 // Returns the positions of a set that pass a test.
 pub fn Stored.narrow(self, set: [Chunk], feature: Feature) -> Sparse {
   flip = bits.all_if(feature.is_negated)
   if feature.column == everything { return bits.narrow(set, _ => ~flip) }
 
-  rows = @groups[@groups.partition_point(group => group.first <= feature.column) - 1]
+  rows = @rows_of(feature)
   (starts, words) = (rows.starts[..], rows.words[..])
   upper = feature.column - rows.first
   lower = upper - Int(feature.is_one_value)
@@ -116,11 +148,46 @@ pub fn Stored.narrow(self, set: [Chunk], feature: Feature) -> Sparse {
   })
 }
 
-// Returns the positions in either set that pass some tests, which it applies from the strictest on.
-pub fn Stored.select(self, a: Indexed, b: Indexed, features: [Feature]) -> Sparse {
-  var set = bits.sparse(a.words.size, word => a.words[word] | b.words[word])
-  for feature in features.sorted_by(feature => feature.count(@typical)) {
-    set = @narrow(set, feature)
+// Calls visit with a number, and for 64 words from 64 times that on, a bit for each in which some
+// legal position may pass a test, and a bit for each in which some may fail it.
+inline fn Stored.each_summary(self, feature: Feature, visit: fn(Size, u64, u64)) {
+  rows = @rows_of(feature)
+  upper = feature.column - rows.first
+  (lower, lower_mask) = (upper - Int(feature.is_one_value), bits.all_if(feature.is_one_value))
+  (any, all, any_lower, all_lower) =
+    (rows.any[upper][..], rows.all[upper][..], rows.any[lower][..], rows.all[lower][..])
+  for at in 0..any.size {
+    (inside, outside) =
+      (any[at] & ~(all_lower[at] & lower_mask), ~all[at] | (any_lower[at] & lower_mask))
+    if feature.is_negated { visit(at, outside, inside) } else { visit(at, inside, outside) }
+  }
+}
+
+// Returns the positions in either set that pass some tests. Only legal ones may be in the sets.
+pub simd fn Stored.select(self, a: Indexed, b: Indexed, features: [Feature]) -> Sparse {
+  if features.any(feature => feature.column == everything and feature.is_negated) { return [] }
+  telling = features.filter(feature => feature.column != everything)
+  var possible = List.filled_by(a.occupied.size, at => a.occupied[at] | b.occupied[at])
+  for feature in telling {
+    @each_summary(feature, (at, may_pass, _) => { possible[at] &= may_pass })
+  }
+
+  var set = Sparse()
+  for at, words in possible {
+    Chunk { word: at, bits: words }.each_index(word => {
+      set.push(Chunk { word, bits: a.words[word] | b.words[word] })
+    })
+  }
+
+  // The tests that could remove something from the most words go first.
+  doubts = telling.map(feature => {
+    var count = 0
+    @each_summary(feature, (at, _, may_fail) => { count += (possible[at] & may_fail).count_ones() })
+    (count, feature)
+  })
+
+  for (count, feature) in doubts.sorted_by(doubt => -doubt.0) {
+    if count > 0 { set = @narrow(set, feature) }
   }
 
   set
