@@ -1,5 +1,6 @@
 // Tunes the tests of one rule, so that it covers many positions that it would fix and few that it
 // would harm. A test is named by its index in `Features.all`.
+import parallel
 import cpu/simd512
 import ./bits { Block, Indexed, Sparse, block_words }
 import ./features { Features }
@@ -102,16 +103,51 @@ pub fn Verdicts.new() -> Verdicts { Verdicts {} }
 // rival.
 data Effects { barred: Stakes, gained: Stakes, lost: Stakes }
 
+// A verdict, with its effects if they were worked out and may be needed.
+data Finding { verdict: Verdict, effects: Effects? = none }
+
+// Returns the question about the test at `at`, or about adding one if that's the end.
+fn Fit.question(self, at: Size) -> Question {
+  var others = copy @tests
+  test = if at < others.size { some(others.remove(at)) } else { none }
+  others.sort()
+  Question { others, test }
+}
+
+type Action = keep | drop | replace | add
+
+fn Fitter.action(self, question: Question, verdict: Verdict) -> Action {
+  if question.test is none {
+    return if verdict.gain > @test_cost { :add } else { :keep }
+  }
+
+  if verdict.worth + verdict.gain < @test_cost and not question.others.is_empty() { return :drop }
+  if verdict.gain > 0.0 { :replace } else { :keep }
+}
+
 // Drops, replaces and adds single tests for as long as that makes the rule worth more. It goes
 // through the tests in order, then tries adding one, and starts again.
 pub fn Fitter.tune(self, edit fit: Fit, earlier: Verdicts) -> Verdicts {
   // This has each test, and then the end of the list, if looking at it again would change nothing.
   var settled = List.filled(fit.tests.size + 1, false), at = 0, verdicts = Verdicts.new()
+  var ahead = List<Finding?>()
   while settled.has(false) {
     size = fit.tests.size
-    if not settled[at] and @improve(edit fit, at, earlier, edit verdicts) {
-      settled = List.filled(fit.tests.size + 1, false)
-      if fit.tests.size < size {
+    if not settled[at] {
+      question = fit.question(at)
+      finding = match earlier.known.get(question) {
+        some(verdict) if not @has_flipped(question.others) => Finding { verdict }
+        else => @find(edit fit, at, settled, edit ahead)
+      }
+
+      action = @action(question, finding.verdict)
+      verdicts.known[question] = finding.verdict
+      if action != :keep {
+        @apply(edit fit, at, action, finding)
+        (settled, ahead) = (List.filled(fit.tests.size + 1, false), [])
+      }
+
+      if action == :drop {
         settled[fit.tests.size] = true
         continue
       }
@@ -124,43 +160,66 @@ pub fn Fitter.tune(self, edit fit: Fit, earlier: Verdicts) -> Verdicts {
   verdicts
 }
 
-// Drops or replaces the test at `at`, or adds one if that's the end. Returns whether it did.
-fn Fitter.improve(
-  self,
-  edit fit: Fit,
-  at: Size,
-  earlier: Verdicts,
-  edit verdicts: Verdicts,
-) -> Bool {
-  var others = copy fit.tests
-  test = if at < others.size { some(others.remove(at)) } else { none }
-  others.sort()
-  question = Question { others, test }
-  (verdict, effects) = match earlier.known.get(question) {
-    some(known) if not @has_flipped(question.others) => (known, none)
-    else => @examine(edit fit, question)
+// Changes the rule at `at`, and brings the stakes that it covers up to date, or forgets them.
+fn Fitter.apply(self, edit fit: Fit, at: Size, action: Action, finding: Finding) {
+  match action {
+    :keep => return
+    :drop => _ = fit.tests.remove(at)
+    :replace => fit.tests[at] = finding.verdict.rival
+    :add => fit.tests.push(finding.verdict.rival)
   }
 
-  verdicts.known[question] = verdict
-  is_dropped = test is not none and verdict.worth + verdict.gain < @test_cost and fit.tests.size > 1
-  if is_dropped {
-    _ = fit.tests.remove(at)
-  } else if test is none and verdict.gain > @test_cost {
-    fit.tests.push(verdict.rival)
-  } else if test is not none and verdict.gain > 0.0 {
-    fit.tests[at] = verdict.rival
-  } else {
-    return false
-  }
-
-  if effects is some(Effects { barred, gained, lost }) and edit fit.covered is some(covered) {
-    if not is_dropped { @flip(edit covered, lost) }
-    @flip(edit covered, if is_dropped { barred } else { gained })
+  if finding.effects is some(Effects { barred, gained, lost })
+      and edit fit.covered is some(covered) {
+    if action != :drop { @flip(edit covered, lost) }
+    @flip(edit covered, if action == :drop { barred } else { gained })
   } else {
     fit.covered = none
   }
+}
 
-  true
+// Ends a look ahead, since what's found about later tests is void once the rule changes.
+type Changed = changed
+
+// Returns the finding at `at`. In a rule that's being revised most tests stay, so the later ones
+// are examined at the same time, on other cores, and their findings wait in `ahead`.
+fn Fitter.find(
+  self,
+  edit fit: Fit,
+  at: Size,
+  settled: [Bool],
+  edit ahead: List<Finding?>,
+) -> Finding {
+  ahead.grow_to(settled.size, none)
+  if ahead[at].take() is some(finding) { return finding }
+
+  // The cores only read the covered stakes, so whatever they'll need is counted first.
+  var covered = @take_covered(edit fit)
+  is_last = at == fit.tests.size
+  if is_last or covered.fixes.set.size <= @features.sample_words {
+    _ = covered.fixes.estimate(@features)
+  }
+
+  if is_last or covered.harms.set.size <= @features.sample_words {
+    _ = covered.harms.estimate(@features)
+  }
+
+  end = if @scene.reaching is none { at + 1 } else { max(at + 1, fit.tests.size) }
+  edit later = ahead[at..end]
+  parallel.each_index(later.size, k => {
+    if settled[at + k] { return }
+    question = fit.question(at + k)
+    finding = @examine(covered, question)
+    if @action(question, finding.verdict) == :keep {
+      later[k] = Finding { verdict: finding.verdict }
+    } else {
+      later[k] = finding
+      fail Changed.changed
+    }
+  }) catch _ {}
+
+  fit.covered = covered
+  ahead[at].take() else panic("the first always runs")
 }
 
 simd fn Fitter.has_flipped(self, tests: [Size]) -> Bool {
@@ -174,24 +233,18 @@ simd fn Fitter.has_flipped(self, tests: [Size]) -> Bool {
   any
 }
 
-fn Fitter.examine(self, edit fit: Fit, question: Question) -> (Verdict, Effects?) {
+fn Fitter.examine(self, covered: Stakes, question: Question) -> Finding {
   nothing = Stakes { fixes: Tallied.new([]), harms: Tallied.new([]) }
-  var covered = @take_covered(edit fit)
   (barred, rival) = match question.test {
     some(test) => {
       stakes = @stakes(question.others, failed: test)
-      found = rivals.best_rival(
-        @features,
-        test,
-        edit covered.fixes,
-        edit covered.harms,
-        stakes.fixes,
-        stakes.harms,
-      )
+      found =
+        rivals.best_rival(@features, test, covered.fixes, covered.harms, stakes.fixes, stakes.harms)
       (stakes, found else test)
     }
     none => {
-      (fixes, harms) = (covered.fixes.estimate(@features), covered.harms.estimate(@features))
+      (some(fixes), some(harms)) = (covered.fixes.tally.estimate, covered.harms.tally.estimate)
+        else panic("both have been counted")
       (nothing, @features.ranking.best_net(fixes, harms))
     }
   }
@@ -202,7 +255,6 @@ fn Fitter.examine(self, edit fit: Fit, question: Question) -> (Verdict, Effects?
     (@narrow(barred, rival), @narrow(covered, rival, is_negated: true))
   }
 
-  fit.covered = covered
   verdict = Verdict { rival, worth: -barred.net(), gain: max(gained.net() - lost.net(), 0.0) }
-  (verdict, Effects { barred, gained, lost })
+  Finding { verdict, effects: Effects { barred, gained, lost } }
 }

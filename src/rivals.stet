@@ -19,12 +19,7 @@ const few_words = 24
 data Progress { counted: Estimate, pending: Sparse, incumbent: F64, is_exact: Bool }
 
 // The set is `covered`, which passes the rule's own test, and `barred`, which fails it.
-fn Progress.new(
-  features: Features,
-  test: Size,
-  edit covered: Tallied,
-  barred: Tallied,
-) -> Progress {
+fn Progress.new(features: Features, test: Size, covered: Tallied, barred: Tallied) -> Progress {
   if covered.set.size + barred.set.size > features.sample_words {
     whole = bits.either(covered.set, barred.set)
     if whole.size > features.sample_words {
@@ -36,7 +31,7 @@ fn Progress.new(
     }
   }
 
-  counted = covered.estimate(features)
+  counted = covered.tally.estimate else panic("a set that needs no sample has been counted")
   Progress { counted, pending: barred.set, incumbent: F64(covered.tally.count), is_exact: true }
 }
 
@@ -79,13 +74,13 @@ inline fn Progress.finish(self, features: Features, test: Size, too_many: fn(F64
 pub fn best_rival(
   features: Features,
   test: Size,
-  edit fixes: Tallied,
-  edit harms: Tallied,
+  fixes: Tallied,
+  harms: Tallied,
   barred_fixes: Tallied,
   barred_harms: Tallied,
 ) -> Size? {
-  var fixed = Progress.new(features, test, edit fixes, barred_fixes)
-  var harmed = Progress.new(features, test, edit harms, barred_harms)
+  var fixed = Progress.new(features, test, fixes, barred_fixes)
+  var harmed = Progress.new(features, test, harms, barred_harms)
 
   // Among estimates even a tie matters, since the test that wins it may really be better.
   target = fixed.incumbent
