@@ -41,6 +41,7 @@ fn Game.solve_by_words(self) -> Table {
     if not hare_changed and not hounds_changed { break }
   }
 
+  // allow(slow-guard): it only looks at the size of each of the two digits.
   Table { layout: @layout, digits: [uncaught, unescaped] }
 }
 

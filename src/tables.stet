@@ -41,6 +41,7 @@ pub fn Table.of(take layout: Layout, cells: [u8]) -> Table {
     bits.select(cells, cell => cell != illegal and ((cell + 1) >> digit) & 1 == 1)
   })
 
+  // allow(slow-guard): it only looks at the size of each digit, and there are at most seven.
   Table { layout, digits }
 }
 
@@ -110,7 +111,7 @@ pub simd fn Table.without_outcome(self, outcome: Outcome) -> Dense {
 }
 
 pub fn Table.parse(text: [u8]) -> Table {
-  tested claim never panics
+  claim never panics
 
   var parser = Parser.new()
   for piece in text.chunks(piece_size) { parser.add(piece) }
@@ -123,7 +124,7 @@ pub type Parser { header: List<u8> = [], line: List<u8> = [], body: Body? = none
 pub fn Parser.new() -> Parser { Parser {} }
 
 pub fn Parser.add(edit self, piece: [u8]) {
-  tested claim never panics
+  claim never panics
 
   var rest = piece
   while @body is none {
@@ -140,7 +141,7 @@ pub fn Parser.add(edit self, piece: [u8]) {
 }
 
 pub fn Parser.finish(take self) -> Table {
-  tested claim never panics
+  claim never panics
 
   @add("\n")
   body = take @body
@@ -185,14 +186,29 @@ fn Body.add(edit self, text: [u8]) {
 }
 
 // Adds the first few words of `codes` to the digits.
-simd fn Body.store(edit self, words: Size) {
+fn Body.store(edit self, words: Size) {
+  require words * word_bits <= @codes.size
+  claim @digits[0].size == old @digits[0].size + words
+
+  before = @digits[0].size
+  for at in 0..@digits.size {
+    invariant every k in 0..at { @digits[k].size == before + words }
+    invariant every k in at..@digits.size { @digits[k].size == before }
+
+    push_digit(edit @digits[at], @codes[..words * word_bits], bit: u8(1) << at)
+  }
+}
+
+// Adds a word for each 64 codes, which says whether each has this bit.
+simd fn push_digit(edit digit: Dense, codes: [u8], bit: u8) {
+  claim digit.size == old digit.size + codes.size / word_bits
+
   simd512.enable()
-  for at, edit digit in @digits {
-    bit = u8(1) << at
-    for word in 0..words {
-      codes = @codes.chunk(word, word_bits)
-      digit.push(masks.bitmask_x64(k => codes[k] & bit != 0))
-    }
+  for word in 0..codes.size / word_bits {
+    invariant digit.size == old digit.size + word
+
+    row = codes.chunk(word, word_bits)
+    digit.push(masks.bitmask_x64(k => row[k] & bit != 0))
   }
 }
 
@@ -207,6 +223,7 @@ fn Body.finish(take self) -> Table {
     @store(1)
   }
 
+  // allow(slow-guard): it only looks at the size of each digit, and there are at most seven.
   Table { layout: take @layout, digits: take @digits }
 }
 
@@ -214,12 +231,15 @@ fn Body.finish(take self) -> Table {
 // bytes it read and how many codes it wrote.
 simd fn decode(text: [u8], code_of: [u8; 256], edit codes: [u8]) -> (Size, Size) {
   require codes.size >= text.size
+  claim result.1 <= result.0 <= text.size
 
   simd512.enable()
   var low = [u8(0); 64], high = [u8(0); 64]
   for k in 0..64 { (low[k], high[k]) = (code_of[k], code_of[64 + k]) }
   var used: Size = 0, added: Size = 0
   while used < text.size {
+    invariant added <= used <= text.size
+
     byte = text[used]
     if code_of[byte] == no_code {
       if not byte.is_space() { break }
