@@ -41,7 +41,9 @@ pub spec fn Packed.spares_illegal(self, source: Table) -> Bool {
 // Completes any list of rules with the exceptions that it needs. This applies the rules afresh, so
 // no mistake in a search's bookkeeping can change an answer.
 pub fn pack(source: Table, atlas: Atlas, list: RuleList) -> Packed {
-  tested claim same as plain_pack
+  tested claim result.is_faithful(source, atlas)
+  tested claim result.spares_illegal(source)
+  claim result.list == list
 
   if not relations.suits(source.layout) { return plain_pack(source, atlas, list) }
   ruled = ruled_table(source, atlas, list)

@@ -1,4 +1,5 @@
 import random
+import ./chase
 import ./layout { Layout }
 import ./rules { RuleList }
 import ./samples
@@ -71,6 +72,11 @@ test "the chase game's rules make its file smaller" {
   set_time_limit(120s)
   sizes = [0, 1, 100].map(max_rules => checked_shrink(samples.yard(), max_rules).encode().size)
   expect sizes[0] > sizes[1] > sizes[2]
+}
+
+test "the built-in game, on 64 squares, keeps the promises" {
+  set_time_limit(120s)
+  _ = checked_shrink(chase.solve(layout.parse_board(chase.meadow), 1), 100)
 }
 
 test "a table with one outcome, one piece, or no legal position needs nothing" {
