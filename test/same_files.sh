@@ -1,12 +1,9 @@
 #!/bin/sh
 # Expects the very files that the program wrote before it was tuned, for large tables and for boards
-# of other shapes. Run it with the built program's path in PROGRAM.
+# of other shapes. The built program is $PROGRAM, and this runs in an empty folder.
 set -eu
 
 here=$(cd "$(dirname "$0")" && pwd)
-folder=$(mktemp -d)
-trap 'rm -r "$folder"' EXIT
-cd "$folder"
 
 expect_checksum() {
   found=$(cksum < "$1")
@@ -28,7 +25,7 @@ expect_files '2645209168 532646' '2503085968 2141'
 "$PROGRAM" chase --hounds 3 -o table
 expect_files '1140822560 34078893' '78576103 27125'
 
-python3 "$here/../test/rook_table.py" > table
+python3 "$here/rook_table.py" > table
 expect_files '4205894114 532835' '137910810 176297'
 
 printf '%s\n' '......*' '.......' '..##...' '.......' '....#..' '....#..' '.......' > board
