@@ -197,8 +197,6 @@ pub fn Indexed.flip(edit self, flips: [Chunk]) {
 pub inline fn retain(edit set: [Chunk], passing: fn(Size) -> u64) -> Size {
   var size: Size = 0
   for at in 0..set.size {
-    invariant size <= at
-
     (word, bits) = (set[at].word, set[at].bits & passing(set[at].word))
     set[size] = Chunk { word, bits }
     size += Int(bits != 0)

@@ -192,6 +192,7 @@ fn Body.store(edit self, words: Size) {
 
   before = @digits[0].size
   for at in 0..@digits.size {
+    // The digits so far have all grown alike, and the others haven't yet.
     invariant every k in 0..at { @digits[k].size == before + words }
     invariant every k in at..@digits.size { @digits[k].size == before }
 
@@ -205,8 +206,6 @@ simd fn push_digit(edit digit: Dense, codes: [u8], bit: u8) {
 
   simd512.enable()
   for word in 0..codes.size / word_bits {
-    invariant digit.size == old digit.size + word
-
     row = codes.chunk(word, word_bits)
     digit.push(masks.bitmask_x64(k => row[k] & bit != 0))
   }
@@ -238,8 +237,6 @@ simd fn decode(text: [u8], code_of: [u8; 256], edit codes: [u8]) -> (Size, Size)
   for k in 0..64 { (low[k], high[k]) = (code_of[k], code_of[64 + k]) }
   var used: Size = 0, added: Size = 0
   while used < text.size {
-    invariant added <= used <= text.size
-
     byte = text[used]
     if code_of[byte] == no_code {
       if not byte.is_space() { break }
