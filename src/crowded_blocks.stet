@@ -2,8 +2,6 @@
 // in each of the block's words, and the other anchors are fixed.
 part of crowding
 
-import hint
-
 // Removes the positions that fail a test from the block that begins at word `first`.
 pub inline fn Crowding.keep(self, anchors: Size, test: Compound, first: Size, edit block: Block) {
   match test.measure {
@@ -26,7 +24,6 @@ simd fn Crowding.keep_by_words(
   first: Size,
   edit block: Block,
 ) {
-  hint.no_inline()
   var chunks = [Chunk { word: 0, bits: 0 }; 64], size = 0
   bits.each_occupied(block, k => {
     chunks[size] = Chunk { word: first + k, bits: block[k] }
