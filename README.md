@@ -30,8 +30,12 @@ The hare hops one square in any of eight directions, and escapes when it lands o
 | Hounds | Positions | At 2 bits each | Table, by xz -9e | Rules file | Rules | Exceptions | Time to shrink |
 |-:|-:|-:|-:|-:|-:|-:|-:|
 | 1 | 8,192 | 2,048 | 844 | 387 | 13 | 128 | 0.01 s |
-| 2 | 524,288 | 131,072 | 8,228 | 1,837 | 55 | 817 | 0.6 s |
-| 3 | 33,554,432 | 8,388,608 | 161,812 | 26,808 | 100 | 22,486 | 70 s, in 0.9 GB |
+| 2 | 524,288 | 131,072 | 8,228 | 1,837 | 55 | 817 | 0.16 s, in 17 MB |
+| 3 | 33,554,432 | 8,388,608 | 161,812 | 26,808 | 100 | 22,486 | 6.5 s, in 170 MB |
+
+Making the largest table takes under 0.1 s, and so does checking it. The moves to mate with king and rook against king (test/rook_table.py) have 18 outcomes, and take 2.7 s to shrink, in 57 MB. Without AVX-512 that's 3.3 s, and three hounds take 18 s.
+
+Tables of two to five pieces on 64 squares are the quick ones. Others take more time and memory: three hounds on 7 by 7 take 24 s to shrink, in 0.7 GB.
 
 ## Your own table
 A table is text, for any game with a fixed set of pieces on a rectangular board.
@@ -61,20 +65,22 @@ After `positions` comes an outcome's symbol for each position, or `-` for an ill
 | `color(a, b)` | `same` or `different`, as on a chessboard |
 
 ## How it works
-Each threshold of each measure is a bit vector over all positions (src/features.stet). A rule grows one test at a time, chosen by population counts of the positions that it would fix and harm (src/fitting.stet). Rules are added, revised and dropped by the file's exact size (src/search.stet). The search is greedy, so a smaller file may exist. src/packed.stet describes the rules file.
+A rule grows one test at a time, chosen by counts of the positions that it would fix and harm (src/growing.stet), and then each of its tests is tried against all the others (src/fitting.stet). Rules are added, revised and dropped by the file's exact size (src/search.stet). The search is greedy, so a smaller file may exist. src/packed.stet describes the rules file.
+
+A table is held as bit vectors, and so is each threshold of each measure (src/columns.stet). On 64 squares, one word has every square of the last piece, so those vectors needn't be stored. They're put together from small tables, to apply a test (src/sieves.stet) or to count them all (src/census.stet and src/profiles.stet). On other boards they're stored (src/stored.stet).
 
 ## What's proved
-- For whatever rules the search finds, a lookup in the rules and exceptions gives the table's outcome for every legal position.
-- No exception is for an illegal position.
 - No table or rules file can crash the code that parses it, short of running out of memory.
+- When the exceptions are listed one position at a time, then for whatever rules the search finds, a lookup in the rules and exceptions gives the table's outcome for every legal position, and no exception is for an illegal one. **For two to five pieces on 64 squares they're listed a faster way, which is only tested.**
 
 ## What's checked on every run
 - The file reads back as the same rules and exceptions, before it's written.
 - It's no larger than the size that the search gave for any of the lists that it reports. That those sizes are right for the lists that lost is only tested.
 
 ## What's only tested
+- On 64 squares, the rules and exceptions give the table's outcome for every legal position, and no exception is for an illegal one. `check` applies the rules there by the same code as `shrink`, so the tests compare both with looking up one position at a time.
 - Every rule saves more bytes than it takes. The tests remove each in turn, and expect a larger file.
 - The printed rules mean what this page says. A separate reader in Python follows them for every position of three tables.
 - A table's text is parsed into the right outcomes, `probe` finds the position that you name, and a damaged file is refused.
-- The bit vectors agree with testing one position at a time, and the chase solver with a plain one on small boards.
-- slow/three_hounds.sh takes the largest table above through each command.
+- The bit vectors and their counts agree with testing one position at a time, the search finds the same rules as a plain one (src/plain_search.tests), and the chase solvers agree with a plain one on small boards and with each other on 64 squares.
+- test/same_files.sh expects the very files that the program wrote before it was tuned, for six tables. test/three_hounds.sh takes the largest table above through each command.
