@@ -21,6 +21,7 @@ pub type Lane = absent | blocked | open
 
 pub type Board { pub readonly width: Size, pub readonly ground: List<Ground> }
   where width > 0 and ground.size >= 2
+  claim @ground.size % @width == 0
 
 Board is Equal
 
@@ -34,7 +35,9 @@ pub table Problem | message: Str {
 pub fn Board.parse(rows: [Str]) -> Board {
   width = (rows.first() else fail Problem.too_small).size
   var ground = List<Ground>()
-  for row in reverse rows {
+  for at, row in reverse rows {
+    invariant ground.size == width * (rows.size - at)
+
     for symbol in row.bytes {
       kind = Ground.all.first_where(kind => kind.symbol.has(symbol))
       ground.push(kind else fail Problem.unknown_ground)
@@ -48,6 +51,8 @@ pub fn Board.parse(rows: [Str]) -> Board {
 }
 
 pub fn Board.drawing(self) -> Text {
+  claim never panics
+
   var text = ""
   for row in reverse 0..@height() {
     for ground in @ground[row * @width..(row + 1) * @width] { text.add(ground.symbol) }
@@ -63,11 +68,17 @@ pub fn Board.column(self, square: Size) -> Size { square % @width }
 pub fn Board.row(self, square: Size) -> Size { square / @width }
 
 pub fn Board.goals(self) -> List<Size> {
+  claim never panics
+  claim terminates
+  claim result.all(square => square < @size())
+
   List.filled_by(@size(), square => Size(square)).filter(square => @ground[square] == :goal)
 }
 
 // Columns are named a to z, and then aa, ab and so on.
 pub fn column_name(column: Size) -> Text {
+  claim never panics
+
   var name = "", rest = column + 1
   while rest > 0 {
     name = "{Char(u8('a' + (rest - 1) % 26))}{name}"
@@ -82,6 +93,8 @@ pub fn Board.square_name(self, square: Size) -> Text {
 }
 
 pub fn Board.find_square(self, name: Str) -> Size? {
+  claim if result is some(square) { square < @size() and @square_name(square) == name }
+
   for square in 0..@size() {
     if @square_name(square) == name { return square }
   }
@@ -91,8 +104,14 @@ pub fn Board.find_square(self, name: Str) -> Size? {
 
 // Returns the squares that are one move away and aren't walls.
 pub fn Board.neighbors(self, square: Size, gait: Gait) -> List<Size> {
+  claim never panics
+  claim terminates
+  claim result.size <= gait.directions and result.all(next => next < @size())
+
   var found = List<Size>()
-  for (right, up) in directions[..gait.directions] {
+  for tried, (right, up) in directions[..gait.directions] {
+    invariant found.size <= tried and found.all(next => next < @size())
+
     column = @column(square) + right
     row = @row(square) + up
     if not (0 <= column < @width and 0 <= row < @height()) { continue }
@@ -105,13 +124,30 @@ pub fn Board.neighbors(self, square: Size, gait: Gait) -> List<Size> {
 // Returns, for each square, the length of the shortest walk around the walls from any of `starts`.
 // Where there's no way, as to or from a wall, it's the board's size, which is more than any walk.
 pub fn Board.walks(self, starts: [Size], gait: Gait) -> List<Size> {
-  var lengths = List.filled(@size(), @size()), done = 0
-  var queue = starts.filter(start => @ground[start] != :wall)
-  for start in queue { lengths[start] = 0 }
+  require starts.all(start => start < @size())
+  claim never panics
+  claim terminates
+  claim result.size == @size() and result.all(length => length <= @size())
+
+  var lengths = List.filled(@size(), @size()), queue = List<Size>(), done = 0
+  for start in starts {
+    invariant is_midway(lengths, queue, @size())
+
+    if @ground[start] == :wall or lengths[start] < @size() { continue }
+    lengths[start] = 0
+    queue.push(start)
+  }
+
   while done < queue.size {
+    invariant is_midway(lengths, queue, @size())
+    decreases @size() - done
+
     square = queue[done]
     done += 1
     for next in @neighbors(square, gait) {
+      invariant is_midway(lengths, queue, @size())
+      invariant done <= queue.size and queue[done - 1] == square
+
       if lengths[next] < @size() { continue }
       lengths[next] = lengths[square] + 1
       queue.push(next)
@@ -121,8 +157,20 @@ pub fn Board.walks(self, starts: [Size], gait: Gait) -> List<Size> {
   lengths
 }
 
+// Each square is queued once, as it gets a length, and that's no more than its place in the queue.
+spec fn is_midway(lengths: [Size], queue: [Size], size: Int) -> Bool {
+  lengths.size == size
+    and lengths.all(length => length <= size)
+    and queue.size + lengths.count(length => length == size) == size
+    and every at, square in queue { square < size and lengths[square] <= at }
+}
+
 // Looks only at walls, and not at pieces.
 pub fn Board.lane(self, from: Size, to: Size) -> Lane {
+  require from < @size(), to < @size()
+  claim never panics
+  claim terminates
+
   is_row = @row(from) == @row(to)
   if from == to or not (is_row or @column(from) == @column(to)) { return :absent }
 
