@@ -26,6 +26,8 @@ pub type Layout {
   pub readonly outcomes: List<OutcomeName>,
   pub readonly position_count: Size,
 } where 0 < outcomes.size <= max_outcomes and position_count <= max_positions
+  claim @turns.size > 0 and @pieces.size > 0
+  claim @position_count == @turns.size * @board.size().power(@pieces.size)
 
 Layout is Equal
 
@@ -53,7 +55,9 @@ pub fn Layout.new(
   }
 
   var position_count = turns.size
-  for _ in pieces {
+  for done, _ in pieces {
+    invariant position_count == turns.size * board.size().power(done)
+
     if position_count > max_positions / board.size() {
       fail Invalid { message: "there would be more than 2^48 positions" }
     }
@@ -122,18 +126,80 @@ pub fn Layout.header(self) -> Text {
 
 pub fn Layout.outcome_name(self, outcome: Outcome) -> Str { @outcomes[outcome].name }
 
+// The position has one of this layout's sides, and one of its squares for each piece.
+pub fn Layout.has(self, position: Position) -> Bool {
+  position.turn < @turns.size
+    and position.squares.size == @pieces.size
+    and position.squares.all(square => square < @board.size())
+}
+
 // A position's index has the turn as its first digit, and then a digit for each piece's square.
+pub spec fn turn_in(index: Int, board_size: Int, pieces: Int) -> Int {
+  require board_size > 0
+
+  if pieces <= 0 { index } else { turn_in(index / board_size, board_size, pieces - 1) }
+}
+
+pub spec fn squares_in(index: Int, board_size: Int, pieces: Int) -> [Int] {
+  require board_size > 0
+  claim result.size == max(pieces, 0)
+  claim if index >= 0 {
+    every square in result { 0 <= square < board_size }
+  }
+
+  if pieces <= 0 { return [] }
+  squares_in(index / board_size, board_size, pieces - 1) + [index % board_size]
+}
+
+proof fn turn_is_in_range(index: Int, board_size: Int, pieces: Int, turns: Int) {
+  require board_size > 0, pieces >= 0, 0 <= index < turns * board_size.power(pieces)
+  decreases pieces
+  claim 0 <= turn_in(index, board_size, pieces) < turns
+
+  if pieces > 0 {
+    turn_is_in_range(index / board_size, board_size, pieces - 1, turns)
+  }
+}
+
 pub fn Layout.index_of(self, position: Position) -> Size {
+  require @has(position)
+  claim never panics
+  claim result < @position_count
+  claim turn_in(result, @board.size(), @pieces.size) == position.turn
+  claim squares_in(result, @board.size(), @pieces.size) == position.squares
+
   var index = position.turn
-  for square in position.squares { index = index * @board.size() + square }
+  for done, square in position.squares {
+    invariant index < @turns.size * @board.size().power(done)
+    invariant turn_in(index, @board.size(), done) == position.turn
+    invariant squares_in(index, @board.size(), done) == position.squares[..done]
+
+    prove @board.size().power(done + 1) <= @board.size().power(@pieces.size)
+    index = index * @board.size() + square
+  }
+
   index
 }
 
 pub fn Layout.position_at(self, index: Size) -> Position {
+  claim never panics
+  claim terminates
+  claim result.turn == turn_in(index, @board.size(), @pieces.size)
+  claim result.squares == squares_in(index, @board.size(), @pieces.size)
+  claim if index < @position_count { @has(result) }
+
   var squares = List.filled(@pieces.size, Size(0)), rest = index
-  for edit square in reverse squares {
-    square = rest % @board.size()
+  for left in reverse 0..@pieces.size {
+    invariant turn_in(rest, @board.size(), left) == turn_in(index, @board.size(), @pieces.size)
+    invariant squares_in(rest, @board.size(), left) + squares[left..]
+      == squares_in(index, @board.size(), @pieces.size)
+
+    squares[left] = rest % @board.size()
     rest /= @board.size()
+  }
+
+  proof if index < @position_count {
+    turn_is_in_range(index, @board.size(), @pieces.size, @turns.size)
   }
 
   Position { turn: rest, squares }
@@ -155,7 +221,17 @@ pub fn Layout.position_name(self, position: Position) -> Text {
   "{@turns[position.turn]} {position.squares.map(square => @board.square_name(square)).join(" ")}"
 }
 
+// These are the names of the position's side and squares, as `position_name` prints them.
+pub spec fn Layout.is_named(self, position: Position, turn: Str, squares: [Text]) -> Bool {
+  @turns.get(position.turn) == turn
+    and squares.size == position.squares.size
+    and every piece, square in position.squares { @board.square_name(square) == squares[piece] }
+}
+
 pub fn Layout.parse_position(self, turn_name: Str, square_names: [Text]) -> Position {
+  claim never panics
+  claim if succeeds { @has(result) and @is_named(result, turn_name, square_names) }
+
   turn = @turns.find_where(name => name == turn_name)
     else fail Invalid { message: "the side to move is one of: {@turns.join(" ")}" }
   if square_names.size != @pieces.size {
