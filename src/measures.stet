@@ -2,6 +2,7 @@
 import ./atlas { Atlas }
 import ./board { Gait, Lane }
 import ./layout { Layout, Position }
+import ./meaning
 
 // An index into a layout's pieces.
 type Piece = Size
@@ -58,7 +59,24 @@ pub fn all(layout: Layout) -> List<Measure> {
   found
 }
 
+// It can be asked of a position with this many pieces.
+pub fn Measure.fits(self, pieces: Int) -> Bool {
+  match self {
+    :turn => true
+    :column(a) | :row(a) | :edge(a) | :exits(a) | :to_goal(_, a) => a < pieces
+    :open_lanes(a) | :nearest(_, a) => a < pieces and pieces > 1
+    :lane(a, b) | :color(a, b) | :columns_apart(a, b) | :rows_apart(a, b) => a < b < pieces
+    :column_lead(a, b) | :row_lead(a, b) | :distance(_, a, b) | :goal_race(_, a, b) =>
+      a < b < pieces
+    :piece_race(_, a, b, c) => a < b < pieces and c < pieces
+  }
+}
+
 pub inline fn Measure.value(self, atlas: Atlas, position: Position) -> Int {
+  claim if @fits(position.squares.size) and atlas.covers(position.squares) {
+    result == meaning.reading(self, atlas.board, position.turn, position.squares)
+  }
+
   at = position.squares[..]
   spots = atlas.spots[..]
   match self {
@@ -84,8 +102,16 @@ pub inline fn Measure.value(self, atlas: Atlas, position: Position) -> Int {
 }
 
 inline fn nearest(atlas: Atlas, gait: Gait, squares: [Size], piece: Piece) -> Size {
+  claim if piece < squares.size {
+    result == meaning.nearest(atlas.board, gait, squares, piece, squares.size)
+  }
+
   var shortest = atlas.spots.size
   for other, square in squares {
+    invariant if piece < squares.size {
+      shortest == meaning.nearest(atlas.board, gait, squares, piece, other)
+    }
+
     if other != piece {
       shortest = min(shortest, atlas.walk(gait, squares[piece], square))
     }

@@ -6,6 +6,7 @@ import cursor { Cursor }
 import leb128
 import ./atlas { Atlas }
 import ./layout { Invalid, Layout, Outcome, Position }
+import ./meaning
 import ./measures { Measure }
 
 pub table Relation | sign: Str {
@@ -23,7 +24,32 @@ pub data Rule { tests: List<Test>, outcome: Outcome }
 // The first rule that applies gives the outcome.
 pub data RuleList { rules: List<Rule>, otherwise: Outcome }
 
+// Its measure can be asked of the layout's positions, and can have its value.
+pub fn Test.fits(self, layout: Layout) -> Bool {
+  range = @measure.range(layout)
+  @measure.fits(layout.pieces.size) and range.low <= @value <= range.high
+}
+
+pub fn Rule.fits(self, layout: Layout) -> Bool {
+  @outcome < layout.outcomes.size and @tests.all(test => test.fits(layout))
+}
+
+pub fn RuleList.fits(self, layout: Layout) -> Bool {
+  @otherwise < layout.outcomes.size and @rules.all(rule => rule.fits(layout))
+}
+
+// The atlas and the position have all that the rules may ask about.
+pub spec fn RuleList.can_judge(self, atlas: Atlas, position: Position) -> Bool {
+  atlas.covers(position.squares) and every rule in @rules {
+    every test in rule.tests { test.measure.fits(position.squares.size) }
+  }
+}
+
 pub inline fn Test.passes(self, atlas: Atlas, position: Position) -> Bool {
+  proved require @measure.fits(position.squares.size), atlas.covers(position.squares)
+  claim never panics
+  claim result == meaning.passes(self, atlas.board, position.turn, position.squares)
+
   measured = @measure.value(atlas, position)
   match @relation {
     :equal => measured == @value
@@ -35,11 +61,33 @@ pub inline fn Test.passes(self, atlas: Atlas, position: Position) -> Bool {
 
 // Returns the index of the first rule that applies.
 pub fn RuleList.deciding_rule(self, atlas: Atlas, position: Position) -> Int? {
+  proved require @can_judge(atlas, position)
+  claim never panics
+  claim if result is some(index) {
+    0 <= index < @rules.size
+      and meaning.applies(@rules[index], atlas.board, position.turn, position.squares)
+  }
+
+  claim every k in 0..(result else @rules.size) {
+    not meaning.applies(@rules[k], atlas.board, position.turn, position.squares)
+  }
+
   @rules.find_where(rule => rule.tests.all(test => test.passes(atlas, position)))
 }
 
 pub fn RuleList.outcome(self, atlas: Atlas, position: Position) -> Outcome {
-  if @deciding_rule(atlas, position) is some(index) { @rules[index].outcome } else { @otherwise }
+  proved require @can_judge(atlas, position)
+  claim never panics
+  claim result == meaning.outcome_from(self, 0, atlas.board, position.turn, position.squares)
+  claim result == @otherwise or any rule in @rules { result == rule.outcome }
+
+  deciding = @deciding_rule(atlas, position)
+  prove every k in 0..=(deciding else @rules.size) {
+    meaning.outcome_from(self, k, atlas.board, position.turn, position.squares)
+      == meaning.outcome_from(self, 0, atlas.board, position.turn, position.squares)
+  }
+
+  if deciding is some(index) { @rules[index].outcome } else { @otherwise }
 }
 
 // A difference reads better as a comparison, so a - b <= -1 is written as a <= b - 1.
