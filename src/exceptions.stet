@@ -30,13 +30,20 @@ pub fn Exception.outcome(self, ruled: Outcome) -> Outcome {
   if @rank < ruled { @rank } else { @rank + 1 }
 }
 
+// It's for one of the layout's positions, and gives one of its outcomes.
+pub fn Exception.fits(self, layout: Layout) -> Bool {
+  @index < layout.position_count and @rank < layout.outcomes.size - 1
+}
+
 // Returns the exceptions that a table's cells need, where `ruled` has the rules' outcome for each.
 pub fn collect(cells: [u8], ruled: [Outcome]) -> List<Exception> {
   require cells.size == ruled.size
 
+  claim is_in_order(result)
+
   // With them, every legal position has its outcome.
   claim every index in 0..cells.size {
-    cells[index] == illegal or correct(result, index, ruled[index]) == cells[index]
+    cells[index] == illegal or corrected(result, index, ruled[index]) == cells[index]
   }
 
   // Each is for a legal position that the rules get wrong.
@@ -57,22 +64,21 @@ pub fn collect(cells: [u8], ruled: [Outcome]) -> List<Exception> {
   list
 }
 
-spec fn is_in_order(list: [Exception]) -> Bool {
+pub spec fn is_in_order(list: [Exception]) -> Bool {
   every j in 0..list.size {
     every i in 0..j { list[i].index < list[j].index }
   }
 }
 
-// Returns a position's true outcome, given the one that the rules have for it.
+// A position's true outcome, given the one that the rules have for it.
+pub spec fn corrected(list: [Exception], index: Int, ruled: Int) -> Int {
+  at = list.find_where(exception => exception.index == index) else return ruled
+  list[at].rank + if list[at].rank < ruled { 0 } else { 1 }
+}
+
 pub fn correct(list: [Exception], index: Size, ruled: Outcome) -> Outcome {
-  claim if list.all(exception => exception.index != index) { result == ruled }
-  claim if is_in_order(list) {
-    every exception in list {
-      if exception.index == index {
-        result == exception.rank + if exception.rank < ruled { 0 } else { 1 }
-      }
-    }
-  }
+  proved require is_in_order(list)
+  claim result == corrected(list, index, ruled)
 
   at = list.partition_point(exception => exception.index < index)
   if at == list.size or list[at].index != index { return ruled }
@@ -177,11 +183,18 @@ pub fn write(list: [Exception], layout: Layout, edit out: List<u8>) {
 
 // The table has to be all that's left of the input.
 pub fn read(edit input: Cursor, layout: Layout) -> List<Exception> {
+  claim if succeeds {
+    is_in_order(result) and result.all(exception => exception.fits(layout))
+  }
+
   count = input.varint_size()
   shift = Width.of(input.u8()) else fail out_of_range()
 
   var reader = low_bits.reader(input.rest), list = List<Exception>(), next_index: Size = 0
   for _ in 0..count {
+    invariant is_in_order(list)
+    invariant list.all(exception => exception.fits(layout) and exception.index < next_index)
+
     high_width = reader.unary()
     if high_width > max_width - shift { fail out_of_range() }
     stored = stored_bits(high_width, shift)

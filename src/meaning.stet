@@ -119,6 +119,7 @@ pub spec fn outcome_from(
 ) -> Outcome {
   require first >= 0
   decreases max(list.rules.size - first, 0)
+  claim result == list.otherwise or any rule in list.rules { result == rule.outcome }
 
   if first >= list.rules.size { return list.otherwise }
   if applies(list.rules[first], board, turn, at) { return list.rules[first].outcome }

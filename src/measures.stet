@@ -30,6 +30,8 @@ pub type Measure =
 // Returns the measures that make sense for a layout. A rules file names a measure by its place in
 // this list, so any change here needs a new version of that format.
 pub fn all(layout: Layout) -> List<Measure> {
+  claim result.all(measure => measure.fits(layout.pieces.size))
+
   pieces = layout.pieces.size
   has_goal = layout.board.ground.has(:goal)
   var found: List<Measure> = [:turn]
@@ -189,6 +191,11 @@ pub fn Measure.range(self, layout: Layout) -> Range {
 }
 
 pub fn Measure.name(self, layout: Layout) -> Text {
+  (left, right) = @terms() else return @term_name(layout)
+  "{left.term_name(layout)} - {right.term_name(layout)}"
+}
+
+fn Measure.term_name(self, layout: Layout) -> Text {
   names = layout.pieces[..]
   match self {
     :turn => "turn"
@@ -204,10 +211,8 @@ pub fn Measure.name(self, layout: Layout) -> Text {
     :columns_apart(a, b) => "columns_apart({names[a]}, {names[b]})"
     :rows_apart(a, b) => "rows_apart({names[a]}, {names[b]})"
     :distance(gait, a, b) => "{gait.name}({names[a]}, {names[b]})"
-    :column_lead(_, _) | :row_lead(_, _) | :goal_race(_, _, _) | :piece_race(_, _, _, _) => {
-      (left, right) = @terms() else panic("these are all differences")
-      "{left.name(layout)} - {right.name(layout)}"
-    }
+    :column_lead(_, _) | :row_lead(_, _) | :goal_race(_, _, _) | :piece_race(_, _, _, _) =>
+      panic("a difference has two terms")
   }
 }
 

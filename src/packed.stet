@@ -13,6 +13,7 @@ import ./atlas { Atlas }
 import ./bits { Indexed, Sparse }
 import ./exceptions { Exception }
 import ./layout { Invalid, Layout, Outcome }
+import ./meaning
 import ./relations
 import ./rules { Codec, RuleList }
 import ./sieves { Sieves }
@@ -22,12 +23,26 @@ const magic = "ENDR"
 const version = 1
 const checksum_size = 4
 
-pub data Packed { layout: Layout, list: RuleList, exceptions: List<Exception> }
+pub type Packed {
+  pub readonly layout: Layout,
+  pub readonly list: RuleList,
+  pub readonly exceptions: List<Exception>,
+} where list.fits(layout), exceptions.all(exception => exception.fits(layout))
+  claim exceptions.is_in_order(@exceptions)
+
+Packed is Equal
+
+// The outcome that the rules and exceptions together give to a position.
+pub spec fn Packed.answer(self, index: Int) -> Int {
+  claim 0 <= result < @layout.outcomes.size
+
+  exceptions.corrected(@exceptions, index, meaning.ruled(@list, @layout, index))
+}
 
 // Every legal position has the table's outcome.
-pub spec fn Packed.is_faithful(self, source: Table, atlas: Atlas) -> Bool {
-  every index in 0..source.layout.position_count {
-    source.cell(index) == illegal or @outcome(atlas, index) == source.cell(index)
+pub spec fn Packed.is_faithful(self, source: Table) -> Bool {
+  @layout == source.layout and every index in 0..source.layout.position_count {
+    source.cell(index) == illegal or @answer(index) == source.cell(index)
   }
 }
 
@@ -41,7 +56,9 @@ pub spec fn Packed.spares_illegal(self, source: Table) -> Bool {
 // Completes any list of rules with the exceptions that it needs. This applies the rules afresh, so
 // no mistake in a search's bookkeeping can change an answer.
 pub fn pack(source: Table, atlas: Atlas, list: RuleList) -> Packed {
-  tested claim result.is_faithful(source, atlas)
+  require list.fits(source.layout)
+  proved require atlas.is_for(source.layout)
+  tested claim result.is_faithful(source)
   tested claim result.spares_illegal(source)
   claim result.list == list
 
@@ -79,7 +96,8 @@ simd fn ruled_table(source: Table, atlas: Atlas, list: RuleList) -> Table {
 
 // This asks the rules about one position at a time, as a lookup does.
 fn plain_pack(source: Table, atlas: Atlas, list: RuleList) -> Packed {
-  claim result.is_faithful(source, atlas)
+  proved require list.fits(source.layout), atlas.is_for(source.layout)
+  claim result.is_faithful(source)
   claim result.spares_illegal(source)
   claim result.list == list
 
@@ -92,6 +110,11 @@ fn plain_pack(source: Table, atlas: Atlas, list: RuleList) -> Packed {
 }
 
 pub fn Packed.outcome(self, atlas: Atlas, index: Size) -> Outcome {
+  proved require index < @layout.position_count, atlas.board == @layout.board
+  proved require atlas.covers(layout.squares_in(index, @layout.board.size(), @layout.pieces.size))
+  claim never panics
+  claim result == @answer(index)
+
   exceptions.correct(@exceptions, index, @list.outcome(atlas, @layout.position_at(index)))
 }
 
@@ -110,11 +133,15 @@ pub fn Packed.differences(self, source: Table) -> Sparse {
 }
 
 fn Packed.plain_differences(self, source: Table, atlas: Atlas) -> Sparse {
+  proved require @layout == source.layout, atlas.is_for(@layout)
+
   differing = parallel.filled_by(source.word_count(), word => {
     legal = source.legal_in(word)
     bits.word_where(k => {
       index = word * bits.word_bits + k
-      (legal >> k) & 1 == 1 and @outcome(atlas, index) != source.cell(index)
+      index < @layout.position_count
+        and (legal >> k) & 1 == 1
+        and @outcome(atlas, index) != source.cell(index)
     })
   })
 

@@ -27,6 +27,8 @@ pub fn summary(source: Table, shrunk: Shrunk) -> Text {
 }
 
 pub fn overview(small: Packed) -> Text {
+  claim never panics
+
   "{small.layout.header()}\n{small.list.text(small.layout)}\n{counts(small)}\n"
 }
 
@@ -37,6 +39,8 @@ fn counts(small: Packed) -> Text {
 
 // Returns a line for each exception, with its position and its true outcome.
 pub fn exception_lines(small: Packed) -> Text {
+  claim never panics
+
   atlas = Atlas.new(small.layout)
   var text = ""
   for exception in small.exceptions {
@@ -49,6 +53,9 @@ pub fn exception_lines(small: Packed) -> Text {
 
 // Returns a position's outcome on one line, and the reason for it on the next.
 pub fn explanation(small: Packed, position: Position) -> Text {
+  require small.layout.has(position)
+  claim never panics
+
   shape = small.layout
   atlas = Atlas.from_origins(shape.board, position.squares)
   outcome = small.outcome(atlas, shape.index_of(position))

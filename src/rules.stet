@@ -79,7 +79,6 @@ pub fn RuleList.outcome(self, atlas: Atlas, position: Position) -> Outcome {
   proved require @can_judge(atlas, position)
   claim never panics
   claim result == meaning.outcome_from(self, 0, atlas.board, position.turn, position.squares)
-  claim result == @otherwise or any rule in @rules { result == rule.outcome }
 
   deciding = @deciding_rule(atlas, position)
   prove every k in 0..=(deciding else @rules.size) {
@@ -92,6 +91,9 @@ pub fn RuleList.outcome(self, atlas: Atlas, position: Position) -> Outcome {
 
 // A difference reads better as a comparison, so a - b <= -1 is written as a <= b - 1.
 pub fn Test.text(self, layout: Layout) -> Text {
+  proved require @fits(layout)
+  claim never panics
+
   if @measure.terms() is some((left, right)) {
     margin = if @value == 0 { "" } else if @value > 0 { " + {@value}" } else { " - {-@value}" }
     return "{left.name(layout)} {@relation.sign} {right.name(layout)}{margin}"
@@ -101,12 +103,18 @@ pub fn Test.text(self, layout: Layout) -> Text {
 }
 
 pub fn Rule.text(self, layout: Layout) -> Text {
+  proved require @fits(layout)
+  claim never panics
+
   tests = @tests.map(test => test.text(layout))
   "{layout.outcome_name(@outcome)} if {tests.join(" and ")}"
 }
 
 // Returns a numbered line for each rule, and one for the positions that no rule decides.
 pub fn RuleList.text(self, layout: Layout) -> Text {
+  proved require @fits(layout)
+  claim never panics
+
   width = "{@rules.size}".size
   var text = ""
   for index, rule in @rules {
@@ -117,7 +125,8 @@ pub fn RuleList.text(self, layout: Layout) -> Text {
 }
 
 // Writes and reads the rules of one layout.
-pub type Codec { layout: Layout, measures: List<Measure> } where measures.size > 0
+pub type Codec { pub readonly layout: Layout, measures: List<Measure> } where measures.size > 0
+  claim @measures.all(measure => measure.fits(@layout.pieces.size))
 
 pub fn Codec.new(take layout: Layout) -> Codec { Codec { measures: measures.all(layout), layout } }
 
@@ -148,6 +157,8 @@ fn Codec.write_rule(self, rule: Rule, edit out: List<u8>) {
 }
 
 pub fn Codec.read(self, edit input: Cursor) -> RuleList {
+  claim if succeeds { result.fits(@layout) }
+
   var rules = List<Rule>()
   loop {
     head = input.varint_size()
@@ -160,6 +171,8 @@ pub fn Codec.read(self, edit input: Cursor) -> RuleList {
 }
 
 fn Codec.test_of(self, number: Size) -> Test {
+  claim if succeeds { result.fits(@layout) }
+
   rest = number / Relation.all.size
   measure = @measures[rest % @measures.size]
   value = leb128.from_zigzag(u64(rest / @measures.size))
