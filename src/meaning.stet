@@ -96,6 +96,8 @@ pub spec fn reading(measure: Measure, board: Board, turn: Int, at: [Int]) -> Int
 }
 
 pub spec fn passes(test: Test, board: Board, turn: Int, at: [Int]) -> Bool {
+  opaque
+
   measured = reading(test.measure, board, turn, at)
   match test.relation {
     :equal => measured == test.value

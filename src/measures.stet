@@ -139,6 +139,19 @@ pub fn Measure.inputs(self, layout: Layout) -> Inputs {
   Inputs { has_turn: self == :turn, pieces: pieces.sorted() }
 }
 
+// Its value is the same wherever this piece is.
+pub fn Measure.ignores(self, piece: Int) -> Bool {
+  match self {
+    :turn => true
+    :column(a) | :row(a) | :edge(a) | :to_goal(_, a) => piece != a
+    :color(a, b) | :columns_apart(a, b) | :rows_apart(a, b) => piece != a and piece != b
+    :column_lead(a, b) | :row_lead(a, b) => piece != a and piece != b
+    :distance(_, a, b) | :goal_race(_, a, b) => piece != a and piece != b
+    :piece_race(_, a, b, c) => piece != a and piece != b and piece != c
+    :exits(_) | :open_lanes(_) | :nearest(_, _) | :lane(_, _) => false
+  }
+}
+
 // Returns the pieces that a measure names, in order, and the same measure in a game of only those.
 pub fn Measure.isolated(self) -> (Measure, List<Piece>) {
   match self {

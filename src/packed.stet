@@ -42,14 +42,14 @@ pub spec fn Packed.answer(self, index: Int) -> Int {
 // Every legal position has the table's outcome.
 pub spec fn Packed.is_faithful(self, source: Table) -> Bool {
   @layout == source.layout and every index in 0..source.layout.position_count {
-    source.cell(index) == illegal or @answer(index) == source.cell(index)
+    source.entry(index) == illegal or @answer(index) == source.entry(index)
   }
 }
 
 // Every exception is for a legal position.
 pub spec fn Packed.spares_illegal(self, source: Table) -> Bool {
   every exception in @exceptions {
-    exception.index < source.layout.position_count and source.cell(exception.index) != illegal
+    exception.index < source.layout.position_count and source.entry(exception.index) != illegal
   }
 }
 

@@ -1,9 +1,12 @@
 // Tables for other modules' tests.
 import random
+import ./atlas { Atlas }
 import ./bits { Chunk, Sparse }
 import ./board { Board }
 import ./chase
 import ./layout { Layout }
+import ./measures
+import ./rules { Relation, Rule, RuleList, Test }
 import ./tables { Table, illegal }
 
 // 800 positions, which don't fill their last word.
@@ -16,10 +19,42 @@ pub fn small_layout() -> Layout {
 }
 
 // Any bytes stand for a table of 162 positions, by repeating.
-pub fn table_from(bytes: [u8]) -> Table {
-  shape = small_layout()
+pub fn table_from(bytes: [u8]) -> Table { striped_table(small_layout(), bytes) }
+
+// The layout has to have three outcomes.
+pub fn striped_table(shape: Layout, bytes: [u8]) -> Table {
   cells = List.filled_by(shape.position_count, index => {
     if bytes.is_empty() { illegal } else { [0, 1, 2, illegal][bytes[index % bytes.size] % 4] }
+  })
+
+  Table.of(shape, cells)
+}
+
+// Returns eight rules, whose tests are for values that some positions have.
+pub fn random_list(shape: Layout, atlas: Atlas, edit rng: random.Rng) -> RuleList {
+  known = measures.all(shape)
+  rules = List.filled_by(8, _ => {
+    tests = List.filled_by(2 + rng.below(2), _ => {
+      measure = known[rng.below(known.size)]
+      value = measure.value(atlas, shape.position_at(rng.below(shape.position_count)))
+      Test { measure, relation: Relation.all[rng.below(4)], value }
+    })
+
+    Rule { tests, outcome: u8(rng.below(3)) }
+  })
+
+  RuleList { rules, otherwise: 0 }
+}
+
+// Returns a table that follows some random rules, with noise, and with illegal positions.
+pub fn random_table(shape: Layout, seed: u64) -> Table {
+  var rng = random.new(seed)
+  atlas = Atlas.new(shape)
+  list = random_list(shape, atlas, edit rng)
+  noise = rng.below(8)
+  cells = List.filled_by(shape.position_count, index => {
+    if rng.below(100) < noise { return [0, 1, 2, illegal, illegal][rng.below(5)] }
+    list.outcome(atlas, shape.position_at(index))
   })
 
   Table.of(shape, cells)

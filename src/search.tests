@@ -1,7 +1,5 @@
-import random
 import ./board { Board }
 import ./chase
-import ./measures
 import ./plain_search { PlainSearch }
 import ./samples
 import ./tables { illegal }
@@ -14,44 +12,17 @@ fn expect_plain_list(source: Table, plan: Plan, max_rules: Size, sample_words: S
     == plain.list(plan.otherwise, F64(plan.breadth), max_rules)
 }
 
-// Returns a table that follows some random rules, with noise, and with illegal positions.
-fn random_table(shape: Layout, seed: u64) -> Table {
-  var rng = random.new(seed)
-  atlas = Atlas.new(shape)
-  known = measures.all(shape)
-  list = RuleList {
-    rules: List.filled_by(8, _ => {
-      tests = List.filled_by(2 + rng.below(2), _ => {
-        measure = known[rng.below(known.size)]
-        value = measure.value(atlas, shape.position_at(rng.below(shape.position_count)))
-        rules.Test { measure, relation: rules.Relation.all[rng.below(4)], value }
-      })
-
-      Rule { tests, outcome: u8(rng.below(3)) }
-    }),
-    otherwise: 0,
-  }
-
-  noise = rng.below(8)
-  cells = List.filled_by(shape.position_count, index => {
-    if rng.below(100) < noise { return [0, 1, 2, illegal, illegal][rng.below(5)] }
-    list.outcome(atlas, shape.position_at(index))
-  })
-
-  Table.of(shape, cells)
-}
-
 test "it finds the plain version's rules for any small table" (seed: u64, sample: u8) {
   set_time_limit(120s)
   plan = Plan { otherwise: u8(seed % 3), breadth: 1 + Int(seed % 2) }
-  expect_plain_list(random_table(samples.small_layout(), seed), plan, 100, 1 + sample % 4)
+  expect_plain_list(samples.random_table(samples.small_layout(), seed), plan, 100, 1 + sample % 4)
 }
 
 test "it finds the plain version's rules on 64 squares" {
   set_time_limit(120s)
   (seed, sample_words) = each((1, 2048), (2, 100), (3, 16), (4, 60))
   plan = Plan { otherwise: u8(seed % 3), breadth: 1 + seed % 2 }
-  expect_plain_list(random_table(samples.chess_sized(2), u64(seed)), plan, 6, sample_words)
+  expect_plain_list(samples.random_table(samples.chess_sized(2), u64(seed)), plan, 6, sample_words)
 }
 
 test "it finds the plain version's rules for the chase game" {

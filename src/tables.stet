@@ -1,7 +1,7 @@
 // An outcome table, and its file: a layout, the line "positions", and a symbol for each position.
 import masks
 import cpu/simd512
-import ./bits { Dense, Sparse, word_bits }
+import ./bits { Block, Dense, Sparse, block_words, word_bits }
 import ./layout { Invalid, Layout, Outcome, illegal_symbol }
 
 // The cell of an illegal position. Any other cell is an Outcome.
@@ -32,7 +32,11 @@ inline fn digit_word(outcome: Outcome, digit: Size) -> u64 {
   bits.all_if(((outcome + 1) >> digit) & 1 == 1)
 }
 
-fn digit_count(layout: Layout) -> Size { u64(layout.outcomes.size).bit_width() }
+fn digit_count(layout: Layout) -> Size {
+  claim 1 <= result <= 7
+
+  u64(layout.outcomes.size).bit_width()
+}
 
 pub fn Table.of(take layout: Layout, cells: [u8]) -> Table {
   require cells.size == layout.position_count
@@ -45,17 +49,77 @@ pub fn Table.of(take layout: Layout, cells: [u8]) -> Table {
   Table { layout, digits }
 }
 
+// A position's code, without the digits below `lowest`.
+spec fn Table.code(self, index: Int, lowest: Int) -> Int {
+  require lowest >= 0
+  decreases max(@digits.size - lowest, 0)
+  claim 0 <= result < 1 << max(@digits.size - lowest, 0)
+
+  if lowest >= @digits.size { return 0 }
+  is_set = has_bit(@digits[lowest].get(index / word_bits) else 0, index % word_bits)
+  2 * @code(index, lowest + 1) + Int(is_set)
+}
+
+// What the table has for a position: its outcome, or `illegal`.
+pub spec fn Table.entry(self, index: Int) -> Int {
+  claim result == illegal or 0 <= result < 127
+
+  if @code(index, 0) == 0 { illegal } else { @code(index, 0) - 1 }
+}
+
 pub fn Table.cell(self, index: Size) -> u8 {
+  require index < @layout.position_count
+  claim never panics
+  claim result == @entry(index)
+
   var code = 0
-  for digit in reverse @digits { code = 2 * code + Int(bits.has(digit, index)) }
+  for at, digit in reverse @digits {
+    invariant code == @code(index, at)
+
+    code = 2 * code + Int(bits.has(digit, index))
+  }
+
   if code == 0 { illegal } else { u8(code - 1) }
 }
 
 pub fn Table.cells(self) -> List<u8> {
   claim result.size == @layout.position_count
-  claim every index in 0..result.size { result[index] == @cell(index) }
+  claim every index in 0..result.size { result[index] == @entry(index) }
 
   List.filled_by(@layout.position_count, index => @cell(index))
+}
+
+// Returns the cells of a word's positions.
+pub inline fn Table.cells_in(self, word: Size) -> [u8; 64] {
+  proved require word * word_bits < @layout.position_count
+  claim never panics
+  claim every k in 0..64 { result[k] == @entry(word * word_bits + k) }
+
+  var codes = [u8(0); 64]
+  for at, digit in reverse @digits {
+    invariant every k in 0..64 { codes[k] == @code(word * word_bits + k, at) }
+
+    prove every k in 0..64 { codes[k] < 64 }
+    codes = with_digit(codes, digit[word])
+  }
+
+  // A code of 0 wraps around to `illegal`.
+  var cells = [u8(0); 64]
+  for k in 0..64 { cells[k] = codes[k] -% 1 }
+  cells
+}
+
+inline fn with_digit(codes: [u8; 64], digit: u64) -> [u8; 64] {
+  claim every k in 0..64 {
+    codes[k] >= 64 or result[k] == 2 * codes[k] + Int(has_bit(digit, k))
+  }
+
+  var longer = [u8(0); 64]
+  for k in 0..64 {
+    longer[k] = codes[k] +% codes[k] +% if (digit >> k) & 1 == 1 { 1 } else { 0 }
+  }
+
+  longer
 }
 
 pub fn Table.set(edit self, index: Size, outcome: Outcome) {
@@ -85,8 +149,31 @@ pub fn Table.mismatches(self, other: Table) -> Sparse {
 pub fn Table.word_count(self) -> Size { @digits[0].size }
 
 pub inline fn Table.legal_in(self, word: Size) -> u64 {
+  claim every k in 0..64 {
+    has_bit(result, k) == (@entry(word * word_bits + k) != illegal)
+  }
+
   var legal = u64(0)
-  for digit in @digits { legal |= digit[word] }
+  for at, digit in reverse @digits {
+    invariant every k in 0..64 { has_bit(legal, k) == (@code(word * word_bits + k, at) != 0) }
+
+    legal |= digit[word]
+  }
+
+  legal
+}
+
+pub inline fn Table.legal_block(self, block: Size) -> Block {
+  proved require (block + 1) * block_words * word_bits <= @layout.position_count
+  claim never panics
+  claim every j in 0..64 {
+    every k in 0..64 {
+      has_bit(result[j], k) == (@entry((block * block_words + j) * word_bits + k) != illegal)
+    }
+  }
+
+  var legal = [u64(0); 64]
+  for j in 0..64 { legal[j] = @legal_in(block * block_words + j) }
   legal
 }
 
