@@ -85,6 +85,39 @@ pub fn correct(list: [Exception], index: Size, ruled: Outcome) -> Outcome {
   list[at].outcome(ruled)
 }
 
+// The exceptions from number `at` on are those for positions from `index` on.
+pub spec fn is_first_from(list: [Exception], at: Int, index: Int) -> Bool {
+  0 <= at <= list.size and every k, exception in list { (k < at) == (exception.index < index) }
+}
+
+// Does what `correct` does for 64 positions from `start` on, and moves `next` past their
+// exceptions.
+pub inline fn correct_word(
+  list: [Exception],
+  edit next: Int,
+  start: Size,
+  edit row: [Outcome; 64],
+) {
+  proved require is_in_order(list), is_first_from(list, next, start)
+  proved require list.all(exception => exception.rank < 255)
+  claim never panics
+  claim is_first_from(list, next, start + 64)
+  claim every k in 0..64 { row[k] == corrected(list, start + k, (old row)[k]) }
+
+  spec var done = 0
+  while next < list.size and list[next].index < start + 64 {
+    invariant 0 <= done <= 64 and is_first_from(list, next, start + done)
+    invariant every k in 0..64 {
+      row[k] == if k < done { corrected(list, start + k, (old row)[k]) } else { (old row)[k] }
+    }
+
+    k = list[next].index - start
+    row[k] = list[next].outcome(row[k])
+    next += 1
+    spec done = k + 1
+  }
+}
+
 // How many gaps there are of each width, which is all that the table's size depends on.
 pub type Gaps { by_width: [Int; max_width + 1] = [0; max_width + 1] }
 

@@ -7,16 +7,16 @@
 //   4 bytes   the CRC-32 of all that came before, lowest byte first
 import crc
 import cursor
+import masks
 import parallel
 import cpu/simd512
 import ./atlas { Atlas }
-import ./bits { Indexed, Sparse }
+import ./bits { Block, Dense, block_words, word_bits }
 import ./exceptions { Exception }
 import ./layout { Invalid, Layout, Outcome }
 import ./meaning
-import ./relations
 import ./rules { Codec, RuleList }
-import ./sieves { Sieves }
+import ./ruling { Ruling, block_size }
 import ./tables { Table, illegal }
 
 const magic = "ENDR"
@@ -53,45 +53,116 @@ pub spec fn Packed.spares_illegal(self, source: Table) -> Bool {
   }
 }
 
-// Completes any list of rules with the exceptions that it needs. This applies the rules afresh, so
-// no mistake in a search's bookkeeping can change an answer.
+// The position is legal, and the rules by themselves get it wrong.
+pub spec fn is_misruled(source: Table, list: RuleList, index: Int) -> Bool {
+  source.entry(index) != illegal
+    and source.entry(index) != meaning.ruled(list, source.layout, index)
+}
+
+// These are just the exceptions that the positions from `start` up to `end` need.
+pub spec fn are_needed(
+  found: [Exception],
+  source: Table,
+  list: RuleList,
+  start: Int,
+  end: Int,
+) -> Bool {
+  exceptions.is_in_order(found)
+    and (every exception in found {
+      start <= exception.index < end and mends(exception, source, list)
+    })
+    and every index in start..end {
+      if is_misruled(source, list, index) {
+        any exception in found { exception.index == index }
+      }
+    }
+}
+
+pub spec fn mends(exception: Exception, source: Table, list: RuleList) -> Bool {
+  ruled = meaning.ruled(list, source.layout, exception.index)
+  is_misruled(source, list, exception.index)
+    and source.entry(exception.index) == exception.rank + if exception.rank < ruled { 0 } else { 1 }
+}
+
+// Completes any list of rules with the exceptions that it needs. This applies the rules afresh, and
+// shares no code with the search, so no mistake there can change an answer.
 pub fn pack(source: Table, atlas: Atlas, list: RuleList) -> Packed {
   require list.fits(source.layout)
   proved require atlas.is_for(source.layout)
-  tested claim result.is_faithful(source)
-  tested claim result.spares_illegal(source)
+  claim result.is_faithful(source)
+  claim result.spares_illegal(source)
   claim result.list == list
 
-  if not relations.suits(source.layout) { return plain_pack(source, atlas, list) }
-  ruled = ruled_table(source, atlas, list)
+  if not ruling.suits(source.layout) { return plain_pack(source, atlas, list) }
+  proof ruling.size_of_table(source.layout)
+  ruled = Ruling.new(source.layout, atlas, list)
+  parts = parallel.filled_by(source.layout.position_count / block_size, block => {
+    exceptions_in(source, ruled, block)
+  })
+
   var found = List<Exception>()
-  for chunk in source.mismatches(ruled) {
-    chunk.each_index(
-      index => found.push(Exception.of(index, source.cell(index), ruled.cell(index)))
-    )
+  for block, part in parts {
+    invariant are_needed(found, source, list, 0, block * block_size)
+
+    proof joined(found, part, source, list, block * block_size, (block + 1) * block_size)
+    found.extend(part)
   }
 
   Packed { layout: source.layout, list, exceptions: found }
 }
 
-// Returns the outcome that the rules give to each legal position, on a board of 64 squares.
-simd fn ruled_table(source: Table, atlas: Atlas, list: RuleList) -> Table {
+proof fn joined(
+  first: [Exception],
+  second: [Exception],
+  source: Table,
+  list: RuleList,
+  middle: Int,
+  end: Int,
+) {
+  require 0 <= middle <= end
+  require are_needed(first, source, list, 0, middle), are_needed(second, source, list, middle, end)
+  claim are_needed(first + second, source, list, 0, end)
+}
+
+simd fn exceptions_in(source: Table, ruled: Ruling, block: Size) -> List<Exception> {
+  proved require ruled.layout == source.layout
+  proved require (block + 1) * block_size <= source.layout.position_count
+  claim are_needed(result, source, ruled.list, block * block_size, (block + 1) * block_size)
+
   simd512.enable()
-  (shape, legal) = (source.layout, Indexed.new(source.legal()))
-  sieves = Sieves.new(shape, atlas, list.rules.flat_map(rule => rule.tests))
-  var ruled = Table.filled(shape, list.otherwise), end = list.rules.sum(rule => rule.tests.size)
-  for rule in reverse list.rules {
-    end -= rule.tests.size
-    stack = sieves.stack(List.filled_by(rule.tests.size, k => Size(end + k)))
-    sieves.each_block(
-      stack,
-      legal,
-      legal,
-      (first, block) => ruled.set_words(first, block, rule.outcome),
-    )
+  outcomes = ruled.outcomes(source, block)
+  var found = List<Exception>()
+  for j in 0..block_words {
+    invariant are_needed(found, source, ruled.list, block * block_size, block * block_size + 64 * j)
+
+    start = block * block_size + 64 * j
+    cells = source.cells_in(block * block_words + j)
+    var wrong = mismatches(cells, outcomes[j])
+    spec var done = 0
+    while wrong != 0 {
+      invariant 0 <= done <= 64
+      invariant are_needed(found, source, ruled.list, block * block_size, start + done)
+      invariant every k in 0..64 {
+        has_bit(wrong, k) == (k >= done and is_misruled(source, ruled.list, start + k))
+      }
+
+      k = masks.first_set_bit(wrong)
+      wrong = masks.clear_first_set_bit(wrong)
+      found.push(Exception.of(start + k, cells[k], outcomes[j][k]))
+      spec done = k + 1
+    }
   }
 
-  ruled
+  found
+}
+
+// Returns the legal positions of a word that are given another outcome than their own.
+inline fn mismatches(cells: [u8; 64], given: [Outcome; 64]) -> u64 {
+  claim every k in 0..64 {
+    has_bit(result, k) == (cells[k] != illegal and cells[k] != given[k])
+  }
+
+  masks.bitmask_x64(k => cells[k] != illegal) & masks.bitmask_x64(k => cells[k] != given[k])
 }
 
 // This asks the rules about one position at a time, as a lookup does.
@@ -118,34 +189,90 @@ pub fn Packed.outcome(self, atlas: Atlas, index: Size) -> Outcome {
   exceptions.correct(@exceptions, index, @list.outcome(atlas, @layout.position_at(index)))
 }
 
-// Returns the legal positions whose outcomes differ from the table's.
-pub fn Packed.differences(self, source: Table) -> Sparse {
-  require @layout == source.layout
-
-  atlas = Atlas.new(@layout)
-  if not relations.suits(@layout) { return @plain_differences(source, atlas) }
-  var answers = ruled_table(source, atlas, @list)
-  for exception in @exceptions {
-    answers.set(exception.index, exception.outcome(answers.cell(exception.index)))
-  }
-
-  source.mismatches(answers)
+// The position is legal, and its outcome isn't the table's.
+pub spec fn Packed.differs(self, source: Table, index: Int) -> Bool {
+  index < @layout.position_count
+    and source.entry(index) != illegal
+    and source.entry(index) != @answer(index)
 }
 
-fn Packed.plain_differences(self, source: Table, atlas: Atlas) -> Sparse {
-  proved require @layout == source.layout, atlas.is_for(@layout)
+pub fn Packed.differences(self, source: Table) -> Dense {
+  require @layout == source.layout
+  claim never panics
+  claim result.size == @layout.position_count.ceil_div(word_bits)
+  claim every word, positions in result {
+    every k in 0..64 { has_bit(positions, k) == @differs(source, 64 * word + k) }
+  }
 
-  differing = parallel.filled_by(source.word_count(), word => {
-    legal = source.legal_in(word)
-    bits.word_where(k => {
-      index = word * bits.word_bits + k
-      index < @layout.position_count
-        and (legal >> k) & 1 == 1
-        and @outcome(atlas, index) != source.cell(index)
-    })
+  atlas = Atlas.new(@layout)
+  if not ruling.suits(@layout) { return @plain_differences(source, atlas) }
+  proof ruling.size_of_table(@layout)
+  ruled = Ruling.new(@layout, atlas, @list)
+  blocks = parallel.filled_by(@layout.position_count / block_size, block => {
+    @differences_in(source, ruled, block)
   })
 
-  bits.sparse(differing.size, word => differing[word])
+  List.filled_by(blocks.size * block_words, word => blocks[word / block_words][word % block_words])
+}
+
+simd fn Packed.differences_in(self, source: Table, ruled: Ruling, block: Size) -> Block {
+  proved require source.layout == @layout, ruled.layout == @layout, ruled.list == @list
+  proved require (block + 1) * block_size <= @layout.position_count
+  claim never panics
+  claim every j in 0..64 {
+    every k in 0..64 {
+      has_bit(result[j], k) == @differs(source, block * block_size + 64 * j + k)
+    }
+  }
+
+  simd512.enable()
+  outcomes = ruled.outcomes(source, block)
+  var differing = [u64(0); 64]
+  var next = @exceptions.partition_point(exception => exception.index < block * block_size)
+  for j in 0..block_words {
+    invariant exceptions.is_first_from(@exceptions, next, block * block_size + 64 * j)
+    invariant every done in 0..j {
+      every k in 0..64 {
+        has_bit(differing[done], k) == @differs(source, block * block_size + 64 * done + k)
+      }
+    }
+
+    var answers = copy outcomes[j]
+    exceptions.correct_word(@exceptions, edit next, block * block_size + 64 * j, edit answers)
+    differing[j] = mismatches(source.cells_in(block * block_words + j), answers)
+  }
+
+  differing
+}
+
+fn Packed.plain_differences(self, source: Table, atlas: Atlas) -> Dense {
+  proved require @layout == source.layout, atlas.is_for(@layout)
+  claim never panics
+  claim result.size == @layout.position_count.ceil_div(word_bits)
+  claim every word, positions in result {
+    every k in 0..64 { has_bit(positions, k) == @differs(source, 64 * word + k) }
+  }
+
+  parallel.filled_by(source.word_count(), word => @plain_word(source, atlas, word))
+}
+
+fn Packed.plain_word(self, source: Table, atlas: Atlas, word: Size) -> u64 {
+  proved require @layout == source.layout, atlas.is_for(@layout)
+  proved require word * word_bits < @layout.position_count
+  claim never panics
+  claim every k in 0..64 { has_bit(result, k) == @differs(source, 64 * word + k) }
+
+  cells = source.cells_in(word)
+  var is_wrong = [false; 64]
+  for k in 0..64 {
+    invariant every done in 0..k { is_wrong[done] == @differs(source, 64 * word + done) }
+
+    index = word * word_bits + k
+    is_wrong[k] =
+      index < @layout.position_count and cells[k] != illegal and @outcome(atlas, index) != cells[k]
+  }
+
+  masks.bitmask_x64(k => is_wrong[k])
 }
 
 pub fn Packed.encode(self) -> List<u8> {

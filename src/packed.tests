@@ -1,3 +1,4 @@
+import random
 import ./measures
 import ./rules { Relation, Rule, Test }
 import ./samples
@@ -47,7 +48,7 @@ test "only legal positions count as differences" {
   var cells = source.cells()
   cells[3] = illegal
   cells[7] = 2
-  expect samples.indexes(small.differences(Table.of(source.layout, cells))) == [7]
+  expect small.differences(Table.of(source.layout, cells)) == [1 << 7, 0, 0]
 }
 
 test "a file that's cut short, or has any byte changed, is refused" {
@@ -82,20 +83,28 @@ test "damage behind a good checksum is refused, or gives a file that can be used
   }
 }
 
+fn expect_plain_answers(shape: Layout, list: RuleList, bytes: [u8; 7]) {
+  atlas = Atlas.new(shape)
+  tables = [5, 7].map(period => samples.striped_table(shape, bytes[..period]))
+  small = pack(tables[0], atlas, list)
+  expect small == plain_pack(tables[0], atlas, list)
+  expect small.differences(tables[0]).all(word => word == 0)
+  expect small.differences(tables[1]) == small.plain_differences(tables[1], atlas)
+}
+
 test "on 64 squares, packing and checking agree with the plain versions" (
   choices: [(Choice, Choice, u8); 4],
   bytes: [u8; 7],
 ) {
   set_time_limit(120s)
   shape = samples.chess_sized(2)
-  atlas = Atlas.new(shape)
-  tables = [5, 7].map(period => {
-    cells = List.filled_by(shape.position_count, i => [0, 1, 2, illegal][bytes[i % period] % 4])
-    Table.of(shape, cells)
-  })
+  expect_plain_answers(shape, list_from(shape, choices), bytes)
+}
 
-  list = list_from(shape, choices)
-  small = pack(tables[0], atlas, list)
-  expect small == plain_pack(tables[0], atlas, list) and small.differences(tables[0]).is_empty()
-  expect small.differences(tables[1]) == small.plain_differences(tables[1], atlas)
+test "they agree with three pieces too" {
+  set_time_limit(120s)
+  shape = samples.chess_sized(3)
+  var rng = random.new(1)
+  list = samples.random_list(shape, Atlas.new(shape), edit rng)
+  expect_plain_answers(shape, list, [0, 1, 3, 2, 0, 3, 1])
 }

@@ -1,4 +1,5 @@
 // What the commands print about a rules file.
+import masks
 import unicode
 import ./atlas { Atlas }
 import ./bits
@@ -70,10 +71,18 @@ pub fn explanation(small: Packed, position: Position) -> Text {
 
 // Returns none if the rules file gives the outcome of every legal position in the table.
 pub fn disagreement(small: Packed, source: Table) -> Text? {
+  claim never panics
+  claim (result is none) == small.is_faithful(source)
+
   if small.layout != source.layout { return "the rules are for another board, pieces or outcomes" }
   differences = small.differences(source)
-  chunk = try differences.first()
-  first = chunk.word * bits.word_bits + chunk.bits.trailing_zeros()
-  count = bits.count(differences).with_noun("position differs", "positions differ")
+  prove every index in 0..source.layout.position_count {
+    has_bit(differences[index / 64], index % 64) == small.differs(source, index)
+  }
+
+  word = try differences.find_where(positions => positions != 0)
+  first = word * bits.word_bits + masks.first_set_bit(differences[word])
+  prove small.differs(source, first)
+  count = bits.count_dense(differences).with_noun("position differs", "positions differ")
   "{count}, and the first is {source.layout.position_name(source.layout.position_at(first))}"
 }

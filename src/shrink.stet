@@ -14,8 +14,8 @@ const endings_tried = 2
 pub data Shrunk { attempts: List<Attempt>, small: Packed, file: List<u8> }
 
 pub fn shrink(source: Table, max_rules: Size) -> Shrunk {
-  tested claim result.small.is_faithful(source)
-  tested claim result.small.spares_illegal(source)
+  claim result.small.is_faithful(source)
+  claim result.small.spares_illegal(source)
   claim packed.decode(result.file) == result.small
   claim every attempt in result.attempts { result.file.size <= attempt.size }
 

@@ -1,7 +1,7 @@
 // An outcome table, and its file: a layout, the line "positions", and a symbol for each position.
 import masks
 import cpu/simd512
-import ./bits { Block, Dense, Sparse, block_words, word_bits }
+import ./bits { Block, Dense, block_words, word_bits }
 import ./layout { Invalid, Layout, Outcome, illegal_symbol }
 
 // The cell of an illegal position. Any other cell is an Outcome.
@@ -15,17 +15,6 @@ const piece_size = 1 << 16
 pub data Table { layout: Layout, digits: List<Dense> }
   where digits.size == digit_count(layout),
     digits.all(digit => digit.size == layout.position_count.ceil_div(word_bits))
-
-// Returns a table that has one outcome everywhere. Its positions have to fill their last word.
-pub fn Table.filled(take layout: Layout, outcome: Outcome) -> Table {
-  require layout.position_count % word_bits == 0
-
-  digits = List.filled_by(digit_count(layout), digit => {
-    List.filled(layout.position_count / word_bits, digit_word(outcome, digit))
-  })
-
-  Table { layout, digits }
-}
 
 // Returns one digit of a word whose positions all have this outcome.
 inline fn digit_word(outcome: Outcome, digit: Size) -> u64 {
@@ -120,30 +109,6 @@ inline fn with_digit(codes: [u8; 64], digit: u64) -> [u8; 64] {
   }
 
   longer
-}
-
-pub fn Table.set(edit self, index: Size, outcome: Outcome) {
-  @set_words(index / word_bits, [u64(1) << (index % word_bits)], outcome)
-}
-
-// Gives an outcome to the positions in some words, the first of which is word `first`.
-pub inline fn Table.set_words(edit self, first: Size, positions: [u64], outcome: Outcome) {
-  for at, edit digit in @digits {
-    value = digit_word(outcome, at)
-    edit words = digit[first..][..positions.size]
-    for k in 0..positions.size {
-      words[k] = (words[k] & ~positions[k]) | (value & positions[k])
-    }
-  }
-}
-
-// Returns the legal positions for which another table has a different cell.
-pub fn Table.mismatches(self, other: Table) -> Sparse {
-  bits.sparse(@word_count(), word => {
-    var differing = u64(0)
-    for at, digit in @digits { differing |= digit[word] ^ other.digits[at][word] }
-    differing & @legal_in(word)
-  })
 }
 
 pub fn Table.word_count(self) -> Size { @digits[0].size }
