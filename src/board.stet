@@ -75,12 +75,23 @@ pub fn Board.goals(self) -> List<Size> {
   List.filled_by(@size(), square => Size(square)).filter(square => @ground[square] == :goal)
 }
 
-// Columns are named a to z, and then aa, ab and so on.
+// Columns are named a to z, and then aa, ab and so on. This is the name of the nth, from 1.
+spec fn letters(n: Int) -> [u8] {
+  decreases max(n, 0)
+  claim result.is_empty() == (n <= 0)
+  claim every letter in result { 'a' <= letter <= 'z' }
+
+  if n <= 0 { [] } else { letters((n - 1) / 26) + [u8('a' + (n - 1) % 26)] }
+}
+
 pub fn column_name(column: Size) -> Text {
   claim never panics
+  claim result == letters(column + 1)
 
   var name = "", rest = column + 1
   while rest > 0 {
+    invariant letters(rest) + name == letters(column + 1)
+
     name = "{Char(u8('a' + (rest - 1) % 26))}{name}"
     rest = (rest - 1) / 26
   }
@@ -88,18 +99,69 @@ pub fn column_name(column: Size) -> Text {
   name
 }
 
+// A square's name is its column's, and then its row's number, from 1.
+pub spec fn Board.label(self, square: Int) -> [u8] {
+  opaque
+
+  letters(square % @width + 1) + signed_decimal(square / @width + 1)
+}
+
 pub fn Board.square_name(self, square: Size) -> Text {
+  claim result == @label(square)
+
   "{column_name(@column(square))}{@row(square) + 1}"
 }
 
 pub fn Board.find_square(self, name: Str) -> Size? {
-  claim if result is some(square) { square < @size() and @square_name(square) == name }
+  claim if result is some(square) { square < @size() and @label(square) == name }
+  claim every square in 0..@size() {
+    if @label(square) == name { result == square }
+  }
 
   for square in 0..@size() {
-    if @square_name(square) == name { return square }
+    invariant every earlier in 0..square { @label(earlier) != name }
+
+    if @square_name(square) == name {
+      prove every other in 0..@size() { @label(other) != name or other == square } by {
+        labels_differ(self, square, other)
+      }
+
+      return square
+    }
   }
 
   none
+}
+
+proof fn labels_differ(board: Board, a: Int, b: Int) {
+  require a >= 0, b >= 0
+  claim if board.label(a) == board.label(b) { a == b }
+
+  (column_a, row_a) = (a % board.width + 1, a / board.width + 1)
+  (column_b, row_b) = (b % board.width + 1, b / board.width + 1)
+  unfold board.label(a)
+  unfold board.label(b)
+  if board.label(a) == board.label(b) {
+    prove board.label(a)[letters(column_a).size] <= '9'
+    prove board.label(b)[letters(column_b).size] <= '9'
+    prove letters(column_a).size == letters(column_b).size
+    prove letters(column_a) == board.label(a)[..letters(column_a).size]
+    prove signed_decimal(row_a) == board.label(a)[letters(column_a).size..]
+    letters_differ(column_a, column_b)
+    distinct_ints_print_differently(row_a, row_b)
+  }
+}
+
+proof fn letters_differ(a: Int, b: Int) {
+  require a >= 0, b >= 0, letters(a) == letters(b)
+  decreases a
+  claim a == b
+
+  if a > 0 {
+    prove letters(a)[letters(a).size - 1] == 'a' + (a - 1) % 26
+    prove letters((a - 1) / 26) == letters(a)[..letters(a).size - 1]
+    letters_differ((a - 1) / 26, (b - 1) / 26)
+  }
 }
 
 // Returns the squares that are one move away and aren't walls.

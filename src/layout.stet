@@ -26,7 +26,7 @@ pub type Layout {
   pub readonly outcomes: List<OutcomeName>,
   pub readonly position_count: Size,
 } where 0 < outcomes.size <= max_outcomes and position_count <= max_positions
-  claim @turns.size > 0 and @pieces.size > 0
+  claim @turns.size > 0 and @pieces.size > 0 and @turns.all_distinct(name => name)
   claim @position_count == @turns.size * @board.size().power(@pieces.size)
 
 Layout is Equal
@@ -221,16 +221,25 @@ pub fn Layout.position_name(self, position: Position) -> Text {
   "{@turns[position.turn]} {position.squares.map(square => @board.square_name(square)).join(" ")}"
 }
 
-// These are the names of the position's side and squares, as `position_name` prints them.
-pub spec fn Layout.is_named(self, position: Position, turn: Str, squares: [Text]) -> Bool {
-  @turns.get(position.turn) == turn
-    and squares.size == position.squares.size
-    and every piece, square in position.squares { @board.square_name(square) == squares[piece] }
+// These are the names of the side to move and of the pieces' squares, in the position with this
+// index.
+pub spec fn Layout.names(self, index: Int, turn: Str, squares: [Text]) -> Bool {
+  at = squares_in(index, @board.size(), @pieces.size)
+  @turns.get(turn_in(index, @board.size(), @pieces.size)) == turn
+    and squares.size == at.size
+    and every piece in 0..at.size { @board.label(at[piece]) == squares[piece] }
 }
 
-pub fn Layout.parse_position(self, turn_name: Str, square_names: [Text]) -> Position {
+// Returns the index of the position that has these names.
+pub fn Layout.find_position(self, turn_name: Str, square_names: [Text]) -> Size {
   claim never panics
-  claim if succeeds { @has(result) and @is_named(result, turn_name, square_names) }
+  claim if succeeds {
+    result < @position_count and @names(result, turn_name, square_names)
+  }
+
+  claim every index in 0..@position_count {
+    if @names(index, turn_name, square_names) { succeeds and result == index }
+  }
 
   turn = @turns.find_where(name => name == turn_name)
     else fail Invalid { message: "the side to move is one of: {@turns.join(" ")}" }
@@ -238,9 +247,45 @@ pub fn Layout.parse_position(self, turn_name: Str, square_names: [Text]) -> Posi
     fail Invalid { message: "expected a square for each of: {@pieces.join(" ")}" }
   }
 
-  squares = square_names.map(name => {
-    @board.find_square(name) else fail Invalid { message: "the board has no square {name}" }
-  })
+  var squares = List<Size>()
+  for piece, name in square_names {
+    invariant squares.size == piece
+    invariant every done in 0..piece {
+      squares[done] < @board.size() and @board.label(squares[done]) == square_names[done]
+    }
 
-  Position { turn, squares }
+    invariant every index in 0..@position_count {
+      if @names(index, turn_name, square_names) {
+        squares == squares_in(index, @board.size(), @pieces.size)[..piece]
+      }
+    }
+
+    square = @board.find_square(name)
+      else fail Invalid { message: "the board has no square {name}" }
+    squares.push(square)
+  }
+
+  found = @index_of(Position { turn, squares })
+  prove every index in 0..@position_count {
+    if @names(index, turn_name, square_names) { index == found }
+  } by {
+    same_digits(index, found, @board.size(), @pieces.size)
+  }
+
+  found
+}
+
+proof fn same_digits(a: Int, b: Int, board_size: Int, pieces: Int) {
+  require a >= 0, b >= 0, board_size > 0
+  require turn_in(a, board_size, pieces) == turn_in(b, board_size, pieces)
+  require squares_in(a, board_size, pieces) == squares_in(b, board_size, pieces)
+  decreases max(pieces, 0)
+  claim a == b
+
+  if pieces > 0 {
+    prove squares_in(a, board_size, pieces)[pieces - 1] == a % board_size
+    prove squares_in(a, board_size, pieces)[..pieces - 1]
+      == squares_in(a / board_size, board_size, pieces - 1)
+    same_digits(a / board_size, b / board_size, board_size, pieces - 1)
+  }
 }

@@ -94,6 +94,12 @@ fn run_chase(options: Chase) {
 }
 
 fn run_shrink(table_file: cli.File, options: Shrink) {
+  // What's written is a rules file that keeps rules 1 and 2 of NOTES.md, for the table that was
+  // read.
+  claim before write(_, contents) {
+    any load_table(_) returned source { shrink.is_file_for(contents, source) }
+  }
+
   refuse_overwrite(table_file, options.out)
   source = load_table(table_file)
   shrunk = shrink.shrink(source, options.max_rules)
@@ -104,6 +110,8 @@ fn run_shrink(table_file: cli.File, options: Shrink) {
 }
 
 fn run_show(rules_file: cli.File, options: Show) {
+  claim never panics
+
   small = load(rules_file, packed.decode)
   write(
     none,
@@ -112,11 +120,15 @@ fn run_show(rules_file: cli.File, options: Show) {
 }
 
 fn run_probe(rules_file: cli.File, turn: Str, squares: [Text]) {
+  claim never panics
+
   small = load(rules_file, packed.decode)
-  write(none, report.explanation(small, small.layout.parse_position(turn, squares)))
+  write(none, report.explanation(small, turn, squares))
 }
 
 fn run_check(rules_file: cli.File, table_file: cli.File) {
+  claim never panics
+
   small = load(rules_file, packed.decode)
   source = load_table(table_file)
   if report.disagreement(small, source) is some(message) { fail Failure.differs(message) }

@@ -3,10 +3,10 @@ import masks
 import unicode
 import ./atlas { Atlas }
 import ./bits
-import ./layout { Position }
+import ./layout { Layout }
 import ./packed { Packed }
 import ./shrink { Shrunk }
-import ./tables { Table }
+import ./tables { Table, illegal }
 
 // Returns a line for each list that was tried, and one about the file that was chosen.
 pub fn summary(source: Table, shrunk: Shrunk) -> Text {
@@ -52,14 +52,20 @@ pub fn exception_lines(small: Packed) -> Text {
   text
 }
 
-// Returns a position's outcome on one line, and the reason for it on the next.
-pub fn explanation(small: Packed, position: Position) -> Text {
-  require small.layout.has(position)
+// Returns the outcome of the position that's named on one line, and the reason for it on the next.
+pub fn explanation(small: Packed, turn: Str, squares: [Text]) -> Text {
   claim never panics
+  claim every index in 0..small.layout.position_count {
+    if small.layout.names(index, turn, squares) {
+      succeeds and states_outcome(result, small.layout, small.answer(index))
+    }
+  }
 
   shape = small.layout
+  found = shape.find_position(turn, squares)
+  position = shape.position_at(found)
   atlas = Atlas.from_origins(shape.board, position.squares)
-  outcome = small.outcome(atlas, shape.index_of(position))
+  outcome = small.outcome(atlas, found)
   reason = match small.list.deciding_rule(atlas, position) {
     some(index) => "rule {index + 1}: {small.list.rules[index].text(shape)}"
     none => "the last line: {shape.outcome_name(small.list.otherwise)} otherwise"
@@ -67,6 +73,11 @@ pub fn explanation(small: Packed, position: Position) -> Text {
 
   is_exception = outcome != small.list.outcome(atlas, position)
   "{shape.outcome_name(outcome)}\n{if is_exception { "an exception to" } else { "by" }} {reason}\n"
+}
+
+// The text's first line is this outcome's name.
+pub spec fn states_outcome(text: [u8], shape: Layout, outcome: Int) -> Bool {
+  shape.outcomes.get(outcome) is some(named) and text.starts_with(named.name + "\n")
 }
 
 // Returns none if the rules file gives the outcome of every legal position in the table.
@@ -85,4 +96,23 @@ pub fn disagreement(small: Packed, source: Table) -> Text? {
   prove small.differs(source, first)
   count = bits.count_dense(differences).with_noun("position differs", "positions differ")
   "{count}, and the first is {source.layout.position_name(source.layout.position_at(first))}"
+}
+
+// Rule 1, as a user meets it: from a file that `shrink` wrote, `probe` prints the table's outcome
+// for any legal position that's named.
+pub proof fn probe_tells_the_truth(
+  source: Table,
+  file: [u8],
+  index: Size,
+  turn: Str,
+  squares: [Text],
+) {
+  require shrink.is_file_for(file, source)
+  require index < source.layout.position_count, source.entry(index) != illegal
+  require source.layout.names(index, turn, squares)
+  claim states_outcome(
+    explanation(packed.decode(file), turn, squares),
+    source.layout,
+    source.entry(index),
+  )
 }

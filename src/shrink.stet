@@ -13,10 +13,17 @@ const endings_tried = 2
 
 pub data Shrunk { attempts: List<Attempt>, small: Packed, file: List<u8> }
 
+// Whoever reads the file gets every legal position's outcome, and no exception is for an illegal
+// one.
+pub spec fn is_file_for(file: [u8], source: Table) -> Bool {
+  packed.decode(file) returns small and small.is_faithful(source) and small.spares_illegal(source)
+}
+
 pub fn shrink(source: Table, max_rules: Size) -> Shrunk {
   claim result.small.is_faithful(source)
   claim result.small.spares_illegal(source)
   claim packed.decode(result.file) == result.small
+  claim is_file_for(result.file, source)
   claim every attempt in result.attempts { result.file.size <= attempt.size }
 
   atlas = Atlas.new(source.layout)
