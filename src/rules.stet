@@ -124,54 +124,243 @@ pub fn RuleList.text(self, layout: Layout) -> Text {
   text + "{" ".repeat(width)}  {layout.outcome_name(@otherwise)} otherwise\n"
 }
 
+// A test names its measure by its place in this list.
+pub spec fn numbering(layout: Layout) -> [Measure] {
+  opaque
+
+  all_measures(layout) else []
+}
+
+// To a proof, this is none only if memory runs out.
+fn all_measures(layout: Layout) -> List<Measure>? { measures.all(layout) }
+
+// A test's value is the highest digit of its number. Values are mostly small, so it takes two
+// bytes.
+pub spec fn Test.number(self, layout: Layout) -> Int {
+  opaque
+
+  claim result >= 0
+
+  known = numbering(layout)
+  measure = known.find(@measure) else 0
+  (Int(leb128.zigzag(@value)) * known.size + measure) * Relation.all.size + Int(@relation)
+}
+
+pub spec fn Test.bytes(self, layout: Layout) -> [u8] { leb128.encoding(@number(layout)) }
+
+pub spec fn Rule.bytes(self, layout: Layout) -> [u8] {
+  leb128.encoding(@tests.size * layout.outcomes.size + @outcome)
+    + @tests.flat_map(test => test.bytes(layout))
+}
+
+pub spec fn RuleList.bytes(self, layout: Layout) -> [u8] {
+  @rules.flat_map(rule => rule.bytes(layout)) + leb128.encoding(@otherwise)
+}
+
+// The format has a number for it.
+pub spec fn Test.is_writable(self, layout: Layout) -> Bool {
+  numbering(layout).has(@measure) and @number(layout) <= Size.largest()
+}
+
+pub spec fn RuleList.is_writable(self, layout: Layout) -> Bool {
+  every rule in @rules {
+    rule.tests.size > 0 and every test in rule.tests { test.is_writable(layout) }
+  }
+}
+
 // Writes and reads the rules of one layout.
 pub type Codec { pub readonly layout: Layout, measures: List<Measure> } where measures.size > 0
+  claim @measures == numbering(@layout)
   claim @measures.all(measure => measure.fits(@layout.pieces.size))
 
-pub fn Codec.new(take layout: Layout) -> Codec { Codec { measures: measures.all(layout), layout } }
+pub fn Codec.new(take layout: Layout) -> Codec {
+  claim result.layout == layout
+
+  Codec { measures: all_measures(layout) else panic("it always returns a list"), layout }
+}
 
 pub fn Codec.write(self, list: RuleList, edit out: List<u8>) {
-  for rule in list.rules {
+  claim list.is_writable(@layout)
+  claim out == old out + list.bytes(@layout)
+
+  for done, rule in list.rules {
+    invariant out == old out + list.rules[..done].flat_map(each => each.bytes(@layout))
+
     if rule.tests.is_empty() { panic("a rule with no tests would end the list") }
     @write_rule(rule, edit out)
   }
 
-  @write_rule(Rule { tests: [], outcome: list.otherwise }, edit out)
+  leb128.put(edit out, u64(list.otherwise))
 }
 
 pub fn Codec.rule_size(self, rule: Rule) -> Size {
+  claim result == rule.bytes(@layout).size
+
   var out = List<u8>()
   @write_rule(rule, edit out)
   out.size
 }
 
-// A test's value is the highest digit of its number. Values are mostly small, so it takes two
-// bytes.
 fn Codec.write_rule(self, rule: Rule, edit out: List<u8>) {
-  leb128.put(edit out, u64(rule.tests.size * @layout.outcomes.size + rule.outcome))
-  for test in rule.tests {
-    measure = @measures.find(test.measure) else panic("the measure isn't one of this layout's")
-    number = Int(leb128.zigzag(test.value)) * @measures.size + measure
-    leb128.put(edit out, u64(number * Relation.all.size + Int(test.relation)))
+  claim every test in rule.tests { test.is_writable(@layout) }
+  claim out == old out + rule.bytes(@layout)
+
+  head = rule.tests.size * @layout.outcomes.size + rule.outcome
+  leb128.put(edit out, u64(head))
+  for done, test in rule.tests {
+    invariant out
+      == old out + leb128.encoding(head) + rule.tests[..done].flat_map(each => each.bytes(@layout))
+
+    leb128.put(edit out, u64(@number_of(test)))
   }
+}
+
+fn Codec.number_of(self, test: Test) -> Size {
+  claim test.is_writable(@layout) and result == test.number(@layout)
+
+  measure = @measures.find(test.measure) else panic("the measure isn't one of this layout's")
+  (Int(leb128.zigzag(test.value)) * @measures.size + measure) * Relation.all.size
+    + Int(test.relation)
+}
+
+// A list that `write` can write comes next.
+pub spec fn RuleList.begins(self, input: [u8], layout: Layout) -> Bool {
+  @fits(layout) and @is_writable(layout) and input.starts_with(@bytes(layout))
 }
 
 pub fn Codec.read(self, edit input: Cursor) -> RuleList {
   claim if succeeds { result.fits(@layout) }
+  claim every list: RuleList {
+    if list.begins(old input.rest, @layout) {
+      succeeds and result == list and old input.rest == list.bytes(@layout) + input.rest
+    }
+  }
 
   var rules = List<Rule>()
   loop {
-    head = input.varint_size()
-    outcome = Outcome(head % @layout.outcomes.size)
-    var tests = List<Test>()
-    for _ in 0..head / @layout.outcomes.size { tests.push(@test_of(input.varint_size())) }
-    if tests.is_empty() { return RuleList { rules, otherwise: outcome } }
-    rules.push(Rule { tests, outcome })
+    invariant rules.all(rule => rule.fits(@layout))
+    invariant every list: RuleList {
+      if list.begins(old input.rest, @layout) {
+        rules.is_prefix_of(list.rules)
+          and old input.rest == rules.flat_map(rule => rule.bytes(@layout)) + input.rest
+      }
+    }
+
+    prove every list: RuleList {
+      if list.begins(old input.rest, @layout) { list.line(rules.size).begins(input.rest, @layout) }
+    } by {
+      line_comes_next(list, rules.size, @layout, old input.rest, input.rest)
+    }
+
+    rule = @read_rule(edit input)
+    if rule.tests.is_empty() { return RuleList { rules, otherwise: rule.outcome } }
+    rules.push(rule)
   }
+}
+
+// Rule number `at`, or the one with no tests that ends the list.
+spec fn RuleList.line(self, at: Int) -> Rule {
+  @rules.get(at) else Rule { tests: [], outcome: @otherwise }
+}
+
+spec fn Rule.begins(self, input: [u8], layout: Layout) -> Bool {
+  @fits(layout)
+    and (every test in @tests { test.is_writable(layout) })
+    and input.starts_with(@bytes(layout))
+}
+
+proof fn line_comes_next(list: RuleList, at: Int, layout: Layout, whole: [u8], rest: [u8]) {
+  require list.begins(whole, layout), 0 <= at <= list.rules.size
+  require whole == list.rules[..at].flat_map(rule => rule.bytes(layout)) + rest
+  claim list.line(at).begins(rest, layout)
+
+  if at < list.rules.size {
+    prove list.rules == list.rules[..at] + [list.rules[at]] + list.rules[at + 1..]
+  }
+}
+
+fn Codec.read_rule(self, edit input: Cursor) -> Rule {
+  claim if succeeds { result.fits(@layout) }
+  claim every rule: Rule {
+    if rule.begins(old input.rest, @layout) {
+      succeeds and result == rule and old input.rest == rule.bytes(@layout) + input.rest
+    }
+  }
+
+  head = read_number(edit input)
+  (count, outcome) = (head / @layout.outcomes.size, Outcome(head % @layout.outcomes.size))
+  prove every rule: Rule {
+    if rule.begins(old input.rest, @layout) {
+      count == rule.tests.size
+        and outcome == rule.outcome
+        and tests_begin(rule.tests, input.rest, @layout)
+    }
+  }
+
+  Rule { tests: @read_tests(count, edit input), outcome }
+}
+
+spec fn tests_begin(tests: [Test], input: [u8], layout: Layout) -> Bool {
+  (every test in tests { test.fits(layout) and test.is_writable(layout) })
+    and input.starts_with(tests.flat_map(test => test.bytes(layout)))
+}
+
+fn Codec.read_tests(self, count: Size, edit input: Cursor) -> List<Test> {
+  claim if succeeds { result.all(test => test.fits(@layout)) }
+  claim every tests: List<Test> {
+    if tests.size == count and tests_begin(tests, old input.rest, @layout) {
+      succeeds
+        and result == tests
+        and old input.rest == tests.flat_map(test => test.bytes(@layout)) + input.rest
+    }
+  }
+
+  var found = List<Test>()
+  for done in 0..count {
+    invariant found.all(test => test.fits(@layout))
+    invariant every tests: List<Test> {
+      if tests.size == count and tests_begin(tests, old input.rest, @layout) {
+        found == tests[..done]
+          and old input.rest == tests[..done].flat_map(test => test.bytes(@layout)) + input.rest
+      }
+    }
+
+    found.push(@read_test(edit input))
+  }
+
+  found
+}
+
+fn Codec.read_test(self, edit input: Cursor) -> Test {
+  claim if succeeds { result.fits(@layout) }
+  claim every test: Test {
+    if test.fits(@layout)
+        and test.is_writable(@layout)
+        and (old input.rest).starts_with(test.bytes(@layout)) {
+      succeeds and result == test and old input.rest == test.bytes(@layout) + input.rest
+    }
+  }
+
+  @test_of(read_number(edit input))
+}
+
+pub fn read_number(edit input: Cursor) -> Size {
+  claim every number: Size {
+    if (old input.rest).starts_with(leb128.encoding(number)) {
+      succeeds and result == number and old input.rest == leb128.encoding(number) + input.rest
+    }
+  }
+
+  input.varint_size()
 }
 
 fn Codec.test_of(self, number: Size) -> Test {
   claim if succeeds { result.fits(@layout) }
+  claim every test: Test {
+    if test.fits(@layout) and test.is_writable(@layout) and number == test.number(@layout) {
+      succeeds and result == test
+    }
+  }
 
   rest = number / Relation.all.size
   measure = @measures[rest % @measures.size]
