@@ -8,9 +8,12 @@
 // bits of `gap >> shift`, in unary, and then the gap's bits, apart from a top one that the width
 // implies. So a run of exceptions is cheap, and a long gap isn't much dearer. A rank takes as few
 // bits as the number of outcomes allows, and none if there are two.
+part proofs/exception_sizes
+
 import cursor { Cursor }
 import leb128
 import cursor/low_bits
+import ./bit_stream { Output, bits_of, unary }
 import ./bits { Chunk, word_bits }
 import ./layout { Invalid, Layout, Outcome }
 import ./tables { illegal }
@@ -119,14 +122,24 @@ pub inline fn correct_word(
 }
 
 // How many gaps there are of each width, which is all that the table's size depends on.
-pub type Gaps { by_width: [Int; max_width + 1] = [0; max_width + 1] }
+pub type Gaps { pub readonly by_width: [Int; max_width + 1] = [0; max_width + 1] }
 
-pub fn Gaps.new() -> Gaps { Gaps {} }
+pub fn Gaps.new() -> Gaps {
+  claim result.by_width == widths([])
+
+  Gaps {}
+}
 
 // The indexes have to rise.
 pub fn Gaps.of(list: [Exception]) -> Gaps {
+  claim result.by_width == widths(indexes_of(list))
+
   var gaps = Gaps.new(), start = 0
-  for exception in list {
+  for done, exception in list {
+    invariant gaps.by_width == widths(indexes_of(list[..done]))
+    invariant start == end_of(indexes_of(list[..done]))
+
+    prove indexes_of(list[..done + 1]) == indexes_of(list[..done]) + [Int(exception.index)]
     gaps.count_gap(exception.index - start, 1)
     start = exception.index + 1
   }
@@ -136,6 +149,9 @@ pub fn Gaps.of(list: [Exception]) -> Gaps {
 
 // A `change` of 1 adds a gap, and -1 removes one.
 pub inline fn Gaps.count_gap(edit self, gap: Size, change: Int) {
+  claim @by_width
+    == (old @by_width).with_item_at(width_of(gap), (old @by_width)[width_of(gap)] + change)
+
   @by_width[u64(gap).bit_width()] += change
 }
 
@@ -160,17 +176,25 @@ pub inline fn Gaps.count_word(edit self, start: Size, chunk: Chunk, change: Int)
 
 pub fn Gaps.count(self) -> Size { @by_width.sum() }
 
-// Returns how many bytes `write` takes for exceptions with these gaps.
+// Returns how many bytes `encode` takes for exceptions with these gaps.
 pub fn Gaps.table_size(self, layout: Layout) -> Size {
+  claim result == size_for(@by_width, layout)
+
   count = @count()
+  proof size_of_varint(count)
   count_size = max(u64(count).bit_width(), 1).ceil_div(7)
   count_size + 1 + (@bits_with(@best_shift()) + count * rank_bits(layout)).ceil_div(8)
 }
 
 fn Gaps.best_shift(self) -> Width {
+  claim total_bits(@by_width, max_width + 1, result) == best_bits(@by_width)
+
   // A shift beyond the widest gap only makes every gap longer.
   var best = 0, fewest = @bits_with(0)
-  for shift in 1..=(@by_width.find_last_where(count => count > 0) else 0) {
+  for shift in 1..(@by_width.find_last_where(count => count > 0) else 0) + 1 {
+    invariant fewest == total_bits(@by_width, max_width + 1, best)
+    invariant fewest == fewest_bits(@by_width, shift - 1)
+
     bits = @bits_with(shift)
     if bits < fewest { (best, fewest) = (shift, bits) }
   }
@@ -179,8 +203,12 @@ fn Gaps.best_shift(self) -> Width {
 }
 
 fn Gaps.bits_with(self, shift: Width) -> Int {
+  claim result == total_bits(@by_width, max_width + 1, shift)
+
   var bits = 0
   for width, count in @by_width {
+    invariant bits == total_bits(@by_width, width, shift)
+
     high_width = max(width - shift, 0)
     bits += count * (high_width + 1 + stored_bits(high_width, shift))
   }
@@ -191,27 +219,65 @@ fn Gaps.bits_with(self, shift: Width) -> Int {
 // Returns how many of a gap's bits follow its unary part.
 fn stored_bits(high_width: Width, shift: Width) -> Int { shift + max(high_width - 1, 0) }
 
-fn rank_bits(layout: Layout) -> Int { u64(max(layout.outcomes.size - 2, 0)).bit_width() }
+fn rank_bits(layout: Layout) -> Size {
+  claim result <= 7 and layout.outcomes.size - 1 <= 1 << result
 
-pub fn write(list: [Exception], layout: Layout, edit out: List<u8>) {
+  u64(max(layout.outcomes.size - 2, 0)).bit_width()
+}
+
+// The bits of one exception.
+spec fn field(gap: Int, rank: Int, shift: Int, rank_width: Int) -> [Int] {
+  high_width = max(width_of(gap) - shift, 0)
+  unary(high_width) + bits_of(gap, shift + max(high_width - 1, 0)) + bits_of(rank, rank_width)
+}
+
+spec fn stream(list: [Exception], shift: Int, rank_width: Int) -> [Int] {
+  last = list.last() else return []
+  earlier = list[..list.size - 1]
+  stream(earlier, shift, rank_width)
+    + field(last.index - end_of(indexes_of(earlier)), last.rank, shift, rank_width)
+}
+
+// The bytes are a table of these exceptions, with any shift.
+pub spec fn spells(bytes: [u8], list: [Exception], layout: Layout) -> Bool {
+  head = leb128.encoding(list.size)
+  bytes.starts_with(head)
+    and bytes.get(head.size) is some(shift)
+    and shift <= max_width
+    and bit_stream.holds(bytes[head.size + 1..], stream(list, shift, rank_bits(layout)))
+}
+
+pub fn encode(list: [Exception], layout: Layout) -> List<u8> {
+  claim spells(result, list, layout)
+  claim result.size == size_for(widths(indexes_of(list)), layout)
+
   shift = Gaps.of(list).best_shift()
-  leb128.put(edit out, u64(list.size))
-  out.push(u8(shift))
+  var output = Output.new(), next_index = 0
+  for done, exception in list {
+    invariant output.bits == stream(list[..done], shift, rank_bits(layout))
+    invariant next_index == end_of(indexes_of(list[..done]))
 
-  var writer = low_bits.Writer.new(), next_index = 0
-  for exception in list {
-    gap = exception.index - next_index
-    high_width = u64(gap >> shift).bit_width()
-    writer.unary(u32(high_width))
-
-    // The writer takes at most 32 bits at a time.
-    stored = stored_bits(high_width, shift)
-    for from in 0..stored by 32 { writer.put(gap >> from, min(stored - from, 32)) }
-    writer.put(exception.rank, rank_bits(layout))
+    prove list[..done + 1][..done] == list[..done]
+    write_field(exception.index - next_index, exception.rank, shift, rank_bits(layout), edit output)
     next_index = exception.index + 1
   }
 
-  out.append(writer.finish())
+  proof size_of_stream(list, shift, rank_bits(layout))
+  var head = List<u8>()
+  leb128.put(edit head, u64(list.size))
+  tail = output.finish()
+  prove (head + [u8(shift)] + tail)[head.size + 1..] == tail
+  head + [u8(shift)] + tail
+}
+
+fn write_field(gap: Size, rank: u8, shift: Width, rank_width: Size, edit output: Output) {
+  require gap < 1 << max_width
+  claim output.bits == old output.bits + field(gap, rank, shift, rank_width)
+
+  high_width = max(u64(gap).bit_width() - shift, 0)
+  output.put_unary(high_width)
+  output.put(gap, stored_bits(high_width, shift))
+  output.put(rank, rank_width)
 }
 
 // The table has to be all that's left of the input.

@@ -8,11 +8,7 @@ fn shape(outcomes: OutcomeCount) -> Layout {
   )
 }
 
-fn written(list: [Exception], outcomes: OutcomeCount) -> List<u8> {
-  var out = List<u8>()
-  write(list, shape(outcomes), edit out)
-  out
-}
+fn written(list: [Exception], outcomes: OutcomeCount) -> List<u8> { encode(list, shape(outcomes)) }
 
 fn read_all(bytes: [u8], outcomes: OutcomeCount) -> List<Exception> {
   var input = cursor.new(bytes)

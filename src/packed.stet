@@ -277,7 +277,7 @@ fn Packed.plain_word(self, source: Table, atlas: Atlas, word: Size) -> u64 {
 
 pub fn Packed.encode(self) -> List<u8> {
   var out = encode_rules(@layout, @list)
-  exceptions.write(@exceptions, @layout, edit out)
+  out.append(exceptions.encode(@exceptions, @layout))
   out.put_le32(crc.crc32(0, out))
   out
 }
