@@ -171,3 +171,19 @@ pub fn Input.zeros(edit self) -> Size {
     if @number(1) == 1 { return @position - 1 - start }
   }
 }
+
+// All that's left are zeros that fill the last byte.
+pub fn Input.is_finished(self) -> Bool {
+  claim never panics
+  claim result
+    == (8 * @bytes.size - @position < 8
+      and every at in @position..8 * @bytes.size { bit_at(@bytes, at) == 0 })
+
+  left = 8 * @bytes.size - @position
+  if left >= 8 { return false }
+  for at in @position..8 * @bytes.size {
+    if (@bytes[at / 8] >> (at % 8)) & 1 != 0 { return false }
+  }
+
+  true
+}

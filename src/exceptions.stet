@@ -8,14 +8,15 @@
 // bits of `gap >> shift`, in unary, and then the gap's bits, apart from a top one that the width
 // implies. So a run of exceptions is cheap, and a long gap isn't much dearer. A rank takes as few
 // bits as the number of outcomes allows, and none if there are two.
-part proofs/exception_sizes
+part proofs/exception_sizes, proofs/exception_bits
 
 import cursor { Cursor }
 import leb128
-import cursor/low_bits
-import ./bit_stream { Output, bits_of, unary }
+import cursor/low_bits { number_at }
+import ./bit_stream { Input, Output, bits_of, unary }
 import ./bits { Chunk, word_bits }
 import ./layout { Invalid, Layout, Outcome }
+import ./rules
 import ./tables { illegal }
 
 const max_width = 48
@@ -280,35 +281,113 @@ fn write_field(gap: Size, rank: u8, shift: Width, rank_width: Size, edit output:
   output.put(rank, rank_width)
 }
 
-// The table has to be all that's left of the input.
-pub fn read(edit input: Cursor, layout: Layout) -> List<Exception> {
-  claim if succeeds {
-    is_in_order(result) and result.all(exception => exception.fits(layout))
+// They're in order, and all for the layout.
+pub spec fn are_valid(list: [Exception], layout: Layout) -> Bool {
+  is_in_order(list) and list.all(exception => exception.fits(layout))
+}
+
+pub fn decode(bytes: [u8], layout: Layout) -> List<Exception> {
+  claim if succeeds { are_valid(result, layout) }
+  claim every list: List<Exception> {
+    if are_valid(list, layout) and spells(bytes, list, layout) { succeeds and result == list }
   }
 
-  count = input.varint_size()
+  var input = cursor.new(bytes)
+  count = rules.read_number(edit input)
   shift = Width.of(input.u8()) else fail out_of_range()
-
-  var reader = low_bits.reader(input.rest), list = List<Exception>(), next_index: Size = 0
-  for _ in 0..count {
-    invariant is_in_order(list)
-    invariant list.all(exception => exception.fits(layout) and exception.index < next_index)
-
-    high_width = reader.unary()
-    if high_width > max_width - shift { fail out_of_range() }
-    stored = stored_bits(high_width, shift)
-    index = next_index + reader.unsigned(stored) + if high_width > 0 { 1 << stored } else { 0 }
-    rank = reader.unsigned(rank_bits(layout))
-    if index >= layout.position_count or rank >= layout.outcomes.size - 1 { fail out_of_range() }
-    list.push(Exception { index, rank: u8(rank) })
-    next_index = index + 1
+  prove every list: List<Exception> {
+    if spells(bytes, list, layout) {
+      count == list.size and bit_stream.holds(input.rest, stream(list, shift, rank_bits(layout)))
+    }
   }
 
-  if reader.align() != 0 or reader.remaining() > 0 {
+  read_stream(input.rest, count, shift, layout)
+}
+
+spec fn is_stream_of(
+  bytes: [u8],
+  list: [Exception],
+  count: Int,
+  shift: Int,
+  layout: Layout,
+) -> Bool {
+  list.size == count
+    and are_valid(list, layout)
+    and bit_stream.holds(bytes, stream(list, shift, rank_bits(layout)))
+}
+
+fn read_stream(bytes: [u8], count: Size, shift: Width, layout: Layout) -> List<Exception> {
+  claim if succeeds { are_valid(result, layout) }
+  claim every list: List<Exception> {
+    if is_stream_of(bytes, list, count, shift, layout) { succeeds and result == list }
+  }
+
+  var input = Input.new(bytes), found = List<Exception>(), next_index: Size = 0
+  for done in 0..count {
+    invariant input.bytes == bytes and is_in_order(found)
+    invariant found.all(exception => exception.fits(layout) and exception.index < next_index)
+    invariant every list: List<Exception> {
+      if is_stream_of(bytes, list, count, shift, layout) {
+        found == list[..done]
+          and next_index == end_of(indexes_of(list[..done]))
+          and input.position == stream(list[..done], shift, rank_bits(layout)).size
+      }
+    }
+
+    prove every list: List<Exception> {
+      if is_stream_of(bytes, list, count, shift, layout) {
+        next_index <= list[done].index
+          and input.is_at(
+            field(list[done].index - next_index, list[done].rank, shift, rank_bits(layout))
+          )
+          and stream(list[..done + 1], shift, rank_bits(layout)).size
+            == input.position
+              + field(list[done].index - next_index, list[done].rank, shift, rank_bits(layout)).size
+      }
+    } by {
+      field_comes_next(input, list, done, shift, rank_bits(layout))
+    }
+
+    exception = read_exception(edit input, next_index, shift, layout)
+    found.push(exception)
+    next_index = exception.index + 1
+  }
+
+  if not input.is_finished() {
     fail Invalid { message: "there's more data after the last exception" }
   }
 
-  list
+  found
+}
+
+fn read_exception(edit input: Input, next_index: Size, shift: Width, layout: Layout) -> Exception {
+  claim input.bytes == old input.bytes
+  claim if succeeds { result.fits(layout) and result.index >= next_index }
+  claim every exception: Exception {
+    spec bits = field(exception.index - next_index, exception.rank, shift, rank_bits(layout))
+    if exception.fits(layout) and exception.index >= next_index and (old input).is_at(bits) {
+      succeeds and result == exception and input.position == old input.position + bits.size
+    }
+  }
+
+  prove every exception: Exception {
+    spec gap = exception.index - next_index
+    if exception.fits(layout)
+        and gap >= 0
+        and input.is_at(field(gap, exception.rank, shift, rank_bits(layout))) {
+      is_field_at(input, gap, exception.rank, shift, rank_bits(layout))
+    }
+  } by {
+    field_reads_back(input, exception.index - next_index, exception.rank, shift, rank_bits(layout))
+  }
+
+  high_width = input.zeros()
+  if high_width > max_width - shift { fail out_of_range() }
+  stored = stored_bits(high_width, shift)
+  index = next_index + input.number(stored) + if high_width > 0 { 1 << stored } else { 0 }
+  rank = input.number(rank_bits(layout))
+  if index >= layout.position_count or rank >= layout.outcomes.size - 1 { fail out_of_range() }
+  Exception { index, rank: u8(rank) }
 }
 
 fn out_of_range() -> Invalid { Invalid { message: "an exception is out of range" } }

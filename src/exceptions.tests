@@ -11,8 +11,7 @@ fn shape(outcomes: OutcomeCount) -> Layout {
 fn written(list: [Exception], outcomes: OutcomeCount) -> List<u8> { encode(list, shape(outcomes)) }
 
 fn read_all(bytes: [u8], outcomes: OutcomeCount) -> List<Exception> {
-  var input = cursor.new(bytes)
-  read(edit input, shape(outcomes))
+  decode(bytes, shape(outcomes))
 }
 
 fn expect_round_trip(list: [Exception], outcomes: OutcomeCount) {

@@ -316,5 +316,5 @@ fn decode_parts(parts: [u8]) -> Packed {
   var input = cursor.new(parts)
   shape = Layout.parse(input.length_prefixed())
   list = Codec.new(shape).read(edit input)
-  Packed { list, exceptions: exceptions.read(edit input, shape), layout: shape }
+  Packed { list, exceptions: exceptions.decode(input.rest, shape), layout: shape }
 }
