@@ -1,5 +1,6 @@
 // A rectangular board with walls and goals. Squares are numbered from 0 at a1, the bottom left
 // corner, along each row and then upward.
+import ./plain_text
 
 pub table Ground | symbol: Str {
   open           | "."
@@ -31,18 +32,45 @@ pub table Problem | message: Str {
   unknown_ground  | "a board is drawn with . for an open square, # for a wall and * for a goal"
 }
 
-// Reads a drawing, whose first row is the top one.
+// The symbols of one row, counting from the bottom.
+pub spec fn Board.row_text(self, row: Int) -> [u8] {
+  require 0 <= row < @height()
+  claim result.size == @width
+
+  @ground[row * @width..(row + 1) * @width].map(ground => ground.symbol[0])
+}
+
+// The rows of a drawing, whose first is the top one.
+pub spec fn Board.rows(self) -> [[u8]] {
+  claim result.size == @height() and result.size > 0
+  claim every row in result { plain_text.is_line(row) }
+
+  range_list(0, @height()).map(at => @row_text(@height() - 1 - at))
+}
+
 pub fn Board.parse(rows: [Str]) -> Board {
+  claim every board: Board {
+    if rows == board.rows() { succeeds and result == board }
+  }
+
   width = (rows.first() else fail Problem.too_small).size
   var ground = List<Ground>()
   for at, row in reverse rows {
     invariant ground.size == width * (rows.size - at)
-
-    for symbol in row.bytes {
-      kind = Ground.all.first_where(kind => kind.symbol.has(symbol))
-      ground.push(kind else fail Problem.unknown_ground)
+    invariant every board: Board {
+      if rows == board.rows() { width == board.width and ground.is_prefix_of(board.ground) }
     }
 
+    prove every board: Board {
+      if rows == board.rows() {
+        ground.size + width <= board.ground.size
+          and row == board.ground[ground.size..ground.size + width].map(kind => kind.symbol[0])
+      }
+    } by {
+      prove row == board.row_text(rows.size - 1 - at)
+    }
+
+    ground.extend(parse_row(row))
     if row.size != width { fail Problem.ragged }
   }
 
@@ -50,13 +78,46 @@ pub fn Board.parse(rows: [Str]) -> Board {
   Board { width, ground }
 }
 
+fn parse_row(row: Str) -> List<Ground> {
+  claim if succeeds { result.size == row.size }
+  claim every ground: List<Ground> {
+    if row == ground.map(kind => kind.symbol[0]) { succeeds and result == ground }
+  }
+
+  row.bytes.map(symbol => ground_of(symbol) else fail Problem.unknown_ground)
+}
+
+fn ground_of(symbol: u8) -> Ground? {
+  claim every kind: Ground { (result == kind) == (kind.symbol[0] == symbol) }
+
+  Ground.all.first_where(kind => kind.symbol[0] == symbol)
+}
+
 pub fn Board.drawing(self) -> Text {
   claim never panics
+  claim result == plain_text.text_of(@rows())
 
   var text = ""
-  for row in reverse 0..@height() {
-    for ground in @ground[row * @width..(row + 1) * @width] { text.add(ground.symbol) }
+  for at in 0..@height() {
+    invariant text == plain_text.text_of(@rows()[..at])
+
+    text.add(@draw_row(@height() - 1 - at))
     text.add("\n")
+  }
+
+  text
+}
+
+fn Board.draw_row(self, row: Size) -> Text {
+  require row < @height()
+  claim never panics
+  claim result == @row_text(row)
+
+  var text = ""
+  for done, ground in @ground[row * @width..(row + 1) * @width] {
+    invariant text == @row_text(row)[..done]
+
+    text.add(ground.symbol)
   }
 
   text

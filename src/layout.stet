@@ -1,6 +1,9 @@
 // What a table is about: its board, sides, pieces and outcomes, and how its positions are numbered.
 // Table files and rules files both begin with a layout as text, which README.md describes.
+part proofs/layout
+
 import ./board { Board }
+import ./plain_text { is_line, is_word, text_of }
 
 // No list can be longer, so no table with more positions could be held in memory.
 pub const max_positions = 1 << 48
@@ -26,10 +29,29 @@ pub type Layout {
   pub readonly outcomes: List<OutcomeName>,
   pub readonly position_count: Size,
 } where 0 < outcomes.size <= max_outcomes and position_count <= max_positions
-  claim @turns.size > 0 and @pieces.size > 0 and @turns.all_distinct(name => name)
+  claim are_good_names(@turns, @pieces, @outcomes)
   claim @position_count == @turns.size * @board.size().power(@pieces.size)
 
 Layout is Equal
+
+pub spec fn are_good_names(turns: [Text], pieces: [Text], outcomes: [OutcomeName]) -> Bool {
+  are_names(turns)
+    and are_names(pieces)
+    and are_names(outcomes.map(outcome => outcome.name))
+    and not pieces.has("goal")
+    and outcomes.map(outcome => outcome.symbol).all_distinct(symbol => symbol)
+    and outcomes.all(outcome => is_outcome_symbol(outcome.symbol))
+}
+
+pub spec fn are_names(names: [Text]) -> Bool {
+  names.size > 0 and names.all_distinct(name => name) and names.all(name => is_name(name))
+}
+
+fn is_name(name: Str) -> Bool {
+  claim if result { is_word(name) }
+
+  not name.is_empty() and name.bytes.all(c => c.is_letter() or c.is_digit() or c == '_')
+}
 
 // Says what's wrong with a layout, in words for the user.
 pub data Invalid { message: Text }
@@ -40,6 +62,24 @@ pub fn Layout.new(
   take pieces: List<Text>,
   take outcomes: List<OutcomeName>,
 ) -> Layout {
+  claim succeeds
+    == (are_good_names(turns, pieces, outcomes)
+      and outcomes.size <= max_outcomes
+      and turns.size * board.size().power(pieces.size) <= max_positions)
+  claim if succeeds {
+    result.board == board
+      and result.turns == turns
+      and result.pieces == pieces
+      and result.outcomes == outcomes
+  }
+
+  claim every layout: Layout {
+    if (board, turns, pieces, outcomes)
+        == (layout.board, layout.turns, layout.pieces, layout.outcomes) {
+      succeeds and result == layout
+    }
+  }
+
   check_names("turns", turns)
   check_names("pieces", pieces)
   check_names("outcomes", outcomes.map(outcome => outcome.name))
@@ -58,6 +98,7 @@ pub fn Layout.new(
   for done, _ in pieces {
     invariant position_count == turns.size * board.size().power(done)
 
+    prove board.size().power(done + 1) <= board.size().power(pieces.size)
     if position_count > max_positions / board.size() {
       fail Invalid { message: "there would be more than 2^48 positions" }
     }
@@ -71,37 +112,114 @@ pub fn Layout.new(
 fn is_outcome_symbol(symbol: u8) -> Bool { symbol is '!'..='~' and symbol != illegal_symbol }
 
 fn check_names(what: Str, names: [Text]) {
+  claim succeeds == are_names(names)
+
   if names.is_empty() { fail Invalid { message: "there are no {what}" } }
   if Set.of(names).size < names.size { fail Invalid { message: "two {what} have the same name" } }
-  for name in names {
-    if name.is_empty() or not name.bytes.all(c => c.is_letter() or c.is_digit() or c == '_') {
-      fail Invalid { message: "names of {what} are made of ASCII letters, digits and _" }
-    }
+  if not names.all(name => is_name(name)) {
+    fail Invalid { message: "names of {what} are made of ASCII letters, digits and _" }
   }
 }
 
+pub spec fn OutcomeName.word(self) -> [u8] { [@symbol, '='] + @name }
+
+pub spec fn Layout.lines(self) -> [[u8]] {
+  [
+    line_of("turns", @turns),
+    line_of("pieces", @pieces),
+    line_of("outcomes", @outcomes.map(outcome => outcome.word())),
+    "board",
+  ] + @board.rows()
+}
+
+pub spec fn line_of(keyword: [u8], words: [[u8]]) -> [u8] { keyword + " " + words.join(" ") }
+
+// What `header` returns.
+pub spec fn Layout.text(self) -> [u8] { text_of(@lines()) }
+
 pub fn Layout.parse(text: [u8]) -> Layout {
+  claim every layout: Layout {
+    if text == layout.text() { succeeds and result == layout }
+  }
+
+  prove every layout: Layout { is_utf8(layout.text()) } by { lines_read_back(layout) }
   header = text.utf8() else fail Invalid { message: "the header isn't UTF-8" }
   lines = filled_lines(header)
+  prove every layout: Layout {
+    if text == layout.text() { lines == layout.lines() }
+  } by {
+    lines_read_back(layout)
+    plain_text.lines_read_back(layout.lines())
+  }
+
+  Layout.from_lines(lines)
+}
+
+fn Layout.from_lines(lines: [Str]) -> Layout {
+  claim every layout: Layout {
+    if lines == layout.lines() { succeeds and result == layout }
+  }
+
+  prove every layout: Layout {
+    if lines == layout.lines() {
+      lines.size > 4
+        and lines[0].word_list() == ["turns"] + layout.turns
+        and lines[1].word_list() == ["pieces"] + layout.pieces
+        and lines[2].word_list() == ["outcomes"] + layout.outcomes.map(outcome => outcome.word())
+        and lines[3].word_list() == ["board"]
+        and lines[4..] == layout.board.rows()
+    }
+  } by {
+    lines_read_back(layout)
+  }
+
   turns = words_after("turns", lines.get(0))
   pieces = words_after("pieces", lines.get(1))
-  outcomes = words_after("outcomes", lines.get(2)).map(word => parse_outcome(word))
+  outcomes = parse_outcomes(words_after("outcomes", lines.get(2)))
   if not words_after("board", lines.get(3)).is_empty() {
     fail Invalid { message: "the board's rows go on the lines after the word board" }
   }
 
-  Layout.new(parse_board(lines[4..].join("\n")), turns, pieces, outcomes)
+  board = board_from(lines[4..])
+  prove every layout: Layout {
+    if lines == layout.lines() {
+      (board, turns, pieces, outcomes)
+        == (layout.board, layout.turns, layout.pieces, layout.outcomes)
+    }
+  }
+
+  Layout.new(board, turns, pieces, outcomes)
 }
 
-pub fn parse_board(drawing: Str) -> Board {
-  Board.parse(filled_lines(drawing)) catch problem { fail Invalid { message: problem.message } }
+pub fn parse_board(drawing: Str) -> Board { board_from(filled_lines(drawing)) }
+
+fn board_from(rows: [Str]) -> Board {
+  claim every board: Board {
+    if rows == board.rows() { succeeds and result == board }
+  }
+
+  Board.parse(rows) catch problem { fail Invalid { message: problem.message } }
 }
 
 fn filled_lines(text: Str) -> List<Str> {
+  claim if (every c in text { c < 128 }) and (every line in text.line_list() { is_line(line) }) {
+    result == text.line_list()
+  }
+
+  prove every line in text.line_list() { not is_line(line) or line.trim() == line } by {
+    if is_line(line) { plain_text.nothing_to_trim(line) }
+  }
+
   text.lines().map(line => line.trim()).filter(line => not line.is_empty())
 }
 
 fn words_after(keyword: Str, line: Str?) -> List<Text> {
+  claim if line is some(text) and text.word_list().first() == keyword {
+    succeeds and result == text.word_list()[1..]
+  }
+
+  claim if succeeds { line is not none }
+
   words = (line else "").words().list()
   if words.first() != keyword {
     fail Invalid { message: "expected a line that begins with the word {keyword}" }
@@ -110,7 +228,18 @@ fn words_after(keyword: Str, line: Str?) -> List<Text> {
   words[1..].map(word => "{word}")
 }
 
+fn parse_outcomes(words: [Text]) -> List<OutcomeName> {
+  claim every outcomes: List<OutcomeName> {
+    if words == outcomes.map(outcome => outcome.word()) { succeeds and result == outcomes }
+  }
+
+  words.map(word => parse_outcome(word))
+}
+
 fn parse_outcome(word: Str) -> OutcomeName {
+  claim succeeds == (word.size >= 2 and word[1] == '=')
+  claim if succeeds { result.symbol == word[0] and result.name == word.bytes[2..] }
+
   if word.size < 2 or word[1] != '=' {
     fail Invalid { message: "an outcome is written as a symbol, = and a name, as in w=win" }
   }
@@ -119,7 +248,10 @@ fn parse_outcome(word: Str) -> OutcomeName {
 }
 
 pub fn Layout.header(self) -> Text {
+  claim result == @text()
+
   outcomes = @outcomes.map(outcome => "{Char(outcome.symbol)}={outcome.name}")
+  prove outcomes == @outcomes.map(outcome => outcome.word())
   "turns {@turns.join(" ")}\npieces {@pieces.join(" ")}\noutcomes {outcomes.join(" ")}\n"
     + "board\n{@board.drawing()}"
 }
@@ -149,16 +281,6 @@ pub spec fn squares_in(index: Int, board_size: Int, pieces: Int) -> [Int] {
 
   if pieces <= 0 { return [] }
   squares_in(index / board_size, board_size, pieces - 1) + [index % board_size]
-}
-
-proof fn turn_is_in_range(index: Int, board_size: Int, pieces: Int, turns: Int) {
-  require board_size > 0, pieces >= 0, 0 <= index < turns * board_size.power(pieces)
-  decreases pieces
-  claim 0 <= turn_in(index, board_size, pieces) < turns
-
-  if pieces > 0 {
-    turn_is_in_range(index / board_size, board_size, pieces - 1, turns)
-  }
 }
 
 pub fn Layout.index_of(self, position: Position) -> Size {
@@ -273,19 +395,4 @@ pub fn Layout.find_position(self, turn_name: Str, square_names: [Text]) -> Size 
   }
 
   found
-}
-
-proof fn same_digits(a: Int, b: Int, board_size: Int, pieces: Int) {
-  require a >= 0, b >= 0, board_size > 0
-  require turn_in(a, board_size, pieces) == turn_in(b, board_size, pieces)
-  require squares_in(a, board_size, pieces) == squares_in(b, board_size, pieces)
-  decreases max(pieces, 0)
-  claim a == b
-
-  if pieces > 0 {
-    prove squares_in(a, board_size, pieces)[pieces - 1] == a % board_size
-    prove squares_in(a, board_size, pieces)[..pieces - 1]
-      == squares_in(a / board_size, board_size, pieces - 1)
-    same_digits(a / board_size, b / board_size, board_size, pieces - 1)
-  }
 }

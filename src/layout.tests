@@ -46,3 +46,8 @@ test "every printable symbol but - can be an outcome's" {
   expect refusal(sample.replace("w=win ==draw", words.filter(word => word[0] != '-').join(" ")))
     == "accepted"
 }
+
+test "a header with names that are its own keywords reads back" {
+  text = "turns board turns\npieces positions pieces\noutcomes #=outcomes .=board\nboard\n#\n*\n"
+  expect Layout.parse(text).header() == text
+}
