@@ -135,7 +135,11 @@ pub spec fn Layout.lines(self) -> [[u8]] {
 pub spec fn line_of(keyword: [u8], words: [[u8]]) -> [u8] { keyword + " " + words.join(" ") }
 
 // What `header` returns.
-pub spec fn Layout.text(self) -> [u8] { text_of(@lines()) }
+pub spec fn Layout.text(self) -> [u8] {
+  opaque
+
+  text_of(@lines())
+}
 
 pub fn Layout.parse(text: [u8]) -> Layout {
   claim every layout: Layout {

@@ -30,12 +30,17 @@ pub type Measure =
 // Returns the measures that make sense for a layout. A rules file names a measure by its place in
 // this list, so any change here needs a new version of that format.
 pub fn all(layout: Layout) -> List<Measure> {
+  claim never panics
+  claim terminates
   claim result.all(measure => measure.fits(layout.pieces.size))
 
+  proof layout.has_few_pieces()
   pieces = layout.pieces.size
   has_goal = layout.board.ground.has(:goal)
   var found: List<Measure> = [:turn]
   for a in 0..pieces {
+    invariant found.size <= 1 + 9 * a
+
     found.extend([:column(a), :row(a), :edge(a), :exits(a)])
     if pieces > 2 {
       found.extend([:open_lanes(a), :nearest(:steps, a), :nearest(:hops, a)])
@@ -45,13 +50,21 @@ pub fn all(layout: Layout) -> List<Measure> {
   }
 
   for a in 0..pieces {
+    invariant found.size <= 500 + 6000 * a
+
     for b in a + 1..pieces {
+      invariant found.size <= 500 + 6000 * a + 120 * b
+
       found.extend([:lane(a, b), :color(a, b), :columns_apart(a, b), :rows_apart(a, b)])
       found.extend([:column_lead(a, b), :row_lead(a, b)])
-      for gait in Gait.all {
+      for done, gait in Gait.all {
+        invariant found.size <= 506 + 6000 * a + 120 * b + 50 * done
+
         found.push(:distance(gait, a, b))
         if has_goal { found.push(:goal_race(gait, a, b)) }
         for target in 0..pieces {
+          invariant found.size <= 508 + 6000 * a + 120 * b + 50 * done + target
+
           if target != a and target != b { found.push(:piece_race(gait, a, b, target)) }
         }
       }

@@ -7,6 +7,7 @@
 //   4 bytes   the CRC-32 of all that came before, lowest byte first
 import crc
 import cursor
+import leb128
 import masks
 import parallel
 import cpu/simd512
@@ -275,10 +276,48 @@ fn Packed.plain_word(self, source: Table, atlas: Atlas, word: Size) -> u64 {
   masks.bitmask_x64(k => is_wrong[k])
 }
 
+// The file is for this layout, rules and exceptions.
+pub spec fn Packed.is_spelled_by(self, file: [u8]) -> Bool {
+  end = file.size - checksum_size
+  end > magic.size
+    and file.starts_with(magic + [u8(version)])
+    and @has_parts(file[magic.size + 1..end])
+    and file.le32(end) == crc.crc32(0, file[..end])
+}
+
+spec fn Packed.has_parts(self, parts: [u8]) -> Bool {
+  front = front_bytes(@layout, @list)
+  @list.is_writable(@layout)
+    and parts.starts_with(front)
+    and exceptions.spells(parts[front.size..], @exceptions, @layout)
+}
+
+pub spec fn front_bytes(shape: Layout, list: RuleList) -> [u8] {
+  leb128.encoding(shape.text().size) + shape.text() + list.bytes(shape)
+}
+
+// The size of a file that has these rules, and exceptions at these indexes.
+pub spec fn size_with(shape: Layout, list: RuleList, indexes: [Int]) -> Int {
+  magic.size
+    + 1
+    + front_bytes(shape, list).size
+    + checksum_size
+    + exceptions.size_for(exceptions.widths(indexes), shape)
+}
+
 pub fn Packed.encode(self) -> List<u8> {
+  claim @is_spelled_by(result)
+  claim result.size == size_with(@layout, @list, exceptions.indexes_of(@exceptions))
+
   var out = encode_rules(@layout, @list)
-  out.append(exceptions.encode(@exceptions, @layout))
+  table = exceptions.encode(@exceptions, @layout)
+  out.extend(table)
+  spec contents = out
+  prove contents[magic.size + 1..] == front_bytes(@layout, @list) + table
+  prove contents[magic.size + 1..][front_bytes(@layout, @list).size..] == table
   out.put_le32(crc.crc32(0, out))
+  prove out[..contents.size] == contents
+    and out[magic.size + 1..contents.size] == contents[magic.size + 1..]
   out
 }
 
@@ -288,14 +327,25 @@ pub fn size_without_exceptions(shape: Layout, list: RuleList) -> Size {
 }
 
 fn encode_rules(shape: Layout, list: RuleList) -> List<u8> {
+  claim list.is_writable(shape)
+  claim result == magic + [u8(version)] + front_bytes(shape, list)
+
   var out = concat([magic, [u8(version)]])
   cursor.put_length_prefixed(edit out, shape.header())
   Codec.new(shape).write(list, edit out)
   out
 }
 
+// A file reads back as it was written.
+pub proof fn reads_back(small: Packed) {
+  claim if small.encode() returns file { decode(file) == small }
+}
+
 pub fn decode(file: [u8]) -> Packed {
   claim never panics
+  claim every small: Packed {
+    if small.is_spelled_by(file) { succeeds and result == small }
+  }
 
   if not file.starts_with(magic) { fail Invalid { message: "this isn't a rules file" } }
   end = file.size - checksum_size
@@ -313,8 +363,35 @@ pub fn decode(file: [u8]) -> Packed {
 }
 
 fn decode_parts(parts: [u8]) -> Packed {
+  claim every small: Packed {
+    if small.has_parts(parts) { succeeds and result == small }
+  }
+
   var input = cursor.new(parts)
-  shape = Layout.parse(input.length_prefixed())
+  shape = read_layout(edit input)
+  prove every small: Packed {
+    if small.has_parts(parts) {
+      shape == small.layout and small.list.begins(input.rest, shape)
+    }
+  }
+
   list = Codec.new(shape).read(edit input)
+  prove every small: Packed {
+    if small.has_parts(parts) {
+      list == small.list and input.rest == parts[front_bytes(shape, list).size..]
+    }
+  }
+
   Packed { list, exceptions: exceptions.decode(input.rest, shape), layout: shape }
+}
+
+fn read_layout(edit input: cursor.Cursor) -> Layout {
+  claim every shape: Layout {
+    spec bytes = leb128.encoding(shape.text().size) + shape.text()
+    if (old input.rest).starts_with(bytes) {
+      succeeds and result == shape and old input.rest == bytes + input.rest
+    }
+  }
+
+  Layout.parse(input.length_prefixed())
 }

@@ -128,11 +128,8 @@ pub fn RuleList.text(self, layout: Layout) -> Text {
 pub spec fn numbering(layout: Layout) -> [Measure] {
   opaque
 
-  all_measures(layout) else []
+  measures.all(layout)
 }
-
-// To a proof, this is none only if memory runs out.
-fn all_measures(layout: Layout) -> List<Measure>? { measures.all(layout) }
 
 // A test's value is the highest digit of its number. Values are mostly small, so it takes two
 // bytes.
@@ -176,7 +173,7 @@ pub type Codec { pub readonly layout: Layout, measures: List<Measure> } where me
 pub fn Codec.new(take layout: Layout) -> Codec {
   claim result.layout == layout
 
-  Codec { measures: all_measures(layout) else panic("it always returns a list"), layout }
+  Codec { measures: measures.all(layout), layout }
 }
 
 pub fn Codec.write(self, list: RuleList, edit out: List<u8>) {

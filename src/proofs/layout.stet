@@ -57,3 +57,21 @@ proof fn same_digits(a: Int, b: Int, board_size: Int, pieces: Int) {
     same_digits(a / board_size, b / board_size, board_size, pieces - 1)
   }
 }
+
+// Each piece at least doubles the number of positions.
+pub proof fn Layout.has_few_pieces(self) {
+  claim @pieces.size <= 48
+
+  if @pieces.size > 48 {
+    at_least_doubles(@board.size(), 49)
+    prove @board.size().power(49) <= @board.size().power(@pieces.size)
+  }
+}
+
+proof fn at_least_doubles(base: Int, count: Int) {
+  require base >= 2, count >= 0
+  decreases count
+  claim base.power(count) >= 1 << count
+
+  if count > 0 { at_least_doubles(base, count - 1) }
+}
