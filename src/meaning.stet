@@ -111,6 +111,13 @@ pub spec fn applies(rule: Rule, board: Board, turn: Int, at: [Int]) -> Bool {
   every test in rule.tests { passes(test, board, turn, at) }
 }
 
+// No rule above number `rule` applies.
+pub spec fn reaches(list: RuleList, rule: Int, board: Board, turn: Int, at: [Int]) -> Bool {
+  require rule <= list.rules.size
+
+  every k in 0..rule { not applies(list.rules[k], board, turn, at) }
+}
+
 // The outcome by the rules from number `first` on: that of the first one that applies.
 pub spec fn outcome_from(
   list: RuleList,

@@ -56,8 +56,83 @@ pub spec fn Packed.spares_illegal(self, source: Table) -> Bool {
 
 // The position is legal, and the rules by themselves get it wrong.
 pub spec fn is_misruled(source: Table, list: RuleList, index: Int) -> Bool {
-  source.entry(index) != illegal
+  0 <= index < source.layout.position_count
+    and source.entry(index) != illegal
     and source.entry(index) != meaning.ruled(list, source.layout, index)
+}
+
+// The indexes of all such positions, in order.
+pub spec fn misruled(source: Table, list: RuleList) -> [Int] {
+  opaque
+
+  range_list(0, source.layout.position_count).filter(index => is_misruled(source, list, index))
+}
+
+// The size of the file that these rules make, with the exceptions that the table then needs.
+pub spec fn file_size(source: Table, list: RuleList) -> Int {
+  size_with(source.layout, list, misruled(source, list))
+}
+
+// It's faithful to the table, and has just the exceptions that it needs for that.
+pub spec fn Packed.is_packing_of(self, source: Table) -> Bool {
+  @is_faithful(source)
+    and @spares_illegal(source)
+    and exceptions.indexes_of(@exceptions) == misruled(source, @list)
+}
+
+pub spec fn rises(indexes: [Int]) -> Bool {
+  every j in 0..indexes.size {
+    every i in 0..j { indexes[i] < indexes[j] }
+  }
+}
+
+// These are the indexes of the misruled positions below `end`, in order.
+pub spec fn lists_misruled(indexes: [Int], source: Table, list: RuleList, end: Int) -> Bool {
+  rises(indexes)
+    and (every index in indexes { index < end and is_misruled(source, list, index) })
+    and every index in 0..end {
+      if is_misruled(source, list, index) { indexes.has(index) }
+    }
+}
+
+pub proof fn only_listing(indexes: [Int], source: Table, list: RuleList) {
+  require lists_misruled(indexes, source, list, source.layout.position_count)
+  claim indexes == misruled(source, list)
+
+  unfold misruled(source, list)
+  listing_up_to(indexes, source, list, source.layout.position_count)
+}
+
+proof fn listing_up_to(indexes: [Int], source: Table, list: RuleList, end: Int) {
+  require end >= 0, lists_misruled(indexes, source, list, end)
+  decreases end
+  claim indexes == range_list(0, end).filter(index => is_misruled(source, list, index))
+
+  if end == 0 {
+    prove indexes.size == 0 or is_misruled(source, list, indexes[0])
+  } else if is_misruled(source, list, end - 1) {
+    prove indexes.has(end - 1) and indexes[indexes.size - 1] == end - 1
+    listing_up_to(indexes[..indexes.size - 1], source, list, end - 1)
+  } else {
+    listing_up_to(indexes, source, list, end - 1)
+  }
+}
+
+proof fn is_packing(small: Packed, source: Table) {
+  require small.is_faithful(source)
+  require every exception in small.exceptions { is_misruled(source, small.list, exception.index) }
+  claim small.is_packing_of(source)
+
+  indexes = exceptions.indexes_of(small.exceptions)
+  prove every index in 0..source.layout.position_count {
+    if is_misruled(source, small.list, index) { indexes.has(index) }
+  } by {
+    if small.exceptions.find_where(exception => exception.index == index) is some(at) {
+      prove indexes[at] == index
+    }
+  }
+
+  only_listing(indexes, source, small.list)
 }
 
 // These are just the exceptions that the positions from `start` up to `end` need.
@@ -92,7 +167,7 @@ pub fn pack(source: Table, atlas: Atlas, list: RuleList) -> Packed {
   proved require atlas.is_for(source.layout)
   claim result.is_faithful(source)
   claim result.spares_illegal(source)
-  claim result.list == list
+  claim result.is_packing_of(source) and result.list == list
 
   if not ruling.suits(source.layout) { return plain_pack(source, atlas, list) }
   proof ruling.size_of_table(source.layout)
@@ -109,7 +184,9 @@ pub fn pack(source: Table, atlas: Atlas, list: RuleList) -> Packed {
     found.extend(part)
   }
 
-  Packed { layout: source.layout, list, exceptions: found }
+  small = Packed { layout: source.layout, list, exceptions: found }
+  proof is_packing(small, source)
+  small
 }
 
 proof fn joined(
@@ -169,16 +246,21 @@ inline fn mismatches(cells: [u8; 64], given: [Outcome; 64]) -> u64 {
 // This asks the rules about one position at a time, as a lookup does.
 fn plain_pack(source: Table, atlas: Atlas, list: RuleList) -> Packed {
   proved require list.fits(source.layout), atlas.is_for(source.layout)
-  claim result.is_faithful(source)
-  claim result.spares_illegal(source)
-  claim result.list == list
+  claim result.is_packing_of(source) and result.list == list
 
   ruled = parallel.filled_by(source.layout.position_count, index => {
     if source.cell(index) == illegal { return list.otherwise }
     list.outcome(atlas, source.layout.position_at(index))
   })
 
-  Packed { layout: source.layout, list, exceptions: exceptions.collect(source.cells(), ruled) }
+  small = Packed {
+    layout: source.layout,
+    list,
+    exceptions: exceptions.collect(source.cells(), ruled),
+  }
+
+  proof is_packing(small, source)
+  small
 }
 
 pub fn Packed.outcome(self, atlas: Atlas, index: Size) -> Outcome {

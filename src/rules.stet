@@ -59,20 +59,42 @@ pub inline fn Test.passes(self, atlas: Atlas, position: Position) -> Bool {
   }
 }
 
-// Returns the index of the first rule that applies.
-pub fn RuleList.deciding_rule(self, atlas: Atlas, position: Position) -> Int? {
+// Returns the index of the first rule that applies, from number `first` on.
+pub fn RuleList.deciding_rule(self, atlas: Atlas, position: Position, first: Size = 0) -> Int? {
+  require first <= @rules.size
   proved require @can_judge(atlas, position)
   claim never panics
   claim if result is some(index) {
-    0 <= index < @rules.size
+    first <= index < @rules.size
       and meaning.applies(@rules[index], atlas.board, position.turn, position.squares)
   }
 
-  claim every k in 0..(result else @rules.size) {
+  claim every k in first..(result else @rules.size) {
     not meaning.applies(@rules[k], atlas.board, position.turn, position.squares)
   }
 
-  @rules.find_where(rule => rule.tests.all(test => test.passes(atlas, position)))
+  claim every k in first..=(result else @rules.size) {
+    meaning.outcome_from(self, k, atlas.board, position.turn, position.squares)
+      == @outcome_by(result)
+  }
+
+  var index = first
+  while index < @rules.size and not @rules[index].tests.all(test => test.passes(atlas, position)) {
+    invariant first <= index <= @rules.size
+    invariant every k in first..index {
+      not meaning.applies(@rules[k], atlas.board, position.turn, position.squares)
+        and meaning.outcome_from(self, k, atlas.board, position.turn, position.squares)
+          == meaning.outcome_from(self, index, atlas.board, position.turn, position.squares)
+    }
+
+    index += 1
+  }
+
+  if index < @rules.size { index } else { none }
+}
+
+pub fn RuleList.outcome_by(self, rule: Int?) -> Outcome {
+  if rule is some(index) { @rules[index].outcome } else { @otherwise }
 }
 
 pub fn RuleList.outcome(self, atlas: Atlas, position: Position) -> Outcome {
@@ -80,13 +102,7 @@ pub fn RuleList.outcome(self, atlas: Atlas, position: Position) -> Outcome {
   claim never panics
   claim result == meaning.outcome_from(self, 0, atlas.board, position.turn, position.squares)
 
-  deciding = @deciding_rule(atlas, position)
-  prove every k in 0..=(deciding else @rules.size) {
-    meaning.outcome_from(self, k, atlas.board, position.turn, position.squares)
-      == meaning.outcome_from(self, 0, atlas.board, position.turn, position.squares)
-  }
-
-  if deciding is some(index) { @rules[index].outcome } else { @otherwise }
+  @outcome_by(@deciding_rule(atlas, position))
 }
 
 // A difference reads better as a comparison, so a - b <= -1 is written as a <= b - 1.

@@ -28,17 +28,20 @@ pub proof fn size_of_table(layout: Layout) {
 // What a block's positions have in common.
 pub data Setting { turn: Size, fixed: List<Square> } where fixed.size <= 6
 
+pub spec fn Setting.describes(self, layout: Layout, block: Int) -> Bool {
+  @fixed.size + 2 == layout.pieces.size and every j in 0..64 {
+    every k in 0..64 {
+      spec index = block * block_size + 64 * j + k
+      turn_in(index, 64, layout.pieces.size) == @turn
+        and squares_in(index, 64, layout.pieces.size) == @fixed + [j, k]
+    }
+  }
+}
+
 pub fn Setting.of(layout: Layout, block: Size) -> Setting {
   proved require suits(layout), block * block_size < layout.position_count
   claim never panics
-  claim result.fixed.size + 2 == layout.pieces.size
-  claim every j in 0..64 {
-    every k in 0..64 {
-      spec index = block * block_size + 64 * j + k
-      turn_in(index, 64, layout.pieces.size) == result.turn
-        and squares_in(index, 64, layout.pieces.size) == result.fixed + [j, k]
-    }
-  }
+  claim result.describes(layout, block)
 
   proof size_of_table(layout)
   prove every j in 0..64 {

@@ -6,6 +6,7 @@ import ./packed { Packed }
 import ./ranking { Breadth }
 import ./search { Attempt, Plan, Search }
 import ./tables { Table }
+import ./worth
 
 // No one plan is best for every table. A rare outcome is seldom a good one to end the list with.
 const breadths: [Breadth; 2] = [1, 2]
@@ -22,6 +23,8 @@ pub spec fn is_file_for(file: [u8], source: Table) -> Bool {
 pub fn shrink(source: Table, max_rules: Size) -> Shrunk {
   claim result.small.is_faithful(source)
   claim result.small.spares_illegal(source)
+  claim result.file.size == packed.file_size(source, result.small.list)
+  claim worth.all_pay(source, result.small.list)
   claim packed.decode(result.file) == result.small
   claim is_file_for(result.file, source)
   claim every attempt in result.attempts { result.file.size <= attempt.size }
@@ -34,9 +37,10 @@ pub fn shrink(source: Table, max_rules: Size) -> Shrunk {
   )
   best = attempts.min_by(attempt => attempt.size) else panic("there's always a plan")
 
-  small = packed.pack(source, atlas, best.list)
+  found = packed.pack(source, atlas, best.list)
+  if found.encode().size != best.size { panic("the search was wrong about the file's size") }
+  small = worth.prune(source, atlas, found)
   file = small.encode()
-  if file.size != best.size { panic("the search was wrong about the file's size") }
   restored = packed.decode(file) catch _ { panic("the file can't be read back") }
   if restored != small { panic("the file doesn't read back the same") }
   Shrunk { attempts, small, file }

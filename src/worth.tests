@@ -1,0 +1,41 @@
+import random
+import ./rules { Rule }
+import ./samples
+
+fn plain_size(source: Table, atlas: Atlas, list: RuleList) -> Size {
+  packed.pack(source, atlas, list).encode().size
+}
+
+fn dropped(list: RuleList, at: Size) -> RuleList {
+  var shorter = copy list
+  _ = shorter.rules.remove(at)
+  shorter
+}
+
+// The table follows the rules apart from some noise, but not all of them pay, and one is repeated.
+fn expect_pruned(shape: Layout, seed: u64) {
+  (atlas, source) = (Atlas.new(shape), samples.random_table(shape, seed))
+  var rng = random.new(seed)
+  var list = samples.random_list(shape, atlas, edit rng)
+  list.rules.push(list.rules[0])
+  for at, tally in tallies_without(source, atlas, list) {
+    expect tally.gaps == Gaps.of(packed.pack(source, atlas, dropped(list, at)).exceptions)
+  }
+
+  small = prune(source, atlas, packed.pack(source, atlas, list))
+  size = small.encode().size
+  expect small.list.rules.size < list.rules.size and size < plain_size(source, atlas, list)
+  for at in 0..small.list.rules.size {
+    expect plain_size(source, atlas, dropped(small.list, at)) > size
+  }
+}
+
+test "rules that don't pay are dropped, from any small table" (seed: u64) {
+  set_time_limit(120s)
+  expect_pruned(samples.small_layout(), seed)
+}
+
+test "they're dropped on 64 squares, and from a table of several batches" {
+  set_time_limit(120s)
+  expect_pruned(samples.chess_sized(each(2, 3)), 1)
+}
