@@ -107,6 +107,17 @@ pub spec fn passes(test: Test, board: Board, turn: Int, at: [Int]) -> Bool {
   }
 }
 
+// A test that ignores a piece has the same answer wherever that piece is.
+pub proof fn ignored(test: Test, board: Board, turn: Int, at: [Int], moved: [Int], piece: Int) {
+  require test.measure.ignores(piece), at.size == moved.size
+  require every other in 0..at.size { other == piece or at[other] == moved[other] }
+  claim passes(test, board, turn, at) == passes(test, board, turn, moved)
+
+  prove reading(test.measure, board, turn, at) == reading(test.measure, board, turn, moved) by {
+    cases test.measure
+  }
+}
+
 pub spec fn applies(rule: Rule, board: Board, turn: Int, at: [Int]) -> Bool {
   every test in rule.tests { passes(test, board, turn, at) }
 }

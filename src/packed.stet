@@ -15,6 +15,7 @@ import ./atlas { Atlas }
 import ./bits { Block, Dense, block_words, word_bits }
 import ./exceptions { Exception }
 import ./layout { Invalid, Layout, Outcome }
+import ./lookups
 import ./meaning
 import ./rules { Codec, RuleList }
 import ./ruling { Ruling, block_size }
@@ -248,10 +249,14 @@ fn plain_pack(source: Table, atlas: Atlas, list: RuleList) -> Packed {
   proved require list.fits(source.layout), atlas.is_for(source.layout)
   claim result.is_packing_of(source) and result.list == list
 
-  ruled = parallel.filled_by(source.layout.position_count, index => {
-    if source.cell(index) == illegal { return list.otherwise }
-    list.outcome(atlas, source.layout.position_at(index))
-  })
+  words = parallel.filled_by(
+    source.word_count(),
+    word => lookups.word_outcomes(source, atlas, list, word),
+  )
+  ruled = List.filled_by(source.layout.position_count, index => words[index / 64][index % 64])
+  prove every index, outcome in ruled { lookups.is_ruled_so(source, list, index, outcome) } by {
+    prove index == index / 64 * 64 + index % 64
+  }
 
   small = Packed {
     layout: source.layout,

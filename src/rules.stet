@@ -5,6 +5,7 @@
 import cursor { Cursor }
 import leb128
 import ./atlas { Atlas }
+import ./board { Board }
 import ./layout { Invalid, Layout, Outcome, Position }
 import ./meaning
 import ./measures { Measure }
@@ -59,27 +60,45 @@ pub inline fn Test.passes(self, atlas: Atlas, position: Position) -> Bool {
   }
 }
 
-// Returns the index of the first rule that applies, from number `first` on.
-pub fn RuleList.deciding_rule(self, atlas: Atlas, position: Position, first: Size = 0) -> Int? {
+// From number `first` on, this is the first rule that applies, and so it gives the outcome.
+pub spec fn RuleList.is_decided_by(
+  self,
+  rule: Int?,
+  first: Int,
+  board: Board,
+  turn: Int,
+  at: [Int],
+) -> Bool {
+  end = rule else @rules.size
+  0 <= first <= end
+    and (rule is none or (end < @rules.size and meaning.applies(@rules[end], board, turn, at)))
+    and (every k in first..end { not meaning.applies(@rules[k], board, turn, at) })
+    and every k in first..=end {
+      meaning.outcome_from(self, k, board, turn, at) == (@rules.get(end)?.outcome else @otherwise)
+    }
+}
+
+// Returns the index of the first rule that applies, from number `first` on. `is_barred` may mark
+// rules that are already known not to.
+pub fn RuleList.deciding_rule(
+  self,
+  atlas: Atlas,
+  position: Position,
+  first: Size = 0,
+  is_barred: [Bool] = [],
+) -> Int? {
   require first <= @rules.size
   proved require @can_judge(atlas, position)
+  proved require every k, rule in @rules {
+    is_barred.get(k) != true
+      or not meaning.applies(rule, atlas.board, position.turn, position.squares)
+  }
+
   claim never panics
-  claim if result is some(index) {
-    first <= index < @rules.size
-      and meaning.applies(@rules[index], atlas.board, position.turn, position.squares)
-  }
-
-  claim every k in first..(result else @rules.size) {
-    not meaning.applies(@rules[k], atlas.board, position.turn, position.squares)
-  }
-
-  claim every k in first..=(result else @rules.size) {
-    meaning.outcome_from(self, k, atlas.board, position.turn, position.squares)
-      == @outcome_by(result)
-  }
+  claim @is_decided_by(result, first, atlas.board, position.turn, position.squares)
 
   var index = first
-  while index < @rules.size and not @rules[index].tests.all(test => test.passes(atlas, position)) {
+  while index < @rules.size {
     invariant first <= index <= @rules.size
     invariant every k in first..index {
       not meaning.applies(@rules[k], atlas.board, position.turn, position.squares)
@@ -87,10 +106,15 @@ pub fn RuleList.deciding_rule(self, atlas: Atlas, position: Position, first: Siz
           == meaning.outcome_from(self, index, atlas.board, position.turn, position.squares)
     }
 
+    if is_barred.get(index) != true
+        and @rules[index].tests.all(test => test.passes(atlas, position)) {
+      return index
+    }
+
     index += 1
   }
 
-  if index < @rules.size { index } else { none }
+  none
 }
 
 pub fn RuleList.outcome_by(self, rule: Int?) -> Outcome {

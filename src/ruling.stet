@@ -231,10 +231,9 @@ proof fn ignored(tests: [Test], board: Board, turn: Int, at: [Int], moved: [Int]
   claim pass_all(tests, board, turn, at) == pass_all(tests, board, turn, moved)
 
   prove every test in tests {
-    meaning.reading(test.measure, board, turn, at)
-      == meaning.reading(test.measure, board, turn, moved)
+    meaning.passes(test, board, turn, at) == meaning.passes(test, board, turn, moved)
   } by {
-    cases test.measure
+    meaning.ignored(test, board, turn, at, moved, piece)
   }
 }
 

@@ -9,10 +9,11 @@ import ./atlas { Atlas }
 import ./bits { Block, block_words, word_bits }
 import ./board { Board }
 import ./exceptions { Gaps }
-import ./layout { Layout, Outcome, squares_in, turn_in }
+import ./layout { Layout, Outcome, Position, squares_in, turn_in }
+import ./lookups { Lookups }
 import ./meaning
 import ./packed { Packed, is_misruled }
-import ./rules { Codec, RuleList }
+import ./rules { Codec, Rule, RuleList }
 import ./ruling { Ruling, Setting, block_size }
 import ./tables { Table, illegal }
 
@@ -379,6 +380,13 @@ inline fn Verdict.is_wrong_if_dropped(self, at: Int) -> Bool {
   if @rule == at { @is_wrong_without } else { @is_wrong }
 }
 
+spec fn Verdict.describes(self, source: Table, list: RuleList, index: Int) -> Bool {
+  every at in 0..list.rules.size {
+    (if @rule == at { @is_wrong_without } else { @is_wrong })
+      == is_misruled(source, without(list, at), index)
+  }
+}
+
 // This asks the rules about one position at a time, as a lookup does.
 fn plain_mistakes_without(source: Table, atlas: Atlas, list: RuleList, block: Size) -> List<Block> {
   proved require atlas.is_for(source.layout), list.fits(source.layout)
@@ -413,7 +421,15 @@ fn plain_words_without(source: Table, atlas: Atlas, list: RuleList, start: Size)
   claim result.size == list.rules.size
   claim every at, word in result { is_word_without(word, source, list, at, start) }
 
-  verdicts = List.filled_by(word_bits, k => verdict(source, atlas, list, start + k))
+  var verdicts = List<Verdict>(), lookups = Lookups.new(source.layout, atlas, list)
+  for index in start..start + word_bits {
+    invariant lookups.layout == source.layout and lookups.list == list
+    invariant verdicts.size == index - start
+    invariant every k, found in verdicts { found.describes(source, list, start + k) }
+
+    verdicts.push(verdict(source, edit lookups, index))
+  }
+
   wrong = masks.bitmask_x64(k => verdicts[k].is_wrong)
   var words = List.filled(list.rules.size, wrong)
   for k, found in verdicts {
@@ -433,12 +449,13 @@ fn plain_words_without(source: Table, atlas: Atlas, list: RuleList, start: Size)
   words
 }
 
-fn verdict(source: Table, atlas: Atlas, list: RuleList, index: Size) -> Verdict {
-  proved require atlas.is_for(source.layout), list.fits(source.layout)
-  claim every at in 0..list.rules.size {
-    result.is_wrong_if_dropped(at) == is_misruled(source, without(list, at), index)
+fn verdict(source: Table, edit lookups: Lookups, index: Size) -> Verdict {
+  proved require lookups.layout == source.layout
+  claim lookups.layout == old lookups.layout and lookups.list == old lookups.list
+  claim every at in 0..lookups.list.rules.size {
+    result.is_wrong_if_dropped(at) == is_misruled(source, without(lookups.list, at), index)
   } by {
-    ruled_without(list, at, source.layout, index)
+    ruled_without(lookups.list, at, source.layout, index)
   }
 
   cell = if index < source.layout.position_count { source.cell(index) } else { illegal }
@@ -446,10 +463,9 @@ fn verdict(source: Table, atlas: Atlas, list: RuleList, index: Size) -> Verdict 
     return Verdict { rule: none, is_wrong: false, is_wrong_without: false }
   }
 
-  position = source.layout.position_at(index)
-  rule = list.deciding_rule(atlas, position)
-  is_wrong = cell != list.outcome_by(rule)
+  rule = lookups.deciding_rule(index)
+  is_wrong = cell != lookups.list.outcome_by(rule)
   at = rule else return Verdict { rule, is_wrong, is_wrong_without: is_wrong }
-  next = list.deciding_rule(atlas, position, first: at + 1)
-  Verdict { rule, is_wrong, is_wrong_without: cell != list.outcome_by(next) }
+  next = lookups.deciding_rule(index, first: at + 1)
+  Verdict { rule, is_wrong, is_wrong_without: cell != lookups.list.outcome_by(next) }
 }
