@@ -126,16 +126,44 @@ fn expect_solvers_agree(rows: [Str], hounds: Hounds) {
   expect game.solve_by_words() == game.solve_one_by_one()
 }
 
+// The board's width is any power of two. A larger `shape` has fewer walls and goals.
+fn random_rows(seed: u64, shape: u8) -> List<Text> {
+  var rng = random.new(seed)
+  ground = List.filled_by(64, _ => ["#", "#", "*", "."][min(rng.below(4 + shape / 8), 3)])
+  ground.chunks(1 << (shape % 7)).map(row => row.join(""))
+}
+
 test "words give the same table on any board of 64 squares" (seed: u64, shape: u8) {
   set_time_limit(120s)
-  var rng = random.new(seed)
-  width = 1 << (shape % 7)
-  ground = List.filled_by(64, _ => ["#", "#", "*", "."][min(rng.below(4 + shape / 8), 3)])
-  rows = ground.chunks(width).map(row => row.join(""))
-  expect_solvers_agree(rows.map(row => row[..]), 1)
+  expect_solvers_agree(random_rows(seed, shape).map(row => row[..]), 1)
 }
 
 test "words give the same table with two hounds" {
   set_time_limit(120s)
   expect_solvers_agree(meadow.lines(), 2)
+}
+
+test "they do with two hounds on boards of every width, crowded or not" {
+  set_time_limit(120s)
+  shape = u8(each(0..7) + each(7, 35, 140))
+  expect_solvers_agree(random_rows(shape, shape).map(row => row[..]), 2)
+}
+
+// Only with three does a hound's move lead to another block.
+test "they do with three hounds" {
+  set_time_limit(120s)
+  shape = u8(each(0..7) + 21)
+  expect_solvers_agree(random_rows(shape, shape).map(row => row[..]), 3)
+}
+
+test "they do with three hounds on the built-in board" {
+  set_time_limit(120s)
+  expect_solvers_agree(meadow.lines(), 3)
+}
+
+// The two solvers share their lists of moves, and the plain version doesn't.
+test "words agree with the plain version too" {
+  set_time_limit(120s)
+  shape = u8(each(0..7) + 35)
+  expect_plain_outcomes(random_rows(shape, shape).map(row => row[..]), 1)
 }
