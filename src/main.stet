@@ -129,6 +129,13 @@ fn run_probe(rules_file: cli.File, turn: Str, squares: [Text]) {
 fn run_check(rules_file: cli.File, table_file: cli.File) {
   claim never panics
 
+  // It only says that they agree if they do.
+  claim before write(_, _) {
+    any load<packed.Packed>(_, _) returned small {
+      any load_table(_) returned source { small.is_faithful(source) }
+    }
+  }
+
   small = load(rules_file, packed.decode)
   source = load_table(table_file)
   if report.disagreement(small, source) is some(message) { fail Failure.differs(message) }

@@ -28,6 +28,9 @@ fn checked_shrink(source: Table, max_rules: Size) -> Packed {
     expect plain_size(source, without) > shrunk.file.size
   }
 
+  // The search should leave no rule for `worth.prune` to drop.
+  expect shrunk.attempts.any(attempt => attempt.list == small.list)
+
   for attempt in shrunk.attempts {
     expect attempt.size == plain_size(source, attempt.list) and shrunk.file.size <= attempt.size
   }
@@ -77,6 +80,13 @@ test "the chase game's rules make its file smaller" {
 test "the built-in game, on 64 squares, keeps the promises" {
   set_time_limit(120s)
   _ = checked_shrink(chase.solve(layout.parse_board(chase.meadow), 1), 100)
+}
+
+test "tables of three and four pieces keep them" {
+  set_time_limit(120s)
+  (drawing, hounds) = each((chase.meadow, 2), ("...*\n.#..\n....", 2), ("...*\n.#..\n....", 3))
+  small = checked_shrink(chase.solve(layout.parse_board(drawing), hounds), 12)
+  expect small.list.rules.size >= 3
 }
 
 test "a table with one outcome, one piece, or no legal position needs nothing" {
