@@ -5,6 +5,8 @@
 //   …         the rule list (rules.stet)
 //   …         the exception table (exceptions.stet)
 //   4 bytes   the CRC-32 of all that came before, lowest byte first
+part proofs/packed
+
 import crc
 import cursor
 import leb128
@@ -74,6 +76,14 @@ pub spec fn file_size(source: Table, list: RuleList) -> Int {
   size_with(source.layout, list, misruled(source, list))
 }
 
+// That's the size of the file that `pack` and `encode` really make.
+pub proof fn size_is_real(source: Table, atlas: Atlas, list: RuleList) {
+  require atlas.is_for(source.layout), list.fits(source.layout)
+  claim if pack(source, atlas, list) returns small and small.encode() returns file {
+    file.size == file_size(source, list)
+  }
+}
+
 // It's faithful to the table, and has just the exceptions that it needs for that.
 pub spec fn Packed.is_packing_of(self, source: Table) -> Bool {
   @is_faithful(source)
@@ -94,46 +104,6 @@ pub spec fn lists_misruled(indexes: [Int], source: Table, list: RuleList, end: I
     and every index in 0..end {
       if is_misruled(source, list, index) { indexes.has(index) }
     }
-}
-
-pub proof fn only_listing(indexes: [Int], source: Table, list: RuleList) {
-  require lists_misruled(indexes, source, list, source.layout.position_count)
-  claim indexes == misruled(source, list)
-
-  unfold misruled(source, list)
-  listing_up_to(indexes, source, list, source.layout.position_count)
-}
-
-proof fn listing_up_to(indexes: [Int], source: Table, list: RuleList, end: Int) {
-  require end >= 0, lists_misruled(indexes, source, list, end)
-  decreases end
-  claim indexes == range_list(0, end).filter(index => is_misruled(source, list, index))
-
-  if end == 0 {
-    prove indexes.size == 0 or is_misruled(source, list, indexes[0])
-  } else if is_misruled(source, list, end - 1) {
-    prove indexes.has(end - 1) and indexes[indexes.size - 1] == end - 1
-    listing_up_to(indexes[..indexes.size - 1], source, list, end - 1)
-  } else {
-    listing_up_to(indexes, source, list, end - 1)
-  }
-}
-
-proof fn is_packing(small: Packed, source: Table) {
-  require small.is_faithful(source)
-  require every exception in small.exceptions { is_misruled(source, small.list, exception.index) }
-  claim small.is_packing_of(source)
-
-  indexes = exceptions.indexes_of(small.exceptions)
-  prove every index in 0..source.layout.position_count {
-    if is_misruled(source, small.list, index) { indexes.has(index) }
-  } by {
-    if small.exceptions.find_where(exception => exception.index == index) is some(at) {
-      prove indexes[at] == index
-    }
-  }
-
-  only_listing(indexes, source, small.list)
 }
 
 // These are just the exceptions that the positions from `start` up to `end` need.
@@ -188,19 +158,6 @@ pub fn pack(source: Table, atlas: Atlas, list: RuleList) -> Packed {
   small = Packed { layout: source.layout, list, exceptions: found }
   proof is_packing(small, source)
   small
-}
-
-proof fn joined(
-  first: [Exception],
-  second: [Exception],
-  source: Table,
-  list: RuleList,
-  middle: Int,
-  end: Int,
-) {
-  require 0 <= middle <= end
-  require are_needed(first, source, list, 0, middle), are_needed(second, source, list, middle, end)
-  claim are_needed(first + second, source, list, 0, end)
 }
 
 simd fn exceptions_in(source: Table, ruled: Ruling, block: Size) -> List<Exception> {
