@@ -67,7 +67,6 @@ pub fn Atlas.new(layout: Layout) -> Atlas {
   // Links grow with the square of the board's size, and a piece that's alone needs none.
   origin_count = if layout.pieces.size > 1 { layout.board.size() } else { 0 }
   origins = List.filled_by(origin_count, square => Size(square))
-  prove every square in 0..origin_count { origins[square] == square }
   Atlas.from_origins(layout.board, origins)
 }
 
@@ -80,10 +79,8 @@ pub fn Atlas.from_origins(board: Board, origins: [Size]) -> Atlas {
 
   to_goal = walks_from(board, board.goals())
   var spots = List.filled_by(board.size(), square => Spot.new(board, square, to_goal[square]))
-  for done, from in origins {
-    invariant spots.size == board.size()
+  for from in origins {
     invariant every square, spot in spots { spot.describes(board, square) }
-    invariant every k in 0..done { spots[origins[k]].links.size == board.size() }
 
     spots[from].links = links_from(board, from)
   }

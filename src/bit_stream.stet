@@ -54,15 +54,7 @@ proof fn written_bits(out: [u8], word: u64, start: Int, value: Int, count: Int) 
     written_bit(out, out.size, word, start + k) == bits_of(value, count)[k]
   }
 
-  if count > 0 {
-    halves(value, count)
-    written_bits(out, word, start + 1, value / 2, count - 1)
-  }
-}
-
-proof fn halves(value: Int, count: Int) {
-  require value >= 0, count > 0
-  claim value % (1 << count) == value % 2 + 2 * (value / 2 % (1 << (count - 1)))
+  if count > 0 { written_bits(out, word, start + 1, value / 2, count - 1) }
 }
 
 pub fn Output.put(edit self, value: Size, count: Size) {
@@ -135,14 +127,7 @@ pub proof fn reads_back(bytes: [u8], start: Int, value: Int, count: Int) {
   decreases count
   claim number_at(bytes, start, count) == value % (1 << count)
 
-  if count > 0 {
-    halves(value, count)
-    prove every k in 0..count - 1 {
-      bits_of(value, count)[k + 1] == bits_of(value / 2, count - 1)[k]
-    }
-
-    reads_back(bytes, start + 1, value / 2, count - 1)
-  }
+  if count > 0 { reads_back(bytes, start + 1, value / 2, count - 1) }
 }
 
 // Returns how many zeros there are before the next one, and moves past them and it.
@@ -159,14 +144,6 @@ pub fn Input.zeros(edit self) -> Size {
   loop {
     invariant @bytes == old @bytes and start <= @position
     invariant every at in start..@position { bit_at(@bytes, at) == 0 }
-
-    prove every count: Size {
-      if (old self).is_at(unary(count)) {
-        bit_at(@bytes, start + count) == 1
-          and @position <= start + count
-          and (@position == start + count or bit_at(@bytes, start + (@position - start)) == 0)
-      }
-    }
 
     if @number(1) == 1 { return @position - 1 - start }
   }

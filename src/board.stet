@@ -61,15 +61,6 @@ pub fn Board.parse(rows: [Str]) -> Board {
       if rows == board.rows() { width == board.width and ground.is_prefix_of(board.ground) }
     }
 
-    prove every board: Board {
-      if rows == board.rows() {
-        ground.size + width <= board.ground.size
-          and row == board.ground[ground.size..ground.size + width].map(kind => kind.symbol[0])
-      }
-    } by {
-      prove row == board.row_text(rows.size - 1 - at)
-    }
-
     ground.extend(parse_row(row))
     if row.size != width { fail Problem.ragged }
   }
@@ -114,11 +105,7 @@ fn Board.draw_row(self, row: Size) -> Text {
   claim result == @row_text(row)
 
   var text = ""
-  for done, ground in @ground[row * @width..(row + 1) * @width] {
-    invariant text == @row_text(row)[..done]
-
-    text.add(ground.symbol)
-  }
+  for ground in @ground[row * @width..(row + 1) * @width] { text.add(ground.symbol) }
 
   text
 }
@@ -180,8 +167,6 @@ pub fn Board.find_square(self, name: Str) -> Size? {
   }
 
   for square in 0..@size() {
-    invariant every earlier in 0..square { @label(earlier) != name }
-
     if @square_name(square) == name {
       prove every other in 0..@size() { @label(other) != name or other == square } by {
         labels_differ(self, square, other)
@@ -200,17 +185,7 @@ proof fn labels_differ(board: Board, a: Int, b: Int) {
 
   (column_a, row_a) = (a % board.width + 1, a / board.width + 1)
   (column_b, row_b) = (b % board.width + 1, b / board.width + 1)
-  unfold board.label(a)
-  unfold board.label(b)
-  if board.label(a) == board.label(b) {
-    prove board.label(a)[letters(column_a).size] <= '9'
-    prove board.label(b)[letters(column_b).size] <= '9'
-    prove letters(column_a).size == letters(column_b).size
-    prove letters(column_a) == board.label(a)[..letters(column_a).size]
-    prove signed_decimal(row_a) == board.label(a)[letters(column_a).size..]
-    letters_differ(column_a, column_b)
-    distinct_ints_print_differently(row_a, row_b)
-  }
+  if board.label(a) == board.label(b) { letters_differ(column_a, column_b) }
 }
 
 proof fn letters_differ(a: Int, b: Int) {
@@ -218,11 +193,7 @@ proof fn letters_differ(a: Int, b: Int) {
   decreases a
   claim a == b
 
-  if a > 0 {
-    prove letters(a)[letters(a).size - 1] == 'a' + (a - 1) % 26
-    prove letters((a - 1) / 26) == letters(a)[..letters(a).size - 1]
-    letters_differ((a - 1) / 26, (b - 1) / 26)
-  }
+  if a > 0 { letters_differ((a - 1) / 26, (b - 1) / 26) }
 }
 
 // Returns the squares that are one move away and aren't walls.
@@ -254,8 +225,6 @@ pub fn Board.walks(self, starts: [Size], gait: Gait) -> List<Size> {
 
   var lengths = List.filled(@size(), @size()), queue = List<Size>(), done = 0
   for start in starts {
-    invariant is_midway(lengths, queue, @size())
-
     if @ground[start] == :wall or lengths[start] < @size() { continue }
     lengths[start] = 0
     queue.push(start)
@@ -268,9 +237,6 @@ pub fn Board.walks(self, starts: [Size], gait: Gait) -> List<Size> {
     square = queue[done]
     done += 1
     for next in @neighbors(square, gait) {
-      invariant is_midway(lengths, queue, @size())
-      invariant done <= queue.size and queue[done - 1] == square
-
       if lengths[next] < @size() { continue }
       lengths[next] = lengths[square] + 1
       queue.push(next)

@@ -59,8 +59,6 @@ pub fn collect(cells: [u8], ruled: [Outcome]) -> List<Exception> {
 
   var list = List<Exception>()
   for index, cell in cells {
-    invariant is_in_order(list)
-
     if cell == illegal or cell == ruled[index] { continue }
     list.push(Exception.of(index, cell, ruled[index]))
   }
@@ -110,6 +108,7 @@ pub inline fn correct_word(
 
   spec var done = 0
   while next < list.size and list[next].index < start + 64 {
+    // The positions before `done` have had their exceptions, and the others haven't yet.
     invariant 0 <= done <= 64 and is_first_from(list, next, start + done)
     invariant every k in 0..64 {
       row[k] == if k < done { corrected(list, start + k, (old row)[k]) } else { (old row)[k] }
@@ -208,8 +207,6 @@ fn Gaps.bits_with(self, shift: Width) -> Int {
 
   var bits = 0
   for width, count in @by_width {
-    invariant bits == total_bits(@by_width, width, shift)
-
     high_width = max(width - shift, 0)
     bits += count * (high_width + 1 + stored_bits(high_width, shift))
   }
@@ -258,7 +255,6 @@ pub fn encode(list: [Exception], layout: Layout) -> List<u8> {
     invariant output.bits == stream(list[..done], shift, rank_bits(layout))
     invariant next_index == end_of(indexes_of(list[..done]))
 
-    prove list[..done + 1][..done] == list[..done]
     write_field(exception.index - next_index, exception.rank, shift, rank_bits(layout), edit output)
     next_index = exception.index + 1
   }
@@ -267,7 +263,6 @@ pub fn encode(list: [Exception], layout: Layout) -> List<u8> {
   var head = List<u8>()
   leb128.put(edit head, u64(list.size))
   tail = output.finish()
-  prove (head + [u8(shift)] + tail)[head.size + 1..] == tail
   head + [u8(shift)] + tail
 }
 
@@ -295,11 +290,6 @@ pub fn decode(bytes: [u8], layout: Layout) -> List<Exception> {
   var input = cursor.new(bytes)
   count = rules.read_number(edit input)
   shift = Width.of(input.u8()) else fail out_of_range()
-  prove every list: List<Exception> {
-    if spells(bytes, list, layout) {
-      count == list.size and bit_stream.holds(input.rest, stream(list, shift, rank_bits(layout)))
-    }
-  }
 
   read_stream(input.rest, count, shift, layout)
 }
@@ -324,7 +314,6 @@ fn read_stream(bytes: [u8], count: Size, shift: Width, layout: Layout) -> List<E
 
   var input = Input.new(bytes), found = List<Exception>(), next_index: Size = 0
   for done in 0..count {
-    invariant input.bytes == bytes and is_in_order(found)
     invariant found.all(exception => exception.fits(layout) and exception.index < next_index)
     invariant every list: List<Exception> {
       if is_stream_of(bytes, list, count, shift, layout) {

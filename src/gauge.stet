@@ -174,8 +174,6 @@ inline fn Gauge.readings(self, measure: Measure, sweep: Sweep) -> Row {
   claim never panics
   claim every k in 0..64 {
     result[k] == meaning.reading(measure, @board, sweep.turn, sweep.squares(k))
-  } by {
-    cases measure
   }
 
   match measure {
@@ -292,7 +290,6 @@ inline fn Gauge.walk(self, sweep: Sweep, gait: Gait, a: Size, b: Size) -> Row {
     result[k] == meaning.walk(@board, gait, sweep.squares(k)[a], sweep.squares(k)[b])
   }
 
-  prove @walks[Int(gait)].describes(@board, gait)
   sweep.of_pair(@walks[Int(gait)].between, a, b)
 }
 

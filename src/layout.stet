@@ -185,12 +185,6 @@ fn Layout.from_lines(lines: [Str]) -> Layout {
   }
 
   board = board_from(lines[4..])
-  prove every layout: Layout {
-    if lines == layout.lines() {
-      (board, turns, pieces, outcomes)
-        == (layout.board, layout.turns, layout.pieces, layout.outcomes)
-    }
-  }
 
   Layout.new(board, turns, pieces, outcomes)
 }
@@ -210,9 +204,7 @@ fn filled_lines(text: Str) -> List<Str> {
     result == text.line_list()
   }
 
-  prove every line in text.line_list() { not is_line(line) or line.trim() == line } by {
-    if is_line(line) { plain_text.nothing_to_trim(line) }
-  }
+  prove every line in text.line_list() { not is_line(line) or line.trim() == line }
 
   text.lines().map(line => line.trim()).filter(line => not line.is_empty())
 }
@@ -297,7 +289,6 @@ pub fn Layout.index_of(self, position: Position) -> Size {
   var index = position.turn
   for done, square in position.squares {
     invariant index < @turns.size * @board.size().power(done)
-    invariant turn_in(index, @board.size(), done) == position.turn
     invariant squares_in(index, @board.size(), done) == position.squares[..done]
 
     prove @board.size().power(done + 1) <= @board.size().power(@pieces.size)

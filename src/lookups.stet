@@ -41,9 +41,6 @@ pub fn Lookups.deciding_rule(edit self, index: Size, first: Size = 0) -> Int? {
     (@run, @is_barred) = (index / size, barred_rules(@layout, @atlas, @list, index))
   }
 
-  spec fixed = squares_in(index / size, size, @layout.pieces.size - 1)
-  prove position.turn == turn_in(index / size, size, @layout.pieces.size - 1)
-  prove position.squares.size == fixed.size + 1 and position.squares[..fixed.size] == fixed
   @list.deciding_rule(@atlas, position, first, @is_barred)
 }
 
@@ -57,9 +54,6 @@ pub fn word_outcomes(source: Table, atlas: Atlas, list: RuleList, word: Size) ->
   cells = source.cells_in(word)
   var lookups = Lookups.new(source.layout, atlas, list), outcomes = [list.otherwise; 64]
   for k in 0..min(64, source.layout.position_count - word * 64) {
-    invariant lookups.layout == source.layout and lookups.list == list
-    invariant every done in 0..k { is_ruled_so(source, list, word * 64 + done, outcomes[done]) }
-
     if cells[k] != illegal {
       outcomes[k] = list.outcome_by(lookups.deciding_rule(word * 64 + k))
     }

@@ -112,10 +112,6 @@ pub proof fn ignored(test: Test, board: Board, turn: Int, at: [Int], moved: [Int
   require test.measure.ignores(piece), at.size == moved.size
   require every other in 0..at.size { other == piece or at[other] == moved[other] }
   claim passes(test, board, turn, at) == passes(test, board, turn, moved)
-
-  prove reading(test.measure, board, turn, at) == reading(test.measure, board, turn, moved) by {
-    cases test.measure
-  }
 }
 
 pub spec fn applies(rule: Rule, board: Board, turn: Int, at: [Int]) -> Bool {

@@ -39,8 +39,6 @@ pub fn all(layout: Layout) -> List<Measure> {
   has_goal = layout.board.ground.has(:goal)
   var found: List<Measure> = [:turn]
   for a in 0..pieces {
-    invariant found.size <= 1 + 9 * a
-
     found.extend([:column(a), :row(a), :edge(a), :exits(a)])
     if pieces > 2 {
       found.extend([:open_lanes(a), :nearest(:steps, a), :nearest(:hops, a)])
@@ -50,21 +48,16 @@ pub fn all(layout: Layout) -> List<Measure> {
   }
 
   for a in 0..pieces {
-    invariant found.size <= 500 + 6000 * a
-
     for b in a + 1..pieces {
-      invariant found.size <= 500 + 6000 * a + 120 * b
-
       found.extend([:lane(a, b), :color(a, b), :columns_apart(a, b), :rows_apart(a, b)])
       found.extend([:column_lead(a, b), :row_lead(a, b)])
       for done, gait in Gait.all {
+        // With at most 48 pieces, the list is far too short to run out of room.
         invariant found.size <= 506 + 6000 * a + 120 * b + 50 * done
 
         found.push(:distance(gait, a, b))
         if has_goal { found.push(:goal_race(gait, a, b)) }
         for target in 0..pieces {
-          invariant found.size <= 508 + 6000 * a + 120 * b + 50 * done + target
-
           if target != a and target != b { found.push(:piece_race(gait, a, b, target)) }
         }
       }

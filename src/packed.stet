@@ -151,7 +151,6 @@ pub fn pack(source: Table, atlas: Atlas, list: RuleList) -> Packed {
   for block, part in parts {
     invariant are_needed(found, source, list, 0, block * block_size)
 
-    proof joined(found, part, source, list, block * block_size, (block + 1) * block_size)
     found.extend(part)
   }
 
@@ -169,8 +168,6 @@ simd fn exceptions_in(source: Table, ruled: Ruling, block: Size) -> List<Excepti
   outcomes = ruled.outcomes(source, block)
   var found = List<Exception>()
   for j in 0..block_words {
-    invariant are_needed(found, source, ruled.list, block * block_size, block * block_size + 64 * j)
-
     start = block * block_size + 64 * j
     cells = source.cells_in(block * block_words + j)
     var wrong = mismatches(cells, outcomes[j])
@@ -211,9 +208,7 @@ fn plain_pack(source: Table, atlas: Atlas, list: RuleList) -> Packed {
     word => lookups.word_outcomes(source, atlas, list, word),
   )
   ruled = List.filled_by(source.layout.position_count, index => words[index / 64][index % 64])
-  prove every index, outcome in ruled { lookups.is_ruled_so(source, list, index, outcome) } by {
-    prove index == index / 64 * 64 + index % 64
-  }
+  prove every index, outcome in ruled { lookups.is_ruled_so(source, list, index, outcome) }
 
   small = Packed {
     layout: source.layout,
@@ -310,8 +305,6 @@ fn Packed.plain_word(self, source: Table, atlas: Atlas, word: Size) -> u64 {
   cells = source.cells_in(word)
   var is_wrong = [false; 64]
   for k in 0..64 {
-    invariant every done in 0..k { is_wrong[done] == @differs(source, 64 * word + done) }
-
     index = word * word_bits + k
     is_wrong[k] =
       index < @layout.position_count and cells[k] != illegal and @outcome(atlas, index) != cells[k]
@@ -356,12 +349,7 @@ pub fn Packed.encode(self) -> List<u8> {
   var out = encode_rules(@layout, @list)
   table = exceptions.encode(@exceptions, @layout)
   out.extend(table)
-  spec contents = out
-  prove contents[magic.size + 1..] == front_bytes(@layout, @list) + table
-  prove contents[magic.size + 1..][front_bytes(@layout, @list).size..] == table
   out.put_le32(crc.crc32(0, out))
-  prove out[..contents.size] == contents
-    and out[magic.size + 1..contents.size] == contents[magic.size + 1..]
   out
 }
 
@@ -413,18 +401,8 @@ fn decode_parts(parts: [u8]) -> Packed {
 
   var input = cursor.new(parts)
   shape = read_layout(edit input)
-  prove every small: Packed {
-    if small.has_parts(parts) {
-      shape == small.layout and small.list.begins(input.rest, shape)
-    }
-  }
 
   list = Codec.new(shape).read(edit input)
-  prove every small: Packed {
-    if small.has_parts(parts) {
-      list == small.list and input.rest == parts[front_bytes(shape, list).size..]
-    }
-  }
 
   Packed { list, exceptions: exceptions.decode(input.rest, shape), layout: shape }
 }

@@ -93,7 +93,6 @@ pub fn disagreement(small: Packed, source: Table) -> Text? {
 
   word = try differences.find_where(positions => positions != 0)
   first = word * bits.word_bits + masks.first_set_bit(differences[word])
-  prove small.differs(source, first)
   count = bits.count_dense(differences).with_noun("position differs", "positions differ")
   "{count}, and the first is {source.layout.position_name(source.layout.position_at(first))}"
 }

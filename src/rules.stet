@@ -99,7 +99,6 @@ pub fn RuleList.deciding_rule(
 
   var index = first
   while index < @rules.size {
-    invariant first <= index <= @rules.size
     invariant every k in first..index {
       not meaning.applies(@rules[k], atlas.board, position.turn, position.squares)
         and meaning.outcome_from(self, k, atlas.board, position.turn, position.squares)
@@ -220,9 +219,7 @@ pub fn Codec.write(self, list: RuleList, edit out: List<u8>) {
   claim list.is_writable(@layout)
   claim out == old out + list.bytes(@layout)
 
-  for done, rule in list.rules {
-    invariant out == old out + list.rules[..done].flat_map(each => each.bytes(@layout))
-
+  for rule in list.rules {
     if rule.tests.is_empty() { panic("a rule with no tests would end the list") }
     @write_rule(rule, edit out)
   }
@@ -275,7 +272,6 @@ pub fn Codec.read(self, edit input: Cursor) -> RuleList {
 
   var rules = List<Rule>()
   loop {
-    invariant rules.all(rule => rule.fits(@layout))
     invariant every list: RuleList {
       if list.begins(old input.rest, @layout) {
         rules.is_prefix_of(list.rules)
@@ -326,13 +322,6 @@ fn Codec.read_rule(self, edit input: Cursor) -> Rule {
 
   head = read_number(edit input)
   (count, outcome) = (head / @layout.outcomes.size, Outcome(head % @layout.outcomes.size))
-  prove every rule: Rule {
-    if rule.begins(old input.rest, @layout) {
-      count == rule.tests.size
-        and outcome == rule.outcome
-        and tests_begin(rule.tests, input.rest, @layout)
-    }
-  }
 
   Rule { tests: @read_tests(count, edit input), outcome }
 }

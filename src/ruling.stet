@@ -21,7 +21,6 @@ pub proof fn size_of_table(layout: Layout) {
   require suits(layout)
   claim layout.position_count % block_size == 0 and layout.pieces.size <= 8
 
-  prove 64.power(layout.pieces.size) == block_size * 64.power(layout.pieces.size - 2)
   prove if layout.pieces.size > 8 { 64.power(layout.pieces.size) >= 64.power(9) }
 }
 
@@ -44,31 +43,10 @@ pub fn Setting.of(layout: Layout, block: Size) -> Setting {
   claim result.describes(layout, block)
 
   proof size_of_table(layout)
-  prove every j in 0..64 {
-    every k in 0..64 { is_split(block, j, k, layout.pieces.size) }
-  } by {
-    last_two_digits(block, j, k, layout.pieces.size)
-  }
 
   first = layout.position_at(block * block_size)
-  prove is_split(block, 0, 0, layout.pieces.size)
   fixed = first.squares[..layout.pieces.size - 2].map(square => Square(square))
-  prove fixed == squares_in(block, 64, layout.pieces.size - 2)
   Setting { turn: first.turn, fixed }
-}
-
-spec fn is_split(block: Int, j: Int, k: Int, pieces: Int) -> Bool {
-  index = block * block_size + 64 * j + k
-  turn_in(index, 64, pieces) == turn_in(block, 64, pieces - 2)
-    and squares_in(index, 64, pieces) == squares_in(block, 64, pieces - 2) + [j, k]
-}
-
-proof fn last_two_digits(block: Int, j: Int, k: Int, pieces: Int) {
-  require block >= 0, 0 <= j < 64, 0 <= k < 64, pieces >= 2
-  claim is_split(block, j, k, pieces)
-
-  unfold turn_in(block * block_size + 64 * j + k, 64, pieces) 2
-  unfold squares_in(block * block_size + 64 * j + k, 64, pieces) 2
 }
 
 // A rule's tests, by which of the last two pieces they may depend on.
@@ -209,7 +187,6 @@ proof fn splits_rule(ruling: Ruling, at: Size, setting: Setting) {
           and pass_all(sorted.with_both, board, setting.turn, setting.fixed + [j, k]))
     }
   } by {
-    unfold ruling.applies(at, setting, j, k)
     spec (turn, squares) = (setting.turn, setting.fixed + [j, k])
     keeps_tests(sorted, ruling.list.rules[at], board, turn, squares)
     ignored(sorted.without_runner, board, turn, squares, setting.fixed + [0, k], squares.size - 2)

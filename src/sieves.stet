@@ -1,4 +1,5 @@
-// Applies tests to 64 or 4,096 positions at once, on a board of 64 squares.
+// Applies tests to 64 or 4,096 positions at once, on a board of 64 squares. Only the search uses
+// this, and none of it is proved. What's written to a file is worked out by ruling.stet.
 import ./atlas { Atlas }
 import ./bits { Block, Chunk, Indexed, Sparse, block_words, word_bits }
 import ./board { Lane }

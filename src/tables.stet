@@ -88,7 +88,6 @@ pub inline fn Table.cells_in(self, word: Size) -> [u8; 64] {
   for at, digit in reverse @digits {
     invariant every k in 0..64 { codes[k] == @code(word * word_bits + k, at) }
 
-    prove every k in 0..64 { codes[k] < 64 }
     codes = with_digit(codes, digit[word])
   }
 
@@ -119,11 +118,7 @@ pub inline fn Table.legal_in(self, word: Size) -> u64 {
   }
 
   var legal = u64(0)
-  for at, digit in reverse @digits {
-    invariant every k in 0..64 { has_bit(legal, k) == (@code(word * word_bits + k, at) != 0) }
-
-    legal |= digit[word]
-  }
+  for digit in reverse @digits { legal |= digit[word] }
 
   legal
 }

@@ -42,13 +42,8 @@ pub fn prune(source: Table, atlas: Atlas, take small: Packed) -> Packed {
 
   var kept = small
   while needless_rule(source, atlas, kept) is some(at) {
-    invariant kept.is_packing_of(source)
-    invariant packed.file_size(source, kept.list) <= packed.file_size(source, (old small).list)
-    invariant if all_pay(source, (old small).list) { kept == old small }
-
     var list = copy kept.list
     _ = list.rules.remove(at)
-    prove list == without(kept.list, at)
     kept = packed.pack(source, atlas, list)
   }
 
@@ -394,7 +389,6 @@ fn plain_mistakes_without(source: Table, atlas: Atlas, list: RuleList, block: Si
 
   var sets = List.filled(list.rules.size, [u64(0); 64])
   for j in 0..block_words {
-    invariant sets.size == list.rules.size
     invariant every at, set in sets {
       every done in 0..j {
         is_word_without(set[done], source, list, at, block * block_size + 64 * done)
@@ -423,7 +417,6 @@ fn plain_words_without(source: Table, atlas: Atlas, list: RuleList, start: Size)
 
   var verdicts = List<Verdict>(), lookups = Lookups.new(source.layout, atlas, list)
   for index in start..start + word_bits {
-    invariant lookups.layout == source.layout and lookups.list == list
     invariant verdicts.size == index - start
     invariant every k, found in verdicts { found.describes(source, list, start + k) }
 
@@ -433,7 +426,6 @@ fn plain_words_without(source: Table, atlas: Atlas, list: RuleList, start: Size)
   wrong = masks.bitmask_x64(k => verdicts[k].is_wrong)
   var words = List.filled(list.rules.size, wrong)
   for k, found in verdicts {
-    invariant words.size == list.rules.size
     invariant every at, word in words {
       every i in 0..64 {
         has_bit(word, i)

@@ -7,7 +7,6 @@ proof fn streams_grow(list: [Exception], count: Int, shift: Int, rank_width: Int
   claim stream(list[..count], shift, rank_width).is_prefix_of(stream(list, shift, rank_width))
 
   if count < list.size {
-    prove list[..list.size - 1][..count] == list[..count]
     streams_grow(list[..list.size - 1], count, shift, rank_width)
   }
 }
@@ -22,9 +21,6 @@ proof fn field_comes_next(input: Input, list: [Exception], at: Int, shift: Int, 
   claim stream(list[..at + 1], shift, rank_width).size == input.position + bits.size
 
   streams_grow(list, at + 1, shift, rank_width)
-  prove list[..at + 1][..at] == list[..at]
-  prove stream(list[..at + 1], shift, rank_width) == stream(list[..at], shift, rank_width) + bits
-  prove every k, bit in bits { stream(list, shift, rank_width)[input.position + k] == bit }
 }
 
 // What a reader finds in each part of a field.
@@ -45,14 +41,8 @@ proof fn field_reads_back(input: Input, gap: Int, rank: Int, shift: Width, rank_
   require input.is_at(field(gap, rank, shift, rank_width))
   claim is_field_at(input, gap, rank, shift, rank_width)
 
-  bits = field(gap, rank, shift, rank_width)
   high_width = max(width_of(gap) - shift, 0)
   (start, stored) = (input.position + high_width + 1, shift + max(high_width - 1, 0))
-  prove every k in 0..high_width + 1 { bits[k] == unary(high_width)[k] }
-  prove every k in 0..stored { bits[high_width + 1 + k] == bits_of(gap, stored)[k] }
-  prove every k in 0..rank_width {
-    bits[high_width + 1 + stored + k] == bits_of(rank, rank_width)[k]
-  }
 
   bit_stream.reads_back(input.bytes, start, gap, stored)
   bit_stream.reads_back(input.bytes, start + stored, rank, rank_width)
@@ -67,6 +57,4 @@ proof fn top_bit(gap: Size, shift: Width) {
   } else {
     gap % (1 << (width_of(gap) - 1)) + (1 << (width_of(gap) - 1)) == gap
   }
-
-  unfold width_of(gap)
 }

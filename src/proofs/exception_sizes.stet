@@ -64,14 +64,6 @@ proof fn one_more_gap(by_width: [Int], width: Int, end: Int, shift: Int) {
   if end > 0 { one_more_gap(by_width, width, end - 1, shift) }
 }
 
-proof fn no_gaps(by_width: [Int], end: Int, shift: Int) {
-  require end <= by_width.size, every count in by_width { count == 0 }
-  decreases max(end, 0)
-  claim total_bits(by_width, end, shift) == 0
-
-  if end > 0 { no_gaps(by_width, end - 1, shift) }
-}
-
 proof fn size_of_stream(list: [Exception], shift: Int, rank_width: Int) {
   require shift >= 0, rank_width >= 0
   decreases list.size
@@ -84,13 +76,9 @@ proof fn size_of_stream(list: [Exception], shift: Int, rank_width: Int) {
     prove indexes_of(list) == indexes_of(earlier) + [Int(last.index)]
     width = width_of(last.index - end_of(indexes_of(earlier)))
     one_more_gap(widths(indexes_of(earlier)), width, max_width + 1, shift)
-  } else {
-    no_gaps(widths(indexes_of(list)), max_width + 1, shift)
   }
 }
 
 proof fn size_of_varint(count: Size) {
   claim leb128.encoding(count).size == max(u64(count).bit_width(), 1).ceil_div(7)
-
-  unfold leb128.encoding(count) 9
 }

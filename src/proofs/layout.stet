@@ -5,10 +5,6 @@ proof fn line_reads_back(keyword: [u8], words: [[u8]]) {
   require is_word(keyword), words.size > 0, every word in words { is_word(word) }
   claim is_line(line_of(keyword, words))
     and line_of(keyword, words).word_list() == [keyword] + words
-
-  plain_text.words_read_back([keyword] + words)
-  plain_text.join_from_front([keyword] + words)
-  prove ([keyword] + words)[1..] == words
 }
 
 proof fn lines_read_back(layout: Layout) {
@@ -28,9 +24,7 @@ proof fn lines_read_back(layout: Layout) {
 
   line_reads_back("outcomes", layout.outcomes.map(outcome => outcome.word()))
   plain_text.words_read_back(["board"])
-  prove every line in layout.lines() { is_line(line) }
   plain_text.lines_read_back(layout.lines())
-  utf8_ascii(layout.text())
 }
 
 proof fn turn_is_in_range(index: Int, board_size: Int, pieces: Int, turns: Int) {
@@ -51,9 +45,6 @@ proof fn same_digits(a: Int, b: Int, board_size: Int, pieces: Int) {
   claim a == b
 
   if pieces > 0 {
-    prove squares_in(a, board_size, pieces)[pieces - 1] == a % board_size
-    prove squares_in(a, board_size, pieces)[..pieces - 1]
-      == squares_in(a / board_size, board_size, pieces - 1)
     same_digits(a / board_size, b / board_size, board_size, pieces - 1)
   }
 }

@@ -5,7 +5,6 @@ pub proof fn only_listing(indexes: [Int], source: Table, list: RuleList) {
   require lists_misruled(indexes, source, list, source.layout.position_count)
   claim indexes == misruled(source, list)
 
-  unfold misruled(source, list)
   listing_up_to(indexes, source, list, source.layout.position_count)
 }
 
@@ -14,9 +13,8 @@ proof fn listing_up_to(indexes: [Int], source: Table, list: RuleList, end: Int) 
   decreases end
   claim indexes == range_list(0, end).filter(index => is_misruled(source, list, index))
 
-  if end == 0 {
-    prove indexes.size == 0 or is_misruled(source, list, indexes[0])
-  } else if is_misruled(source, list, end - 1) {
+  if end == 0 { return }
+  if is_misruled(source, list, end - 1) {
     prove indexes.has(end - 1) and indexes[indexes.size - 1] == end - 1
     listing_up_to(indexes[..indexes.size - 1], source, list, end - 1)
   } else {
@@ -30,26 +28,6 @@ proof fn is_packing(small: Packed, source: Table) {
   claim small.is_packing_of(source)
 
   indexes = exceptions.indexes_of(small.exceptions)
-  prove every index in 0..source.layout.position_count {
-    if is_misruled(source, small.list, index) { indexes.has(index) }
-  } by {
-    if small.exceptions.find_where(exception => exception.index == index) is some(at) {
-      prove indexes[at] == index
-    }
-  }
 
   only_listing(indexes, source, small.list)
-}
-
-proof fn joined(
-  first: [Exception],
-  second: [Exception],
-  source: Table,
-  list: RuleList,
-  middle: Int,
-  end: Int,
-) {
-  require 0 <= middle <= end
-  require are_needed(first, source, list, 0, middle), are_needed(second, source, list, middle, end)
-  claim are_needed(first + second, source, list, 0, end)
 }

@@ -79,8 +79,6 @@ proof fn by_index(set: Block, source: Table, list: RuleList, block: Int) {
   spec start = block * block_size
   claim every index in start..start + block_size {
     is_in(set, start, index) == is_misruled(source, list, index)
-  } by {
-    prove index == start + 64 * ((index - start) / 64) + (index - start) % 64
   }
 }
 
@@ -97,7 +95,6 @@ proof fn saving(source: Table, list: RuleList, at: Int, indexes: [Int]) {
 
   packed.only_listing(indexes, source, without(list, at))
   prove list.rules == list.rules[..at] + [list.rules[at]] + list.rules[at + 1..]
-  prove without(list, at).rules == list.rules[..at] + list.rules[at + 1..]
   prove list.bytes(shape).size
     == without(list, at).bytes(shape).size + list.rules[at].bytes(shape).size
 }
