@@ -69,18 +69,30 @@ A rule grows one test at a time, chosen by counts of the positions that it would
 
 A table is held as bit vectors, and so is each threshold of each measure (src/columns.stet). On 64 squares, one word has every square of the last piece, so those vectors needn't be stored. They're put together from small tables, to apply a test (src/sieves.stet) or to count them all (src/census.stet and src/profiles.stet). On other boards they're stored (src/stored.stet).
 
+The search's own counts are never trusted with an answer. Its best list is applied afresh to make the exceptions, by code that's proved: a block at a time on 64 squares (src/ruling.stet and src/gauge.stet), and a position at a time on other boards (src/lookups.stet). Then src/worth.stet works out the file's size without each rule, and drops any that doesn't pay. src/meaning.stet says what a list of rules means, for the proofs.
+
 ## What's proved
-- No table or rules file can crash the code that parses it, short of running out of memory.
-- When the exceptions are listed one position at a time, then for whatever rules the search finds, a lookup in the rules and exceptions gives the table's outcome for every legal position, and no exception is for an illegal one. **For two to five pieces on 64 squares they're listed a faster way, which is only tested.**
+These hold for every board and number of pieces, whatever rules the search finds. They're about the table as it was parsed, and about runs that finish.
+- In the file that `shrink` writes, the rules and exceptions give the table's outcome for every legal position, and no exception is for an illegal one.
+- Every rule saves more bytes than it takes. Without any one of them, and with the exceptions that would then be needed, the file would be larger.
+- A rules file reads back as it was written.
+- Given the names of a position's side and squares, `probe` finds that position, and its first line is the file's outcome for it. For a legal position, in a file that `shrink` wrote, that's the table's outcome.
+- `check` finds a difference exactly when the two files have different headers, or some legal position's outcome differs. It never says that they agree otherwise.
+- No rules file or table can crash `show`, `probe` or `check`, and no table can crash the parser that `shrink` uses, short of running out of memory. A rules file that names a huge board can do that to `show --exceptions`.
+
+The proofs stop at the board. Every part uses the same walks, neighbors and bare lanes (src/board.stet), but that those are the ones this page describes is only tested. They also stop at the text and bytes that main hands to its `write`.
 
 ## What's checked on every run
-- The file reads back as the same rules and exceptions, before it's written.
-- It's no larger than the size that the search gave for any of the lists that it reports. That those sizes are right for the lists that lost is only tested.
+- The file is no larger than the size that the search gave for any of the lists that it reports, and the best list has exactly the size that the search gave it. That those sizes are right for the lists that lost is only tested.
+- The search's rules only use measures, values and outcomes that the table has, and the file reads back before it's written.
+
+If one of those fails, `shrink` panics and writes nothing.
 
 ## What's only tested
-- On 64 squares, the rules and exceptions give the table's outcome for every legal position, and no exception is for an illegal one. `check` applies the rules there by the same code as `shrink`, so the tests compare both with looking up one position at a time.
-- Every rule saves more bytes than it takes. The tests remove each in turn, and expect a larger file.
+- `shrink` and `chase` finish without a panic, and `shrink` keeps no more than `--max-rules`.
 - The printed rules mean what this page says. A separate reader in Python follows them for every position of three tables.
-- A table's text is parsed into the right outcomes, `probe` finds the position that you name, and a damaged file is refused.
-- The bit vectors and their counts agree with testing one position at a time, the search finds the same rules as a plain one (src/plain_search.tests), and the chase solvers agree with a plain one on small boards and with each other on 64 squares.
+- A table's text is parsed into the right outcomes, and a damaged file is refused.
+- The rest of what's printed: the reason that `probe` gives, the count and first position that `check` reports, and the exit codes.
+- The search's bit vectors and their counts agree with testing one position at a time, and it finds the same rules as a plain one (src/plain_search.tests).
+- The chase solvers agree with a plain one, on small boards with up to three hounds and on 64 squares with one. On 64 squares they agree with each other for one, two and three hounds, on boards of every width. Four hounds on 64 squares aren't tested.
 - test/same_files.sh expects the very files that the program wrote before it was tuned, for six tables. test/three_hounds.sh takes the largest table above through each command.
