@@ -77,10 +77,10 @@ These hold for every board and number of pieces, whatever rules the search finds
 - Every rule saves more bytes than it takes. Without any one of them, and with the exceptions that would then be needed, the file would be larger.
 - A rules file reads back as it was written.
 - Given the names of a position's side and squares, `probe` finds that position, and its first line is the file's outcome for it. For a legal position, in a file that `shrink` wrote, that's the table's outcome.
-- `check` finds a difference exactly when the two files have different headers, or some legal position's outcome differs. It never says that they agree otherwise.
+- The comparison that `check` makes finds a difference exactly when the two files have different headers, or some legal position's outcome differs. It only says that they agree if they do.
 - No rules file or table can crash `show`, `probe` or `check`, and no table can crash the parser that `shrink` uses, short of running out of memory. A rules file that names a huge board can do that to `show --exceptions`.
 
-The proofs stop at the board. Every part uses the same walks, neighbors and bare lanes (src/board.stet), but that those are the ones this page describes is only tested. They also stop at the text and bytes that main hands to its `write`.
+The proofs stop at the board. Every part uses the same walks, neighbors and bare lanes (src/board.stet), but that those are the ones this page describes is only tested. They also leave out the reading and writing of files.
 
 ## What's checked on every run
 - The file is no larger than the size that the search gave for any of the lists that it reports, and the best list has exactly the size that the search gave it. That those sizes are right for the lists that lost is only tested.

@@ -94,7 +94,7 @@ fn run_chase(options: Chase) {
 }
 
 fn run_shrink(table_file: cli.File, options: Shrink) {
-  // What's written is a rules file that keeps rules 1 and 2 of NOTES.md, for the table that was
+  // What's written is a rules file that keeps rules 1 to 3 of NOTES.md, for the table that was
   // read.
   claim before write(_, contents) {
     any load_table(_) returned source { shrink.is_file_for(contents, source) }
@@ -121,6 +121,17 @@ fn run_show(rules_file: cli.File, options: Show) {
 
 fn run_probe(rules_file: cli.File, turn: Str, squares: [Text]) {
   claim never panics
+
+  // What's printed begins with the file's outcome for the position that's named.
+  claim before write(_, text) {
+    any load<packed.Packed>(_, _) returned small {
+      every index in 0..small.layout.position_count {
+        if small.layout.names(index, turn, squares) {
+          report.states_outcome(text, small.layout, small.answer(index))
+        }
+      }
+    }
+  }
 
   small = load(rules_file, packed.decode)
   write(none, report.explanation(small, turn, squares))

@@ -14,10 +14,14 @@ const endings_tried = 2
 
 pub data Shrunk { attempts: List<Attempt>, small: Packed, file: List<u8> }
 
-// Whoever reads the file gets every legal position's outcome, and no exception is for an illegal
-// one.
+// The file keeps rules 1 to 3 of NOTES.md: whoever reads it gets every legal position's outcome, no
+// exception is for an illegal one, and it would be larger without any one of its rules.
 pub spec fn is_file_for(file: [u8], source: Table) -> Bool {
-  packed.decode(file) returns small and small.is_faithful(source) and small.spares_illegal(source)
+  packed.decode(file) returns small
+    and small.is_faithful(source)
+    and small.spares_illegal(source)
+    and file.size == packed.file_size(source, small.list)
+    and worth.all_pay(source, small.list)
 }
 
 pub fn shrink(source: Table, max_rules: Size) -> Shrunk {
