@@ -1,5 +1,7 @@
 // These tests run the real main on a simulated machine.
-import server/scenarios { CommandResult, check_all_or_nothing, read_file, run_command, write_file }
+import server/scenarios {
+  CommandResult, check_all_or_nothing, main_host, read_file, run_command, write_file,
+}
 
 const strip_table = """
   turns hare hounds
@@ -104,6 +106,14 @@ test "a file of the wrong kind is refused, and an input isn't overwritten" with 
       == refused("rules: this isn't a table, since it has no line that says positions")
     expect run_command("shrink table -o table") == refused("the output would overwrite table")
     expect read_file("table") == strip_table and read_file("again") is none
+  })
+}
+
+test "an output in a folder that's closed to the user isn't called bad input" with scenarios {
+  with_strip_rules(() => {
+    write_file("closed/rules", "old")
+    main_host().edit_disk(disk => { disk.denied = ["closed/rules"] })
+    expect run_command("shrink table -o closed/rules").exit_code == 3
   })
 }
 
