@@ -117,6 +117,29 @@ test "an output in a folder that's closed to the user isn't called bad input" wi
   })
 }
 
+test "the exit code says whether a file that can't be used is an input or the output"
+    with scenarios {
+  (command, exit_code) = each(
+    ("chase --board BAD -o table", 2),
+    ("shrink BAD -o rules", 2),
+    ("show BAD", 2),
+    ("probe BAD hare b1 c1", 2),
+    ("check BAD table", 2),
+    ("check rules BAD", 2),
+    ("chase -o BAD", 3),
+    ("chase --board strip -o BAD", 3),
+    ("shrink table -o BAD", 3),
+  )
+
+  path = each("missing/file", "folder", "folder/denied", "strip/file", "n".repeat(300))
+  with_strip_rules(() => {
+    write_file("folder/denied", "old")
+    main_host().edit_disk(disk => { disk.denied = ["folder/denied"] })
+    ended = run_command(command.replace("BAD", path))
+    expect ended.exit_code == exit_code and ended.stdout == "" and ended.stderr.contains(path)
+  })
+}
+
 test "shrink reports what it tried, and probe names the rule that decides" with scenarios {
   with_tool(() => {
     expect run_command("chase --board yard -o table").exit_code == 0
