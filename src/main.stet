@@ -67,8 +67,9 @@ fn load_table(file: cli.File) -> Table {
   }
 }
 
+// Call this once the input has been read, so that a path that can't be looked up is the output's.
 fn refuse_overwrite(input: cli.File, out: cli.File) {
-  is_same = io.is_same_file(input.path(), out.path()) catch e { fail Failure.bad_input("{e}") }
+  is_same = io.is_same_file(input.path(), out.path()) catch e { fail Failure.write_failed("{e}") }
   if is_same { fail Failure.bad_input("the output would overwrite {input}") }
 }
 
@@ -84,12 +85,12 @@ fn write_table(out: cli.File?, source: Table) {
 }
 
 fn run_chase(options: Chase) {
-  if (options.board, options.out) is (some(input), some(out)) { refuse_overwrite(input, out) }
   board = match options.board {
     some(file) => load(file, drawing => layout.parse_board(drawing.utf8_lossy()))
     none => layout.parse_board(chase.meadow)
   }
 
+  if (options.board, options.out) is (some(input), some(out)) { refuse_overwrite(input, out) }
   write_table(options.out, chase.solve(board, options.hounds))
 }
 
@@ -100,8 +101,8 @@ fn run_shrink(table_file: cli.File, options: Shrink) {
     any load_table(_) returned source { shrink.is_file_for(contents, source) }
   }
 
-  refuse_overwrite(table_file, options.out)
   source = load_table(table_file)
+  refuse_overwrite(table_file, options.out)
   shrunk = shrink.shrink(source, options.max_rules)
   write(options.out, shrunk.file)
 
