@@ -1,4 +1,9 @@
+import crc
+import cursor
 import random
+import tasks
+import ./exceptions { Exception }
+import ./rules { Codec, RuleList }
 import ./samples
 
 // Asks for every few positions by name, as `probe` does.
@@ -23,4 +28,27 @@ test "probe gives it for a piece that's alone, on a board with long names" {
   rows = "{".".repeat(27)}*\n".repeat(11)
   shape = layout.Layout.parse("turns a b\npieces x\noutcomes w=win d=draw l=loss\nboard\n{rows}")
   expect_true_answers(samples.random_table(shape, 1), 7)
+}
+
+// Reads a rules file that was made with no table, as one for a huge board can be.
+fn crafted(shape: Layout, list: RuleList, indexes: [Size]) -> Packed {
+  var file = concat(["ENDR", [u8(1)]])
+  cursor.put_length_prefixed(edit file, shape.header())
+  Codec.new(shape).write(list, edit file)
+  file.extend(exceptions.encode(indexes.map(index => Exception { index, rank: 0 }), shape))
+  file.put_le32(crc.crc32(0, file))
+  packed.decode(file)
+}
+
+fn open_board(width: Int, height: Int, pieces: Int) -> Layout {
+  names = List.filled_by(pieces, piece => "p{piece}").join(" ")
+  rows = "{".".repeat(width)}\n".repeat(height)
+  Layout.parse("turns t\npieces {names}\noutcomes w=win d=draw l=loss\nboard\n{rows}")
+}
+
+const little_memory = tasks.Limits { memory: 8 << 20 }
+
+test "one exception on a board of 100 by 100 is listed in little memory" {
+  small = crafted(open_board(100, 100, 2), RuleList { rules: [], otherwise: 0 }, [1])
+  expect tasks.isolated(limits: little_memory, () => exception_lines(small)) == "t a1 b1: draw\n"
 }
