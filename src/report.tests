@@ -3,7 +3,8 @@ import cursor
 import random
 import tasks
 import ./exceptions { Exception }
-import ./rules { Codec, RuleList }
+import ./measures { Range }
+import ./rules { Codec, Relation, Rule, RuleList, Test }
 import ./samples
 
 // Asks for every few positions by name, as `probe` does.
@@ -46,9 +47,48 @@ fn open_board(width: Int, height: Int, pieces: Int) -> Layout {
   Layout.parse("turns t\npieces {names}\noutcomes w=win d=draw l=loss\nboard\n{rows}")
 }
 
-const little_memory = tasks.Limits { memory: 8 << 20 }
+// Allows memory in proportion to a file's size.
+fn limits_for(small: Packed) -> tasks.Limits {
+  tasks.Limits { memory: (1 << 20) + 512 * small.encode().size }
+}
 
 test "one exception on a board of 100 by 100 is listed in little memory" {
   small = crafted(open_board(100, 100, 2), RuleList { rules: [], otherwise: 0 }, [1])
-  expect tasks.isolated(limits: little_memory, () => exception_lines(small)) == "t a1 b1: draw\n"
+  expect tasks.isolated(limits: limits_for(small), () => exception_lines(small))
+    == "t a1 b1: draw\n"
+}
+
+// Returns rules that ask about any of a layout's measures, and exceptions all over its board.
+fn random_file(shape: Layout, edit rng: random.Rng) -> Packed {
+  known = measures.all(shape)
+  rules = List.filled_by(rng.below(8), _ => {
+    measure = known[rng.below(known.size)]
+    Range { low, high } = measure.range(shape)
+    value = low + rng.below(high - low + 1)
+    test = Test { measure, relation: Relation.all[rng.below(4)], value }
+    Rule { tests: [test], outcome: u8(rng.below(3)) }
+  })
+
+  var indexes = List.filled_by(rng.below(150), _ => Size(rng.below(shape.position_count)))
+  indexes.sort()
+  indexes.dedup()
+  crafted(shape, RuleList { rules, otherwise: 0 }, indexes)
+}
+
+test "show and probe agree, in memory that's in proportion to the file, on any board" (seed: u64) {
+  set_time_limit(120s)
+  var rng = random.new(seed)
+  width = [1, 2, 1 + rng.below(60), 900][rng.below(4)]
+  shape = open_board(width, 900 / width, 1 + rng.below(4))
+  small = random_file(shape, edit rng)
+  tasks.isolated(limits: limits_for(small), () => {
+    expect overview(small).starts_with(shape.header())
+    listing = exception_lines(small)
+    expect listing.lines().size == small.exceptions.size
+    for line in listing.lines().last_items(3) {
+      words = line.replace(":", "").words().map(word => "{word}")
+      answer = explanation(small, words[0], words[1..words.size - 1])
+      expect answer.starts_with("{words[words.size - 1]}\nan exception to ")
+    }
+  })
 }
