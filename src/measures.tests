@@ -1,5 +1,3 @@
-import ./board { Board }
-
 const sample = """
   turns white black
   pieces x y z
@@ -13,7 +11,7 @@ const sample = """
 fn readings(turn: Size, names: [Str]) -> List<Text> {
   shape = Layout.parse(sample)
   squares = names.map(name => shape.board.find_square(name) else panic("no such square"))
-  atlas = Atlas.from_origins(shape.board, squares)
+  atlas = Atlas.for_positions(shape, [shape.index_of(Position { turn, squares })])
   all(shape).map(measure => {
     value = measure.value(atlas, Position { turn, squares })
     "{measure.name(shape)} = {measure.value_name(shape, value)}"
@@ -62,7 +60,7 @@ test "a piece blocks a lane only if it's between the ends" {
 }
 
 test "the edge is counted in squares" {
-  atlas = Atlas.from_origins(Board.parse(["....", "....", "....", "...."]), [])
+  atlas = Atlas.new(Layout.parse("turns t\npieces x\noutcomes w=win\nboard\n" + "....\n".repeat(4)))
   expect atlas.spots.map(spot => spot.edge) == [0, 0, 0, 0, 0, 1, 1, 0, 0, 1, 1, 0, 0, 0, 0, 0]
 }
 
@@ -71,7 +69,7 @@ test "a measure is in its range, and the same with either atlas, even if the pos
   whole = Atlas.new(shape)
   for index in 0..shape.position_count by 7 {
     position = shape.position_at(index)
-    partial = Atlas.from_origins(shape.board, position.squares)
+    partial = Atlas.for_positions(shape, [index])
     for measure in all(shape) {
       value = measure.value(whole, position)
       expect measure.range(shape).low <= value <= measure.range(shape).high

@@ -76,7 +76,7 @@ test "damage behind a good checksum is refused, or gives a file that can be used
       var damaged = copy file[..file.size - checksum_size]
       damaged[at] = byte
       small = decode(with_checksum(damaged)) catch _ { continue }
-      atlas = Atlas.from_origins(small.layout.board, [0])
+      atlas = Atlas.for_positions(small.layout, [0])
       expect small.outcome(atlas, 0) < small.layout.outcomes.size
       expect small.list.text(small.layout).ends_with("otherwise\n")
     }

@@ -42,7 +42,7 @@ fn counts(small: Packed) -> Text {
 pub fn exception_lines(small: Packed) -> Text {
   claim never panics
 
-  atlas = Atlas.new(small.layout)
+  atlas = Atlas.for_positions(small.layout, small.exceptions.map(exception => exception.index))
   var text = ""
   for exception in small.exceptions {
     position = small.layout.position_name(small.layout.position_at(exception.index))
@@ -64,7 +64,7 @@ pub fn explanation(small: Packed, turn: Str, squares: [Text]) -> Text {
   shape = small.layout
   found = shape.find_position(turn, squares)
   position = shape.position_at(found)
-  atlas = Atlas.from_origins(shape.board, position.squares)
+  atlas = Atlas.for_positions(shape, [found])
   outcome = small.outcome(atlas, found)
   reason = match small.list.deciding_rule(atlas, position) {
     some(index) => "rule {index + 1}: {small.list.rules[index].text(shape)}"
