@@ -80,11 +80,7 @@ pub fn Atlas.new(layout: Layout) -> Atlas {
 
   // Links grow with the square of the board's size, and a piece that's alone needs none.
   if layout.pieces.size > 1 {
-    for from in 0..board.size() {
-      invariant every square, spot in spots { spot.describes(board, square) }
-
-      spots[from].links = links_from(board, from)
-    }
+    for from in 0..board.size() { spots[from].links = links_from(board, from) }
   }
 
   Atlas { spots, board: proof_only(board) }
