@@ -4,6 +4,7 @@
 - **What does an outcome table look like?** The spec gives no format, so there's a text one, for any game in which a fixed set of pieces stands on a rectangular board. README.md describes it.
 - **What's the answer for an illegal position?** We take it to be one that doesn't matter. A rules file doesn't record which positions are legal, so it gives some outcome for those too.
 - **How short is "a short list"?** The smallest file can have more rules than anyone would read. So the user can set the most rules to keep, and the file is the smallest that was found within that number.
+- **Will rules files come from strangers?** We take it that they won't, so names and boards have no limit on their size. A crafted file can then cost far more than its size: 30 KB with a name of 20,000 letters has `show --exceptions` hold 1.6 GB, and that command walks the whole board once for each square that an exception has a piece on. Limits would stop both, and would refuse some tables that are accepted today.
 
 ## What must always hold
 1. The rules and exceptions together give the table's outcome for every legal position.

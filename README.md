@@ -35,7 +35,7 @@ The hare hops one square in any of eight directions, and escapes when it lands o
 
 Making the largest table takes under 0.1 s, and so does checking it. The moves to mate with king and rook against king (test/rook_table.py) have 18 outcomes, and take 2.7 s to shrink, in 57 MB. Without AVX-512 that's 3.3 s, and three hounds take 18 s.
 
-Tables of two to five pieces on 64 squares are the quick ones. Others take more time and memory: three hounds on 7 by 7 take 24 s to shrink, in 0.7 GB.
+Tables of two to five pieces on 64 squares are the quick ones. Others take more time and memory: three hounds on 7 by 7 take 24 s to shrink, in 0.7 GB. Long boards cost the most memory: two pieces on one row of 2,000 take 6 GB.
 
 ## Your own table
 A table is text, for any game with a fixed set of pieces on a rectangular board.
@@ -78,7 +78,7 @@ These hold for every board and number of pieces, whatever rules the search finds
 - A rules file reads back as it was written.
 - Given the names of a position's side and squares, `probe` finds that position, and its first line is the file's outcome for it. For a legal position, in a file that `shrink` wrote, that's the table's outcome.
 - The comparison that `check` makes finds a difference exactly when the two files have different headers, or some legal position's outcome differs. It only says that they agree if they do.
-- No rules file or table can crash `show`, `probe` or `check`, and no table can crash the parser that `shrink` uses, short of running out of memory. A rules file that names a huge board can do that to `show --exceptions`.
+- No rules file or table can crash `show`, `probe` or `check`, and no table can crash the parser that `shrink` uses, short of running out of memory. `show` and `probe` hold all that they print, so a rules file with names that are thousands of letters long can do that to them.
 
 The proofs stop at the board. Every part uses the same walks, neighbors and bare lanes (src/board.stet), but that those are the ones this page describes is only tested. They also leave out the reading and writing of files.
 
@@ -90,8 +90,9 @@ If one of those fails, `shrink` panics and writes nothing.
 
 ## What's only tested
 - `shrink` and `chase` finish without a panic, and `shrink` keeps no more than `--max-rules`.
-- The printed rules mean what this page says. A separate reader in Python follows them for every position of three tables.
+- The printed rules and exceptions mean what this page says. A separate reader in Python follows them for every position of three tables.
 - A table's text is parsed into the right outcomes, and a damaged file is refused.
+- A large board costs `show` and `probe` memory only in proportion to the rules file.
 - The rest of what's printed: the reason that `probe` gives, the count and first position that `check` reports, and the exit codes.
 - The search's bit vectors and their counts agree with testing one position at a time, and it finds the same rules as a plain one (src/plain_search.tests).
 - The chase solvers agree with a plain one, on small boards with up to three hounds and on 64 squares with one. On 64 squares they agree with each other for one, two and three hounds, on boards of every width.
