@@ -1,11 +1,5 @@
 # Notes
 
-## Open questions
-- **What does an outcome table look like?** The spec gives no format, so there's a text one, for any game in which a fixed set of pieces stands on a rectangular board. README.md describes it.
-- **What's the answer for an illegal position?** We take it to be one that doesn't matter. A rules file doesn't record which positions are legal, so it gives some outcome for those too.
-- **How short is "a short list"?** The smallest file can have more rules than anyone would read. So the user can set the most rules to keep, and the file is the smallest that was found within that number.
-- **Will rules files come from strangers?** We take it that they won't, so names and boards have no limit on their size. A crafted file can then cost far more than its size: 30 KB with a name of 20,000 letters has `show --exceptions` hold 1.6 GB, and that command walks the whole board once for each square that an exception has a piece on. Limits would stop both, and would refuse some tables that are accepted today.
-
 ## What must always hold
 1. The rules and exceptions together give the table's outcome for every legal position.
 2. An illegal position never costs an exception.
@@ -14,8 +8,14 @@
 5. A rule means what it says: someone who follows the printed list gets the program's answer.
 6. A damaged table or rules file is refused, and never crashes the command.
 7. The chase game's table has each position's outcome under best play.
+8. `shrink` says that its limit on rules held it back exactly when the file that it wrote has an exception and a list in its summary, winner or not, has as many rules as the limit allows. The line's numbers agree with the summary, and it never goes to standard output.
 
 ## Other rules that a user would notice
+- A table is the text that README.md describes.
+- The file is the smallest that was found within the limit on rules, which is 100 by default.
+- A rules file doesn't record which positions are legal. It gives some outcome for an illegal one, and `probe` prints that with no warning.
+- Rules files come from people whom the user trusts, so names and boards have no limit on their size. README.md has to say what a very large one can cost.
+- In the line about the limit, only the numbers and the limit's noun change: "0 rules", "1 rule", "1,000 rules". A run that fails doesn't print it.
 - The same table and options always give the same rules file.
 - Names of sides, pieces and outcomes are ASCII letters, digits and `_`, and no piece is named `goal`. An outcome's symbol is any printable ASCII character but `-`, so there are at most 93 outcomes.
 - A board has at least two squares. Columns after z are aa, ab and so on.

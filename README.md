@@ -37,6 +37,8 @@ Making the largest table takes under 0.1 s, and so does checking it. The moves t
 
 Tables of two to five pieces on 64 squares are the quick ones. Others take more time and memory: three hounds on 7 by 7 take 24 s to shrink, in 0.7 GB. Long boards cost the most memory: two pieces on one row of 2,000 take 6 GB.
 
+Names and boards have no limit on their size, so only use rules files from people whom you trust. A crafted one can cost far more than its size: 30 KB with a name of 20,000 letters has `show --exceptions` hold 1.6 GB, and that command walks the whole board once for each square that an exception has a piece on.
+
 ## Your own table
 A table is text, for any game with a fixed set of pieces on a rectangular board.
 
