@@ -18,7 +18,13 @@ Shrinks a solved game's outcome table into an ordered list of readable rules and
     4. escape if lane(hare, hound) != blocked and column(hare) >= column(hound) - 4 and row(hare) >= row(hound) and steps(hare, goal) <= steps(hound, goal)
        draw otherwise
 
-`shrink` lists the searches that it tried, on standard error, and writes the smallest file. They differ in the outcome that ends the list, and in their breadth, which is how much they favor a rule that covers many positions. It keeps at most 100 rules unless you give `--max-rules`. `probe` takes the side to move and each piece's square, and prints the outcome and the rule behind it. **A rules file doesn't know which positions are legal, so its answer for an illegal one means nothing.**
+`shrink` lists the searches that it tried, on standard error, and writes the smallest file. They differ in the outcome that ends the list, and in their breadth, which is how much they favor a rule that covers many positions. It keeps at most 100 rules unless you give `--max-rules`. If any list has as many rules as that allows, and the file has an exception, one more line follows on standard error. It isn't an error.
+
+    4 of 4 lists reached the limit of 100 rules, so a higher --max-rules may give a smaller file
+
+Three hounds print that line with no options, and take 26,808 bytes. With `--max-rules 2000` they take 10,636, in 332 rules.
+
+`probe` takes the side to move and each piece's square, and prints the outcome and the rule behind it. **A rules file doesn't know which positions are legal, so its answer for an illegal one means nothing.**
 
 The exit code is 1 if `check` finds a difference, 2 for bad input, and 3 if the output can't be written.
 

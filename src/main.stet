@@ -108,6 +108,7 @@ fn run_shrink(table_file: cli.File, options: Shrink) {
 
   // The output may be a pipe, and the summary mustn't end up in it.
   io.print_error(report.summary(source, shrunk).trim_end())
+  if report.limit_notice(shrunk, options.max_rules) is some(line) { io.print_error(line) }
 }
 
 fn run_show(rules_file: cli.File, options: Show) {

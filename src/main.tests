@@ -152,6 +152,7 @@ test "shrink reports what it tried, and probe names the rule that decides" with 
         draw             2      1         146    204
 
         wrote 1 rule and 146 exceptions in 204 bytes, for 561 legal positions
+        4 of 4 lists reached the limit of 1 rule, so a higher --max-rules may give a smaller file
 
         """,
     }
@@ -163,6 +164,82 @@ test "shrink reports what it tried, and probe names the rule that decides" with 
       """
 
     expect run_command("check rules table").exit_code == 0
+  })
+}
+
+// A table for one piece on an open board. The rows of `cells` are as long as the board's.
+fn one_piece_table(outcomes: Str, cells: Str) -> Text {
+  board = cells.lines().map(row => ".".repeat(row.size)).join("\n")
+  "turns me\npieces p\noutcomes {outcomes}\nboard\n{board}\npositions\n{cells}"
+}
+
+// It takes two rules.
+fn three_bands() -> Text {
+  one_piece_table("w=win d=draw l=loss", "wwwwwddddddlllll\n".repeat(16))
+}
+
+// It takes one rule if the list ends with a draw, and two if it ends with a win. A stray win takes
+// an exception too.
+fn corner(has_stray: Bool) -> Text {
+  draws = "dddddddddddddddd\n"
+  row = if has_stray { "ddddddddddddwddd\n" } else { draws }
+  cells = "wwwwwwwwdddddddd\n".repeat(8) + draws.repeat(4) + row + draws.repeat(3)
+  one_piece_table("w=win d=draw", cells)
+}
+
+// Shrinks a table, and returns what's printed from the line that begins with "wrote".
+fn closing_lines(text: Str, max_rules: Int) -> List<Text> {
+  write_file("table", text)
+  ended = run_command("shrink table -o rules --max-rules {max_rules}")
+  expect ended.exit_code == 0 and ended.stdout == ""
+  closing = ended.stderr.cut_text("\n\n").1 else panic("a blank line follows the lists")
+  closing.lines().map(line => "{line}")
+}
+
+test "shrink says when its lists reached the limit on rules" with scenarios {
+  with_tool(() => {
+    expect closing_lines(three_bands(), 0) == [
+      "wrote 0 rules and 160 exceptions in 390 bytes, for 256 legal positions",
+      "4 of 4 lists reached the limit of 0 rules, so a higher --max-rules may give a smaller file",
+    ]
+
+    expect closing_lines(three_bands(), 1) == [
+      "wrote 1 rule and 80 exceptions in 376 bytes, for 256 legal positions",
+      "4 of 4 lists reached the limit of 1 rule, so a higher --max-rules may give a smaller file",
+    ]
+
+    expect run_command("check rules table")
+      == CommandResult { stdout: "all 256 legal positions agree\n" }
+  })
+}
+
+test "a list that reached the limit counts even if it lost" with scenarios {
+  with_tool(() => {
+    expect closing_lines(corner(has_stray: true), 2) == [
+      "wrote 1 rule and 1 exception in 339 bytes, for 256 legal positions",
+      "2 of 4 lists reached the limit of 2 rules, so a higher --max-rules may give a smaller file",
+    ]
+  })
+}
+
+test "the limit isn't mentioned if no list reached it, or the file has no exceptions"
+    with scenarios {
+  with_tool(() => {
+    expect closing_lines(corner(has_stray: true), 3)
+      == ["wrote 1 rule and 1 exception in 339 bytes, for 256 legal positions"]
+    expect closing_lines(corner(has_stray: false), 1)
+      == ["wrote 1 rule and 0 exceptions in 337 bytes, for 256 legal positions"]
+    expect closing_lines(one_piece_table("d=draw", "ddd\nddd\n"), 0)
+      == ["wrote 0 rules and 0 exceptions in 61 bytes, for 6 legal positions"]
+  })
+}
+
+test "the limit isn't mentioned if the run fails" with scenarios {
+  with_tool(() => {
+    write_file("table", three_bands())
+    ended = run_command("shrink table -o missing/rules --max-rules 0")
+    expect ended.exit_code == 3 and ended.stderr.lines().size == 1
+    expect ended.stderr.starts_with("endrules: ")
   })
 }
 

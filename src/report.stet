@@ -27,6 +27,16 @@ pub fn summary(source: Table, shrunk: Shrunk) -> Text {
   "{tried}\nwrote {counts(shrunk.small)} in {size} bytes, for {positions}\n"
 }
 
+// Returns the line that follows the summary, if a higher limit on rules might have done better.
+pub fn limit_notice(shrunk: Shrunk, max_rules: Size) -> Text? {
+  reached = shrunk.attempts.count(attempt => attempt.list.rules.size == max_rules)
+  if reached == 0 or shrunk.small.exceptions.is_empty() { return none }
+
+  limit = max_rules.with_noun("rule", "rules")
+  advice = "a higher --max-rules may give a smaller file"
+  "{reached} of {shrunk.attempts.size} lists reached the limit of {limit}, so {advice}"
+}
+
 pub fn overview(small: Packed) -> Text {
   claim never panics
 

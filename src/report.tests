@@ -6,6 +6,7 @@ import ./exceptions { Exception }
 import ./measures { Range }
 import ./rules { Codec, Relation, Rule, RuleList, Test }
 import ./samples
+import ./search { Attempt, Plan }
 
 // Asks for every few positions by name, as `probe` does.
 fn expect_true_answers(source: Table, step: Int) {
@@ -91,4 +92,19 @@ test "show and probe agree, in memory that's in proportion to the file, on any b
       expect answer.starts_with("{words[words.size - 1]}\nan exception to ")
     }
   })
+}
+
+test "the line about the limit keeps its words for one list, and has commas in a large limit" {
+  shape = open_board(2, 1, 1)
+  test = Test { measure: measures.all(shape)[0], relation: Relation.all[0], value: 0 }
+  attempts = [999, 1000].map(count => Attempt {
+    plan: Plan { otherwise: 0, breadth: 1 },
+    list: RuleList { rules: List.filled(count, Rule { tests: [test], outcome: 1 }), otherwise: 0 },
+    exception_count: 1,
+    size: 0,
+  })
+
+  small = crafted(shape, RuleList { rules: [], otherwise: 0 }, [1])
+  expect limit_notice(Shrunk { attempts, small, file: small.encode() }, 1000)
+    == "1 of 2 lists reached the limit of 1,000 rules, so a higher --max-rules may give a smaller file"
 }

@@ -29,10 +29,17 @@ size=$(wc -c < two.rules)
 # The same table gives the same file, through pipes too.
 "$PROGRAM" chase --hounds 2 | "$PROGRAM" shrink /dev/stdin -o /dev/stdout 2> err | cmp - two.rules
 
+# The line about the limit stays out of a rules file that goes to standard output.
+expect_exit 0 "$PROGRAM" shrink two.table -o few.rules --max-rules 3
+"$PROGRAM" shrink two.table -o /dev/stdout --max-rules 3 2> err | cmp - few.rules
+expect_text err '4 of 4 lists reached the limit of 3 rules'
+
 expect_exit 0 "$PROGRAM" probe two.rules hounds a1 a8 h2
 expect_text out caught
 
 expect_exit 0 "$PROGRAM" chase -o one.table
+expect_exit 0 "$PROGRAM" shrink one.table -o one.rules
+[ "$(tail -n 1 err)" = 'wrote 13 rules and 128 exceptions in 387 bytes, for 6,903 legal positions' ]
 expect_exit 1 "$PROGRAM" check two.rules one.table
 
 head -c 1000 two.rules > cut.rules

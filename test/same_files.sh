@@ -10,23 +10,28 @@ expect_checksum() {
   [ "$found" = "$2" ] || { echo "expected $1 to have the checksum $2, but got $found"; exit 1; }
 }
 
-# Takes the table's checksum, and that of its rules file followed by shrink's summary.
+# Takes the table's checksum, that of its rules file followed by shrink's summary, and any line that
+# should follow the summary.
 expect_files() {
   expect_checksum table "$1"
-  "$PROGRAM" shrink table -o rules 2> summary
+  "$PROGRAM" shrink table -o rules 2> printed
+  sed '/^wrote /q' printed > summary
+  { cat summary; [ $# -lt 3 ] || echo "$3"; } | diff - printed
   cat rules summary > shrunk
   expect_checksum shrunk "$2"
   "$PROGRAM" check rules table
 }
 
+at_limit='4 of 4 lists reached the limit of 100 rules, so a higher --max-rules may give a smaller file'
+
 "$PROGRAM" chase --hounds 2 -o table
 expect_files '2645209168 532646' '2503085968 2141'
 
 "$PROGRAM" chase --hounds 3 -o table
-expect_files '1140822560 34078893' '78576103 27125'
+expect_files '1140822560 34078893' '78576103 27125' "$at_limit"
 
 python3 "$here/rook_table.py" > table
-expect_files '4205894114 532835' '137910810 176297'
+expect_files '4205894114 532835' '137910810 176297' "$at_limit"
 
 printf '%s\n' '......*' '.......' '..##...' '.......' '....#..' '....#..' '.......' > board
 "$PROGRAM" chase --board board --hounds 2 -o table
