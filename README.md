@@ -84,6 +84,8 @@ These hold for every board and number of pieces, whatever rules the search finds
 - In the file that `shrink` writes, the rules and exceptions give the table's outcome for every legal position, and no exception is for an illegal one.
 - Every rule saves more bytes than it takes. Without any one of them, and with the exceptions that would then be needed, the file would be larger.
 - A rules file reads back as it was written.
+- `shrink` prints its summary and the line about the limit only once the file is written, and nothing but that file can go to standard output.
+- Given the lists, the file and the limit, the line about the limit is made exactly when the file has an exception and a list has as many rules as the limit.
 - Given the names of a position's side and squares, `probe` finds that position, and its first line is the file's outcome for it. For a legal position, in a file that `shrink` wrote, that's the table's outcome.
 - The comparison that `check` makes finds a difference exactly when the two files have different headers, or some legal position's outcome differs. It only says that they agree if they do.
 - No rules file or table can crash `show`, `probe` or `check`, and no table can crash the parser that `shrink` uses, short of running out of memory. `show` and `probe` hold all that they print, so a rules file with names that are thousands of letters long can do that to them.
@@ -101,8 +103,10 @@ If one of those fails, `shrink` panics and writes nothing.
 - The printed rules and exceptions mean what this page says. A separate reader in Python follows them for every position of three tables.
 - A table's text is parsed into the right outcomes, and a damaged file is refused.
 - A large board costs `show` and `probe` memory only in proportion to the rules file.
+- The line about the limit is printed after the summary, for the limit in force, and its words and numbers are right. A generated test compares it with the printed summary and the written file.
 - The rest of what's printed: the reason that `probe` gives, the count and first position that `check` reports, and the exit codes.
 - The search's bit vectors and their counts agree with testing one position at a time, and it finds the same rules as a plain one (src/plain_search.tests).
 - The chase solvers agree with a plain one, on small boards with up to three hounds and on 64 squares with one. On 64 squares they agree with each other for one, two and three hounds, on boards of every width.
 - slow/four_hounds.py, which the gate doesn't run, takes four hounds (2^31 positions, in about three minutes and 7 GB) through each command. It checks a sample of the outcomes against those one move later.
+- slow/higher_limit.sh, which the gate doesn't run either, expects the size above for three hounds with `--max-rules 2000`.
 - test/same_files.sh expects the very files that the program wrote before it was tuned, for six tables. test/three_hounds.sh takes the largest table above through each command.

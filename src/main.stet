@@ -101,6 +101,11 @@ fn run_shrink(table_file: cli.File, options: Shrink) {
     any load_table(_) returned source { shrink.is_file_for(contents, source) }
   }
 
+  // It reports nothing until the file has been written, and only that file can go to standard
+  // output.
+  claim before io.print_error(_) { write returned _ }
+  claim never uses Stdout except [write]
+
   source = load_table(table_file)
   refuse_overwrite(table_file, options.out)
   shrunk = shrink.shrink(source, options.max_rules)

@@ -2,6 +2,7 @@
 import server/scenarios {
   CommandResult, check_all_or_nothing, main_host, read_file, run_command, write_file,
 }
+import ./samples
 
 const strip_table = """
   turns hare hounds
@@ -231,6 +232,34 @@ test "the limit isn't mentioned if no list reached it, or the file has no except
       == ["wrote 1 rule and 0 exceptions in 337 bytes, for 256 legal positions"]
     expect closing_lines(one_piece_table("d=draw", "ddd\nddd\n"), 0)
       == ["wrote 0 rules and 0 exceptions in 61 bytes, for 6 legal positions"]
+  })
+}
+
+type SmallLimit = Int where 0 <= it <= 4
+
+test "the line about the limit agrees with the summary and the file" (seed: u64, limit: SmallLimit)
+    with scenarios {
+  set_time_limit(120s)
+  var text = List<u8>()
+  samples.random_table(samples.small_layout(), seed).write(piece => text.extend(piece))
+  with_tool(() => {
+    write_file("table", text)
+    ended = run_command("shrink table -o rules --max-rules {limit}")
+    expect ended.exit_code == 0 and ended.stdout == ""
+
+    lines = ended.stderr.lines()
+    wrote = lines.find_where(line => line.starts_with("wrote ")) else panic("it always says so")
+    lists = lines[1..wrote - 1]
+    reached = lists.count(line => line.words().get(2) == "{limit}")
+    if reached == 0 or run_command("show rules --exceptions").stdout == "" {
+      expect lines.size == wrote + 1
+    } else {
+      rules = if limit == 1 { "1 rule" } else { "{limit} rules" }
+      expect lines.size == wrote + 2
+      expect lines[wrote + 1]
+        == "{reached} of {lists.size} lists reached the limit of {rules}, "
+          + "so a higher --max-rules may give a smaller file"
+    }
   })
 }
 

@@ -29,6 +29,10 @@ pub fn summary(source: Table, shrunk: Shrunk) -> Text {
 
 // Returns the line that follows the summary, if a higher limit on rules might have done better.
 pub fn limit_notice(shrunk: Shrunk, max_rules: Size) -> Text? {
+  claim (result is not none)
+    == (shrunk.small.exceptions.size > 0
+      and any attempt in shrunk.attempts { attempt.list.rules.size == max_rules })
+
   reached = shrunk.attempts.count(attempt => attempt.list.rules.size == max_rules)
   if reached == 0 or shrunk.small.exceptions.is_empty() { return none }
 
