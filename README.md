@@ -108,5 +108,5 @@ If one of those fails, `shrink` panics and writes nothing.
 - The search's bit vectors and their counts agree with testing one position at a time, and it finds the same rules as a plain one (src/plain_search.tests).
 - The chase solvers agree with a plain one, on small boards with up to three hounds and on 64 squares with one. On 64 squares they agree with each other for one, two and three hounds, on boards of every width.
 - slow/four_hounds.py, which the gate doesn't run, takes four hounds (2^31 positions, in about three minutes and 7 GB) through each command. It checks a sample of the outcomes against those one move later.
-- slow/higher_limit.sh, which the gate doesn't run either, expects the size above for three hounds with `--max-rules 2000`.
+- test/higher_limit.sh expects the size above for three hounds with `--max-rules 2000`.
 - test/same_files.sh expects the very files that the program wrote before it was tuned, for six tables. test/three_hounds.sh takes the largest table above through each command.
