@@ -1,14 +1,16 @@
 # Notes
 
 ## What must always hold
-1. The rules and exceptions together give the table's outcome for every legal position.
+1. The rules and exceptions together give the table's outcome for every legal position, standard or not.
 2. An illegal position never costs an exception.
 3. Every rule saves more bytes than it takes: without it, the file would be larger.
 4. The file that's written is the smallest of those that were tried.
-5. A rule means what it says: someone who follows the printed list gets the program's answer.
+5. A rule means what it says: someone who finds a position's standard form and follows the printed list gets the program's answer.
 6. A damaged table or rules file is refused, and never crashes the command.
 7. The chase game's table has each position's outcome under best play.
 8. `shrink` says that its limit on rules held it back exactly when the file that it wrote has an exception and a list in its summary, winner or not, has as many rules as the limit allows. The line's numbers agree with the summary, and it never goes to standard output.
+9. With `--symmetry`, positions that are copies of one another cost one exception at most, which is for their standard form.
+10. Without `--symmetry`, or if the table has no symmetry, the file is byte for byte what it was before that option existed. Old rules files still open.
 
 ## Other rules that a user would notice
 - A table is the text that README.md describes.
@@ -22,4 +24,7 @@
 - A table is held in memory. One of over 2^48 positions is refused, and a smaller one that doesn't fit ends the command with 102, or by the system's own killer.
 - In the chase game, a position is illegal if a piece is on a wall or another piece, a hound is on a goal, or the hare is on a goal on its own turn. Hounds count as different pieces, so each arrangement is in the table once for each order of them.
 - `check` reports a difference unless the two files have the same board, sides, pieces and outcomes, in the same order.
+- A board allows a motion only if it has the shape for it, and the motion takes walls to walls and goals to goals. A rules file that records any other motion, or a piece that it lacks, is damaged.
+- A rules file is also damaged if it records some motions without all that they combine into, or has an exception for a position that isn't a standard form. `shrink` never writes either.
+- `check` compares each legal position with the file's outcome for its standard form, even if the table that it's given has another entry there, or `-`.
 - An output file is replaced whole or not at all, and is refused if it's the command's input.
