@@ -157,6 +157,14 @@ pub simd fn Table.without_outcome(self, outcome: Outcome) -> Dense {
   found
 }
 
+// Returns the table with every position that's outside a set made illegal.
+pub fn Table.only(self, kept: Dense) -> Table {
+  digits = @digits.map(digit => List.filled_by(digit.size, word => digit[word] & kept[word]))
+
+  // allow(slow-guard): it only looks at the size of each digit, and there are at most seven.
+  Table { layout: @layout, digits }
+}
+
 pub fn Table.parse(text: [u8]) -> Table {
   claim never panics
 
