@@ -2,6 +2,7 @@
 //
 //   5 bytes   "ENDR", and the format's version
 //   varint    the size of the layout's text, and then that text
+//   varint    in version 2 alone, the size of the symmetries, and then those (symmetries.stet)
 //   …         the rule list (rules.stet)
 //   …         the exception table (exceptions.stet)
 //   4 bytes   the CRC-32 of all that came before, lowest byte first
@@ -21,14 +22,18 @@ import ./lookups
 import ./meaning
 import ./rules { Codec, RuleList }
 import ./ruling { Ruling, block_size }
+import ./symmetries { Symmetries }
 import ./tables { Table, illegal }
 
 const magic = "ENDR"
-const version = 1
+const plain_version = 1
+const symmetric_version = 2
 const checksum_size = 4
 
+// The rules and exceptions are about standard forms alone.
 pub type Packed {
   pub readonly layout: Layout,
+  pub readonly symmetries: Symmetries,
   pub readonly list: RuleList,
   pub readonly exceptions: List<Exception>,
 } where list.fits(layout), exceptions.all(exception => exception.fits(layout))
@@ -154,7 +159,13 @@ pub fn pack(source: Table, atlas: Atlas, list: RuleList) -> Packed {
     found.extend(part)
   }
 
-  small = Packed { layout: source.layout, list, exceptions: found }
+  small = Packed {
+    layout: source.layout,
+    symmetries: Symmetries.empty(source.layout),
+    list,
+    exceptions: found,
+  }
+
   proof is_packing(small, source)
   small
 }
@@ -212,6 +223,7 @@ fn plain_pack(source: Table, atlas: Atlas, list: RuleList) -> Packed {
 
   small = Packed {
     layout: source.layout,
+    symmetries: Symmetries.empty(source.layout),
     list,
     exceptions: exceptions.collect(source.cells(), ruled),
   }
@@ -220,7 +232,13 @@ fn plain_pack(source: Table, atlas: Atlas, list: RuleList) -> Packed {
   small
 }
 
-pub fn Packed.outcome(self, atlas: Atlas, index: Size) -> Outcome {
+// Makes a packing of a table's standard forms into one of the whole table.
+pub fn Packed.with_symmetries(take self, take symmetries: Symmetries) -> Packed {
+  Packed { ..self, symmetries }
+}
+
+// Returns the file's outcome for a standard form.
+pub fn Packed.stored_outcome(self, atlas: Atlas, index: Size) -> Outcome {
   proved require index < @layout.position_count, atlas.board == @layout.board
   proved require atlas.covers(layout.squares_in(index, @layout.board.size(), @layout.pieces.size))
   claim never panics
@@ -230,7 +248,7 @@ pub fn Packed.outcome(self, atlas: Atlas, index: Size) -> Outcome {
 }
 
 // The position is legal, and its outcome isn't the table's.
-pub spec fn Packed.differs(self, source: Table, index: Int) -> Bool {
+pub spec fn Packed.stored_differs(self, source: Table, index: Int) -> Bool {
   index < @layout.position_count
     and source.entry(index) != illegal
     and source.entry(index) != @answer(index)
@@ -238,13 +256,40 @@ pub spec fn Packed.differs(self, source: Table, index: Int) -> Bool {
 
 pub fn Packed.differences(self, source: Table) -> Dense {
   require @layout == source.layout
+
+  atlas = Atlas.new(@layout)
+  stored = @stored_differences(source, atlas)
+  if @symmetries.is_empty() { return stored }
+  parallel.filled_by(stored.size, word => {
+    legal = source.legal_in(word)
+    masks.bitmask_x64(k => {
+      index = word * word_bits + k
+      index < @layout.position_count
+        and (legal >> k) & 1 == 1
+        and @copy_differs(source, atlas, stored, index)
+    })
+  })
+}
+
+// A position that has the same entry as its standard form differs if that does. So the rules are
+// only asked again where the table isn't symmetric.
+fn Packed.copy_differs(self, source: Table, atlas: Atlas, stored: Dense, index: Size) -> Bool {
+  (cell, standard) = (source.cell(index), @symmetries.standard(@layout, index))
+  if source.cell(standard) == cell { return bits.has(stored, standard) }
+  @stored_outcome(atlas, standard) != cell
+}
+
+// Compares each legal position as if it were a standard form.
+fn Packed.stored_differences(self, source: Table, atlas: Atlas) -> Dense {
+  proved require @layout == source.layout, atlas.is_for(@layout)
   claim never panics
   claim result.size == @layout.position_count.ceil_div(word_bits)
   claim every word, positions in result {
-    every k in 0..64 { has_bit(positions, k) == @differs(source, 64 * word + k) }
+    every k in 0..64 {
+      has_bit(positions, k) == @stored_differs(source, 64 * word + k)
+    }
   }
 
-  atlas = Atlas.new(@layout)
   if not ruling.suits(@layout) { return @plain_differences(source, atlas) }
   proof ruling.size_of_table(@layout)
   ruled = Ruling.new(@layout, atlas, @list)
@@ -261,7 +306,7 @@ simd fn Packed.differences_in(self, source: Table, ruled: Ruling, block: Size) -
   claim never panics
   claim every j in 0..64 {
     every k in 0..64 {
-      has_bit(result[j], k) == @differs(source, block * block_size + 64 * j + k)
+      has_bit(result[j], k) == @stored_differs(source, block * block_size + 64 * j + k)
     }
   }
 
@@ -273,7 +318,7 @@ simd fn Packed.differences_in(self, source: Table, ruled: Ruling, block: Size) -
     invariant exceptions.is_first_from(@exceptions, next, block * block_size + 64 * j)
     invariant every done in 0..j {
       every k in 0..64 {
-        has_bit(differing[done], k) == @differs(source, block * block_size + 64 * done + k)
+        has_bit(differing[done], k) == @stored_differs(source, block * block_size + 64 * done + k)
       }
     }
 
@@ -290,7 +335,9 @@ fn Packed.plain_differences(self, source: Table, atlas: Atlas) -> Dense {
   claim never panics
   claim result.size == @layout.position_count.ceil_div(word_bits)
   claim every word, positions in result {
-    every k in 0..64 { has_bit(positions, k) == @differs(source, 64 * word + k) }
+    every k in 0..64 {
+      has_bit(positions, k) == @stored_differs(source, 64 * word + k)
+    }
   }
 
   parallel.filled_by(source.word_count(), word => @plain_word(source, atlas, word))
@@ -300,14 +347,15 @@ fn Packed.plain_word(self, source: Table, atlas: Atlas, word: Size) -> u64 {
   proved require @layout == source.layout, atlas.is_for(@layout)
   proved require word * word_bits < @layout.position_count
   claim never panics
-  claim every k in 0..64 { has_bit(result, k) == @differs(source, 64 * word + k) }
+  claim every k in 0..64 { has_bit(result, k) == @stored_differs(source, 64 * word + k) }
 
   cells = source.cells_in(word)
   var is_wrong = [false; 64]
   for k in 0..64 {
     index = word * word_bits + k
-    is_wrong[k] =
-      index < @layout.position_count and cells[k] != illegal and @outcome(atlas, index) != cells[k]
+    is_wrong[k] = index < @layout.position_count
+      and cells[k] != illegal
+      and @stored_outcome(atlas, index) != cells[k]
   }
 
   masks.bitmask_x64(k => is_wrong[k])
@@ -317,7 +365,7 @@ fn Packed.plain_word(self, source: Table, atlas: Atlas, word: Size) -> u64 {
 pub spec fn Packed.is_spelled_by(self, file: [u8]) -> Bool {
   end = file.size - checksum_size
   end > magic.size
-    and file.starts_with(magic + [u8(version)])
+    and file.starts_with(magic + [version_for(@symmetries)])
     and @has_parts(file[magic.size + 1..end])
     and file.le32(end) == crc.crc32(0, file[..end])
 }
@@ -346,24 +394,29 @@ pub fn Packed.encode(self) -> List<u8> {
   claim @is_spelled_by(result)
   claim result.size == size_with(@layout, @list, exceptions.indexes_of(@exceptions))
 
-  var out = encode_rules(@layout, @list)
+  var out = encode_rules(@layout, @symmetries, @list)
   table = exceptions.encode(@exceptions, @layout)
   out.extend(table)
   out.put_le32(crc.crc32(0, out))
   out
 }
 
-// Returns the size of a file, less that of its exception table.
+// Returns the size of a file with no symmetries, less that of its exception table.
 pub fn size_without_exceptions(shape: Layout, list: RuleList) -> Size {
-  encode_rules(shape, list).size + checksum_size
+  encode_rules(shape, Symmetries.empty(shape), list).size + checksum_size
 }
 
-fn encode_rules(shape: Layout, list: RuleList) -> List<u8> {
-  claim list.is_writable(shape)
-  claim result == magic + [u8(version)] + front_bytes(shape, list)
+fn version_for(symmetries: Symmetries) -> u8 {
+  if symmetries.is_empty() { plain_version } else { symmetric_version }
+}
 
-  var out = concat([magic, [u8(version)]])
+fn encode_rules(shape: Layout, symmetries: Symmetries, list: RuleList) -> List<u8> {
+  claim list.is_writable(shape)
+  claim result == magic + [version_for(symmetries)] + front_bytes(shape, list)
+
+  var out = concat([magic, [version_for(symmetries)]])
   cursor.put_length_prefixed(edit out, shape.header())
+  if not symmetries.is_empty() { cursor.put_length_prefixed(edit out, symmetries.encode()) }
   Codec.new(shape).write(list, edit out)
   out
 }
@@ -385,26 +438,39 @@ pub fn decode(file: [u8]) -> Packed {
     fail Invalid { message: "the file is damaged, since its checksum is wrong" }
   }
 
-  if file[magic.size] != version {
-    fail Invalid { message: "the file is in version {file[magic.size]} of the format" }
+  version = file[magic.size]
+  if version != plain_version and version != symmetric_version {
+    fail Invalid { message: "the file is in version {version} of the format" }
   }
 
-  decode_parts(file[magic.size + 1..end]) catch cursor.Error(_) {
+  decode_parts(file[magic.size + 1..end], version) catch cursor.Error(_) {
     fail Invalid { message: "a part of the file is incomplete" }
   }
 }
 
-fn decode_parts(parts: [u8]) -> Packed {
+fn decode_parts(parts: [u8], version: u8) -> Packed {
   claim every small: Packed {
     if small.has_parts(parts) { succeeds and result == small }
   }
 
   var input = cursor.new(parts)
   shape = read_layout(edit input)
-
+  symmetries = read_symmetries(edit input, shape, version)
   list = Codec.new(shape).read(edit input)
+  stored = exceptions.decode(input.rest, shape)
+  if not symmetries.is_empty()
+      and not stored.all(
+        exception => symmetries.standard(shape, exception.index) == exception.index
+      ) {
+    fail Invalid { message: "the file is damaged, since an exception isn't for a standard form" }
+  }
 
-  Packed { list, exceptions: exceptions.decode(input.rest, shape), layout: shape }
+  Packed { layout: shape, symmetries, list, exceptions: stored }
+}
+
+fn read_symmetries(edit input: cursor.Cursor, shape: Layout, version: u8) -> Symmetries {
+  if version == plain_version { return Symmetries.empty(shape) }
+  Symmetries.decode(input.length_prefixed(), shape)
 }
 
 fn read_layout(edit input: cursor.Cursor) -> Layout {

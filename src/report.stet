@@ -60,7 +60,9 @@ pub fn exception_lines(small: Packed) -> Text {
   var text = ""
   for exception in small.exceptions {
     position = small.layout.position_name(small.layout.position_at(exception.index))
-    text.add("{position}: {small.layout.outcome_name(small.outcome(atlas, exception.index))}\n")
+    text.add(
+      "{position}: {small.layout.outcome_name(small.stored_outcome(atlas, exception.index))}\n"
+    )
   }
 
   text
@@ -79,7 +81,7 @@ pub fn explanation(small: Packed, turn: Str, squares: [Text]) -> Text {
   found = shape.find_position(turn, squares)
   position = shape.position_at(found)
   atlas = Atlas.for_positions(shape, [found])
-  outcome = small.outcome(atlas, found)
+  outcome = small.stored_outcome(atlas, found)
   reason = match small.list.deciding_rule(atlas, position) {
     some(index) => "rule {index + 1}: {small.list.rules[index].text(shape)}"
     none => "the last line: {shape.outcome_name(small.list.otherwise)} otherwise"
@@ -102,7 +104,7 @@ pub fn disagreement(small: Packed, source: Table) -> Text? {
   if small.layout != source.layout { return "the rules are for another board, pieces or outcomes" }
   differences = small.differences(source)
   prove every index in 0..source.layout.position_count {
-    has_bit(differences[index / 64], index % 64) == small.differs(source, index)
+    has_bit(differences[index / 64], index % 64) == small.stored_differs(source, index)
   }
 
   word = try differences.find_where(positions => positions != 0)

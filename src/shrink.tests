@@ -16,7 +16,7 @@ fn checked_shrink(source: Table, max_rules: Size) -> Packed {
   small = packed.decode(shrunk.file)
   atlas = Atlas.new(source.layout)
   for index, cell in source.cells() {
-    expect cell == illegal or small.outcome(atlas, index) == cell
+    expect cell == illegal or small.stored_outcome(atlas, index) == cell
   }
 
   expect small.exceptions.all(exception => source.cell(exception.index) != illegal)

@@ -1,6 +1,7 @@
 // The motions and swaps that leave a table as it is, and the standard form that they give a
 // position.
-import ./layout { Layout, Position }
+import masks
+import ./layout { Invalid, Layout }
 import ./motions { Motion }
 
 // `motions` says whether each of `Motion.all` is a symmetry. A piece's leader is the first piece
@@ -38,8 +39,11 @@ pub fn Symmetries.is_empty(self) -> Bool {
 
 // They're for this layout's pieces, and its board allows their motions.
 pub fn Symmetries.fits(self, shape: Layout) -> Bool {
-  @leaders.size == shape.pieces.size
-    and Motion.all.all(motion => not @has(motion) or motion.is_allowed(shape.board))
+  @leaders.size == shape.pieces.size and are_allowed(@motions, shape)
+}
+
+fn are_allowed(motions: [Bool], shape: Layout) -> Bool {
+  Motion.all.all(motion => not motions[Int(motion)] or motion.is_allowed(shape.board))
 }
 
 // Returns the index of a position's standard form. Motions and swaps can be done in any order, and
@@ -83,4 +87,26 @@ pub fn Symmetries.line(self, shape: Layout) -> Text {
   }
 
   if words.is_empty() { "symmetries none" } else { "symmetries {words.join(" ")}" }
+}
+
+// Returns them as a rules file has them: a byte with a bit for each of `Motion.all`, from the
+// lowest, and then a byte for each piece, with its leader.
+pub fn Symmetries.encode(self) -> List<u8> {
+  mask = masks.bitmask_x16(k => @motions.get(k) == true)
+  [u8(mask)] + @leaders.map(leader => u8(leader))
+}
+
+pub fn Symmetries.decode(record: [u8], shape: Layout) -> Symmetries {
+  if record.size != 1 + shape.pieces.size { fail damaged("pieces that aren't its own") }
+  leaders = record[1..].map(leader => Size(leader))
+  if not are_leaders(leaders) { fail damaged("groups that its pieces can't make") }
+
+  motions = List.filled_by(Motion.all.size, k => (record[0] >> k) & 1 == 1)
+  if not are_allowed(motions, shape) { fail damaged("a motion that its board doesn't allow") }
+  if not are_closed(motions) { fail damaged("motions without all that they combine into") }
+  Symmetries { motions, leaders }
+}
+
+fn damaged(what: Str) -> Invalid {
+  Invalid { message: "the file is damaged, since it records {what}" }
 }
