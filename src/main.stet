@@ -29,6 +29,7 @@ data Chase {
 data Shrink {
   out: cli.File,          // write the rules file here
   max_rules: Size = 100,  // keep at most this many rules
+  symmetry: Bool,         // store mirrored, turned and swapped positions once
 }
 
 data Show {
@@ -108,11 +109,11 @@ fn run_shrink(table_file: cli.File, options: Shrink) {
 
   source = load_table(table_file)
   refuse_overwrite(table_file, options.out)
-  shrunk = shrink.shrink(source, options.max_rules)
+  shrunk = shrink.shrink(source, options.max_rules, options.symmetry)
   write(options.out, shrunk.file)
 
   // The output may be a pipe, and the summary mustn't end up in it.
-  io.print_error(report.summary(source, shrunk).trim_end())
+  io.print_error(report.summary(source, shrunk, options.symmetry).trim_end())
   if report.limit_notice(shrunk, options.max_rules) is some(line) { io.print_error(line) }
 }
 

@@ -1,6 +1,7 @@
 // These tests run the real main on a simulated machine.
 import server/scenarios {
-  CommandResult, check_all_or_nothing, main_host, read_file, run_command, write_file,
+  CommandResult, check_all_or_nothing, main_host, read_file, read_file_bytes, run_command,
+  write_file,
 }
 import ./samples
 
@@ -276,5 +277,78 @@ test "whatever fails, the rules file is the old one or the new one" with scenari
   with_strip_rules(() => {
     write_file("changed", strip_table.replace("-ee", "-dd"))
     check_all_or_nothing("shrink changed -o rules", reads: ["show rules --exceptions"])
+  })
+}
+
+// It's a draw if the pieces are a knight's move apart.
+const knights_table = """
+  turns me
+  pieces p q
+  outcomes w=win d=draw
+  board
+  ...
+  ...
+  ...
+  positions
+  -wwwwdwdw
+  w-wwwwdwd
+  ww-dwwwdw
+  wwd-wwwwd
+  wwww-wwww
+  dwwww-dww
+  wdwwwd-ww
+  dwdwwww-w
+  wdwdwwww-
+
+  """
+
+const knights_line =
+  "symmetries left_right top_bottom half_turn quarter_turn diagonal antidiagonal p=q"
+
+test "shrink names the symmetries, and counts the standard forms" with scenarios {
+  with_tool(() => {
+    write_file("table", knights_table)
+    expect run_command("shrink table -o rules --symmetry --max-rules 0") == CommandResult {
+      stderr: """
+        {knights_line}
+        otherwise  breadth  rules  exceptions  bytes
+        win              1      0           1     78
+        win              2      0           1     78
+        draw             1      0           7     80
+        draw             2      0           7     80
+
+        wrote 0 rules and 1 exception in 78 bytes, for 72 legal positions (8 standard)
+        4 of 4 lists reached the limit of 0 rules, so a higher --max-rules may give a smaller file
+
+        """,
+    }
+  })
+}
+
+test "check reports a copy that differs from its standard form" with scenarios {
+  with_tool(() => {
+    write_file("table", knights_table)
+    expect run_command("shrink table -o rules --symmetry --max-rules 0").exit_code == 0
+    expect run_command("check rules table")
+      == CommandResult { stdout: "all 72 legal positions agree\n" }
+
+    write_file("changed", knights_table.replace("wdwdwwww-", "wwwdwwww-"))
+    expect run_command("check rules changed") == CommandResult {
+      exit_code: 1,
+      stderr: "endrules: 1 position differs, and the first is me c3 b1\n",
+    }
+  })
+}
+
+test "with no symmetry, the option only adds a line that says so" with scenarios {
+  with_tool(() => {
+    write_file(
+      "table",
+      "turns me\npieces p\noutcomes w=win d=draw\nboard\n*..\n...\npositions\nwdw\nwdw\n",
+    )
+    plain = run_command("shrink table -o plain")
+    expect run_command("shrink table -o rules --symmetry")
+      == CommandResult { stderr: "symmetries none\n{plain.stderr}" }
+    expect read_file_bytes("rules") == read_file_bytes("plain")
   })
 }

@@ -416,9 +416,19 @@ fn encode_rules(shape: Layout, symmetries: Symmetries, list: RuleList) -> List<u
 
   var out = concat([magic, [version_for(symmetries)]])
   cursor.put_length_prefixed(edit out, shape.header())
-  if not symmetries.is_empty() { cursor.put_length_prefixed(edit out, symmetries.encode()) }
+  write_symmetries(symmetries, edit out)
   Codec.new(shape).write(list, edit out)
   out
+}
+
+fn write_symmetries(symmetries: Symmetries, edit out: List<u8>) {
+  if not symmetries.is_empty() { cursor.put_length_prefixed(edit out, symmetries.encode()) }
+}
+
+pub fn size_of_symmetries(symmetries: Symmetries) -> Size {
+  var out = List<u8>()
+  write_symmetries(symmetries, edit out)
+  out.size
 }
 
 // A file reads back as it was written.

@@ -8,8 +8,9 @@ import ./packed { Packed }
 import ./shrink { Shrunk }
 import ./tables { Table, illegal }
 
-// Returns a line for each list that was tried, and one about the file that was chosen.
-pub fn summary(source: Table, shrunk: Shrunk) -> Text {
+// Returns a line for each list that was tried, and one about the file that was chosen. If
+// symmetries were looked for, a line about them comes first.
+pub fn summary(source: Table, shrunk: Shrunk, uses_symmetry: Bool) -> Text {
   var rows: List<List<Text>> = [["otherwise", "breadth", "rules", "exceptions", "bytes"]]
   for attempt in shrunk.attempts {
     rows.push([
@@ -24,7 +25,15 @@ pub fn summary(source: Table, shrunk: Shrunk) -> Text {
   tried = unicode.format_table(rows, [:left, :right, :right, :right, :right])
   positions = source.legal_count().with_noun("legal position", "legal positions")
   size = shrunk.file.size.with_commas()
-  "{tried}\nwrote {counts(shrunk.small)} in {size} bytes, for {positions}\n"
+  symmetries = shrunk.small.symmetries
+  found = if uses_symmetry { "{symmetries.line(source.layout)}\n" } else { "" }
+  standard = if symmetries.is_empty() {
+    ""
+  } else {
+    " ({shrunk.standard_count.with_commas()} standard)"
+  }
+
+  "{found}{tried}\nwrote {counts(shrunk.small)} in {size} bytes, for {positions}{standard}\n"
 }
 
 // Returns the line that follows the summary, if a higher limit on rules might have done better.

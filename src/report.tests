@@ -105,6 +105,6 @@ test "the line about the limit keeps its words for one list, and has commas in a
   })
 
   small = crafted(shape, RuleList { rules: [], otherwise: 0 }, [1])
-  expect limit_notice(Shrunk { attempts, small, file: small.encode() }, 1000)
+  expect limit_notice(Shrunk { attempts, small, file: small.encode(), standard_count: 2 }, 1000)
     == "1 of 2 lists reached the limit of 1,000 rules, so a higher --max-rules may give a smaller file"
 }

@@ -1,10 +1,12 @@
 // Tries several lists of rules for a table, and keeps the one that makes the smallest file.
 import parallel
 import ./atlas { Atlas }
+import ./copies
 import ./layout { Outcome }
 import ./packed { Packed }
 import ./ranking { Breadth }
 import ./search { Attempt, Plan, Search }
+import ./symmetries { Symmetries }
 import ./tables { Table }
 import ./worth
 
@@ -12,7 +14,8 @@ import ./worth
 const breadths: [Breadth; 2] = [1, 2]
 const endings_tried = 2
 
-pub data Shrunk { attempts: List<Attempt>, small: Packed, file: List<u8> }
+// `standard_count` is how many of the table's legal positions are standard forms.
+pub data Shrunk { attempts: List<Attempt>, small: Packed, file: List<u8>, standard_count: Size }
 
 // The file keeps rules 1 to 3 of NOTES.md: whoever reads it gets every legal position's outcome, no
 // exception is for an illegal one, and it would be larger without any one of its rules.
@@ -24,7 +27,7 @@ pub spec fn is_file_for(file: [u8], source: Table) -> Bool {
     and worth.all_pay(source, small.list)
 }
 
-pub fn shrink(source: Table, max_rules: Size) -> Shrunk {
+pub fn shrink(source: Table, max_rules: Size, uses_symmetry: Bool = false) -> Shrunk {
   claim result.small.is_faithful(source)
   claim result.small.spares_illegal(source)
   claim result.file.size == packed.file_size(source, result.small.list)
@@ -33,21 +36,40 @@ pub fn shrink(source: Table, max_rules: Size) -> Shrunk {
   claim is_file_for(result.file, source)
   claim every attempt in result.attempts { result.file.size <= attempt.size }
 
+  symmetries = if uses_symmetry {
+    copies.find_symmetries(source)
+  } else {
+    Symmetries.empty(source.layout)
+  }
+
+  if symmetries.is_empty() { return shrink_standard(source, symmetries, max_rules) }
+  shrink_standard(copies.standard_forms(source, symmetries), symmetries, max_rules)
+}
+
+// Takes a table in which only standard forms are legal.
+fn shrink_standard(source: Table, symmetries: Symmetries, max_rules: Size) -> Shrunk {
   atlas = Atlas.new(source.layout)
   search = Search.new(source, atlas)
-  attempts = parallel.map(
+  tried = parallel.map(
     plans(search, source.layout.outcomes.size),
     plan => search.attempt(plan, max_rules),
   )
+
+  // The search knows nothing of symmetries, and they add the same to every file.
+  extra = packed.size_of_symmetries(symmetries)
+  attempts = tried.map(attempt => Attempt { ..attempt, size: attempt.size + extra })
   best = attempts.min_by(attempt => attempt.size) else panic("there's always a plan")
 
   found = packed.pack(source, atlas, best.list)
-  if found.encode().size != best.size { panic("the search was wrong about the file's size") }
-  small = worth.prune(source, atlas, found)
+  if found.encode().size + extra != best.size {
+    panic("the search was wrong about the file's size")
+  }
+
+  small = worth.prune(source, atlas, found).with_symmetries(symmetries)
   file = small.encode()
   restored = packed.decode(file) catch _ { panic("the file can't be read back") }
   if restored != small { panic("the file doesn't read back the same") }
-  Shrunk { attempts, small, file }
+  Shrunk { attempts, small, file, standard_count: source.legal_count() }
 }
 
 fn plans(search: Search, outcome_count: Size) -> List<Plan> {

@@ -1,6 +1,7 @@
 import random
 import ./chase
 import ./layout { Layout }
+import ./plain_copies
 import ./rules { RuleList }
 import ./samples
 import ./tables { illegal }
@@ -94,4 +95,49 @@ test "a table with one outcome, one piece, or no legal position needs nothing" {
   source = Table.parse("turns t\npieces x\noutcomes w=win\nboard\n.*.\npositions\n{body}")
   small = checked_shrink(source, 100)
   expect small.list.rules.is_empty() and small.exceptions.is_empty()
+}
+
+test "with symmetry, any table keeps the promises, and copies share an exception" (seed: u64) {
+  set_time_limit(120s)
+  var rng = random.new(seed)
+  _ = checked_symmetric_shrink(
+    plain_copies.random_table(plain_copies.random_layout(edit rng), edit rng)
+  )
+}
+
+test "so does a chase with two hounds on a board that can be mirrored" {
+  set_time_limit(120s)
+  small = checked_symmetric_shrink(chase.solve(layout.parse_board("..*..\n.#.#.\n....."), 2))
+  expect small.symmetries.line(small.layout) == "symmetries left_right hound1=hound2"
+  expect small.list.rules.size >= 3
+}
+
+fn checked_symmetric_shrink(source: Table) -> Packed {
+  shrunk = shrink(source, 100, uses_symmetry: true)
+  (small, atlas) = (packed.decode(shrunk.file), Atlas.new(source.layout))
+  var cells = source.cells()
+  for index, standard in plain_copies.model(source).standard {
+    expect cells[index] == illegal or small.stored_outcome(atlas, standard) == cells[index]
+    if standard != index { cells[index] = illegal }
+  }
+
+  expect small.exceptions.all(exception => cells[exception.index] != illegal)
+
+  kept = Table.of(source.layout, cells)
+  for at in 0..small.list.rules.size {
+    var without = copy small.list
+    _ = without.rules.remove(at)
+    expect symmetric_size(kept, small.symmetries, without) > shrunk.file.size
+  }
+
+  for attempt in shrunk.attempts {
+    expect attempt.size == symmetric_size(kept, small.symmetries, attempt.list)
+  }
+
+  expect shrunk.attempts.map(attempt => attempt.size).min() == shrunk.file.size
+  small
+}
+
+fn symmetric_size(kept: Table, symmetries: Symmetries, list: RuleList) -> Size {
+  packed.pack(kept, Atlas.new(kept.layout), list).with_symmetries(symmetries).encode().size
 }
