@@ -352,3 +352,37 @@ test "with no symmetry, the option only adds a line that says so" with scenarios
     expect read_file_bytes("rules") == read_file_bytes("plain")
   })
 }
+
+test "show names the symmetries, and probe names the standard form" with scenarios {
+  with_tool(() => {
+    write_file("table", knights_table)
+    expect run_command("shrink table -o rules --symmetry --max-rules 0").exit_code == 0
+
+    header = knights_table.cut_text("positions").0
+    expect run_command("show rules") == CommandResult {
+      stdout: "{header}\n{knights_line}\n\n   win otherwise\n\n0 rules and 1 exception\n",
+    }
+
+    expect run_command("show rules --exceptions") == CommandResult { stdout: "me a1 c2: draw\n" }
+    expect run_command("probe rules me b3 c1") == CommandResult {
+      stdout: "draw\nan exception to the last line: win otherwise\nas me a1 c2\n",
+    }
+  })
+}
+
+test "a pinwheel has turns and no mirrors" with scenarios {
+  with_tool(() => {
+    write_file(
+      "table",
+      one_piece_table("w=win d=draw", "wwdwww\nwwwwww\nwwwwwd\ndwwwww\nwwwwww\nwwwdww\n"),
+    )
+    ended = run_command("shrink table -o rules --symmetry --max-rules 0")
+    expect ended.exit_code == 0 and ended.stderr.starts_with("symmetries half_turn quarter_turn\n")
+
+    answer = "draw\nan exception to the last line: win otherwise\n"
+    expect run_command("probe rules me c1") == CommandResult { stdout: answer }
+    for square in ["f3", "a4", "d6"] {
+      expect run_command("probe rules me {square}").stdout == "{answer}as me c1\n"
+    }
+  })
+}

@@ -53,7 +53,13 @@ pub fn limit_notice(shrunk: Shrunk, max_rules: Size) -> Text? {
 pub fn overview(small: Packed) -> Text {
   claim never panics
 
-  "{small.layout.header()}\n{small.list.text(small.layout)}\n{counts(small)}\n"
+  symmetries = if small.symmetries.is_empty() {
+    ""
+  } else {
+    "{small.symmetries.line(small.layout)}\n\n"
+  }
+
+  "{small.layout.header()}\n{symmetries}{small.list.text(small.layout)}\n{counts(small)}\n"
 }
 
 fn counts(small: Packed) -> Text {
@@ -78,6 +84,7 @@ pub fn exception_lines(small: Packed) -> Text {
 }
 
 // Returns the outcome of the position that's named on one line, and the reason for it on the next.
+// A third names its standard form, if that's another position.
 pub fn explanation(small: Packed, turn: Str, squares: [Text]) -> Text {
   claim never panics
   claim every index in 0..small.layout.position_count {
@@ -88,16 +95,19 @@ pub fn explanation(small: Packed, turn: Str, squares: [Text]) -> Text {
 
   shape = small.layout
   found = shape.find_position(turn, squares)
-  position = shape.position_at(found)
-  atlas = Atlas.for_positions(shape, [found])
-  outcome = small.stored_outcome(atlas, found)
+  standard = small.symmetries.standard(shape, found)
+  position = shape.position_at(standard)
+  atlas = Atlas.for_positions(shape, [standard])
+  outcome = small.stored_outcome(atlas, standard)
   reason = match small.list.deciding_rule(atlas, position) {
     some(index) => "rule {index + 1}: {small.list.rules[index].text(shape)}"
     none => "the last line: {shape.outcome_name(small.list.otherwise)} otherwise"
   }
 
   is_exception = outcome != small.list.outcome(atlas, position)
-  "{shape.outcome_name(outcome)}\n{if is_exception { "an exception to" } else { "by" }} {reason}\n"
+  how = if is_exception { "an exception to" } else { "by" }
+  form = if standard == found { "" } else { "as {shape.position_name(position)}\n" }
+  "{shape.outcome_name(outcome)}\n{how} {reason}\n{form}"
 }
 
 // The text's first line is this outcome's name.

@@ -4,9 +4,15 @@ import random
 import tasks
 import ./exceptions { Exception }
 import ./measures { Range }
+import ./plain_copies
 import ./rules { Codec, Relation, Rule, RuleList, Test }
 import ./samples
 import ./search { Attempt, Plan }
+
+fn probe(small: Packed, index: Size) -> Text {
+  words = small.layout.position_name(small.layout.position_at(index)).words().map(word => "{word}")
+  explanation(small, words[0], words[1..])
+}
 
 // Asks for every few positions by name, as `probe` does.
 fn expect_true_answers(source: Table, step: Int) {
@@ -16,9 +22,7 @@ fn expect_true_answers(source: Table, step: Int) {
   small = packed.decode(file)
   for index in 0..shape.position_count by step {
     if source.cell(index) == illegal { continue }
-    words = shape.position_name(shape.position_at(index)).words().map(word => "{word}")
-    answer = explanation(small, words[0], words[1..])
-    expect answer.lines()[0] == shape.outcome_name(source.cell(index))
+    expect probe(small, index).lines()[0] == shape.outcome_name(source.cell(index))
   }
 }
 
@@ -30,6 +34,26 @@ test "probe gives it for a piece that's alone, on a board with long names" {
   rows = "{".".repeat(27)}*\n".repeat(11)
   shape = layout.Layout.parse("turns a b\npieces x\noutcomes w=win d=draw l=loss\nboard\n{rows}")
   expect_true_answers(samples.random_table(shape, 1), 7)
+}
+
+test "with symmetry, probe answers as it does for the standard form, and names that" (seed: u64) {
+  set_time_limit(120s)
+  var rng = random.new(seed)
+  shape = plain_copies.random_layout(edit rng)
+  source = plain_copies.random_table(shape, edit rng)
+  small = packed.decode(shrink.shrink(source, 3, uses_symmetry: true).file)
+  for index, standard in plain_copies.model(source).standard {
+    (answer, usual) = (probe(small, index), probe(small, standard))
+    form = if standard == index {
+      ""
+    } else {
+      "as {shape.position_name(shape.position_at(standard))}\n"
+    }
+
+    expect usual.lines().size == 2 and answer == usual + form
+    expect source.cell(index) == illegal
+      or answer.lines()[0] == shape.outcome_name(source.cell(index))
+  }
 }
 
 // Reads a rules file that was made with no table, as one for a huge board can be.
