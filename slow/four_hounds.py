@@ -1,7 +1,7 @@
 #!/usr/bin/env python3
 """Takes a table of 2^31 positions through each command of the built program, $PROGRAM, and expects
 a sample of its outcomes to follow from the game's rules and the outcomes one move later. It takes
-about three minutes, 8 GB of memory and 2.2 GB of disk, so the gate doesn't run it."""
+about five minutes, 8 GB of memory and 2.2 GB of disk, so the gate doesn't run it."""
 import mmap
 import os
 import random
@@ -71,10 +71,11 @@ with tempfile.TemporaryDirectory() as folder:
         position = (random.randrange(2), *(random.randrange(64) for _ in range(5)))
         assert table.cell(*position) == table.expected(*position), position
 
-    run("shrink", "table", "-o", "rules")
-    assert run("check", "rules", "table") == "all 1,212,455,664 legal positions agree\n"
-    assert run("probe", "rules", "hounds", "a1", "a8", "h2", "h3", "h4").startswith("caught\n")
-    for line in run("show", "rules", "--exceptions").splitlines():
-        turn, *squares, outcome = line.replace(":", "").split()
-        digits = [(int(row) - 1) * 8 + ord(column) - ord("a") for column, row in squares]
-        assert table.cell(["hare", "hounds"].index(turn), *digits) == outcome[0], line
+    for options in [], ["--symmetry"]:
+        run("shrink", "table", "-o", "rules", *options)
+        assert run("check", "rules", "table") == "all 1,212,455,664 legal positions agree\n"
+        assert run("probe", "rules", "hounds", "a1", "a8", "h2", "h3", "h4").startswith("caught\n")
+        for line in run("show", "rules", "--exceptions").splitlines():
+            turn, *squares, outcome = line.replace(":", "").split()
+            digits = [(int(row) - 1) * 8 + ord(column) - ord("a") for column, row in squares]
+            assert table.cell(["hare", "hounds"].index(turn), *digits) == outcome[0], line

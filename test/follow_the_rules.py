@@ -80,9 +80,42 @@ class Reader:
         return RELATIONS[sign](self.term(left, turn, position), self.term(right, turn, position))
 
 
-def follow(table):
-    run("shrink", table, "-o", "rules")
-    header, listing, _ = run("show", "rules").split("\n\n")
+def standard_form(squares, symmetries, pieces, reader):
+    """Applies the printed motions and swaps until they give nothing new, and takes the earliest."""
+    right, top = reader.width + 1, reader.height + 1
+    motions = {
+        "left_right": lambda x, y: (right - x, y),
+        "top_bottom": lambda x, y: (x, top - y),
+        "half_turn": lambda x, y: (right - x, top - y),
+        "quarter_turn": lambda x, y: (y, right - x),
+        "diagonal": lambda x, y: (y, x),
+        "antidiagonal": lambda x, y: (top - y, right - x),
+    }
+
+    def images(at):
+        for word in symmetries:
+            if word in motions:
+                yield tuple(motions[word](*square) for square in at)
+                continue
+            for a, b in itertools.combinations(map(pieces.index, word.split("=")), 2):
+                yield tuple(at[{a: b, b: a}.get(piece, piece)] for piece in range(len(at)))
+
+    copies, new = set(), {tuple(squares)}
+    while new:
+        copies |= new
+        new = {image for at in new for image in images(at)} - copies
+    return list(min(copies, key=lambda at: [(y, x) for x, y in at]))
+
+
+def position_name(turn, squares):
+    return " ".join([turn] + [f"{chr(96 + x)}{y}" for x, y in squares])
+
+
+def follow(table, symmetries=""):
+    """Uses --symmetry if it's given some symmetries to expect."""
+    run("shrink", table, "-o", "rules", *(["--symmetry"] if symmetries else []))
+    header, *named, listing, _ = run("show", "rules").split("\n\n")
+    assert named == ([f"symmetries {symmetries}"] if symmetries else []), named
     turns, pieces, outcomes, _, *rows = header.splitlines()
     turns, pieces = turns.split()[1:], pieces.split()[1:]
     outcomes = dict(word.split("=") for word in outcomes.split()[1:])
@@ -94,11 +127,13 @@ def follow(table):
     reader = Reader(rows)
     cells = "".join(open(table).read().split("positions\n")[1].split())
     for cell, (turn, *squares) in zip(cells, itertools.product(turns, *[reader.ground] * len(pieces))):
-        name = " ".join([turn] + [f"{chr(96 + x)}{y}" for x, y in squares])
+        name = position_name(turn, squares)
         if cell == "-":
             assert name not in exceptions, f"{name} is illegal, and has an exception"
             continue
-        position = dict(zip(pieces, squares))
+        standard = standard_form(squares, symmetries.split(), pieces, reader)
+        assert standard == squares or name not in exceptions, f"{name} is a copy with an exception"
+        name, position = position_name(turn, standard), dict(zip(pieces, standard))
         applying = (
             outcome
             for outcome, tests in rules
@@ -117,6 +152,18 @@ with open("board", "w") as board:
     board.write("...*.\n.#...\n...##\n..#..\n")
 run("chase", "--board", "board", "--hounds", "2", "-o", "two_hounds")
 follow("two_hounds")
+follow("two_hounds", "hound1=hound2")
+
+for drawing, motions in [
+    ("..*..\n.#.#.\n.....\n..#..\n", "left_right"),
+    ("*....\n##...\n.....\n...##\n....*\n", "half_turn"),
+    (".#...\n....#\n..*..\n#....\n...#.\n", "half_turn quarter_turn"),
+    ("....*\n.#...\n.....\n...#.\n.....\n", "diagonal"),
+]:
+    with open("board", "w") as board:
+        board.write(drawing)
+    run("chase", "--board", "board", "--hounds", "2", "-o", "symmetric")
+    follow("symmetric", f"{motions} hound1=hound2")
 
 # Another game's table, with three sides, four outcomes, noise, and pieces that may stand on walls
 # and on each other.
