@@ -27,3 +27,13 @@ test "one illegal position spoils a symmetry, in whichever part of the table it 
   cells[each(1, part_size - 1, part_size, cells.size - 2)] = illegal
   expect find_symmetries(Table.of(shape, cells)).is_empty()
 }
+
+test "so does one that's past the first batch" {
+  set_time_limit(120s)
+  shape = Layout.parse(
+    "turns t u v\npieces p q r\noutcomes w=win\nboard\n.#......\n" + "........\n".repeat(7)
+  )
+  var cells = List.filled(shape.position_count, u8(0))
+  cells[batch_parts * part_size + 1] = illegal
+  expect find_symmetries(Table.of(shape, cells)).line(shape) == "symmetries p=q"
+}

@@ -279,17 +279,35 @@ pub spec fn squares_in(index: Int, board_size: Int, pieces: Int) -> [Int] {
   squares_in(index / board_size, board_size, pieces - 1) + [index % board_size]
 }
 
+pub spec fn index_in(turn: Int, squares: [Int], board_size: Int) -> Int {
+  last = squares.last() else return turn
+  index_in(turn, squares[..squares.size - 1], board_size) * board_size + last
+}
+
+pub spec fn Layout.turn_at(self, index: Int) -> Int { turn_in(index, @board.size(), @pieces.size) }
+
+pub spec fn Layout.squares_at(self, index: Int) -> [Int] {
+  squares_in(index, @board.size(), @pieces.size)
+}
+
+// There's one of the board's squares for each piece.
+pub spec fn Layout.places(self, squares: [Int]) -> Bool {
+  squares.size == @pieces.size and every square in squares { 0 <= square < @board.size() }
+}
+
 pub fn Layout.index_of(self, position: Position) -> Size {
   require @has(position)
   claim never panics
   claim result < @position_count
   claim turn_in(result, @board.size(), @pieces.size) == position.turn
   claim squares_in(result, @board.size(), @pieces.size) == position.squares
+  claim result == index_in(position.turn, position.squares, @board.size())
 
   var index = position.turn
   for done, square in position.squares {
     invariant index < @turns.size * @board.size().power(done)
     invariant squares_in(index, @board.size(), done) == position.squares[..done]
+    invariant index == index_in(position.turn, position.squares[..done], @board.size())
 
     prove @board.size().power(done + 1) <= @board.size().power(@pieces.size)
     index = index * @board.size() + square
@@ -324,13 +342,38 @@ pub fn Layout.position_at(self, index: Size) -> Position {
 
 // Changes a position into the one with the next index, which is quicker than `position_at`.
 pub inline fn Layout.advance(self, edit position: Position) {
-  for edit square in reverse position.squares {
-    square += 1
-    if square < @board.size() { return }
-    square = 0
+  proved require @places(position.squares)
+  claim @places(position.squares)
+  claim index_in(position.turn, position.squares, @board.size())
+    == index_in(old position.turn, old position.squares, @board.size()) + 1
+
+  spec before = position
+  for piece in reverse 0..position.squares.size {
+    invariant position.turn == before.turn and position.squares.size == before.squares.size
+    invariant every k in 0..piece { position.squares[k] == before.squares[k] }
+    invariant every k in piece..before.squares.size {
+      position.squares[k] == 0 and before.squares[k] == @board.size() - 1
+    }
+
+    position.squares[piece] += 1
+    if position.squares[piece] < @board.size() {
+      prove position.squares[..piece + 1][..piece] == before.squares[..piece + 1][..piece]
+      proof carries(
+        before.turn,
+        before.squares,
+        position.turn,
+        position.squares,
+        piece + 1,
+        @board.size(),
+      )
+      return
+    }
+
+    position.squares[piece] = 0
   }
 
   position.turn += 1
+  proof carries(before.turn, before.squares, position.turn, position.squares, 0, @board.size())
 }
 
 // Returns the side to move and then the squares, as in "hare a1 c3".

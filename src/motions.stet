@@ -17,6 +17,13 @@ pub table Motion     | exchanges: Bool | flips_column: Bool | flips_row: Bool | 
 
 // Returns the one motion that does the same as this one followed by the next.
 pub fn Motion.followed_by(self, next: Motion) -> Motion {
+  claim never panics
+  claim result.exchanges == (@exchanges != next.exchanges)
+  claim result.flips_column
+    == (next.flips_column != if next.exchanges { @flips_row } else { @flips_column })
+  claim result.flips_row
+    == (next.flips_row != if next.exchanges { @flips_column } else { @flips_row })
+
   (column, row) = if next.exchanges {
     (@flips_row, @flips_column)
   } else {
@@ -36,8 +43,35 @@ pub fn Motion.suits(self, board: Board) -> Bool {
     and (not @flips_row or board.height() > 1)
 }
 
+// Where each motion takes a square, by README.md's words and not by the columns above.
+pub spec fn Motion.moved(self, board: Board, square: Int) -> Int {
+  opaque
+
+  claim if @suits(board) and 0 <= square < board.size() { 0 <= result < board.size() }
+  claim if self == :still { result == square }
+
+  (x, y) = (square % board.width, square / board.width)
+  (right, top) = (board.width - 1, board.height() - 1)
+  (column, row) = match self {
+    :still => (x, y)
+    :left_right => (right - x, y)
+    :top_bottom => (x, top - y)
+    :half_turn => (right - x, top - y)
+    :quarter_turn => (right - y, x)
+    :three_quarter_turn => (y, top - x)
+    :diagonal => (y, x)
+    :antidiagonal => (right - y, top - x)
+  }
+
+  row * board.width + column
+}
+
 // Returns the square that this one is taken to.
 pub inline fn Motion.image(self, board: Board, square: Size) -> Size {
+  proved require @suits(board), square < board.size()
+  claim never panics
+  claim result == @moved(board, square)
+
   var column = board.column(square), row = board.row(square)
   if @exchanges { (column, row) = (row, column) }
   if @flips_column { column = board.width - 1 - column }
@@ -49,4 +83,28 @@ pub inline fn Motion.image(self, board: Board, square: Size) -> Size {
 pub fn Motion.is_allowed(self, board: Board) -> Bool {
   @suits(board)
     and every square, ground in board.ground { board.ground[@image(board, square)] == ground }
+}
+
+pub proof fn combine(first: Motion, next: Motion, board: Board, square: Int) {
+  require first.suits(board), next.suits(board), 0 <= square < board.size()
+  claim next.moved(board, first.moved(board, square))
+    == first.followed_by(next).moved(board, square)
+
+  coordinates(first, board, square)
+  coordinates(next, board, first.moved(board, square))
+  coordinates(first.followed_by(next), board, square)
+}
+
+proof fn coordinates(motion: Motion, board: Board, square: Int) {
+  require motion.suits(board), 0 <= square < board.size()
+
+  spec x = if motion.exchanges { square / board.width } else { square % board.width }
+  spec y = if motion.exchanges { square % board.width } else { square / board.width }
+  spec column = if motion.flips_column { board.width - 1 - x } else { x }
+  spec row = if motion.flips_row { board.height() - 1 - y } else { y }
+  claim motion.moved(board, square) % board.width == column
+  claim motion.moved(board, square) / board.width == row
+
+  prove 0 <= column < board.width and 0 <= row < board.height()
+  prove motion.moved(board, square) == row * board.width + column
 }

@@ -38,11 +38,22 @@ pub type Packed {
   pub readonly exceptions: List<Exception>,
 } where list.fits(layout), exceptions.all(exception => exception.fits(layout))
   claim exceptions.is_in_order(@exceptions)
+  claim @symmetries.fits(@layout)
+  claim every exception in @exceptions {
+    @symmetries.form(@layout, exception.index) == exception.index
+  }
 
 Packed is Equal
 
-// The outcome that the rules and exceptions together give to a position.
+// Every position gets its standard form's outcome.
 pub spec fn Packed.answer(self, index: Int) -> Int {
+  claim 0 <= result < @layout.outcomes.size
+
+  @stored_answer(@symmetries.form(@layout, index))
+}
+
+// The outcome that the rules and exceptions together give to a standard form.
+pub spec fn Packed.stored_answer(self, index: Int) -> Int {
   claim 0 <= result < @layout.outcomes.size
 
   exceptions.corrected(@exceptions, index, meaning.ruled(@list, @layout, index))
@@ -53,6 +64,15 @@ pub spec fn Packed.is_faithful(self, source: Table) -> Bool {
   @layout == source.layout and every index in 0..source.layout.position_count {
     source.entry(index) == illegal or @answer(index) == source.entry(index)
   }
+}
+
+// Positions that are copies of one another cost one exception at most.
+pub proof fn Packed.stores_copies_once(self, a: Size, b: Size) {
+  require a < @exceptions.size, b < @exceptions.size
+  require @symmetries.is_copy(@layout, @exceptions[a].index, @exceptions[b].index)
+  claim a == b
+
+  @symmetries.copies_share_form(@layout, @exceptions[a].index, @exceptions[b].index)
 }
 
 // Every exception is for a legal position.
@@ -89,9 +109,11 @@ pub proof fn size_is_real(source: Table, atlas: Atlas, list: RuleList) {
   }
 }
 
-// It's faithful to the table, and has just the exceptions that it needs for that.
+// It's faithful to the table without any symmetries, and has just the exceptions that it needs for
+// that.
 pub spec fn Packed.is_packing_of(self, source: Table) -> Bool {
-  @is_faithful(source)
+  @symmetries.is_empty()
+    and @is_faithful(source)
     and @spares_illegal(source)
     and exceptions.indexes_of(@exceptions) == misruled(source, @list)
 }
@@ -159,13 +181,7 @@ pub fn pack(source: Table, atlas: Atlas, list: RuleList) -> Packed {
     found.extend(part)
   }
 
-  small = Packed {
-    layout: source.layout,
-    symmetries: Symmetries.empty(source.layout),
-    list,
-    exceptions: found,
-  }
-
+  small = without_symmetries(source.layout, list, found)
   proof is_packing(small, source)
   small
 }
@@ -221,19 +237,28 @@ fn plain_pack(source: Table, atlas: Atlas, list: RuleList) -> Packed {
   ruled = List.filled_by(source.layout.position_count, index => words[index / 64][index % 64])
   prove every index, outcome in ruled { lookups.is_ruled_so(source, list, index, outcome) }
 
-  small = Packed {
-    layout: source.layout,
-    symmetries: Symmetries.empty(source.layout),
-    list,
-    exceptions: exceptions.collect(source.cells(), ruled),
-  }
-
+  small = without_symmetries(source.layout, list, exceptions.collect(source.cells(), ruled))
   proof is_packing(small, source)
   small
 }
 
+fn without_symmetries(shape: Layout, list: RuleList, take needed: List<Exception>) -> Packed {
+  proved require exceptions.is_in_order(needed)
+  claim result.layout == shape and result.list == list and result.exceptions == needed
+  claim result.symmetries.is_empty()
+
+  symmetries = Symmetries.empty(shape)
+  proof symmetries.all_standard_if_empty(shape)
+  Packed { layout: shape, symmetries, list, exceptions: needed }
+}
+
 // Makes a packing of a table's standard forms into one of the whole table.
 pub fn Packed.with_symmetries(take self, take symmetries: Symmetries) -> Packed {
+  proved require symmetries.fits(@layout)
+  proved require every exception in @exceptions {
+    symmetries.form(@layout, exception.index) == exception.index
+  }
+
   Packed { ..self, symmetries }
 }
 
@@ -242,13 +267,13 @@ pub fn Packed.stored_outcome(self, atlas: Atlas, index: Size) -> Outcome {
   proved require index < @layout.position_count, atlas.board == @layout.board
   proved require atlas.covers(layout.squares_in(index, @layout.board.size(), @layout.pieces.size))
   claim never panics
-  claim result == @answer(index)
+  claim result == @stored_answer(index)
 
   exceptions.correct(@exceptions, index, @list.outcome(atlas, @layout.position_at(index)))
 }
 
 // The position is legal, and its outcome isn't the table's.
-pub spec fn Packed.stored_differs(self, source: Table, index: Int) -> Bool {
+pub spec fn Packed.differs(self, source: Table, index: Int) -> Bool {
   index < @layout.position_count
     and source.entry(index) != illegal
     and source.entry(index) != @answer(index)
@@ -256,39 +281,69 @@ pub spec fn Packed.stored_differs(self, source: Table, index: Int) -> Bool {
 
 pub fn Packed.differences(self, source: Table) -> Dense {
   require @layout == source.layout
+  claim never panics
+  claim result.size == @layout.position_count.ceil_div(word_bits)
+  claim every word, positions in result {
+    every k in 0..64 { has_bit(positions, k) == @differs(source, 64 * word + k) }
+  }
 
   atlas = Atlas.new(@layout)
   stored = @stored_differences(source, atlas)
-  if @symmetries.is_empty() { return stored }
-  parallel.filled_by(stored.size, word => {
-    legal = source.legal_in(word)
-    masks.bitmask_x64(k => {
-      index = word * word_bits + k
-      index < @layout.position_count
-        and (legal >> k) & 1 == 1
-        and @copy_differs(source, atlas, stored, index)
-    })
-  })
+  if @symmetries.is_empty() {
+    proof @symmetries.all_standard_if_empty(@layout)
+    return stored
+  }
+
+  parallel.filled_by(stored.size, word => @differing_copies(source, atlas, stored, word))
 }
 
 // A position that has the same entry as its standard form differs if that does. So the rules are
 // only asked again where the table isn't symmetric.
-fn Packed.copy_differs(self, source: Table, atlas: Atlas, stored: Dense, index: Size) -> Bool {
-  (cell, standard) = (source.cell(index), @symmetries.standard(@layout, index))
-  if source.cell(standard) == cell { return bits.has(stored, standard) }
-  @stored_outcome(atlas, standard) != cell
+fn Packed.differing_copies(self, source: Table, atlas: Atlas, stored: Dense, word: Size) -> u64 {
+  proved require @layout == source.layout, atlas.is_for(@layout)
+  proved require @are_stored_differences(stored, source), word < stored.size
+  claim never panics
+  claim every k in 0..64 { has_bit(result, k) == @differs(source, 64 * word + k) }
+
+  cells = source.cells_in(word)
+  var is_wrong = [false; 64]
+  for k in 0..64 {
+    invariant every j in 0..64 { is_wrong[j] == (j < k and @differs(source, 64 * word + j)) }
+
+    index = word * word_bits + k
+    if index >= @layout.position_count or cells[k] == illegal { continue }
+    standard = @symmetries.standard(@layout, index)
+    prove standard == @symmetries.form(@layout, index)
+    prove has_bit(stored[standard / 64], standard % 64) == @stored_differs(source, standard)
+    is_wrong[k] = if source.cell(standard) == cells[k] {
+      bits.has(stored, standard)
+    } else {
+      @stored_outcome(atlas, standard) != cells[k]
+    }
+  }
+
+  masks.bitmask_x64(k => is_wrong[k])
 }
 
-// Compares each legal position as if it were a standard form.
-fn Packed.stored_differences(self, source: Table, atlas: Atlas) -> Dense {
-  proved require @layout == source.layout, atlas.is_for(@layout)
-  claim never panics
-  claim result.size == @layout.position_count.ceil_div(word_bits)
-  claim every word, positions in result {
+// The position would differ if it were a standard form.
+spec fn Packed.stored_differs(self, source: Table, index: Int) -> Bool {
+  index < @layout.position_count
+    and source.entry(index) != illegal
+    and source.entry(index) != @stored_answer(index)
+}
+
+spec fn Packed.are_stored_differences(self, set: [u64], source: Table) -> Bool {
+  set.size == @layout.position_count.ceil_div(word_bits) and every word, positions in set {
     every k in 0..64 {
       has_bit(positions, k) == @stored_differs(source, 64 * word + k)
     }
   }
+}
+
+fn Packed.stored_differences(self, source: Table, atlas: Atlas) -> Dense {
+  proved require @layout == source.layout, atlas.is_for(@layout)
+  claim never panics
+  claim @are_stored_differences(result, source)
 
   if not ruling.suits(@layout) { return @plain_differences(source, atlas) }
   proof ruling.size_of_table(@layout)
@@ -333,12 +388,7 @@ simd fn Packed.differences_in(self, source: Table, ruled: Ruling, block: Size) -
 fn Packed.plain_differences(self, source: Table, atlas: Atlas) -> Dense {
   proved require @layout == source.layout, atlas.is_for(@layout)
   claim never panics
-  claim result.size == @layout.position_count.ceil_div(word_bits)
-  claim every word, positions in result {
-    every k in 0..64 {
-      has_bit(positions, k) == @stored_differs(source, 64 * word + k)
-    }
-  }
+  claim @are_stored_differences(result, source)
 
   parallel.filled_by(source.word_count(), word => @plain_word(source, atlas, word))
 }
@@ -371,28 +421,45 @@ pub spec fn Packed.is_spelled_by(self, file: [u8]) -> Bool {
 }
 
 spec fn Packed.has_parts(self, parts: [u8]) -> Bool {
-  front = front_bytes(@layout, @list)
+  front = front_bytes(@layout, @symmetries, @list)
   @list.is_writable(@layout)
     and parts.starts_with(front)
     and exceptions.spells(parts[front.size..], @exceptions, @layout)
 }
 
-pub spec fn front_bytes(shape: Layout, list: RuleList) -> [u8] {
-  leb128.encoding(shape.text().size) + shape.text() + list.bytes(shape)
+pub spec fn front_bytes(shape: Layout, symmetries: Symmetries, list: RuleList) -> [u8] {
+  layout_bytes(shape) + symmetry_bytes(symmetries) + list.bytes(shape)
 }
 
-// The size of a file that has these rules, and exceptions at these indexes.
+pub spec fn layout_bytes(shape: Layout) -> [u8] {
+  leb128.encoding(shape.text().size) + shape.text()
+}
+
+pub spec fn symmetry_bytes(symmetries: Symmetries) -> [u8] {
+  opaque
+
+  if symmetries.is_empty() {
+    []
+  } else {
+    leb128.encoding(symmetries.bytes().size) + symmetries.bytes()
+  }
+}
+
+// The size of a file that has no symmetries, these rules, and exceptions at these indexes.
 pub spec fn size_with(shape: Layout, list: RuleList, indexes: [Int]) -> Int {
   magic.size
     + 1
-    + front_bytes(shape, list).size
+    + layout_bytes(shape).size
+    + list.bytes(shape).size
     + checksum_size
     + exceptions.size_for(exceptions.widths(indexes), shape)
 }
 
 pub fn Packed.encode(self) -> List<u8> {
   claim @is_spelled_by(result)
-  claim result.size == size_with(@layout, @list, exceptions.indexes_of(@exceptions))
+  claim result.size
+    == size_with(@layout, @list, exceptions.indexes_of(@exceptions))
+      + symmetry_bytes(@symmetries).size
 
   var out = encode_rules(@layout, @symmetries, @list)
   table = exceptions.encode(@exceptions, @layout)
@@ -412,7 +479,7 @@ fn version_for(symmetries: Symmetries) -> u8 {
 
 fn encode_rules(shape: Layout, symmetries: Symmetries, list: RuleList) -> List<u8> {
   claim list.is_writable(shape)
-  claim result == magic + [version_for(symmetries)] + front_bytes(shape, list)
+  claim result == magic + [version_for(symmetries)] + front_bytes(shape, symmetries, list)
 
   var out = concat([magic, [version_for(symmetries)]])
   cursor.put_length_prefixed(edit out, shape.header())
@@ -422,10 +489,14 @@ fn encode_rules(shape: Layout, symmetries: Symmetries, list: RuleList) -> List<u
 }
 
 fn write_symmetries(symmetries: Symmetries, edit out: List<u8>) {
+  claim out == old out + symmetry_bytes(symmetries)
+
   if not symmetries.is_empty() { cursor.put_length_prefixed(edit out, symmetries.encode()) }
 }
 
 pub fn size_of_symmetries(symmetries: Symmetries) -> Size {
+  claim result == symmetry_bytes(symmetries).size
+
   var out = List<u8>()
   write_symmetries(symmetries, edit out)
   out.size
@@ -460,7 +531,9 @@ pub fn decode(file: [u8]) -> Packed {
 
 fn decode_parts(parts: [u8], version: u8) -> Packed {
   claim every small: Packed {
-    if small.has_parts(parts) { succeeds and result == small }
+    if small.has_parts(parts) and version == version_for(small.symmetries) {
+      succeeds and result == small
+    }
   }
 
   var input = cursor.new(parts)
@@ -468,24 +541,40 @@ fn decode_parts(parts: [u8], version: u8) -> Packed {
   symmetries = read_symmetries(edit input, shape, version)
   list = Codec.new(shape).read(edit input)
   stored = exceptions.decode(input.rest, shape)
-  if not symmetries.is_empty()
-      and not stored.all(
-        exception => symmetries.standard(shape, exception.index) == exception.index
-      ) {
+  if not are_standard(stored, symmetries, shape) {
     fail Invalid { message: "the file is damaged, since an exception isn't for a standard form" }
   }
 
   Packed { layout: shape, symmetries, list, exceptions: stored }
 }
 
+fn are_standard(stored: [Exception], symmetries: Symmetries, shape: Layout) -> Bool {
+  proved require symmetries.fits(shape), stored.all(exception => exception.fits(shape))
+  claim result
+    == every exception in stored { symmetries.form(shape, exception.index) == exception.index }
+
+  proof if symmetries.is_empty() { symmetries.all_standard_if_empty(shape) }
+  symmetries.is_empty()
+    or stored.all(exception => symmetries.standard(shape, exception.index) == exception.index)
+}
+
 fn read_symmetries(edit input: cursor.Cursor, shape: Layout, version: u8) -> Symmetries {
+  claim if succeeds { result.fits(shape) }
+  claim every found: Symmetries {
+    if found.fits(shape)
+        and version == version_for(found)
+        and (old input.rest).starts_with(symmetry_bytes(found)) {
+      succeeds and result == found and old input.rest == symmetry_bytes(found) + input.rest
+    }
+  }
+
   if version == plain_version { return Symmetries.empty(shape) }
   Symmetries.decode(input.length_prefixed(), shape)
 }
 
 fn read_layout(edit input: cursor.Cursor) -> Layout {
   claim every shape: Layout {
-    spec bytes = leb128.encoding(shape.text().size) + shape.text()
+    spec bytes = layout_bytes(shape)
     if (old input.rest).starts_with(bytes) {
       succeeds and result == shape and old input.rest == bytes + input.rest
     }

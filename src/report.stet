@@ -123,7 +123,7 @@ pub fn disagreement(small: Packed, source: Table) -> Text? {
   if small.layout != source.layout { return "the rules are for another board, pieces or outcomes" }
   differences = small.differences(source)
   prove every index in 0..source.layout.position_count {
-    has_bit(differences[index / 64], index % 64) == small.stored_differs(source, index)
+    has_bit(differences[index / 64], index % 64) == small.differs(source, index)
   }
 
   word = try differences.find_where(positions => positions != 0)

@@ -7,7 +7,7 @@ import ./packed { Packed }
 import ./ranking { Breadth }
 import ./search { Attempt, Plan, Search }
 import ./symmetries { Symmetries }
-import ./tables { Table }
+import ./tables { Table, illegal }
 import ./worth
 
 // No one plan is best for every table. A rare outcome is seldom a good one to end the list with.
@@ -17,21 +17,42 @@ const endings_tried = 2
 // `standard_count` is how many of the table's legal positions are standard forms.
 pub data Shrunk { attempts: List<Attempt>, small: Packed, file: List<u8>, standard_count: Size }
 
-// The file keeps rules 1 to 3 of NOTES.md: whoever reads it gets every legal position's outcome, no
-// exception is for an illegal one, and it would be larger without any one of its rules.
+// The file keeps rules 1 to 3 and 9 of NOTES.md: whoever reads it gets every legal position's
+// outcome, no exception is for an illegal one or a copy, and it would be larger without any one of
+// its rules.
 pub spec fn is_file_for(file: [u8], source: Table) -> Bool {
   packed.decode(file) returns small
     and small.is_faithful(source)
     and small.spares_illegal(source)
-    and file.size == packed.file_size(source, small.list)
-    and worth.all_pay(source, small.list)
+    and pays_its_way(small, file.size, source)
+}
+
+pub spec fn pays_its_way(small: Packed, size: Int, source: Table) -> Bool {
+  opaque
+
+  any kept: Table {
+    copies.are_standard_forms(kept, source, small.symmetries) and is_lean(small, size, kept)
+  }
+}
+
+// For these standard forms, its rules make a file of this size, and would make a larger one without
+// any one of them.
+pub spec fn is_lean(small: Packed, size: Int, kept: Table) -> Bool {
+  size == packed.file_size(kept, small.list) + packed.symmetry_bytes(small.symmetries).size
+    and worth.all_pay(kept, small.list)
 }
 
 pub fn shrink(source: Table, max_rules: Size, uses_symmetry: Bool = false) -> Shrunk {
   claim result.small.is_faithful(source)
   claim result.small.spares_illegal(source)
-  claim result.file.size == packed.file_size(source, result.small.list)
-  claim worth.all_pay(source, result.small.list)
+  claim if uses_symmetry {
+    copies.are_symmetries_of(result.small.symmetries, source)
+  } else {
+    result.small.symmetries.is_empty()
+      and result.file.size == packed.file_size(source, result.small.list)
+      and worth.all_pay(source, result.small.list)
+  }
+
   claim packed.decode(result.file) == result.small
   claim is_file_for(result.file, source)
   claim every attempt in result.attempts { result.file.size <= attempt.size }
@@ -42,12 +63,49 @@ pub fn shrink(source: Table, max_rules: Size, uses_symmetry: Bool = false) -> Sh
     Symmetries.empty(source.layout)
   }
 
-  if symmetries.is_empty() { return shrink_standard(source, symmetries, max_rules) }
-  shrink_standard(copies.standard_forms(source, symmetries), symmetries, max_rules)
+  if symmetries.is_empty() {
+    proof symmetries.all_standard_if_empty(source.layout)
+    prove copies.are_standard_forms(source, source, symmetries)
+    return shrink_standard(source, symmetries, max_rules)
+  }
+
+  kept = copies.standard_forms(source, symmetries)
+  shrunk = shrink_standard(kept, symmetries, max_rules)
+  proof covers_copies(shrunk.small, kept, source)
+  shrunk
+}
+
+// A file that's right for a table's standard forms is right for all of it.
+proof fn covers_copies(small: Packed, kept: Table, source: Table) {
+  require copies.are_symmetries_of(small.symmetries, source),
+    copies.are_standard_forms(kept, source, small.symmetries)
+  require small.is_faithful(kept), small.spares_illegal(kept)
+  claim small.is_faithful(source) and small.spares_illegal(source)
+
+  prove every index in 0..source.layout.position_count {
+    source.entry(index) == illegal or small.answer(index) == source.entry(index)
+  } by {
+    spec form = small.symmetries.form(source.layout, index)
+    copies.form_has_same_entry(source, small.symmetries, index)
+    prove kept.entry(form) == source.entry(index)
+    prove small.answer(form) == small.answer(index)
+  }
 }
 
 // Takes a table in which only standard forms are legal.
 fn shrink_standard(source: Table, symmetries: Symmetries, max_rules: Size) -> Shrunk {
+  proved require symmetries.fits(source.layout)
+  proved require every index in 0..source.layout.position_count {
+    source.entry(index) == illegal or symmetries.form(source.layout, index) == index
+  }
+
+  claim result.small.symmetries == symmetries
+  claim result.small.is_faithful(source)
+  claim result.small.spares_illegal(source)
+  claim is_lean(result.small, result.file.size, source)
+  claim packed.decode(result.file) == result.small
+  claim every attempt in result.attempts { result.file.size <= attempt.size }
+
   atlas = Atlas.new(source.layout)
   search = Search.new(source, atlas)
   tried = parallel.map(
@@ -65,7 +123,9 @@ fn shrink_standard(source: Table, symmetries: Symmetries, max_rules: Size) -> Sh
     panic("the search was wrong about the file's size")
   }
 
-  small = worth.prune(source, atlas, found).with_symmetries(symmetries)
+  pruned = worth.prune(source, atlas, found)
+  proof pruned.symmetries.all_standard_if_empty(source.layout)
+  small = pruned.with_symmetries(symmetries)
   file = small.encode()
   restored = packed.decode(file) catch _ { panic("the file can't be read back") }
   if restored != small { panic("the file doesn't read back the same") }

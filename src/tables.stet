@@ -159,10 +159,37 @@ pub simd fn Table.without_outcome(self, outcome: Outcome) -> Dense {
 
 // Returns the table with every position that's outside a set made illegal.
 pub fn Table.only(self, kept: Dense) -> Table {
+  require kept.size == @word_count()
+  claim result.layout == @layout
+  claim every index in 0..@layout.position_count {
+    result.entry(index)
+      == if has_bit(kept[index / 64], index % 64) { @entry(index) } else { illegal }
+  }
+
   digits = @digits.map(digit => List.filled_by(digit.size, word => digit[word] & kept[word]))
 
   // allow(slow-guard): it only looks at the size of each digit, and there are at most seven.
-  Table { layout: @layout, digits }
+  fewer = Table { layout: @layout, digits }
+  prove every index in 0..@layout.position_count {
+    fewer.code(index, 0) == if has_bit(kept[index / 64], index % 64) { @code(index, 0) } else { 0 }
+  } by {
+    code_is_kept(self, fewer, index, has_bit(kept[index / 64], index % 64), 0)
+  }
+
+  fewer
+}
+
+proof fn code_is_kept(whole: Table, fewer: Table, index: Int, is_kept: Bool, lowest: Int) {
+  require whole.layout == fewer.layout, 0 <= index < whole.layout.position_count, lowest >= 0
+  require every at, digit in whole.digits {
+    has_bit(fewer.digits[at][index / 64], index % 64)
+      == (is_kept and has_bit(digit[index / 64], index % 64))
+  }
+
+  decreases max(whole.digits.size - lowest, 0)
+  claim fewer.code(index, lowest) == if is_kept { whole.code(index, lowest) } else { 0 }
+
+  if lowest < whole.digits.size { code_is_kept(whole, fewer, index, is_kept, lowest + 1) }
 }
 
 pub fn Table.parse(text: [u8]) -> Table {

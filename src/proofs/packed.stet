@@ -23,10 +23,12 @@ proof fn listing_up_to(indexes: [Int], source: Table, list: RuleList, end: Int) 
 }
 
 proof fn is_packing(small: Packed, source: Table) {
-  require small.is_faithful(source)
+  require small.layout == source.layout, small.symmetries.is_empty()
+  require every index in 0..source.layout.position_count { not small.stored_differs(source, index) }
   require every exception in small.exceptions { is_misruled(source, small.list, exception.index) }
   claim small.is_packing_of(source)
 
+  small.symmetries.all_standard_if_empty(small.layout)
   indexes = exceptions.indexes_of(small.exceptions)
 
   only_listing(indexes, source, small.list)
