@@ -100,9 +100,6 @@ fn find_leaders(source: Table) -> List<Size> {
 
   var leaders = List<Size>()
   for piece in 0..source.layout.pieces.size {
-    invariant leaders.size == piece and are_groups_of(leaders, source)
-    invariant every other, leader in leaders { leader <= other and leaders[leader] == leader }
-
     leader = leader_for(source, leaders, piece)
     proof joins_group(source, leaders, piece, leader)
     leaders.push(leader)
@@ -117,10 +114,6 @@ fn leader_for(source: Table, leaders: [Size], piece: Size) -> Size {
   claim is_leader_for(result, source, leaders, piece)
 
   for other, leader in leaders {
-    invariant every tried in 0..other {
-      leaders[tried] != tried or not are_alike(source, leaders[tried], piece)
-    }
-
     if leader == other and is_kept_by(source, :swap(leader, piece)) { return leader }
   }
 
@@ -174,7 +167,6 @@ fn is_part_kept_by(source: Table, step: Step, start: Size) -> Bool {
   proof shape.has_position(start)
   var position = shape.position_at(start), image = copy position
   for index in start..min(start + part_size, shape.position_count) {
-    invariant shape.places(position.squares) and image.squares.size == position.squares.size
     invariant index_in(position.turn, position.squares, shape.board.size()) == index
     invariant every done in start..index { step.keeps(source, done) }
 

@@ -307,7 +307,6 @@ pub fn Layout.index_of(self, position: Position) -> Size {
   for done, square in position.squares {
     invariant index < @turns.size * @board.size().power(done)
     invariant squares_in(index, @board.size(), done) == position.squares[..done]
-    invariant index == index_in(position.turn, position.squares[..done], @board.size())
 
     prove @board.size().power(done + 1) <= @board.size().power(@pieces.size)
     index = index * @board.size() + square
@@ -349,15 +348,13 @@ pub inline fn Layout.advance(self, edit position: Position) {
 
   spec before = position
   for piece in reverse 0..position.squares.size {
-    invariant position.turn == before.turn and position.squares.size == before.squares.size
-    invariant every k in 0..piece { position.squares[k] == before.squares[k] }
+    // The pieces that are done have gone from the last square to the first.
     invariant every k in piece..before.squares.size {
       position.squares[k] == 0 and before.squares[k] == @board.size() - 1
     }
 
     position.squares[piece] += 1
     if position.squares[piece] < @board.size() {
-      prove position.squares[..piece + 1][..piece] == before.squares[..piece + 1][..piece]
       proof carries(
         before.turn,
         before.squares,

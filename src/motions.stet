@@ -91,8 +91,6 @@ pub proof fn combine(first: Motion, next: Motion, board: Board, square: Int) {
     == first.followed_by(next).moved(board, square)
 
   coordinates(first, board, square)
-  coordinates(next, board, first.moved(board, square))
-  coordinates(first.followed_by(next), board, square)
 }
 
 proof fn coordinates(motion: Motion, board: Board, square: Int) {
@@ -104,7 +102,4 @@ proof fn coordinates(motion: Motion, board: Board, square: Int) {
   spec row = if motion.flips_row { board.height() - 1 - y } else { y }
   claim motion.moved(board, square) % board.width == column
   claim motion.moved(board, square) / board.width == row
-
-  prove 0 <= column < board.width and 0 <= row < board.height()
-  prove motion.moved(board, square) == row * board.width + column
 }

@@ -314,7 +314,6 @@ fn Packed.differing_copies(self, source: Table, atlas: Atlas, stored: Dense, wor
     if index >= @layout.position_count or cells[k] == illegal { continue }
     standard = @symmetries.standard(@layout, index)
     prove standard == @symmetries.form(@layout, index)
-    prove has_bit(stored[standard / 64], standard % 64) == @stored_differs(source, standard)
     is_wrong[k] = if source.cell(standard) == cells[k] {
       bits.has(stored, standard)
     } else {

@@ -65,7 +65,6 @@ pub fn shrink(source: Table, max_rules: Size, uses_symmetry: Bool = false) -> Sh
 
   if symmetries.is_empty() {
     proof symmetries.all_standard_if_empty(source.layout)
-    prove copies.are_standard_forms(source, source, symmetries)
     return shrink_standard(source, symmetries, max_rules)
   }
 
@@ -85,10 +84,7 @@ proof fn covers_copies(small: Packed, kept: Table, source: Table) {
   prove every index in 0..source.layout.position_count {
     source.entry(index) == illegal or small.answer(index) == source.entry(index)
   } by {
-    spec form = small.symmetries.form(source.layout, index)
     copies.form_has_same_entry(source, small.symmetries, index)
-    prove kept.entry(form) == source.entry(index)
-    prove small.answer(form) == small.answer(index)
   }
 }
 

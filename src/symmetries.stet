@@ -111,12 +111,10 @@ pub fn Symmetries.standard(self, shape: Layout, index: Size) -> Size {
   claim terminates
   claim result <= index and @is_earliest_copy(shape, index, result)
 
-  proof @copy_of_itself(shape, index)
   position = shape.position_at(index)
   var earliest = index, image = copy position
   for done, motion in Motion.all {
     invariant earliest <= index and @is_copy(shape, index, earliest)
-    invariant image.turn == position.turn and image.squares.size == position.squares.size
     invariant every tried: Motion {
       every other in 0..earliest {
         not (Int(tried) < done
@@ -159,8 +157,6 @@ fn Symmetries.sort_alike(self, edit squares: [Size]) {
   claim @rearranges(old squares, squares) and @are_sorted(squares, squares.size)
 
   for a in 0..squares.size {
-    invariant @rearranges(old squares, squares) and @are_sorted(squares, a)
-
     for b in a + 1..squares.size {
       invariant @rearranges(old squares, squares) and @are_sorted(squares, a)
       invariant every k in a + 1..b { @leaders[a] != @leaders[k] or squares[a] <= squares[k] }

@@ -9,7 +9,6 @@ proof fn Step.keeps_entry(self, source: Table, turn: Int, squares: [Int]) {
     == entry_at(source, turn, squares)
 
   source.layout.has_index(turn, squares)
-  prove @keeps(source, index_in(turn, squares, source.layout.board.size()))
 }
 
 proof fn swap_keeps_entry(source: Table, a: Size, b: Size, turn: Int, squares: [Int]) {
@@ -27,7 +26,6 @@ proof fn still_is_symmetry(source: Table) {
   shape = source.layout
   prove every index in 0..shape.position_count { Step.motion(:still).keeps(source, index) } by {
     shape.has_position(index)
-    prove all_moved(shape.squares_at(index), :still, shape.board) == shape.squares_at(index)
   }
 }
 
@@ -38,7 +36,6 @@ proof fn alike_with_itself(source: Table, piece: Size) {
   shape = source.layout
   prove every index in 0..shape.position_count { Step.swap(piece, piece).keeps(source, index) } by {
     shape.has_position(index)
-    prove shape.squares_at(index).swapped(piece, piece) == shape.squares_at(index)
   }
 }
 
@@ -61,7 +58,6 @@ proof fn alike_through(source: Table, third: Size, a: Size, b: Size) {
     swap_keeps_entry(source, third, a, turn, start)
     swap_keeps_entry(source, third, b, turn, once)
     swap_keeps_entry(source, third, a, turn, twice)
-    prove start.swapped(a, b) == if b == third { once } else { twice.swapped(third, a) }
   }
 }
 
@@ -78,15 +74,8 @@ proof fn joins_group(source: Table, leaders: [Size], piece: Size, leader: Size) 
         and are_alike(source, piece, other) == (leaders[other] == leader)
     }
   } by {
-    prove are_alike(source, other, other)
-      and are_alike(source, other, leaders[other])
-      and are_alike(source, leaders[other], other)
     alike_through(source, piece, other, piece)
-    alike_through(source, other, piece, other)
-    alike_through(source, other, leaders[other], piece)
-    alike_through(source, leader, other, piece)
     alike_through(source, leader, piece, leader)
-    alike_through(source, piece, leader, other)
   }
 }
 
@@ -126,10 +115,8 @@ pub proof fn form_has_same_entry(source: Table, found: Symmetries, index: Int) {
   claim found.form(source.layout, form) == form
 
   shape = source.layout
-  found.form_is_earliest(shape, index)
   found.copies_share_form(shape, index, form)
   shape.has_position(index)
-  shape.has_position(form)
 
   (turn, squares) = (shape.turn_at(index), shape.squares_at(index))
   motion = found.motion_between(shape, index, form)

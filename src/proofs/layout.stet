@@ -92,8 +92,6 @@ proof fn digits_read_back(turn: Int, squares: [Int], board_size: Int, turns: Int
 
   if squares.last() is some(last) {
     digits_read_back(turn, squares[..squares.size - 1], board_size, turns)
-    prove index / board_size == index_in(turn, squares[..squares.size - 1], board_size)
-    prove index % board_size == last
   }
 }
 

@@ -7,9 +7,6 @@ pub proof fn Symmetries.one_more_swap(self, first: [Int], squares: [Int], a: Int
   claim @rearranges(first, squares.swapped(a, b))
 
   prove @grouped(squares.swapped(a, b)) == @grouped(squares).swapped(a, b)
-
-  permutation_swapped(@grouped(squares), a, b)
-  permutation_transitive(@grouped(first), @grouped(squares), @grouped(squares).swapped(a, b))
 }
 
 // If two arrangements agree before some piece, its square in one is a later alike piece's in the
@@ -19,7 +16,6 @@ pub proof fn Symmetries.has_partner(self, a: [Int], b: [Int], piece: Int) {
   claim any other in piece..b.size { @leaders[other] == @leaders[piece] and b[other] == a[piece] }
 
   (left, right) = (@grouped(a), @grouped(b))
-  prove left[..piece] == right[..piece]
   comes_later(left, right, piece)
 }
 
@@ -28,9 +24,6 @@ proof fn comes_later<T: Exact>(a: [T], b: [T], at: Int) {
   claim any other in at..b.size { identical(b[other], a[at]) }
 
   permutation_count_of(a, b, a[at])
-  prove identical(a, a[..at] + a[at..]) and identical(b, b[..at] + b[at..])
-  prove a[at..].count_of(a[at]) > 0
-  prove b[at..].count_of(a[at]) > 0
 }
 
 proof fn Symmetries.sorted_is_earliest(
@@ -61,16 +54,11 @@ proof fn Symmetries.sorted_is_earliest(
 proof fn Symmetries.both_rearranged(self, a: [Int], b: [Int], c: [Int]) {
   require @rearranges(a, b), @rearranges(a, c)
   claim @rearranges(b, c)
-
-  permutation_transitive(@grouped(b), @grouped(a), @grouped(c))
 }
 
 proof fn Symmetries.stays_on_board(self, shape: Layout, a: [Int], b: [Int]) {
   require @rearranges(a, b), shape.places(a)
   claim shape.places(b)
-
-  permutation_all(@grouped(b), @grouped(a), pair => 0 <= pair.1 < shape.board.size())
-  prove every piece in 0..b.size { @grouped(b)[piece].1 == b[piece] }
 }
 
 // Of the copies that one motion leads to, the one whose groups are in order is the earliest.
@@ -89,22 +77,12 @@ proof fn Symmetries.sorted_copy(self, shape: Layout, index: Int, motion: Motion,
     }
   } by {
     shape.has_position(other)
-    @both_rearranged(moved, shape.squares_at(other), sorted)
     @sorted_is_earliest(shape, turn, sorted, shape.squares_at(other), 0)
   }
 
   shape.has_position(index)
   @stays_on_board(shape, moved, sorted)
   shape.has_index(turn, sorted)
-  prove @leads(motion, shape, index, index_in(turn, sorted, shape.board.size()))
-}
-
-proof fn Symmetries.copy_of_itself(self, shape: Layout, index: Int) {
-  require @fits(shape), 0 <= index < shape.position_count
-  claim @is_copy(shape, index, index)
-
-  prove all_moved(shape.squares_at(index), :still, shape.board) == shape.squares_at(index)
-  prove @has(:still) and @leads(:still, shape, index, index)
 }
 
 // Swaps can be done before a motion or after it.
@@ -112,7 +90,6 @@ proof fn Symmetries.moved_together(self, a: [Int], b: [Int], motion: Motion, boa
   require @rearranges(a, b)
   claim @rearranges(all_moved(a, motion, board), all_moved(b, motion, board))
 
-  permutation_map(@grouped(a), @grouped(b), pair => (pair.0, motion.moved(board, pair.1)))
   prove @grouped(all_moved(a, motion, board))
     == @grouped(a).map(pair => (pair.0, motion.moved(board, pair.1)))
   prove @grouped(all_moved(b, motion, board))
@@ -143,7 +120,6 @@ proof fn Symmetries.moved_again(
     motions.combine(first, next, shape.board, square)
   }
 
-  prove all_moved(all_moved(start, first, shape.board), next, shape.board) == at_once
   @both_rearranged(at_once, in_turn, at_once)
 }
 
@@ -158,7 +134,6 @@ pub proof fn Symmetries.copy_of_copy(self, shape: Layout, a: Int, b: Int, c: Int
     all_moved(shape.squares_at(a), first.followed_by(next), shape.board),
     shape.squares_at(c),
   )
-  prove @leads(first.followed_by(next), shape, a, c)
 }
 
 pub spec fn Symmetries.motion_between(self, shape: Layout, from: Int, to: Int) -> Motion {
@@ -177,16 +152,13 @@ proof fn Symmetries.copy_in_reverse(self, shape: Layout, a: Int, b: Int) {
   motion = @motion_between(shape, a, b)
   back = motion.followed_by(motion.followed_by(motion))
   @moved_again(shape, a, b, motion, motion)
-  @moved_again(shape, a, b, motion, motion.followed_by(motion))
   @moved_again(shape, a, b, motion, back)
-  prove motion.followed_by(back) == :still
   prove all_moved(shape.squares_at(a), :still, shape.board) == shape.squares_at(a)
-  prove @leads(back, shape, b, a)
 }
 
 pub proof fn Symmetries.form_is_earliest(self, shape: Layout, index: Int) {
   require @fits(shape), 0 <= index < shape.position_count
-  claim @is_earliest_copy(shape, index, @form(shape, index)) by { unfold @form(shape, index) }
+  claim @is_earliest_copy(shape, index, @form(shape, index))
 }
 
 // So of positions that are copies of one another, just one is standard.
@@ -194,8 +166,6 @@ pub proof fn Symmetries.copies_share_form(self, shape: Layout, a: Int, b: Int) {
   require @fits(shape), @is_copy(shape, a, b)
   claim @form(shape, a) == @form(shape, b)
 
-  @form_is_earliest(shape, a)
-  @form_is_earliest(shape, b)
   @copy_in_reverse(shape, a, b)
   @copy_of_copy(shape, a, b, @form(shape, b))
   @copy_of_copy(shape, b, a, @form(shape, a))
@@ -204,7 +174,6 @@ pub proof fn Symmetries.copies_share_form(self, shape: Layout, a: Int, b: Int) {
 pub proof fn Symmetries.all_standard_if_empty(self, shape: Layout) {
   require @fits(shape), @is_empty()
   claim every index in 0..shape.position_count { @form(shape, index) == index } by {
-    @form_is_earliest(shape, index)
     @only_copy(shape, index, @form(shape, index))
   }
 }
@@ -217,7 +186,6 @@ proof fn Symmetries.only_copy(self, shape: Layout, from: Int, to: Int) {
   prove @motion_between(shape, from, to) == :still and all_moved(a, :still, shape.board) == a
   shape.has_position(from)
   shape.has_position(to)
-  @both_rearranged(a, b, a)
   @sorted_is_earliest(shape, shape.turn_at(from), a, b, 0)
   @sorted_is_earliest(shape, shape.turn_at(from), b, a, 0)
 }
