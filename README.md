@@ -28,6 +28,40 @@ Three hounds print that line with no options, and take 26,808 bytes. With `--max
 
 The exit code is 1 if `check` finds a difference, 2 for bad input, and 3 if the output can't be written.
 
+## Symmetry
+With `--symmetry`, `shrink` finds all of a table's symmetries, and stores mirrored, turned and swapped positions once. The rules file records them, so no other command needs an option. A position's entry is its outcome or `-`, and the side to move never changes.
+- A **motion** moves all the pieces together. It's a symmetry if it takes walls to walls, goals to goals, and every position to one with the same entry. A board of one row has only `left_right`, and one of one column only `top_bottom`.
+- Two pieces are **alike** if swapping their squares never changes the entry.
+
+| Motion | What it does | On 8 by 8, b1 goes to |
+|-|-|-|
+| `left_right` | Mirrors the columns | g1 |
+| `top_bottom` | Mirrors the rows | b8 |
+| `half_turn` | Does both | g8 |
+| `quarter_turn` | Turns a square board, either way | h2 or a7 |
+| `diagonal` | Mirrors a square board, keeping a1 in place | a2 |
+| `antidiagonal` | Mirrors a square board in its other diagonal | h7 |
+
+One line names the motions, and then each group of alike pieces. `shrink` begins its summary with it, and `show` prints it between the board and the rules. If it's `symmetries none`, the file is the same as without the option, and `show` has no such line.
+
+    symmetries left_right top_bottom half_turn hound1=hound2
+
+Rules and exceptions are then about **standard forms** alone, and every position gets its standard form's outcome. To find one by hand:
+1. Write down the position, and what each motion in the line makes of it. For `quarter_turn`, turn it both ways.
+2. In each of those, give each group's squares to its pieces in the table's order, which is a1, b1 and so on along row 1, then along row 2, and upward.
+3. Take the one whose first piece has the earliest square in that order. If there's a tie, go by the second piece, and so on.
+
+With the line above, on 8 by 8, and the pieces hare, hound1 and hound2, `hounds g2 a5 c3` gives `b2 h5 f3`, `g7 a4 c6` and `b7 h4 f6`. The hare is earliest on b2, and f3 comes before h5, so the standard form is `hounds b2 f3 h5`.
+
+`probe` gives the standard form's outcome and reason. If that isn't the position asked for, a third line names it, as in `as hounds b2 f3 h5`. `show --exceptions` lists only the stored exceptions. `check` still compares every legal position, even in a table that isn't symmetric.
+
+These sizes are in bytes, with the default limit. The last column compares the time to shrink with that without the option.
+
+| Table | Symmetries | Legal positions | Standard | Without the option | With it | Time |
+|-|-|-:|-:|-:|-:|-:|
+| Three hounds | The hounds are alike | 22,041,102 | 3,673,517 | 26,808 | 3,698 | 60% |
+| Moves to mate with king and rook | All six motions | 399,112 | 50,015 | 175,971 | 21,667 | 17% |
+
 ## The chase game
 The hare hops one square in any of eight directions, and escapes when it lands on a goal (`*`). On the hounds' turn, they catch it if one of them sees it along a row or a column, with no wall (`#`) between. Otherwise one hound has to step one square along a row or a column. Nobody enters a wall or a taken square, and no hound enters a goal. A side that can't move loses, and endless play is a draw.
 
@@ -79,10 +113,14 @@ A table is held as bit vectors, and so is each threshold of each measure (src/co
 
 The search's own counts are never trusted with an answer. Its best list is applied afresh to make the exceptions, by code that's proved: a block at a time on 64 squares (src/ruling.stet and src/gauge.stet), and a position at a time on other boards (src/lookups.stet). Then src/worth.stet works out the file's size without each rule, and drops any that doesn't pay. src/meaning.stet says what a list of rules means, for the proofs.
 
+With `--symmetry`, src/copies.stet tries each motion (src/motions.stet) and swap on every position, and makes a table in which only standard forms (src/symmetries.stet) are legal. That's shrunk like any other.
+
 ## What's proved
 These hold for every board and number of pieces, whatever rules the search finds. They're about the table as it was parsed, and about runs that finish.
 - In the file that `shrink` writes, the rules and exceptions give the table's outcome for every legal position, and no exception is for an illegal one.
 - Every rule saves more bytes than it takes. Without any one of them, and with the exceptions that would then be needed, the file would be larger.
+- Both of those hold with `--symmetry` too. The symmetries that the file then records are all of the table's and no others, and without the option it records none.
+- A standard form is the earliest position that the recorded motions and swaps can reach. Every exception is for a standard form, so positions that are copies of one another have one at most.
 - A rules file reads back as it was written.
 - `shrink` prints its summary and the line about the limit only once the file is written, and nothing but that file can go to standard output.
 - Given the lists, the file and the limit, the line about the limit is made exactly when the file has an exception and a list has as many rules as the limit.
@@ -90,7 +128,7 @@ These hold for every board and number of pieces, whatever rules the search finds
 - The comparison that `check` makes finds a difference exactly when the two files have different headers, or some legal position's outcome differs. It only says that they agree if they do.
 - No rules file or table can crash `show`, `probe` or `check`, and no table can crash the parser that `shrink` uses, short of running out of memory. `show` and `probe` hold all that they print, so a rules file with names that are thousands of letters long can do that to them.
 
-The proofs stop at the board. Every part uses the same walks, neighbors and bare lanes (src/board.stet), but that those are the ones this page describes is only tested. They also leave out the reading and writing of files.
+The proofs stop at the board. Every part uses the same walks, neighbors and bare lanes (src/board.stet), and the same test of which motions a board allows (src/motions.stet), but that those are the ones this page describes is only tested. They also leave out the reading and writing of files.
 
 ## What's checked on every run
 - The file is no larger than the size that the search gave for any of the lists that it reports, and the best list has exactly the size that the search gave it. That those sizes are right for the lists that lost is only tested.
@@ -100,13 +138,14 @@ If one of those fails, `shrink` panics and writes nothing.
 
 ## What's only tested
 - `shrink` and `chase` finish without a panic, and `shrink` keeps no more than `--max-rules`.
-- The printed rules and exceptions mean what this page says. A separate reader in Python follows them for every position of three tables.
+- The printed rules and exceptions mean what this page says. A separate reader in Python follows them for every position of three tables, and of five with `--symmetry`, where it finds each standard form from the printed line.
+- The line of symmetries names the right ones in the right order. A generated test compares it, and every standard form, with a plain version (src/plain_copies.tests).
 - A table's text is parsed into the right outcomes, and a damaged file is refused.
 - A large board costs `show` and `probe` memory only in proportion to the rules file.
 - The line about the limit is printed after the summary, for the limit in force, and its words and numbers are right. A generated test compares it with the printed summary and the written file.
-- The rest of what's printed: the reason that `probe` gives, the count and first position that `check` reports, and the exit codes.
+- The rest of what's printed: the reason and the standard form that `probe` gives, the count of standard forms, the count and first position that `check` reports, and the exit codes.
 - The search's bit vectors and their counts agree with testing one position at a time, and it finds the same rules as a plain one (src/plain_search.tests).
 - The chase solvers agree with a plain one, on small boards with up to three hounds and on 64 squares with one. On 64 squares they agree with each other for one, two and three hounds, on boards of every width.
-- slow/four_hounds.py, which the gate doesn't run, takes four hounds (2^31 positions, in about three minutes and 7 GB) through each command. It checks a sample of the outcomes against those one move later.
-- test/higher_limit.sh expects the size above for three hounds with `--max-rules 2000`.
+- slow/four_hounds.py, which the gate doesn't run, takes four hounds (2^31 positions, in about five minutes and 7 GB) through each command, with and without `--symmetry`. It checks a sample of the outcomes against those one move later.
+- test/higher_limit.sh expects the size above for three hounds with `--max-rules 2000`, and test/symmetry.sh expects those with `--symmetry`. The times were only measured by hand.
 - test/same_files.sh expects the very files that the program wrote before it was tuned, for six tables. test/three_hounds.sh takes the largest table above through each command.
