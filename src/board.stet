@@ -123,6 +123,10 @@ pub fn Board.goals(self) -> List<Size> {
   List.filled_by(@size(), square => Size(square)).filter(square => @ground[square] == :goal)
 }
 
+pub fn Board.walls(self) -> List<Size> {
+  List.filled_by(@size(), square => Size(square)).filter(square => @ground[square] == :wall)
+}
+
 // Columns are named a to z, and then aa, ab and so on. This is the name of the nth, from 1.
 spec fn letters(n: Int) -> [u8] {
   decreases max(n, 0)

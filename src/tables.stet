@@ -137,6 +137,18 @@ pub inline fn Table.legal_block(self, block: Size) -> Block {
   legal
 }
 
+// Says whether any of the `count` positions from `start` on is legal.
+pub inline fn Table.has_legal(self, start: Size, count: Size) -> Bool {
+  var at = start
+  while at < start + count {
+    later = @legal_in(at / word_bits) >> (at % word_bits)
+    if later != 0 { return at + masks.first_set_bit(later) < start + count }
+    at += word_bits - at % word_bits
+  }
+
+  false
+}
+
 pub fn Table.legal(self) -> Dense { List.filled_by(@word_count(), word => @legal_in(word)) }
 
 pub simd fn Table.legal_count(self) -> Size {

@@ -1,0 +1,49 @@
+// Slips the slow way, by README.md's words. It shares none of the program's code for them.
+import random
+import ./layout { Layout }
+import ./tables { Table, illegal }
+
+// Returns a position's slips, in order. Each is a pair of pieces, and a piece that's on a wall is
+// paired with none.
+pub fn slips_at(shape: Layout, index: Size) -> List<(Size?, Size)> {
+  squares = shape.position_at(index).squares
+  var found = List<(Size?, Size)>()
+  for piece, square in squares {
+    if shape.board.ground[square] == :wall { found.push((none, piece)) }
+    for earlier, other in squares[..piece] {
+      if other == square { found.push((earlier, piece)) }
+    }
+  }
+
+  found
+}
+
+// The fifth piece and any later ones count as one.
+pub fn kind_of(slip: (Size?, Size)) -> Text {
+  match slip.0 {
+    some(earlier) => "{min(earlier, 4)} and {min(slip.1, 4)}"
+    none => "{min(slip.1, 4)} on a wall"
+  }
+}
+
+// Returns the kinds of slip that a table's legal positions have.
+pub fn allowed_by(source: Table) -> Set<Text> {
+  var allowed = Set<Text>()
+  for index, cell in source.cells() {
+    if cell != illegal {
+      allowed.extend(slips_at(source.layout, index).map(slip => kind_of(slip)))
+    }
+  }
+
+  allowed
+}
+
+// Returns a table of three outcomes in which slips are illegal, but for a few positions.
+pub fn random_table(shape: Layout, edit rng: random.Rng) -> Table {
+  var cells = List.filled_by(shape.position_count, index => {
+    if slips_at(shape, index).is_empty() { [0, 1, 2, illegal][rng.below(4)] } else { illegal }
+  })
+
+  for _ in 0..rng.below(5) { cells[rng.below(shape.position_count)] = u8(rng.below(3)) }
+  Table.of(shape, cells)
+}

@@ -1,0 +1,83 @@
+// The slips that give away a mistyped position: a piece on a wall, or two pieces on one square.
+// Some games allow those, so a slip is only refused if none of a table's legal positions has it.
+import masks
+import parallel
+import ./board { Board }
+import ./layout { Layout }
+import ./tables { Table }
+
+// Of two pieces that are together, the earlier one comes first.
+pub type Slip = on_wall(Size) | together(Size, Size)
+
+// Returns the slips that a layout's pieces can make, in the order that they're reported.
+fn all(shape: Layout) -> List<Slip> {
+  var found = List<Slip>()
+  for piece in 0..shape.pieces.size {
+    found.push(:on_wall(piece))
+    for earlier in 0..piece { found.push(:together(earlier, piece)) }
+  }
+
+  found
+}
+
+// A rules file has 16 bits for slips. That's one for each slip of five pieces, so any later pieces
+// count as the fifth. The bit that's left over is for two of those on one square.
+const pieces_told_apart = 5
+
+// The walls' bits come first, and then each piece has one for each piece before it.
+const first_pair_bit = [5, 5, 6, 8, 11]
+
+fn Slip.bit(self) -> Size {
+  match self {
+    :on_wall(piece) => counted_as(piece)
+    :together(earlier, piece) => first_pair_bit[counted_as(piece)] + counted_as(earlier)
+  }
+}
+
+fn counted_as(piece: Size) -> Size { min(piece, pieces_told_apart - 1) }
+
+// The slips whose bits are set are refused.
+pub data Refusals { mask: u16 }
+
+pub fn Refusals.has(self, slip: Slip) -> Bool { (@mask >> slip.bit()) & 1 == 1 }
+
+pub fn find_refusals(source: Table) -> Refusals {
+  allowed = parallel.filter(all(source.layout), slip => slip.is_allowed_by(source))
+  Refusals { mask: masks.bitmask_x16(bit => not allowed.any(slip => slip.bit() == bit)) }
+}
+
+// Says whether any legal position has the slip. It only looks at the positions that have it.
+fn Slip.is_allowed_by(self, source: Table) -> Bool {
+  match self {
+    :on_wall(piece) => is_ever_on_wall(source, piece)
+    :together(earlier, piece) => are_ever_together(source, earlier, piece)
+  }
+}
+
+// Positions that agree up to a piece's square make a run in the table. A head is the index of what
+// comes before that square: the turn and the earlier pieces' squares.
+fn is_ever_on_wall(source: Table, piece: Size) -> Bool {
+  (board, run) = (source.layout.board, run_size(source.layout, piece))
+  walls = board.walls()
+  for head in 0..source.layout.position_count / run / board.size() {
+    for wall in walls {
+      if source.has_legal((head * board.size() + wall) * run, run) { return true }
+    }
+  }
+
+  false
+}
+
+fn are_ever_together(source: Table, earlier: Size, piece: Size) -> Bool {
+  (size, run) = (source.layout.board.size(), run_size(source.layout, piece))
+  between = size.pow(piece - earlier - 1)
+  for head in 0..source.layout.position_count / run / size {
+    if source.has_legal((head * size + head / between % size) * run, run) { return true }
+  }
+
+  false
+}
+
+fn run_size(shape: Layout, piece: Size) -> Size {
+  shape.board.size().pow(shape.pieces.size - piece - 1)
+}
