@@ -148,12 +148,12 @@ test "shrink reports what it tried, and probe names the rule that decides" with 
     expect run_command("shrink table -o rules --max-rules 1") == CommandResult {
       stderr: """
         otherwise  breadth  rules  exceptions  bytes
-        escape           1      1         156    207
-        escape           2      1         156    207
-        draw             1      1         146    204
-        draw             2      1         146    204
+        escape           1      1         156    209
+        escape           2      1         156    209
+        draw             1      1         146    206
+        draw             2      1         146    206
 
-        wrote 1 rule and 146 exceptions in 204 bytes, for 561 legal positions
+        wrote 1 rule and 146 exceptions in 206 bytes, for 561 legal positions
         4 of 4 lists reached the limit of 1 rule, so a higher --max-rules may give a smaller file
 
         """,
@@ -201,12 +201,12 @@ fn closing_lines(text: Str, max_rules: Int) -> List<Text> {
 test "shrink says when its lists reached the limit on rules" with scenarios {
   with_tool(() => {
     expect closing_lines(three_bands(), 0) == [
-      "wrote 0 rules and 160 exceptions in 390 bytes, for 256 legal positions",
+      "wrote 0 rules and 160 exceptions in 392 bytes, for 256 legal positions",
       "4 of 4 lists reached the limit of 0 rules, so a higher --max-rules may give a smaller file",
     ]
 
     expect closing_lines(three_bands(), 1) == [
-      "wrote 1 rule and 80 exceptions in 376 bytes, for 256 legal positions",
+      "wrote 1 rule and 80 exceptions in 378 bytes, for 256 legal positions",
       "4 of 4 lists reached the limit of 1 rule, so a higher --max-rules may give a smaller file",
     ]
 
@@ -218,7 +218,7 @@ test "shrink says when its lists reached the limit on rules" with scenarios {
 test "a list that reached the limit counts even if it lost" with scenarios {
   with_tool(() => {
     expect closing_lines(corner(has_stray: true), 2) == [
-      "wrote 1 rule and 1 exception in 339 bytes, for 256 legal positions",
+      "wrote 1 rule and 1 exception in 341 bytes, for 256 legal positions",
       "2 of 4 lists reached the limit of 2 rules, so a higher --max-rules may give a smaller file",
     ]
   })
@@ -228,11 +228,11 @@ test "the limit isn't mentioned if no list reached it, or the file has no except
     with scenarios {
   with_tool(() => {
     expect closing_lines(corner(has_stray: true), 3)
-      == ["wrote 1 rule and 1 exception in 339 bytes, for 256 legal positions"]
+      == ["wrote 1 rule and 1 exception in 341 bytes, for 256 legal positions"]
     expect closing_lines(corner(has_stray: false), 1)
-      == ["wrote 1 rule and 0 exceptions in 337 bytes, for 256 legal positions"]
+      == ["wrote 1 rule and 0 exceptions in 339 bytes, for 256 legal positions"]
     expect closing_lines(one_piece_table("d=draw", "ddd\nddd\n"), 0)
-      == ["wrote 0 rules and 0 exceptions in 61 bytes, for 6 legal positions"]
+      == ["wrote 0 rules and 0 exceptions in 63 bytes, for 6 legal positions"]
   })
 }
 
@@ -312,12 +312,12 @@ test "shrink names the symmetries, and counts the standard forms" with scenarios
       stderr: """
         {knights_line}
         otherwise  breadth  rules  exceptions  bytes
-        win              1      0           1     78
-        win              2      0           1     78
-        draw             1      0           7     80
-        draw             2      0           7     80
+        win              1      0           1     80
+        win              2      0           1     80
+        draw             1      0           7     82
+        draw             2      0           7     82
 
-        wrote 0 rules and 1 exception in 78 bytes, for 72 legal positions (8 standard)
+        wrote 0 rules and 1 exception in 80 bytes, for 72 legal positions (8 standard)
         4 of 4 lists reached the limit of 0 rules, so a higher --max-rules may give a smaller file
 
         """,

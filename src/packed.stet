@@ -1,8 +1,9 @@
 // A table in its small form, and the rules file that holds it.
 //
 //   5 bytes   "ENDR", and the format's version
+//   2 bytes   in versions 3 and 4, the slips that are refused (slips.stet), lowest byte first
 //   varint    the size of the layout's text, and then that text
-//   varint    in version 2 alone, the size of the symmetries, and then those (symmetries.stet)
+//   varint    in versions 2 and 4, the size of the symmetries, and then those (symmetries.stet)
 //   …         the rule list (rules.stet)
 //   …         the exception table (exceptions.stet)
 //   4 bytes   the CRC-32 of all that came before, lowest byte first
@@ -22,17 +23,25 @@ import ./lookups
 import ./meaning
 import ./rules { Codec, RuleList }
 import ./ruling { Ruling, block_size }
+import ./slips { Refusals }
 import ./symmetries { Symmetries }
 import ./tables { Table, illegal }
 
 const magic = "ENDR"
-const plain_version = 1
-const symmetric_version = 2
 const checksum_size = 4
+
+// A file's version says which of the optional parts it has.
+table Version        | number: u8 | has_symmetries: Bool | has_refusals: Bool {
+  plain              | 1          | false                | false
+  symmetric          | 2          | true                 | false
+  refusing           | 3          | false                | true
+  symmetric_refusing | 4          | true                 | true
+}
 
 // The rules and exceptions are about standard forms alone.
 pub type Packed {
   pub readonly layout: Layout,
+  pub readonly refusals: Refusals,
   pub readonly symmetries: Symmetries,
   pub readonly list: RuleList,
   pub readonly exceptions: List<Exception>,
@@ -109,10 +118,11 @@ pub proof fn size_is_real(source: Table, atlas: Atlas, list: RuleList) {
   }
 }
 
-// It's faithful to the table without any symmetries, and has just the exceptions that it needs for
-// that.
+// It's faithful to the table without any symmetries or refusals, and has just the exceptions that
+// it needs for that.
 pub spec fn Packed.is_packing_of(self, source: Table) -> Bool {
   @symmetries.is_empty()
+    and @refusals.is_empty()
     and @is_faithful(source)
     and @spares_illegal(source)
     and exceptions.indexes_of(@exceptions) == misruled(source, @list)
@@ -245,11 +255,11 @@ fn plain_pack(source: Table, atlas: Atlas, list: RuleList) -> Packed {
 fn without_symmetries(shape: Layout, list: RuleList, take needed: List<Exception>) -> Packed {
   proved require exceptions.is_in_order(needed)
   claim result.layout == shape and result.list == list and result.exceptions == needed
-  claim result.symmetries.is_empty()
+  claim result.symmetries.is_empty() and result.refusals.is_empty()
 
   symmetries = Symmetries.empty(shape)
   proof symmetries.all_standard_if_empty(shape)
-  Packed { layout: shape, symmetries, list, exceptions: needed }
+  Packed { layout: shape, refusals: Refusals.empty(), symmetries, list, exceptions: needed }
 }
 
 // Makes a packing of a table's standard forms into one of the whole table.
@@ -261,6 +271,8 @@ pub fn Packed.with_symmetries(take self, take symmetries: Symmetries) -> Packed 
 
   Packed { ..self, symmetries }
 }
+
+pub fn Packed.with_refusals(take self, refusals: Refusals) -> Packed { Packed { ..self, refusals } }
 
 // Returns the file's outcome for a standard form.
 pub fn Packed.stored_outcome(self, atlas: Atlas, index: Size) -> Outcome {
@@ -414,20 +426,33 @@ fn Packed.plain_word(self, source: Table, atlas: Atlas, word: Size) -> u64 {
 pub spec fn Packed.is_spelled_by(self, file: [u8]) -> Bool {
   end = file.size - checksum_size
   end > magic.size
-    and file.starts_with(magic + [version_for(@symmetries)])
+    and file.starts_with(magic + [version_for(@refusals, @symmetries).number])
     and @has_parts(file[magic.size + 1..end])
     and file.le32(end) == crc.crc32(0, file[..end])
 }
 
 spec fn Packed.has_parts(self, parts: [u8]) -> Bool {
-  front = front_bytes(@layout, @symmetries, @list)
+  front = front_bytes(@layout, @refusals, @symmetries, @list)
   @list.is_writable(@layout)
     and parts.starts_with(front)
     and exceptions.spells(parts[front.size..], @exceptions, @layout)
 }
 
-pub spec fn front_bytes(shape: Layout, symmetries: Symmetries, list: RuleList) -> [u8] {
-  layout_bytes(shape) + symmetry_bytes(symmetries) + list.bytes(shape)
+pub spec fn front_bytes(
+  shape: Layout,
+  refusals: Refusals,
+  symmetries: Symmetries,
+  list: RuleList,
+) -> [u8] {
+  refusal_bytes(refusals) + layout_bytes(shape) + symmetry_bytes(symmetries) + list.bytes(shape)
+}
+
+pub spec fn refusal_bytes(refusals: Refusals) -> [u8] {
+  opaque
+
+  claim result.size <= 2
+
+  if refusals.is_empty() { [] } else { [u8(refusals.mask % 256), u8(refusals.mask / 256)] }
 }
 
 pub spec fn layout_bytes(shape: Layout) -> [u8] {
@@ -444,7 +469,8 @@ pub spec fn symmetry_bytes(symmetries: Symmetries) -> [u8] {
   }
 }
 
-// The size of a file that has no symmetries, these rules, and exceptions at these indexes.
+// The size of a file that has no symmetries or refusals, these rules, and exceptions at these
+// indexes.
 pub spec fn size_with(shape: Layout, list: RuleList, indexes: [Int]) -> Int {
   magic.size
     + 1
@@ -458,33 +484,53 @@ pub fn Packed.encode(self) -> List<u8> {
   claim @is_spelled_by(result)
   claim result.size
     == size_with(@layout, @list, exceptions.indexes_of(@exceptions))
+      + refusal_bytes(@refusals).size
       + symmetry_bytes(@symmetries).size
 
-  var out = encode_rules(@layout, @symmetries, @list)
+  var out = encode_rules(@layout, @refusals, @symmetries, @list)
   table = exceptions.encode(@exceptions, @layout)
   out.extend(table)
   out.put_le32(crc.crc32(0, out))
   out
 }
 
-// Returns the size of a file with no symmetries, less that of its exception table.
+// Returns the size of a file with no symmetries or refusals, less that of its exception table.
 pub fn size_without_exceptions(shape: Layout, list: RuleList) -> Size {
-  encode_rules(shape, Symmetries.empty(shape), list).size + checksum_size
+  encode_rules(shape, Refusals.empty(), Symmetries.empty(shape), list).size + checksum_size
 }
 
-fn version_for(symmetries: Symmetries) -> u8 {
-  if symmetries.is_empty() { plain_version } else { symmetric_version }
+fn version_for(refusals: Refusals, symmetries: Symmetries) -> Version {
+  if refusals.is_empty() {
+    if symmetries.is_empty() { :plain } else { :symmetric }
+  } else {
+    if symmetries.is_empty() { :refusing } else { :symmetric_refusing }
+  }
 }
 
-fn encode_rules(shape: Layout, symmetries: Symmetries, list: RuleList) -> List<u8> {
+fn encode_rules(
+  shape: Layout,
+  refusals: Refusals,
+  symmetries: Symmetries,
+  list: RuleList,
+) -> List<u8> {
   claim list.is_writable(shape)
-  claim result == magic + [version_for(symmetries)] + front_bytes(shape, symmetries, list)
+  claim result
+    == magic
+      + [version_for(refusals, symmetries).number]
+      + front_bytes(shape, refusals, symmetries, list)
 
-  var out = concat([magic, [version_for(symmetries)]])
+  var out = concat([magic, [version_for(refusals, symmetries).number]])
+  write_refusals(refusals, edit out)
   cursor.put_length_prefixed(edit out, shape.header())
   write_symmetries(symmetries, edit out)
   Codec.new(shape).write(list, edit out)
   out
+}
+
+fn write_refusals(refusals: Refusals, edit out: List<u8>) {
+  claim out == old out + refusal_bytes(refusals)
+
+  if not refusals.is_empty() { out.put_le16(refusals.mask) }
 }
 
 fn write_symmetries(symmetries: Symmetries, edit out: List<u8>) {
@@ -493,10 +539,11 @@ fn write_symmetries(symmetries: Symmetries, edit out: List<u8>) {
   if not symmetries.is_empty() { cursor.put_length_prefixed(edit out, symmetries.encode()) }
 }
 
-pub fn size_of_symmetries(symmetries: Symmetries) -> Size {
-  claim result == symmetry_bytes(symmetries).size
+pub fn size_of_optional_parts(refusals: Refusals, symmetries: Symmetries) -> Size {
+  claim result == refusal_bytes(refusals).size + symmetry_bytes(symmetries).size
 
   var out = List<u8>()
+  write_refusals(refusals, edit out)
   write_symmetries(symmetries, edit out)
   out.size
 }
@@ -518,24 +565,24 @@ pub fn decode(file: [u8]) -> Packed {
     fail Invalid { message: "the file is damaged, since its checksum is wrong" }
   }
 
-  version = file[magic.size]
-  if version != plain_version and version != symmetric_version {
-    fail Invalid { message: "the file is in version {version} of the format" }
-  }
+  number = file[magic.size]
+  version = Version.all.first_where(known => known.number == number)
+    else fail Invalid { message: "the file is in version {number} of the format" }
 
   decode_parts(file[magic.size + 1..end], version) catch cursor.Error(_) {
     fail Invalid { message: "a part of the file is incomplete" }
   }
 }
 
-fn decode_parts(parts: [u8], version: u8) -> Packed {
+fn decode_parts(parts: [u8], version: Version) -> Packed {
   claim every small: Packed {
-    if small.has_parts(parts) and version == version_for(small.symmetries) {
+    if small.has_parts(parts) and version == version_for(small.refusals, small.symmetries) {
       succeeds and result == small
     }
   }
 
   var input = cursor.new(parts)
+  refusals = read_refusals(edit input, version)
   shape = read_layout(edit input)
   symmetries = read_symmetries(edit input, shape, version)
   list = Codec.new(shape).read(edit input)
@@ -544,7 +591,7 @@ fn decode_parts(parts: [u8], version: u8) -> Packed {
     fail Invalid { message: "the file is damaged, since an exception isn't for a standard form" }
   }
 
-  Packed { layout: shape, symmetries, list, exceptions: stored }
+  Packed { layout: shape, refusals, symmetries, list, exceptions: stored }
 }
 
 fn are_standard(stored: [Exception], symmetries: Symmetries, shape: Layout) -> Bool {
@@ -557,17 +604,28 @@ fn are_standard(stored: [Exception], symmetries: Symmetries, shape: Layout) -> B
     or stored.all(exception => symmetries.standard(shape, exception.index) == exception.index)
 }
 
-fn read_symmetries(edit input: cursor.Cursor, shape: Layout, version: u8) -> Symmetries {
+fn read_refusals(edit input: cursor.Cursor, version: Version) -> Refusals {
+  claim every found: Refusals {
+    if version.has_refusals != found.is_empty()
+        and (old input.rest).starts_with(refusal_bytes(found)) {
+      succeeds and result == found and old input.rest == refusal_bytes(found) + input.rest
+    }
+  }
+
+  if version.has_refusals { Refusals { mask: input.le16() } } else { Refusals.empty() }
+}
+
+fn read_symmetries(edit input: cursor.Cursor, shape: Layout, version: Version) -> Symmetries {
   claim if succeeds { result.fits(shape) }
   claim every found: Symmetries {
     if found.fits(shape)
-        and version == version_for(found)
+        and version.has_symmetries != found.is_empty()
         and (old input.rest).starts_with(symmetry_bytes(found)) {
       succeeds and result == found and old input.rest == symmetry_bytes(found) + input.rest
     }
   }
 
-  if version == plain_version { return Symmetries.empty(shape) }
+  if not version.has_symmetries { return Symmetries.empty(shape) }
   Symmetries.decode(input.length_prefixed(), shape)
 }
 

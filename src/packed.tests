@@ -54,7 +54,7 @@ test "only legal positions count as differences" {
 }
 
 test "a file that's cut short, or has any byte changed, is refused" {
-  file = each(sample_file(), mirrored_file([mirror, 0, 0]))
+  file = each(sample_file(), mirrored_file([mirror, 0, 0]), refusing_file())
   for at in 0..file.size {
     var damaged = copy file
     damaged[at] ^= 1 << (at % 8)
@@ -66,13 +66,13 @@ test "a file that's cut short, or has any byte changed, is refused" {
 fn with_checksum(contents: [u8]) -> List<u8> { contents + crc.crc32(0, contents).le_bytes() }
 
 test "another version is refused" {
-  expect decode(with_checksum(concat([magic, [3]]))) fails Invalid {
-    message: "the file is in version 3 of the format",
+  expect decode(with_checksum(concat([magic, [5]]))) fails Invalid {
+    message: "the file is in version 5 of the format",
   }
 }
 
 test "damage behind a good checksum is refused, or gives a file that can be used" {
-  file = each(sample_file(), mirrored_file([mirror, 0, 0]))
+  file = each(sample_file(), mirrored_file([mirror, 0, 0]), refusing_file())
   for at in 0..file.size - checksum_size {
     for byte in [u8(0), 1, '#', 127, 255] {
       var damaged = copy file[..file.size - checksum_size]
@@ -138,6 +138,19 @@ test "a file with symmetries reads back, and is written the same" {
   small = decode(file)
   expect small.symmetries.line(small.layout) == "symmetries left_right p=q"
   expect small.encode() == file
+}
+
+fn refusing_file() -> List<u8> {
+  decode(mirrored_file([mirror, 0, 0])).with_refusals(Refusals { mask: 0xff22 }).encode()
+}
+
+test "refusals take two bytes and read back, and an old file has none" (mask: u16) {
+  file = each(sample_file(), mirrored_file([mirror, 0, 0]))
+  expect file[magic.size] <= 2 and decode(file).refusals.is_empty()
+
+  small = decode(file).with_refusals(Refusals { mask })
+  expect decode(small.encode()) == small
+  expect small.encode().size == file.size + if mask == 0 { 0 } else { 2 }
 }
 
 test "a motion that the board doesn't allow is damage" {

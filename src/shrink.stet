@@ -6,6 +6,7 @@ import ./layout { Outcome }
 import ./packed { Packed }
 import ./ranking { Breadth }
 import ./search { Attempt, Plan, Search }
+import ./slips { Refusals }
 import ./symmetries { Symmetries }
 import ./tables { Table, illegal }
 import ./worth
@@ -38,7 +39,10 @@ pub spec fn pays_its_way(small: Packed, size: Int, source: Table) -> Bool {
 // For these standard forms, its rules make a file of this size, and would make a larger one without
 // any one of them.
 pub spec fn is_lean(small: Packed, size: Int, kept: Table) -> Bool {
-  size == packed.file_size(kept, small.list) + packed.symmetry_bytes(small.symmetries).size
+  size
+      == packed.file_size(kept, small.list)
+        + packed.refusal_bytes(small.refusals).size
+        + packed.symmetry_bytes(small.symmetries).size
     and worth.all_pay(kept, small.list)
 }
 
@@ -49,7 +53,9 @@ pub fn shrink(source: Table, max_rules: Size, uses_symmetry: Bool = false) -> Sh
     copies.are_symmetries_of(result.small.symmetries, source)
   } else {
     result.small.symmetries.is_empty()
-      and result.file.size == packed.file_size(source, result.small.list)
+      and result.file.size
+        == packed.file_size(source, result.small.list)
+          + packed.refusal_bytes(result.small.refusals).size
       and worth.all_pay(source, result.small.list)
   }
 
@@ -57,6 +63,8 @@ pub fn shrink(source: Table, max_rules: Size, uses_symmetry: Bool = false) -> Sh
   claim is_file_for(result.file, source)
   claim every attempt in result.attempts { result.file.size <= attempt.size }
 
+  // These come from the whole table, since a copy may have a slip that its standard form lacks.
+  refusals = slips.find_refusals(source)
   symmetries = if uses_symmetry {
     copies.find_symmetries(source)
   } else {
@@ -65,11 +73,11 @@ pub fn shrink(source: Table, max_rules: Size, uses_symmetry: Bool = false) -> Sh
 
   if symmetries.is_empty() {
     proof symmetries.all_standard_if_empty(source.layout)
-    return shrink_standard(source, symmetries, max_rules)
+    return shrink_standard(source, refusals, symmetries, max_rules)
   }
 
   kept = copies.standard_forms(source, symmetries)
-  shrunk = shrink_standard(kept, symmetries, max_rules)
+  shrunk = shrink_standard(kept, refusals, symmetries, max_rules)
   proof covers_copies(shrunk.small, kept, source)
   shrunk
 }
@@ -89,13 +97,18 @@ proof fn covers_copies(small: Packed, kept: Table, source: Table) {
 }
 
 // Takes a table in which only standard forms are legal.
-fn shrink_standard(source: Table, symmetries: Symmetries, max_rules: Size) -> Shrunk {
+fn shrink_standard(
+  source: Table,
+  refusals: Refusals,
+  symmetries: Symmetries,
+  max_rules: Size,
+) -> Shrunk {
   proved require symmetries.fits(source.layout)
   proved require every index in 0..source.layout.position_count {
     source.entry(index) == illegal or symmetries.form(source.layout, index) == index
   }
 
-  claim result.small.symmetries == symmetries
+  claim result.small.refusals == refusals and result.small.symmetries == symmetries
   claim result.small.is_faithful(source)
   claim result.small.spares_illegal(source)
   claim is_lean(result.small, result.file.size, source)
@@ -109,8 +122,8 @@ fn shrink_standard(source: Table, symmetries: Symmetries, max_rules: Size) -> Sh
     plan => search.attempt(plan, max_rules),
   )
 
-  // The search knows nothing of symmetries, and they add the same to every file.
-  extra = packed.size_of_symmetries(symmetries)
+  // The search knows nothing of refusals or symmetries, and they add the same to every file.
+  extra = packed.size_of_optional_parts(refusals, symmetries)
   attempts = tried.map(attempt => Attempt { ..attempt, size: attempt.size + extra })
   best = attempts.min_by(attempt => attempt.size) else panic("there's always a plan")
 
@@ -121,7 +134,7 @@ fn shrink_standard(source: Table, symmetries: Symmetries, max_rules: Size) -> Sh
 
   pruned = worth.prune(source, atlas, found)
   proof pruned.symmetries.all_standard_if_empty(source.layout)
-  small = pruned.with_symmetries(symmetries)
+  small = pruned.with_symmetries(symmetries).with_refusals(refusals)
   file = small.encode()
   restored = packed.decode(file) catch _ { panic("the file can't be read back") }
   if restored != small { panic("the file doesn't read back the same") }

@@ -8,7 +8,8 @@ import ./tables { illegal }
 
 // Returns a file's size the slow way, by asking about every position and writing it all out.
 fn plain_size(source: Table, list: RuleList) -> Size {
-  packed.pack(source, Atlas.new(source.layout), list).encode().size
+  small = packed.pack(source, Atlas.new(source.layout), list)
+  small.with_refusals(slips.find_refusals(source)).encode().size
 }
 
 // Shrinks a table, and checks the promises about the result.
@@ -127,17 +128,19 @@ fn checked_symmetric_shrink(source: Table) -> Packed {
   for at in 0..small.list.rules.size {
     var without = copy small.list
     _ = without.rules.remove(at)
-    expect symmetric_size(kept, small.symmetries, without) > shrunk.file.size
+    expect symmetric_size(kept, small, without) > shrunk.file.size
   }
 
   for attempt in shrunk.attempts {
-    expect attempt.size == symmetric_size(kept, small.symmetries, attempt.list)
+    expect attempt.size == symmetric_size(kept, small, attempt.list)
   }
 
   expect shrunk.attempts.map(attempt => attempt.size).min() == shrunk.file.size
   small
 }
 
-fn symmetric_size(kept: Table, symmetries: Symmetries, list: RuleList) -> Size {
-  packed.pack(kept, Atlas.new(kept.layout), list).with_symmetries(symmetries).encode().size
+// Returns the size that a file would have with another list.
+fn symmetric_size(kept: Table, small: Packed, list: RuleList) -> Size {
+  other = packed.pack(kept, Atlas.new(kept.layout), list)
+  other.with_symmetries(small.symmetries).with_refusals(small.refusals).encode().size
 }

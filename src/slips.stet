@@ -39,6 +39,8 @@ fn counted_as(piece: Size) -> Size { min(piece, pieces_told_apart - 1) }
 // The slips whose bits are set are refused.
 pub data Refusals { mask: u16 }
 
+pub fn Refusals.empty() -> Refusals { Refusals { mask: 0 } }
+pub fn Refusals.is_empty(self) -> Bool { @mask == 0 }
 pub fn Refusals.has(self, slip: Slip) -> Bool { (@mask >> slip.bit()) & 1 == 1 }
 
 pub fn find_refusals(source: Table) -> Refusals {

@@ -6,5 +6,5 @@ set -eu
 "$PROGRAM" chase --hounds 3 -o table
 "$PROGRAM" shrink table -o rules --max-rules 2000 2> summary
 "$PROGRAM" check rules table
-[ "$(wc -c < rules)" -eq 10636 ]
+[ "$(wc -c < rules)" -eq 10638 ]
 tail -n 1 summary | grep -q '^wrote 332 rules '

@@ -39,7 +39,7 @@ expect_text out caught
 
 expect_exit 0 "$PROGRAM" chase -o one.table
 expect_exit 0 "$PROGRAM" shrink one.table -o one.rules
-[ "$(tail -n 1 err)" = 'wrote 13 rules and 128 exceptions in 387 bytes, for 6,903 legal positions' ]
+[ "$(tail -n 1 err)" = 'wrote 13 rules and 128 exceptions in 389 bytes, for 6,903 legal positions' ]
 expect_exit 1 "$PROGRAM" check two.rules one.table
 
 head -c 1000 two.rules > cut.rules

@@ -1,6 +1,7 @@
 #!/bin/sh
 # Expects the very files that the program wrote before it was tuned, for large tables and for boards
-# of other shapes. The built program is $PROGRAM, and this runs in an empty folder.
+# of other shapes, but for the two bytes that say what probe refuses. Those old files still have to
+# open. The built program is $PROGRAM, and this runs in an empty folder.
 set -eu
 
 here=$(cd "$(dirname "$0")" && pwd)
@@ -10,16 +11,19 @@ expect_checksum() {
   [ "$found" = "$2" ] || { echo "expected $1 to have the checksum $2, but got $found"; exit 1; }
 }
 
-# Takes the table's checksum, that of its rules file followed by shrink's summary, and any line that
-# should follow the summary.
+# Takes the table's checksum, that of its old rules file followed by shrink's old summary, and any
+# line that should follow the summary.
 expect_files() {
   expect_checksum table "$1"
   "$PROGRAM" shrink table -o rules 2> printed
   sed '/^wrote /q' printed > summary
   { cat summary; [ $# -lt 3 ] || echo "$3"; } | diff - printed
-  cat rules summary > shrunk
+  python3 "$here/as_before.py"
+  cat old.rules old.summary > shrunk
   expect_checksum shrunk "$2"
   "$PROGRAM" check rules table
+  "$PROGRAM" check old.rules table
+  [ "$("$PROGRAM" show rules)" = "$("$PROGRAM" show old.rules)" ]
 }
 
 at_limit='4 of 4 lists reached the limit of 100 rules, so a higher --max-rules may give a smaller file'

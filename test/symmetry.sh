@@ -16,11 +16,11 @@ expect_shrunk() {
 }
 
 "$PROGRAM" chase --hounds 3 -o table
-expect_shrunk hound1=hound2=hound3 3698 '22,041,102 legal positions (3,673,517 standard)'
+expect_shrunk hound1=hound2=hound3 3700 '22,041,102 legal positions (3,673,517 standard)'
 "$PROGRAM" probe rules hounds a1 a8 h2 h3 > answer
 [ "$(head -n 1 answer)" = caught ]
 [ "$(tail -n 1 answer)" = 'as hounds a1 h2 h3 a8' ]
 
 python3 "$here/rook_table.py" > table
-expect_shrunk 'left_right top_bottom half_turn quarter_turn diagonal antidiagonal' 21667 \
+expect_shrunk 'left_right top_bottom half_turn quarter_turn diagonal antidiagonal' 21669 \
   '399,112 legal positions (50,015 standard)'
