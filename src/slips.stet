@@ -2,7 +2,7 @@
 // Some games allow those, so a slip is only refused if none of a table's legal positions has it.
 import masks
 import parallel
-import ./board { Board }
+import ./bits { word_bits }
 import ./layout { Layout }
 import ./tables { Table }
 
@@ -44,8 +44,11 @@ pub fn Refusals.is_empty(self) -> Bool { @mask == 0 }
 pub fn Refusals.has(self, slip: Slip) -> Bool { (@mask >> slip.bit()) & 1 == 1 }
 
 pub fn find_refusals(source: Table) -> Refusals {
-  allowed = parallel.filter(all(source.layout), slip => slip.is_allowed_by(source))
-  Refusals { mask: masks.bitmask_x16(bit => not allowed.any(slip => slip.bit() == bit)) }
+  allowed_bits = parallel.map(all(source.layout), slip => {
+    if slip.is_allowed_by(source) { some(slip.bit()) } else { none }
+  })
+
+  Refusals { mask: masks.bitmask_x16(bit => not allowed_bits.has(bit)) }
 }
 
 // Says whether any legal position has the slip. It only looks at the positions that have it.
@@ -60,11 +63,22 @@ fn Slip.is_allowed_by(self, source: Table) -> Bool {
 // comes before that square: the turn and the earlier pieces' squares.
 fn is_ever_on_wall(source: Table, piece: Size) -> Bool {
   (board, run) = (source.layout.board, run_size(source.layout, piece))
+  if run == 1 and board.size() == word_bits { return is_last_ever_on_wall(source) }
   walls = board.walls()
   for head in 0..source.layout.position_count / run / board.size() {
     for wall in walls {
       if source.has_legal((head * board.size() + wall) * run, run) { return true }
     }
+  }
+
+  false
+}
+
+// On 64 squares, a word has a bit for each square of the last piece.
+fn is_last_ever_on_wall(source: Table) -> Bool {
+  walls = masks.bitmask_x64(square => source.layout.board.ground[square] == :wall)
+  for word in 0..source.word_count() {
+    if source.legal_in(word) & walls != 0 { return true }
   }
 
   false

@@ -33,7 +33,12 @@ test "that's so on 64 squares too" {
 
 test "one legal position is enough, wherever it is, and with more pieces than are told apart" {
   set_time_limit(120s)
-  (pieces, rows) = each(("a", "#.*"), ("a b c d e f g", ".#"), ("a b c", "#...\n.*..\n...#"))
+  (pieces, rows) = each(
+    ("a", "#.*"),
+    ("a", ".#*.....\n".repeat(7) + "#......#"),
+    ("a b c d e f g", ".#"),
+    ("a b c", "#...\n.*..\n...#"),
+  )
   shape = Layout.parse("turns t\npieces {pieces}\noutcomes w=win\nboard\n{rows}")
   for legal in 0..shape.position_count {
     cells = List.filled_by(shape.position_count, index => if index == legal { 0 } else { illegal })
