@@ -1,4 +1,5 @@
 // These tests run the real main on a simulated machine.
+import codec
 import server/scenarios {
   CommandResult, check_all_or_nothing, main_host, read_file, read_file_bytes, run_command,
   write_file,
@@ -384,5 +385,87 @@ test "a pinwheel has turns and no mirrors" with scenarios {
     for square in ["f3", "a4", "d6"] {
       expect run_command("probe rules me {square}").stdout == "{answer}as me c1\n"
     }
+  })
+}
+
+// The hare and the hound have a wall at b2 and a goal at c2. These are the rows of their table.
+const walled_rows = "-www-d w-ww-w ww-w-w www--w ------ wwww--"
+
+fn shrink_walled(rows: Str) {
+  header = "turns me\npieces hare hound\noutcomes w=win d=draw\nboard\n.#*\n...\n"
+  write_file("table", "{header}positions\n{rows}")
+  expect run_command("shrink table -o rules --max-rules 0").exit_code == 0
+}
+
+const drawn = "draw\nan exception to the last line: win otherwise\n"
+
+test "probe refuses a piece on a wall, or two on one square" with scenarios {
+  with_tool(() => {
+    shrink_walled(walled_rows)
+    expect run_command("probe rules me c1 c1") == refused("hare and hound are both on c1")
+    expect run_command("probe rules me c1 b2") == refused("hound is on the wall at b2")
+    expect run_command("probe rules me b2 b2") == refused("hare is on the wall at b2")
+  })
+}
+
+test "other errors come before a slip, and a goal is an ordinary square" with scenarios {
+  with_tool(() => {
+    shrink_walled(walled_rows)
+    expect run_command("probe rules you b2 b2") == refused("the side to move is one of: me")
+    expect run_command("probe rules me b2") == refused("expected a square for each of: hare hound")
+    expect run_command("probe rules me b2 z9") == refused("the board has no square z9")
+    expect run_command("probe rules me a1 c2") == CommandResult { stdout: drawn }
+    expect run_command("probe rules me c2 c2") == refused("hare and hound are both on c2")
+  })
+}
+
+test "a position that's illegal in another way still gets an answer" with scenarios {
+  with_strip_rules(() => {
+    expect run_command("probe rules hare b1 a1")
+      == CommandResult { stdout: "escape\nby the last line: escape otherwise\n" }
+  })
+}
+
+test "a slip is named as it was typed, and not in the standard form" with scenarios {
+  with_tool(() => {
+    rows = "---- --ww -w-w -ww- --ww ---- w--w w-w- -w-w w--w ---- ww-- -ww- w-w- ww-- ----"
+    write_file(
+      "table",
+      "turns me\npieces p q r\noutcomes w=win d=draw\nboard\n....\npositions\n{rows}",
+    )
+    ended = run_command("shrink table -o rules --symmetry")
+    expect ended.stderr.starts_with("symmetries left_right p=q=r\n")
+    expect run_command("probe rules me d1 b1 d1") == refused("p and r are both on d1")
+  })
+}
+
+test "probe answers for pieces that may share a square, and still refuses a wall" with scenarios {
+  with_tool(() => {
+    shrink_walled(walled_rows.replace("ww-w-w", "wwdw-w"))
+    expect run_command("probe rules me c1 c1") == CommandResult { stdout: drawn }
+    expect run_command("probe rules me c1 b2") == refused("hound is on the wall at b2")
+  })
+}
+
+test "probe answers for a piece that may be on a wall, and still refuses the rest" with scenarios {
+  with_tool(() => {
+    shrink_walled(walled_rows.replace("------", "d-----"))
+    expect run_command("probe rules me b2 a1") == CommandResult { stdout: drawn }
+    expect run_command("probe rules me b2 b2") == refused("hound is on the wall at b2")
+    expect run_command("probe rules me c1 c1") == refused("hare and hound are both on c1")
+  })
+}
+
+// This was written before files had refusals, for a walled table in which `me c1 c1` is a draw.
+const old_file = "454e4452013f7475726e73206d650a706965636573206861726520686f756e640a6f7574636f6d65"
+  + "7320773d77696e20643d647261770a626f6172640a2e232a0a2e2e2e0a0002032b004d12eac1"
+
+test "an old rules file doesn't say what its table allows, so probe refuses nothing"
+    with scenarios {
+  with_tool(() => {
+    write_file("rules", codec.from_hex(old_file) else panic("it's all hex"))
+    expect run_command("probe rules me c1 c1") == CommandResult { stdout: drawn }
+    expect run_command("probe rules me b2 a1")
+      == CommandResult { stdout: "win\nby the last line: win otherwise\n" }
   })
 }

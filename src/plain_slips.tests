@@ -38,6 +38,17 @@ pub fn allowed_by(source: Table) -> Set<Text> {
   allowed
 }
 
+// Returns why `probe` refuses a position, if it does.
+pub fn complaint(shape: Layout, allowed: Set<Text>, index: Size) -> Text? {
+  slips = slips_at(shape, index)
+  (earlier, piece) = try slips.first_where(slip => not allowed.has(kind_of(slip)))
+  square = shape.board.square_name(shape.position_at(index).squares[piece])
+  match earlier {
+    some(other) => "{shape.pieces[other]} and {shape.pieces[piece]} are both on {square}"
+    none => "{shape.pieces[piece]} is on the wall at {square}"
+  }
+}
+
 // Returns a table of three outcomes in which slips are illegal, but for a few positions.
 pub fn random_table(shape: Layout, edit rng: random.Rng) -> Table {
   var cells = List.filled_by(shape.position_count, index => {

@@ -3,7 +3,7 @@ import masks
 import unicode
 import ./atlas { Atlas }
 import ./bits
-import ./layout { Layout }
+import ./layout { Invalid, Layout }
 import ./packed { Packed }
 import ./shrink { Shrunk }
 import ./tables { Table, illegal }
@@ -84,7 +84,8 @@ pub fn exception_lines(small: Packed) -> Text {
 }
 
 // Returns the outcome of the position that's named on one line, and the reason for it on the next.
-// A third names its standard form, if that's another position.
+// A third names its standard form, if that's another position. Fails if it has a slip that the
+// file refuses.
 pub fn explanation(small: Packed, turn: Str, squares: [Text]) -> Text {
   claim never panics
   claim every index in 0..small.layout.position_count {
@@ -95,6 +96,11 @@ pub fn explanation(small: Packed, turn: Str, squares: [Text]) -> Text {
 
   shape = small.layout
   found = shape.find_position(turn, squares)
+  typed = shape.position_at(found).squares
+  if small.refusals.first_in(shape, typed) is some(slip) {
+    fail Invalid { message: slip.message(shape, typed) }
+  }
+
   standard = small.symmetries.standard(shape, found)
   position = shape.position_at(standard)
   atlas = Atlas.for_positions(shape, [standard])

@@ -5,6 +5,7 @@ import tasks
 import ./exceptions { Exception }
 import ./measures { Range }
 import ./plain_copies
+import ./plain_slips
 import ./rules { Codec, Relation, Rule, RuleList, Test }
 import ./samples
 import ./search { Attempt, Plan }
@@ -12,6 +13,11 @@ import ./search { Attempt, Plan }
 fn probe(small: Packed, index: Size) -> Text {
   words = small.layout.position_name(small.layout.position_at(index)).words().map(word => "{word}")
   explanation(small, words[0], words[1..])
+}
+
+fn refusal(small: Packed, index: Size) -> Text? {
+  _ = probe(small, index) catch e { return e.message }
+  none
 }
 
 // Asks for every few positions by name, as `probe` does.
@@ -42,7 +48,13 @@ test "with symmetry, probe answers as it does for the standard form, and names t
   shape = plain_copies.random_layout(edit rng)
   source = plain_copies.random_table(shape, edit rng)
   small = packed.decode(shrink.shrink(source, 3, uses_symmetry: true).file)
+  allowed = plain_slips.allowed_by(source)
   for index, standard in plain_copies.model(source).standard {
+    if plain_slips.complaint(shape, allowed, index) is some(message) {
+      expect refusal(small, index) == message
+      continue
+    }
+
     (answer, usual) = (probe(small, index), probe(small, standard))
     form = if standard == index {
       ""
@@ -53,6 +65,19 @@ test "with symmetry, probe answers as it does for the standard form, and names t
     expect usual.lines().size == 2 and answer == usual + form
     expect source.cell(index) == illegal
       or answer.lines()[0] == shape.outcome_name(source.cell(index))
+  }
+}
+
+test "probe refuses just the slips that no legal position has, and names the first" (seed: u64) {
+  set_time_limit(120s)
+  var rng = random.new(seed)
+  shape = plain_copies.random_layout(edit rng)
+  source = plain_slips.random_table(shape, edit rng)
+  small = packed.decode(shrink.shrink(source, 0).file)
+  allowed = plain_slips.allowed_by(source)
+  for index, cell in source.cells() {
+    expect refusal(small, index) == plain_slips.complaint(shape, allowed, index)
+    expect cell == illegal or probe(small, index).lines()[0] == shape.outcome_name(cell)
   }
 }
 

@@ -3,6 +3,7 @@
 import masks
 import parallel
 import ./bits { word_bits }
+import ./board { Board }
 import ./layout { Layout }
 import ./tables { Table }
 
@@ -18,6 +19,24 @@ fn all(shape: Layout) -> List<Slip> {
   }
 
   found
+}
+
+fn Slip.is_in(self, board: Board, squares: [Size]) -> Bool {
+  match self {
+    :on_wall(piece) => board.ground[squares[piece]] == :wall
+    :together(earlier, piece) => squares[earlier] == squares[piece]
+  }
+}
+
+pub fn Slip.message(self, shape: Layout, squares: [Size]) -> Text {
+  match self {
+    :on_wall(piece) =>
+      "{shape.pieces[piece]} is on the wall at {shape.board.square_name(squares[piece])}"
+    :together(earlier, piece) => {
+      square = shape.board.square_name(squares[piece])
+      "{shape.pieces[earlier]} and {shape.pieces[piece]} are both on {square}"
+    }
+  }
 }
 
 // A rules file has 16 bits for slips. That's one for each slip of five pieces, so any later pieces
@@ -42,6 +61,11 @@ pub data Refusals { mask: u16 }
 pub fn Refusals.empty() -> Refusals { Refusals { mask: 0 } }
 pub fn Refusals.is_empty(self) -> Bool { @mask == 0 }
 pub fn Refusals.has(self, slip: Slip) -> Bool { (@mask >> slip.bit()) & 1 == 1 }
+
+// Returns the first slip that's refused, of those that these squares have.
+pub fn Refusals.first_in(self, shape: Layout, squares: [Size]) -> Slip? {
+  all(shape).first_where(slip => @has(slip) and slip.is_in(shape.board, squares))
+}
 
 pub fn find_refusals(source: Table) -> Refusals {
   allowed_bits = parallel.map(all(source.layout), slip => {

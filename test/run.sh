@@ -40,6 +40,19 @@ expect_text out caught
 expect_exit 0 "$PROGRAM" chase -o one.table
 expect_exit 0 "$PROGRAM" shrink one.table -o one.rules
 [ "$(tail -n 1 err)" = 'wrote 13 rules and 128 exceptions in 389 bytes, for 6,903 legal positions' ]
+
+# Takes the message and then the position.
+expect_refused() {
+  message=$1
+  shift
+  expect_exit 2 "$PROGRAM" probe one.rules "$@"
+  [ ! -s out ]
+  [ "$(cat err)" = "endrules: $message" ]
+}
+
+expect_refused 'hare and hound are both on c3' hounds c3 c3
+expect_refused 'hare is on the wall at d6' hare d6 a1
+
 expect_exit 1 "$PROGRAM" check two.rules one.table
 
 head -c 1000 two.rules > cut.rules
