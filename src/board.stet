@@ -124,6 +124,9 @@ pub fn Board.goals(self) -> List<Size> {
 }
 
 pub fn Board.walls(self) -> List<Size> {
+  claim every square in result { square < @size() and @ground[square] == :wall }
+  claim every square in 0..@size() { @ground[square] != :wall or result.has(square) }
+
   List.filled_by(@size(), square => Size(square)).filter(square => @ground[square] == :wall)
 }
 

@@ -130,12 +130,17 @@ fn run_show(rules_file: cli.File, options: Show) {
 fn run_probe(rules_file: cli.File, turn: Str, squares: [Text]) {
   claim never panics
 
+  // Nothing goes to standard output unless there's an answer.
+  claim before write(_, _) { report.explanation returned _ }
+  claim never uses Stdout except [write]
+
   // What's printed begins with the file's outcome for the position that's named.
   claim before write(_, text) {
     any load<packed.Packed>(_, _) returned small {
       every index in 0..small.layout.position_count {
         if small.layout.names(index, turn, squares) {
-          report.states_outcome(text, small.layout, small.answer(index))
+          not small.refusals.cover(small.layout, index)
+            and report.states_outcome(text, small.layout, small.answer(index))
         }
       }
     }

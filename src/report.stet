@@ -6,6 +6,7 @@ import ./bits
 import ./layout { Invalid, Layout }
 import ./packed { Packed }
 import ./shrink { Shrunk }
+import ./slips { Slip }
 import ./tables { Table, illegal }
 
 // Returns a line for each list that was tried, and one about the file that was chosen. If
@@ -90,15 +91,18 @@ pub fn explanation(small: Packed, turn: Str, squares: [Text]) -> Text {
   claim never panics
   claim every index in 0..small.layout.position_count {
     if small.layout.names(index, turn, squares) {
-      succeeds and states_outcome(result, small.layout, small.answer(index))
+      if small.refusals.cover(small.layout, index) {
+        fails
+      } else {
+        succeeds and states_outcome(result, small.layout, small.answer(index))
+      }
     }
   }
 
   shape = small.layout
   found = shape.find_position(turn, squares)
-  typed = shape.position_at(found).squares
-  if small.refusals.first_in(shape, typed) is some(slip) {
-    fail Invalid { message: slip.message(shape, typed) }
+  if small.refusals.first_in(shape, found) is some(slip) {
+    fail Invalid { message: slip.message(shape, shape.position_at(found).squares) }
   }
 
   standard = small.symmetries.standard(shape, found)
@@ -139,7 +143,7 @@ pub fn disagreement(small: Packed, source: Table) -> Text? {
 }
 
 // Rule 1, as a user meets it: from a file that `shrink` wrote, `probe` prints the table's outcome
-// for any legal position that's named.
+// for any legal position that's named, and never refuses one.
 pub proof fn probe_tells_the_truth(
   source: Table,
   file: [u8],
@@ -150,9 +154,30 @@ pub proof fn probe_tells_the_truth(
   require shrink.is_file_for(file, source)
   require index < source.layout.position_count, source.entry(index) != illegal
   require source.layout.names(index, turn, squares)
+  claim not (explanation(packed.decode(file), turn, squares) fails _)
   claim states_outcome(
     explanation(packed.decode(file), turn, squares),
     source.layout,
     source.entry(index),
   )
+
+  packed.decode(file).refusals.spare_legal(source, index)
+}
+
+// From such a file, `probe` refuses a position that has a slip which the table never allows.
+pub proof fn probe_catches_slips(
+  source: Table,
+  file: [u8],
+  slip: Slip,
+  index: Size,
+  turn: Str,
+  squares: [Text],
+) {
+  require shrink.is_file_for(file, source)
+  require index < source.layout.position_count, source.layout.names(index, turn, squares)
+  require slip.occurs(source.layout, index), not slip.is_legal_in(source)
+  require source.layout.pieces.size <= 5 or every other: Slip { not other.is_legal_in(source) }
+  claim explanation(packed.decode(file), turn, squares) fails _
+
+  packed.decode(file).refusals.catch_slip(source, slip, index)
 }

@@ -20,11 +20,12 @@ pub data Shrunk { attempts: List<Attempt>, small: Packed, file: List<u8>, standa
 
 // The file keeps rules 1 to 3 and 9 of NOTES.md: whoever reads it gets every legal position's
 // outcome, no exception is for an illegal one or a copy, and it would be larger without any one of
-// its rules.
+// its rules. It refuses the slips that the table never allows.
 pub spec fn is_file_for(file: [u8], source: Table) -> Bool {
   packed.decode(file) returns small
     and small.is_faithful(source)
     and small.spares_illegal(source)
+    and small.refusals.are_for(source)
     and pays_its_way(small, file.size, source)
 }
 

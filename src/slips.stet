@@ -1,21 +1,61 @@
 // The slips that give away a mistyped position: a piece on a wall, or two pieces on one square.
 // Some games allow those, so a slip is only refused if none of a table's legal positions has it.
+part proofs/slips
+
 import masks
 import parallel
 import ./bits { word_bits }
 import ./board { Board }
 import ./layout { Layout }
-import ./tables { Table }
+import ./tables { Table, illegal }
 
 // Of two pieces that are together, the earlier one comes first.
 pub type Slip = on_wall(Size) | together(Size, Size)
 
+// It's a slip of the first few pieces.
+pub spec fn Slip.is_among(self, pieces: Int) -> Bool {
+  match self {
+    :on_wall(piece) => piece < pieces
+    :together(earlier, piece) => earlier < piece < pieces
+  }
+}
+
+// The position with this index has the slip.
+pub spec fn Slip.occurs(self, shape: Layout, index: Int) -> Bool {
+  squares = shape.squares_at(index)
+  @is_among(shape.pieces.size) and match self {
+    :on_wall(piece) => shape.board.ground.get(squares[piece]) == :wall
+    :together(earlier, piece) => squares[earlier] == squares[piece]
+  }
+}
+
+// One of the table's legal positions has it.
+pub spec fn Slip.is_legal_in(self, source: Table) -> Bool {
+  any index in 0..source.layout.position_count {
+    source.entry(index) != illegal and @occurs(source.layout, index)
+  }
+}
+
 // Returns the slips that a layout's pieces can make, in the order that they're reported.
 fn all(shape: Layout) -> List<Slip> {
+  claim never panics
+  claim every slip: Slip { result.has(slip) == slip.is_among(shape.pieces.size) }
+
+  proof shape.has_few_pieces()
   var found = List<Slip>()
   for piece in 0..shape.pieces.size {
+    invariant found.size <= 48 * piece
+    invariant every slip: Slip { found.has(slip) == slip.is_among(piece) }
+
+    pairs = List.filled_by(piece, earlier => Slip.together(earlier, piece))
+    prove every slip: Slip {
+      if slip is :together(earlier, later) and later == piece and earlier < piece {
+        pairs[earlier] == slip
+      }
+    }
+
     found.push(:on_wall(piece))
-    for earlier in 0..piece { found.push(:together(earlier, piece)) }
+    found.extend(pairs)
   }
 
   found
@@ -62,12 +102,34 @@ pub fn Refusals.empty() -> Refusals { Refusals { mask: 0 } }
 pub fn Refusals.is_empty(self) -> Bool { @mask == 0 }
 pub fn Refusals.has(self, slip: Slip) -> Bool { (@mask >> slip.bit()) & 1 == 1 }
 
-// Returns the first slip that's refused, of those that these squares have.
-pub fn Refusals.first_in(self, shape: Layout, squares: [Size]) -> Slip? {
+// The position with this index has a slip that's refused.
+pub spec fn Refusals.cover(self, shape: Layout, index: Int) -> Bool {
+  any slip: Slip { @has(slip) and slip.occurs(shape, index) }
+}
+
+// Returns the first slip that's refused, of those that a position has.
+pub fn Refusals.first_in(self, shape: Layout, index: Size) -> Slip? {
+  proved require index < shape.position_count
+  claim never panics
+  claim (result is not none) == @cover(shape, index)
+  claim if result is some(slip) { @has(slip) and slip.occurs(shape, index) }
+
+  squares = shape.position_at(index).squares
   all(shape).first_where(slip => @has(slip) and slip.is_in(shape.board, squares))
 }
 
+// A slip is refused unless a legal position has it, or another with the same bit.
+pub spec fn Refusals.are_for(self, source: Table) -> Bool {
+  opaque
+
+  every slip: Slip {
+    @has(slip) == not any other: Slip { other.bit() == slip.bit() and other.is_legal_in(source) }
+  }
+}
+
 pub fn find_refusals(source: Table) -> Refusals {
+  claim result.are_for(source)
+
   allowed_bits = parallel.map(all(source.layout), slip => {
     if slip.is_allowed_by(source) { some(slip.bit()) } else { none }
   })
@@ -77,47 +139,98 @@ pub fn find_refusals(source: Table) -> Refusals {
 
 // Says whether any legal position has the slip. It only looks at the positions that have it.
 fn Slip.is_allowed_by(self, source: Table) -> Bool {
+  proved require @is_among(source.layout.pieces.size)
+  claim result == @is_legal_in(source)
+
   match self {
     :on_wall(piece) => is_ever_on_wall(source, piece)
     :together(earlier, piece) => are_ever_together(source, earlier, piece)
   }
 }
 
-// Positions that agree up to a piece's square make a run in the table. A head is the index of what
-// comes before that square: the turn and the earlier pieces' squares.
 fn is_ever_on_wall(source: Table, piece: Size) -> Bool {
-  (board, run) = (source.layout.board, run_size(source.layout, piece))
-  if run == 1 and board.size() == word_bits { return is_last_ever_on_wall(source) }
-  walls = board.walls()
-  for head in 0..source.layout.position_count / run / board.size() {
-    for wall in walls {
-      if source.has_legal((head * board.size() + wall) * run, run) { return true }
+  proved require piece < source.layout.pieces.size
+  claim result == Slip.on_wall(piece).is_legal_in(source)
+
+  shape = source.layout
+  if piece == shape.pieces.size - 1 and shape.board.size() == word_bits {
+    return is_last_ever_on_wall(source)
+  }
+
+  (run, walls) = (run_size(shape, piece), shape.board.walls())
+  for head in 0..shape.position_count / run / shape.board.size() {
+    invariant is_illegal_before(source, :on_wall(piece), piece, head)
+
+    if walls.any(wall => is_run_legal(source, piece, run, head, wall)) { return true }
+  }
+
+  proof heads_are_in_range(shape, piece)
+  false
+}
+
+// On 64 squares, a word has a bit for each square of the last piece.
+fn is_last_ever_on_wall(source: Table) -> Bool {
+  proved require source.layout.board.size() == word_bits
+  claim result == Slip.on_wall(Size(source.layout.pieces.size - 1)).is_legal_in(source)
+
+  spec last = Size(source.layout.pieces.size - 1)
+  proof last_square_is_bit(source.layout)
+  walls = masks.bitmask_x64(square => source.layout.board.ground[square] == :wall)
+  for word in 0..source.word_count() {
+    invariant every index in 0..word * word_bits {
+      source.entry(index) == illegal or not has_bit(walls, index % word_bits)
+    }
+
+    found = source.legal_in(word) & walls
+    if found != 0 {
+      spec index = word * word_bits + masks.first_set_bit(found)
+      prove source.entry(index) != illegal and Slip.on_wall(last).occurs(source.layout, index)
+      return true
     }
   }
 
   false
 }
 
-// On 64 squares, a word has a bit for each square of the last piece.
-fn is_last_ever_on_wall(source: Table) -> Bool {
-  walls = masks.bitmask_x64(square => source.layout.board.ground[square] == :wall)
-  for word in 0..source.word_count() {
-    if source.legal_in(word) & walls != 0 { return true }
-  }
-
-  false
-}
-
 fn are_ever_together(source: Table, earlier: Size, piece: Size) -> Bool {
-  (size, run) = (source.layout.board.size(), run_size(source.layout, piece))
-  between = size.pow(piece - earlier - 1)
-  for head in 0..source.layout.position_count / run / size {
-    if source.has_legal((head * size + head / between % size) * run, run) { return true }
+  proved require earlier < piece < source.layout.pieces.size
+  claim result == Slip.together(earlier, piece).is_legal_in(source)
+
+  (shape, size) = (source.layout, source.layout.board.size())
+  (run, between) = (run_size(shape, piece), size.pow(piece - earlier - 1))
+  for head in 0..shape.position_count / run / size {
+    invariant is_illegal_before(source, :together(earlier, piece), piece, head)
+
+    square = head / between % size
+    proof head_has_square(shape, earlier, piece, head, square)
+    if is_run_legal(source, piece, run, head, square) { return true }
   }
 
+  proof heads_are_in_range(shape, piece)
   false
 }
 
+// Positions that agree as far as a piece's square make a run in the table. Its head is the index of
+// what comes before that square: the turn and the earlier pieces' squares.
 fn run_size(shape: Layout, piece: Size) -> Size {
+  proved require piece < shape.pieces.size
+  claim result == run_of(shape, piece)
+
   shape.board.size().pow(shape.pieces.size - piece - 1)
+}
+
+// Says whether any position is legal in the run that has this head, and the piece on this square.
+inline fn is_run_legal(source: Table, piece: Size, run: Size, head: Size, square: Size) -> Bool {
+  proved require piece < source.layout.pieces.size, run == run_of(source.layout, piece)
+  proved require head < source.layout.position_count / run / source.layout.board.size()
+  proved require square < source.layout.board.size()
+  claim result == any index in 0..source.layout.position_count {
+    source.entry(index) != illegal
+      and head_of(source.layout, piece, index) == head
+      and source.layout.squares_at(index)[piece] == square
+  }
+
+  start = (head * source.layout.board.size() + square) * run
+  proof run_is_range(source.layout, piece, head, square, start)
+  source.has_legal(start, run)
 }

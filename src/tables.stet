@@ -137,10 +137,18 @@ pub inline fn Table.legal_block(self, block: Size) -> Block {
   legal
 }
 
+pub spec fn Table.is_any_legal(self, start: Int, end: Int) -> Bool {
+  any index in start..end { @entry(index) != illegal }
+}
+
 // Says whether any of the `count` positions from `start` on is legal.
 pub inline fn Table.has_legal(self, start: Size, count: Size) -> Bool {
+  claim result == @is_any_legal(start, start + count)
+
   var at = start
   while at < start + count {
+    invariant at >= start and every index in start..at { @entry(index) == illegal }
+
     later = @legal_in(at / word_bits) >> (at % word_bits)
     if later != 0 { return at + masks.first_set_bit(later) < start + count }
     at += word_bits - at % word_bits
