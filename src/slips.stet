@@ -41,12 +41,8 @@ fn all(shape: Layout) -> List<Slip> {
   claim never panics
   claim every slip: Slip { result.has(slip) == slip.is_among(shape.pieces.size) }
 
-  proof shape.has_few_pieces()
   var found = List<Slip>()
   for piece in 0..shape.pieces.size {
-    invariant found.size <= 48 * piece
-    invariant every slip: Slip { found.has(slip) == slip.is_among(piece) }
-
     pairs = List.filled_by(piece, earlier => Slip.together(earlier, piece))
     prove every slip: Slip {
       if slip is :together(earlier, later) and later == piece and earlier < piece {
@@ -173,7 +169,6 @@ fn is_last_ever_on_wall(source: Table) -> Bool {
   proved require source.layout.board.size() == word_bits
   claim result == Slip.on_wall(Size(source.layout.pieces.size - 1)).is_legal_in(source)
 
-  spec last = Size(source.layout.pieces.size - 1)
   proof last_square_is_bit(source.layout)
   walls = masks.bitmask_x64(square => source.layout.board.ground[square] == :wall)
   for word in 0..source.word_count() {
@@ -181,12 +176,7 @@ fn is_last_ever_on_wall(source: Table) -> Bool {
       source.entry(index) == illegal or not has_bit(walls, index % word_bits)
     }
 
-    found = source.legal_in(word) & walls
-    if found != 0 {
-      spec index = word * word_bits + masks.first_set_bit(found)
-      prove source.entry(index) != illegal and Slip.on_wall(last).occurs(source.layout, index)
-      return true
-    }
+    if source.legal_in(word) & walls != 0 { return true }
   }
 
   false

@@ -66,7 +66,6 @@ proof fn heads_are_in_range(shape: Layout, piece: Int) {
   (size, run) = (shape.board.size(), run_of(shape, piece))
   heads = shape.turns.size * size.power(piece)
   power_of_sum(size, piece + 1, shape.pieces.size - piece - 1)
-  prove size.power(shape.pieces.size) == size.power(piece) * size * run
   prove shape.position_count == heads * size * run
   prove shape.position_count / run / size == heads
 }
@@ -91,8 +90,6 @@ proof fn has_digits(index: Int, run: Int, size: Int, head: Int, square: Int) {
   spec start = (head * size + square) * run
   claim (start <= index < start + run)
     == (index / run / size == head and index / run % size == square)
-
-  prove (start <= index < start + run) == (index / run == head * size + square)
 }
 
 proof fn head_has_square(shape: Layout, earlier: Int, piece: Int, head: Int, square: Int) {
