@@ -22,9 +22,18 @@ Shrinks a solved game's outcome table into an ordered list of readable rules and
 
     4 of 4 lists reached the limit of 100 rules, so a higher --max-rules may give a smaller file
 
-Three hounds print that line with no options, and take 26,808 bytes. With `--max-rules 2000` they take 10,636, in 332 rules.
+Three hounds print that line with no options, and take 26,810 bytes. With `--max-rules 2000` they take 10,638, in 332 rules.
 
-`probe` takes the side to move and each piece's square, and prints the outcome and the rule behind it. **A rules file doesn't know which positions are legal, so its answer for an illegal one means nothing.**
+`probe` takes the side to move and each piece's square, and prints the outcome and the rule behind it. It refuses a position with a **slip**, which is a piece on a wall or two pieces on one square. It then exits with 2, and prints nothing but one line on standard error.
+
+    endrules: hare is on the wall at d6
+    endrules: hare and hound are both on c3
+
+- The line is for the first piece with a slip, in the header's order, and in the position as you typed it. An unknown side, the wrong number of squares or a square that the board lacks is reported first. A goal is an ordinary square.
+- What your game allows isn't refused. If any legal position of the table has some piece on a wall, `probe` lets that piece be on any wall, and likewise for a pair that shares a square. The rules file has two bytes for this, so the fifth piece and any later ones count as one piece here.
+- A rules file from before `probe` did this still opens, but doesn't say what its game allows, so no slip is refused. **Shrink its table again to have slips caught.**
+
+**Beyond that, a rules file doesn't know which positions are legal, so its answer for an illegal one, such as two kings side by side, means nothing.**
 
 The exit code is 1 if `check` finds a difference, 2 for bad input, and 3 if the output can't be written.
 
@@ -59,8 +68,8 @@ These sizes are in bytes, with the default limit. The last column compares the t
 
 | Table | Symmetries | Legal positions | Standard | Without the option | With it | Time |
 |-|-|-:|-:|-:|-:|-:|
-| Three hounds | The hounds are alike | 22,041,102 | 3,673,517 | 26,808 | 3,698 | 60% |
-| Moves to mate with king and rook | All six motions | 399,112 | 50,015 | 175,971 | 21,667 | 17% |
+| Three hounds | The hounds are alike | 22,041,102 | 3,673,517 | 26,810 | 3,700 | 60% |
+| Moves to mate with king and rook | All six motions | 399,112 | 50,015 | 175,973 | 21,669 | 17% |
 
 ## The chase game
 The hare hops one square in any of eight directions, and escapes when it lands on a goal (`*`). On the hounds' turn, they catch it if one of them sees it along a row or a column, with no wall (`#`) between. Otherwise one hound has to step one square along a row or a column. Nobody enters a wall or a taken square, and no hound enters a goal. A side that can't move loses, and endless play is a draw.
@@ -69,9 +78,9 @@ The hare hops one square in any of eight directions, and escapes when it lands o
 
 | Hounds | Positions | At 2 bits each | Table, by xz -9e | Rules file | Rules | Exceptions | Time to shrink |
 |-:|-:|-:|-:|-:|-:|-:|-:|
-| 1 | 8,192 | 2,048 | 844 | 387 | 13 | 128 | 0.01 s |
-| 2 | 524,288 | 131,072 | 8,228 | 1,837 | 55 | 817 | 0.16 s, in 17 MB |
-| 3 | 33,554,432 | 8,388,608 | 161,812 | 26,808 | 100 | 22,486 | 6.5 s, in 170 MB |
+| 1 | 8,192 | 2,048 | 844 | 389 | 13 | 128 | 0.01 s |
+| 2 | 524,288 | 131,072 | 8,228 | 1,839 | 55 | 817 | 0.16 s, in 17 MB |
+| 3 | 33,554,432 | 8,388,608 | 161,812 | 26,810 | 100 | 22,486 | 6.5 s, in 170 MB |
 
 Making the largest table takes under 0.1 s, and so does checking it. The moves to mate with king and rook against king (test/rook_table.py) have 18 outcomes, and take 2.7 s to shrink, in 57 MB. Without AVX-512 that's 3.3 s, and three hounds take 18 s.
 
@@ -115,6 +124,8 @@ The search's own counts are never trusted with an answer. Its best list is appli
 
 With `--symmetry`, src/copies.stet tries each motion (src/motions.stet) and swap on every position, and makes a table in which only standard forms (src/symmetries.stet) are legal. That's shrunk like any other.
 
+src/slips.stet finds what `probe` may refuse, by looking for a legal position among those that have each slip.
+
 ## What's proved
 These hold for every board and number of pieces, whatever rules the search finds. They're about the table as it was parsed, and about runs that finish.
 - In the file that `shrink` writes, the rules and exceptions give the table's outcome for every legal position, and no exception is for an illegal one.
@@ -124,7 +135,8 @@ These hold for every board and number of pieces, whatever rules the search finds
 - A rules file reads back as it was written.
 - `shrink` prints its summary and the line about the limit only once the file is written, and nothing but that file can go to standard output.
 - Given the lists, the file and the limit, the line about the limit is made exactly when the file has an exception and a list has as many rules as the limit.
-- Given the names of a position's side and squares, `probe` finds that position, and its first line is the file's outcome for it. For a legal position, in a file that `shrink` wrote, that's the table's outcome.
+- Given the names of a position's side and squares, `probe` finds that position. It refuses it exactly when it has a slip that the file says to refuse, and otherwise its first line is the file's outcome for it. A `probe` that's refused, for any reason, prints nothing on standard output.
+- With a file that `shrink` wrote, `probe` never refuses a legal position, and gives the table's outcome for it. It does refuse a piece on a wall if no legal position has that piece on one, and two pieces on one square if no legal position has those two together. With more than five pieces, that's proved for tables whose legal positions have no slips.
 - The comparison that `check` makes finds a difference exactly when the two files have different headers, or some legal position's outcome differs. It only says that they agree if they do.
 - No rules file or table can crash `show`, `probe` or `check`, and no table can crash the parser that `shrink` uses, short of running out of memory. `show` and `probe` hold all that they print, so a rules file with names that are thousands of letters long can do that to them.
 
@@ -143,9 +155,10 @@ If one of those fails, `shrink` panics and writes nothing.
 - A table's text is parsed into the right outcomes, and a damaged file is refused.
 - A large board costs `show` and `probe` memory only in proportion to the rules file.
 - The line about the limit is printed after the summary, for the limit in force, and its words and numbers are right. A generated test compares it with the printed summary and the written file.
+- `probe` names the first slip that it refuses, in the right words, and refuses none with an old file. A generated test compares every position's message with a plain version (src/plain_slips.tests).
 - The rest of what's printed: the reason and the standard form that `probe` gives, the count of standard forms, the count and first position that `check` reports, and the exit codes.
 - The search's bit vectors and their counts agree with testing one position at a time, and it finds the same rules as a plain one (src/plain_search.tests).
 - The chase solvers agree with a plain one, on small boards with up to three hounds and on 64 squares with one. On 64 squares they agree with each other for one, two and three hounds, on boards of every width.
 - slow/four_hounds.py, which the gate doesn't run, takes four hounds (2^31 positions, in about five minutes and 7 GB) through each command, with and without `--symmetry`. It checks a sample of the outcomes against those one move later.
 - test/higher_limit.sh expects the size above for three hounds with `--max-rules 2000`, and test/symmetry.sh expects those with `--symmetry`. The times were only measured by hand.
-- test/same_files.sh expects the very files that the program wrote before it was tuned, for six tables. test/three_hounds.sh takes the largest table above through each command.
+- test/same_files.sh expects the very files that the program wrote before it was tuned, for six tables, once the two bytes about slips are taken out. It opens those old files too. test/three_hounds.sh takes the largest table above through each command.
