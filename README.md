@@ -127,20 +127,33 @@ With `--symmetry`, src/copies.stet tries each motion (src/motions.stet) and swap
 src/slips.stet finds what `probe` may refuse, by looking for a legal position among those that have each slip.
 
 ## What's proved
-These hold for every board and number of pieces, whatever rules the search finds. They're about the table as it was parsed, and about runs that finish.
-- In the file that `shrink` writes, the rules and exceptions give the table's outcome for every legal position, and no exception is for an illegal one.
-- Every rule saves more bytes than it takes. Without any one of them, and with the exceptions that would then be needed, the file would be larger.
-- Both of those hold with `--symmetry` too. The symmetries that the file then records are all of the table's and no others, and without the option it records none.
-- A standard form is the earliest position that the recorded motions and swaps can reach. Every exception is for a standard form, so positions that are copies of one another have one at most.
-- A rules file reads back as it was written.
-- `shrink` prints its summary and the line about the limit only once the file is written, and nothing but that file can go to standard output.
-- Given the lists, the file and the limit, the line about the limit is made exactly when the file has an exception and a list has as many rules as the limit.
-- Given the names of a position's side and squares, `probe` finds that position. It refuses it exactly when it has a slip that the file says to refuse, and otherwise its first line is the file's outcome for it. A `probe` that's refused, for any reason, prints nothing on standard output.
-- With a file that `shrink` wrote, `probe` never refuses a legal position, and gives the table's outcome for it. It does refuse a piece on a wall if no legal position has that piece on one, and two pieces on one square if no legal position has those two together. With more than five pieces, that's proved for tables whose legal positions have no slips.
-- The comparison that `check` makes finds a difference exactly when the two files have different headers, or some legal position's outcome differs. It only says that they agree if they do.
-- No rules file or table can crash `show`, `probe` or `check`, and no table can crash the parser that `shrink` uses, short of running out of memory. `show` and `probe` hold all that they print, so a rules file with names that are thousands of letters long can do that to them.
+These hold for every board and number of pieces, whatever rules the search finds. They're about runs that finish, and the gaps that they share are listed after them.
 
-The proofs stop at the board. Every part uses the same walks, neighbors and bare lanes (src/board.stet), and the same test of which motions a board allows (src/motions.stet), but that those are the ones this page describes is only tested. They also leave out the reading and writing of files.
+**The file that `shrink` writes,** with or without `--symmetry`:
+- Its rules and exceptions give the table's outcome for every legal position, and no exception is for an illegal one.
+- Every rule saves more bytes than it takes. Without any one of them, and with the exceptions that would then be needed, the file would be larger.
+- With `--symmetry`, it records all of the table's symmetries and no others. Without the option, it records none.
+- A standard form is the earliest position that the recorded motions and swaps can reach. Every exception is for a standard form, so positions that are copies of one another have one at most.
+- It reads back as it was written.
+
+**What `shrink` prints:**
+- The summary and the line about the limit only come once the file is written, and never go to standard output.
+- There's a line about the limit exactly when the file has an exception and one of the lists that were tried has as many rules as the limit.
+
+**`probe`,** given a side to move and a square of the board for each piece:
+- It refuses the position exactly when it has a slip that the file says to refuse. Otherwise its first line is the file's outcome for that position.
+- With a file that `shrink` wrote, it never refuses a legal position, and gives the table's outcome for it.
+- With such a file, it refuses a piece on a wall if no legal position has that piece on one, and two pieces on one square if no legal position has those two together. With more than five pieces, that's only proved if no legal position has any slip.
+- It prints no outcome for a position that it refuses, whether for a slip or for a wrong name.
+
+**`check`** finds a difference exactly when the two files have different headers, or some legal position's outcome differs. It only says that they agree if they do. It doesn't look at slips, so `probe` may still refuse a position that's legal in a table other than the one that was shrunk.
+
+**No crashes.** No rules file or table can crash `show`, `probe` or `check`, and no table can crash `shrink` while it's being read, short of running out of memory.
+
+**What all of these leave out,** and is only tested:
+- Reading and writing files, and turning a table's text into its outcomes. "The table" above is the table as the program understood it.
+- The command line. That options take effect, that an answer is printed once it's been found, that errors go to standard error and not standard output, and that the exit code is right are all outside the proofs.
+- The board's geometry: walks, neighboring squares, which lanes a wall blocks, and which motions a board allows. Every command is proved to use the same geometry, but not that it's the one that this page describes.
 
 ## What's checked on every run
 - The file is no larger than the size that the search gave for any of the lists that it reports, and the best list has exactly the size that the search gave it. That those sizes are right for the lists that lost is only tested.
