@@ -456,6 +456,34 @@ test "probe answers for a piece that may be on a wall, and still refuses the res
   })
 }
 
+fn differs(message: Str) -> CommandResult {
+  CommandResult { exit_code: 1, stderr: "endrules: {message}\n" }
+}
+
+test "check counts a legal position that probe would refuse" with scenarios {
+  with_tool(() => {
+    header = "turns me\npieces p\noutcomes w=win\nboard\n.#.\npositions\n"
+    write_file("table", "{header}w-w\n")
+    write_file("corrected", "{header}www\n")
+    expect run_command("shrink table -o rules").stderr.contains("for 2 legal positions")
+    expect run_command("probe rules me b1") == refused("p is on the wall at b1")
+    expect run_command("check rules corrected")
+      == differs("1 position differs, and the first is me b1")
+  })
+}
+
+test "check counts a refused position once, even if its outcome differs too" with scenarios {
+  with_tool(() => {
+    header = "turns me\npieces p q\noutcomes w=win d=draw\nboard\n....\npositions\n"
+    write_file("table", "{header}-www w-ww ww-w www-")
+    write_file("corrected", "{header}-www w-ww wwww dwwd")
+    ended = run_command("shrink table -o rules --symmetry")
+    expect ended.stderr.starts_with("symmetries left_right p=q\n")
+    expect run_command("check rules corrected")
+      == differs("3 positions differ, and the first is me c1 c1")
+  })
+}
+
 // This was written before files had refusals, for a walled table in which `me c1 c1` is a draw.
 const old_file = "454e4452013f7475726e73206d650a706965636573206861726520686f756e640a6f7574636f6d65"
   + "7320773d77696e20643d647261770a626f6172640a2e232a0a2e2e2e0a0002032b004d12eac1"
