@@ -181,3 +181,19 @@ pub proof fn probe_catches_slips(
 
   packed.decode(file).refusals.catch_slip(source, slip, index)
 }
+
+// If `check` finds no difference, `probe` prints the table's outcome for any legal position that's
+// named, whichever table the file came from.
+pub proof fn check_vouches_for_probe(
+  small: Packed,
+  source: Table,
+  index: Size,
+  turn: Str,
+  squares: [Text],
+) {
+  require disagreement(small, source) is none
+  require index < source.layout.position_count, source.entry(index) != illegal
+  require source.layout.names(index, turn, squares)
+  claim not (explanation(small, turn, squares) fails _)
+  claim states_outcome(explanation(small, turn, squares), source.layout, source.entry(index))
+}

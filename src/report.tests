@@ -81,6 +81,45 @@ test "probe refuses just the slips that no legal position has, and names the fir
   }
 }
 
+// Expects `check` to report the legal positions for which `probe` doesn't print the table's
+// outcome.
+fn expect_check_to_match_probe(small: Packed, source: Table) {
+  shape = source.layout
+  failing = List.filled_by(shape.position_count, index => Size(index)).filter(index => {
+    source.cell(index) != illegal
+      and (refusal(small, index) is not none
+        or probe(small, index).lines()[0] != shape.outcome_name(source.cell(index)))
+  })
+
+  count = failing.size.with_noun("position differs", "positions differ")
+  first = failing.first().map(index => shape.position_name(shape.position_at(index)))
+  expect disagreement(small, source) == first.map(name => "{count}, and the first is {name}")
+}
+
+// Changes a few entries, half of them to what the file has stored, which `probe` may still refuse.
+fn corrected(source: Table, small: Packed, edit rng: random.Rng) -> Table {
+  (shape, atlas) = (source.layout, Atlas.new(source.layout))
+  var cells = source.cells()
+  for _ in 0..rng.below(12) {
+    index = rng.below(shape.position_count)
+    stored = small.stored_outcome(atlas, small.symmetries.standard(shape, index))
+    cells[index] = [stored, stored, u8(rng.below(3)), illegal][rng.below(4)]
+  }
+
+  Table.of(shape, cells)
+}
+
+test "check reports just what probe gets wrong or refuses, in a table that has changed" (
+  seed: u64,
+  uses_symmetry: Bool,
+) {
+  set_time_limit(120s)
+  var rng = random.new(seed)
+  source = plain_slips.random_table(plain_copies.random_layout(edit rng), edit rng)
+  small = shrink.shrink(source, 0, uses_symmetry).small
+  expect_check_to_match_probe(small, corrected(source, small, edit rng))
+}
+
 // Reads a rules file that was made with no table, as one for a huge board can be.
 fn crafted(shape: Layout, list: RuleList, indexes: [Size]) -> Packed {
   var file = concat(["ENDR", [u8(1)]])
