@@ -1,7 +1,7 @@
 # Notes
 
 ## Open questions
-- Should `probe` refuse a piece on a wall, or two on one square, even in a game that allows it? The ticket makes no exception, but a table can call such a position legal, and rule 1 promises its outcome. So `probe` only refuses what the table never allows. An old rules file doesn't say what that is, so it refuses nothing until its table is shrunk again.
+None.
 
 ## What must always hold
 1. The rules and exceptions together give the table's outcome for every legal position, standard or not, and `probe` never refuses one.
@@ -15,13 +15,13 @@
 9. With `--symmetry`, positions that are copies of one another cost one exception at most, which is for their standard form.
 10. A file has the same rules and exceptions as before `probe` refused positions, and is at most two bytes larger. If the table has no symmetry, `--symmetry` doesn't change the file. Old rules files still open.
 11. A `probe` that's refused prints nothing on standard output.
+12. If `check` says that all positions agree, `probe` prints the table's outcome for every legal one, whichever table the file came from.
 
 ## Other rules that a user would notice
 - A table is the text that README.md describes.
 - The file is the smallest that was found within the limit on rules, which is 100 by default.
 - A rules file doesn't record which positions are legal. It only records which pieces are never on a wall in a legal one, and which pairs never share a square. `probe` refuses those, and gives some outcome for any other illegal position, with no warning.
 - When `probe` refuses a position, it passes over whatever the table allows, and names the first thing that it doesn't. A piece's wall comes before the earlier pieces, and those go in the header's order.
-- `check` only compares outcomes. It doesn't say whether `probe` would refuse a position that's legal in some other table than the file's own.
 - Rules files come from people whom the user trusts, so names and boards have no limit on their size. README.md has to say what a very large one can cost.
 - In the line about the limit, only the numbers and the limit's noun change: "0 rules", "1 rule", "1,000 rules". A run that fails doesn't print it.
 - The same table and options always give the same rules file.

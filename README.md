@@ -35,6 +35,8 @@ Three hounds print that line with no options, and take 26,810 bytes. With `--max
 
 **Beyond that, a rules file doesn't know which positions are legal, so its answer for an illegal one, such as two kings side by side, means nothing.**
 
+`check` compares a rules file with any table. A legal position differs if `probe` would give it another outcome or refuse it, and counts once either way.
+
 The exit code is 1 if `check` finds a difference, 2 for bad input, and 3 if the output can't be written.
 
 ## Symmetry
@@ -146,7 +148,7 @@ These hold for every board and number of pieces, whatever rules the search finds
 - With such a file, it refuses a piece on a wall if no legal position has that piece on one, and two pieces on one square if no legal position has those two together. With more than five pieces, that's only proved if no legal position has any slip.
 - It prints no outcome for a position that it refuses, whether for a slip or for a wrong name.
 
-**`check`** finds a difference exactly when the two files have different headers, or some legal position's outcome differs. It only says that they agree if they do. It doesn't look at slips, so `probe` may still refuse a position that's legal in a table other than the one that was shrunk.
+**`check`** finds a difference exactly when the two files have different headers, or some legal position has another outcome in the rules file or is refused by it. If it says that they agree, `probe` gives the table's outcome for every legal position, whichever table the file came from.
 
 **No crashes.** No rules file or table can crash `show`, `probe` or `check`, and no table can crash `shrink` while it's being read, short of running out of memory.
 
@@ -169,7 +171,7 @@ If one of those fails, `shrink` panics and writes nothing.
 - A large board costs `show` and `probe` memory only in proportion to the rules file.
 - The line about the limit is printed after the summary, for the limit in force, and its words and numbers are right. A generated test compares it with the printed summary and the written file.
 - `probe` names the first slip that it refuses, in the right words, and refuses none with an old file. A generated test compares every position's message with a plain version (src/plain_slips.tests).
-- The rest of what's printed: the reason and the standard form that `probe` gives, the count of standard forms, the count and first position that `check` reports, and the exit codes.
+- The rest of what's printed: the reason and the standard form that `probe` gives, the count of standard forms, the count and first position that `check` reports, and the exit codes. A generated test compares that report with what `probe` does for each legal position.
 - The search's bit vectors and their counts agree with testing one position at a time, and it finds the same rules as a plain one (src/plain_search.tests).
 - The chase solvers agree with a plain one, on small boards with up to three hounds and on 64 squares with one. On 64 squares they agree with each other for one, two and three hounds, on boards of every width.
 - slow/four_hounds.py, which the gate doesn't run, takes four hounds (2^31 positions, in about five minutes and 7 GB) through each command, with and without `--symmetry`. It checks a sample of the outcomes against those one move later.

@@ -156,7 +156,7 @@ fn run_check(rules_file: cli.File, table_file: cli.File) {
   // It only says that they agree if they do.
   claim before write(_, _) {
     any load<packed.Packed>(_, _) returned small {
-      any load_table(_) returned source { small.is_faithful(source) }
+      any load_table(_) returned source { small.agrees_with(source) }
     }
   }
 

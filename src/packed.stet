@@ -75,6 +75,13 @@ pub spec fn Packed.is_faithful(self, source: Table) -> Bool {
   }
 }
 
+// It's faithful to the table, and refuses none of its legal positions.
+pub spec fn Packed.agrees_with(self, source: Table) -> Bool {
+  @is_faithful(source) and every index in 0..source.layout.position_count {
+    not @refusals.wrongly_cover(source, index)
+  }
+}
+
 // Positions that are copies of one another cost one exception at most.
 pub proof fn Packed.stores_copies_once(self, a: Size, b: Size) {
   require a < @exceptions.size, b < @exceptions.size

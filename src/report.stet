@@ -125,15 +125,17 @@ pub spec fn states_outcome(text: [u8], shape: Layout, outcome: Int) -> Bool {
   shape.outcomes.get(outcome) is some(named) and text.starts_with(named.name + "\n")
 }
 
-// Returns none if the rules file gives the outcome of every legal position in the table.
+// Returns none if the rules file gives the outcome of every legal position in the table. One that
+// it refuses is a difference too.
 pub fn disagreement(small: Packed, source: Table) -> Text? {
   claim never panics
-  claim (result is none) == small.is_faithful(source)
+  claim (result is none) == small.agrees_with(source)
 
   if small.layout != source.layout { return "the rules are for another board, pieces or outcomes" }
-  differences = small.differences(source)
+  differences = small.refusals.add_wrongly_covered(source, small.differences(source))
   prove every index in 0..source.layout.position_count {
-    has_bit(differences[index / 64], index % 64) == small.differs(source, index)
+    has_bit(differences[index / 64], index % 64)
+      == (small.differs(source, index) or small.refusals.wrongly_cover(source, index))
   }
 
   word = try differences.find_where(positions => positions != 0)

@@ -4,7 +4,7 @@ part proofs/slips
 
 import masks
 import parallel
-import ./bits { word_bits }
+import ./bits { Dense, word_bits }
 import ./board { Board }
 import ./layout { Layout }
 import ./tables { Table, illegal }
@@ -133,9 +133,64 @@ pub fn find_refusals(source: Table) -> Refusals {
   Refusals { mask: masks.bitmask_x16(bit => not allowed_bits.has(bit)) }
 }
 
+// The position is legal in this table, which needn't be the file's own, and yet it's refused.
+pub spec fn Refusals.wrongly_cover(self, source: Table, index: Int) -> Bool {
+  index < source.layout.position_count
+    and source.entry(index) != illegal
+    and @cover(source.layout, index)
+}
+
+// Adds those positions to a set.
+pub fn Refusals.add_wrongly_covered(self, source: Table, take set: Dense) -> Dense {
+  proved require set.size == source.word_count()
+  claim never panics
+  claim result.size == (old set).size
+  claim every word, positions in result {
+    every k in 0..64 {
+      has_bit(positions, k)
+        == (has_bit((old set)[word], k) or @wrongly_cover(source, 64 * word + k))
+    }
+  }
+
+  // There usually are none, and finding that out only takes the positions that have a slip.
+  slips = all(source.layout)
+  is_disputed = parallel.map(slips, slip => @has(slip) and slip.is_allowed_by(source))
+  if not is_disputed.has(true) { return set }
+
+  refused = slips.filter(slip => @has(slip))
+  parallel.filled_by(set.size, word => set[word] | @wrongly_covered_in(refused, source, word))
+}
+
+// Returns the positions of a word that are wrongly covered. `refused` lists the refused slips.
+fn Refusals.wrongly_covered_in(self, refused: [Slip], source: Table, word: Size) -> u64 {
+  proved require word < source.word_count()
+  proved require every slip: Slip {
+    refused.has(slip) == (@has(slip) and slip.is_among(source.layout.pieces.size))
+  }
+
+  claim never panics
+  claim every k in 0..64 { has_bit(result, k) == @wrongly_cover(source, 64 * word + k) }
+
+  (shape, legal) = (source.layout, source.legal_in(word))
+  var is_covered = [false; 64]
+  for k in 0..64 {
+    invariant every j in 0..64 {
+      is_covered[j] == (j < k and @wrongly_cover(source, 64 * word + j))
+    }
+
+    index = word * word_bits + k
+    if index >= shape.position_count or (legal >> k) & 1 == 0 { continue }
+    squares = shape.position_at(index).squares
+    is_covered[k] = refused.any(slip => slip.is_in(shape.board, squares))
+  }
+
+  masks.bitmask_x64(k => is_covered[k])
+}
+
 // Says whether any legal position has the slip. It only looks at the positions that have it.
 fn Slip.is_allowed_by(self, source: Table) -> Bool {
   proved require @is_among(source.layout.pieces.size)
+  claim never panics
   claim result == @is_legal_in(source)
 
   match self {
@@ -187,6 +242,7 @@ fn are_ever_together(source: Table, earlier: Size, piece: Size) -> Bool {
   claim result == Slip.together(earlier, piece).is_legal_in(source)
 
   (shape, size) = (source.layout, source.layout.board.size())
+  proof power_fits(shape, piece - earlier - 1)
   (run, between) = (run_size(shape, piece), size.pow(piece - earlier - 1))
   for head in 0..shape.position_count / run / size {
     invariant is_illegal_before(source, :together(earlier, piece), piece, head)
@@ -204,8 +260,10 @@ fn are_ever_together(source: Table, earlier: Size, piece: Size) -> Bool {
 // what comes before that square: the turn and the earlier pieces' squares.
 fn run_size(shape: Layout, piece: Size) -> Size {
   proved require piece < shape.pieces.size
+  claim never panics
   claim result == run_of(shape, piece)
 
+  proof power_fits(shape, shape.pieces.size - piece - 1)
   shape.board.size().pow(shape.pieces.size - piece - 1)
 }
 
