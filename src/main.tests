@@ -488,12 +488,30 @@ test "check counts a refused position once, even if its outcome differs too" wit
 const old_file = "454e4452013f7475726e73206d650a706965636573206861726520686f756e640a6f7574636f6d65"
   + "7320773d77696e20643d647261770a626f6172640a2e232a0a2e2e2e0a0002032b004d12eac1"
 
-test "an old rules file doesn't say what its table allows, so probe refuses nothing"
+const won = "win\nby the last line: win otherwise\n"
+
+fn uncaught(slip: Str) -> Text { "endrules: {slip}, but this rules file catches no slips\n" }
+
+test "an old rules file doesn't say what its table allows, so probe only warns of a slip"
     with scenarios {
   with_tool(() => {
     write_file("rules", codec.from_hex(old_file) else panic("it's all hex"))
-    expect run_command("probe rules me c1 c1") == CommandResult { stdout: drawn }
+    expect run_command("probe rules me c1 c1")
+      == CommandResult { stdout: drawn, stderr: uncaught("hare and hound are both on c1") }
     expect run_command("probe rules me b2 a1")
-      == CommandResult { stdout: "win\nby the last line: win otherwise\n" }
+      == CommandResult { stdout: won, stderr: uncaught("hare is on the wall at b2") }
+    expect run_command("probe rules me a1 b1") == CommandResult { stdout: won }
+  })
+}
+
+test "check passes an old rules file for a table with slips, and has no warning" with scenarios {
+  with_tool(() => {
+    header = "turns side1\npieces hare hound\noutcomes w=win\nboard\n.#.\n"
+    write_file("rules", "ENDR\u{1}7{header}\0\0\0\u{17}L\u{12}_")
+    write_file("table", "{header}positions\nwww www www")
+    expect run_command("probe rules side1 c1 c1")
+      == CommandResult { stdout: won, stderr: uncaught("hare and hound are both on c1") }
+    expect run_command("check rules table")
+      == CommandResult { stdout: "all 9 legal positions agree\n" }
   })
 }
