@@ -1,10 +1,14 @@
 // These tests run the real main on a simulated machine.
 import codec
+import random
 import server/scenarios {
   CommandResult, check_all_or_nothing, main_host, read_file, read_file_bytes, run_command,
   write_file,
 }
+import ./plain_copies
+import ./plain_slips
 import ./samples
+import ./slips { Refusals }
 
 const strip_table = """
   turns hare hounds
@@ -513,5 +517,46 @@ test "check passes an old rules file for a table with slips, and has no warning"
       == CommandResult { stdout: won, stderr: uncaught("hare and hound are both on c1") }
     expect run_command("check rules table")
       == CommandResult { stdout: "all 9 legal positions agree\n" }
+  })
+}
+
+test "probe passes a slip in silence only if the file says that its game allows it" (
+  seed: u64,
+  is_old: Bool,
+  uses_symmetry: Bool,
+) with scenarios {
+  set_time_limit(120s)
+  var rng = random.new(seed)
+  shape = plain_copies.random_layout(edit rng)
+  source = plain_slips.random_table(shape, edit rng)
+  small = shrink.shrink(source, 0, uses_symmetry).small
+  allowed = plain_slips.allowed_by(source)
+  is_blind = is_old or allowed.size == plain_slips.kind_count
+  with_tool(() => {
+    write_file(
+      "rules",
+      (if is_old { small.with_refusals(Refusals.empty()) } else { small }).encode(),
+    )
+    for _ in 0..6 {
+      index = rng.below(shape.position_count)
+      ended = run_command("probe rules {shape.position_name(shape.position_at(index))}")
+      match plain_slips.complaint(shape, if is_blind { Set() } else { allowed }, index) {
+        none => expect ended.exit_code == 0 and ended.stderr == ""
+        some(slip) if is_blind => expect ended.exit_code == 0 and ended.stderr == uncaught(slip)
+        some(slip) => expect ended == refused(slip)
+      }
+    }
+  })
+}
+
+test "a new file that allows every slip counts as old, which takes six pieces" with scenarios {
+  (pieces, warning) = each((5, ""), (6, uncaught("p0 and p1 are both on a1")))
+  names = List.filled_by(pieces, piece => "p{piece}").join(" ")
+  with_tool(() => {
+    header = "turns me\npieces {names}\noutcomes w=win\nboard\n.#\n"
+    write_file("table", "{header}positions\n{"w".repeat(1 << pieces)}")
+    expect run_command("shrink table -o rules").exit_code == 0
+    expect run_command("probe rules me{" a1".repeat(pieces)}")
+      == CommandResult { stdout: won, stderr: warning }
   })
 }

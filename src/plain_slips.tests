@@ -26,6 +26,9 @@ pub fn kind_of(slip: (Size?, Size)) -> Text {
   }
 }
 
+// Those five can each be on a wall, and make ten pairs. Two that count as the fifth make one more.
+pub const kind_count = 16
+
 // Returns the kinds of slip that a table's legal positions have.
 pub fn allowed_by(source: Table) -> Set<Text> {
   var allowed = Set<Text>()
