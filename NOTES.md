@@ -21,6 +21,7 @@ None.
 - A table is the text that README.md describes.
 - The file is the smallest that was found within the limit on rules, which is 100 by default.
 - A rules file doesn't record which positions are legal. It only records which pieces are never on a wall in a legal one, and which pairs never share a square. `probe` refuses those, and gives some outcome for any other illegal position, with no warning.
+- A rules file that refuses no slip at all counts as old, whatever its version. `probe` prints its warning after the answer, and not if the run fails.
 - When `probe` refuses a position, it passes over whatever the table allows, and names the first thing that it doesn't. A piece's wall comes before the earlier pieces, and those go in the header's order.
 - Rules files come from people whom the user trusts, so names and boards have no limit on their size. README.md has to say what a very large one can cost.
 - In the line about the limit, only the numbers and the limit's noun change: "0 rules", "1 rule", "1,000 rules". A run that fails doesn't print it.

@@ -31,7 +31,9 @@ Three hounds print that line with no options, and take 26,810 bytes. With `--max
 
 - The line is for the first piece with a slip, in the header's order, and in the position as you typed it. An unknown side, the wrong number of squares or a square that the board lacks is reported first. A goal is an ordinary square.
 - What your game allows isn't refused. If any legal position of the table has some piece on a wall, `probe` lets that piece be on any wall, and likewise for a pair that shares a square. The rules file has two bytes for this, so the fifth piece and any later ones count as one piece here.
-- A rules file from before `probe` did this still opens, but doesn't say what its game allows, so no slip is refused. **Shrink its table again to have slips caught.**
+- A rules file from before `probe` did this still opens, but doesn't say what its game allows, so no slip is refused. For a position with one, `probe` answers and exits with 0, and adds a line on standard error that names the first. **Shrink its table again to have slips caught.** A game of six or more pieces that allows every slip gets that line too, since its file is the same as an old one.
+
+      endrules: hare and hound are both on c3, but this rules file catches no slips
 
 **Beyond that, a rules file doesn't know which positions are legal, so its answer for an illegal one, such as two kings side by side, means nothing.**
 
@@ -146,6 +148,7 @@ These hold for every board and number of pieces, whatever rules the search finds
 - It refuses the position exactly when it has a slip that the file says to refuse. Otherwise its first line is the file's outcome for that position.
 - With a file that `shrink` wrote, it never refuses a legal position, and gives the table's outcome for it.
 - With such a file, it refuses a piece on a wall if no legal position has that piece on one, and two pieces on one square if no legal position has those two together. With more than five pieces, that's only proved if no legal position has any slip.
+- It has a warning exactly when the position has a slip and the file refuses none at all.
 - It prints no outcome for a position that it refuses, whether for a slip or for a wrong name.
 
 **`check`** finds a difference exactly when the two files have different headers, or some legal position has another outcome in the rules file or is refused by it. If it says that they agree, `probe` gives the table's outcome for every legal position, whichever table the file came from.
@@ -170,7 +173,7 @@ If one of those fails, `shrink` panics and writes nothing.
 - A table's text is parsed into the right outcomes, and a damaged file is refused.
 - A large board costs `show` and `probe` memory only in proportion to the rules file.
 - The line about the limit is printed after the summary, for the limit in force, and its words and numbers are right. A generated test compares it with the printed summary and the written file.
-- `probe` names the first slip that it refuses, in the right words, and refuses none with an old file. A generated test compares every position's message with a plain version (src/plain_slips.tests).
+- `probe` names the first slip that it refuses, in the right words. With an old file it refuses none, and prints the warning, which names the first. Generated tests compare those messages with a plain version (src/plain_slips.tests).
 - The rest of what's printed: the reason and the standard form that `probe` gives, the count of standard forms, the count and first position that `check` reports, and the exit codes. A generated test compares that report with what `probe` does for each legal position.
 - The search's bit vectors and their counts agree with testing one position at a time, and it finds the same rules as a plain one (src/plain_search.tests).
 - The chase solvers agree with a plain one, on small boards with up to three hounds and on 64 squares with one. On 64 squares they agree with each other for one, two and three hounds, on boards of every width.

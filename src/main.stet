@@ -148,6 +148,7 @@ fn run_probe(rules_file: cli.File, turn: Str, squares: [Text]) {
 
   small = load(rules_file, packed.decode)
   write(none, report.explanation(small, turn, squares))
+  if report.slip_warning(small, turn, squares) is some(line) { io.print_error("endrules: {line}") }
 }
 
 fn run_check(rules_file: cli.File, table_file: cli.File) {

@@ -6,7 +6,7 @@ import ./bits
 import ./layout { Invalid, Layout }
 import ./packed { Packed }
 import ./shrink { Shrunk }
-import ./slips { Slip }
+import ./slips { Refusals, Slip }
 import ./tables { Table, illegal }
 
 // Returns a line for each list that was tried, and one about the file that was chosen. If
@@ -118,6 +118,24 @@ pub fn explanation(small: Packed, turn: Str, squares: [Text]) -> Text {
   how = if is_exception { "an exception to" } else { "by" }
   form = if standard == found { "" } else { "as {shape.position_name(position)}\n" }
   "{shape.outcome_name(outcome)}\n{how} {reason}\n{form}"
+}
+
+// Returns a line for a position with a slip, if the file refuses none and so can't catch it.
+pub fn slip_warning(small: Packed, turn: Str, squares: [Text]) -> Text? {
+  claim never panics
+  claim every index in 0..small.layout.position_count {
+    if small.layout.names(index, turn, squares) {
+      succeeds
+        and (result is not none)
+          == (small.refusals.is_empty() and any slip: Slip { slip.occurs(small.layout, index) })
+    }
+  }
+
+  if not small.refusals.is_empty() { return none }
+  shape = small.layout
+  found = shape.find_position(turn, squares)
+  slip = try Refusals.full().first_in(shape, found)
+  "{slip.message(shape, shape.position_at(found).squares)}, but this rules file catches no slips"
 }
 
 // The text's first line is this outcome's name.

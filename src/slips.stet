@@ -95,6 +95,7 @@ fn counted_as(piece: Size) -> Size { min(piece, pieces_told_apart - 1) }
 pub data Refusals { mask: u16 }
 
 pub fn Refusals.empty() -> Refusals { Refusals { mask: 0 } }
+pub fn Refusals.full() -> Refusals { Refusals { mask: u16.max_value() } }
 pub fn Refusals.is_empty(self) -> Bool { @mask == 0 }
 pub fn Refusals.has(self, slip: Slip) -> Bool { (@mask >> slip.bit()) & 1 == 1 }
 
