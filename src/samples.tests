@@ -60,6 +60,29 @@ pub fn random_table(shape: Layout, seed: u64) -> Table {
   Table.of(shape, cells)
 }
 
+// An empty board, with three outcomes.
+pub fn open_layout(width: Int, height: Int, pieces: Int, turns: Int) -> Layout {
+  sides = List.filled_by(turns, turn => "t{turn}").join(" ")
+  names = List.filled_by(pieces, piece => "p{piece}").join(" ")
+  rows = "{".".repeat(width)}\n".repeat(height)
+  Layout.parse("turns {sides}\npieces {names}\noutcomes w=win d=draw l=loss\nboard\n{rows}")
+}
+
+// Returns a table with about so many legal positions, which are scattered or in runs, and follow
+// some random rules.
+pub fn sparse_table(shape: Layout, legal: Int, edit rng: random.Rng) -> Table {
+  atlas = Atlas.new(shape)
+  list = random_list(shape, atlas, edit rng)
+  longest_step = [3, 200, shape.position_count][rng.below(3)]
+  var cells = List.filled(shape.position_count, illegal), index = rng.below(cells.size)
+  for _ in 0..legal {
+    index = (index + 1 + rng.below(longest_step)) % cells.size
+    cells[index] = list.outcome(atlas, shape.position_at(index))
+  }
+
+  Table.of(shape, cells)
+}
+
 // A board of 64 squares, with walls, goals and a corner that's walled off.
 pub fn chess_sized(pieces: Int) -> Layout {
   names = List.filled_by(pieces, piece => "p{piece}").join(" ")

@@ -1,7 +1,9 @@
 import random
+import tasks
 import ./chase
 import ./layout { Layout }
 import ./plain_copies
+import ./report
 import ./rules { RuleList }
 import ./samples
 import ./tables { illegal }
@@ -96,6 +98,21 @@ test "a table with one outcome, one piece, or no legal position needs nothing" {
   source = Table.parse("turns t\npieces x\noutcomes w=win\nboard\n.*.\npositions\n{body}")
   small = checked_shrink(source, 100)
   expect small.list.rules.is_empty() and small.exceptions.is_empty()
+}
+
+// Shrinks a table of about five million positions, of which a few hundred are legal.
+fn expect_little_memory(shape: Layout, seed: Int) {
+  var rng = random.new(u64(seed))
+  source = samples.sparse_table(shape, rng.below(400), edit rng)
+  file = tasks.isolated(limits: tasks.Limits { memory: 6 << 20 }, () => shrink(source, 1).file)
+  expect report.disagreement(packed.decode(file), source) is none
+}
+
+test "illegal positions take little memory, whatever a table's shape and wherever they are" {
+  set_time_limit(120s)
+  (width, height, pieces, turns) =
+    each((3, 3, 7, 1), (2, 2, 8, 80), (5, 4, 5, 2), (7, 7, 4, 1), (8, 8, 3, 20), (12, 12, 2, 250))
+  expect_little_memory(samples.open_layout(width, height, pieces, turns), each(0..3))
 }
 
 test "with symmetry, any table keeps the promises, and copies share an exception" (seed: u64) {
