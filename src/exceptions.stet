@@ -17,7 +17,6 @@ import ./bit_stream { Input, Output, bits_of, unary }
 import ./bits { Chunk, word_bits }
 import ./layout { Invalid, Layout, Outcome }
 import ./rules
-import ./tables { illegal }
 
 const max_width = 48
 
@@ -37,33 +36,6 @@ pub fn Exception.outcome(self, ruled: Outcome) -> Outcome {
 // It's for one of the layout's positions, and gives one of its outcomes.
 pub fn Exception.fits(self, layout: Layout) -> Bool {
   @index < layout.position_count and @rank < layout.outcomes.size - 1
-}
-
-// Returns the exceptions that a table's cells need, where `ruled` has the rules' outcome for each.
-pub fn collect(cells: [u8], ruled: [Outcome]) -> List<Exception> {
-  require cells.size == ruled.size
-
-  claim is_in_order(result)
-
-  // With them, every legal position has its outcome.
-  claim every index in 0..cells.size {
-    cells[index] == illegal or corrected(result, index, ruled[index]) == cells[index]
-  }
-
-  // Each is for a legal position that the rules get wrong.
-  claim every exception in result {
-    exception.index < cells.size
-      and cells[exception.index] != illegal
-      and cells[exception.index] != ruled[exception.index]
-  }
-
-  var list = List<Exception>()
-  for index, cell in cells {
-    if cell == illegal or cell == ruled[index] { continue }
-    list.push(Exception.of(index, cell, ruled[index]))
-  }
-
-  list
 }
 
 pub spec fn is_in_order(list: [Exception]) -> Bool {

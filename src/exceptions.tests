@@ -21,8 +21,8 @@ fn expect_round_trip(list: [Exception], outcomes: OutcomeCount) {
   expect gaps.table_size(shape(outcomes)) == bytes.size
 }
 
-test "only legal positions that the rules get wrong are exceptions" {
-  list = collect([0, illegal, 2, 0, 1], [0, 0, 1, 1, 1])
+test "an exception changes the outcome of its own position, and no other" {
+  list = [Exception.of(2, right: 2, ruled: 1), Exception.of(3, right: 0, ruled: 1)]
   expect list == [Exception { index: 2, rank: 1 }, Exception { index: 3, rank: 0 }]
   expect [correct(list, 0, 0), correct(list, 2, 1), correct(list, 3, 1), correct(list, 4, 1)]
     == [0, 2, 0, 1]

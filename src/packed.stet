@@ -184,11 +184,12 @@ pub fn pack(source: Table, atlas: Atlas, list: RuleList) -> Packed {
   claim result.spares_illegal(source)
   claim result.is_packing_of(source) and result.list == list
 
-  if not ruling.suits(source.layout) { return plain_pack(source, atlas, list) }
-  proof ruling.size_of_table(source.layout)
-  ruled = Ruling.new(source.layout, atlas, list)
-  parts = parallel.filled_by(source.layout.position_count / block_size, block => {
-    exceptions_in(source, ruled, block)
+  shape = source.layout
+  proof if ruling.suits(shape) { ruling.size_of_table(shape) }
+  fast = if ruling.suits(shape) { some(Ruling.new(shape, atlas, list)) } else { none }
+  parts = parallel.filled_by(shape.position_count.ceil_div(block_size), block => match fast {
+    some(ruled) => exceptions_in(source, ruled, block)
+    none => plain_exceptions_in(source, atlas, list, block)
   })
 
   var found = List<Exception>()
@@ -198,7 +199,7 @@ pub fn pack(source: Table, atlas: Atlas, list: RuleList) -> Packed {
     found.extend(part)
   }
 
-  small = without_symmetries(source.layout, list, found)
+  small = without_symmetries(shape, list, found)
   proof is_packing(small, source)
   small
 }
@@ -243,20 +244,32 @@ inline fn mismatches(cells: [u8; 64], given: [Outcome; 64]) -> u64 {
 }
 
 // This asks the rules about one position at a time, as a lookup does.
-fn plain_pack(source: Table, atlas: Atlas, list: RuleList) -> Packed {
+fn plain_exceptions_in(
+  source: Table,
+  atlas: Atlas,
+  list: RuleList,
+  block: Size,
+) -> List<Exception> {
   proved require list.fits(source.layout), atlas.is_for(source.layout)
-  claim result.is_packing_of(source) and result.list == list
+  claim are_needed(result, source, list, block * block_size, (block + 1) * block_size)
 
-  words = parallel.filled_by(
-    source.word_count(),
-    word => lookups.word_outcomes(source, atlas, list, word),
-  )
-  ruled = List.filled_by(source.layout.position_count, index => words[index / 64][index % 64])
-  prove every index, outcome in ruled { lookups.is_ruled_so(source, list, index, outcome) }
+  var found = List<Exception>()
+  for word in block * block_words..(block + 1) * block_words {
+    invariant are_needed(found, source, list, block * block_size, 64 * word)
 
-  small = without_symmetries(source.layout, list, exceptions.collect(source.cells(), ruled))
-  proof is_packing(small, source)
-  small
+    if word >= source.word_count() or source.legal_in(word) == 0 { continue }
+    (cells, outcomes) = (source.cells_in(word), lookups.word_outcomes(source, atlas, list, word))
+    for k in 0..64 {
+      invariant are_needed(found, source, list, block * block_size, 64 * word + k)
+
+      index = word * word_bits + k
+      if index < source.layout.position_count and cells[k] != illegal and cells[k] != outcomes[k] {
+        found.push(Exception.of(index, cells[k], outcomes[k]))
+      }
+    }
+  }
+
+  found
 }
 
 fn without_symmetries(shape: Layout, list: RuleList, take needed: List<Exception>) -> Packed {

@@ -44,6 +44,13 @@ test "any rules, once packed, saved and read, give every legal position's outcom
   expect restored.exceptions.all(exception => source.cell(exception.index) != illegal)
 }
 
+test "only legal positions that the rules get wrong are exceptions" {
+  source = Table.of(samples.open_layout(5, 1, 1, turns: 1), [0, illegal, 2, 0, 1])
+  rule = Rule { tests: [Test { measure: :column(0), relation: :at_least, value: 2 }], outcome: 1 }
+  small = pack(source, Atlas.new(source.layout), RuleList { rules: [rule], otherwise: 0 })
+  expect small.exceptions == [Exception { index: 2, rank: 1 }, Exception { index: 3, rank: 0 }]
+}
+
 test "only legal positions count as differences" {
   source = samples.table_from([0, 1])
   small = pack(source, Atlas.new(source.layout), RuleList { rules: [], otherwise: 0 })
@@ -90,7 +97,9 @@ fn expect_plain_answers(shape: Layout, list: RuleList, bytes: [u8; 7]) {
   atlas = Atlas.new(shape)
   tables = [5, 7].map(period => samples.striped_table(shape, bytes[..period]))
   small = pack(tables[0], atlas, list)
-  expect small == plain_pack(tables[0], atlas, list)
+  blocks = List.filled_by(small.layout.position_count / block_size, block => Size(block))
+  needed = blocks.flat_map(block => plain_exceptions_in(tables[0], atlas, list, block))
+  expect small == without_symmetries(small.layout, list, needed)
   expect small.differences(tables[0]).all(word => word == 0)
   expect small.differences(tables[1]) == small.plain_differences(tables[1], atlas)
 }
