@@ -90,6 +90,8 @@ Making the largest table takes under 0.1 s, and so does checking it. The moves t
 
 Tables of two to five pieces on 64 squares are the quick ones. Others take more time and memory: three hounds on 7 by 7 take 24 s to shrink, in 0.7 GB. Long boards cost the most memory: two pieces on one row of 2,000 take 6 GB.
 
+Illegal positions cost the search nothing if at most one position in 8 is legal, or one in 80 for two to five pieces on 64 squares. The 8-puzzle (test/puzzle_table.py) has 181,440 legal positions among 43,046,721, and 32 outcomes. It takes 15 s and 270 MB to shrink, to 199,478 bytes.
+
 Names and boards have no limit on their size, so only use rules files from people whom you trust. A crafted one can cost far more than its size: 30 KB with a name of 20,000 letters has `show --exceptions` hold 1.6 GB, and that command walks the whole board once for each square that an exception has a piece on.
 
 ## Your own table
@@ -122,7 +124,7 @@ After `positions` comes an outcome's symbol for each position, or `-` for an ill
 ## How it works
 A rule grows one test at a time, chosen by counts of the positions that it would fix and harm (src/growing.stet), and then each of its tests is tried against all the others (src/fitting.stet). Rules are added, revised and dropped by the file's exact size (src/search.stet). The search is greedy, so a smaller file may exist. src/packed.stet describes the rules file.
 
-A table is held as bit vectors, and so is each threshold of each measure (src/columns.stet). On 64 squares, one word has every square of the last piece, so those vectors needn't be stored. They're put together from small tables, to apply a test (src/sieves.stet) or to count them all (src/census.stet and src/profiles.stet). On other boards they're stored (src/stored.stet).
+A table is held as bit vectors, and so is each threshold of each measure (src/columns.stet). On 64 squares, one word has every square of the last piece, so those vectors needn't be stored. They're put together from small tables, to apply a test (src/sieves.stet) or to count them all (src/census.stet and src/profiles.stet). On other boards they're stored (src/stored.stet). If few positions are legal, then on any board the vectors have a bit for those alone (src/roster.stet and src/vectors.stet).
 
 The search's own counts are never trusted with an answer. Its best list is applied afresh to make the exceptions, by code that's proved: a block at a time on 64 squares (src/ruling.stet and src/gauge.stet), and a position at a time on other boards (src/lookups.stet). Then src/worth.stet works out the file's size without each rule, and drops any that doesn't pay. src/meaning.stet says what a list of rules means, for the proofs.
 
@@ -178,5 +180,6 @@ If one of those fails, `shrink` panics and writes nothing.
 - The search's bit vectors and their counts agree with testing one position at a time, and it finds the same rules as a plain one (src/plain_search.tests).
 - The chase solvers agree with a plain one, on small boards with up to three hounds and on 64 squares with one. On 64 squares they agree with each other for one, two and three hounds, on boards of every width.
 - slow/four_hounds.py, which the gate doesn't run, takes four hounds (2^31 positions, in about five minutes and 7 GB) through each command, with and without `--symmetry`. It checks a sample of the outcomes against those one move later.
+- test/puzzle.sh expects the 8-puzzle to take at most 202,000 bytes, and the processor time of a minute on four cores. Tables of other shapes, with few legal positions, are tested in a fixed amount of memory.
 - test/higher_limit.sh expects the size above for three hounds with `--max-rules 2000`, and test/symmetry.sh expects those with `--symmetry`. The times were only measured by hand.
 - test/same_files.sh expects the very files that the program wrote before it was tuned, for six tables, once the two bytes about slips are taken out. It opens those old files too. test/three_hounds.sh takes the largest table above through each command.

@@ -8,8 +8,10 @@ import ./layout { Layout }
 import ./profiles { Profiles }
 import ./ranking { Ranking }
 import ./relations
+import ./roster { Roster }
 import ./sieves { Sieves }
 import ./stored { Stored }
+import ./vectors { Vectors }
 
 // Profiles are quicker than the census for a set with fewer positions than this in each word.
 const thin_word = 16
@@ -23,12 +25,22 @@ pub type Features {
 }
 
 // Where the columns' bits come from.
-type Source = stored(Stored) | computed(Sieves, Census, Profiles?)
+type Source = stored(Stored) | computed(Sieves, Census, Profiles?) | listed(Vectors, Profiles)
 
-// Only the positions in `legal` may be asked about.
-pub fn Features.new(layout: Layout, atlas: Atlas, legal: Dense, sample_words: Size) -> Features {
+// Sets have a bit for each of the roster's positions, and only those in `legal` may be asked about.
+pub fn Features.new(
+  layout: Layout,
+  atlas: Atlas,
+  legal: Dense,
+  sample_words: Size,
+  roster: Roster = :whole,
+) -> Features {
   known = Columns.new(layout, atlas)
-  source = if relations.suits(layout) {
+  source = if roster is :listed(indexes) {
+    vectors = Vectors.new(layout, atlas, indexes, known)
+    turned = Profiles.of_vectors(vectors.by_column, legal.size)
+    Source.listed(vectors, turned)
+  } else if relations.suits(layout) {
     (sieves, counter) = parallel.both_complete(
       () => Sieves.new(layout, atlas, known.features.map(feature => feature.test)),
       () => Census.new(layout, atlas, known),
@@ -49,11 +61,21 @@ pub fn Features.new(layout: Layout, atlas: Atlas, legal: Dense, sample_words: Si
   }
 }
 
+fn Features.feature(self, test: Size, is_negated: Bool) -> Feature {
+  if is_negated { @all[test].negated() } else { @all[test] }
+}
+
+fn Features.chosen(self, tests: [Size], failed: Size?) -> List<Feature> {
+  var features = tests.map(test => @all[test])
+  if failed is some(test) { features.push(@all[test].negated()) }
+  features
+}
+
 // Returns the positions of a set that pass a test, or with `is_negated` those that fail it.
 pub fn Features.narrow(self, set: [Chunk], test: Size, is_negated: Bool = false) -> Sparse {
   match @source {
-    :stored(stored) =>
-      stored.narrow(set, if is_negated { @all[test].negated() } else { @all[test] })
+    :stored(stored) => stored.narrow(set, @feature(test, is_negated))
+    :listed(vectors, _) => vectors.narrow(set, @feature(test, is_negated))
     :computed(sieves, _, _) => sieves.narrow(set, test, is_negated)
   }
 }
@@ -81,15 +103,14 @@ pub inline fn Features.each_block(
 ) {
   match @source {
     :stored(stored) => {
-      var features = tests.map(test => @all[test])
-      if failed is some(test) { features.push(@all[test].negated()) }
-      for run in stored.select(dense, sparse, features)
+      for run in stored.select(dense, sparse, @chosen(tests, failed))
           .chunks_by(chunk => chunk.word / block_words) {
         var block = [u64(0); 64]
         for chunk in run { block[chunk.word % block_words] = chunk.bits }
         visit(run[0].word - run[0].word % block_words, block)
       }
     }
+    :listed(vectors, _) => vectors.each_block(dense, sparse, @chosen(tests, failed), visit)
     :computed(sieves, _, _) => sieves.each_block(sieves.stack(tests, failed), dense, sparse, visit)
   }
 }
@@ -107,6 +128,7 @@ pub fn Features.add_totals(self, sample: [Chunk], edit totals: Totals) {
   totals[everything] += i32(count)
   match @source {
     :stored(stored) => stored.add_counts(sample, edit totals)
+    :listed(_, turned) => turned.add_counts(sample, edit totals)
     :computed(sieves, counter, turned) => {
       counter.add_turns(sample, edit totals)
       if turned is some(by_position) and count < thin_word * sample.size {

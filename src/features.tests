@@ -4,19 +4,19 @@ import ./samples
 import ./tables { Table, illegal }
 
 // Compares every vector and count with the plain version, which tests one position at a time.
-fn expect_plain_answers(source: Table, is_in_set: fn(Int) -> Bool) {
+fn expect_plain_answers(source: Table, is_in_set: fn(Int) -> Bool, roster: Roster = :whole) {
   atlas = Atlas.new(source.layout)
-  legal = source.legal()
-  features = Features.new(source.layout, atlas, legal, 2048)
+  features = Features.new(source.layout, atlas, roster.legal(source), 2048, roster)
 
-  members = List.filled_by(source.layout.position_count, index => {
-    u8(Int(source.cell(index) != illegal and is_in_set(index)))
+  size = if roster is :listed(indexes) { indexes.size } else { source.layout.position_count }
+  members = List.filled_by(size, bit => {
+    u8(Int(source.cell(roster.index(bit)) != illegal and is_in_set(bit)))
   })
 
   dense = bits.select(members, member => member == 1)
   set = bits.sparse(dense.size, word => dense[word])
   positions = List
-    .filled_by(members.size, index => (index, source.layout.position_at(index)))
+    .filled_by(members.size, index => (index, source.layout.position_at(roster.index(index))))
     .filter(((index, _)) => members[index] == 1)
   totals = features.totals(set)
   for at, feature in features.all {
@@ -57,4 +57,14 @@ test "they agree when words line up with the board, and many share a row" {
   set_time_limit(120s)
   source = chase.solve(Board.parse(["*...", ".#.."]), 3)
   expect_plain_answers(source, index => index % 5 == 0)
+}
+
+test "they agree on listed positions, with several pages of profiles or several jobs for one" {
+  set_time_limit(120s)
+  (shape, step) =
+    each((samples.open_layout(3, 2, 5, turns: 2), 70), (samples.open_layout(9, 8, 2, turns: 16), 9))
+  cells = List.filled_by(shape.position_count, index => if index % step == 0 { 0 } else { illegal })
+  source = Table.of(shape, cells)
+  expect Roster.of(source) is :listed(_)
+  expect_plain_answers(source, bit => bit % 7 < 2, Roster.of(source))
 }

@@ -1,14 +1,16 @@
 // The positions that a list of rules gets wrong, and the gaps between them. A rule changes few of
-// them, so the gaps are updated from the words that change and those next to them.
+// them, so the gaps are updated from the words that change and those next to them. Sets go by a
+// roster's bits, and gaps by the table's indexes.
 import ./bits { Chunk, Dense, Indexed, word_bits }
 import ./exceptions { Gaps }
+import ./roster { Roster }
 
 pub type Mistakes { pub readonly wrong: Indexed, pub readonly gaps: Gaps }
 
-pub simd fn Mistakes.new(take wrong: Dense) -> Mistakes {
+pub simd fn Mistakes.new(roster: Roster, take wrong: Dense) -> Mistakes {
   var gaps = Gaps.new(), start = 0
   for word, positions in wrong {
-    start = gaps.count_word(start, Chunk { word, bits: positions }, 1)
+    start = roster.count_gaps(edit gaps, start, Chunk { word, bits: positions }, 1)
   }
 
   Mistakes { wrong: Indexed.new(wrong), gaps }
@@ -16,24 +18,25 @@ pub simd fn Mistakes.new(take wrong: Dense) -> Mistakes {
 
 // Returns the gaps that there would be if each of these positions went from right to wrong, or from
 // wrong to right.
-pub simd fn Mistakes.gaps_after(self, flips: [Chunk]) -> Gaps {
+pub simd fn Mistakes.gaps_after(self, roster: Roster, flips: [Chunk]) -> Gaps {
   // The words before `done` have been dealt with, and the next gap begins at these indexes.
   var gaps = @gaps, done = 0, old_start = 0, new_start = 0
   for at in 0..=flips.size {
     word = if at < flips.size { flips[at].word } else { @wrong.words.size }
     if @first_occupied(done, word) is some(next) {
-      first = next * word_bits + @wrong.words[next].trailing_zeros()
+      first = roster.index(next * word_bits + @wrong.words[next].trailing_zeros())
       gaps.count_gap(first - old_start, -1)
       gaps.count_gap(first - new_start, 1)
       last = @last_occupied(word)
-      old_start = last * word_bits + @wrong.words[last].bit_width()
+      old_start = roster.index(last * word_bits + @wrong.words[last].bit_width() - 1) + 1
       new_start = old_start
     }
 
     if at == flips.size { break }
     before = @wrong.words[word]
-    old_start = gaps.count_word(old_start, Chunk { word, bits: before }, -1)
-    new_start = gaps.count_word(new_start, Chunk { word, bits: before ^ flips[at].bits }, 1)
+    old_start = roster.count_gaps(edit gaps, old_start, Chunk { word, bits: before }, -1)
+    new_start =
+      roster.count_gaps(edit gaps, new_start, Chunk { word, bits: before ^ flips[at].bits }, 1)
     done = word + 1
   }
 

@@ -1,7 +1,8 @@
-fn plain_gaps(wrong: Dense) -> Gaps {
+fn plain_gaps(roster: Roster, wrong: Dense) -> Gaps {
   var gaps = Gaps.new(), start = 0
   for word, positions in wrong {
-    Chunk { word, bits: positions }.each_index(index => {
+    Chunk { word, bits: positions }.each_index(bit => {
+      index = roster.index(bit)
       gaps.count_gap(index - start, 1)
       start = index + 1
     })
@@ -11,7 +12,15 @@ fn plain_gaps(wrong: Dense) -> Gaps {
 }
 
 test "the gaps are those of the whole set, after any changes" (rounds: [List<(u8, u64, u8)>; 4]) {
-  var wrong = List.filled(256, u64(0)), mistakes = Mistakes.new(wrong)
+  expect_plain_gaps(:whole, rounds)
+}
+
+test "that's so for listed positions too" (rounds: [List<(u8, u64, u8)>; 4]) {
+  expect_plain_gaps(:listed(List.filled_by(256 * 64, bit => Size(bit + bit * bit / 999))), rounds)
+}
+
+fn expect_plain_gaps(roster: Roster, rounds: [List<(u8, u64, u8)>; 4]) {
+  var wrong = List.filled(256, u64(0)), mistakes = Mistakes.new(roster, wrong)
   for changes in rounds {
     before = copy wrong
     for (word, positions, kind) in changes {
@@ -20,7 +29,7 @@ test "the gaps are those of the whole set, after any changes" (rounds: [List<(u8
     }
 
     flips = bits.sparse(wrong.size, word => wrong[word] ^ before[word])
-    mistakes.flip(flips, mistakes.gaps_after(flips))
-    expect mistakes.gaps == plain_gaps(wrong) and mistakes == Mistakes.new(wrong)
+    mistakes.flip(flips, mistakes.gaps_after(roster, flips))
+    expect mistakes.gaps == plain_gaps(roster, wrong) and mistakes == Mistakes.new(roster, wrong)
   }
 }

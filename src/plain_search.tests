@@ -9,6 +9,7 @@ import ./tables { Table, illegal }
 
 pub type PlainSearch {
   layout: Layout,
+  indexes: List<Size>,
   tests: List<Test>,
   passing: List<Dense>,
   legal: Dense,
@@ -16,10 +17,19 @@ pub type PlainSearch {
   sample_words: Size,
 }
 
-pub fn PlainSearch.new(source: Table, tests: [Test], sample_words: Size) -> PlainSearch {
+// With `is_listed` its vectors leave out the illegal positions, which only changes its samples.
+pub fn PlainSearch.new(
+  source: Table,
+  tests: [Test],
+  sample_words: Size,
+  is_listed: Bool,
+) -> PlainSearch {
   atlas = Atlas.new(source.layout)
-  cells = source.cells()
-  positions = List.filled_by(cells.size, index => source.layout.position_at(index))
+  indexes = List
+    .filled_by(source.layout.position_count, index => Size(index))
+    .filter(index => not is_listed or source.cell(index) != illegal)
+  cells = indexes.map(index => source.cell(index))
+  positions = indexes.map(index => source.layout.position_at(index))
   PlainSearch {
     layout: source.layout,
     tests: tests.list(),
@@ -31,6 +41,7 @@ pub fn PlainSearch.new(source: Table, tests: [Test], sample_words: Size) -> Plai
       bits.select(cells, cell => cell == outcome)
     }),
     sample_words,
+    indexes,
   }
 }
 
@@ -139,7 +150,9 @@ fn PlainSearch.wrong(self, drafts: [Draft], otherwise: Outcome) -> Dense {
 fn PlainSearch.gaps(self, drafts: [Draft], otherwise: Outcome) -> Gaps {
   var found = List<Exception>()
   for word, wrong in @wrong(drafts, otherwise) {
-    bits.Chunk { word, bits: wrong }.each_index(index => found.push(Exception { index, rank: 0 }))
+    bits.Chunk { word, bits: wrong }.each_index(bit => {
+      found.push(Exception { index: @indexes[bit], rank: 0 })
+    })
   }
 
   Gaps.of(found)

@@ -2,8 +2,8 @@
 // every column. A thin set, with a few positions in each word, is quicker to count this way. It
 // only takes adding up its profiles, 512 columns at once.
 import cpu/simd512
-import ./bits { Block, Chunk, Sparse, word_bits }
-import ./columns { Columns }
+import ./bits { Block, Chunk, Dense, Sparse, word_bits }
+import ./columns { Columns, everything }
 import ./layout { Layout }
 import ./sieves { Sieves }
 
@@ -22,11 +22,12 @@ const words_per_job = 128
 pub fn suits(layout: Layout) -> Bool { layout.pieces.size == 3 and layout.outcomes.size > 4 }
 
 // `pages[i]` has the columns from `first + 512 * i` on, and ends with a profile that's all zeros.
-// No column from `first` on depends on the turn.
-pub type Profiles { first: Size, pages: List<List<Profile>> }
+// A position's profile is at the bits of its number that are in `mask`.
+pub type Profiles { first: Size, mask: Size, pages: List<List<Profile>> }
 
 const placements = 64 * 64 * 64
 
+// The sides share their profiles, so these leave out the columns that depend on the turn.
 pub fn Profiles.new(known: Columns, sieves: Sieves) -> Profiles {
   // Each column has a test that is just that column, or its opposite.
   var tests = List<(Size, Bool)?>.filled(known.size, none)
@@ -36,17 +37,40 @@ pub fn Profiles.new(known: Columns, sieves: Sieves) -> Profiles {
 
   first = known.groups[1].first()
   pages = tests[first..].chunks(profile_columns).filter(page => page.any(test => test is not none))
-  Profiles { first, pages: pages.map(page => new_page(sieves, page)) }
+  Profiles {
+    first,
+    mask: placements - 1,
+    pages: pages.map(page => new_page(placements / word_bits, page.size, (column, set) => {
+      (test, is_negated) = page[column] else return []
+      sieves.narrow(set, test, is_negated)
+    })),
+  }
 }
 
-fn new_page(sieves: Sieves, tests: [(Size, Bool)?]) -> List<Profile> {
-  var page = List.filled(placements + 1, [u64(0); 8])
-  page[..placements].parallel_chunks(words_per_job * word_bits, (start, edit part) => {
-    all = List.filled_by(words_per_job, k => Chunk { word: start / word_bits + k, bits: ~0 })
-    var turned = List.filled(words_per_job, [[u64(0); 8]; 64])
-    for column, known in tests {
-      (test, is_negated) = known else continue
-      for chunk in sieves.narrow(all, test, is_negated) {
+// Takes a vector for each column, and gives each position in their first words a profile of its
+// own.
+pub fn Profiles.of_vectors(vectors: [Dense], words: Size) -> Profiles {
+  first = everything + 1
+  pages = vectors[first..].chunks(profile_columns).map(page => {
+    new_page(words, page.size, (column, set) => bits.narrow(set, word => page[column][word]))
+  })
+
+  Profiles { first, mask: layout.max_positions - 1, pages }
+}
+
+// `narrow` has to return the positions of a set that are in one of the page's columns.
+fn new_page(
+  words: Size,
+  column_count: Size,
+  narrow: pure fn(Size, [Chunk]) -> Sparse,
+) -> List<Profile> {
+  var page = List.filled(words * word_bits + 1, [u64(0); 8])
+  page[..words * word_bits].parallel_chunks(words_per_job * word_bits, (start, edit part) => {
+    first = start / word_bits
+    all = List.filled_by(part.size / word_bits, k => Chunk { word: first + k, bits: ~0 })
+    var turned = List.filled(all.size, [[u64(0); 8]; 64])
+    for column in 0..column_count {
+      for chunk in narrow(column, all) {
         turned[chunk.word % words_per_job][column % 64][column / 64] = chunk.bits
       }
     }
@@ -81,17 +105,17 @@ simd fn transpose(edit rows: [Profile; 64]) {
   }
 }
 
-// Adds how many of a set's positions are in each column that doesn't depend on the turn.
+// Adds how many of a set's positions are in each column that has been turned.
 pub simd fn Profiles.add_counts(self, set: [Chunk], edit totals: [i32]) {
   var batch = [u32(0); 2048], done = 0
   while done < set.size {
     var size = 0
     while done < set.size and size < batch_positions {
-      size = list_placements(set[done], size, edit batch)
+      size = list_placements(set[done], @mask, size, edit batch)
       done += 1
     }
 
-    batch[size..size + 8 + prefetch_distance].fill(placements)
+    batch[size..size + 8 + prefetch_distance].fill(u32(@pages[0].size - 1))
     for at, page in @pages {
       first = @first + at * profile_columns
       add_batch(page, batch, size.ceil_div(8), edit totals[first..].first_items(profile_columns))
@@ -101,8 +125,8 @@ pub simd fn Profiles.add_counts(self, set: [Chunk], edit totals: [i32]) {
 
 // Writes a chunk's placements from `size` on, and returns where they end. It writes four at a time,
 // with junk after the last, so that most chunks take the same branches.
-inline fn list_placements(chunk: Chunk, size: Size, edit batch: [u32; 2048]) -> Size {
-  start = u32(chunk.word * word_bits % placements)
+inline fn list_placements(chunk: Chunk, mask: Size, size: Size, edit batch: [u32; 2048]) -> Size {
+  start = u32((chunk.word * word_bits) & mask)
   var rest = chunk.bits, at = size
   loop {
     edit four = batch[at..][..4]

@@ -13,6 +13,7 @@ import ./layout { Layout, Outcome }
 import ./mistakes { Mistakes }
 import ./packed
 import ./ranking { Breadth }
+import ./roster { Roster }
 import ./rules { Codec, Rule, RuleList }
 import ./tables { Table }
 
@@ -22,21 +23,24 @@ const typical_test_size = 2.0
 pub type Search {
   layout: Layout,
   codec: Codec,
+  roster: Roster,
   features: Features,
   legal: Indexed,
   others: List<Indexed>,
 }
 
 pub fn Search.new(source: Table, atlas: Atlas, sample_words: Size = 2048) -> Search {
-  legal = source.legal()
+  roster = Roster.of(source)
+  legal = roster.legal(source)
   Search {
     layout: source.layout,
     codec: Codec.new(source.layout),
-    features: Features.new(source.layout, atlas, legal, sample_words),
+    features: Features.new(source.layout, atlas, legal, sample_words, roster),
     others: parallel.filled_by(source.layout.outcomes.size, outcome => {
-      Indexed.new(source.without_outcome(Outcome(outcome)))
+      Indexed.new(roster.without_outcome(source, Outcome(outcome)))
     }),
     legal: Indexed.new(legal),
+    roster,
   }
 }
 
@@ -93,7 +97,7 @@ fn Search.offer(
   covered = fitter.take_covered(edit fit)
   flips = covered.flips()
   fit.covered = covered
-  gaps = mistakes.gaps_after(flips)
+  gaps = mistakes.gaps_after(@roster, flips)
   Offer { size: @codec.rule_size(@rule(draft)) + gaps.table_size(@layout), draft, flips, gaps }
 }
 
@@ -159,7 +163,7 @@ fn Search.revise(self, drafts: [Draft], otherwise: Outcome) -> (List<Draft>, Mis
   var wrong_below = copy @others[otherwise].words
   var reaching = copy @legal, wrong = copy wrong_below
   var decided = drafts.map(draft => @decide(edit reaching, edit wrong, draft))
-  var mistakes = Mistakes.new(wrong), bottom_up = List<Draft>()
+  var mistakes = Mistakes.new(@roster, wrong), bottom_up = List<Draft>()
   for draft in reverse drafts {
     freed = decided.pop() else panic("each rule has a set")
     var flips = Sparse()
@@ -171,7 +175,7 @@ fn Search.revise(self, drafts: [Draft], otherwise: Outcome) -> (List<Draft>, Mis
       }
     })
 
-    mistakes.flip(flips, mistakes.gaps_after(flips))
+    mistakes.flip(flips, mistakes.gaps_after(@roster, flips))
 
     offer = @revised_rule(reaching.words, mistakes, draft) else continue
     mistakes.flip(offer.flips, offer.gaps)

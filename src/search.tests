@@ -1,3 +1,4 @@
+import random
 import ./board { Board }
 import ./chase
 import ./plain_search { PlainSearch }
@@ -7,7 +8,8 @@ import ./tables { illegal }
 // A small `sample_words` makes a small table take the paths that large ones do.
 fn expect_plain_list(source: Table, plan: Plan, max_rules: Size, sample_words: Size) {
   search = Search.new(source, Atlas.new(source.layout), sample_words)
-  plain = PlainSearch.new(source, search.features.all.map(feature => feature.test), sample_words)
+  tests = search.features.all.map(feature => feature.test)
+  plain = PlainSearch.new(source, tests, sample_words, is_listed: search.roster != :whole)
   expect search.attempt(plan, max_rules).list
     == plain.list(plan.otherwise, F64(plan.breadth), max_rules)
 }
@@ -30,4 +32,14 @@ test "it finds the plain version's rules for the chase game" {
   plan = Plan { otherwise: 0, breadth: each(1, 2) }
   expect_plain_list(chase.solve(Board.parse(chase.meadow.lines()), 1), plan, 100, 40)
   expect_plain_list(chase.solve(Board.parse(["*...", ".#..", "...."]), 2), plan, 100, 20)
+}
+
+test "it finds the plain version's rules among a few legal positions" (seed: u64, sample: u8) {
+  set_time_limit(120s)
+  var rng = random.new(seed)
+  shape = [samples.open_layout(3, 3, 3, turns: 4), samples.chess_sized(2)][rng.below(2)]
+  source = samples.sparse_table(shape, rng.below(150), edit rng)
+  expect Roster.of(source) is :listed(_)
+  plan = Plan { otherwise: u8(seed % 3), breadth: 1 + Int(seed % 2) }
+  expect_plain_list(source, plan, 4, 1 + sample % 4)
 }

@@ -114,7 +114,7 @@ fn list_positions(layout: Layout, word: Size, edit positions: [Position]) {
 }
 
 // Puts each position in the column for its value, and then merges each column into the next.
-fn fill(window: Window, atlas: Atlas, positions: [Position], edit row: [u64]) {
+pub fn fill(window: Window, atlas: Atlas, positions: [Position], edit row: [u64]) {
   edit filled = row[..window.size + 1]
   filled.fill(0)
   for lane, position in positions {

@@ -1,0 +1,88 @@
+// The columns of a table with few legal positions, each as a plain vector over those alone.
+import parallel
+import ./atlas { Atlas }
+import ./bits { Block, Chunk, Dense, Indexed, Sparse, block_words, word_bits }
+import ./columns { Columns, Feature, Group, everything }
+import ./layout { Layout }
+import ./stored
+
+// Each vector is padded to whole blocks. Those up to `everything` have no position, or all of them.
+pub type Vectors { pub readonly by_column: List<Dense> }
+
+// Bit i is for the position with the index `indexes[i]`.
+pub fn Vectors.new(layout: Layout, atlas: Atlas, indexes: [Size], known: Columns) -> Vectors {
+  size = indexes.size.ceil_div(word_bits).round_up(block_words)
+  var by_column = List.filled_by(everything + 1, column => {
+    List.filled(size, bits.all_if(column == everything))
+  })
+
+  groups = parallel.map(known.groups, group => group_vectors(layout, atlas, indexes, group, size))
+  for vectors in take groups { by_column.append(vectors) }
+  Vectors { by_column }
+}
+
+fn group_vectors(
+  layout: Layout,
+  atlas: Atlas,
+  indexes: [Size],
+  group: Group,
+  size: Size,
+) -> List<Dense> {
+  var vectors = List.filled(group.size(), List.filled(size, u64(0)))
+
+  // Filling a window needs one spare column after it.
+  var row = List.filled(vectors.size + 1, u64(0))
+  for word, part in indexes.chunks(word_bits).list() {
+    positions = part.map(index => layout.position_at(index))
+    for window in group.windows {
+      stored.fill(window, atlas, positions, edit row[window.first - group.first()..])
+    }
+
+    for column, edit vector in vectors { vector[word] = row[column] }
+  }
+
+  vectors
+}
+
+// A test's positions are those in `upper` and not in `lower`, or with `flip` all the others.
+data Bounds { upper: [u64], lower: [u64], flip: u64 }
+
+fn Vectors.bounds(self, feature: Feature) -> Bounds {
+  lower = if feature.is_one_value { feature.column - 1 } else { everything - 1 }
+  Bounds {
+    upper: @by_column[feature.column],
+    lower: @by_column[lower],
+    flip: bits.all_if(feature.is_negated),
+  }
+}
+
+// Returns the positions of a set that pass a test.
+pub fn Vectors.narrow(self, set: [Chunk], feature: Feature) -> Sparse {
+  Bounds { upper, lower, flip } = @bounds(feature)
+  bits.narrow(set, word => (upper[word] & ~lower[word]) ^ flip)
+}
+
+// Calls visit with the positions in either set that pass some tests, a block at a time, and with
+// the number of the block's first word.
+pub inline fn Vectors.each_block(
+  self,
+  a: Indexed,
+  b: Indexed,
+  features: [Feature],
+  visit: fn(Size, Block),
+) {
+  tests = features.map(feature => @bounds(feature))
+  for first in 0..a.words.size by block_words {
+    if a.occupied[first / block_words] | b.occupied[first / block_words] == 0 { continue }
+    var block = [u64(0); 64]
+    (in_a, in_b) = (a.words[first..][..64], b.words[first..][..64])
+    for k in 0..64 { block[k] = in_a[k] | in_b[k] }
+    for test in tests {
+      (upper, lower) = (test.upper[first..][..64], test.lower[first..][..64])
+      for k in 0..64 { block[k] &= (upper[k] & ~lower[k]) ^ test.flip }
+      if bits.is_empty(block) { break }
+    }
+
+    if not bits.is_empty(block) { visit(first, block) }
+  }
+}
