@@ -278,6 +278,36 @@ test "the limit isn't mentioned if the run fails" with scenarios {
   })
 }
 
+// It's a draw if the turn and the coordinates of the first piece and the last add up to an odd
+// number.
+fn parity_table(pieces: Str, width: Int, height: Int) -> Text {
+  board = "{".".repeat(width)}\n".repeat(height)
+  header = "turns a b\npieces {pieces}\noutcomes w=win d=draw\nboard\n{board}"
+  shape = layout.Layout.parse(header)
+  cells = List.filled_by(shape.position_count, index => {
+    at = shape.position_at(index)
+    (p, q) = (at.squares[0], at.squares[at.squares.size - 1])
+    ["w", "d"][(at.turn + p % width + p / width + q % width + q / width) % 2]
+  })
+
+  "{header}positions\n{cells.join("")}"
+}
+
+test "a game of parity takes two rules" with scenarios {
+  with_tool(() => {
+    expect closing_lines(parity_table("p q", 8, 8), 100)
+      == ["wrote 2 rules and 0 exceptions in 144 bytes, for 8,192 legal positions"]
+    expect run_command("show rules").stdout.contains("""
+      1. draw if turn = b and color(p, q) = same
+      2. draw if turn = a and color(p, q) = different
+         win otherwise
+      """)
+
+    expect closing_lines(parity_table("p q r", 4, 2), 100)[0]
+      .starts_with("wrote 2 rules and 0 exceptions in ")
+  })
+}
+
 test "whatever fails, the rules file is the old one or the new one" with scenarios {
   with_strip_rules(() => {
     write_file("changed", strip_table.replace("-ee", "-dd"))
