@@ -3,10 +3,12 @@ import tasks
 import ./chase
 import ./layout { Layout }
 import ./plain_copies
+import ./plain_slips
 import ./report
-import ./rules { RuleList }
+import ./rules { Relation, Rule, RuleList, Test }
 import ./samples
 import ./tables { illegal }
+import ./measures
 
 // Returns a file's size the slow way, by asking about every position and writing it all out.
 fn plain_size(source: Table, list: RuleList) -> Size {
@@ -73,6 +75,67 @@ test "a table of rules and noise keeps them" {
 test "planted rules are found, and the illegal positions cost nothing" {
   small = checked_shrink(planted(1, 0), 100)
   expect small.list.rules.size == 2 and small.exceptions.is_empty()
+}
+
+// Returns two rules that give a draw by a pair's color. Each side draws on one color and wins on
+// the other, and they usually take turns.
+fn parity_list(shape: Layout, edit rng: random.Rng) -> RuleList {
+  b = 1 + rng.below(shape.pieces.size - 1)
+  measure = measures.Measure.color(rng.below(b), b)
+  (first, is_regular) = (rng.below(2), rng.below(4) > 0)
+  draws_on = List.filled_by(shape.turns.size, turn => {
+    if is_regular { (first + turn) % 2 } else { rng.below(2) }
+  })
+
+  rules = [0, 1].map(color => {
+    var tests: List<Test> = [Test { measure, relation: :equal, value: color }]
+    is_one_side = draws_on.count(drawn => drawn == color) == 1
+    relation = if is_one_side { Relation.equal } else { Relation.unequal }
+    for turn, drawn in draws_on {
+      if (drawn == color) == is_one_side {
+        tests.push(Test { measure: :turn, relation, value: turn })
+      }
+    }
+
+    Rule { tests, outcome: 1 }
+  })
+
+  RuleList { rules: rules.list(), otherwise: 0 }
+}
+
+// Expects a table that follows such rules to take no more bytes than they do. Only one in
+// `thinning` of its positions is legal.
+fn expect_parity_found(shape: Layout, allows_slips: Bool, thinning: Int, edit rng: random.Rng) {
+  (list, atlas) = (parity_list(shape, edit rng), Atlas.new(shape))
+  cells = List.filled_by(shape.position_count, index => {
+    is_legal =
+      rng.below(thinning) == 0 and (allows_slips or plain_slips.slips_at(shape, index).is_empty())
+    if is_legal { list.outcome(atlas, shape.position_at(index)) } else { illegal }
+  })
+
+  source = Table.of(shape, cells)
+  shrunk = shrink(source, [2, 3, 100][rng.below(3)], uses_symmetry: rng.below(3) == 0)
+  kept = copies.standard_forms(source, shrunk.small.symmetries)
+  expect shrunk.file.size <= symmetric_size(kept, shrunk.small, list)
+}
+
+const parity_boards = [(8, 8, 2), (7, 7, 2), (13, 1, 2), (1, 6, 3), (5, 3, 3), (2, 2, 5)]
+
+test "a game of parity takes no more than its two rules do, on each board and for any sides" {
+  set_time_limit(120s)
+  (board, turns) = (each(0..parity_boards.size), each(2, 3, 4))
+  (width, height, pieces) = parity_boards[board]
+  var rng = random.new(u64(10 * board + turns))
+  expect_parity_found(samples.open_layout(width, height, pieces, turns), true, 1, edit rng)
+}
+
+test "that's so with walls and illegal positions too" (seed: u64) {
+  set_time_limit(120s)
+  var rng = random.new(seed)
+  (width, height, pieces) = parity_boards[rng.below(parity_boards.size)]
+  open = samples.open_layout(width, height, pieces, turns: 1 + rng.below(5))
+  shape = if rng.below(6) == 0 { samples.chess_sized(2) } else { open }
+  expect_parity_found(shape, rng.below(2) == 0, [1, 1, 2, 10][rng.below(4)], edit rng)
 }
 
 test "the chase game's rules make its file smaller" {
