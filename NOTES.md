@@ -13,13 +13,14 @@ None.
 7. The chase game's table has each position's outcome under best play.
 8. `shrink` says that its limit on rules held it back exactly when the file that it wrote has an exception and a list in its summary, winner or not, has as many rules as the limit allows. The line's numbers agree with the summary, and it never goes to standard output.
 9. With `--symmetry`, positions that are copies of one another cost one exception at most, which is for their standard form.
-10. A file has the same rules and exceptions as before `probe` refused positions, and is at most two bytes larger. If the table has no symmetry, `--symmetry` doesn't change the file. Old rules files still open.
+10. No file whose size README.md gives gets larger, or slower to make. What `probe` refuses adds at most two bytes to a file, and changes no rule or exception. If the table has no symmetry, `--symmetry` doesn't change the file. Old rules files still open.
 11. A `probe` that's refused prints nothing on standard output.
 12. If `check` says that all positions agree, `probe` prints the table's outcome for every legal one, whichever table the file came from.
 
 ## Other rules that a user would notice
 - A table is the text that README.md describes.
 - The file is the smallest that was found within the limit on rules, which is 100 by default.
+- Rules of parity have no line of their own in `shrink`'s summary. Each line is for the better of the list that was grown and the one that began from those. If the limit is too low for them all, the ones that put most positions right are tried.
 - A rules file doesn't record which positions are legal. It only records which pieces are never on a wall in a legal one, and which pairs never share a square. `probe` refuses those, and gives some outcome for any other illegal position, with no warning.
 - A rules file that refuses no slip at all counts as old, whatever its version. `probe` prints its warning after the answer, and not if the run fails.
 - When `probe` refuses a position, it passes over whatever the table allows, and names the first thing that it doesn't. A piece's wall comes before the earlier pieces, and those go in the header's order.

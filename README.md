@@ -122,7 +122,14 @@ After `positions` comes an outcome's symbol for each position, or `-` for an ill
 | `color(a, b)` | `same` or `different`, as on a chessboard |
 
 ## How it works
-A rule grows one test at a time, chosen by counts of the positions that it would fix and harm (src/growing.stet), and then each of its tests is tried against all the others (src/fitting.stet). Rules are added, revised and dropped by the file's exact size (src/search.stet). The search is greedy, so a smaller file may exist. src/packed.stet describes the rules file.
+A rule grows one test at a time, chosen by counts of the positions that it would fix and harm (src/growing.stet), and then each of its tests is tried against all the others (src/fitting.stet). Rules are added, revised and dropped by the file's exact size (src/search.stet). src/packed.stet describes the rules file.
+
+In a game of parity no test helps alone, so the turn is also counted together with each pair's `color` (src/parities.stet). If the best pair's rules beat the list that was grown, the search goes on from those.
+
+**The search is greedy, so a smaller file may exist.** It can still miss:
+- any other tests that only help together, such as two `color`s, or the turn with whether two pieces are in the same half of the board
+- a parity of one piece's own square, or of three pieces' squares, since `color` is about a pair
+- a parity that only holds in a part of the table, unless its rules alone beat the whole list that was grown
 
 A table is held as bit vectors, and so is each threshold of each measure (src/columns.stet). On 64 squares, one word has every square of the last piece, so those vectors needn't be stored. They're put together from small tables, to apply a test (src/sieves.stet) or to count them all (src/census.stet and src/profiles.stet). On other boards they're stored (src/stored.stet). If few positions are legal, then on any board the vectors have a bit for those alone (src/roster.stet and src/vectors.stet).
 
@@ -178,6 +185,7 @@ If one of those fails, `shrink` panics and writes nothing.
 - `probe` names the first slip that it refuses, in the right words. With an old file it refuses none, and prints the warning, which names the first. Generated tests compare those messages with a plain version (src/plain_slips.tests).
 - The rest of what's printed: the reason and the standard form that `probe` gives, the count of standard forms, the count and first position that `check` reports, and the exit codes. A generated test compares that report with what `probe` does for each legal position.
 - The search's bit vectors and their counts agree with testing one position at a time, and it finds the same rules as a plain one (src/plain_search.tests).
+- A game whose outcome follows from the turn and one pair's `color` takes no more bytes than those two rules do. Generated tests try that on several boards, with up to five sides.
 - The chase solvers agree with a plain one, on small boards with up to three hounds and on 64 squares with one. On 64 squares they agree with each other for one, two and three hounds, on boards of every width.
 - slow/four_hounds.py, which the gate doesn't run, takes four hounds (2^31 positions, in about five minutes and 7 GB) through each command, with and without `--symmetry`. It checks a sample of the outcomes against those one move later.
 - test/puzzle.sh expects the 8-puzzle to take at most 202,000 bytes, and the processor time of a minute on four cores. Tables of other shapes, with few legal positions, are tested in a fixed amount of memory.

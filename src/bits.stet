@@ -46,6 +46,21 @@ pub simd fn count_dense(set: [u64]) -> Size {
   total
 }
 
+// Returns how many positions from `start` up to `end` are in both sets.
+pub simd fn count_both(a: [u64], b: [u64], start: Size, end: Size) -> Size {
+  (first, last) = (start / word_bits, end / word_bits)
+  (in_a, in_b) = (a[first..last], b[first..last])
+  var total = 0
+  for word in 0..in_a.size { total += (in_a[word] & in_b[word]).count_ones() }
+  total - count_below(a, b, start) + count_below(a, b, end)
+}
+
+// Returns how many of the positions that come before this one in its word are in both sets.
+inline fn count_below(a: [u64], b: [u64], index: Size) -> Size {
+  (word, place) = (index / word_bits, index % word_bits)
+  if place == 0 { 0 } else { (a[word] & b[word] & ((u64(1) << place) - 1)).count_ones() }
+}
+
 // Calls visit with the index of each of a chunk's positions, in order.
 pub inline fn Chunk.each_index(self, visit: fn(Size)) {
   var rest = @bits

@@ -9,6 +9,7 @@ import ./profiles { Profiles }
 import ./ranking { Ranking }
 import ./relations
 import ./roster { Roster }
+import ./rules { Test }
 import ./sieves { Sieves }
 import ./stored { Stored }
 import ./vectors { Vectors }
@@ -59,6 +60,10 @@ pub fn Features.new(
     all: known.features,
     source,
   }
+}
+
+pub fn Features.index_of(self, test: Test) -> Size {
+  @all.find_where(feature => feature.test == test) else panic("the search has no such test")
 }
 
 fn Features.feature(self, test: Size, is_negated: Bool) -> Feature {

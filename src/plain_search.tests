@@ -1,10 +1,11 @@
-// The search as it was before it was tuned, for the real one to be compared with. It keeps a whole
+// The search without its tuning, for the real one to be compared with. It keeps a whole
 // vector for each test, and works everything out afresh at each step.
 import ./atlas { Atlas }
 import ./bits { Dense }
 import ./exceptions { Exception, Gaps }
 import ./layout { Layout, Outcome }
-import ./rules { Codec, Rule, RuleList, Test }
+import ./measures { Measure }
+import ./rules { Codec, Relation, Rule, RuleList, Test }
 import ./tables { Table, illegal }
 
 pub type PlainSearch {
@@ -187,8 +188,69 @@ fn PlainSearch.best_offer(self, slot: Slot, offers: [Draft]) -> Draft? {
   best
 }
 
+fn PlainSearch.number(self, measure: Measure, relation: Relation, value: Int) -> Size {
+  @tests.find(Test { measure, relation, value }) else panic("every turn and color has its tests")
+}
+
+// Returns how many positions have each outcome, among those with this color and turn.
+fn PlainSearch.cell(self, pair: Measure, color: Int, turn: Int) -> List<F64> {
+  tests = [@number(:turn, :equal, turn), @number(pair, :equal, color)]
+  @by_outcome.map(set => count(@cover(set, tests)))
+}
+
+// Returns a rule for each color and outcome, on the pair whose color tells most beside the turn.
+fn PlainSearch.parity(self, otherwise: Outcome, max_rules: Size) -> List<Draft> {
+  turns = List.filled_by(@layout.turns.size, turn => turn)
+  pairs = measures.all(@layout).filter(measure => measure is :color(_, _))
+  pair = pairs.min_by(each => {
+    -[0, 1].sum(color => turns.sum(turn => @cell(each, color, turn).max_by(n => n) else 0.0))
+  }) else return []
+
+  var drafts = List<Draft>()
+  for color in 0..2 {
+    for outcome in 0..@by_outcome.size {
+      var tests = List<Size>(), covered = List<Int>()
+      for turn in turns {
+        cell = @cell(pair, color, turn)
+        if cell.find_min_by(n => -n) == outcome and cell[outcome] > cell[otherwise] {
+          covered.push(turn)
+        } else if cell.sum() > 0.0 {
+          tests.push(@number(:turn, :unequal, turn))
+        }
+      }
+
+      if covered.size == 1 and tests.size > 0 { tests = [@number(:turn, :equal, covered[0])] }
+      tests.push(@number(pair, :equal, color))
+      if covered.size > 0 { drafts.push(Draft { tests, outcome: u8(outcome) }) }
+    }
+  }
+
+  copy drafts.sorted_by(draft => count(@wrong([draft], otherwise))).first_items(max_rules)
+}
+
+fn PlainSearch.size(self, drafts: [Draft], otherwise: Outcome) -> Size {
+  drafts.sum(draft => Codec.new(@layout).rule_size(@rule(draft)))
+    + @gaps(drafts, otherwise).table_size(@layout)
+}
+
 pub fn PlainSearch.list(self, otherwise: Outcome, breadth: F64, max_rules: Size) -> RuleList {
-  var slot = Slot { drafts: [], at: 0, otherwise }
+  var drafts = @settle([], otherwise, breadth, max_rules)
+  parity = @parity(otherwise, max_rules)
+  if (@size(parity, otherwise), parity.size) < (@size(drafts, otherwise), drafts.size) {
+    drafts = @settle(parity, otherwise, breadth, max_rules)
+  }
+
+  RuleList { rules: drafts.map(draft => @rule(draft)), otherwise }
+}
+
+fn PlainSearch.settle(
+  self,
+  start: [Draft],
+  otherwise: Outcome,
+  breadth: F64,
+  max_rules: Size,
+) -> List<Draft> {
+  var slot = Slot { drafts: start.list(), at: 0, otherwise }
   loop {
     before = copy slot.drafts
     for at in reverse 0..before.size {
@@ -213,8 +275,6 @@ pub fn PlainSearch.list(self, otherwise: Outcome, breadth: F64, max_rules: Size)
       slot.drafts.insert(0, best)
     }
 
-    if slot.drafts == before {
-      return RuleList { rules: before.map(d => @rule(d)), otherwise }
-    }
+    if slot.drafts == before { return before }
   }
 }

@@ -44,6 +44,11 @@ pub inline fn Roster.index(self, bit: Size) -> Size {
   if self is :listed(indexes) { indexes[bit] } else { bit }
 }
 
+// Returns how many bits are for positions with lower indexes.
+pub fn Roster.bits_before(self, index: Size) -> Size {
+  if self is :listed(indexes) { indexes.partition_point(each => each < index) } else { index }
+}
+
 // Does what `Gaps.count_word` does. Gaps are between indexes, and so are `start` and the result.
 pub inline fn Roster.count_gaps(
   self,

@@ -12,6 +12,7 @@ import ./growing { Trail }
 import ./layout { Layout, Outcome }
 import ./mistakes { Mistakes }
 import ./packed
+import ./parities { Parity }
 import ./ranking { Breadth }
 import ./roster { Roster }
 import ./rules { Codec, Rule, RuleList }
@@ -27,21 +28,20 @@ pub type Search {
   features: Features,
   legal: Indexed,
   others: List<Indexed>,
+  parity: Parity?,
 }
 
 pub fn Search.new(source: Table, atlas: Atlas, sample_words: Size = 2048) -> Search {
   roster = Roster.of(source)
-  legal = roster.legal(source)
-  Search {
-    layout: source.layout,
-    codec: Codec.new(source.layout),
-    features: Features.new(source.layout, atlas, legal, sample_words, roster),
-    others: parallel.filled_by(source.layout.outcomes.size, outcome => {
-      Indexed.new(roster.without_outcome(source, Outcome(outcome)))
-    }),
-    legal: Indexed.new(legal),
-    roster,
-  }
+  (layout, legal_words) = (source.layout, roster.legal(source))
+  features = Features.new(layout, atlas, legal_words, sample_words, roster)
+  legal = Indexed.new(legal_words)
+  others = parallel.filled_by(layout.outcomes.size, outcome => {
+    Indexed.new(roster.without_outcome(source, Outcome(outcome)))
+  })
+
+  parity = parities.best(layout, roster, features, legal, others)
+  Search { layout, codec: Codec.new(layout), roster, features, legal, others, parity }
 }
 
 // A rule whose tests are indexes in `Features.all`.
@@ -217,18 +217,36 @@ pub data Plan { otherwise: Outcome, breadth: Breadth }
 // What came of a plan. `size` is the size of the whole file that it would make.
 pub data Attempt { plan: Plan, list: RuleList, exception_count: Size, size: Size }
 
+// Makes a list from nothing. If the rules of a parity make a smaller file by themselves, or as
+// small a one with fewer rules, it starts again from those.
+pub fn Search.attempt(self, plan: Plan, max_rules: Size) -> Attempt {
+  grown = @settle([], plan, max_rules)
+  parity = @parity else return grown
+  drafts = parity.rules(plan.otherwise, max_rules).map(rule => Draft {
+    tests: rule.tests.map(test => @features.index_of(test)),
+    outcome: rule.outcome,
+  })
+
+  var wrong = copy @others[plan.otherwise].words
+  for draft in reverse drafts { @overrule(edit wrong, draft) }
+  start = @priced(drafts, plan, Mistakes.new(@roster, wrong).gaps)
+  is_better = (start.size, drafts.size) < (grown.size, grown.list.rules.size)
+  if is_better { @settle(drafts, plan, max_rules) } else { grown }
+}
+
 // Sweeps until one changes nothing. That last sweep has seen each rule pay for itself in the final
 // list. It always comes, since every change shrinks the file, or drops a rule without growing it.
-pub fn Search.attempt(self, plan: Plan, max_rules: Size) -> Attempt {
-  var drafts = List<Draft>()
+fn Search.settle(self, take drafts: List<Draft>, plan: Plan, max_rules: Size) -> Attempt {
   loop {
     (swept, gaps) = @sweep(drafts, plan, max_rules)
-    if swept == drafts {
-      list = RuleList { rules: drafts.map(draft => @rule(draft)), otherwise: plan.otherwise }
-      size = packed.size_without_exceptions(@layout, list) + gaps.table_size(@layout)
-      return Attempt { plan, list, exception_count: gaps.count(), size }
-    }
-
+    if swept == drafts { return @priced(drafts, plan, gaps) }
     drafts = swept
   }
+}
+
+// `gaps` are those between the list's exceptions.
+fn Search.priced(self, drafts: [Draft], plan: Plan, gaps: Gaps) -> Attempt {
+  list = RuleList { rules: drafts.map(draft => @rule(draft)), otherwise: plan.otherwise }
+  size = packed.size_without_exceptions(@layout, list) + gaps.table_size(@layout)
+  Attempt { plan, list, exception_count: gaps.count(), size }
 }

@@ -43,3 +43,19 @@ test "it finds the plain version's rules among a few legal positions" (seed: u64
   plan = Plan { otherwise: u8(seed % 3), breadth: 1 + Int(seed % 2) }
   expect_plain_list(source, plan, 4, 1 + sample % 4)
 }
+
+test "it finds the plain version's rules for a noisy game of parity" (seed: u64) {
+  set_time_limit(120s)
+  var rng = random.new(seed)
+  shape = samples.open_layout(3, 2, 3, turns: 2 + rng.below(3))
+  (outcomes, noise, thinning) = (2 + rng.below(2), rng.below(9), [1, 1, 9][rng.below(3)])
+  cells = List.filled_by(shape.position_count, index => {
+    at = shape.position_at(index)
+    if rng.below(thinning) > 0 { return illegal }
+    if rng.below(100) < noise { return u8(rng.below(3)) }
+    u8((at.turn + (at.squares[1] + at.squares[2]) % 2) % outcomes)
+  })
+
+  plan = Plan { otherwise: u8(rng.below(2)), breadth: 1 }
+  expect_plain_list(Table.of(shape, cells), plan, rng.below(6), 2048)
+}
