@@ -86,7 +86,14 @@ The hare hops one square in any of eight directions, and escapes when it lands o
 | 2 | 524,288 | 131,072 | 8,228 | 1,839 | 55 | 817 | 0.16 s, in 17 MB |
 | 3 | 33,554,432 | 8,388,608 | 161,812 | 26,810 | 100 | 22,486 | 6.5 s, in 170 MB |
 
-Making the largest table takes under 0.1 s, and so does checking it. The moves to mate with king and rook against king (test/rook_table.py) have 18 outcomes, and take 2.7 s to shrink, in 57 MB. Without AVX-512 that's 3.3 s, and three hounds take 18 s.
+**The rules don't always win.** These two files, made without `--symmetry`, are larger than their tables compressed. The first is nearly all exceptions. The second is nearly all the board's drawing, which a rules file holds at a byte for each square.
+
+| Table | Table, by xz -9e | Rules file |
+|-|-:|-:|
+| Moves to mate with king and rook against king (test/rook_table.py) | 79,608 | 175,973 |
+| Wythoff's game, with one piece on 1,000 by 1,000 (test/wythoff_table.py) | 1,720 | 1,002,190 |
+
+Making the table of three hounds takes under 0.1 s, and so does checking it. The moves to mate with king and rook have 18 outcomes, and take 2.7 s to shrink, in 57 MB. Without AVX-512 that's 3.3 s, and three hounds take 18 s.
 
 Tables of two to five pieces on 64 squares are the quick ones. Others take more time and memory: three hounds on 7 by 7 take 24 s to shrink, in 0.7 GB. Long boards cost the most memory: two pieces on one row of 2,000 take 6 GB.
 
@@ -189,5 +196,5 @@ If one of those fails, `shrink` panics and writes nothing.
 - The chase solvers agree with a plain one, on small boards with up to three hounds and on 64 squares with one. On 64 squares they agree with each other for one, two and three hounds, on boards of every width.
 - slow/four_hounds.py, which the gate doesn't run, takes four hounds (2^31 positions, in about five minutes and 7 GB) through each command, with and without `--symmetry`. It checks a sample of the outcomes against those one move later.
 - test/puzzle.sh expects the 8-puzzle to take at most 202,000 bytes, and the processor time of a minute on four cores. Tables of other shapes, with few legal positions, are tested in a fixed amount of memory.
-- test/higher_limit.sh expects the size above for three hounds with `--max-rules 2000`, and test/symmetry.sh expects those with `--symmetry`. The times were only measured by hand.
-- test/same_files.sh expects the very files that the program wrote before it was tuned, for six tables, once the two bytes about slips are taken out. It opens those old files too. test/three_hounds.sh takes the largest table above through each command.
+- test/higher_limit.sh expects the size above for three hounds with `--max-rules 2000`, test/symmetry.sh expects those with `--symmetry`, and test/wythoff.sh that of Wythoff's game. The times and the sizes by xz were only measured by hand.
+- test/same_files.sh expects the very files that the program wrote before it was tuned, for six tables, once the two bytes about slips are taken out. It opens those old files too. test/three_hounds.sh takes three hounds through each command.
