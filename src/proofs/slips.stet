@@ -41,8 +41,6 @@ spec fn is_illegal_before(source: Table, slip: Slip, piece: Int, head: Int) -> B
 proof fn power_fits(shape: Layout, pieces: Int) {
   require 0 <= pieces <= shape.pieces.size
   claim shape.board.size().power(pieces) <= shape.position_count
-
-  prove shape.board.size().power(pieces) <= shape.board.size().power(shape.pieces.size)
 }
 
 proof fn divides_twice(n: Int, a: Int, b: Int) {
