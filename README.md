@@ -97,7 +97,7 @@ Making the table of three hounds takes under 0.1 s, and so does checking it. The
 
 Tables of two to five pieces on 64 squares are the quick ones. Others take more time and memory: three hounds on 7 by 7 take 24 s to shrink, in 0.7 GB. Long boards cost the most memory: two pieces on one row of 2,000 take 6 GB.
 
-Illegal positions cost the search nothing if at most one position in 8 is legal, or one in 80 for two to five pieces on 64 squares. The 8-puzzle (test/puzzle_table.py) has 181,440 legal positions among 43,046,721, and 32 outcomes. It takes 15 s and 270 MB to shrink, to 199,478 bytes.
+The search leaves out the illegal positions if at most one position in 8 is legal, or one in 80 for two to five pieces on 64 squares. They still have to be read and held. The 8-puzzle (test/puzzle_table.py) has 181,440 legal positions among 43,046,721, and 32 outcomes. It takes 15 s and 270 MB to shrink, to 199,478 bytes.
 
 Names and boards have no limit on their size, so only use rules files from people whom you trust. A crafted one can cost far more than its size: 30 KB with a name of 20,000 letters has `show --exceptions` hold 1.6 GB, and that command walks the whole board once for each square that an exception has a piece on.
 
@@ -134,7 +134,7 @@ A rule grows one test at a time, chosen by counts of the positions that it would
 In a game of parity no test helps alone, so the turn is also counted together with each pair's `color` (src/parities.stet). If the best pair's rules beat the list that was grown, the search goes on from those.
 
 **The search is greedy, so a smaller file may exist.** It can still miss:
-- any other tests that only help together, such as two `color`s, or the turn with whether two pieces are in the same half of the board
+- any other tests that only help together, such as the `color`s of two pairs, or two `column` tests where all that matters is whether they agree
 - a parity of one piece's own square, or of three pieces' squares, since `color` is about a pair
 - a parity that only holds in a part of the table, unless its rules alone beat the whole list that was grown
 
