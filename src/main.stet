@@ -96,8 +96,8 @@ fn run_chase(options: Chase) {
 }
 
 fn run_shrink(table_file: cli.File, options: Shrink) {
-  // What's written is a rules file that keeps rules 1 to 3 and 9 of NOTES.md, for the table that
-  // was read.
+  // What's written is a rules file that keeps rules 1 to 3 of NOTES.md, for the table that was
+  // read.
   claim before write(_, contents) {
     any load_table(_) returned source { shrink.is_file_for(contents, source) }
   }

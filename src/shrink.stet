@@ -18,9 +18,9 @@ const endings_tried = 2
 // `standard_count` is how many of the table's legal positions are standard forms.
 pub data Shrunk { attempts: List<Attempt>, small: Packed, file: List<u8>, standard_count: Size }
 
-// The file keeps rules 1 to 3 and 9 of NOTES.md: whoever reads it gets every legal position's
-// outcome, no exception is for an illegal one or a copy, and it would be larger without any one of
-// its rules. It refuses the slips that the table never allows.
+// The file keeps rules 1 to 3 of NOTES.md: whoever reads it gets every legal position's outcome, no
+// exception is for an illegal one or a copy, and it would be larger without any one of its rules.
+// It refuses the slips that the table never allows.
 pub spec fn is_file_for(file: [u8], source: Table) -> Bool {
   packed.decode(file) returns small
     and small.is_faithful(source)
