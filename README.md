@@ -197,4 +197,4 @@ If one of those fails, `shrink` panics and writes nothing.
 - slow/four_hounds.py, which the gate doesn't run, takes four hounds (2^31 positions, in about five minutes and 7 GB) through each command, with and without `--symmetry`. It checks a sample of the outcomes against those one move later.
 - test/puzzle.sh expects the 8-puzzle to take at most 202,000 bytes, and the processor time of a minute on four cores. Tables of other shapes, with few legal positions, are tested in a fixed amount of memory.
 - test/higher_limit.sh expects the size above for three hounds with `--max-rules 2000`, test/symmetry.sh expects those with `--symmetry`, and test/wythoff.sh that of Wythoff's game. The times and the sizes by xz were only measured by hand.
-- test/same_files.sh expects the very files that the program wrote before it was tuned, for six tables, once the two bytes about slips are taken out. It opens those old files too. test/three_hounds.sh takes three hounds through each command.
+- test/same_files.sh expects the very bytes of six tables' rules files and summaries, and test/old_files.sh opens the same files in the old format. test/three_hounds.sh takes three hounds through each command.

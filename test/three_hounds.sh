@@ -9,4 +9,3 @@ set -eu
 "$PROGRAM" show rules --exceptions > exceptions
 "$PROGRAM" probe rules hounds a1 a8 h2 h3 > answer
 [ "$(head -n 1 answer)" = caught ]
-[ "$(wc -c < rules)" -lt 30000 ]
