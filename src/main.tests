@@ -590,3 +590,57 @@ test "a new file that allows every slip counts as old, which takes six pieces" w
       == CommandResult { stdout: won, stderr: warning }
   })
 }
+
+test "chase solves a board with a wall, and writes a line for each square of the hare"
+    with scenarios {
+  with_tool(() => {
+    write_file("board", "*.#\n...\n")
+    rows = "-ee-e- e-e-e- ec--c- ------ eee--- ------ -cc-e- c-c-c- cc--c- eee-e- ece--- ------ "
+    header = "turns hare hounds\npieces hare hound\noutcomes e=escape c=caught d=draw\nboard\n"
+    expect run_command("chase --board board")
+      == CommandResult { stdout: "{header}*.#\n...\npositions\n{rows.replace(" ", "\n")}" }
+  })
+}
+
+test "shrink refuses a table with too few positions" with scenarios {
+  with_tool(() => {
+    write_file("table", "turns me\npieces p\noutcomes w=win\nboard\n...\npositions\nww\n")
+    expect run_command("shrink table -o rules")
+      == refused("table: expected 3 positions, but found 2")
+  })
+}
+
+// Leaves the rules of a table with two draws in "rules". Most of its positions are illegal.
+fn shrink_sparse() -> Text {
+  rows = "-w------d --------- ---w----- --------- w------w- --------- -----w--- --------- d------w-"
+  text = "turns me\npieces p q\noutcomes w=win d=draw\nboard\n...\n...\n...\npositions\n{rows}"
+  write_file("table", text)
+  ended = run_command("shrink table -o rules --max-rules 0")
+  expect ended.exit_code == 0 and ended.stderr.contains("wrote 0 rules and 2 exceptions in")
+  text
+}
+
+test "show lists the exceptions of a table with few legal positions" with scenarios {
+  with_tool(() => {
+    _ = shrink_sparse()
+    expect run_command("show rules --exceptions")
+      == CommandResult { stdout: "me a1 c3: draw\nme c3 a1: draw\n" }
+  })
+}
+
+test "check finds a difference if the pieces are in another order" with scenarios {
+  with_tool(() => {
+    write_file("other", shrink_sparse().replace("pieces p q", "pieces q p"))
+    expect run_command("check rules other")
+      == differs("the rules are for another board, pieces or outcomes")
+  })
+}
+
+test "probe names a column by its letter in the rule that decides" with scenarios {
+  with_tool(() => {
+    expect closing_lines(one_piece_table("w=win d=draw", "wwwwwddddddddddd\n".repeat(16)), 100)[0]
+      .starts_with("wrote 1 rule and 0 exceptions in")
+    expect run_command("probe rules me e16")
+      == CommandResult { stdout: "win\nby rule 1: win if column(p) <= e\n" }
+  })
+}
