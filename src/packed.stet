@@ -7,8 +7,6 @@
 //   …         the rule list (rules.stet)
 //   …         the exception table (exceptions.stet)
 //   4 bytes   the CRC-32 of all that came before, lowest byte first
-part proofs/packed
-
 import crc
 import cursor
 import leb128
@@ -98,181 +96,7 @@ pub spec fn Packed.spares_illegal(self, source: Table) -> Bool {
   }
 }
 
-// The position is legal, and the rules by themselves get it wrong.
-pub spec fn is_misruled(source: Table, list: RuleList, index: Int) -> Bool {
-  0 <= index < source.layout.position_count
-    and source.entry(index) != illegal
-    and source.entry(index) != meaning.ruled(list, source.layout, index)
-}
-
-// The indexes of all such positions, in order.
-pub spec fn misruled(source: Table, list: RuleList) -> [Int] {
-  opaque
-
-  range_list(0, source.layout.position_count).filter(index => is_misruled(source, list, index))
-}
-
-// The size of the file that these rules make, with the exceptions that the table then needs.
-pub spec fn file_size(source: Table, list: RuleList) -> Int {
-  size_with(source.layout, list, misruled(source, list))
-}
-
-// That's the size of the file that `pack` and `encode` really make.
-pub proof fn size_is_real(source: Table, atlas: Atlas, list: RuleList) {
-  require atlas.is_for(source.layout), list.fits(source.layout)
-  claim if pack(source, atlas, list) returns small and small.encode() returns file {
-    file.size == file_size(source, list)
-  }
-}
-
-// It's faithful to the table without any symmetries or refusals, and has just the exceptions that
-// it needs for that.
-pub spec fn Packed.is_packing_of(self, source: Table) -> Bool {
-  @symmetries.is_empty()
-    and @refusals.is_empty()
-    and @is_faithful(source)
-    and @spares_illegal(source)
-    and exceptions.indexes_of(@exceptions) == misruled(source, @list)
-}
-
-pub spec fn rises(indexes: [Int]) -> Bool {
-  every j in 0..indexes.size {
-    every i in 0..j { indexes[i] < indexes[j] }
-  }
-}
-
-// These are the indexes of the misruled positions below `end`, in order.
-pub spec fn lists_misruled(indexes: [Int], source: Table, list: RuleList, end: Int) -> Bool {
-  rises(indexes)
-    and (every index in indexes { index < end and is_misruled(source, list, index) })
-    and every index in 0..end {
-      if is_misruled(source, list, index) { indexes.has(index) }
-    }
-}
-
-// These are just the exceptions that the positions from `start` up to `end` need.
-pub spec fn are_needed(
-  found: [Exception],
-  source: Table,
-  list: RuleList,
-  start: Int,
-  end: Int,
-) -> Bool {
-  exceptions.is_in_order(found)
-    and (every exception in found {
-      start <= exception.index < end and mends(exception, source, list)
-    })
-    and every index in start..end {
-      if is_misruled(source, list, index) {
-        any exception in found { exception.index == index }
-      }
-    }
-}
-
-pub spec fn mends(exception: Exception, source: Table, list: RuleList) -> Bool {
-  ruled = meaning.ruled(list, source.layout, exception.index)
-  is_misruled(source, list, exception.index)
-    and source.entry(exception.index) == exception.rank + if exception.rank < ruled { 0 } else { 1 }
-}
-
-// Completes any list of rules with the exceptions that it needs. This applies the rules afresh, and
-// shares no code with the search, so no mistake there can change an answer.
-pub fn pack(source: Table, atlas: Atlas, list: RuleList) -> Packed {
-  require list.fits(source.layout)
-  proved require atlas.is_for(source.layout)
-  claim result.is_faithful(source)
-  claim result.spares_illegal(source)
-  claim result.is_packing_of(source) and result.list == list
-
-  shape = source.layout
-  proof if ruling.suits(shape) { ruling.size_of_table(shape) }
-  fast = if ruling.suits(shape) { some(Ruling.new(shape, atlas, list)) } else { none }
-  parts = parallel.filled_by(shape.position_count.ceil_div(block_size), block => match fast {
-    some(ruled) => exceptions_in(source, ruled, block)
-    none => plain_exceptions_in(source, atlas, list, block)
-  })
-
-  var found = List<Exception>()
-  for block, part in parts {
-    invariant are_needed(found, source, list, 0, block * block_size)
-
-    found.extend(part)
-  }
-
-  small = without_symmetries(shape, list, found)
-  proof is_packing(small, source)
-  small
-}
-
-simd fn exceptions_in(source: Table, ruled: Ruling, block: Size) -> List<Exception> {
-  proved require ruled.layout == source.layout
-  proved require (block + 1) * block_size <= source.layout.position_count
-  claim are_needed(result, source, ruled.list, block * block_size, (block + 1) * block_size)
-
-  simd512.enable()
-  outcomes = ruled.outcomes(source, block)
-  var found = List<Exception>()
-  for j in 0..block_words {
-    start = block * block_size + 64 * j
-    cells = source.cells_in(block * block_words + j)
-    var wrong = mismatches(cells, outcomes[j])
-    spec var done = 0
-    while wrong != 0 {
-      invariant 0 <= done <= 64
-      invariant are_needed(found, source, ruled.list, block * block_size, start + done)
-      invariant every k in 0..64 {
-        has_bit(wrong, k) == (k >= done and is_misruled(source, ruled.list, start + k))
-      }
-
-      k = masks.first_set_bit(wrong)
-      wrong = masks.clear_first_set_bit(wrong)
-      found.push(Exception.of(start + k, cells[k], outcomes[j][k]))
-      spec done = k + 1
-    }
-  }
-
-  found
-}
-
-// Returns the legal positions of a word that are given another outcome than their own.
-inline fn mismatches(cells: [u8; 64], given: [Outcome; 64]) -> u64 {
-  claim every k in 0..64 {
-    has_bit(result, k) == (cells[k] != illegal and cells[k] != given[k])
-  }
-
-  masks.bitmask_x64(k => cells[k] != illegal) & masks.bitmask_x64(k => cells[k] != given[k])
-}
-
-// This asks the rules about one position at a time, as a lookup does.
-fn plain_exceptions_in(
-  source: Table,
-  atlas: Atlas,
-  list: RuleList,
-  block: Size,
-) -> List<Exception> {
-  proved require list.fits(source.layout), atlas.is_for(source.layout)
-  claim are_needed(result, source, list, block * block_size, (block + 1) * block_size)
-
-  var found = List<Exception>()
-  for word in block * block_words..(block + 1) * block_words {
-    invariant are_needed(found, source, list, block * block_size, 64 * word)
-
-    if word >= source.word_count() or source.legal_in(word) == 0 { continue }
-    (cells, outcomes) = (source.cells_in(word), lookups.word_outcomes(source, atlas, list, word))
-    for k in 0..64 {
-      invariant are_needed(found, source, list, block * block_size, 64 * word + k)
-
-      index = word * word_bits + k
-      if index < source.layout.position_count and cells[k] != illegal and cells[k] != outcomes[k] {
-        found.push(Exception.of(index, cells[k], outcomes[k]))
-      }
-    }
-  }
-
-  found
-}
-
-fn without_symmetries(shape: Layout, list: RuleList, take needed: List<Exception>) -> Packed {
+pub fn without_symmetries(shape: Layout, list: RuleList, take needed: List<Exception>) -> Packed {
   proved require exceptions.is_in_order(needed)
   claim result.layout == shape and result.list == list and result.exceptions == needed
   claim result.symmetries.is_empty() and result.refusals.is_empty()
@@ -357,7 +181,7 @@ fn Packed.differing_copies(self, source: Table, atlas: Atlas, stored: Dense, wor
 }
 
 // The position would differ if it were a standard form.
-spec fn Packed.stored_differs(self, source: Table, index: Int) -> Bool {
+pub spec fn Packed.stored_differs(self, source: Table, index: Int) -> Bool {
   index < @layout.position_count
     and source.entry(index) != illegal
     and source.entry(index) != @stored_answer(index)
@@ -410,7 +234,7 @@ simd fn Packed.differences_in(self, source: Table, ruled: Ruling, block: Size) -
 
     var answers = copy outcomes[j]
     exceptions.correct_word(@exceptions, edit next, block * block_size + 64 * j, edit answers)
-    differing[j] = mismatches(source.cells_in(block * block_words + j), answers)
+    differing[j] = tables.mismatches(source.cells_in(block * block_words + j), answers)
   }
 
   differing

@@ -1,54 +1,15 @@
 import random
 import ./copies
-import ./measures
+import ./packing { pack }
 import ./plain_copies
 import ./rules { Relation, Rule, Test }
-import ./samples
-
-data Choice { measure: u8, relation: Relation, value: u8 }
-
-fn list_from(shape: Layout, choices: [(Choice, Choice, u8)]) -> RuleList {
-  known = measures.all(shape)
-  rules = choices.map(((first, second, outcome)) => {
-    tests = [first, second].map(choice => {
-      measure = known[choice.measure % known.size]
-      range = measure.range(shape)
-      value = range.low + choice.value % (range.high - range.low + 1)
-      Test { measure, relation: choice.relation, value }
-    })
-
-    Rule { tests, outcome: outcome % 3 }
-  })
-
-  RuleList { rules, otherwise: 1 }
-}
+import ./samples { Choice, list_from }
 
 fn sample_file() -> List<u8> {
   source = samples.yard()
   choice = Choice { measure: 5, relation: :at_most, value: 1 }
   list = list_from(source.layout, [(choice, Choice { ..choice, measure: 13 }, 0)])
   pack(source, Atlas.new(source.layout), list).encode()
-}
-
-test "any rules, once packed, saved and read, give every legal position's outcome" (
-  bytes: List<u8>,
-  choices: List<(Choice, Choice, u8)>,
-) {
-  source = samples.table_from(bytes)
-  atlas = Atlas.new(source.layout)
-  restored = decode(pack(source, atlas, list_from(source.layout, choices)).encode())
-  for index, cell in source.cells() {
-    expect cell == illegal or restored.stored_outcome(atlas, index) == cell
-  }
-
-  expect restored.exceptions.all(exception => source.cell(exception.index) != illegal)
-}
-
-test "only legal positions that the rules get wrong are exceptions" {
-  source = Table.of(samples.open_layout(5, 1, 1, turns: 1), [0, illegal, 2, 0, 1])
-  rule = Rule { tests: [Test { measure: :column(0), relation: :at_least, value: 2 }], outcome: 1 }
-  small = pack(source, Atlas.new(source.layout), RuleList { rules: [rule], otherwise: 0 })
-  expect small.exceptions == [Exception { index: 2, rank: 1 }, Exception { index: 3, rank: 0 }]
 }
 
 test "only legal positions count as differences" {
@@ -97,14 +58,11 @@ fn expect_plain_answers(shape: Layout, list: RuleList, bytes: [u8; 7]) {
   atlas = Atlas.new(shape)
   tables = [5, 7].map(period => samples.striped_table(shape, bytes[..period]))
   small = pack(tables[0], atlas, list)
-  blocks = List.filled_by(small.layout.position_count / block_size, block => Size(block))
-  needed = blocks.flat_map(block => plain_exceptions_in(tables[0], atlas, list, block))
-  expect small == without_symmetries(small.layout, list, needed)
   expect small.differences(tables[0]).all(word => word == 0)
   expect small.differences(tables[1]) == small.plain_differences(tables[1], atlas)
 }
 
-test "on 64 squares, packing and checking agree with the plain versions" (
+test "on 64 squares, checking by blocks agrees with checking one by one" (
   choices: [(Choice, Choice, u8); 4],
   bytes: [u8; 7],
 ) {
@@ -113,7 +71,7 @@ test "on 64 squares, packing and checking agree with the plain versions" (
   expect_plain_answers(shape, list_from(shape, choices), bytes)
 }
 
-test "they agree with three pieces too" {
+test "with three pieces, checking by blocks agrees with checking one by one" {
   set_time_limit(120s)
   shape = samples.chess_sized(3)
   var rng = random.new(1)

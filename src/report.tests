@@ -4,6 +4,7 @@ import random
 import tasks
 import ./exceptions { Exception }
 import ./measures { Range }
+import ./packing
 import ./plain_copies
 import ./plain_slips
 import ./rules { Codec, Relation, Rule, RuleList, Test }
@@ -24,7 +25,7 @@ fn refusal(small: Packed, index: Size) -> Text? {
 fn expect_true_answers(source: Table, step: Int) {
   (shape, atlas) = (source.layout, Atlas.new(source.layout))
   var rng = random.new(1)
-  file = packed.pack(source, atlas, samples.random_list(shape, atlas, edit rng)).encode()
+  file = packing.pack(source, atlas, samples.random_list(shape, atlas, edit rng)).encode()
   small = packed.decode(file)
   for index in 0..shape.position_count by step {
     if source.cell(index) == illegal { continue }

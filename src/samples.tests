@@ -46,6 +46,26 @@ pub fn random_list(shape: Layout, atlas: Atlas, edit rng: random.Rng) -> RuleLis
   RuleList { rules, otherwise: 0 }
 }
 
+// A test for `list_from`, in numbers that any layout can use.
+pub data Choice { measure: u8, relation: Relation, value: u8 }
+
+// Returns a rule for each two tests and outcome.
+pub fn list_from(shape: Layout, choices: [(Choice, Choice, u8)]) -> RuleList {
+  known = measures.all(shape)
+  rules = choices.map(((first, second, outcome)) => {
+    tests = [first, second].map(choice => {
+      measure = known[choice.measure % known.size]
+      range = measure.range(shape)
+      value = range.low + choice.value % (range.high - range.low + 1)
+      Test { measure, relation: choice.relation, value }
+    })
+
+    Rule { tests, outcome: outcome % 3 }
+  })
+
+  RuleList { rules, otherwise: 1 }
+}
+
 // Returns a table that follows some random rules, with noise, and with illegal positions.
 pub fn random_table(shape: Layout, seed: u64) -> Table {
   var rng = random.new(seed)

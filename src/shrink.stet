@@ -4,6 +4,7 @@ import ./atlas { Atlas }
 import ./copies
 import ./layout { Outcome }
 import ./packed { Packed }
+import ./packing
 import ./ranking { Breadth }
 import ./search { Attempt, Plan, Search }
 import ./slips { Refusals }
@@ -41,7 +42,7 @@ pub spec fn pays_its_way(small: Packed, size: Int, source: Table) -> Bool {
 // any one of them.
 pub spec fn is_lean(small: Packed, size: Int, kept: Table) -> Bool {
   size
-      == packed.file_size(kept, small.list)
+      == packing.file_size(kept, small.list)
         + packed.refusal_bytes(small.refusals).size
         + packed.symmetry_bytes(small.symmetries).size
     and worth.all_pay(kept, small.list)
@@ -55,7 +56,7 @@ pub fn shrink(source: Table, max_rules: Size, uses_symmetry: Bool = false) -> Sh
   } else {
     result.small.symmetries.is_empty()
       and result.file.size
-        == packed.file_size(source, result.small.list)
+        == packing.file_size(source, result.small.list)
           + packed.refusal_bytes(result.small.refusals).size
       and worth.all_pay(source, result.small.list)
   }
@@ -128,7 +129,7 @@ fn shrink_standard(
   attempts = tried.map(attempt => Attempt { ..attempt, size: attempt.size + extra })
   best = attempts.min_by(attempt => attempt.size) else panic("there's always a plan")
 
-  found = packed.pack(source, atlas, best.list)
+  found = packing.pack(source, atlas, best.list)
   if found.encode().size + extra != best.size {
     panic("the search was wrong about the file's size")
   }

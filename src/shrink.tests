@@ -12,7 +12,7 @@ import ./measures
 
 // Returns a file's size the slow way, by asking about every position and writing it all out.
 fn plain_size(source: Table, list: RuleList) -> Size {
-  small = packed.pack(source, Atlas.new(source.layout), list)
+  small = packing.pack(source, Atlas.new(source.layout), list)
   small.with_refusals(slips.find_refusals(source)).encode().size
 }
 
@@ -221,6 +221,6 @@ fn checked_symmetric_shrink(source: Table) -> Packed {
 
 // Returns the size that a file would have with another list.
 fn symmetric_size(kept: Table, small: Packed, list: RuleList) -> Size {
-  other = packed.pack(kept, Atlas.new(kept.layout), list)
+  other = packing.pack(kept, Atlas.new(kept.layout), list)
   other.with_symmetries(small.symmetries).with_refusals(small.refusals).encode().size
 }

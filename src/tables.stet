@@ -110,6 +110,15 @@ inline fn with_digit(codes: [u8; 64], digit: u64) -> [u8; 64] {
   longer
 }
 
+// Returns the legal positions of a word that are given another outcome than their own.
+pub inline fn mismatches(cells: [u8; 64], given: [Outcome; 64]) -> u64 {
+  claim every k in 0..64 {
+    has_bit(result, k) == (cells[k] != illegal and cells[k] != given[k])
+  }
+
+  masks.bitmask_x64(k => cells[k] != illegal) & masks.bitmask_x64(k => cells[k] != given[k])
+}
+
 pub fn Table.word_count(self) -> Size { @digits[0].size }
 
 pub inline fn Table.legal_in(self, word: Size) -> u64 {

@@ -12,7 +12,8 @@ import ./exceptions { Gaps }
 import ./layout { Layout, Outcome, Position, squares_in, turn_in }
 import ./lookups { Lookups }
 import ./meaning
-import ./packed { Packed, is_misruled }
+import ./packed { Packed }
+import ./packing { is_misruled, is_packing_of }
 import ./rules { Codec, Rule, RuleList }
 import ./ruling { Ruling, Setting, block_size }
 import ./tables { Table, illegal }
@@ -29,32 +30,33 @@ pub spec fn without(list: RuleList, at: Int) -> RuleList {
 // Without any one of its rules, the file would be larger.
 pub spec fn all_pay(source: Table, list: RuleList) -> Bool {
   every at in 0..list.rules.size {
-    packed.file_size(source, without(list, at)) > packed.file_size(source, list)
+    packing.file_size(source, without(list, at)) > packing.file_size(source, list)
   }
 }
 
 // Drops rules until each that's left saves more bytes than it takes.
 pub fn prune(source: Table, atlas: Atlas, take small: Packed) -> Packed {
-  proved require atlas.is_for(source.layout), small.is_packing_of(source)
-  claim result.is_packing_of(source) and all_pay(source, result.list)
-  claim packed.file_size(source, result.list) <= packed.file_size(source, small.list)
+  proved require atlas.is_for(source.layout), is_packing_of(small, source)
+  claim is_packing_of(result, source) and all_pay(source, result.list)
+  claim packing.file_size(source, result.list) <= packing.file_size(source, small.list)
   claim if all_pay(source, small.list) { result == small }
 
   var kept = small
   while needless_rule(source, atlas, kept) is some(at) {
     var list = copy kept.list
     _ = list.rules.remove(at)
-    kept = packed.pack(source, atlas, list)
+    kept = packing.pack(source, atlas, list)
   }
 
   kept
 }
 
 fn needless_rule(source: Table, atlas: Atlas, small: Packed) -> Int? {
-  proved require atlas.is_for(source.layout), small.is_packing_of(source)
+  proved require atlas.is_for(source.layout), is_packing_of(small, source)
   claim if result is some(at) {
     0 <= at < small.list.rules.size
-      and packed.file_size(source, without(small.list, at)) <= packed.file_size(source, small.list)
+      and packing.file_size(source, without(small.list, at))
+        <= packing.file_size(source, small.list)
   } else {
     all_pay(source, small.list)
   }
@@ -65,7 +67,7 @@ fn needless_rule(source: Table, atlas: Atlas, small: Packed) -> Int? {
   table_size = Gaps.of(small.exceptions).table_size(shape)
   for at, rule in list.rules {
     invariant every done in 0..at {
-      packed.file_size(source, without(list, done)) > packed.file_size(source, list)
+      packing.file_size(source, without(list, done)) > packing.file_size(source, list)
     }
 
     proof saving(source, list, at, tallies[at].indexes)
@@ -78,7 +80,7 @@ fn needless_rule(source: Table, atlas: Atlas, small: Packed) -> Int? {
 // The gaps between some positions, which are added in order.
 type Tally { gaps: Gaps, next: Size, indexes: ProofOnly<List<Int>> }
   claim @gaps.by_width == exceptions.widths(@indexes) and @next == exceptions.end_of(@indexes)
-  claim packed.rises(@indexes)
+  claim packing.rises(@indexes)
 
 fn Tally.new() -> Tally {
   claim result.indexes == []
@@ -158,7 +160,7 @@ fn tallies_without(source: Table, atlas: Atlas, list: RuleList) -> List<Tally> {
   proved require atlas.is_for(source.layout), list.fits(source.layout)
   claim result.size == list.rules.size
   claim every at, tally in result {
-    packed.lists_misruled(tally.indexes, source, without(list, at), source.layout.position_count)
+    packing.lists_misruled(tally.indexes, source, without(list, at), source.layout.position_count)
   }
 
   shape = source.layout
@@ -168,7 +170,7 @@ fn tallies_without(source: Table, atlas: Atlas, list: RuleList) -> List<Tally> {
   while first < blocks {
     invariant tallies.size == list.rules.size
     invariant every at, tally in tallies {
-      packed.lists_misruled(tally.indexes, source, without(list, at), first * block_size)
+      packing.lists_misruled(tally.indexes, source, without(list, at), first * block_size)
     }
 
     batch = parallel.filled_by(min(batch_blocks, blocks - first), k => match fast {
@@ -196,8 +198,8 @@ fn Tally.with_batch(
 ) -> Tally {
   proved require at < _list.rules.size
   proved require every k, sets in batch { are_mistakes(sets, _source, _list, first + k) }
-  proved require packed.lists_misruled(@indexes, _source, without(_list, at), first * block_size)
-  claim packed.lists_misruled(
+  proved require packing.lists_misruled(@indexes, _source, without(_list, at), first * block_size)
+  claim packing.lists_misruled(
     result.indexes,
     _source,
     without(_list, at),
@@ -206,7 +208,7 @@ fn Tally.with_batch(
 
   var tally = copy self
   for k, sets in batch {
-    invariant packed.lists_misruled(
+    invariant packing.lists_misruled(
       tally.indexes,
       _source,
       without(_list, at),

@@ -3,7 +3,7 @@ import ./rules { Rule }
 import ./samples
 
 fn plain_size(source: Table, atlas: Atlas, list: RuleList) -> Size {
-  packed.pack(source, atlas, list).encode().size
+  packing.pack(source, atlas, list).encode().size
 }
 
 fn dropped(list: RuleList, at: Size) -> RuleList {
@@ -19,10 +19,10 @@ fn expect_pruned(shape: Layout, seed: u64) {
   var list = samples.random_list(shape, atlas, edit rng)
   list.rules.push(list.rules[0])
   for at, tally in tallies_without(source, atlas, list) {
-    expect tally.gaps == Gaps.of(packed.pack(source, atlas, dropped(list, at)).exceptions)
+    expect tally.gaps == Gaps.of(packing.pack(source, atlas, dropped(list, at)).exceptions)
   }
 
-  small = prune(source, atlas, packed.pack(source, atlas, list))
+  small = prune(source, atlas, packing.pack(source, atlas, list))
   size = small.encode().size
   expect small.list.rules.size < list.rules.size and size < plain_size(source, atlas, list)
   for at in 0..small.list.rules.size {

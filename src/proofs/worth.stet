@@ -85,15 +85,15 @@ proof fn by_index(set: Block, source: Table, list: RuleList, block: Int) {
 // Only the rule's own bytes and the exception table's size change.
 proof fn saving(source: Table, list: RuleList, at: Int, indexes: [Int]) {
   require 0 <= at < list.rules.size
-  require packed.lists_misruled(indexes, source, without(list, at), source.layout.position_count)
+  require packing.lists_misruled(indexes, source, without(list, at), source.layout.position_count)
 
   spec shape = source.layout
-  claim packed.file_size(source, without(list, at)) - packed.file_size(source, list)
+  claim packing.file_size(source, without(list, at)) - packing.file_size(source, list)
     == exceptions.size_for(exceptions.widths(indexes), shape)
-      - exceptions.size_for(exceptions.widths(packed.misruled(source, list)), shape)
+      - exceptions.size_for(exceptions.widths(packing.misruled(source, list)), shape)
       - list.rules[at].bytes(shape).size
 
-  packed.only_listing(indexes, source, without(list, at))
+  packing.only_listing(indexes, source, without(list, at))
   prove list.rules == list.rules[..at] + [list.rules[at]] + list.rules[at + 1..]
   prove list.bytes(shape).size
     == without(list, at).bytes(shape).size + list.rules[at].bytes(shape).size

@@ -1,5 +1,5 @@
 // Why a list of exceptions is the one that a table needs.
-part of packed
+part of packing
 
 pub proof fn only_listing(indexes: [Int], source: Table, list: RuleList) {
   require lists_misruled(indexes, source, list, source.layout.position_count)
@@ -26,7 +26,7 @@ proof fn is_packing(small: Packed, source: Table) {
   require small.layout == source.layout, small.symmetries.is_empty(), small.refusals.is_empty()
   require every index in 0..source.layout.position_count { not small.stored_differs(source, index) }
   require every exception in small.exceptions { is_misruled(source, small.list, exception.index) }
-  claim small.is_packing_of(source)
+  claim is_packing_of(small, source)
 
   small.symmetries.all_standard_if_empty(small.layout)
   indexes = exceptions.indexes_of(small.exceptions)
