@@ -4,6 +4,7 @@ import cli
 import io
 import system
 import ./chase
+import ./checking
 import ./layout { Invalid }
 import ./packed
 import ./report
@@ -157,13 +158,16 @@ fn run_check(rules_file: cli.File, table_file: cli.File) {
   // It only says that they agree if they do.
   claim before write(_, _) {
     any load<packed.Packed>(_, _) returned small {
-      any load_table(_) returned source { small.agrees_with(source) }
+      any load_table(_) returned source { checking.agrees_with(small, source) }
     }
   }
 
   small = load(rules_file, packed.decode)
   source = load_table(table_file)
-  if report.disagreement(small, source) is some(message) { fail Failure.differs(message) }
+  if checking.compare(small, source) is some(found) {
+    fail Failure.differs(report.difference_line(found, source.layout))
+  }
+
   write(none, "all {source.legal_count().with_commas()} legal positions agree\n")
 }
 

@@ -10,17 +10,11 @@
 import crc
 import cursor
 import leb128
-import masks
-import parallel
-import cpu/simd512
 import ./atlas { Atlas }
-import ./bits { Block, Dense, block_words, word_bits }
 import ./exceptions { Exception }
 import ./layout { Invalid, Layout, Outcome }
-import ./lookups
 import ./meaning
 import ./rules { Codec, RuleList }
-import ./ruling { Ruling, block_size }
 import ./slips { Refusals }
 import ./symmetries { Symmetries }
 import ./tables { Table, illegal }
@@ -73,13 +67,6 @@ pub spec fn Packed.is_faithful(self, source: Table) -> Bool {
   }
 }
 
-// It's faithful to the table, and refuses none of its legal positions.
-pub spec fn Packed.agrees_with(self, source: Table) -> Bool {
-  @is_faithful(source) and every index in 0..source.layout.position_count {
-    not @refusals.wrongly_cover(source, index)
-  }
-}
-
 // Positions that are copies of one another cost one exception at most.
 pub proof fn Packed.stores_copies_once(self, a: Size, b: Size) {
   require a < @exceptions.size, b < @exceptions.size
@@ -126,144 +113,6 @@ pub fn Packed.stored_outcome(self, atlas: Atlas, index: Size) -> Outcome {
   claim result == @stored_answer(index)
 
   exceptions.correct(@exceptions, index, @list.outcome(atlas, @layout.position_at(index)))
-}
-
-// The position is legal, and its outcome isn't the table's.
-pub spec fn Packed.differs(self, source: Table, index: Int) -> Bool {
-  index < @layout.position_count
-    and source.entry(index) != illegal
-    and source.entry(index) != @answer(index)
-}
-
-pub fn Packed.differences(self, source: Table) -> Dense {
-  require @layout == source.layout
-  claim never panics
-  claim result.size == @layout.position_count.ceil_div(word_bits)
-  claim every word, positions in result {
-    every k in 0..64 { has_bit(positions, k) == @differs(source, 64 * word + k) }
-  }
-
-  atlas = Atlas.new(@layout)
-  stored = @stored_differences(source, atlas)
-  if @symmetries.is_empty() {
-    proof @symmetries.all_standard_if_empty(@layout)
-    return stored
-  }
-
-  parallel.filled_by(stored.size, word => @differing_copies(source, atlas, stored, word))
-}
-
-// A position that has the same entry as its standard form differs if that does. So the rules are
-// only asked again where the table isn't symmetric.
-fn Packed.differing_copies(self, source: Table, atlas: Atlas, stored: Dense, word: Size) -> u64 {
-  proved require @layout == source.layout, atlas.is_for(@layout)
-  proved require @are_stored_differences(stored, source), word < stored.size
-  claim never panics
-  claim every k in 0..64 { has_bit(result, k) == @differs(source, 64 * word + k) }
-
-  cells = source.cells_in(word)
-  var is_wrong = [false; 64]
-  for k in 0..64 {
-    invariant every j in 0..64 { is_wrong[j] == (j < k and @differs(source, 64 * word + j)) }
-
-    index = word * word_bits + k
-    if index >= @layout.position_count or cells[k] == illegal { continue }
-    standard = @symmetries.standard(@layout, index)
-    prove standard == @symmetries.form(@layout, index)
-    is_wrong[k] = if source.cell(standard) == cells[k] {
-      bits.has(stored, standard)
-    } else {
-      @stored_outcome(atlas, standard) != cells[k]
-    }
-  }
-
-  masks.bitmask_x64(k => is_wrong[k])
-}
-
-// The position would differ if it were a standard form.
-pub spec fn Packed.stored_differs(self, source: Table, index: Int) -> Bool {
-  index < @layout.position_count
-    and source.entry(index) != illegal
-    and source.entry(index) != @stored_answer(index)
-}
-
-spec fn Packed.are_stored_differences(self, set: [u64], source: Table) -> Bool {
-  set.size == @layout.position_count.ceil_div(word_bits) and every word, positions in set {
-    every k in 0..64 {
-      has_bit(positions, k) == @stored_differs(source, 64 * word + k)
-    }
-  }
-}
-
-fn Packed.stored_differences(self, source: Table, atlas: Atlas) -> Dense {
-  proved require @layout == source.layout, atlas.is_for(@layout)
-  claim never panics
-  claim @are_stored_differences(result, source)
-
-  if not ruling.suits(@layout) { return @plain_differences(source, atlas) }
-  proof ruling.size_of_table(@layout)
-  ruled = Ruling.new(@layout, atlas, @list)
-  blocks = parallel.filled_by(@layout.position_count / block_size, block => {
-    @differences_in(source, ruled, block)
-  })
-
-  List.filled_by(blocks.size * block_words, word => blocks[word / block_words][word % block_words])
-}
-
-simd fn Packed.differences_in(self, source: Table, ruled: Ruling, block: Size) -> Block {
-  proved require source.layout == @layout, ruled.layout == @layout, ruled.list == @list
-  proved require (block + 1) * block_size <= @layout.position_count
-  claim never panics
-  claim every j in 0..64 {
-    every k in 0..64 {
-      has_bit(result[j], k) == @stored_differs(source, block * block_size + 64 * j + k)
-    }
-  }
-
-  simd512.enable()
-  outcomes = ruled.outcomes(source, block)
-  var differing = [u64(0); 64]
-  var next = @exceptions.partition_point(exception => exception.index < block * block_size)
-  for j in 0..block_words {
-    invariant exceptions.is_first_from(@exceptions, next, block * block_size + 64 * j)
-    invariant every done in 0..j {
-      every k in 0..64 {
-        has_bit(differing[done], k) == @stored_differs(source, block * block_size + 64 * done + k)
-      }
-    }
-
-    var answers = copy outcomes[j]
-    exceptions.correct_word(@exceptions, edit next, block * block_size + 64 * j, edit answers)
-    differing[j] = tables.mismatches(source.cells_in(block * block_words + j), answers)
-  }
-
-  differing
-}
-
-fn Packed.plain_differences(self, source: Table, atlas: Atlas) -> Dense {
-  proved require @layout == source.layout, atlas.is_for(@layout)
-  claim never panics
-  claim @are_stored_differences(result, source)
-
-  parallel.filled_by(source.word_count(), word => @plain_word(source, atlas, word))
-}
-
-fn Packed.plain_word(self, source: Table, atlas: Atlas, word: Size) -> u64 {
-  proved require @layout == source.layout, atlas.is_for(@layout)
-  proved require word * word_bits < @layout.position_count
-  claim never panics
-  claim every k in 0..64 { has_bit(result, k) == @stored_differs(source, 64 * word + k) }
-
-  cells = source.cells_in(word)
-  var is_wrong = [false; 64]
-  for k in 0..64 {
-    index = word * word_bits + k
-    is_wrong[k] = index < @layout.position_count
-      and cells[k] != illegal
-      and @stored_outcome(atlas, index) != cells[k]
-  }
-
-  masks.bitmask_x64(k => is_wrong[k])
 }
 
 // The file is for this layout, rules and exceptions.

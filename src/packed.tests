@@ -1,8 +1,4 @@
-import random
-import ./copies
 import ./packing { pack }
-import ./plain_copies
-import ./rules { Relation, Rule, Test }
 import ./samples { Choice, list_from }
 
 fn sample_file() -> List<u8> {
@@ -10,15 +6,6 @@ fn sample_file() -> List<u8> {
   choice = Choice { measure: 5, relation: :at_most, value: 1 }
   list = list_from(source.layout, [(choice, Choice { ..choice, measure: 13 }, 0)])
   pack(source, Atlas.new(source.layout), list).encode()
-}
-
-test "only legal positions count as differences" {
-  source = samples.table_from([0, 1])
-  small = pack(source, Atlas.new(source.layout), RuleList { rules: [], otherwise: 0 })
-  var cells = source.cells()
-  cells[3] = illegal
-  cells[7] = 2
-  expect small.differences(Table.of(source.layout, cells)) == [1 << 7, 0, 0]
 }
 
 test "a file that's cut short, or has any byte changed, is refused" {
@@ -52,31 +39,6 @@ test "damage behind a good checksum is refused, or gives a file that can be used
       expect small.list.text(small.layout).ends_with("otherwise\n")
     }
   }
-}
-
-fn expect_plain_answers(shape: Layout, list: RuleList, bytes: [u8; 7]) {
-  atlas = Atlas.new(shape)
-  tables = [5, 7].map(period => samples.striped_table(shape, bytes[..period]))
-  small = pack(tables[0], atlas, list)
-  expect small.differences(tables[0]).all(word => word == 0)
-  expect small.differences(tables[1]) == small.plain_differences(tables[1], atlas)
-}
-
-test "on 64 squares, checking by blocks agrees with checking one by one" (
-  choices: [(Choice, Choice, u8); 4],
-  bytes: [u8; 7],
-) {
-  set_time_limit(120s)
-  shape = samples.chess_sized(2)
-  expect_plain_answers(shape, list_from(shape, choices), bytes)
-}
-
-test "with three pieces, checking by blocks agrees with checking one by one" {
-  set_time_limit(120s)
-  shape = samples.chess_sized(3)
-  var rng = random.new(1)
-  list = samples.random_list(shape, Atlas.new(shape), edit rng)
-  expect_plain_answers(shape, list, [0, 1, 3, 2, 0, 3, 1])
 }
 
 // The bits of `still` and `left_right`.
@@ -144,34 +106,4 @@ test "so are two mirrors without a half turn, and an exception for a copy" {
     == "it records motions without all that they combine into"
   expect damage(mirrored_file([mirror, 0, 0], exception: 6))
     == "an exception isn't for a standard form"
-}
-
-test "a file with symmetries is compared with every legal position of any table" (seed: u64) {
-  set_time_limit(120s)
-  var rng = random.new(seed)
-  expect_true_differences(plain_copies.random_layout(edit rng), edit rng)
-}
-
-test "it is on 64 squares too" {
-  set_time_limit(120s)
-  var rng = random.new(u64(each(0..6)))
-  header = "turns t u\npieces p q\noutcomes w=win d=draw l=loss\nboard\n"
-  expect_true_differences(Layout.parse(header + "........\n".repeat(8)), edit rng)
-}
-
-fn expect_true_differences(shape: Layout, edit rng: random.Rng) {
-  (source, atlas) = (plain_copies.random_table(shape, edit rng), Atlas.new(shape))
-  found = copies.find_symmetries(source)
-  list = samples.random_list(shape, atlas, edit rng)
-  small =
-    decode(pack(copies.standard_forms(source, found), atlas, list).with_symmetries(found).encode())
-  expect small.differences(source).all(word => word == 0)
-
-  other = plain_copies.random_table(shape, edit rng)
-  differing = small.differences(other)
-  for index, standard in plain_copies.model(source).standard {
-    cell = other.cell(index)
-    expect bits.has(differing, index)
-      == (cell != illegal and cell != small.stored_outcome(atlas, standard))
-  }
 }

@@ -1,8 +1,7 @@
 // What the commands print about a rules file.
-import masks
 import unicode
 import ./atlas { Atlas }
-import ./bits
+import ./checking { Disagreement }
 import ./layout { Invalid, Layout }
 import ./packed { Packed }
 import ./shrink { Shrunk }
@@ -143,23 +142,18 @@ pub spec fn states_outcome(text: [u8], shape: Layout, outcome: Int) -> Bool {
   shape.outcomes.get(outcome) is some(named) and text.starts_with(named.name + "\n")
 }
 
-// Returns none if the rules file gives the outcome of every legal position in the table. One that
-// it refuses is a difference too.
-pub fn disagreement(small: Packed, source: Table) -> Text? {
+// Returns the line that says how a rules file differs from a table with this layout.
+pub fn difference_line(found: Disagreement, shape: Layout) -> Text {
+  proved require if found is :positions(_, first) { first < shape.position_count }
   claim never panics
-  claim (result is none) == small.agrees_with(source)
 
-  if small.layout != source.layout { return "the rules are for another board, pieces or outcomes" }
-  differences = small.refusals.add_wrongly_covered(source, small.differences(source))
-  prove every index in 0..source.layout.position_count {
-    has_bit(differences[index / 64], index % 64)
-      == (small.differs(source, index) or small.refusals.wrongly_cover(source, index))
+  match found {
+    :other_layout => "the rules are for another board, pieces or outcomes"
+    :positions(count, first) => {
+      differ = count.with_noun("position differs", "positions differ")
+      "{differ}, and the first is {shape.position_name(shape.position_at(first))}"
+    }
   }
-
-  word = try differences.find_where(positions => positions != 0)
-  first = word * bits.word_bits + masks.first_set_bit(differences[word])
-  count = bits.count_dense(differences).with_noun("position differs", "positions differ")
-  "{count}, and the first is {source.layout.position_name(source.layout.position_at(first))}"
 }
 
 // Rule 1, as a user meets it: from a file that `shrink` wrote, `probe` prints the table's outcome
@@ -211,7 +205,7 @@ pub proof fn check_vouches_for_probe(
   turn: Str,
   squares: [Text],
 ) {
-  require disagreement(small, source) is none
+  require checking.compare(small, source) is none
   require index < source.layout.position_count, source.entry(index) != illegal
   require source.layout.names(index, turn, squares)
   claim not (explanation(small, turn, squares) fails _)

@@ -94,7 +94,8 @@ fn expect_check_to_match_probe(small: Packed, source: Table) {
 
   count = failing.size.with_noun("position differs", "positions differ")
   first = failing.first().map(index => shape.position_name(shape.position_at(index)))
-  expect disagreement(small, source) == first.map(name => "{count}, and the first is {name}")
+  line = checking.compare(small, source).map(found => difference_line(found, shape))
+  expect line == first.map(name => "{count}, and the first is {name}")
 }
 
 // Changes a few entries, half of them to what the file has stored, which `probe` may still refuse.

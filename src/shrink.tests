@@ -1,10 +1,10 @@
 import random
 import tasks
 import ./chase
+import ./checking
 import ./layout { Layout }
 import ./plain_copies
 import ./plain_slips
-import ./report
 import ./rules { Relation, Rule, RuleList, Test }
 import ./samples
 import ./tables { illegal }
@@ -168,7 +168,7 @@ fn expect_little_memory(shape: Layout, seed: Int) {
   var rng = random.new(u64(seed))
   source = samples.sparse_table(shape, rng.below(400), edit rng)
   file = tasks.isolated(limits: tasks.Limits { memory: 6 << 20 }, () => shrink(source, 1).file)
-  expect report.disagreement(packed.decode(file), source) is none
+  expect checking.compare(packed.decode(file), source) is none
 }
 
 test "illegal positions take little memory, whatever a table's shape and wherever they are" {

@@ -24,7 +24,10 @@ proof fn listing_up_to(indexes: [Int], source: Table, list: RuleList, end: Int) 
 
 proof fn is_packing(small: Packed, source: Table) {
   require small.layout == source.layout, small.symmetries.is_empty(), small.refusals.is_empty()
-  require every index in 0..source.layout.position_count { not small.stored_differs(source, index) }
+  require every index in 0..source.layout.position_count {
+    source.entry(index) == illegal or small.stored_answer(index) == source.entry(index)
+  }
+
   require every exception in small.exceptions { is_misruled(source, small.list, exception.index) }
   claim is_packing_of(small, source)
 
