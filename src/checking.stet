@@ -15,7 +15,7 @@ pub type Disagreement = other_layout | positions(count: Size, first: Size)
 // The file is faithful to the table, and refuses none of its legal positions.
 pub spec fn agrees_with(small: Packed, source: Table) -> Bool {
   small.is_faithful(source) and every index in 0..source.layout.position_count {
-    not small.refusals.wrongly_cover(source, index)
+    not small.scope.refusals.wrongly_cover(source, index)
   }
 }
 
@@ -27,10 +27,10 @@ pub fn compare(small: Packed, source: Table) -> Disagreement? {
   claim if result is some(:positions(_, first)) { first < source.layout.position_count }
 
   if small.layout != source.layout { return :other_layout }
-  differing = small.refusals.add_wrongly_covered(source, differences(small, source))
+  differing = small.scope.refusals.add_wrongly_covered(source, differences(small, source))
   prove every index in 0..source.layout.position_count {
     has_bit(differing[index / 64], index % 64)
-      == (differs(small, source, index) or small.refusals.wrongly_cover(source, index))
+      == (differs(small, source, index) or small.scope.refusals.wrongly_cover(source, index))
   }
 
   word = try differing.find_where(positions => positions != 0)
@@ -57,8 +57,8 @@ fn differences(small: Packed, source: Table) -> Dense {
 
   atlas = Atlas.new(small.layout)
   stored = stored_differences(small, source, atlas)
-  if small.symmetries.is_empty() {
-    proof small.symmetries.all_standard_if_empty(small.layout)
+  if small.scope.symmetries.is_empty() {
+    proof small.scope.symmetries.all_standard_if_empty(small.layout)
     return stored
   }
 
@@ -82,8 +82,8 @@ fn differing_copies(small: Packed, source: Table, atlas: Atlas, stored: Dense, w
 
     index = word * word_bits + k
     if index >= small.layout.position_count or cells[k] == illegal { continue }
-    standard = small.symmetries.standard(small.layout, index)
-    prove standard == small.symmetries.form(small.layout, index)
+    standard = small.scope.symmetries.standard(small.layout, index)
+    prove standard == small.scope.symmetries.form(small.layout, index)
     is_wrong[k] = if source.cell(standard) == cells[k] {
       bits.has(stored, standard)
     } else {

@@ -1,6 +1,7 @@
 import random
 import ./copies
 import ./layout { Layout }
+import ./packed { Scope }
 import ./packing { pack }
 import ./plain_copies
 import ./rules { RuleList }
@@ -8,7 +9,7 @@ import ./samples { Choice, list_from }
 
 test "only legal positions count as differences" {
   source = samples.table_from([0, 1])
-  small = pack(source, Atlas.new(source.layout), RuleList { rules: [], otherwise: 0 })
+  small = samples.pack_whole(source, RuleList { rules: [], otherwise: 0 })
   var cells = source.cells()
   cells[3] = illegal
   cells[7] = 2
@@ -18,7 +19,7 @@ test "only legal positions count as differences" {
 fn expect_blocks_to_agree(shape: Layout, list: RuleList, bytes: [u8; 7]) {
   atlas = Atlas.new(shape)
   tables = [5, 7].map(period => samples.striped_table(shape, bytes[..period]))
-  small = pack(tables[0], atlas, list)
+  small = samples.pack_whole(tables[0], list)
   expect differences(small, tables[0]).all(word => word == 0)
   expect differences(small, tables[1]) == differences_one_by_one(small, tables[1], atlas)
 }
@@ -57,9 +58,8 @@ fn expect_true_differences(shape: Layout, edit rng: random.Rng) {
   (source, atlas) = (plain_copies.random_table(shape, edit rng), Atlas.new(shape))
   found = copies.find_symmetries(source)
   list = samples.random_list(shape, atlas, edit rng)
-  small = packed.decode(
-    pack(copies.standard_forms(source, found), atlas, list).with_symmetries(found).encode()
-  )
+  scope = Scope { ..samples.whole_scope(shape), symmetries: found }
+  small = packed.decode(pack(copies.standard_forms(source, found), atlas, scope, list).encode())
   expect differences(small, source).all(word => word == 0)
 
   other = plain_copies.random_table(shape, edit rng)

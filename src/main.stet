@@ -140,7 +140,7 @@ fn run_probe(rules_file: cli.File, turn: Str, squares: [Text]) {
     any load<packed.Packed>(_, _) returned small {
       every index in 0..small.layout.position_count {
         if small.layout.names(index, turn, squares) {
-          not small.refusals.cover(small.layout, index)
+          not small.scope.refusals.cover(small.layout, index)
             and report.states_outcome(text, small.layout, small.answer(index))
         }
       }

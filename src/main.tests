@@ -565,7 +565,7 @@ test "probe passes a slip in silence only if the file says that its game allows 
   with_tool(() => {
     write_file(
       "rules",
-      (if is_old { small.with_refusals(Refusals.empty()) } else { small }).encode(),
+      (if is_old { samples.with_refusals(small, Refusals.empty()) } else { small }).encode(),
     )
     for _ in 0..6 {
       index = rng.below(shape.position_count)

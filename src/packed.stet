@@ -24,33 +24,59 @@ const checksum_size = 4
 
 // A file's version says which of the optional parts it has.
 table Version        | number: u8 | has_symmetries: Bool | has_refusals: Bool {
-  plain              | 1          | false                | false
+  bare               | 1          | false                | false
   symmetric          | 2          | true                 | false
   refusing           | 3          | false                | true
   symmetric_refusing | 4          | true                 | true
 }
 
-// The rules and exceptions are about standard forms alone.
+// Which positions a file's rules and exceptions are about: one with a refused slip gets no answer,
+// and a copy gets its standard form's. It comes from the table, and is the same for any rules.
+pub data Scope { refusals: Refusals, symmetries: Symmetries }
+
+// Only standard forms are legal in this table, so it's one that rules can be made for.
+pub spec fn Scope.holds(self, source: Table) -> Bool {
+  @symmetries.fits(source.layout) and every index in 0..source.layout.position_count {
+    source.entry(index) == illegal or @symmetries.form(source.layout, index) == index
+  }
+}
+
 pub type Packed {
   pub readonly layout: Layout,
-  pub readonly refusals: Refusals,
-  pub readonly symmetries: Symmetries,
+  pub readonly scope: Scope,
   pub readonly list: RuleList,
   pub readonly exceptions: List<Exception>,
 } where list.fits(layout), exceptions.all(exception => exception.fits(layout))
   claim exceptions.is_in_order(@exceptions)
-  claim @symmetries.fits(@layout)
+  claim @scope.symmetries.fits(@layout)
   claim every exception in @exceptions {
-    @symmetries.form(@layout, exception.index) == exception.index
+    @scope.symmetries.form(@layout, exception.index) == exception.index
   }
 
 Packed is Equal
+
+pub fn Packed.new(
+  shape: Layout,
+  take scope: Scope,
+  list: RuleList,
+  take stored: List<Exception>,
+) -> Packed {
+  proved require exceptions.is_in_order(stored), scope.symmetries.fits(shape)
+  proved require every exception in stored {
+    scope.symmetries.form(shape, exception.index) == exception.index
+  }
+
+  claim result.layout == shape and result.scope == scope
+  claim result.list == list and result.exceptions == stored
+
+  Packed { layout: shape, scope, list, exceptions: stored }
+}
 
 // Every position gets its standard form's outcome.
 pub spec fn Packed.answer(self, index: Int) -> Int {
   claim 0 <= result < @layout.outcomes.size
 
-  @stored_answer(@symmetries.form(@layout, index))
+  @stored_answer(@scope.symmetries.form(@layout, index))
 }
 
 // The outcome that the rules and exceptions together give to a standard form.
@@ -70,10 +96,10 @@ pub spec fn Packed.is_faithful(self, source: Table) -> Bool {
 // Positions that are copies of one another cost one exception at most.
 pub proof fn Packed.stores_copies_once(self, a: Size, b: Size) {
   require a < @exceptions.size, b < @exceptions.size
-  require @symmetries.is_copy(@layout, @exceptions[a].index, @exceptions[b].index)
+  require @scope.symmetries.is_copy(@layout, @exceptions[a].index, @exceptions[b].index)
   claim a == b
 
-  @symmetries.copies_share_form(@layout, @exceptions[a].index, @exceptions[b].index)
+  @scope.symmetries.copies_share_form(@layout, @exceptions[a].index, @exceptions[b].index)
 }
 
 // Every exception is for a legal position.
@@ -82,28 +108,6 @@ pub spec fn Packed.spares_illegal(self, source: Table) -> Bool {
     exception.index < source.layout.position_count and source.entry(exception.index) != illegal
   }
 }
-
-pub fn without_symmetries(shape: Layout, list: RuleList, take needed: List<Exception>) -> Packed {
-  proved require exceptions.is_in_order(needed)
-  claim result.layout == shape and result.list == list and result.exceptions == needed
-  claim result.symmetries.is_empty() and result.refusals.is_empty()
-
-  symmetries = Symmetries.empty(shape)
-  proof symmetries.all_standard_if_empty(shape)
-  Packed { layout: shape, refusals: Refusals.empty(), symmetries, list, exceptions: needed }
-}
-
-// Makes a packing of a table's standard forms into one of the whole table.
-pub fn Packed.with_symmetries(take self, take symmetries: Symmetries) -> Packed {
-  proved require symmetries.fits(@layout)
-  proved require every exception in @exceptions {
-    symmetries.form(@layout, exception.index) == exception.index
-  }
-
-  Packed { ..self, symmetries }
-}
-
-pub fn Packed.with_refusals(take self, refusals: Refusals) -> Packed { Packed { ..self, refusals } }
 
 // Returns the file's outcome for a standard form.
 pub fn Packed.stored_outcome(self, atlas: Atlas, index: Size) -> Outcome {
@@ -115,32 +119,30 @@ pub fn Packed.stored_outcome(self, atlas: Atlas, index: Size) -> Outcome {
   exceptions.correct(@exceptions, index, @list.outcome(atlas, @layout.position_at(index)))
 }
 
-// The file is for this layout, rules and exceptions.
+// The file is for this layout, scope, rules and exceptions.
 pub spec fn Packed.is_spelled_by(self, file: [u8]) -> Bool {
   end = file.size - checksum_size
   end > magic.size
-    and file.starts_with(magic + [version_for(@refusals, @symmetries).number])
+    and file.starts_with(magic + [version_for(@scope).number])
     and @has_parts(file[magic.size + 1..end])
     and file.le32(end) == crc.crc32(0, file[..end])
 }
 
 spec fn Packed.has_parts(self, parts: [u8]) -> Bool {
-  front = front_bytes(@layout, @refusals, @symmetries, @list)
+  front = front_bytes(@layout, @scope, @list)
   @list.is_writable(@layout)
     and parts.starts_with(front)
     and exceptions.spells(parts[front.size..], @exceptions, @layout)
 }
 
-pub spec fn front_bytes(
-  shape: Layout,
-  refusals: Refusals,
-  symmetries: Symmetries,
-  list: RuleList,
-) -> [u8] {
-  refusal_bytes(refusals) + layout_bytes(shape) + symmetry_bytes(symmetries) + list.bytes(shape)
+spec fn front_bytes(shape: Layout, scope: Scope, list: RuleList) -> [u8] {
+  refusal_bytes(scope.refusals)
+    + layout_bytes(shape)
+    + symmetry_bytes(scope.symmetries)
+    + list.bytes(shape)
 }
 
-pub spec fn refusal_bytes(refusals: Refusals) -> [u8] {
+spec fn refusal_bytes(refusals: Refusals) -> [u8] {
   opaque
 
   claim result.size <= 2
@@ -148,11 +150,9 @@ pub spec fn refusal_bytes(refusals: Refusals) -> [u8] {
   if refusals.is_empty() { [] } else { [u8(refusals.mask % 256), u8(refusals.mask / 256)] }
 }
 
-pub spec fn layout_bytes(shape: Layout) -> [u8] {
-  leb128.encoding(shape.text().size) + shape.text()
-}
+spec fn layout_bytes(shape: Layout) -> [u8] { leb128.encoding(shape.text().size) + shape.text() }
 
-pub spec fn symmetry_bytes(symmetries: Symmetries) -> [u8] {
+spec fn symmetry_bytes(symmetries: Symmetries) -> [u8] {
   opaque
 
   if symmetries.is_empty() {
@@ -162,60 +162,47 @@ pub spec fn symmetry_bytes(symmetries: Symmetries) -> [u8] {
   }
 }
 
-// The size of a file that has no symmetries or refusals, these rules, and exceptions at these
-// indexes.
-pub spec fn size_with(shape: Layout, list: RuleList, indexes: [Int]) -> Int {
+// The size of the file that has these rules, and exceptions at these indexes.
+pub spec fn size_with(shape: Layout, scope: Scope, list: RuleList, indexes: [Int]) -> Int {
   magic.size
     + 1
-    + layout_bytes(shape).size
-    + list.bytes(shape).size
+    + front_bytes(shape, scope, list).size
     + checksum_size
     + exceptions.size_for(exceptions.widths(indexes), shape)
 }
 
 pub fn Packed.encode(self) -> List<u8> {
   claim @is_spelled_by(result)
-  claim result.size
-    == size_with(@layout, @list, exceptions.indexes_of(@exceptions))
-      + refusal_bytes(@refusals).size
-      + symmetry_bytes(@symmetries).size
+  claim result.size == size_with(@layout, @scope, @list, exceptions.indexes_of(@exceptions))
 
-  var out = encode_rules(@layout, @refusals, @symmetries, @list)
+  var out = encode_rules(@layout, @scope, @list)
   table = exceptions.encode(@exceptions, @layout)
   out.extend(table)
   out.put_le32(crc.crc32(0, out))
   out
 }
 
-// Returns the size of a file with no symmetries or refusals, less that of its exception table.
-pub fn size_without_exceptions(shape: Layout, list: RuleList) -> Size {
-  encode_rules(shape, Refusals.empty(), Symmetries.empty(shape), list).size + checksum_size
+// Returns the size of a file, less that of its exception table.
+pub fn size_without_exceptions(shape: Layout, scope: Scope, list: RuleList) -> Size {
+  encode_rules(shape, scope, list).size + checksum_size
 }
 
-fn version_for(refusals: Refusals, symmetries: Symmetries) -> Version {
-  if refusals.is_empty() {
-    if symmetries.is_empty() { :plain } else { :symmetric }
+fn version_for(scope: Scope) -> Version {
+  if scope.refusals.is_empty() {
+    if scope.symmetries.is_empty() { :bare } else { :symmetric }
   } else {
-    if symmetries.is_empty() { :refusing } else { :symmetric_refusing }
+    if scope.symmetries.is_empty() { :refusing } else { :symmetric_refusing }
   }
 }
 
-fn encode_rules(
-  shape: Layout,
-  refusals: Refusals,
-  symmetries: Symmetries,
-  list: RuleList,
-) -> List<u8> {
+fn encode_rules(shape: Layout, scope: Scope, list: RuleList) -> List<u8> {
   claim list.is_writable(shape)
-  claim result
-    == magic
-      + [version_for(refusals, symmetries).number]
-      + front_bytes(shape, refusals, symmetries, list)
+  claim result == magic + [version_for(scope).number] + front_bytes(shape, scope, list)
 
-  var out = concat([magic, [version_for(refusals, symmetries).number]])
-  write_refusals(refusals, edit out)
+  var out = concat([magic, [version_for(scope).number]])
+  write_refusals(scope.refusals, edit out)
   cursor.put_length_prefixed(edit out, shape.header())
-  write_symmetries(symmetries, edit out)
+  write_symmetries(scope.symmetries, edit out)
   Codec.new(shape).write(list, edit out)
   out
 }
@@ -230,15 +217,6 @@ fn write_symmetries(symmetries: Symmetries, edit out: List<u8>) {
   claim out == old out + symmetry_bytes(symmetries)
 
   if not symmetries.is_empty() { cursor.put_length_prefixed(edit out, symmetries.encode()) }
-}
-
-pub fn size_of_optional_parts(refusals: Refusals, symmetries: Symmetries) -> Size {
-  claim result == refusal_bytes(refusals).size + symmetry_bytes(symmetries).size
-
-  var out = List<u8>()
-  write_refusals(refusals, edit out)
-  write_symmetries(symmetries, edit out)
-  out.size
 }
 
 // A file reads back as it was written.
@@ -269,7 +247,7 @@ pub fn decode(file: [u8]) -> Packed {
 
 fn decode_parts(parts: [u8], version: Version) -> Packed {
   claim every small: Packed {
-    if small.has_parts(parts) and version == version_for(small.refusals, small.symmetries) {
+    if small.has_parts(parts) and version == version_for(small.scope) {
       succeeds and result == small
     }
   }
@@ -284,7 +262,7 @@ fn decode_parts(parts: [u8], version: Version) -> Packed {
     fail Invalid { message: "the file is damaged, since an exception isn't for a standard form" }
   }
 
-  Packed { layout: shape, refusals, symmetries, list, exceptions: stored }
+  Packed { layout: shape, scope: Scope { refusals, symmetries }, list, exceptions: stored }
 }
 
 fn are_standard(stored: [Exception], symmetries: Symmetries, shape: Layout) -> Bool {

@@ -1,11 +1,10 @@
-import ./packing { pack }
 import ./samples { Choice, list_from }
 
 fn sample_file() -> List<u8> {
   source = samples.yard()
   choice = Choice { measure: 5, relation: :at_most, value: 1 }
   list = list_from(source.layout, [(choice, Choice { ..choice, measure: 13 }, 0)])
-  pack(source, Atlas.new(source.layout), list).encode()
+  samples.pack_whole(source, list).encode()
 }
 
 test "a file that's cut short, or has any byte changed, is refused" {
@@ -35,7 +34,7 @@ test "damage behind a good checksum is refused, or gives a file that can be used
       small = decode(with_checksum(damaged)) catch _ { continue }
       atlas = Atlas.for_positions(small.layout, [0])
       expect small.stored_outcome(atlas, 0) < small.layout.outcomes.size
-      expect small.symmetries.standard(small.layout, 1) <= 1
+      expect small.scope.symmetries.standard(small.layout, 1) <= 1
       expect small.list.text(small.layout).ends_with("otherwise\n")
     }
   }
@@ -65,19 +64,19 @@ fn damage(file: [u8]) -> Text {
 test "a file with symmetries reads back, and is written the same" {
   file = mirrored_file([mirror, 0, 0])
   small = decode(file)
-  expect small.symmetries.line(small.layout) == "symmetries left_right p=q"
+  expect small.scope.symmetries.line(small.layout) == "symmetries left_right p=q"
   expect small.encode() == file
 }
 
 fn refusing_file() -> List<u8> {
-  decode(mirrored_file([mirror, 0, 0])).with_refusals(Refusals { mask: 0xff22 }).encode()
+  samples.with_refusals(decode(mirrored_file([mirror, 0, 0])), Refusals { mask: 0xff22 }).encode()
 }
 
 test "refusals take two bytes and read back, and an old file has none" (mask: u16) {
   file = each(sample_file(), mirrored_file([mirror, 0, 0]))
-  expect file[magic.size] <= 2 and decode(file).refusals.is_empty()
+  expect file[magic.size] <= 2 and decode(file).scope.refusals.is_empty()
 
-  small = decode(file).with_refusals(Refusals { mask })
+  small = samples.with_refusals(decode(file), Refusals { mask })
   expect decode(small.encode()) == small
   expect small.encode().size == file.size + if mask == 0 { 0 } else { 2 }
 }

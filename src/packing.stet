@@ -10,7 +10,7 @@ import ./bits { block_words, word_bits }
 import ./exceptions { Exception }
 import ./lookups
 import ./meaning
-import ./packed { Packed }
+import ./packed { Packed, Scope }
 import ./rules { RuleList }
 import ./ruling { Ruling, block_size }
 import ./tables { Table, illegal }
@@ -30,23 +30,21 @@ pub spec fn misruled(source: Table, list: RuleList) -> [Int] {
 }
 
 // The size of the file that these rules make, with the exceptions that the table then needs.
-pub spec fn file_size(source: Table, list: RuleList) -> Int {
-  packed.size_with(source.layout, list, misruled(source, list))
+pub spec fn file_size(source: Table, scope: Scope, list: RuleList) -> Int {
+  packed.size_with(source.layout, scope, list, misruled(source, list))
 }
 
 // That's the size of the file that `pack` and `encode` really make.
-pub proof fn size_is_real(source: Table, atlas: Atlas, list: RuleList) {
-  require atlas.is_for(source.layout), list.fits(source.layout)
-  claim if pack(source, atlas, list) returns small and small.encode() returns file {
-    file.size == file_size(source, list)
+pub proof fn size_is_real(source: Table, atlas: Atlas, scope: Scope, list: RuleList) {
+  require atlas.is_for(source.layout), scope.holds(source), list.fits(source.layout)
+  claim if pack(source, atlas, scope, list) returns small and small.encode() returns file {
+    file.size == file_size(source, scope, list)
   }
 }
 
-// It's faithful to the table without any symmetries or refusals, and has just the exceptions that
-// it needs for that.
+// It's faithful to a table of standard forms, and has just the exceptions that it needs for that.
 pub spec fn is_packing_of(small: Packed, source: Table) -> Bool {
-  small.symmetries.is_empty()
-    and small.refusals.is_empty()
+  small.scope.holds(source)
     and small.is_faithful(source)
     and small.spares_illegal(source)
     and exceptions.indexes_of(small.exceptions) == misruled(source, small.list)
@@ -94,12 +92,10 @@ pub spec fn mends(exception: Exception, source: Table, list: RuleList) -> Bool {
 
 // Completes any list of rules with the exceptions that it needs. This applies the rules afresh, and
 // shares no code with the search, so no mistake there can change an answer.
-pub fn pack(source: Table, atlas: Atlas, list: RuleList) -> Packed {
+pub fn pack(source: Table, atlas: Atlas, scope: Scope, list: RuleList) -> Packed {
   require list.fits(source.layout)
-  proved require atlas.is_for(source.layout)
-  claim result.is_faithful(source)
-  claim result.spares_illegal(source)
-  claim is_packing_of(result, source) and result.list == list
+  proved require atlas.is_for(source.layout), scope.holds(source)
+  claim is_packing_of(result, source) and result.scope == scope and result.list == list
 
   shape = source.layout
   proof if ruling.suits(shape) { ruling.size_of_table(shape) }
@@ -116,7 +112,7 @@ pub fn pack(source: Table, atlas: Atlas, list: RuleList) -> Packed {
     found.extend(part)
   }
 
-  small = packed.without_symmetries(shape, list, found)
+  small = Packed.new(shape, copy scope, list, found)
   proof is_packing(small, source)
   small
 }

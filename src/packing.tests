@@ -9,7 +9,7 @@ test "any rules, once packed, saved and read, give every legal position's outcom
 ) {
   source = samples.table_from(bytes)
   atlas = Atlas.new(source.layout)
-  restored = packed.decode(pack(source, atlas, list_from(source.layout, choices)).encode())
+  restored = packed.decode(samples.pack_whole(source, list_from(source.layout, choices)).encode())
   for index, cell in source.cells() {
     expect cell == illegal or restored.stored_outcome(atlas, index) == cell
   }
@@ -20,7 +20,7 @@ test "any rules, once packed, saved and read, give every legal position's outcom
 test "only legal positions that the rules get wrong are exceptions" {
   source = Table.of(samples.open_layout(5, 1, 1, turns: 1), [0, illegal, 2, 0, 1])
   rule = Rule { tests: [Test { measure: :column(0), relation: :at_least, value: 2 }], outcome: 1 }
-  small = pack(source, Atlas.new(source.layout), RuleList { rules: [rule], otherwise: 0 })
+  small = samples.pack_whole(source, RuleList { rules: [rule], otherwise: 0 })
   expect small.exceptions == [Exception { index: 2, rank: 1 }, Exception { index: 3, rank: 0 }]
 }
 
@@ -28,7 +28,8 @@ fn expect_blocks_to_agree(shape: Layout, list: RuleList, stripe: [u8; 5]) {
   (source, atlas) = (samples.striped_table(shape, stripe), Atlas.new(shape))
   blocks = List.filled_by(shape.position_count / block_size, block => Size(block))
   needed = blocks.flat_map(block => exceptions_one_by_one(source, atlas, list, block))
-  expect pack(source, atlas, list) == packed.without_symmetries(shape, list, needed)
+  expect samples.pack_whole(source, list)
+    == Packed.new(shape, samples.whole_scope(shape), list, needed)
 }
 
 test "on 64 squares, packing by blocks agrees with packing one by one" (

@@ -25,7 +25,7 @@ pub fn summary(source: Table, shrunk: Shrunk, uses_symmetry: Bool) -> Text {
   tried = unicode.format_table(rows, [:left, :right, :right, :right, :right])
   positions = source.legal_count().with_noun("legal position", "legal positions")
   size = shrunk.file.size.with_commas()
-  symmetries = shrunk.small.symmetries
+  symmetries = shrunk.small.scope.symmetries
   found = if uses_symmetry { "{symmetries.line(source.layout)}\n" } else { "" }
   standard = if symmetries.is_empty() {
     ""
@@ -53,10 +53,10 @@ pub fn limit_notice(shrunk: Shrunk, max_rules: Size) -> Text? {
 pub fn overview(small: Packed) -> Text {
   claim never panics
 
-  symmetries = if small.symmetries.is_empty() {
+  symmetries = if small.scope.symmetries.is_empty() {
     ""
   } else {
-    "{small.symmetries.line(small.layout)}\n\n"
+    "{small.scope.symmetries.line(small.layout)}\n\n"
   }
 
   "{small.layout.header()}\n{symmetries}{small.list.text(small.layout)}\n{counts(small)}\n"
@@ -90,7 +90,7 @@ pub fn explanation(small: Packed, turn: Str, squares: [Text]) -> Text {
   claim never panics
   claim every index in 0..small.layout.position_count {
     if small.layout.names(index, turn, squares) {
-      if small.refusals.cover(small.layout, index) {
+      if small.scope.refusals.cover(small.layout, index) {
         fails
       } else {
         succeeds and states_outcome(result, small.layout, small.answer(index))
@@ -100,11 +100,11 @@ pub fn explanation(small: Packed, turn: Str, squares: [Text]) -> Text {
 
   shape = small.layout
   found = shape.find_position(turn, squares)
-  if small.refusals.first_in(shape, found) is some(slip) {
+  if small.scope.refusals.first_in(shape, found) is some(slip) {
     fail Invalid { message: slip.message(shape, shape.position_at(found).squares) }
   }
 
-  standard = small.symmetries.standard(shape, found)
+  standard = small.scope.symmetries.standard(shape, found)
   position = shape.position_at(standard)
   atlas = Atlas.for_positions(shape, [standard])
   outcome = small.stored_outcome(atlas, standard)
@@ -126,11 +126,12 @@ pub fn slip_warning(small: Packed, turn: Str, squares: [Text]) -> Text? {
     if small.layout.names(index, turn, squares) {
       succeeds
         and (result is not none)
-          == (small.refusals.is_empty() and any slip: Slip { slip.occurs(small.layout, index) })
+          == (small.scope.refusals.is_empty()
+            and any slip: Slip { slip.occurs(small.layout, index) })
     }
   }
 
-  if not small.refusals.is_empty() { return none }
+  if not small.scope.refusals.is_empty() { return none }
   shape = small.layout
   found = shape.find_position(turn, squares)
   slip = try Refusals.full().first_in(shape, found)
@@ -175,7 +176,7 @@ pub proof fn probe_tells_the_truth(
     source.entry(index),
   )
 
-  packed.decode(file).refusals.spare_legal(source, index)
+  packed.decode(file).scope.refusals.spare_legal(source, index)
 }
 
 // From such a file, `probe` refuses a position that has a slip which the table never allows.
@@ -193,7 +194,7 @@ pub proof fn probe_catches_slips(
   require source.layout.pieces.size <= 5 or every other: Slip { not other.is_legal_in(source) }
   claim explanation(packed.decode(file), turn, squares) fails _
 
-  packed.decode(file).refusals.catch_slip(source, slip, index)
+  packed.decode(file).scope.refusals.catch_slip(source, slip, index)
 }
 
 // If `check` finds no difference, `probe` prints the table's outcome for any legal position that's

@@ -4,7 +4,6 @@ import random
 import tasks
 import ./exceptions { Exception }
 import ./measures { Range }
-import ./packing
 import ./plain_copies
 import ./plain_slips
 import ./rules { Codec, Relation, Rule, RuleList, Test }
@@ -25,7 +24,7 @@ fn refusal(small: Packed, index: Size) -> Text? {
 fn expect_true_answers(source: Table, step: Int) {
   (shape, atlas) = (source.layout, Atlas.new(source.layout))
   var rng = random.new(1)
-  file = packing.pack(source, atlas, samples.random_list(shape, atlas, edit rng)).encode()
+  file = samples.pack_whole(source, samples.random_list(shape, atlas, edit rng)).encode()
   small = packed.decode(file)
   for index in 0..shape.position_count by step {
     if source.cell(index) == illegal { continue }
@@ -104,7 +103,7 @@ fn corrected(source: Table, small: Packed, edit rng: random.Rng) -> Table {
   var cells = source.cells()
   for _ in 0..rng.below(12) {
     index = rng.below(shape.position_count)
-    stored = small.stored_outcome(atlas, small.symmetries.standard(shape, index))
+    stored = small.stored_outcome(atlas, small.scope.symmetries.standard(shape, index))
     cells[index] = [stored, stored, u8(rng.below(3)), illegal][rng.below(4)]
   }
 

@@ -6,7 +6,11 @@ import ./board { Board }
 import ./chase
 import ./layout { Layout }
 import ./measures
+import ./packed { Packed, Scope }
+import ./packing
 import ./rules { Relation, Rule, RuleList, Test }
+import ./slips { Refusals }
+import ./symmetries { Symmetries }
 import ./tables { Table, illegal }
 
 // 800 positions, which don't fill their last word.
@@ -78,6 +82,19 @@ pub fn random_table(shape: Layout, seed: u64) -> Table {
   })
 
   Table.of(shape, cells)
+}
+
+// No slip is refused, and no position is a copy.
+pub fn whole_scope(shape: Layout) -> Scope {
+  Scope { refusals: Refusals.empty(), symmetries: Symmetries.empty(shape) }
+}
+
+pub fn pack_whole(source: Table, list: RuleList) -> Packed {
+  packing.pack(source, Atlas.new(source.layout), whole_scope(source.layout), list)
+}
+
+pub fn with_refusals(small: Packed, refusals: Refusals) -> Packed {
+  Packed.new(small.layout, Scope { ..small.scope, refusals }, small.list, small.exceptions)
 }
 
 // An empty board, with three outcomes.

@@ -11,7 +11,7 @@ import ./fitting { Fit, Fitter, Scene, Verdicts }
 import ./growing { Trail }
 import ./layout { Layout, Outcome }
 import ./mistakes { Mistakes }
-import ./packed
+import ./packed { Scope }
 import ./parities { Parity }
 import ./ranking { Breadth }
 import ./roster { Roster }
@@ -21,8 +21,10 @@ import ./tables { Table }
 const typical_test_size = 2.0
 
 // A table as bit vectors. `others` has, for each outcome, the legal positions without it.
+// `scope` is only needed for a file's size.
 pub type Search {
   layout: Layout,
+  scope: Scope,
   codec: Codec,
   roster: Roster,
   features: Features,
@@ -31,7 +33,7 @@ pub type Search {
   parity: Parity?,
 }
 
-pub fn Search.new(source: Table, atlas: Atlas, sample_words: Size = 2048) -> Search {
+pub fn Search.new(source: Table, atlas: Atlas, scope: Scope, sample_words: Size = 2048) -> Search {
   roster = Roster.of(source)
   (layout, legal_words) = (source.layout, roster.legal(source))
   features = Features.new(layout, atlas, legal_words, sample_words, roster)
@@ -41,7 +43,7 @@ pub fn Search.new(source: Table, atlas: Atlas, sample_words: Size = 2048) -> Sea
   })
 
   parity = parities.best(layout, roster, features, legal, others)
-  Search { layout, codec: Codec.new(layout), roster, features, legal, others, parity }
+  Search { layout, scope, codec: Codec.new(layout), roster, features, legal, others, parity }
 }
 
 // A rule whose tests are indexes in `Features.all`.
@@ -247,6 +249,6 @@ fn Search.settle(self, take drafts: List<Draft>, plan: Plan, max_rules: Size) ->
 // `gaps` are those between the list's exceptions.
 fn Search.priced(self, drafts: [Draft], plan: Plan, gaps: Gaps) -> Attempt {
   list = RuleList { rules: drafts.map(draft => @rule(draft)), otherwise: plan.otherwise }
-  size = packed.size_without_exceptions(@layout, list) + gaps.table_size(@layout)
+  size = packed.size_without_exceptions(@layout, @scope, list) + gaps.table_size(@layout)
   Attempt { plan, list, exception_count: gaps.count(), size }
 }

@@ -7,7 +7,8 @@ import ./tables { illegal }
 
 // A small `sample_words` makes a small table take the paths that large ones do.
 fn expect_plain_list(source: Table, plan: Plan, max_rules: Size, sample_words: Size) {
-  search = Search.new(source, Atlas.new(source.layout), sample_words)
+  search =
+    Search.new(source, Atlas.new(source.layout), samples.whole_scope(source.layout), sample_words)
   tests = search.features.all.map(feature => feature.test)
   plain = PlainSearch.new(source, tests, sample_words, is_listed: search.roster != :whole)
   expect search.attempt(plan, max_rules).list

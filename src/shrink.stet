@@ -3,11 +3,11 @@ import parallel
 import ./atlas { Atlas }
 import ./copies
 import ./layout { Outcome }
-import ./packed { Packed }
+import ./packed { Packed, Scope }
 import ./packing
 import ./ranking { Breadth }
 import ./search { Attempt, Plan, Search }
-import ./slips { Refusals }
+import ./slips
 import ./symmetries { Symmetries }
 import ./tables { Table, illegal }
 import ./worth
@@ -26,7 +26,7 @@ pub spec fn is_file_for(file: [u8], source: Table) -> Bool {
   packed.decode(file) returns small
     and small.is_faithful(source)
     and small.spares_illegal(source)
-    and small.refusals.are_for(source)
+    and small.scope.refusals.are_for(source)
     and pays_its_way(small, file.size, source)
 }
 
@@ -34,35 +34,26 @@ pub spec fn pays_its_way(small: Packed, size: Int, source: Table) -> Bool {
   opaque
 
   any kept: Table {
-    copies.are_standard_forms(kept, source, small.symmetries) and is_lean(small, size, kept)
+    copies.are_standard_forms(kept, source, small.scope.symmetries) and is_lean(small, size, kept)
   }
 }
 
 // For these standard forms, its rules make a file of this size, and would make a larger one without
 // any one of them.
 pub spec fn is_lean(small: Packed, size: Int, kept: Table) -> Bool {
-  size
-      == packing.file_size(kept, small.list)
-        + packed.refusal_bytes(small.refusals).size
-        + packed.symmetry_bytes(small.symmetries).size
-    and worth.all_pay(kept, small.list)
+  size == packing.file_size(kept, small.scope, small.list)
+    and worth.all_pay(kept, small.scope, small.list)
 }
 
 pub fn shrink(source: Table, max_rules: Size, uses_symmetry: Bool = false) -> Shrunk {
-  claim result.small.is_faithful(source)
-  claim result.small.spares_illegal(source)
+  claim is_file_for(result.file, source)
+  claim packed.decode(result.file) == result.small
   claim if uses_symmetry {
-    copies.are_symmetries_of(result.small.symmetries, source)
+    copies.are_symmetries_of(result.small.scope.symmetries, source)
   } else {
-    result.small.symmetries.is_empty()
-      and result.file.size
-        == packing.file_size(source, result.small.list)
-          + packed.refusal_bytes(result.small.refusals).size
-      and worth.all_pay(source, result.small.list)
+    result.small.scope.symmetries.is_empty()
   }
 
-  claim packed.decode(result.file) == result.small
-  claim is_file_for(result.file, source)
   claim every attempt in result.attempts { result.file.size <= attempt.size }
 
   // These come from the whole table, since a copy may have a slip that its standard form lacks.
@@ -73,44 +64,36 @@ pub fn shrink(source: Table, max_rules: Size, uses_symmetry: Bool = false) -> Sh
     Symmetries.empty(source.layout)
   }
 
-  if symmetries.is_empty() {
-    proof symmetries.all_standard_if_empty(source.layout)
-    return shrink_standard(source, refusals, symmetries, max_rules)
+  scope = Scope { refusals, symmetries }
+  if scope.symmetries.is_empty() {
+    proof scope.symmetries.all_standard_if_empty(source.layout)
+    return shrink_standard(source, scope, max_rules)
   }
 
-  kept = copies.standard_forms(source, symmetries)
-  shrunk = shrink_standard(kept, refusals, symmetries, max_rules)
+  kept = copies.standard_forms(source, scope.symmetries)
+  shrunk = shrink_standard(kept, scope, max_rules)
   proof covers_copies(shrunk.small, kept, source)
   shrunk
 }
 
 // A file that's right for a table's standard forms is right for all of it.
 proof fn covers_copies(small: Packed, kept: Table, source: Table) {
-  require copies.are_symmetries_of(small.symmetries, source),
-    copies.are_standard_forms(kept, source, small.symmetries)
+  require copies.are_symmetries_of(small.scope.symmetries, source),
+    copies.are_standard_forms(kept, source, small.scope.symmetries)
   require small.is_faithful(kept), small.spares_illegal(kept)
   claim small.is_faithful(source) and small.spares_illegal(source)
 
   prove every index in 0..source.layout.position_count {
     source.entry(index) == illegal or small.answer(index) == source.entry(index)
   } by {
-    copies.form_has_same_entry(source, small.symmetries, index)
+    copies.form_has_same_entry(source, small.scope.symmetries, index)
   }
 }
 
 // Takes a table in which only standard forms are legal.
-fn shrink_standard(
-  source: Table,
-  refusals: Refusals,
-  symmetries: Symmetries,
-  max_rules: Size,
-) -> Shrunk {
-  proved require symmetries.fits(source.layout)
-  proved require every index in 0..source.layout.position_count {
-    source.entry(index) == illegal or symmetries.form(source.layout, index) == index
-  }
-
-  claim result.small.refusals == refusals and result.small.symmetries == symmetries
+fn shrink_standard(source: Table, scope: Scope, max_rules: Size) -> Shrunk {
+  proved require scope.holds(source)
+  claim result.small.scope == scope
   claim result.small.is_faithful(source)
   claim result.small.spares_illegal(source)
   claim is_lean(result.small, result.file.size, source)
@@ -118,25 +101,17 @@ fn shrink_standard(
   claim every attempt in result.attempts { result.file.size <= attempt.size }
 
   atlas = Atlas.new(source.layout)
-  search = Search.new(source, atlas)
-  tried = parallel.map(
+  search = Search.new(source, atlas, scope)
+  attempts = parallel.map(
     plans(search, source.layout.outcomes.size),
     plan => search.attempt(plan, max_rules),
   )
 
-  // The search knows nothing of refusals or symmetries, and they add the same to every file.
-  extra = packed.size_of_optional_parts(refusals, symmetries)
-  attempts = tried.map(attempt => Attempt { ..attempt, size: attempt.size + extra })
   best = attempts.min_by(attempt => attempt.size) else panic("there's always a plan")
+  found = packing.pack(source, atlas, scope, best.list)
+  if found.encode().size != best.size { panic("the search was wrong about the file's size") }
 
-  found = packing.pack(source, atlas, best.list)
-  if found.encode().size + extra != best.size {
-    panic("the search was wrong about the file's size")
-  }
-
-  pruned = worth.prune(source, atlas, found)
-  proof pruned.symmetries.all_standard_if_empty(source.layout)
-  small = pruned.with_symmetries(symmetries).with_refusals(refusals)
+  small = worth.prune(source, atlas, found)
   file = small.encode()
   restored = packed.decode(file) catch _ { panic("the file can't be read back") }
   if restored != small { panic("the file doesn't read back the same") }

@@ -12,8 +12,7 @@ import ./measures
 
 // Returns a file's size the slow way, by asking about every position and writing it all out.
 fn plain_size(source: Table, list: RuleList) -> Size {
-  small = packing.pack(source, Atlas.new(source.layout), list)
-  small.with_refusals(slips.find_refusals(source)).encode().size
+  samples.with_refusals(samples.pack_whole(source, list), slips.find_refusals(source)).encode().size
 }
 
 // Shrinks a table, and checks the promises about the result.
@@ -115,7 +114,7 @@ fn expect_parity_found(shape: Layout, allows_slips: Bool, thinning: Int, edit rn
 
   source = Table.of(shape, cells)
   shrunk = shrink(source, [2, 3, 100][rng.below(3)], uses_symmetry: rng.below(3) == 0)
-  kept = copies.standard_forms(source, shrunk.small.symmetries)
+  kept = copies.standard_forms(source, shrunk.small.scope.symmetries)
   expect shrunk.file.size <= symmetric_size(kept, shrunk.small, list)
 }
 
@@ -189,7 +188,7 @@ test "with symmetry, any table keeps the promises, and copies share an exception
 test "so does a chase with two hounds on a board that can be mirrored" {
   set_time_limit(120s)
   small = checked_symmetric_shrink(chase.solve(layout.parse_board("..*..\n.#.#.\n....."), 2))
-  expect small.symmetries.line(small.layout) == "symmetries left_right hound1=hound2"
+  expect small.scope.symmetries.line(small.layout) == "symmetries left_right hound1=hound2"
   expect small.list.rules.size >= 3
 }
 
@@ -221,6 +220,5 @@ fn checked_symmetric_shrink(source: Table) -> Packed {
 
 // Returns the size that a file would have with another list.
 fn symmetric_size(kept: Table, small: Packed, list: RuleList) -> Size {
-  other = packing.pack(kept, Atlas.new(kept.layout), list)
-  other.with_symmetries(small.symmetries).with_refusals(small.refusals).encode().size
+  packing.pack(kept, Atlas.new(kept.layout), small.scope, list).encode().size
 }

@@ -12,8 +12,8 @@ import ./exceptions { Gaps }
 import ./layout { Layout, Outcome, Position, squares_in, turn_in }
 import ./lookups { Lookups }
 import ./meaning
-import ./packed { Packed }
-import ./packing { is_misruled, is_packing_of }
+import ./packed { Packed, Scope }
+import ./packing { file_size, is_misruled, is_packing_of }
 import ./rules { Codec, Rule, RuleList }
 import ./ruling { Ruling, Setting, block_size }
 import ./tables { Table, illegal }
@@ -28,24 +28,29 @@ pub spec fn without(list: RuleList, at: Int) -> RuleList {
 }
 
 // Without any one of its rules, the file would be larger.
-pub spec fn all_pay(source: Table, list: RuleList) -> Bool {
-  every at in 0..list.rules.size {
-    packing.file_size(source, without(list, at)) > packing.file_size(source, list)
-  }
+pub spec fn all_pay(source: Table, scope: Scope, list: RuleList) -> Bool {
+  every at in 0..list.rules.size { pays(source, scope, list, at) }
+}
+
+spec fn pays(source: Table, scope: Scope, list: RuleList, at: Int) -> Bool {
+  require 0 <= at < list.rules.size
+
+  file_size(source, scope, without(list, at)) > file_size(source, scope, list)
 }
 
 // Drops rules until each that's left saves more bytes than it takes.
 pub fn prune(source: Table, atlas: Atlas, take small: Packed) -> Packed {
   proved require atlas.is_for(source.layout), is_packing_of(small, source)
-  claim is_packing_of(result, source) and all_pay(source, result.list)
-  claim packing.file_size(source, result.list) <= packing.file_size(source, small.list)
-  claim if all_pay(source, small.list) { result == small }
+  claim is_packing_of(result, source) and result.scope == small.scope
+  claim all_pay(source, result.scope, result.list)
+  claim file_size(source, result.scope, result.list) <= file_size(source, small.scope, small.list)
+  claim if all_pay(source, small.scope, small.list) { result == small }
 
   var kept = small
   while needless_rule(source, atlas, kept) is some(at) {
     var list = copy kept.list
     _ = list.rules.remove(at)
-    kept = packing.pack(source, atlas, list)
+    kept = packing.pack(source, atlas, kept.scope, list)
   }
 
   kept
@@ -54,11 +59,9 @@ pub fn prune(source: Table, atlas: Atlas, take small: Packed) -> Packed {
 fn needless_rule(source: Table, atlas: Atlas, small: Packed) -> Int? {
   proved require atlas.is_for(source.layout), is_packing_of(small, source)
   claim if result is some(at) {
-    0 <= at < small.list.rules.size
-      and packing.file_size(source, without(small.list, at))
-        <= packing.file_size(source, small.list)
+    0 <= at < small.list.rules.size and not pays(source, small.scope, small.list, at)
   } else {
-    all_pay(source, small.list)
+    all_pay(source, small.scope, small.list)
   }
 
   if small.list.rules.is_empty() { return none }
@@ -66,11 +69,9 @@ fn needless_rule(source: Table, atlas: Atlas, small: Packed) -> Int? {
   (codec, tallies) = (Codec.new(shape), tallies_without(source, atlas, list))
   table_size = Gaps.of(small.exceptions).table_size(shape)
   for at, rule in list.rules {
-    invariant every done in 0..at {
-      packing.file_size(source, without(list, done)) > packing.file_size(source, list)
-    }
+    invariant every done in 0..at { pays(source, small.scope, list, done) }
 
-    proof saving(source, list, at, tallies[at].indexes)
+    proof saving(source, small.scope, list, at, tallies[at].indexes)
     if tallies[at].gaps.table_size(shape) <= table_size + codec.rule_size(rule) { return at }
   }
 

@@ -2,8 +2,8 @@ import random
 import ./rules { Rule }
 import ./samples
 
-fn plain_size(source: Table, atlas: Atlas, list: RuleList) -> Size {
-  packing.pack(source, atlas, list).encode().size
+fn plain_size(source: Table, list: RuleList) -> Size {
+  samples.pack_whole(source, list).encode().size
 }
 
 fn dropped(list: RuleList, at: Size) -> RuleList {
@@ -19,15 +19,13 @@ fn expect_pruned(shape: Layout, seed: u64) {
   var list = samples.random_list(shape, atlas, edit rng)
   list.rules.push(list.rules[0])
   for at, tally in tallies_without(source, atlas, list) {
-    expect tally.gaps == Gaps.of(packing.pack(source, atlas, dropped(list, at)).exceptions)
+    expect tally.gaps == Gaps.of(samples.pack_whole(source, dropped(list, at)).exceptions)
   }
 
-  small = prune(source, atlas, packing.pack(source, atlas, list))
+  small = prune(source, atlas, samples.pack_whole(source, list))
   size = small.encode().size
-  expect small.list.rules.size < list.rules.size and size < plain_size(source, atlas, list)
-  for at in 0..small.list.rules.size {
-    expect plain_size(source, atlas, dropped(small.list, at)) > size
-  }
+  expect small.list.rules.size < list.rules.size and size < plain_size(source, list)
+  for at in 0..small.list.rules.size { expect plain_size(source, dropped(small.list, at)) > size }
 }
 
 test "rules that don't pay are dropped, from any small table" (seed: u64) {

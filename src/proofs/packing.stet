@@ -23,7 +23,7 @@ proof fn listing_up_to(indexes: [Int], source: Table, list: RuleList, end: Int) 
 }
 
 proof fn is_packing(small: Packed, source: Table) {
-  require small.layout == source.layout, small.symmetries.is_empty(), small.refusals.is_empty()
+  require small.layout == source.layout, small.scope.holds(source)
   require every index in 0..source.layout.position_count {
     source.entry(index) == illegal or small.stored_answer(index) == source.entry(index)
   }
@@ -31,8 +31,5 @@ proof fn is_packing(small: Packed, source: Table) {
   require every exception in small.exceptions { is_misruled(source, small.list, exception.index) }
   claim is_packing_of(small, source)
 
-  small.symmetries.all_standard_if_empty(small.layout)
-  indexes = exceptions.indexes_of(small.exceptions)
-
-  only_listing(indexes, source, small.list)
+  only_listing(exceptions.indexes_of(small.exceptions), source, small.list)
 }

@@ -83,12 +83,12 @@ proof fn by_index(set: Block, source: Table, list: RuleList, block: Int) {
 }
 
 // Only the rule's own bytes and the exception table's size change.
-proof fn saving(source: Table, list: RuleList, at: Int, indexes: [Int]) {
+proof fn saving(source: Table, scope: Scope, list: RuleList, at: Int, indexes: [Int]) {
   require 0 <= at < list.rules.size
   require packing.lists_misruled(indexes, source, without(list, at), source.layout.position_count)
 
   spec shape = source.layout
-  claim packing.file_size(source, without(list, at)) - packing.file_size(source, list)
+  claim file_size(source, scope, without(list, at)) - file_size(source, scope, list)
     == exceptions.size_for(exceptions.widths(indexes), shape)
       - exceptions.size_for(exceptions.widths(packing.misruled(source, list)), shape)
       - list.rules[at].bytes(shape).size
