@@ -7,6 +7,7 @@ import ./chase
 import ./checking
 import ./layout { Invalid }
 import ./packed
+import ./probing
 import ./report
 import ./shrink
 import ./tables { Parser, Table }
@@ -132,7 +133,7 @@ fn run_probe(rules_file: cli.File, turn: Str, squares: [Text]) {
   claim never panics
 
   // Nothing goes to standard output unless there's an answer.
-  claim before write(_, _) { report.explanation returned _ }
+  claim before write(_, _) { probing.probe returned _ }
   claim never uses Stdout except [write]
 
   // What's printed begins with the file's outcome for the position that's named.
@@ -148,8 +149,9 @@ fn run_probe(rules_file: cli.File, turn: Str, squares: [Text]) {
   }
 
   small = load(rules_file, packed.decode)
-  write(none, report.explanation(small, turn, squares))
-  if report.slip_warning(small, turn, squares) is some(line) { io.print_error("endrules: {line}") }
+  reply = probing.probe(small, turn, squares)
+  write(none, reply.text)
+  if reply.warning is some(message) { print_message(message) }
 }
 
 fn run_check(rules_file: cli.File, table_file: cli.File) {
@@ -181,9 +183,12 @@ fn run(command: Command) {
   }
 }
 
-// Prints the message on standard error, with any control characters escaped, and returns the code.
+// Prints a line on standard error, with any control characters escaped.
+fn print_message(message: Str) { Log.line("endrules: {system.unquoted_line(message)}") }
+
 fn report_error(exit_code: u8, message: Str) -> u8 {
-  io.report(exit_code, "endrules: {system.unquoted_line(message)}")
+  print_message(message)
+  exit_code
 }
 
 fn main() -> u8 {

@@ -1,12 +1,11 @@
-// What the commands print about a rules file.
+// The words that the commands print about a rules file.
 import unicode
 import ./atlas { Atlas }
 import ./checking { Disagreement }
-import ./layout { Invalid, Layout }
+import ./layout { Layout }
 import ./packed { Packed }
 import ./shrink { Shrunk }
-import ./slips { Refusals, Slip }
-import ./tables { Table, illegal }
+import ./tables { Table }
 
 // Returns a line for each list that was tried, and one about the file that was chosen. If
 // symmetries were looked for, a line about them comes first.
@@ -83,59 +82,27 @@ pub fn exception_lines(small: Packed) -> Text {
   text
 }
 
-// Returns the outcome of the position that's named on one line, and the reason for it on the next.
-// A third names its standard form, if that's another position. Fails if it has a slip that the
-// file refuses.
-pub fn explanation(small: Packed, turn: Str, squares: [Text]) -> Text {
+// Returns a position's outcome on one line, and the reason for it on the next. A third names its
+// standard form, if that's another position.
+pub fn explanation(small: Packed, index: Size) -> Text {
+  proved require index < small.layout.position_count
   claim never panics
-  claim every index in 0..small.layout.position_count {
-    if small.layout.names(index, turn, squares) {
-      if small.scope.refusals.cover(small.layout, index) {
-        fails
-      } else {
-        succeeds and states_outcome(result, small.layout, small.answer(index))
-      }
-    }
-  }
+  claim states_outcome(result, small.layout, small.answer(index))
 
   shape = small.layout
-  found = shape.find_position(turn, squares)
-  if small.scope.refusals.first_in(shape, found) is some(slip) {
-    fail Invalid { message: slip.message(shape, shape.position_at(found).squares) }
-  }
-
-  standard = small.scope.symmetries.standard(shape, found)
+  standard = small.scope.symmetries.standard(shape, index)
   position = shape.position_at(standard)
   atlas = Atlas.for_positions(shape, [standard])
   outcome = small.stored_outcome(atlas, standard)
   reason = match small.list.deciding_rule(atlas, position) {
-    some(index) => "rule {index + 1}: {small.list.rules[index].text(shape)}"
+    some(at) => "rule {at + 1}: {small.list.rules[at].text(shape)}"
     none => "the last line: {shape.outcome_name(small.list.otherwise)} otherwise"
   }
 
   is_exception = outcome != small.list.outcome(atlas, position)
   how = if is_exception { "an exception to" } else { "by" }
-  form = if standard == found { "" } else { "as {shape.position_name(position)}\n" }
+  form = if standard == index { "" } else { "as {shape.position_name(position)}\n" }
   "{shape.outcome_name(outcome)}\n{how} {reason}\n{form}"
-}
-
-// Returns a line for a position with a slip, if the file refuses none and so can't catch it.
-pub fn slip_warning(small: Packed, turn: Str, squares: [Text]) -> Text? {
-  claim never panics
-  claim every index in 0..small.layout.position_count {
-    if small.layout.names(index, turn, squares) {
-      succeeds
-        and (result is not none)
-          == (small.scope.refusals.is_empty()
-            and any slip: Slip { slip.occurs(small.layout, index) })
-    }
-  }
-
-  if not small.scope.refusals.is_empty() { return none }
-  shape = small.layout
-  found = shape.find_position(turn, squares)
-  slip = try Refusals.full().first_in(shape, found)
-  "{slip.message(shape, shape.position_at(found).squares)}, but this rules file catches no slips"
 }
 
 // The text's first line is this outcome's name.
@@ -155,60 +122,4 @@ pub fn difference_line(found: Disagreement, shape: Layout) -> Text {
       "{differ}, and the first is {shape.position_name(shape.position_at(first))}"
     }
   }
-}
-
-// Rule 1, as a user meets it: from a file that `shrink` wrote, `probe` prints the table's outcome
-// for any legal position that's named, and never refuses one.
-pub proof fn probe_tells_the_truth(
-  source: Table,
-  file: [u8],
-  index: Size,
-  turn: Str,
-  squares: [Text],
-) {
-  require shrink.is_file_for(file, source)
-  require index < source.layout.position_count, source.entry(index) != illegal
-  require source.layout.names(index, turn, squares)
-  claim not (explanation(packed.decode(file), turn, squares) fails _)
-  claim states_outcome(
-    explanation(packed.decode(file), turn, squares),
-    source.layout,
-    source.entry(index),
-  )
-
-  packed.decode(file).scope.refusals.spare_legal(source, index)
-}
-
-// From such a file, `probe` refuses a position that has a slip which the table never allows.
-pub proof fn probe_catches_slips(
-  source: Table,
-  file: [u8],
-  slip: Slip,
-  index: Size,
-  turn: Str,
-  squares: [Text],
-) {
-  require shrink.is_file_for(file, source)
-  require index < source.layout.position_count, source.layout.names(index, turn, squares)
-  require slip.occurs(source.layout, index), not slip.is_legal_in(source)
-  require source.layout.pieces.size <= 5 or every other: Slip { not other.is_legal_in(source) }
-  claim explanation(packed.decode(file), turn, squares) fails _
-
-  packed.decode(file).scope.refusals.catch_slip(source, slip, index)
-}
-
-// If `check` finds no difference, `probe` prints the table's outcome for any legal position that's
-// named, whichever table the file came from.
-pub proof fn check_vouches_for_probe(
-  small: Packed,
-  source: Table,
-  index: Size,
-  turn: Str,
-  squares: [Text],
-) {
-  require checking.compare(small, source) is none
-  require index < source.layout.position_count, source.entry(index) != illegal
-  require source.layout.names(index, turn, squares)
-  claim not (explanation(small, turn, squares) fails _)
-  claim states_outcome(explanation(small, turn, squares), source.layout, source.entry(index))
 }

@@ -99,6 +99,10 @@ pub fn Refusals.full() -> Refusals { Refusals { mask: u16.max_value() } }
 pub fn Refusals.is_empty(self) -> Bool { @mask == 0 }
 pub fn Refusals.has(self, slip: Slip) -> Bool { (@mask >> slip.bit()) & 1 == 1 }
 
+// A file from before slips were refused has no refusals, and doesn't say what its game allows. That
+// of a game that allows every slip is no different, so it counts as old too.
+pub fn Refusals.are_old(self) -> Bool { @is_empty() }
+
 // The position with this index has a slip that's refused.
 pub spec fn Refusals.cover(self, shape: Layout, index: Int) -> Bool {
   any slip: Slip { @has(slip) and slip.occurs(shape, index) }
