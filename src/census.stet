@@ -12,6 +12,7 @@ import ./columns { Columns, Window, widest_lead }
 import ./crowding { Crowding, Square, Walks, square_at, square_of }
 import ./layout { Layout }
 import ./relations { Values }
+import ./stores
 
 // A word of each of eight columns.
 type Strip = [u64; 8]
@@ -57,7 +58,7 @@ pub type Census {
 }
 
 pub fn Census.new(layout: Layout, atlas: Atlas, known: Columns) -> Census {
-  require relations.suits(layout)
+  require stores.is_computable(layout)
 
   windows = known.groups.flat_map(group => group.windows)
   var firsts = Firsts { turn: windows[0] }, singles = List<Window>(), pairs = List<Window>()

@@ -184,7 +184,7 @@ pub fn Crowding.retain(self, anchors: Size, test: Compound, edit set: [Chunk]) -
     2 => @retain_with<2>(test, edit set)
     3 => @retain_with<3>(test, edit set)
     4 => @retain_with<4>(test, edit set)
-    else => panic("relations.suits allows no more")
+    else => panic("stores.is_computable allows no more")
   }
 }
 

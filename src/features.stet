@@ -4,14 +4,14 @@ import ./atlas { Atlas }
 import ./bits { Block, Chunk, Dense, Indexed, Sparse, block_words }
 import ./census { Census }
 import ./columns { Columns, Feature, Totals, everything }
-import ./layout { Layout }
 import ./profiles { Profiles }
 import ./ranking { Ranking }
-import ./relations
 import ./roster { Roster }
 import ./rules { Test }
 import ./sieves { Sieves }
 import ./stored { Stored }
+import ./stores { Store }
+import ./tables { Table }
 import ./vectors { Vectors }
 
 // Profiles are quicker than the census for a set with fewer positions than this in each word.
@@ -20,41 +20,43 @@ const thin_word = 16
 pub type Features {
   pub readonly all: List<Feature>,
   pub readonly ranking: Ranking,
+  pub readonly roster: Roster,
   pub readonly sample_words: Size,
   column_count: Size,
   source: Source,
 }
 
-// Where the columns' bits come from.
+// Where the columns' bits come from, in each kind of `Store`.
 type Source = stored(Stored) | computed(Sieves, Census, Profiles?) | listed(Vectors, Profiles)
 
-// Sets have a bit for each of the roster's positions, and only those in `legal` may be asked about.
-pub fn Features.new(
-  layout: Layout,
-  atlas: Atlas,
-  legal: Dense,
-  sample_words: Size,
-  roster: Roster = :whole,
-) -> Features {
+// Sets have a bit for each of the roster's positions, and only legal ones may be asked about.
+pub fn Features.new(table: Table, atlas: Atlas, store: Store, sample_words: Size) -> Features {
+  layout = table.layout
   known = Columns.new(layout, atlas)
-  source = if roster is :listed(indexes) {
-    vectors = Vectors.new(layout, atlas, indexes, known)
-    turned = Profiles.of_vectors(vectors.by_column, legal.size)
-    Source.listed(vectors, turned)
-  } else if relations.suits(layout) {
-    (sieves, counter) = parallel.both_complete(
-      () => Sieves.new(layout, atlas, known.features.map(feature => feature.test)),
-      () => Census.new(layout, atlas, known),
-    )
+  var numbering = Roster.whole
+  source = match store {
+    :stored => Source.stored(Stored.new(layout, atlas, table.legal(), known))
+    :computed(has_profiles) => {
+      (sieves, counter) = parallel.both_complete(
+        () => Sieves.new(layout, atlas, known.features.map(feature => feature.test)),
+        () => Census.new(layout, atlas, known),
+      )
 
-    turned = if profiles.suits(layout) { some(Profiles.new(known, sieves)) } else { none }
-    Source.computed(sieves, counter, turned)
-  } else {
-    Source.stored(Stored.new(layout, atlas, legal, known))
+      turned = if has_profiles { some(Profiles.new(known, sieves)) } else { none }
+      Source.computed(sieves, counter, turned)
+    }
+    :listed => {
+      indexes = roster.legal_indexes(table)
+      vectors = Vectors.new(layout, atlas, indexes, known)
+      turned = Profiles.of_vectors(vectors.by_column, indexes.size.ceil_div(bits.word_bits))
+      numbering = :listed(indexes)
+      Source.listed(vectors, turned)
+    }
   }
 
   Features {
     ranking: Ranking.new(known),
+    roster: numbering,
     sample_words,
     column_count: known.size,
     all: known.features,

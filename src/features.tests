@@ -1,22 +1,30 @@
 import ./board { Board }
 import ./chase
 import ./samples
-import ./tables { Table, illegal }
+import ./tables { illegal }
 
 // Compares every vector and count with the plain version, which tests one position at a time.
-fn expect_plain_answers(source: Table, is_in_set: fn(Int) -> Bool, roster: Roster = :whole) {
+fn expect_plain_answers(source: Table, is_in_set: fn(Int) -> Bool, store: Store = :stored) {
   atlas = Atlas.new(source.layout)
-  features = Features.new(source.layout, atlas, roster.legal(source), 2048, roster)
+  features = Features.new(source, atlas, store, 2048)
 
-  size = if roster is :listed(indexes) { indexes.size } else { source.layout.position_count }
+  size = if features.roster is :listed(indexes) {
+    indexes.size
+  } else {
+    source.layout.position_count
+  }
+
   members = List.filled_by(size, bit => {
-    u8(Int(source.cell(roster.index(bit)) != illegal and is_in_set(bit)))
+    u8(Int(source.cell(features.roster.index(bit)) != illegal and is_in_set(bit)))
   })
 
   dense = bits.select(members, member => member == 1)
   set = bits.sparse(dense.size, word => dense[word])
   positions = List
-    .filled_by(members.size, index => (index, source.layout.position_at(roster.index(index))))
+    .filled_by(
+      members.size,
+      index => (index, source.layout.position_at(features.roster.index(index))),
+    )
     .filter(((index, _)) => members[index] == 1)
   totals = features.totals(set)
   for at, feature in features.all {
@@ -65,6 +73,6 @@ test "they agree on listed positions, with several pages of profiles or several 
     each((samples.open_layout(3, 2, 5, turns: 2), 70), (samples.open_layout(9, 8, 2, turns: 16), 9))
   cells = List.filled_by(shape.position_count, index => if index % step == 0 { 0 } else { illegal })
   source = Table.of(shape, cells)
-  expect Roster.of(source) is :listed(_)
-  expect_plain_answers(source, bit => bit % 7 < 2, Roster.of(source))
+  expect stores.choose(source) == :listed
+  expect_plain_answers(source, bit => bit % 7 < 2, :listed)
 }

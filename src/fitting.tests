@@ -1,6 +1,7 @@
 import ./atlas { Atlas }
 import ./layout { Layout, Position }
 import ./growing { Trail }
+import ./samples
 
 fn shape(side: Int) -> Layout {
   row = ".".repeat(side) + "\n"
@@ -10,8 +11,7 @@ fn shape(side: Int) -> Layout {
 // Fits a rule to the positions that `is_fix` picks, from some tests or else from nothing.
 fn fitted(shape: Layout, start: [Str], test_cost: F64, is_fix: fn(Position) -> Bool) -> List<Text> {
   cells = List.filled_by(shape.position_count, index => u8(Int(is_fix(shape.position_at(index)))))
-  all = bits.select(cells, _ => true)
-  features = Features.new(shape, Atlas.new(shape), all, 2048)
+  features = Features.new(samples.uniform_table(shape), Atlas.new(shape), :stored, 2048)
   wrong = Indexed.new(bits.select(cells, cell => cell == 1))
   others = Indexed.new(bits.select(cells, cell => cell == 0))
   fitter = Fitter { features, scene: Scene { wrong, others }, test_cost }

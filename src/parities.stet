@@ -8,7 +8,6 @@ import ./bits { Dense, Indexed }
 import ./features { Features }
 import ./layout { Layout, Outcome }
 import ./measures { Measure }
-import ./roster { Roster }
 import ./rules { Rule, Test }
 
 // How many legal positions have each outcome, among those with one turn and one color.
@@ -19,15 +18,10 @@ pub type Parity { measure: Measure, cells: List<List<Cell>> }
 
 // Returns the first of the pairs that would get the most positions right, if there's any pair.
 // `others` has, for each outcome, the legal positions without it.
-pub fn best(
-  layout: Layout,
-  roster: Roster,
-  features: Features,
-  legal: Indexed,
-  others: [Indexed],
-) -> Parity? {
+pub fn best(layout: Layout, features: Features, legal: Indexed, others: [Indexed]) -> Parity? {
   per_turn = layout.position_count / layout.turns.size
-  starts = List.filled_by(layout.turns.size + 1, turn => roster.bits_before(turn * per_turn))
+  starts =
+    List.filled_by(layout.turns.size + 1, turn => features.roster.bits_before(turn * per_turn))
   colors = measures.all(layout).filter(measure => measure is :color(_, _))
   parities = parallel.map(colors, measure => {
     cells = List.filled_by(2, value => {

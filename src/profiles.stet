@@ -17,10 +17,6 @@ const batch_positions = 2048 - 2 * word_bits
 const prefetch_distance = 32
 const words_per_job = 128
 
-// A table with many outcomes has thin sets, and enough of them to repay making the profiles. With
-// more than three pieces they'd take too much memory.
-pub fn suits(layout: Layout) -> Bool { layout.pieces.size == 3 and layout.outcomes.size > 4 }
-
 // `pages[i]` has the columns from `first + 512 * i` on, and ends with a profile that's all zeros.
 // A position's profile is at the bits of its number that are in `mask`.
 pub type Profiles { first: Size, mask: Size, pages: List<List<Profile>> }

@@ -15,14 +15,6 @@ import ./measures { Measure }
 // Where a square's six bits are in an index. The last piece's are at 0.
 pub type Shift = Int where 0 <= it <= 54
 
-// Some loops are unrolled for each number of pieces. One more would be 2^36 positions for each
-// turn.
-const most_pieces = 5
-
-pub fn suits(layout: Layout) -> Bool {
-  layout.board.size() == bits.word_bits and 2 <= layout.pieces.size <= most_pieces
-}
-
 // A relation, and the pieces that it's applied to. A position's word in the tables is at `start`
 // plus two fields of its index, whose masks are 0 if the relation has no piece there.
 pub data Atom {

@@ -6,27 +6,18 @@
 import ./bits { Chunk, Dense }
 import ./exceptions { Gaps }
 import ./layout { Outcome }
-import ./relations
 import ./tables { Table }
 
 // `listed` has the index for each bit.
 pub type Roster = whole | listed(List<Size>)
 
-// A table's legal positions are listed if they're at most one in this many. With more of them that
-// could take more memory, above all on 64 squares, where a whole table's columns aren't stored.
-const sparseness = 8
-const sparseness_on_64_squares = 80
-
-pub fn Roster.of(source: Table) -> Roster {
-  least = if relations.suits(source.layout) { sparseness_on_64_squares } else { sparseness }
-  if source.legal_count() > source.layout.position_count / least { return :whole }
-
+pub fn legal_indexes(source: Table) -> List<Size> {
   var indexes = List<Size>()
   for word in 0..source.word_count() {
     Chunk { word, bits: source.legal_in(word) }.each_index(index => indexes.push(index))
   }
 
-  :listed(indexes)
+  indexes
 }
 
 pub fn Roster.legal(self, source: Table) -> Dense {

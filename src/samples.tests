@@ -25,6 +25,11 @@ pub fn small_layout() -> Layout {
 // Any bytes stand for a table of 162 positions, by repeating.
 pub fn table_from(bytes: [u8]) -> Table { striped_table(small_layout(), bytes) }
 
+// Every position is legal, and has the first outcome.
+pub fn uniform_table(shape: Layout) -> Table {
+  Table.of(shape, List.filled(shape.position_count, u8(0)))
+}
+
 // The layout has to have three outcomes.
 pub fn striped_table(shape: Layout, bytes: [u8]) -> Table {
   cells = List.filled_by(shape.position_count, index => {

@@ -14,8 +14,8 @@ import ./mistakes { Mistakes }
 import ./packed { Scope }
 import ./parities { Parity }
 import ./ranking { Breadth }
-import ./roster { Roster }
 import ./rules { Codec, Rule, RuleList }
+import ./stores
 import ./tables { Table }
 
 const typical_test_size = 2.0
@@ -26,7 +26,6 @@ pub type Search {
   layout: Layout,
   scope: Scope,
   codec: Codec,
-  roster: Roster,
   features: Features,
   legal: Indexed,
   others: List<Indexed>,
@@ -34,16 +33,15 @@ pub type Search {
 }
 
 pub fn Search.new(source: Table, atlas: Atlas, scope: Scope, sample_words: Size = 2048) -> Search {
-  roster = Roster.of(source)
-  (layout, legal_words) = (source.layout, roster.legal(source))
-  features = Features.new(layout, atlas, legal_words, sample_words, roster)
-  legal = Indexed.new(legal_words)
+  layout = source.layout
+  features = Features.new(source, atlas, stores.choose(source), sample_words)
+  legal = Indexed.new(features.roster.legal(source))
   others = parallel.filled_by(layout.outcomes.size, outcome => {
-    Indexed.new(roster.without_outcome(source, Outcome(outcome)))
+    Indexed.new(features.roster.without_outcome(source, Outcome(outcome)))
   })
 
-  parity = parities.best(layout, roster, features, legal, others)
-  Search { layout, scope, codec: Codec.new(layout), roster, features, legal, others, parity }
+  parity = parities.best(layout, features, legal, others)
+  Search { layout, scope, codec: Codec.new(layout), features, legal, others, parity }
 }
 
 // A rule whose tests are indexes in `Features.all`.
@@ -99,7 +97,7 @@ fn Search.offer(
   covered = fitter.take_covered(edit fit)
   flips = covered.flips()
   fit.covered = covered
-  gaps = mistakes.gaps_after(@roster, flips)
+  gaps = mistakes.gaps_after(@features.roster, flips)
   Offer { size: @codec.rule_size(@rule(draft)) + gaps.table_size(@layout), draft, flips, gaps }
 }
 
@@ -165,7 +163,7 @@ fn Search.revise(self, drafts: [Draft], otherwise: Outcome) -> (List<Draft>, Mis
   var wrong_below = copy @others[otherwise].words
   var reaching = copy @legal, wrong = copy wrong_below
   var decided = drafts.map(draft => @decide(edit reaching, edit wrong, draft))
-  var mistakes = Mistakes.new(@roster, wrong), bottom_up = List<Draft>()
+  var mistakes = Mistakes.new(@features.roster, wrong), bottom_up = List<Draft>()
   for draft in reverse drafts {
     freed = decided.pop() else panic("each rule has a set")
     var flips = Sparse()
@@ -177,7 +175,7 @@ fn Search.revise(self, drafts: [Draft], otherwise: Outcome) -> (List<Draft>, Mis
       }
     })
 
-    mistakes.flip(flips, mistakes.gaps_after(@roster, flips))
+    mistakes.flip(flips, mistakes.gaps_after(@features.roster, flips))
 
     offer = @revised_rule(reaching.words, mistakes, draft) else continue
     mistakes.flip(offer.flips, offer.gaps)
@@ -231,7 +229,7 @@ pub fn Search.attempt(self, plan: Plan, max_rules: Size) -> Attempt {
 
   var wrong = copy @others[plan.otherwise].words
   for draft in reverse drafts { @overrule(edit wrong, draft) }
-  start = @priced(drafts, plan, Mistakes.new(@roster, wrong).gaps)
+  start = @priced(drafts, plan, Mistakes.new(@features.roster, wrong).gaps)
   is_better = (start.size, drafts.size) < (grown.size, grown.list.rules.size)
   if is_better { @settle(drafts, plan, max_rules) } else { grown }
 }

@@ -10,7 +10,7 @@ fn expect_plain_list(source: Table, plan: Plan, max_rules: Size, sample_words: S
   search =
     Search.new(source, Atlas.new(source.layout), samples.whole_scope(source.layout), sample_words)
   tests = search.features.all.map(feature => feature.test)
-  plain = PlainSearch.new(source, tests, sample_words, is_listed: search.roster != :whole)
+  plain = PlainSearch.new(source, tests, sample_words, is_listed: search.features.roster != :whole)
   expect search.attempt(plan, max_rules).list
     == plain.list(plan.otherwise, F64(plan.breadth), max_rules)
 }
@@ -40,7 +40,7 @@ test "it finds the plain version's rules among a few legal positions" (seed: u64
   var rng = random.new(seed)
   shape = [samples.open_layout(3, 3, 3, turns: 4), samples.chess_sized(2)][rng.below(2)]
   source = samples.sparse_table(shape, rng.below(150), edit rng)
-  expect Roster.of(source) is :listed(_)
+  expect stores.choose(source) == :listed
   plan = Plan { otherwise: u8(seed % 3), breadth: 1 + Int(seed % 2) }
   expect_plain_list(source, plan, 4, 1 + sample % 4)
 }

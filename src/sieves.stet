@@ -8,6 +8,7 @@ import ./layout { Layout }
 import ./measures { Measure }
 import ./relations { Atom, Relations }
 import ./rules { Test }
+import ./stores
 
 // Where in an index the squares of the last three pieces are.
 const by_bit = 0
@@ -35,7 +36,7 @@ pub type Sieves {
 }
 
 pub fn Sieves.new(layout: Layout, atlas: Atlas, tests: [Test]) -> Sieves {
-  require relations.suits(layout)
+  require stores.is_computable(layout)
 
   var known = Relations.new(layout, atlas)
   sieves = tests.map(test => {

@@ -4,7 +4,7 @@ import ./samples
 
 test "a sample of a large set scores about as the whole set does" {
   small = Layout.parse("turns w b\npieces x y\noutcomes w=win\nboard\n" + "....\n".repeat(4))
-  features = Features.new(small, Atlas.new(small), List.filled(8, u64.max_value()), 2048)
+  features = Features.new(samples.uniform_table(small), Atlas.new(small), :stored, 2048)
 
   // Every eighth chunk is from the same word, so a sample at a fixed stride would see only that
   // one.
@@ -23,7 +23,12 @@ test "a tally that's flipped or narrowed is the same as a new one" (
 ) {
   shape = samples.chess_sized(2)
   var words = List.filled(24, u64(0)), tally = Tallied.new([])
-  features = Features.new(shape, Atlas.new(shape), [], 1 + sample_words % 24)
+  features = Features.new(
+    samples.uniform_table(shape),
+    Atlas.new(shape),
+    :computed(false),
+    1 + sample_words % 24,
+  )
   for round, changes in rounds {
     before = copy words
     for (word, positions) in changes { words[word % 24] ^= u64(positions % 8) << 20 }
