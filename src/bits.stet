@@ -1,11 +1,12 @@
-// Sets of positions as bit vectors. The position with index i is bit i % 64 of word i / 64.
+// Sets of positions as bit vectors. Position number i is bit i % 64 of word i / 64. That number is
+// its index in the table, except in a search whose roster lists the legal ones (roster.stet).
 
 pub const word_bits = 64
 
-// A set with a word for every 64 positions of its table.
+// A set with a word for every 64 positions.
 pub type Dense = List<u64>
 
-// 64 words. On a board of 64 squares, that's every placement of the last two pieces.
+// 64 words. For a whole table on 64 squares, that's every placement of the last two pieces.
 pub type Block = [u64; 64]
 pub const block_words = 64
 
@@ -21,6 +22,13 @@ pub inline fn select(cells: [u8], is_wanted: fn(u8) -> Bool) -> Dense {
     for lane, cell in chunk { bits |= u64(Int(is_wanted(cell))) << lane }
     bits
   })
+}
+
+// Returns the positions whose numbers are below `end`.
+pub fn below(end: Size) -> Dense {
+  var set = List.filled(end / word_bits, u64.max_value())
+  if end % word_bits > 0 { set.push((u64(1) << (end % word_bits)) - 1) }
+  set
 }
 
 // Returns the set whose words are `bits_at(0)` and so on.

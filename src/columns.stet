@@ -4,8 +4,9 @@
 // the one before it, or the opposite of that. So one population count for each column scores them
 // all.
 import ./atlas { Atlas }
+import ./bits
 import ./board { Gait }
-import ./layout { Layout }
+import ./layout { Layout, Position }
 import ./measures { Inputs, Measure, Range }
 import ./rules { Relation, Test }
 
@@ -26,8 +27,41 @@ pub data Feature { test: Test, column: Size, is_one_value: Bool, is_negated: Boo
 
 pub fn Feature.negated(self) -> Feature { Feature { ..self, is_negated: not @is_negated } }
 
+// A test's positions are those in column `upper` and not in `lower`, or with `flip` all the others.
+// If there's nothing to take away, `lower_mask` is 0, and `lower` is `upper` again.
+pub data Bounds { upper: Size, lower: Size, lower_mask: u64, flip: u64 }
+
+// Its columns are numbered from `first`.
+pub inline fn Feature.bounds(self, first: Size = 0) -> Bounds {
+  Bounds {
+    upper: @column - first,
+    lower: @column - first - Int(@is_one_value),
+    lower_mask: bits.all_if(@is_one_value),
+    flip: bits.all_if(@is_negated),
+  }
+}
+
+// Returns the positions of a word that pass, given that word of each of the two columns.
+pub inline fn Bounds.passing(self, upper: u64, lower: u64) -> u64 {
+  (upper & ~(lower & @lower_mask)) ^ @flip
+}
+
 // A measure's columns. Column `first + k` is for "at most `low + k`", for k in 0..size.
 pub data Window { measure: Measure, low: Int, size: Size, first: Size }
+
+// Puts each position in the column for its value, and then merges each column into the next. That
+// takes one spare column after the window's own.
+pub fn Window.fill(self, atlas: Atlas, positions: [Position], edit row: [u64]) {
+  edit filled = row[..@size + 1]
+  filled.fill(0)
+  for lane, position in positions {
+    // A value beyond the window is on the same side of every threshold as the window's end is.
+    column = (@measure.value(atlas, position) - @low).clamp(0, @size)
+    filled[column] |= u64(1) << lane
+  }
+
+  for column in 1..filled.size { filled[column] |= filled[column - 1] }
+}
 
 // The windows of the measures that have the same inputs, whose columns are side by side.
 pub data Group { inputs: Inputs, windows: List<Window> }

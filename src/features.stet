@@ -1,7 +1,7 @@
 // Applies a search's tests to sets of positions. A test is named by its index in `Features.all`.
 import parallel
 import ./atlas { Atlas }
-import ./bits { Block, Chunk, Dense, Indexed, Sparse, block_words }
+import ./bits { Block, Chunk, Indexed, Sparse, word_bits }
 import ./census { Census }
 import ./columns { Columns, Feature, Totals, everything }
 import ./profiles { Profiles }
@@ -48,7 +48,7 @@ pub fn Features.new(table: Table, atlas: Atlas, store: Store, sample_words: Size
     :listed => {
       indexes = roster.legal_indexes(table)
       vectors = Vectors.new(layout, atlas, indexes, known)
-      turned = Profiles.of_vectors(vectors.by_column, indexes.size.ceil_div(bits.word_bits))
+      turned = Profiles.of_vectors(vectors.by_column, indexes.size.ceil_div(word_bits))
       numbering = :listed(indexes)
       Source.listed(vectors, turned)
     }
@@ -109,14 +109,7 @@ pub inline fn Features.each_block(
   visit: fn(Size, Block),
 ) {
   match @source {
-    :stored(stored) => {
-      for run in stored.select(dense, sparse, @chosen(tests, failed))
-          .chunks_by(chunk => chunk.word / block_words) {
-        var block = [u64(0); 64]
-        for chunk in run { block[chunk.word % block_words] = chunk.bits }
-        visit(run[0].word - run[0].word % block_words, block)
-      }
-    }
+    :stored(stored) => stored.each_block(dense, sparse, @chosen(tests, failed), visit)
     :listed(vectors, _) => vectors.each_block(dense, sparse, @chosen(tests, failed), visit)
     :computed(sieves, _, _) => sieves.each_block(sieves.stack(tests, failed), dense, sparse, visit)
   }

@@ -1,10 +1,9 @@
-// The columns turned on their side: each placement of the pieces has a profile, with a bit for
-// every column. A thin set, with a few positions in each word, is quicker to count this way. It
-// only takes adding up its profiles, 512 columns at once.
+// The columns turned on their side: each position has a profile, with a bit for every column. A
+// thin set, with a few positions in each word, is quicker to count this way. It only takes adding
+// up its profiles, 512 columns at once.
 import cpu/simd512
 import ./bits { Block, Chunk, Dense, Sparse, word_bits }
 import ./columns { Columns, everything }
-import ./layout { Layout }
 import ./sieves { Sieves }
 
 type Profile = [u64; 8]
@@ -18,12 +17,14 @@ const prefetch_distance = 32
 const words_per_job = 128
 
 // `pages[i]` has the columns from `first + 512 * i` on, and ends with a profile that's all zeros.
-// A position's profile is at the bits of its number that are in `mask`.
-pub type Profiles { first: Size, mask: Size, pages: List<List<Profile>> }
+// If the sides share their profiles, a page has one for each placement of the pieces, and otherwise
+// one for each position.
+pub type Profiles { first: Size, is_shared: Bool, pages: List<List<Profile>> }
 
 const placements = 64 * 64 * 64
 
-// The sides share their profiles, so these leave out the columns that depend on the turn.
+// These are for a whole table of three pieces on 64 squares. The sides share them, so they leave
+// out the columns that depend on the turn.
 pub fn Profiles.new(known: Columns, sieves: Sieves) -> Profiles {
   // Each column has a test that is just that column, or its opposite.
   var tests = List<(Size, Bool)?>.filled(known.size, none)
@@ -35,7 +36,7 @@ pub fn Profiles.new(known: Columns, sieves: Sieves) -> Profiles {
   pages = tests[first..].chunks(profile_columns).filter(page => page.any(test => test is not none))
   Profiles {
     first,
-    mask: placements - 1,
+    is_shared: true,
     pages: pages.map(page => new_page(placements / word_bits, page.size, (column, set) => {
       (test, is_negated) = page[column] else return []
       sieves.narrow(set, test, is_negated)
@@ -51,7 +52,7 @@ pub fn Profiles.of_vectors(vectors: [Dense], words: Size) -> Profiles {
     new_page(words, page.size, (column, set) => bits.narrow(set, word => page[column][word]))
   })
 
-  Profiles { first, mask: layout.max_positions - 1, pages }
+  Profiles { first, is_shared: false, pages }
 }
 
 // `narrow` has to return the positions of a set that are in one of the page's columns.
@@ -103,11 +104,21 @@ simd fn transpose(edit rows: [Profile; 64]) {
 
 // Adds how many of a set's positions are in each column that has been turned.
 pub simd fn Profiles.add_counts(self, set: [Chunk], edit totals: [i32]) {
+  if @is_shared {
+    @add_by(set, edit totals, position => position % placements)
+  } else {
+    @add_by(set, edit totals, position => position)
+  }
+}
+
+// `place_of` says where in a page a position's profile is.
+inline fn Profiles.add_by(self, set: [Chunk], edit totals: [i32], place_of: fn(Size) -> Size) {
   var batch = [u32(0); 2048], done = 0
   while done < set.size {
     var size = 0
     while done < set.size and size < batch_positions {
-      size = list_placements(set[done], @mask, size, edit batch)
+      start = u32(place_of(set[done].word * word_bits))
+      size = list_places(set[done].bits, start, size, edit batch)
       done += 1
     }
 
@@ -119,18 +130,17 @@ pub simd fn Profiles.add_counts(self, set: [Chunk], edit totals: [i32]) {
   }
 }
 
-// Writes a chunk's placements from `size` on, and returns where they end. It writes four at a time,
-// with junk after the last, so that most chunks take the same branches.
-inline fn list_placements(chunk: Chunk, mask: Size, size: Size, edit batch: [u32; 2048]) -> Size {
-  start = u32((chunk.word * word_bits) & mask)
-  var rest = chunk.bits, at = size
+// Writes the places of a word's profiles from `size` on, and returns where they end. It writes four
+// at a time, with junk after the last, so that most words take the same branches.
+inline fn list_places(positions: u64, start: u32, size: Size, edit batch: [u32; 2048]) -> Size {
+  var rest = positions, at = size
   loop {
     edit four = batch[at..][..4]
     (four[0], rest) = (start + u32(rest.trailing_zeros()), rest & (rest -% 1))
     (four[1], rest) = (start + u32(rest.trailing_zeros()), rest & (rest -% 1))
     (four[2], rest) = (start + u32(rest.trailing_zeros()), rest & (rest -% 1))
     (four[3], rest) = (start + u32(rest.trailing_zeros()), rest & (rest -% 1))
-    if rest == 0 { return size + chunk.bits.count_ones() }
+    if rest == 0 { return size + positions.count_ones() }
     at += 4
   }
 }

@@ -1,5 +1,6 @@
 import ./atlas { Atlas }
 import ./census { Census }
+import ./layout { Layout }
 import ./samples
 
 test "profiles give the census's counts, in one batch or several, and on two pages" {

@@ -22,7 +22,7 @@ pub fn legal_indexes(source: Table) -> List<Size> {
 
 pub fn Roster.legal(self, source: Table) -> Dense {
   :listed(indexes) = self else return source.legal()
-  bits.select(List.filled(indexes.size, u8(0)), _ => true)
+  bits.below(indexes.size)
 }
 
 // Returns the legal positions that don't have this outcome.

@@ -5,8 +5,8 @@
 // pieces, so most groups are small enough to stay in the cache.
 import parallel
 import ./atlas { Atlas }
-import ./bits { Chunk, Dense, Indexed, Sparse, word_bits }
-import ./columns { Columns, Feature, Group, Window, everything }
+import ./bits { Block, Chunk, Dense, Indexed, Sparse, block_words, word_bits }
+import ./columns { Bounds, Columns, Feature, Group, everything }
 import ./layout { Layout, Position }
 import ./measures { Inputs }
 
@@ -53,7 +53,7 @@ fn Rows.new(layout: Layout, atlas: Atlas, legal: Dense, group: Group) -> Rows {
     for at in 0..part.size by row_size {
       list_positions(layout, first_words[(start + at) / row_size], edit positions)
       for window in group.windows {
-        fill(window, atlas, positions, edit part[at + window.first - group.first()..])
+        window.fill(atlas, positions, edit part[at + window.first - group.first()..])
       }
     }
   })
@@ -113,38 +113,23 @@ fn list_positions(layout: Layout, word: Size, edit positions: [Position]) {
   }
 }
 
-// Puts each position in the column for its value, and then merges each column into the next.
-pub fn fill(window: Window, atlas: Atlas, positions: [Position], edit row: [u64]) {
-  edit filled = row[..window.size + 1]
-  filled.fill(0)
-  for lane, position in positions {
-    // A value beyond the window is on the same side of every threshold as the window's end is.
-    column = (window.measure.value(atlas, position) - window.low).clamp(0, window.size)
-    filled[column] |= u64(1) << lane
-  }
-
-  for column in 1..filled.size { filled[column] |= filled[column - 1] }
-}
-
 fn Stored.rows_of(self, feature: Feature) -> read Rows {
   @groups[@groups.partition_point(group => group.first <= feature.column) - 1]
 }
 
 // Returns the positions of a set that pass a test.
 pub fn Stored.narrow(self, set: [Chunk], feature: Feature) -> Sparse {
-  flip = bits.all_if(feature.is_negated)
-  if feature.column == everything { return bits.narrow(set, _ => ~flip) }
+  if feature.column == everything {
+    return bits.narrow(set, _ => bits.all_if(not feature.is_negated))
+  }
 
   rows = @rows_of(feature)
-  (starts, words) = (rows.starts[..], rows.words[..])
-  upper = feature.column - rows.first
-  lower = upper - Int(feature.is_one_value)
-  lower_mask = bits.all_if(feature.is_one_value)
+  (starts, words, test) = (rows.starts[..], rows.words[..], feature.bounds(rows.first))
   var ahead = prefetch_distance
   bits.narrow(set, word => {
-    if set.get(ahead) is some(later) { words.prefetch(starts[later.word] + upper) }
+    if set.get(ahead) is some(later) { words.prefetch(starts[later.word] + test.upper) }
     ahead += 1
-    (words[starts[word] + upper] & ~(words[starts[word] + lower] & lower_mask)) ^ flip
+    test.passing(words[starts[word] + test.upper], words[starts[word] + test.lower])
   })
 }
 
@@ -152,19 +137,34 @@ pub fn Stored.narrow(self, set: [Chunk], feature: Feature) -> Sparse {
 // legal position may pass a test, and a bit for each in which some may fail it.
 inline fn Stored.each_summary(self, feature: Feature, visit: fn(Size, u64, u64)) {
   rows = @rows_of(feature)
-  upper = feature.column - rows.first
-  (lower, lower_mask) = (upper - Int(feature.is_one_value), bits.all_if(feature.is_one_value))
+  Bounds { upper, lower, lower_mask, flip } = feature.bounds(rows.first)
   (any, all, any_lower, all_lower) =
     (rows.any[upper][..], rows.all[upper][..], rows.any[lower][..], rows.all[lower][..])
   for at in 0..any.size {
     (inside, outside) =
       (any[at] & ~(all_lower[at] & lower_mask), ~all[at] | (any_lower[at] & lower_mask))
-    if feature.is_negated { visit(at, outside, inside) } else { visit(at, inside, outside) }
+    if flip != 0 { visit(at, outside, inside) } else { visit(at, inside, outside) }
+  }
+}
+
+// Calls visit with the positions in either set that pass some tests, a block at a time, and with
+// the number of the block's first word.
+pub inline fn Stored.each_block(
+  self,
+  a: Indexed,
+  b: Indexed,
+  features: [Feature],
+  visit: fn(Size, Block),
+) {
+  for run in @select(a, b, features).chunks_by(chunk => chunk.word / block_words) {
+    var block = [u64(0); 64]
+    for chunk in run { block[chunk.word % block_words] = chunk.bits }
+    visit(run[0].word - run[0].word % block_words, block)
   }
 }
 
 // Returns the positions in either set that pass some tests. Only legal ones may be in the sets.
-pub simd fn Stored.select(self, a: Indexed, b: Indexed, features: [Feature]) -> Sparse {
+simd fn Stored.select(self, a: Indexed, b: Indexed, features: [Feature]) -> Sparse {
   if features.any(feature => feature.column == everything and feature.is_negated) { return [] }
   telling = features.filter(feature => feature.column != everything)
   var possible = List.filled_by(a.occupied.size, at => a.occupied[at] | b.occupied[at])

@@ -1,10 +1,9 @@
-// The columns of a table with few legal positions, each as a plain vector over those alone.
+// The columns of a table with few legal positions, each as one vector over those alone.
 import parallel
 import ./atlas { Atlas }
 import ./bits { Block, Chunk, Dense, Indexed, Sparse, block_words, word_bits }
-import ./columns { Columns, Feature, Group, everything }
+import ./columns { Bounds, Columns, Feature, Group, everything }
 import ./layout { Layout }
-import ./stored
 
 // Each vector is padded to whole blocks. Those up to `everything` have no position, or all of them.
 pub type Vectors { pub readonly by_column: List<Dense> }
@@ -35,7 +34,7 @@ fn group_vectors(
   for word, part in indexes.chunks(word_bits).list() {
     positions = part.map(index => layout.position_at(index))
     for window in group.windows {
-      stored.fill(window, atlas, positions, edit row[window.first - group.first()..])
+      window.fill(atlas, positions, edit row[window.first - group.first()..])
     }
 
     for column, edit vector in vectors { vector[word] = row[column] }
@@ -44,22 +43,18 @@ fn group_vectors(
   vectors
 }
 
-// A test's positions are those in `upper` and not in `lower`, or with `flip` all the others.
-data Bounds { upper: [u64], lower: [u64], flip: u64 }
+// A test's bounds, with their two vectors.
+data TestVectors { bounds: Bounds, upper: [u64], lower: [u64] }
 
-fn Vectors.bounds(self, feature: Feature) -> Bounds {
-  lower = if feature.is_one_value { feature.column - 1 } else { everything - 1 }
-  Bounds {
-    upper: @by_column[feature.column],
-    lower: @by_column[lower],
-    flip: bits.all_if(feature.is_negated),
-  }
+fn Vectors.for_test(self, feature: Feature) -> TestVectors {
+  bounds = feature.bounds()
+  TestVectors { bounds, upper: @by_column[bounds.upper], lower: @by_column[bounds.lower] }
 }
 
 // Returns the positions of a set that pass a test.
 pub fn Vectors.narrow(self, set: [Chunk], feature: Feature) -> Sparse {
-  Bounds { upper, lower, flip } = @bounds(feature)
-  bits.narrow(set, word => (upper[word] & ~lower[word]) ^ flip)
+  TestVectors { bounds, upper, lower } = @for_test(feature)
+  bits.narrow(set, word => bounds.passing(upper[word], lower[word]))
 }
 
 // Calls visit with the positions in either set that pass some tests, a block at a time, and with
@@ -71,7 +66,7 @@ pub inline fn Vectors.each_block(
   features: [Feature],
   visit: fn(Size, Block),
 ) {
-  tests = features.map(feature => @bounds(feature))
+  tests = features.map(feature => @for_test(feature))
   for first in 0..a.words.size by block_words {
     if a.occupied[first / block_words] | b.occupied[first / block_words] == 0 { continue }
     var block = [u64(0); 64]
@@ -79,7 +74,7 @@ pub inline fn Vectors.each_block(
     for k in 0..64 { block[k] = in_a[k] | in_b[k] }
     for test in tests {
       (upper, lower) = (test.upper[first..][..64], test.lower[first..][..64])
-      for k in 0..64 { block[k] &= (upper[k] & ~lower[k]) ^ test.flip }
+      for k in 0..64 { block[k] &= test.bounds.passing(upper[k], lower[k]) }
       if bits.is_empty(block) { break }
     }
 
