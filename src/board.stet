@@ -1,6 +1,6 @@
 // A rectangular board with walls and goals. Squares are numbered from 0 at a1, the bottom left
 // corner, along each row and then upward.
-import ./plain_text
+import ./printable
 
 pub table Ground | symbol: Str {
   open           | "."
@@ -43,7 +43,7 @@ pub spec fn Board.row_text(self, row: Int) -> [u8] {
 // The rows of a drawing, whose first is the top one.
 pub spec fn Board.rows(self) -> [[u8]] {
   claim result.size == @height() and result.size > 0
-  claim every row in result { plain_text.is_line(row) }
+  claim every row in result { printable.is_line(row) }
 
   range_list(0, @height()).map(at => @row_text(@height() - 1 - at))
 }
@@ -86,11 +86,11 @@ fn ground_of(symbol: u8) -> Ground? {
 
 pub fn Board.drawing(self) -> Text {
   claim never panics
-  claim result == plain_text.text_of(@rows())
+  claim result == printable.text_of(@rows())
 
   var text = ""
   for at in 0..@height() {
-    invariant text == plain_text.text_of(@rows()[..at])
+    invariant text == printable.text_of(@rows()[..at])
 
     text.add(@draw_row(@height() - 1 - at))
     text.add("\n")

@@ -9,7 +9,7 @@ import ./atlas { Atlas }
 import ./bits { Chunk }
 import ./board { Gait }
 import ./columns { Columns, Window, widest_lead }
-import ./crowding { Crowding, Square, Walks, square_at, square_of }
+import ./crowding { Crowding, Square, WalkSets, square_at, square_of }
 import ./layout { Layout }
 import ./relations { Values }
 import ./stores
@@ -252,7 +252,7 @@ inline fn Census.add_anchor_races(
   }
 }
 
-inline fn race_flags(walks: Walks, x: Square, y: Square, z: Square) -> u64 {
+inline fn race_flags(walks: WalkSets, x: Square, y: Square, z: Square) -> u64 {
   (xy, xz, yz) = (walks.lengths[x][y], walks.lengths[x][z], walks.lengths[y][z])
   u64(lead_flags[xz -% yz]) | u64(lead_flags[xy -% yz]) << 8 | u64(lead_flags[xy -% xz]) << 16
 }

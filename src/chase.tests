@@ -23,7 +23,7 @@ test "positions worked by hand" {
 // The plain version follows the game's rules in columns and rows, and calls none of the solver.
 type Spot = (Int, Int)
 data State { hare_moves: Bool, spots: List<Spot> }
-type Verdict = escape | caught | draw
+type Ending = escape | caught | draw
 
 fn ground_at(rows: [Str], spot: Spot) -> u8 {
   (x, y) = spot
@@ -49,28 +49,28 @@ fn sees(rows: [Str], hound: Spot, hare: Spot) -> Bool {
   false
 }
 
-fn judge(rows: [Str], state: State, known: Map<State, Verdict>) -> Verdict {
+fn judge(rows: [Str], state: State, known: Map<State, Ending>) -> Ending {
   hare = state.spots[0]
   if ground_at(rows, hare) == '*' { return :escape }
   if not state.hare_moves and state.spots[1..].any(hound => sees(rows, hound, hare)) {
     return :caught
   }
 
-  var choices = List<Verdict>()
+  var choices = List<Ending>()
   for piece, spot in state.spots {
     if (piece == 0) != state.hare_moves { continue }
     for (right, up) in List.filled_by(9, i => (i % 3 - 1, i / 3 - 1)) {
       if (right, up) == (0, 0) or (piece > 0 and right != 0 and up != 0) { continue }
       var next = State { hare_moves: not state.hare_moves, spots: state.spots }
       next.spots[piece] = (spot.0 + right, spot.1 + up)
-      if known.get(next) is some(verdict) { choices.push(verdict) }
+      if known.get(next) is some(ending) { choices.push(ending) }
     }
   }
 
   (win, loss) = if state.hare_moves {
-    (Verdict.escape, Verdict.caught)
+    (Ending.escape, Ending.caught)
   } else {
-    (Verdict.caught, Verdict.escape)
+    (Ending.caught, Ending.escape)
   }
 
   if choices.has(win) { win } else if choices.has(:draw) { :draw } else { loss }
@@ -88,7 +88,7 @@ fn plain_solve(rows: [Str], hounds: Int) -> List<Text> {
   }
 
   legal = states.filter(state => is_possible(rows, state))
-  var known = Map.of(legal, state => (state, Verdict.draw))
+  var known = Map.of(legal, state => (state, Ending.draw))
   loop {
     next = Map.of(legal, state => (state, judge(rows, state, known)))
     if next == known {

@@ -88,7 +88,7 @@ inline fn Crowding.keep_exits(
 }
 
 inline fn keep_nearest(
-  walks: Walks,
+  walks: WalkSets,
   anchors: Size,
   piece: Size,
   test: Compound,

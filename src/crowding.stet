@@ -27,10 +27,10 @@ pub inline fn shift_of(anchors: Size, anchor: Size) -> Shift {
 
 // The walks in one gait. Item i of a square's `beyond` has those that are at least 68 - i from it.
 // `at_least` has the same, by the length and then the square.
-pub data Walks { lengths: [[u8; 64]; 64], beyond: [[u64; 72]; 64], at_least: [Block; 66] }
+pub data WalkSets { lengths: [[u8; 64]; 64], beyond: [[u64; 72]; 64], at_least: [Block; 66] }
 
 // Returns the walk from an anchor to the nearest other one.
-pub inline fn Walks.to_nearest(self, word: Size, anchors: Size, anchor: Size) -> u8 {
+pub inline fn WalkSets.to_nearest(self, word: Size, anchors: Size, anchor: Size) -> u8 {
   from = @lengths[square_at(word, shift_of(anchors, anchor))]
   var nearest = u8(64)
   for k in 1..anchors {
@@ -41,7 +41,7 @@ pub inline fn Walks.to_nearest(self, word: Size, anchors: Size, anchor: Size) ->
 }
 
 pub data Crowding {
-  walks: [Walks; 2],
+  walks: [WalkSets; 2],
   neighbors: [u64; 64],
   neighbor_of: [u64; 64],
   fewer_exits: [u64; 70],  // the squares with fewer neighbors than each number
@@ -53,7 +53,7 @@ pub data Crowding {
 
 pub fn Crowding.new(atlas: Atlas) -> Box<Crowding> {
   var boxed = Box.of(Crowding {
-    walks: [Walks { lengths: [[0; 64]; 64], beyond: [[0; 72]; 64], at_least: [[0; 64]; 66] }; 2],
+    walks: [WalkSets { lengths: [[0; 64]; 64], beyond: [[0; 72]; 64], at_least: [[0; 64]; 66] }; 2],
     neighbors: [0; 64],
     neighbor_of: [0; 64],
     fewer_exits: [0; 70],

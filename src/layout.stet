@@ -3,7 +3,7 @@
 part proofs/layout
 
 import ./board { Board }
-import ./plain_text { is_line, is_word, text_of }
+import ./printable { is_line, is_word, text_of }
 
 // No list can be longer, so no table with more positions could be held in memory.
 pub const max_positions = 1 << 48
@@ -153,7 +153,7 @@ pub fn Layout.parse(text: [u8]) -> Layout {
     if text == layout.text() { lines == layout.lines() }
   } by {
     lines_read_back(layout)
-    plain_text.lines_read_back(layout.lines())
+    printable.lines_read_back(layout.lines())
   }
 
   Layout.from_lines(lines)

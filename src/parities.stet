@@ -11,10 +11,10 @@ import ./measures { Measure }
 import ./rules { Rule, Test }
 
 // How many legal positions have each outcome, among those with one turn and one color.
-type Cell = List<Int>
+type Histogram = List<Int>
 
-// `cells` go by the pair's color, and then by the turn.
-pub type Parity { measure: Measure, cells: List<List<Cell>> }
+// `histograms` go by the pair's color, and then by the turn.
+pub type Parity { measure: Measure, histograms: List<List<Histogram>> }
 
 // Returns the first of the pairs that would get the most positions right, if there's any pair.
 // `others` has, for each outcome, the legal positions without it.
@@ -24,7 +24,7 @@ pub fn best(layout: Layout, features: Features, legal: Indexed, others: [Indexed
     List.filled_by(layout.turns.size + 1, turn => features.roster.bits_before(turn * per_turn))
   colors = measures.all(layout).filter(measure => measure is :color(_, _))
   parities = parallel.map(colors, measure => {
-    cells = List.filled_by(2, value => {
+    histograms = List.filled_by(2, value => {
       set = passing(features, Test { measure, relation: :equal, value }, legal)
       List.filled_by(layout.turns.size, turn => {
         (start, end) = (starts[turn], starts[turn + 1])
@@ -33,7 +33,7 @@ pub fn best(layout: Layout, features: Features, legal: Indexed, others: [Indexed
       })
     })
 
-    Parity { measure, cells }
+    Parity { measure, histograms }
   })
 
   parities.min_by(parity => -parity.right_count())
@@ -50,25 +50,25 @@ simd fn passing(features: Features, test: Test, legal: Indexed) -> Dense {
 }
 
 fn Parity.right_count(self) -> Int {
-  @cells.sum(by_turn => by_turn.sum(cell => cell[commonest(cell, 0)]))
+  @histograms.sum(by_turn => by_turn.sum(histogram => histogram[commonest(histogram, 0)]))
 }
 
 // A tie goes to the outcome that needs no rule.
-fn commonest(cell: Cell, otherwise: Outcome) -> Outcome {
+fn commonest(histogram: Histogram, otherwise: Outcome) -> Outcome {
   var best = otherwise
-  for outcome, count in cell {
-    if count > cell[best] { best = Outcome(outcome) }
+  for outcome, count in histogram {
+    if count > histogram[best] { best = Outcome(outcome) }
   }
 
   best
 }
 
-// Returns rules that give each cell its commonest outcome, or the best of those if the limit is too
-// low for all. No two of them cover the same position.
+// Returns rules that give each turn and color its commonest outcome, or the best of those if the
+// limit is too low for all. No two of them cover the same position.
 pub fn Parity.rules(self, otherwise: Outcome, max_rules: Size) -> List<Rule> {
   var found = List<(Int, Rule)>()
-  for color, by_turn in @cells {
-    winners = by_turn.map(cell => commonest(cell, otherwise))
+  for color, by_turn in @histograms {
+    winners = by_turn.map(histogram => commonest(histogram, otherwise))
     turns = List.filled_by(by_turn.size, turn => turn).filter(turn => by_turn[turn].sum() > 0)
     for outcome in 0..by_turn[0].size {
       covered = turns.filter(turn => winners[turn] == outcome)

@@ -193,7 +193,7 @@ fn PlainSearch.number(self, measure: Measure, relation: Relation, value: Int) ->
 }
 
 // Returns how many positions have each outcome, among those with this color and turn.
-fn PlainSearch.cell(self, pair: Measure, color: Int, turn: Int) -> List<F64> {
+fn PlainSearch.histogram(self, pair: Measure, color: Int, turn: Int) -> List<F64> {
   tests = [@number(:turn, :equal, turn), @number(pair, :equal, color)]
   @by_outcome.map(set => count(@cover(set, tests)))
 }
@@ -203,7 +203,7 @@ fn PlainSearch.parity(self, otherwise: Outcome, max_rules: Size) -> List<Draft> 
   turns = List.filled_by(@layout.turns.size, turn => turn)
   pairs = measures.all(@layout).filter(measure => measure is :color(_, _))
   pair = pairs.min_by(each => {
-    -[0, 1].sum(color => turns.sum(turn => @cell(each, color, turn).max_by(n => n) else 0.0))
+    -[0, 1].sum(color => turns.sum(turn => @histogram(each, color, turn).max_by(n => n) else 0.0))
   }) else return []
 
   var drafts = List<Draft>()
@@ -211,10 +211,10 @@ fn PlainSearch.parity(self, otherwise: Outcome, max_rules: Size) -> List<Draft> 
     for outcome in 0..@by_outcome.size {
       var tests = List<Size>(), covered = List<Int>()
       for turn in turns {
-        cell = @cell(pair, color, turn)
-        if cell.find_min_by(n => -n) == outcome and cell[outcome] > cell[otherwise] {
+        counts = @histogram(pair, color, turn)
+        if counts.find_min_by(n => -n) == outcome and counts[outcome] > counts[otherwise] {
           covered.push(turn)
-        } else if cell.sum() > 0.0 {
+        } else if counts.sum() > 0.0 {
           tests.push(@number(:turn, :unequal, turn))
         }
       }

@@ -38,7 +38,7 @@ test "a tally that's flipped or narrowed is the same as a new one" (
 
     test = (97 * round + sample_words) % features.all.size
     var narrowed = tally.narrowed(features, test)
-    var plain = Tallied.new(features.narrow(tally.set, test))
-    expect narrowed.estimate(features) == plain.estimate(features)
+    var recounted = Tallied.new(features.narrow(tally.set, test))
+    expect narrowed.estimate(features) == recounted.estimate(features)
   }
 }

@@ -66,30 +66,30 @@ fn needless_rule(source: Table, atlas: Atlas, small: Packed) -> Int? {
 
   if small.list.rules.is_empty() { return none }
   (shape, list) = (source.layout, small.list)
-  (codec, tallies) = (Codec.new(shape), tallies_without(source, atlas, list))
+  (codec, by_rule) = (Codec.new(shape), gaps_without(source, atlas, list))
   table_size = Gaps.of(small.exceptions).table_size(shape)
   for at, rule in list.rules {
     invariant every done in 0..at { pays(source, small.scope, list, done) }
 
-    proof saving(source, small.scope, list, at, tallies[at].indexes)
-    if tallies[at].gaps.table_size(shape) <= table_size + codec.rule_size(rule) { return at }
+    proof saving(source, small.scope, list, at, by_rule[at].indexes)
+    if by_rule[at].gaps.table_size(shape) <= table_size + codec.rule_size(rule) { return at }
   }
 
   none
 }
 
 // The gaps between some positions, which are added in order.
-type Tally { gaps: Gaps, next: Size, indexes: ProofOnly<List<Int>> }
+type RunningGaps { gaps: Gaps, next: Size, indexes: ProofOnly<List<Int>> }
   claim @gaps.by_width == exceptions.widths(@indexes) and @next == exceptions.end_of(@indexes)
   claim packing.rises(@indexes)
 
-fn Tally.new() -> Tally {
+fn RunningGaps.new() -> RunningGaps {
   claim result.indexes == []
 
-  Tally { gaps: Gaps.new(), next: 0, indexes: proof_only([]) }
+  RunningGaps { gaps: Gaps.new(), next: 0, indexes: proof_only([]) }
 }
 
-inline fn Tally.add(edit self, index: Size) {
+inline fn RunningGaps.add(edit self, index: Size) {
   claim @indexes == old @indexes + [Int(index)]
 
   @gaps.count_gap(index - @next, 1)
@@ -101,7 +101,7 @@ spec fn is_in(block: Block, start: Int, index: Int) -> Bool {
   start <= index < start + block_size and has_bit(block[(index - start) / 64], (index - start) % 64)
 }
 
-inline fn Tally.add_word(edit self, start: Size, word: u64) {
+inline fn RunningGaps.add_word(edit self, start: Size, word: u64) {
   claim every index: Int {
     @indexes.has(index) == ((old @indexes).has(index) or has_bit(word, index - start))
   }
@@ -119,7 +119,7 @@ inline fn Tally.add_word(edit self, start: Size, word: u64) {
   }
 }
 
-simd fn Tally.add_block(edit self, start: Size, block: Block) {
+simd fn RunningGaps.add_block(edit self, start: Size, block: Block) {
   claim every index: Int {
     @indexes.has(index) == ((old @indexes).has(index) or is_in(block, start, index))
   }
@@ -156,47 +156,47 @@ spec fn are_mistakes(sets: [Block], source: Table, list: RuleList, block: Int) -
     and every at, set in sets { has_mistakes(set, source, without(list, at), block) }
 }
 
-// Returns, for each rule, a tally of the exceptions that the list would need without it.
-fn tallies_without(source: Table, atlas: Atlas, list: RuleList) -> List<Tally> {
+// Returns, for each rule, the gaps between the exceptions that the list would need without it.
+fn gaps_without(source: Table, atlas: Atlas, list: RuleList) -> List<RunningGaps> {
   proved require atlas.is_for(source.layout), list.fits(source.layout)
   claim result.size == list.rules.size
-  claim every at, tally in result {
-    packing.lists_misruled(tally.indexes, source, without(list, at), source.layout.position_count)
+  claim every at, running in result {
+    packing.lists_misruled(running.indexes, source, without(list, at), source.layout.position_count)
   }
 
   shape = source.layout
   fast = if ruling.suits(shape) { some(Ruling.new(shape, atlas, list)) } else { none }
   blocks = shape.position_count.ceil_div(block_size)
-  var tallies = List.filled(list.rules.size, Tally.new()), first: Size = 0
+  var by_rule = List.filled(list.rules.size, RunningGaps.new()), first: Size = 0
   while first < blocks {
-    invariant tallies.size == list.rules.size
-    invariant every at, tally in tallies {
-      packing.lists_misruled(tally.indexes, source, without(list, at), first * block_size)
+    invariant by_rule.size == list.rules.size
+    invariant every at, running in by_rule {
+      packing.lists_misruled(running.indexes, source, without(list, at), first * block_size)
     }
 
     batch = parallel.filled_by(min(batch_blocks, blocks - first), k => match fast {
       some(ruled) => mistakes_without(source, ruled, first + k)
-      none => plain_mistakes_without(source, atlas, list, first + k)
+      none => mistakes_one_by_one(source, atlas, list, first + k)
     })
 
-    tallies = parallel.filled_by(tallies.size, at => {
-      tallies[at].with_batch(batch, first, at, source, list)
+    by_rule = parallel.filled_by(by_rule.size, at => {
+      by_rule[at].with_batch(batch, first, at, source, list)
     })
 
     first += batch.size
   }
 
-  tallies
+  by_rule
 }
 
-fn Tally.with_batch(
+fn RunningGaps.with_batch(
   self,
   batch: [List<Block>],
   first: Size,
   at: Size,
   _source: Table,
   _list: RuleList,
-) -> Tally {
+) -> RunningGaps {
   proved require at < _list.rules.size
   proved require every k, sets in batch { are_mistakes(sets, _source, _list, first + k) }
   proved require packing.lists_misruled(@indexes, _source, without(_list, at), first * block_size)
@@ -207,20 +207,20 @@ fn Tally.with_batch(
     (first + batch.size) * block_size,
   )
 
-  var tally = copy self
+  var running = copy self
   for k, sets in batch {
     invariant packing.lists_misruled(
-      tally.indexes,
+      running.indexes,
       _source,
       without(_list, at),
       (first + k) * block_size,
     )
 
     proof by_index(sets[at], _source, without(_list, at), first + k)
-    tally.add_block((first + k) * block_size, sets[at])
+    running.add_block((first + k) * block_size, sets[at])
   }
 
-  tally
+  running
 }
 
 // The set has the legal positions of a block that the rules from number `first` on get wrong.
@@ -372,13 +372,13 @@ inline fn overrule(
 }
 
 // Which rule decides a position, and whether the list gets it wrong with that rule and without it.
-data Verdict { rule: Int?, is_wrong: Bool, is_wrong_without: Bool }
+data Decision { rule: Int?, is_wrong: Bool, is_wrong_without: Bool }
 
-inline fn Verdict.is_wrong_if_dropped(self, at: Int) -> Bool {
+inline fn Decision.is_wrong_if_dropped(self, at: Int) -> Bool {
   if @rule == at { @is_wrong_without } else { @is_wrong }
 }
 
-spec fn Verdict.describes(self, source: Table, list: RuleList, index: Int) -> Bool {
+spec fn Decision.describes(self, source: Table, list: RuleList, index: Int) -> Bool {
   every at in 0..list.rules.size {
     (if @rule == at { @is_wrong_without } else { @is_wrong })
       == is_misruled(source, without(list, at), index)
@@ -386,7 +386,7 @@ spec fn Verdict.describes(self, source: Table, list: RuleList, index: Int) -> Bo
 }
 
 // This asks the rules about one position at a time, as a lookup does.
-fn plain_mistakes_without(source: Table, atlas: Atlas, list: RuleList, block: Size) -> List<Block> {
+fn mistakes_one_by_one(source: Table, atlas: Atlas, list: RuleList, block: Size) -> List<Block> {
   proved require atlas.is_for(source.layout), list.fits(source.layout)
   claim are_mistakes(result, source, list, block)
 
@@ -398,7 +398,7 @@ fn plain_mistakes_without(source: Table, atlas: Atlas, list: RuleList, block: Si
       }
     }
 
-    words = plain_words_without(source, atlas, list, block * block_size + 64 * j)
+    words = words_without(source, atlas, list, block * block_size + 64 * j)
     for at in 0..sets.size { sets[at][j] = words[at] }
   }
 
@@ -413,26 +413,26 @@ spec fn is_word_without(word: u64, source: Table, list: RuleList, at: Int, start
   }
 }
 
-fn plain_words_without(source: Table, atlas: Atlas, list: RuleList, start: Size) -> List<u64> {
+fn words_without(source: Table, atlas: Atlas, list: RuleList, start: Size) -> List<u64> {
   proved require atlas.is_for(source.layout), list.fits(source.layout)
   claim result.size == list.rules.size
   claim every at, word in result { is_word_without(word, source, list, at, start) }
 
-  var verdicts = List<Verdict>(), lookups = Lookups.new(source.layout, atlas, list)
+  var decisions = List<Decision>(), lookups = Lookups.new(source.layout, atlas, list)
   for index in start..start + word_bits {
-    invariant verdicts.size == index - start
-    invariant every k, found in verdicts { found.describes(source, list, start + k) }
+    invariant decisions.size == index - start
+    invariant every k, found in decisions { found.describes(source, list, start + k) }
 
-    verdicts.push(verdict(source, edit lookups, index))
+    decisions.push(decide(source, edit lookups, index))
   }
 
-  wrong = masks.bitmask_x64(k => verdicts[k].is_wrong)
+  wrong = masks.bitmask_x64(k => decisions[k].is_wrong)
   var words = List.filled(list.rules.size, wrong)
-  for k, found in verdicts {
+  for k, found in decisions {
     invariant every at, word in words {
       every i in 0..64 {
         has_bit(word, i)
-          == if i < k { verdicts[i].is_wrong_if_dropped(at) } else { verdicts[i].is_wrong }
+          == if i < k { decisions[i].is_wrong_if_dropped(at) } else { decisions[i].is_wrong }
       }
     }
 
@@ -444,7 +444,7 @@ fn plain_words_without(source: Table, atlas: Atlas, list: RuleList, start: Size)
   words
 }
 
-fn verdict(source: Table, edit lookups: Lookups, index: Size) -> Verdict {
+fn decide(source: Table, edit lookups: Lookups, index: Size) -> Decision {
   proved require lookups.layout == source.layout
   claim lookups.layout == old lookups.layout and lookups.list == old lookups.list
   claim every at in 0..lookups.list.rules.size {
@@ -455,12 +455,12 @@ fn verdict(source: Table, edit lookups: Lookups, index: Size) -> Verdict {
 
   cell = if index < source.layout.position_count { source.cell(index) } else { illegal }
   if cell == illegal {
-    return Verdict { rule: none, is_wrong: false, is_wrong_without: false }
+    return Decision { rule: none, is_wrong: false, is_wrong_without: false }
   }
 
   rule = lookups.deciding_rule(index)
   is_wrong = cell != lookups.list.outcome_by(rule)
-  at = rule else return Verdict { rule, is_wrong, is_wrong_without: is_wrong }
+  at = rule else return Decision { rule, is_wrong, is_wrong_without: is_wrong }
   next = lookups.deciding_rule(index, first: at + 1)
-  Verdict { rule, is_wrong, is_wrong_without: cell != lookups.list.outcome_by(next) }
+  Decision { rule, is_wrong, is_wrong_without: cell != lookups.list.outcome_by(next) }
 }

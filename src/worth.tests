@@ -18,8 +18,8 @@ fn expect_pruned(shape: Layout, seed: u64) {
   var rng = random.new(seed)
   var list = samples.random_list(shape, atlas, edit rng)
   list.rules.push(list.rules[0])
-  for at, tally in tallies_without(source, atlas, list) {
-    expect tally.gaps == Gaps.of(samples.pack_whole(source, dropped(list, at)).exceptions)
+  for at, running in gaps_without(source, atlas, list) {
+    expect running.gaps == Gaps.of(samples.pack_whole(source, dropped(list, at)).exceptions)
   }
 
   small = prune(source, atlas, samples.pack_whole(source, list))

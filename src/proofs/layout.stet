@@ -23,8 +23,8 @@ proof fn lines_read_back(layout: Layout) {
   }
 
   line_reads_back("outcomes", layout.outcomes.map(outcome => outcome.word()))
-  plain_text.words_read_back(["board"])
-  plain_text.lines_read_back(layout.lines())
+  printable.words_read_back(["board"])
+  printable.lines_read_back(layout.lines())
 }
 
 proof fn turn_is_in_range(index: Int, board_size: Int, pieces: Int, turns: Int) {
