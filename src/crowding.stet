@@ -6,6 +6,7 @@ part crowded_blocks
 import ./atlas { Atlas, Spot }
 import ./bits { Block, Chunk }
 import ./board { Gait, Lane }
+import ./columns { widest_lead }
 import ./measures { Measure }
 import ./relations { Shift }
 
@@ -25,14 +26,34 @@ pub inline fn shift_of(anchors: Size, anchor: Size) -> Shift {
   6 * (anchors - 1 - anchor % anchors)
 }
 
-// The walks in one gait. Item i of a square's `beyond` has those that are at least 68 - i from it.
-// `at_least` has the same, by the length and then the square.
-pub data WalkSets { lengths: [[u8; 64]; 64], beyond: [[u64; 72]; 64], at_least: [Block; 66] }
+// No measure here is over 64, which is the length of a walk that has no way. The tables have room
+// for any value up to that, so that no lookup can be out of range.
+const highest = 64
+type Value = Int where 0 <= it <= highest
+
+// These are the values, and one more for "over the highest".
+const thresholds = highest + 2
+
+// The census reads the sets for all of a race's leads at once, from `widest_lead` above a length
+// downward. So `beyond` goes from long to short, and past the values at both ends.
+const farthest = highest + widest_lead
+const beyond_size = highest + 2 * widest_lead
+
+// Each of up to four anchors may block an exit, which moves a threshold up by one.
+const exit_thresholds = thresholds + 4
+
+// The walks in one gait. Item i of a square's `beyond` has the squares that are at least
+// `farthest - i` from it. `at_least` has the same, by the length and then the square.
+pub data WalkSets {
+  lengths: [[u8; 64]; 64],
+  beyond: [[u64; beyond_size]; 64],
+  at_least: [Block; thresholds],
+}
 
 // Returns the walk from an anchor to the nearest other one.
 pub inline fn WalkSets.to_nearest(self, word: Size, anchors: Size, anchor: Size) -> u8 {
   from = @lengths[square_at(word, shift_of(anchors, anchor))]
-  var nearest = u8(64)
+  var nearest = u8(highest)
   for k in 1..anchors {
     nearest = min(nearest, from[square_at(word, shift_of(anchors, anchor + k))])
   }
@@ -44,19 +65,23 @@ pub data Crowding {
   walks: [WalkSets; 2],
   neighbors: [u64; 64],
   neighbor_of: [u64; 64],
-  fewer_exits: [u64; 70],  // the squares with fewer neighbors than each number
-  aligned: [u64; 64],      // the squares to which a lane isn't absent
-  clear: [u64; 64],        // those to which no wall blocks it
+  fewer_exits: [u64; exit_thresholds],  // the squares with fewer neighbors than each number
+  aligned: [u64; 64],                   // the squares to which a lane isn't absent
+  clear: [u64; 64],                     // those to which no wall blocks it
   between: [[u64; 64]; 64],
   hidden: [[u64; 64]; 64],  // the squares that a piece on the second hides from the first
 }
 
 pub fn Crowding.new(atlas: Atlas) -> Box<Crowding> {
   var boxed = Box.of(Crowding {
-    walks: [WalkSets { lengths: [[0; 64]; 64], beyond: [[0; 72]; 64], at_least: [[0; 64]; 66] }; 2],
+    walks: [WalkSets {
+      lengths: [[0; 64]; 64],
+      beyond: [[0; beyond_size]; 64],
+      at_least: [[0; 64]; thresholds],
+    }; 2],
     neighbors: [0; 64],
     neighbor_of: [0; 64],
-    fewer_exits: [0; 70],
+    fewer_exits: [0; exit_thresholds],
     aligned: [0; 64],
     clear: [0; 64],
     between: [[0; 64]; 64],
@@ -72,16 +97,16 @@ fn Crowding.add_square(edit self, atlas: Atlas, from: Size, spot: Spot) {
     edit walks = @walks[Int(gait)]
     for to, link in spot.links {
       walks.lengths[from][to] = u8(link.walk.length(gait))
-      walks.beyond[from][68 - link.walk.length(gait)] |= u64(1) << to
+      walks.beyond[from][farthest - link.walk.length(gait)] |= u64(1) << to
     }
 
-    for i in 1..72 { walks.beyond[from][i] |= walks.beyond[from][i - 1] }
-    for length in 0..66 {
-      walks.at_least[length][from] = walks.beyond[from][68 - length]
+    for i in 1..beyond_size { walks.beyond[from][i] |= walks.beyond[from][i - 1] }
+    for length in 0..thresholds {
+      walks.at_least[length][from] = walks.beyond[from][farthest - length]
     }
   }
 
-  for exits in spot.neighbors.size + 1..70 { @fewer_exits[exits] |= u64(1) << from }
+  for exits in spot.neighbors.size + 1..exit_thresholds { @fewer_exits[exits] |= u64(1) << from }
   for to in spot.neighbors {
     @neighbors[from] |= u64(1) << to
     @neighbor_of[to] |= u64(1) << from
@@ -151,8 +176,6 @@ pub inline fn Crowding.open_between(self, from: Square, to: Square, sight: u64) 
   ~@between[from][to] & bits.spread(sight, to)
 }
 
-type Value = Int where 0 <= it <= 64
-
 // A test that one of these measures is from `low` to `high`, or with `flip` that it isn't.
 pub data Compound { measure: Measure, low: Value, high: Value, flip: u64 }
 
@@ -198,7 +221,7 @@ simd fn Crowding.retain_with<anchors>(self, test: Compound, edit set: [Chunk]) -
     }
     :exits(piece) => {
       shift = shift_of(anchors, piece)
-      var answers = [u64(0); 66]
+      var answers = [u64(0); thresholds]
       for exits in 0..=8 { answers[exits + 1] = test.accepts(exits) }
       bits.retain(edit set, word => {
         free = @neighbors[square_at(word, shift)] & ~taken(word, anchors)
@@ -243,7 +266,7 @@ simd fn Crowding.retain_with<anchors>(self, test: Compound, edit set: [Chunk]) -
     }
     :nearest(gait, piece) => {
       walks = @walks[Int(gait)]
-      (near, far) = (68 - test.low, 67 - test.high)
+      (near, far) = (farthest - test.low, farthest - (test.high + 1))
       if piece == anchors {
         return bits.retain(edit set, word => {
           var at_least_low = u64.max_value(), over_high = u64.max_value()

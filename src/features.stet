@@ -17,6 +17,11 @@ import ./vectors { Vectors }
 // Profiles are quicker than the census for a set with fewer positions than this in each word.
 const thin_word = 16
 
+// Counting every column is several times quicker where computed columns have profiles, so fewer
+// tests are worth counting one by one there. Both are rough: swapping them costs 1 to 5% in time.
+const tests_per_profiled_count = 6
+const tests_per_full_count = 40
+
 pub type Features {
   pub readonly all: List<Feature>,
   pub readonly ranking: Ranking,
@@ -90,12 +95,9 @@ pub fn Features.narrow(self, set: [Chunk], test: Size, is_negated: Bool = false)
 pub fn Features.count(self, set: [Chunk], test: Size) -> Size { bits.count(@narrow(set, test)) }
 
 // Returns about how many tests can be counted one by one, in the time that it takes for all at
-// once.
+// once. It only decides when rivals.stet changes from one way to the other, and so only the speed.
 pub fn Features.tests_per_count(self) -> Size {
-  match @source {
-    :computed(_, _, some(_)) => 6
-    else => 40
-  }
+  if @source is :computed(_, _, some(_)) { tests_per_profiled_count } else { tests_per_full_count }
 }
 
 // Calls visit with the positions that pass `tests`, fail `failed` and are in either set, a block at
