@@ -1,4 +1,4 @@
-import ./samples { Choice, list_from }
+import ./samples { Choice, list_from, with_checksum }
 
 fn sample_file() -> List<u8> {
   source = samples.yard()
@@ -16,8 +16,6 @@ test "a file that's cut short, or has any byte changed, is refused" {
     expect decode(file[..at]) fails Invalid { .. }
   }
 }
-
-fn with_checksum(contents: [u8]) -> List<u8> { contents + crc.crc32(0, contents).le_bytes() }
 
 test "another version is refused" {
   expect decode(with_checksum(concat([magic, [5]]))) fails Invalid {
@@ -46,11 +44,7 @@ const mirror: u8 = 0b11
 // Returns a file for two pieces that has these symmetries, no rules, and one exception.
 fn mirrored_file(record: [u8], rows: Str = "...\n...", exception: Size = 1) -> List<u8> {
   shape = Layout.parse("turns t\npieces p q\noutcomes w=win d=draw\nboard\n{rows}")
-  var file = concat([magic, [2]])
-  cursor.put_length_prefixed(edit file, shape.header())
-  cursor.put_length_prefixed(edit file, record)
-  file.push(0)
-  with_checksum(file + exceptions.encode([Exception { index: exception, rank: 0 }], shape))
+  samples.crafted_file(shape, [exception], symmetries: record)
 }
 
 fn damage(file: [u8]) -> Text {

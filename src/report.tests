@@ -1,28 +1,10 @@
-import crc
-import cursor
 import random
 import tasks
-import ./exceptions { Exception }
 import ./measures { Range }
 import ./probing
-import ./rules { Codec, Relation, Rule, RuleList, Test }
+import ./rules { Relation, Rule, RuleList, Test }
+import ./samples
 import ./search { Attempt, Plan }
-
-// Reads a rules file that was made with no table, as one for a huge board can be.
-fn crafted(shape: Layout, list: RuleList, indexes: [Size]) -> Packed {
-  var file = concat(["ENDR", [u8(1)]])
-  cursor.put_length_prefixed(edit file, shape.header())
-  Codec.new(shape).write(list, edit file)
-  file.extend(exceptions.encode(indexes.map(index => Exception { index, rank: 0 }), shape))
-  file.put_le32(crc.crc32(0, file))
-  packed.decode(file)
-}
-
-fn open_board(width: Int, height: Int, pieces: Int) -> Layout {
-  names = List.filled_by(pieces, piece => "p{piece}").join(" ")
-  rows = "{".".repeat(width)}\n".repeat(height)
-  Layout.parse("turns t\npieces {names}\noutcomes w=win d=draw l=loss\nboard\n{rows}")
-}
 
 // Allows memory in proportion to a file's size.
 fn limits_for(small: Packed) -> tasks.Limits {
@@ -30,9 +12,9 @@ fn limits_for(small: Packed) -> tasks.Limits {
 }
 
 test "one exception on a board of 100 by 100 is listed in little memory" {
-  small = crafted(open_board(100, 100, 2), RuleList { rules: [], otherwise: 0 }, [1])
+  small = packed.decode(samples.crafted_file(samples.open_layout(100, 100, 2, turns: 1), [1]))
   expect tasks.isolated(limits: limits_for(small), () => exception_lines(small))
-    == "t a1 b1: draw\n"
+    == "t0 a1 b1: draw\n"
 }
 
 // Returns rules that ask about any of a layout's measures, and exceptions all over its board.
@@ -49,14 +31,14 @@ fn random_file(shape: Layout, edit rng: random.Rng) -> Packed {
   var indexes = List.filled_by(rng.below(150), _ => Size(rng.below(shape.position_count)))
   indexes.sort()
   indexes.dedup()
-  crafted(shape, RuleList { rules, otherwise: 0 }, indexes)
+  packed.decode(samples.crafted_file(shape, indexes, rules))
 }
 
 test "show and probe agree, in memory that's in proportion to the file, on any board" (seed: u64) {
   set_time_limit(120s)
   var rng = random.new(seed)
   width = [1, 2, 1 + rng.below(60), 900][rng.below(4)]
-  shape = open_board(width, 900 / width, 1 + rng.below(4))
+  shape = samples.open_layout(width, 900 / width, 1 + rng.below(4), turns: 1)
   small = random_file(shape, edit rng)
   tasks.isolated(limits: limits_for(small), () => {
     expect overview(small).starts_with(shape.header())
@@ -71,7 +53,7 @@ test "show and probe agree, in memory that's in proportion to the file, on any b
 }
 
 test "the line about the limit keeps its words for one list, and has commas in a large limit" {
-  shape = open_board(2, 1, 1)
+  shape = samples.open_layout(2, 1, 1, turns: 1)
   test = Test { measure: measures.all(shape)[0], relation: Relation.all[0], value: 0 }
   attempts = [999, 1000].map(count => Attempt {
     plan: Plan { otherwise: 0, breadth: 1 },
@@ -80,7 +62,7 @@ test "the line about the limit keeps its words for one list, and has commas in a
     size: 0,
   })
 
-  small = crafted(shape, RuleList { rules: [], otherwise: 0 }, [1])
+  small = packed.decode(samples.crafted_file(shape, [1]))
   expect limit_notice(Shrunk { attempts, small, file: small.encode(), standard_count: 2 }, 1000)
     == "1 of 2 lists reached the limit of 1,000 rules, so a higher --max-rules may give a smaller file"
 }

@@ -1,14 +1,17 @@
-// Tables for other modules' tests.
+// Tables, rules and files for other modules' tests.
+import crc
+import cursor
 import random
 import ./atlas { Atlas }
 import ./bits { Chunk, Sparse }
 import ./board { Board }
 import ./chase
+import ./exceptions { Exception }
 import ./layout { Layout }
 import ./measures
 import ./packed { Packed, Scope }
 import ./packing
-import ./rules { Relation, Rule, RuleList, Test }
+import ./rules { Codec, Relation, Rule, RuleList, Test }
 import ./slips { Refusals }
 import ./symmetries { Symmetries }
 import ./tables { Table, illegal }
@@ -100,6 +103,35 @@ pub fn pack_whole(source: Table, list: RuleList) -> Packed {
 
 pub fn with_refusals(small: Packed, refusals: Refusals) -> Packed {
   Packed.new(small.layout, Scope { ..small.scope, refusals }, small.list, small.exceptions)
+}
+
+// Returns a file's size the slow way, by asking about every position and writing it all out.
+pub fn plain_size(source: Table, scope: Scope, list: RuleList) -> Size {
+  packing.pack(source, Atlas.new(source.layout), scope, list).encode().size
+}
+
+pub fn without_rule(list: RuleList, at: Size) -> RuleList {
+  var shorter = copy list
+  _ = shorter.rules.remove(at)
+  shorter
+}
+
+pub fn with_checksum(contents: [u8]) -> List<u8> { contents + crc.crc32(0, contents).le_bytes() }
+
+// Assembles an old rules file with no table, so its board can be huge and its parts can be wrong.
+// It has exceptions at these indexes, and any bytes for its symmetries.
+pub fn crafted_file(
+  shape: Layout,
+  indexes: [Size],
+  rules: [Rule] = [],
+  symmetries: [u8]? = none,
+) -> List<u8> {
+  var file = concat(["ENDR", [u8(if symmetries is none { 1 } else { 2 })]])
+  cursor.put_length_prefixed(edit file, shape.header())
+  if symmetries is some(record) { cursor.put_length_prefixed(edit file, record) }
+  Codec.new(shape).write(RuleList { rules: rules.list(), otherwise: 0 }, edit file)
+  file.extend(exceptions.encode(indexes.map(index => Exception { index, rank: 0 }), shape))
+  with_checksum(file)
 }
 
 // An empty board, with three outcomes.

@@ -6,40 +6,46 @@ import ./layout { Layout }
 import ./plain_copies
 import ./plain_slips
 import ./rules { Relation, Rule, RuleList, Test }
-import ./samples
+import ./samples { plain_size }
 import ./tables { illegal }
 import ./measures
 
-// Returns a file's size the slow way, by asking about every position and writing it all out.
-fn plain_size(source: Table, list: RuleList) -> Size {
-  samples.with_refusals(samples.pack_whole(source, list), slips.find_refusals(source)).encode().size
-}
-
 // Shrinks a table, and checks the promises about the result.
-fn checked_shrink(source: Table, max_rules: Size) -> Packed {
-  shrunk = shrink(source, max_rules)
-  small = packed.decode(shrunk.file)
-  atlas = Atlas.new(source.layout)
-  for index, cell in source.cells() {
-    expect cell == illegal or small.stored_outcome(atlas, index) == cell
-  }
-
-  expect small.exceptions.all(exception => source.cell(exception.index) != illegal)
+fn checked_shrink(source: Table, max_rules: Size, uses_symmetry: Bool = false) -> Packed {
+  shrunk = shrink(source, max_rules, uses_symmetry)
+  (small, atlas) = (packed.decode(shrunk.file), Atlas.new(source.layout))
+  expect small.scope.refusals == slips.find_refusals(source)
+  expect uses_symmetry or small.scope.symmetries.is_empty()
   expect small.list.rules.size <= max_rules
 
-  for at in 0..small.list.rules.size {
-    var without = copy small.list
-    _ = without.rules.remove(at)
-    expect plain_size(source, without) > shrunk.file.size
+  // Each legal position gets its outcome, and only a legal standard form has an exception.
+  var cells = source.cells()
+  standards = if uses_symmetry {
+    plain_copies.model(source).standard
+  } else {
+    List.filled_by(cells.size, index => Size(index))
   }
 
-  // The search should leave no rule for `worth.prune` to drop.
+  for index, standard in standards {
+    expect cells[index] == illegal or small.stored_outcome(atlas, standard) == cells[index]
+    if standard != index { cells[index] = illegal }
+  }
+
+  expect small.exceptions.all(exception => cells[exception.index] != illegal)
+
+  // Each rule pays, and the search should leave none for `worth.prune` to drop.
+  kept = Table.of(source.layout, cells)
+  for at in 0..small.list.rules.size {
+    expect plain_size(kept, small.scope, samples.without_rule(small.list, at)) > shrunk.file.size
+  }
+
   expect shrunk.attempts.any(attempt => attempt.list == small.list)
 
   for attempt in shrunk.attempts {
-    expect attempt.size == plain_size(source, attempt.list) and shrunk.file.size <= attempt.size
+    expect attempt.size == plain_size(kept, small.scope, attempt.list)
   }
 
+  expect shrunk.attempts.map(attempt => attempt.size).min() == shrunk.file.size
   small
 }
 
@@ -115,7 +121,7 @@ fn expect_parity_found(shape: Layout, allows_slips: Bool, thinning: Int, edit rn
   source = Table.of(shape, cells)
   shrunk = shrink(source, [2, 3, 100][rng.below(3)], uses_symmetry: rng.below(3) == 0)
   kept = copies.standard_forms(source, shrunk.small.scope.symmetries)
-  expect shrunk.file.size <= symmetric_size(kept, shrunk.small, list)
+  expect shrunk.file.size <= plain_size(kept, shrunk.small.scope, list)
 }
 
 const parity_boards = [(8, 8, 2), (7, 7, 2), (13, 1, 2), (1, 6, 3), (5, 3, 3), (2, 2, 5)]
@@ -180,45 +186,14 @@ test "illegal positions take little memory, whatever a table's shape and whereve
 test "with symmetry, any table keeps the promises, and copies share an exception" (seed: u64) {
   set_time_limit(120s)
   var rng = random.new(seed)
-  _ = checked_symmetric_shrink(
-    plain_copies.random_table(plain_copies.random_layout(edit rng), edit rng)
-  )
+  source = plain_copies.random_table(plain_copies.random_layout(edit rng), edit rng)
+  _ = checked_shrink(source, 100, uses_symmetry: true)
 }
 
 test "so does a chase with two hounds on a board that can be mirrored" {
   set_time_limit(120s)
-  small = checked_symmetric_shrink(chase.solve(layout.parse_board("..*..\n.#.#.\n....."), 2))
+  source = chase.solve(layout.parse_board("..*..\n.#.#.\n....."), 2)
+  small = checked_shrink(source, 100, uses_symmetry: true)
   expect small.scope.symmetries.line(small.layout) == "symmetries left_right hound1=hound2"
   expect small.list.rules.size >= 3
-}
-
-fn checked_symmetric_shrink(source: Table) -> Packed {
-  shrunk = shrink(source, 100, uses_symmetry: true)
-  (small, atlas) = (packed.decode(shrunk.file), Atlas.new(source.layout))
-  var cells = source.cells()
-  for index, standard in plain_copies.model(source).standard {
-    expect cells[index] == illegal or small.stored_outcome(atlas, standard) == cells[index]
-    if standard != index { cells[index] = illegal }
-  }
-
-  expect small.exceptions.all(exception => cells[exception.index] != illegal)
-
-  kept = Table.of(source.layout, cells)
-  for at in 0..small.list.rules.size {
-    var without = copy small.list
-    _ = without.rules.remove(at)
-    expect symmetric_size(kept, small, without) > shrunk.file.size
-  }
-
-  for attempt in shrunk.attempts {
-    expect attempt.size == symmetric_size(kept, small, attempt.list)
-  }
-
-  expect shrunk.attempts.map(attempt => attempt.size).min() == shrunk.file.size
-  small
-}
-
-// Returns the size that a file would have with another list.
-fn symmetric_size(kept: Table, small: Packed, list: RuleList) -> Size {
-  packing.pack(kept, Atlas.new(kept.layout), small.scope, list).encode().size
 }

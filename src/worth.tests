@@ -1,16 +1,5 @@
 import random
-import ./rules { Rule }
-import ./samples
-
-fn plain_size(source: Table, list: RuleList) -> Size {
-  samples.pack_whole(source, list).encode().size
-}
-
-fn dropped(list: RuleList, at: Size) -> RuleList {
-  var shorter = copy list
-  _ = shorter.rules.remove(at)
-  shorter
-}
+import ./samples { plain_size, without_rule }
 
 // The table follows the rules apart from some noise, but not all of them pay, and one is repeated.
 fn expect_pruned(shape: Layout, seed: u64) {
@@ -19,13 +8,15 @@ fn expect_pruned(shape: Layout, seed: u64) {
   var list = samples.random_list(shape, atlas, edit rng)
   list.rules.push(list.rules[0])
   for at, running in gaps_without(source, atlas, list) {
-    expect running.gaps == Gaps.of(samples.pack_whole(source, dropped(list, at)).exceptions)
+    expect running.gaps == Gaps.of(samples.pack_whole(source, without_rule(list, at)).exceptions)
   }
 
   small = prune(source, atlas, samples.pack_whole(source, list))
   size = small.encode().size
-  expect small.list.rules.size < list.rules.size and size < plain_size(source, list)
-  for at in 0..small.list.rules.size { expect plain_size(source, dropped(small.list, at)) > size }
+  expect small.list.rules.size < list.rules.size and size < plain_size(source, small.scope, list)
+  for at in 0..small.list.rules.size {
+    expect plain_size(source, small.scope, without_rule(small.list, at)) > size
+  }
 }
 
 test "rules that don't pay are dropped, from any small table" (seed: u64) {
