@@ -19,13 +19,13 @@ fn expect_plain_counts(shape: Layout, set: [Chunk]) {
   expect totals == expected
 }
 
-test "the counts are those of measuring each position, with any number of pieces" {
+test "the census's counts are those of measuring each position, with any number of pieces" {
   set_time_limit(120s)
   shape = samples.chess_sized(each(2, 3, 4, 5))
   expect_plain_counts(shape, samples.crowded_set(shape, each(0, 1, 150), 1))
 }
 
-test "they are on a maze, a single row and a single column, and for full batches" {
+test "the census counts rightly on a maze, a single row and a single column, and in full batches" {
   set_time_limit(120s)
   rows = each(
     "*...............\n###############.\n................\n.###############",

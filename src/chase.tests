@@ -8,7 +8,7 @@ fn outcome_of(rows: [Str], turn: Size, names: [Str]) -> Text {
   if cell == illegal { "illegal" } else { solved.layout.outcome_name(cell) }
 }
 
-test "positions worked by hand" {
+test "the solver gives the outcomes that were worked out by hand" {
   expect outcome_of(["*.."], hare_side, ["b1", "c1"]) == "escape"
   expect outcome_of(["*.."], hounds_side, ["b1", "c1"]) == "caught"
   expect outcome_of(["*.."], hounds_side, ["a1", "b1"]) == "escape"
@@ -108,13 +108,16 @@ fn expect_plain_outcomes(rows: [Str], hounds: Hounds) {
   expect names == plain_solve(rows, hounds)
 }
 
-test "it agrees with the plain version on any small board" (ground: [Ground; 12], is_wide: Bool) {
+test "the solver agrees with the plain one on any small board" (
+  ground: [Ground; 12],
+  is_wide: Bool,
+) {
   rows =
     ground.chunks(if is_wide { 4 } else { 2 }).map(row => row.map(kind => kind.symbol).join(""))
   expect_plain_outcomes(rows.map(row => row[..]), 1)
 }
 
-test "it agrees with the plain version on roomier boards, and with more hounds" {
+test "the solver agrees with the plain one on roomier boards, and with more hounds" {
   set_time_limit(120s)
   expect_plain_outcomes(["...*.", ".#...", "...#.", "....."], 1)
   expect_plain_outcomes(["*...", ".#..", "...#"], 2)
@@ -133,36 +136,36 @@ fn random_rows(seed: u64, shape: u8) -> List<Text> {
   ground.chunks(1 << (shape % 7)).map(row => row.join(""))
 }
 
-test "words give the same table on any board of 64 squares" (seed: u64, shape: u8) {
+test "both solvers give the same table on any board of 64 squares" (seed: u64, shape: u8) {
   set_time_limit(120s)
   expect_solvers_agree(random_rows(seed, shape).map(row => row[..]), 1)
 }
 
-test "words give the same table with two hounds" {
+test "both solvers give the same table for two hounds on the built-in board" {
   set_time_limit(120s)
   expect_solvers_agree(meadow.lines(), 2)
 }
 
-test "they do with two hounds on boards of every width, crowded or not" {
+test "both solvers give the same table for two hounds on boards of every width, crowded or not" {
   set_time_limit(120s)
   shape = u8(each(0..7) + each(7, 35, 140))
   expect_solvers_agree(random_rows(shape, shape).map(row => row[..]), 2)
 }
 
 // Only with three does a hound's move lead to another block.
-test "they do with three hounds" {
+test "both solvers give the same table for three hounds on boards of every width" {
   set_time_limit(120s)
   shape = u8(each(0..7) + 21)
   expect_solvers_agree(random_rows(shape, shape).map(row => row[..]), 3)
 }
 
-test "they do with three hounds on the built-in board" {
+test "both solvers give the same table for three hounds on the built-in board" {
   set_time_limit(120s)
   expect_solvers_agree(meadow.lines(), 3)
 }
 
 // The two solvers share their lists of moves, and the plain version doesn't.
-test "words agree with the plain version too" {
+test "solving by words agrees with the plain solver on boards of every width" {
   set_time_limit(120s)
   shape = u8(each(0..7) + 35)
   expect_plain_outcomes(random_rows(shape, shape).map(row => row[..]), 1)

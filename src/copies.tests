@@ -28,7 +28,7 @@ test "one illegal position spoils a symmetry, in whichever part of the table it 
   expect find_symmetries(Table.of(shape, cells)).is_empty()
 }
 
-test "so does one that's past the first batch" {
+test "one illegal position past the first batch spoils a symmetry" {
   set_time_limit(120s)
   shape = Layout.parse(
     "turns t u v\npieces p q r\noutcomes w=win\nboard\n.#......\n" + "........\n".repeat(7)

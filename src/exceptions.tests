@@ -28,7 +28,7 @@ test "an exception changes the outcome of its own position, and no other" {
     == [0, 2, 0, 1]
 }
 
-test "the format, worked by hand" {
+test "an exception table has the bytes that were worked out by hand" {
   // With a shift of 1, a gap of 5 is 001 and then 1 and 0, and a gap of 1 is 1 and then 1.
   list = [Exception { index: 5, rank: 1 }, Exception { index: 7, rank: 0 }]
   expect written(list, 3) == [2, 1, 0b11_1_01_100, 0]

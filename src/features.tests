@@ -41,19 +41,19 @@ fn expect_plain_answers(source: Table, is_in_set: fn(Int) -> Bool, store: Store 
   }
 }
 
-test "vectors and counts agree with the tests, on all of a table or a part" {
+test "stored columns and their counts agree with the tests, on all of a table or a part" {
   set_time_limit(120s)
   step = each(1, 97)
   expect_plain_answers(samples.yard(), index => index % step == 0)
 }
 
-test "they agree with three pieces, a walled-off corner, or pieces on walls" {
+test "stored columns agree with the tests for three pieces, a walled-off corner or pieces on walls" {
   set_time_limit(120s)
   expect_plain_answers(chase.solve(Board.parse(["*..#.", "...##"]), 2), index => index % 3 == 0)
   expect_plain_answers(samples.table_from([0]), _ => true)
 }
 
-test "they agree on the smallest board, and on rows that different jobs fill" {
+test "stored columns agree with the tests on the smallest board, and on rows from different jobs" {
   set_time_limit(120s)
   expect_plain_answers(chase.solve(Board.parse([".."]), 1), _ => true)
   wide = chase.solve(Board.parse(List.filled(8, "*...........")), 1)
@@ -61,13 +61,13 @@ test "they agree on the smallest board, and on rows that different jobs fill" {
   expect_plain_answers(wide, index => index % 101 == 0)
 }
 
-test "they agree when words line up with the board, and many share a row" {
+test "stored columns agree with the tests when words line up with the board, and share rows" {
   set_time_limit(120s)
   source = chase.solve(Board.parse(["*...", ".#.."]), 3)
   expect_plain_answers(source, index => index % 5 == 0)
 }
 
-test "they agree on listed positions, with several pages of profiles or several jobs for one" {
+test "listed columns agree with the tests, with several pages of profiles or several jobs for one" {
   set_time_limit(120s)
   (shape, step) =
     each((samples.open_layout(3, 2, 5, turns: 2), 70), (samples.open_layout(9, 8, 2, turns: 16), 9))

@@ -1,7 +1,7 @@
 import random
 import ./samples
 
-test "they find the rule that a lookup does, in whatever order they're asked" (seed: u64) {
+test "lookups find the deciding rule, in whatever order they're asked" (seed: u64) {
   shape = samples.small_layout()
   atlas = Atlas.new(shape)
   var rng = random.new(seed)

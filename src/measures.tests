@@ -18,7 +18,7 @@ fn readings(turn: Size, names: [Str]) -> List<Text> {
   })
 }
 
-test "each kind of measure, worked by hand" {
+test "each kind of measure has the value that was worked out by hand" {
   found = readings(1, ["b1", "b3", "a1"])
   expected = """
     turn = black

@@ -15,7 +15,9 @@ test "the gaps are those of the whole set, after any changes" (rounds: [List<(u8
   expect_plain_gaps(:whole, rounds)
 }
 
-test "that's so for listed positions too" (rounds: [List<(u8, u64, u8)>; 4]) {
+test "listed positions' gaps are those of the whole set, after any changes" (
+  rounds: [List<(u8, u64, u8)>; 4],
+) {
   expect_plain_gaps(:listed(List.filled_by(256 * 64, bit => Size(bit + bit * bit / 999))), rounds)
 }
 

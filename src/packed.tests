@@ -88,13 +88,13 @@ test "a motion that the board doesn't allow is damage" {
     == "it records a motion that its board doesn't allow"
 }
 
-test "so is a piece that the file lacks" {
+test "symmetries of a piece that the file lacks are damage" {
   record: List<u8> = each([], [mirror, 0], [mirror, 0, 1, 1])
   expect damage(mirrored_file(record)) == "it records pieces that aren't its own"
   expect damage(mirrored_file([mirror, 0, 2])) == "it records groups that its pieces can't make"
 }
 
-test "so are two mirrors without a half turn, and an exception for a copy" {
+test "two mirrors without a half turn are damage, and so is an exception for a copy" {
   expect damage(mirrored_file([0b111, 0, 1]))
     == "it records motions without all that they combine into"
   expect damage(mirrored_file([mirror, 0, 0], exception: 6))

@@ -52,7 +52,7 @@ test "the first rule that applies decides" {
 }
 
 // Files that were written earlier depend on these numbers. This layout has 17 measures.
-test "the format, worked by hand" {
+test "a list of rules has the bytes that were worked out by hand" {
   // The first test is (2 * 17 + 0) * 4 + 0 = 136, and the second is (2 * 17 + 16) * 4 + 2 = 202.
   expect written(sample()) == [8, 136, 1, 202, 1, 6, 143, 1, 181, 2, 1]
   expect Codec.new(shape()).rule_size(sample().rules[0]) == 5

@@ -15,27 +15,27 @@ fn expect_plain_list(source: Table, plan: Plan, max_rules: Size, sample_words: S
     == plain.list(plan.otherwise, F64(plan.breadth), max_rules)
 }
 
-test "it finds the plain version's rules for any small table" (seed: u64, sample: u8) {
+test "the search finds the plain one's rules for any small table" (seed: u64, sample: u8) {
   set_time_limit(120s)
   plan = Plan { otherwise: u8(seed % 3), breadth: 1 + Int(seed % 2) }
   expect_plain_list(samples.random_table(samples.small_layout(), seed), plan, 100, 1 + sample % 4)
 }
 
-test "it finds the plain version's rules on 64 squares" {
+test "the search finds the plain one's rules on 64 squares" {
   set_time_limit(120s)
   (seed, sample_words) = each((1, 2048), (2, 100), (3, 16), (4, 60))
   plan = Plan { otherwise: u8(seed % 3), breadth: 1 + seed % 2 }
   expect_plain_list(samples.random_table(samples.chess_sized(2), u64(seed)), plan, 6, sample_words)
 }
 
-test "it finds the plain version's rules for the chase game" {
+test "the search finds the plain one's rules for the chase game" {
   set_time_limit(120s)
   plan = Plan { otherwise: 0, breadth: each(1, 2) }
   expect_plain_list(chase.solve(Board.parse(chase.meadow.lines()), 1), plan, 100, 40)
   expect_plain_list(chase.solve(Board.parse(["*...", ".#..", "...."]), 2), plan, 100, 20)
 }
 
-test "it finds the plain version's rules among a few legal positions" (seed: u64, sample: u8) {
+test "the search finds the plain one's rules among a few legal positions" (seed: u64, sample: u8) {
   set_time_limit(120s)
   var rng = random.new(seed)
   shape = [samples.open_layout(3, 3, 3, turns: 4), samples.chess_sized(2)][rng.below(2)]
@@ -45,7 +45,7 @@ test "it finds the plain version's rules among a few legal positions" (seed: u64
   expect_plain_list(source, plan, 4, 1 + sample % 4)
 }
 
-test "it finds the plain version's rules for a noisy game of parity" (seed: u64) {
+test "the search finds the plain one's rules for a noisy game of parity" (seed: u64) {
   set_time_limit(120s)
   var rng = random.new(seed)
   shape = samples.open_layout(3, 2, 3, turns: 2 + rng.below(3))

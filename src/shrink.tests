@@ -67,12 +67,12 @@ fn planted(seed: Int, noise_percent: Int) -> Table {
   Table.of(shape, cells)
 }
 
-test "any table keeps the promises" (bytes: List<u8>, max_rules: u8) {
+test "shrink keeps its promises for any table" (bytes: List<u8>, max_rules: u8) {
   set_time_limit(120s)
   _ = checked_shrink(samples.table_from(bytes), max_rules)
 }
 
-test "a table of rules and noise keeps them" {
+test "shrink keeps its promises for a table of rules and noise" {
   set_time_limit(120s)
   _ = checked_shrink(planted(each(0..4), each(3, 30, 100)), 100)
 }
@@ -134,7 +134,9 @@ test "a game of parity takes no more than its two rules do, on each board and fo
   expect_parity_found(samples.open_layout(width, height, pieces, turns), true, 1, edit rng)
 }
 
-test "that's so with walls and illegal positions too" (seed: u64) {
+test "with walls and illegal positions, a game of parity takes no more than its two rules" (
+  seed: u64,
+) {
   set_time_limit(120s)
   var rng = random.new(seed)
   (width, height, pieces) = parity_boards[rng.below(parity_boards.size)]
@@ -149,12 +151,12 @@ test "the chase game's rules make its file smaller" {
   expect sizes[0] > sizes[1] > sizes[2]
 }
 
-test "the built-in game, on 64 squares, keeps the promises" {
+test "shrink keeps its promises for the built-in game, on 64 squares" {
   set_time_limit(120s)
   _ = checked_shrink(chase.solve(layout.parse_board(chase.meadow), 1), 100)
 }
 
-test "tables of three and four pieces keep them" {
+test "shrink keeps its promises for tables of three and four pieces" {
   set_time_limit(120s)
   (drawing, hounds) = each((chase.meadow, 2), ("...*\n.#..\n....", 2), ("...*\n.#..\n....", 3))
   small = checked_shrink(chase.solve(layout.parse_board(drawing), hounds), 12)
@@ -183,14 +185,14 @@ test "illegal positions take little memory, whatever a table's shape and whereve
   expect_little_memory(samples.open_layout(width, height, pieces, turns), each(0..3))
 }
 
-test "with symmetry, any table keeps the promises, and copies share an exception" (seed: u64) {
+test "with symmetry, shrink keeps its promises, and copies share an exception" (seed: u64) {
   set_time_limit(120s)
   var rng = random.new(seed)
   source = plain_copies.random_table(plain_copies.random_layout(edit rng), edit rng)
   _ = checked_shrink(source, 100, uses_symmetry: true)
 }
 
-test "so does a chase with two hounds on a board that can be mirrored" {
+test "with symmetry, shrink keeps its promises for two hounds on a board that can be mirrored" {
   set_time_limit(120s)
   source = chase.solve(layout.parse_board("..*..\n.#.#.\n....."), 2)
   small = checked_shrink(source, 100, uses_symmetry: true)

@@ -26,12 +26,12 @@ test "a slip is refused unless a legal position has it" (seed: u64) {
   expect_plain_refusals(plain_slips.random_table(plain_copies.random_layout(edit rng), edit rng))
 }
 
-test "that's so on 64 squares too" {
+test "on 64 squares, a slip is refused unless a legal position has it" {
   var rng = random.new(u64(each(0..12)))
   expect_plain_refusals(plain_slips.random_table(samples.chess_sized(2), edit rng))
 }
 
-test "one legal position is enough, wherever it is, and with more pieces than are told apart" {
+test "one legal position anywhere allows its slips, even with more pieces than are told apart" {
   set_time_limit(120s)
   (pieces, rows) = each(
     ("a", "#.*"),

@@ -24,7 +24,7 @@ test "rules that don't pay are dropped, from any small table" (seed: u64) {
   expect_pruned(samples.small_layout(), seed)
 }
 
-test "they're dropped on 64 squares, and from a table of several batches" {
+test "rules that don't pay are dropped on 64 squares, and from a table of several batches" {
   set_time_limit(120s)
   expect_pruned(samples.chess_sized(each(2, 3)), 1)
 }
