@@ -10,7 +10,7 @@
 // bits as the number of outcomes allows, and none if there are two.
 part proofs/exception_sizes, proofs/exception_bits
 
-import cursor { Cursor }
+import cursor
 import leb128
 import cursor/low_bits { number_at }
 import ./bit_stream { Input, Output, bits_of, unary }

@@ -53,7 +53,7 @@ test "stored columns agree with the tests for three pieces, a walled-off corner 
   expect_plain_answers(samples.table_from([0]), _ => true)
 }
 
-test "stored columns agree with the tests on the smallest board, and on rows from different jobs" {
+test "stored columns agree with the tests on the smallest board, and across jobs" {
   set_time_limit(120s)
   expect_plain_answers(chase.solve(Board.parse([".."]), 1), _ => true)
   wide = chase.solve(Board.parse(List.filled(8, "*...........")), 1)

@@ -2,7 +2,7 @@
 // thin set, with a few positions in each word, is quicker to count this way. It only takes adding
 // up its profiles, 512 columns at once.
 import cpu/simd512
-import ./bits { Block, Chunk, Dense, Sparse, word_bits }
+import ./bits { Chunk, Dense, Sparse, word_bits }
 import ./columns { Columns, everything }
 import ./sieves { Sieves }
 

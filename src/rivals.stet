@@ -3,7 +3,7 @@
 // There seldom is one, and that usually shows early. Once a part of the harms has been counted,
 // most tests let in too many to catch up, even if they keep every fix that's left. The few others
 // are then tried one by one. The answer is the same as if everything had been counted.
-import ./bits { Chunk, Sparse }
+import ./bits { Sparse }
 import ./features { Features }
 import ./ranking { Estimate }
 import ./tallies { Tallied }

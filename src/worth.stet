@@ -9,12 +9,12 @@ import ./atlas { Atlas }
 import ./bits { Block, block_words, word_bits }
 import ./board { Board }
 import ./exceptions { Gaps }
-import ./layout { Layout, Outcome, Position, squares_in, turn_in }
+import ./layout { Layout, Outcome, squares_in, turn_in }
 import ./lookups { Lookups }
 import ./meaning
 import ./packed { Packed, Scope }
 import ./packing { file_size, is_misruled, is_packing_of }
-import ./rules { Codec, Rule, RuleList }
+import ./rules { Codec, RuleList }
 import ./ruling { Ruling, Setting, block_size }
 import ./tables { Table, illegal }
 
