@@ -142,7 +142,6 @@ pub fn Input.zeros(edit self) -> Size {
 
   start = @position
   loop {
-    invariant @bytes == old @bytes and start <= @position
     invariant every at in start..@position { bit_at(@bytes, at) == 0 }
 
     if @number(1) == 1 { return @position - 1 - start }

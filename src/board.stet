@@ -210,9 +210,7 @@ pub fn Board.neighbors(self, square: Size, gait: Gait) -> List<Size> {
   claim result.size <= gait.directions and result.all(next => next < @size())
 
   var found = List<Size>()
-  for tried, (right, up) in directions[..gait.directions] {
-    invariant found.size <= tried and found.all(next => next < @size())
-
+  for (right, up) in directions[..gait.directions] {
     column = @column(square) + right
     row = @row(square) + up
     if not (0 <= column < @width and 0 <= row < @height()) { continue }

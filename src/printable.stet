@@ -32,13 +32,5 @@ pub proof fn words_read_back(words: [[u8]]) {
   decreases words.size
   claim words.join(" ").word_list() == words and is_line(words.join(" "))
 
-  if words.size > 1 {
-    words_read_back(words[1..])
-    first_word(words[0], " " + words[1..].join(" "))
-  }
-}
-
-proof fn first_word(word: [u8], rest: [u8]) {
-  require is_word(word), rest.is_empty() or rest[0] == ' '
-  claim (word + rest).word_list() == [word] + rest.word_list()
+  if words.size > 1 { words_read_back(words[1..]) }
 }

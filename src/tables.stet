@@ -303,9 +303,8 @@ fn Body.store(edit self, words: Size) {
 
   before = @digits[0].size
   for at in 0..@digits.size {
-    // The digits so far have all grown alike, and the others haven't yet.
+    // The digits so far have all grown alike.
     invariant every k in 0..at { @digits[k].size == before + words }
-    invariant every k in at..@digits.size { @digits[k].size == before }
 
     push_digit(edit @digits[at], @codes[..words * word_bits], bit: u8(1) << at)
   }

@@ -151,7 +151,6 @@ proof fn Symmetries.copy_in_reverse(self, shape: Layout, a: Int, b: Int) {
 
   motion = @motion_between(shape, a, b)
   back = motion.followed_by(motion.followed_by(motion))
-  @moved_again(shape, a, b, motion, motion)
   @moved_again(shape, a, b, motion, back)
   prove all_moved(shape.squares_at(a), :still, shape.board) == shape.squares_at(a)
 }
