@@ -1,16 +1,16 @@
 # endrules
 
-Shrinks a solved game's outcome table into an ordered list of readable rules and a compact table of exceptions. Together they give the table's outcome for every legal position.
+A solved game comes as a **table**, which has the outcome of every position. That can be too large to ship and too opaque to teach. `endrules` shrinks it into a **rules file**, which holds an ordered list of readable rules, and the exceptions that those get wrong. Together they give the table's outcome for every legal position.
+
+## Try it
+These commands build the program, solve a small built-in game in which a hound chases a hare, and shrink its table to four rules.
 
     stet build -o tmp/endrules
-
-    tmp/endrules chase -o tmp/meadow.table        # solve the built-in game
+    tmp/endrules chase -o tmp/meadow.table
     tmp/endrules shrink tmp/meadow.table -o tmp/meadow.rules --max-rules 4
-    tmp/endrules show tmp/meadow.rules            # --exceptions lists those instead
-    tmp/endrules probe tmp/meadow.rules hounds a1 a8
-    tmp/endrules check tmp/meadow.rules tmp/meadow.table
+    tmp/endrules show tmp/meadow.rules
 
-`show` prints the board, and then this list. The first rule that applies decides, unless the position is an exception.
+`show` prints the board, and then the list. The first rule that applies decides, unless the position is an exception.
 
     1. escape if turn = hare and row(hare) >= 6 and row(hound) != 7 and column(hare) >= column(hound)
     2. draw if column(hound) <= f and lane(hare, hound) = absent and column(hare) <= column(hound) - 1
@@ -18,91 +18,21 @@ Shrinks a solved game's outcome table into an ordered list of readable rules and
     4. escape if lane(hare, hound) != blocked and column(hare) >= column(hound) - 4 and row(hare) >= row(hound) and steps(hare, goal) <= steps(hound, goal)
        draw otherwise
 
-`shrink` lists the searches that it tried, on standard error, and writes the smallest file. They differ in the outcome that ends the list, and in their breadth, which is how much they favor a rule that covers many positions. It keeps at most 100 rules unless you give `--max-rules`. If any list has as many rules as that allows, and the file has an exception, one more line follows on standard error. It isn't an error.
+    4 rules and 399 exceptions
 
-    4 of 4 lists reached the limit of 100 rules, so a higher --max-rules may give a smaller file
+Now look up the position with the hounds to move, the hare on a1 and the hound on a8, and then compare the whole file with the table.
 
-Three hounds print that line with no options, and take 26,810 bytes. With `--max-rules 2000` they take 10,638, in 332 rules.
+    tmp/endrules probe tmp/meadow.rules hounds a1 a8
+    tmp/endrules check tmp/meadow.rules tmp/meadow.table
 
-`probe` takes the side to move and each piece's square, and prints the outcome and the rule behind it. It refuses a position with a **slip**, which is a piece on a wall or two pieces on one square. It then exits with 2, and prints nothing but one line on standard error.
+They print this.
 
-    endrules: hare is on the wall at d6
-    endrules: hare and hound are both on c3
-
-- The line is for the first piece with a slip, in the header's order, and in the position as you typed it. An unknown side, the wrong number of squares or a square that the board lacks is reported first. A goal is an ordinary square.
-- What your game allows isn't refused. If any legal position of the table has some piece on a wall, `probe` lets that piece be on any wall, and likewise for a pair that shares a square. The rules file has two bytes for this, so the fifth piece and any later ones count as one piece here.
-- A rules file from before `probe` did this still opens, but doesn't say what its game allows, so no slip is refused. For a position with one, `probe` answers and exits with 0, and adds a line on standard error that names the first. **Shrink its table again to have slips caught.** A game of six or more pieces that allows every slip gets that line too, since its file is the same as an old one.
-
-      endrules: hare and hound are both on c3, but this rules file catches no slips
-
-**Beyond that, a rules file doesn't know which positions are legal, so its answer for an illegal one, such as two kings side by side, means nothing.**
-
-`check` compares a rules file with any table. A legal position differs if `probe` would give it another outcome or refuse it, and counts once either way.
-
-The exit code is 1 if `check` finds a difference, 2 for bad input, and 3 if the output can't be written.
-
-## Symmetry
-With `--symmetry`, `shrink` finds all of a table's symmetries, and stores mirrored, turned and swapped positions once. The rules file records them, so no other command needs an option. A position's entry is its outcome or `-`, and the side to move never changes.
-- A **motion** moves all the pieces together. It's a symmetry if it takes walls to walls, goals to goals, and every position to one with the same entry. A board of one row has only `left_right`, and one of one column only `top_bottom`.
-- Two pieces are **alike** if swapping their squares never changes the entry.
-
-| Motion | What it does | On 8 by 8, b1 goes to |
-|-|-|-|
-| `left_right` | Mirrors the columns | g1 |
-| `top_bottom` | Mirrors the rows | b8 |
-| `half_turn` | Does both | g8 |
-| `quarter_turn` | Turns a square board, either way | h2 or a7 |
-| `diagonal` | Mirrors a square board, keeping a1 in place | a2 |
-| `antidiagonal` | Mirrors a square board in its other diagonal | h7 |
-
-One line names the motions, and then each group of alike pieces. `shrink` begins its summary with it, and `show` prints it between the board and the rules. If it's `symmetries none`, the file is the same as without the option, and `show` has no such line.
-
-    symmetries left_right top_bottom half_turn hound1=hound2
-
-Rules and exceptions are then about **standard forms** alone, and every position gets its standard form's outcome. To find one by hand:
-1. Write down the position, and what each motion in the line makes of it. For `quarter_turn`, turn it both ways.
-2. In each of those, give each group's squares to its pieces in the table's order, which is a1, b1 and so on along row 1, then along row 2, and upward.
-3. Take the one whose first piece has the earliest square in that order. If there's a tie, go by the second piece, and so on.
-
-With the line above, on 8 by 8, and the pieces hare, hound1 and hound2, `hounds g2 a5 c3` gives `b2 h5 f3`, `g7 a4 c6` and `b7 h4 f6`. The hare is earliest on b2, and f3 comes before h5, so the standard form is `hounds b2 f3 h5`.
-
-`probe` gives the standard form's outcome and reason. If that isn't the position asked for, a third line names it, as in `as hounds b2 f3 h5`. `show --exceptions` lists only the stored exceptions. `check` still compares every legal position, even in a table that isn't symmetric.
-
-These sizes are in bytes, with the default limit. The last column compares the time to shrink with that without the option.
-
-| Table | Symmetries | Legal positions | Standard | Without the option | With it | Time |
-|-|-|-:|-:|-:|-:|-:|
-| Three hounds | The hounds are alike | 22,041,102 | 3,673,517 | 26,810 | 3,700 | 60% |
-| Moves to mate with king and rook | All six motions | 399,112 | 50,015 | 175,973 | 21,669 | 17% |
-
-## The chase game
-The hare hops one square in any of eight directions, and escapes when it lands on a goal (`*`). On the hounds' turn, they catch it if one of them sees it along a row or a column, with no wall (`#`) between. Otherwise one hound has to step one square along a row or a column. Nobody enters a wall or a taken square, and no hound enters a goal. A side that can't move loses, and endless play is a draw.
-
-`chase` takes `--hounds N`, and `--board FILE` for your own drawing in `.`, `#` and `*`. These sizes are in bytes, for the built-in board of 8 by 8, and the times are on four cores with AVX-512.
-
-| Hounds | Positions | At 2 bits each | Table, by xz -9e | Rules file | Rules | Exceptions | Time to shrink |
-|-:|-:|-:|-:|-:|-:|-:|-:|
-| 1 | 8,192 | 2,048 | 844 | 389 | 13 | 128 | 0.01 s |
-| 2 | 524,288 | 131,072 | 8,228 | 1,839 | 55 | 817 | 0.16 s, in 17 MB |
-| 3 | 33,554,432 | 8,388,608 | 161,812 | 26,810 | 100 | 22,486 | 6.5 s, in 170 MB |
-
-**The rules don't always win.** These two files, made without `--symmetry`, are larger than their tables compressed. The first is nearly all exceptions. The second is nearly all the board's drawing, which a rules file holds at a byte for each square.
-
-| Table | Table, by xz -9e | Rules file |
-|-|-:|-:|
-| Moves to mate with king and rook against king (test/rook_table.py) | 79,608 | 175,973 |
-| Wythoff's game, with one piece on 1,000 by 1,000 (test/wythoff_table.py) | 1,720 | 1,002,190 |
-
-Making the table of three hounds takes under 0.1 s, and so does checking it. The moves to mate with king and rook have 18 outcomes, and take 2.7 s to shrink, in 57 MB. Without AVX-512 that's 3.3 s, and three hounds take 18 s.
-
-Tables of two to five pieces on 64 squares are the quick ones. Others take more time and memory: three hounds on 7 by 7 take 24 s to shrink, in 0.7 GB. Long boards cost the most memory: two pieces on one row of 2,000 take 6 GB.
-
-The search leaves out the illegal positions if at most one position in 8 is legal, or one in 80 for two to five pieces on 64 squares. They still have to be read and held. The 8-puzzle (test/puzzle_table.py) has 181,440 legal positions among 43,046,721, and 32 outcomes. It takes 15 s and 270 MB to shrink, to 199,478 bytes.
-
-Names and boards have no limit on their size, so only use rules files from people whom you trust. A crafted one can cost far more than its size: 30 KB with a name of 20,000 letters has `show --exceptions` hold 1.6 GB, and that command walks the whole board once for each square that an exception has a piece on.
+    caught
+    by rule 3: caught if turn = hounds and steps(hare, goal) != 0 and lane(hare, hound) = open
+    all 6,903 legal positions agree
 
 ## Your own table
-A table is text, for any game with a fixed set of pieces on a rectangular board.
+A table is text, and can describe any game with a fixed set of pieces on a rectangular board.
 
     turns hare hounds
     pieces hare hound
@@ -113,7 +43,18 @@ A table is text, for any game with a fixed set of pieces on a rectangular board.
     --- --e -c-
     -ee --c -c-
 
-After `positions` comes an outcome's symbol for each position, or `-` for an illegal one, and white space is ignored. The turn changes slowest, then the first piece's square, and the last piece's square changes fastest. Squares go a1, b1 and so on, from the bottom left. Walls and goals only serve the measures below, so mark as goals whichever squares matter, such as a pawn's last row.
+The board is drawn with `.` for an open square, `#` for a wall and `*` for a goal. Mark as goals whichever squares matter, such as a pawn's last row.
+
+After `positions` comes an outcome's symbol for each position, or `-` for an illegal one, and white space is ignored. The turn changes slowest, then the first piece's square, and the last piece's square changes fastest. Squares go a1, b1 and so on along the bottom row, and then upward.
+
+## The commands
+- **`shrink`** tries several lists of rules, reports them on standard error, and writes the smallest file. It keeps at most 100 rules unless you give `--max-rules`, and says if that may have held it back.
+- **`show`** prints the rules, or with `--exceptions` the exceptions.
+- **`probe`** takes the side to move and each piece's square, and prints the outcome and its reason. It refuses a **slip**, which is a piece on a wall or two pieces on one square, unless your game allows it. **Its answer for any other illegal position means nothing.** With an old rules file it only warns of a slip, so shrink that table again.
+- **`check`** compares a rules file with any table, and counts the legal positions that `probe` would refuse or give another outcome.
+- **`chase`** solves the built-in game. It takes `--hounds N`, and `--board FILE` for your own drawing.
+
+The exit code is 1 if `check` finds a difference, 2 for bad input, and 3 if the output can't be written. NOTES.md has the finer points, and the chase game's rules.
 
 ## What a rule can ask
 | Measure | Meaning |
@@ -128,73 +69,84 @@ After `positions` comes an outcome's symbol for each position, or `-` for an ill
 | `columns_apart(a, b)`, `rows_apart(a, b)` | The distance along one axis |
 | `color(a, b)` | `same` or `different`, as on a chessboard |
 
-## How it works
-A rule grows one test at a time, chosen by counts of the positions that it would fix and harm (src/growing.stet), and then each of its tests is tried against all the others (src/fitting.stet). Rules are added, revised and dropped by the file's exact size (src/search.stet). src/packed.stet describes the rules file.
+## Symmetry
+With `--symmetry`, `shrink` stores mirrored, turned and swapped positions once. It finds the **motions** of the board that change no position's outcome, and the groups of pieces that can swap squares. The file records them, and `shrink` and `show` name them in one line.
 
-In a game of parity no test helps alone, so the turn is also counted together with each pair's `color` (src/parities.stet). If the best pair's rules beat the list that was grown, the search goes on from those.
+    symmetries left_right top_bottom half_turn hound1=hound2
 
-**The search is greedy, so a smaller file may exist.** It can still miss:
-- any other tests that only help together, such as the `color`s of two pairs, or two `column` tests where all that matters is whether they agree
-- a parity of one piece's own square, or of three pieces' squares, since `color` is about a pair
-- a parity that only holds in a part of the table, unless its rules alone beat the whole list that was grown
+| Motion | What it does | On 8 by 8, b1 goes to |
+|-|-|-|
+| `left_right` | Mirrors the columns | g1 |
+| `top_bottom` | Mirrors the rows | b8 |
+| `half_turn` | Does both | g8 |
+| `quarter_turn` | Turns a square board, either way | h2 or a7 |
+| `diagonal` | Mirrors a square board, keeping a1 in place | a2 |
+| `antidiagonal` | Mirrors a square board in its other diagonal | h7 |
 
-A table is held as bit vectors, and so is each threshold of each measure (src/columns.stet). On 64 squares, one word has every square of the last piece, so those vectors needn't be stored. They're put together from small tables, to apply a test (src/sieves.stet) or to count them all (src/census.stet and src/profiles.stet). On other boards they're stored (src/stored.stet). If few positions are legal, then on any board the vectors have a bit for those alone (src/roster.stet and src/vectors.stet).
+Every position then gets the outcome of its **standard form**, which `probe` finds for you. To find it by hand:
+1. Write down the position, and what each motion in the line makes of it. For `quarter_turn`, turn it both ways.
+2. In each of those, give each group's squares to its pieces in the table's order of squares.
+3. Take the one whose first piece has the earliest square. If there's a tie, go by the second piece, and so on.
 
-The search's own counts are never trusted with an answer. Its best list is applied afresh to make the exceptions, by code that's proved: a block at a time on 64 squares (src/ruling.stet and src/gauge.stet), and a position at a time on other boards (src/lookups.stet). Then src/worth.stet works out the file's size without each rule, and drops any that doesn't pay. src/meaning.stet says what a list of rules means, for the proofs.
+With the line above, on 8 by 8, a hare on g2 and hounds on a5 and c3 become `b2 f3 h5`.
 
-With `--symmetry`, src/copies.stet tries each motion (src/motions.stet) and swap on every position, and makes a table in which only standard forms (src/symmetries.stet) are legal. That's shrunk like any other.
+## Sizes and limits
+Sizes are in bytes, and times are for `shrink` with no options, on four cores with AVX-512.
 
-src/slips.stet finds what `probe` may refuse, by looking for a legal position among those that have each slip.
+| Table | Positions | By xz -9e | Rules file | Time | Memory |
+|-|-:|-:|-:|-:|-:|
+| One hound | 8,192 | 844 | 389 | 0.01 s | |
+| Two hounds | 524,288 | 8,228 | 1,839 | 0.16 s | 17 MB |
+| Three hounds | 33,554,432 | 161,812 | 26,810 | 6.5 s | 170 MB |
+| Moves to mate with king and rook | 524,288 | 79,608 | 175,973 | 2.7 s | 57 MB |
+| The 8-puzzle | 43,046,721 | | 199,478 | 15 s | 270 MB |
+| Wythoff's game, on 1,000 by 1,000 | 1,000,000 | 1,720 | 1,002,190 | | |
+
+Three hounds take 10,638 bytes with `--max-rules 2000`, and 3,700 with `--symmetry`, which also brings king and rook down to 21,669.
+
+- **The rules don't always beat xz.** The file for king and rook is nearly all exceptions, and Wythoff's is nearly all the board's drawing.
+- **The search is greedy, so a smaller file may exist.** It can miss tests that only help together, except for the turn with one pair's `color` across the whole table.
+- **A higher `--max-rules` can give a larger file.** Two hounds take 1,836 bytes with 40, and 1,949 with 42. `--symmetry` can give a larger one too.
+- **Some tables cost far more to shrink than their size suggests.** Two to five pieces on 64 squares are usually the quickest. Three hounds on 7 by 7 take 24 s and 0.7 GB. One piece in a maze of 401 by 401 takes about 1 GB, or 2 GB if it's one long corridor. Two pieces on one row of 2,000 take 6 GB.
+- **Ctrl-C during a write leaves a hidden file,** until the next write to that name.
+- **Only use rules files from people whom you trust.** Names and boards have no limit on their size, so a crafted file of 30 KB can make `show --exceptions` hold 1.6 GB, and a huge board makes it slow.
 
 ## What's proved
-These hold for every board and number of pieces, whatever rules the search finds. They're about runs that finish, and the gaps that they share are listed after them.
+These hold for every board and number of pieces, whatever rules the search finds, in any run that finishes.
 
-**The file that `shrink` writes,** with or without `--symmetry`:
-- Its rules and exceptions give the table's outcome for every legal position, and no exception is for an illegal one.
-- Every rule saves more bytes than it takes. Without any one of them, and with the exceptions that would then be needed, the file would be larger.
-- With `--symmetry`, it records all of the table's symmetries and no others. Without the option, it records none.
-- A standard form is the earliest position that the recorded motions and swaps can reach. Every exception is for a standard form, so positions that are copies of one another have one at most.
-- It reads back as it was written.
+**The file that `shrink` writes**
+- It gives the table's outcome for every legal position, and has no exception for an illegal one. It reads back as it was written.
+- Without any one of its rules, and with the exceptions that would then be needed, it would be larger.
+- It records all of the table's symmetries and no others with `--symmetry`, and none without. A standard form is the earliest position that those can reach, and only standard forms have exceptions.
 
-**What `shrink` prints:**
-- The summary and the line about the limit only come once the file is written, and never go to standard output.
-- There's a line about the limit exactly when the file has an exception and one of the lists that were tried has as many rules as the limit.
+**What `shrink` prints**
+- Its summary only comes once the file is written, and never goes to standard output.
+- It has a line about the limit exactly when the file has an exception and one of the lists has as many rules as the limit.
 
-**`probe`,** given a side to move and a square of the board for each piece:
-- It refuses the position exactly when it has a slip that the file says to refuse. Otherwise its first line is the file's outcome for that position.
-- With a file that `shrink` wrote, it never refuses a legal position, and gives the table's outcome for it.
-- With such a file, it refuses a piece on a wall if no legal position has that piece on one, and two pieces on one square if no legal position has those two together. With more than five pieces, that's only proved if no legal position has any slip.
+**`probe`**
+- Given a side and a square of the board for each piece, it refuses the position exactly when that has a slip which the file says to refuse. Otherwise its first line is the file's outcome. It prints no outcome when it refuses, whether for a slip or for a wrong name.
+- With a file that `shrink` wrote, it gives the table's outcome for every legal position. It refuses a piece on a wall, or a pair on one square, if no legal position has that piece or pair so. With over five pieces, the refusal is only proved if no legal position has any slip.
 - It has a warning exactly when the position has a slip and the file refuses none at all.
-- It prints no outcome for a position that it refuses, whether for a slip or for a wrong name.
 
-**`check`** finds a difference exactly when the two files have different headers, or some legal position has another outcome in the rules file or is refused by it. If it says that they agree, `probe` gives the table's outcome for every legal position, whichever table the file came from.
+**`check`** finds a difference exactly when the two files have different headers, or the rules file refuses a legal position or gives it another outcome. If it finds none, `probe` gives the table's outcome for every legal position.
 
-**No crashes.** No rules file or table can crash `show`, `probe` or `check`, and no table can crash `shrink` while it's being read, short of running out of memory.
+**No file can crash** `show`, `probe` or `check`, and no table can crash `shrink` while it's being read, short of running out of memory.
 
-**What all of these leave out,** and is only tested:
-- Reading and writing files, and turning a table's text into its outcomes. "The table" above is the table as the program understood it.
-- The command line. That options take effect, that an answer is printed once it's been found, that errors go to standard error and not standard output, and that the exit code is right are all outside the proofs.
-- The board's geometry: walks, neighboring squares, which lanes a wall blocks, and which motions a board allows. Every command is proved to use the same geometry, but not that it's the one that this page describes.
-
-## What's checked on every run
-- The file is no larger than the size that the search gave for any of the lists that it reports, and the best list has exactly the size that the search gave it. That those sizes are right for the lists that lost is only tested.
-- The search's rules only use measures, values and outcomes that the table has, and the file reads back before it's written.
-
-If one of those fails, `shrink` panics and writes nothing.
+Three things are **checked on every run** instead, and `shrink` panics and writes nothing if one fails. The rules only use measures, values and outcomes that the table has. The best list makes a file of the size that the search gave it, so the file is no larger than any size in the summary. The file can be decoded.
 
 ## What's only tested
-- `shrink` and `chase` finish without a panic, and `shrink` keeps no more than `--max-rules`.
-- The printed rules and exceptions mean what this page says. A separate reader in Python follows them for every position of three tables, and of five with `--symmetry`, where it finds each standard form from the printed line.
-- The line of symmetries names the right ones in the right order. A generated test compares it, and every standard form, with a plain version (src/plain_copies.tests).
-- A table's text is parsed into the right outcomes, and a damaged file is refused.
-- A large board costs `show` and `probe` memory only in proportion to the rules file.
-- The line about the limit is printed after the summary, for the limit in force, and its words and numbers are right. A generated test compares it with the printed summary and the written file.
-- `probe` names the first slip that it refuses, in the right words. With an old file it refuses none, and prints the warning, which names the first. Generated tests compare those messages with a plain version (src/plain_slips.tests).
-- The rest of what's printed: the reason and the standard form that `probe` gives, the count of standard forms, the count and first position that `check` reports, and the exit codes. A generated test compares that report with what `probe` does for each legal position.
-- The search's bit vectors and their counts agree with testing one position at a time, and it finds the same rules as a plain one (src/plain_search.tests).
-- A game whose outcome follows from the turn and one pair's `color` takes no more bytes than those two rules do. Generated tests try that on several boards, with up to five sides.
-- The chase solvers agree with a plain one, on small boards with up to three hounds and on 64 squares with one. On 64 squares they agree with each other for one, two and three hounds, on boards of every width.
-- slow/four_hounds.py, which the gate doesn't run, takes four hounds (2^31 positions, in about five minutes and 7 GB) through each command, with and without `--symmetry`. It checks a sample of the outcomes against those one move later.
-- test/puzzle.sh expects the 8-puzzle to take at most 202,000 bytes, and the processor time of a minute on four cores. Tables of other shapes, with few legal positions, are tested in a fixed amount of memory.
-- test/higher_limit.sh expects the size above for three hounds with `--max-rules 2000`, test/symmetry.sh expects those with `--symmetry`, and test/wythoff.sh that of Wythoff's game. The times and the sizes by xz were only measured by hand.
-- test/same_files.sh expects the very bytes of six tables' rules files and summaries, and test/old_files.sh opens the same files in the old format. test/three_hounds.sh takes three hounds through each command.
+- Reading and writing files, parsing a table's text, and refusing a damaged file are only tested. "The table" above is the table as the program understood it.
+- So is the command line: that options take effect, that answers, warnings and errors are printed and reach the right stream, and that exit codes are right.
+- The commands are proved to share one geometry of walks, neighbors, lanes and motions, but not that it's the one on this page. A separate reader in Python follows the printed rules by this page's words, for every position of several tables.
+- The rest of what's printed is tested, such as the summary's numbers, the line of symmetries, `probe`'s reasons, which slip it names, and the count that `check` reports.
+- The search and the chase solvers are compared with slow, plain versions. Tests also expect `shrink` and `chase` to finish, and `shrink` to keep to `--max-rules` and find a game of parity's two rules.
+- Tests open old rules files, and bound the memory that a large board costs `show` and `probe`, or that illegal positions cost `shrink`.
+- The scripts in test/ pin six tables' rules files byte for byte, and limit the 8-puzzle's size and time. They check the sizes above too, except those with 40 and 42 rules. Those, the sizes by xz, the times and the memory were measured by hand.
+
+Run `stet prove --thorough` and then `stet test --thorough --scripts` to check all of this. slow/four_hounds.py separately takes 2^31 positions through each command, in about five minutes and 7 GB.
+
+## Finding your way in src/
+- main.stet has the commands, which call shrink.stet, probing.stet, checking.stet and chase.stet. report.stet words their results, and packed.stet describes the rules file.
+- search.stet proposes lists of rules by counting bits in vectors, and stores.stet chooses how those are held. None of that is proved, or trusted with an answer.
+- packing.stet applies the best list afresh to make the exceptions, and worth.stet drops any rule that doesn't pay. Both are proved against meaning.stet, which says what a list of rules means.
+- copies.stet finds a table's symmetries, and slips.stet finds what `probe` may refuse.

@@ -1,4 +1,5 @@
-// Symmetries the slow way, by README.md's words. It shares none of the program's code for them.
+// Symmetries the slow way, by the words of README.md and NOTES.md. It shares none of the program's
+// code for them.
 import random
 import ./layout { Layout }
 import ./tables { Table, illegal }

@@ -1,4 +1,4 @@
-// Slips the slow way, by README.md's words. It shares none of the program's code for them.
+// Slips the slow way, by NOTES.md's words. It shares none of the program's code for them.
 import random
 import ./layout { Layout }
 import ./tables { Table, illegal }
