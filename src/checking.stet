@@ -44,7 +44,7 @@ spec fn differs(small: Packed, source: Table, index: Int) -> Bool {
     and source.entry(index) != small.answer(index)
 }
 
-// Returns the legal positions to which the file gives another outcome, if it doesn't refuse them.
+// Returns the legal positions to which the file gives another outcome, whatever it refuses.
 fn differences(small: Packed, source: Table) -> Dense {
   require small.layout == source.layout
   claim never panics
